@@ -1,0 +1,15 @@
+# Notes
+
+## Open questions about the spec
+1. **What does a corrected time equal at a sync mark?** SPEC.md says "the raw time". Taken literally, that leaves nothing to correct: a steady correction that changes neither mark changes no time between them. So a mark is taken to be a pair, the meter's reading and the true time noted beside it, and the corrected time equals that *noted* time. It equals the meter's reading too whenever the meter was right.
+2. **How near is a near miss?** SPEC.md has three answers and no margin, so a fully measured band with no exceedance is a near miss, however quiet it was. The answer carries the closest window and its limit, so the case tool can apply a margin of its own. A loud window just outside the band isn't reported.
+3. **What if only part of the band was measured?** An exceedance in that part is a match. Otherwise the answer is no coverage, however short the gap, since the noise may have fallen in it. The answer lists the gaps.
+
+## Rules that must always hold
+1. Correcting a meter's clock never swaps or merges two of its times.
+2. At deployment and at collection, the corrected time is exactly the time that the officer noted.
+3. A window's equivalent level is never below its quietest sample or above its loudest.
+4. Nobody is blamed without evidence: a complaint matches only if its tolerance band overlaps a corrected window that is above the limit.
+5. No exceedance is overlooked: if a window at that address overlaps the band and is above the limit, the complaint matches.
+6. No complaint is dismissed for a time that nobody measured, or because a log couldn't be read.
+7. The logs are never modified.
