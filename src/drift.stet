@@ -1,0 +1,70 @@
+// Corrects a meter's clock, on the assumption that it drifted steadily between two sync marks.
+import time
+
+// A reading of a meter's own clock, in milliseconds. It has no time zone, and only a Correction can
+// say what time it really was.
+pub type MeterTime = distinct Int where time.min_millis <= Int(it) <= time.max_millis
+
+// Reads a time such as 2026-11-02 23:00:00 or 2026-11-02T23:00:00.125. Anything finer than a
+// millisecond is refused, since dropping it could merge two times.
+pub fn MeterTime.read(text: Str) -> MeterTime? {
+  micros = (try time.parse("{text}Z")).micros()
+  if micros % 1000 == 0 { MeterTime.of(micros / 1000) } else { none }
+}
+
+// The reading as the meter would show it.
+pub fn MeterTime.display(self) -> Text {
+  time.format_ms(Moment.from_ms(Int(self))).trim_suffix("Z").trim_suffix(".000").replace("T", " ")
+}
+
+// What the meter's clock showed, and the true time that was noted beside it.
+pub data SyncMark { raw: MeterTime, actual: Moment }
+
+pub type Correction { pub readonly deployed: SyncMark, pub readonly collected: SyncMark }
+  where are_in_order(deployed, collected)
+
+// Raw times count milliseconds and corrected times microseconds, so that rounding can't merge two
+// times of a meter that runs fast. That takes at least a true microsecond for each raw millisecond.
+fn are_in_order(deployed: SyncMark, collected: SyncMark) -> Bool {
+  0 < Int(collected.raw) - Int(deployed.raw) <= collected.actual.micros() - deployed.actual.micros()
+}
+
+// Returns none unless collection came after deployment on both clocks.
+pub fn Correction.of(deployed: SyncMark, collected: SyncMark) -> Correction? {
+  claim (result is not none) == are_in_order(deployed, collected)
+  claim if result is some(made) { made.deployed == deployed and made.collected == collected }
+
+  if are_in_order(deployed, collected) { Correction { deployed, collected } } else { none }
+}
+
+// Nothing is known of the clock outside its marks, so only a time between them can be corrected.
+pub fn Correction.covers(self, raw: MeterTime) -> Bool { @deployed.raw <= raw <= @collected.raw }
+
+// The true time at which the meter's clock showed `raw`, rounded down to a microsecond.
+pub fn Correction.correct(self, raw: MeterTime) -> Moment {
+  require @covers(raw)
+
+  claim @deployed.actual <= result <= @collected.actual
+  claim if raw == @deployed.raw { result == @deployed.actual }
+  claim if raw == @collected.raw { result == @collected.actual }
+
+  actual_span = (@collected.actual - @deployed.actual).micros()
+  raw_span = Int(@collected.raw) - Int(@deployed.raw)
+  raw_elapsed = Int(raw) - Int(@deployed.raw)
+  elapsed = actual_span.mul_div(raw_elapsed, raw_span, :floor) else never
+  @deployed.actual + elapsed * 1us
+}
+
+pub proof fn corrected_times_increase(clock: Correction, earlier: MeterTime, later: MeterTime) {
+  require clock.covers(earlier), clock.covers(later), earlier < later
+
+  claim clock.correct(earlier) < clock.correct(later)
+}
+
+pub proof fn a_right_clock_is_left_alone(clock: Correction, raw: MeterTime) {
+  require clock.covers(raw)
+  require clock.deployed.actual.micros() == Int(clock.deployed.raw) * 1000
+  require clock.collected.actual.micros() == Int(clock.collected.raw) * 1000
+
+  claim clock.correct(raw).micros() == Int(raw) * 1000
+}
