@@ -1,0 +1,113 @@
+// Equivalent levels (Leq): the level of the mean sound energy of some samples of equal length.
+//
+// Energies are whole numbers, so a running total stays exact. With floats, a loud sample that had
+// left the window would leave behind a rounding error that is larger than a quiet night.
+
+pub type Decibels = Decimal(2)
+
+// A sound pressure level. Air can't carry a sound above about 194 dB.
+pub type Level = Decibels where 0 <= it <= 200
+
+const highest_units = 20_000
+
+// The energy at every half of a hundredth of a decibel. The even entries are the levels themselves,
+// and the odd ones are the points at which rounding goes from one level to the next.
+type Scale { energies: List<i128> }
+  where energies.size == 2 * highest_units + 1 and energies[0] > 0 and is_rising(energies)
+
+fn is_rising(energies: [i128]) -> Bool {
+  every i in 1..energies.size { energies[i - 1] < energies[i] }
+}
+
+const scale = Scale { energies: List.filled_by(2 * highest_units + 1, energy_at_half_step) }
+
+// Ten million at 0 dB, which keeps seven digits, and ten times as much for each 10 dB.
+fn energy_at_half_step(step: Int) -> i128 {
+  digits = F64(10).pow(7.0 + F64(step % 2000) / 2000.0).round()
+  var energy = i128(digits.to_int() else panic("it's at most a hundred million"))
+  for _ in 0..step / 2000 { energy *= 10 }
+  energy
+}
+
+fn energy_of(level: Level) -> i128 { scale.energies[2 * level.units] }
+
+// The level that is nearest to an energy.
+fn level_of(energy: i128) -> Level {
+  claim every level: Level {
+    (energy < energy_of(level) or result >= level)
+      and (energy > energy_of(level) or result <= level)
+  }
+
+  var low = 0, high = highest_units
+  while low < high {
+    invariant 0 <= low <= high <= highest_units
+    invariant low == 0 or scale.energies[2 * low - 1] <= energy
+    invariant high == highest_units or energy < scale.energies[2 * high + 1]
+    decreases high - low
+
+    middle = (low + high) / 2
+    if energy < scale.energies[2 * middle + 1] { high = middle } else { low = middle + 1 }
+  }
+
+  Decibels.units(low)
+}
+
+// Whether a level is neither below the quietest of some samples nor above the loudest.
+pub spec fn is_within(level: Level, samples: [Level]) -> Bool {
+  (any sample in samples { sample <= level }) and (any sample in samples { level <= sample })
+}
+
+// The equivalent level of each `count` samples in a row, in the order of their first samples.
+pub fn sliding_equivalents(samples: [Level], count: Int) -> List<Level> {
+  require 1 <= count <= samples.size
+
+  claim result.size == samples.size - count + 1
+  claim every first, level in result { is_within(level, samples[first..first + count]) }
+
+  var total: i128 = 0
+  for at, sample in samples[..count - 1] {
+    invariant total == total_energy(samples[..at])
+
+    total += energy_of(sample)
+  }
+
+  var equivalents = List<Level>()
+  for first in 0..samples.size - count + 1 {
+    invariant total == total_energy(samples[first..first + count - 1])
+    invariant equivalents.size == first
+    invariant every at, level in equivalents { is_within(level, samples[at..at + count]) }
+
+    total += energy_of(samples[first + count - 1])
+    equivalents.push(equivalent_of(samples[first..first + count], total))
+    total -= energy_of(samples[first])
+  }
+
+  equivalents
+}
+
+spec fn total_energy(samples: [Level]) -> Int { samples.sum(sample => energy_of(sample)) }
+
+fn equivalent_of(samples: [Level], total: i128) -> Level {
+  proved require samples.size > 0 and total == total_energy(samples)
+
+  claim is_within(result, samples)
+
+  mean = total / samples.size
+  proof mean_is_within(samples, mean)
+  level_of(mean)
+}
+
+proof fn mean_is_within(samples: [Level], mean: Int) {
+  require samples.size > 0, mean == total_energy(samples) / samples.size
+
+  claim any sample in samples { energy_of(sample) <= mean }
+  claim any sample in samples { mean <= energy_of(sample) }
+
+  if every sample in samples { energy_of(sample) > mean } {
+    sum_bounds(samples, sample => energy_of(sample), mean + 1, i128.max_value())
+  }
+
+  if every sample in samples { energy_of(sample) < mean } {
+    sum_bounds(samples, sample => energy_of(sample), i128.min_value(), mean - 1)
+  }
+}
