@@ -1,0 +1,87 @@
+// A run is some samples that follow one another with no gap. A window is a whole number of a run's
+// samples, so its level is all measured, and none of it is estimated.
+import ./drift { Correction, MeterTime }
+import ./levels { Level, is_within, sliding_equivalents }
+import ./spans { Span }
+
+// How long each sample lasts, in milliseconds on the meter's clock.
+pub type Interval = Int where it >= 1
+
+// All of a run is between its meter's sync marks.
+pub data Run { clock: Correction, interval: Interval, start: MeterTime, samples: List<Level> }
+  where clock.covers(start) and samples.size <= (Int(clock.collected.raw) - Int(start)) / interval
+
+pub data Window {
+  span: Span,              // in true time
+  meter_start: MeterTime,  // the time of its first sample, as the log gives it
+  level: Level,
+}
+
+// The time on the meter's clock after this many of the run's samples.
+pub fn Run.raw_time(self, samples_before: Int) -> MeterTime {
+  require 0 <= samples_before <= @samples.size
+
+  claim Int(result) == Int(@start) + samples_before * @interval
+  claim @clock.covers(result)
+
+  MeterTime(Int(@start) + samples_before * @interval)
+}
+
+fn Run.true_time(self, samples_before: Int) -> Moment { @clock.correct(@raw_time(samples_before)) }
+
+// The true time that `count` samples took, starting with the one at index `first`.
+pub fn Run.span_of(self, first: Int, count: Int) -> Span {
+  Span { start: @true_time(first), end: @true_time(first + count) }
+}
+
+// Each window of `count` samples that overlaps the band. One starts at every sample, since a noise
+// that straddled two back-to-back windows could be under the limit in both.
+pub fn Run.windows(self, band: Span, count: Int) -> List<Window> {
+  require count >= 1
+
+  claim every window in result { window.span.overlaps(band) and @has_window(window, count) }
+  claim every first in 0..=@samples.size - count {
+    if @span_of(first, count).overlaps(band) {
+      any window in result { window.span == @span_of(first, count) }
+    }
+  }
+
+  from = max(@count_edges_through(band.start) - count, 0)
+  to = min(@count_edges_through(band.end - 1us), @samples.size - count + 1)
+  if band.start >= band.end or from >= to { return [] }
+
+  levels = sliding_equivalents(@samples[from..to + count - 1], count)
+  List.filled_by(to - from, at => Window {
+    span: @span_of(from + at, count),
+    meter_start: @raw_time(from + at),
+    level: levels[at],
+  })
+}
+
+// Whether a window has the corrected times of `count` samples in a row, and a level that is neither
+// below the quietest of them nor above the loudest.
+pub spec fn Run.has_window(self, window: Window, count: Int) -> Bool {
+  any first in 0..=@samples.size - count {
+    window.span == @span_of(first, count)
+      and is_within(window.level, @samples[first..first + count])
+  }
+}
+
+// An edge is the start of a sample, or the end of the last. Counts those at or before a moment.
+fn Run.count_edges_through(self, moment: Moment) -> Int {
+  claim 0 <= result <= @samples.size + 1
+  claim every edge in 0..=@samples.size { (edge < result) == (@true_time(edge) <= moment) }
+
+  var low = 0, high = @samples.size + 1
+  while low < high {
+    invariant 0 <= low <= high <= @samples.size + 1
+    invariant low == 0 or @true_time(low - 1) <= moment
+    invariant high > @samples.size or @true_time(high) > moment
+    decreases high - low
+
+    middle = (low + high) / 2
+    if @true_time(middle) <= moment { low = middle + 1 } else { high = middle }
+  }
+
+  low
+}
