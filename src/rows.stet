@@ -1,0 +1,69 @@
+// Reads a CSV file a row at a time, so that a reader that only wants a log's header stops there.
+import csv
+import grants
+import streams
+import system
+import ./problems { BadLog, Problem }
+
+const chunk_bytes = 64 * 1024
+
+pub unique type Rows {
+  folder: read grants.Readable,
+  pub readonly file: Str,
+  offset: Size = 0,
+  lines: streams.LineReader,
+  reader: csv.LineReader,
+}
+
+pub fn Rows.new(folder: grants.Readable, file: Str) -> Rows {
+  Rows {
+    folder,
+    file,
+    lines: streams.LineReader.new(system.no_limit),
+    reader: csv.line_reader(','),
+  }
+}
+
+// Moves to the next row that has anything in it, or returns false at the end of the file.
+pub fn Rows.next(edit self) -> Bool {
+  loop {
+    has_line = @next_line()
+    outcome = if has_line { @reader.add_line(@lines.line_with_ending()) } else { @reader.end() }
+    match outcome {
+      :row => if @width() > 0 { return true }
+      :need_input => {}
+      :invalid(kind) => fail @error_at(@reader.error_line(), :not_csv(kind.message().text()))
+    }
+
+    if not has_line { return false }
+  }
+}
+
+fn Rows.next_line(edit self) -> Bool {
+  @lines.next(() => {
+    chunk = @folder.read_bytes_at(@file, @offset, chunk_bytes)
+    @offset += chunk.size
+    if chunk.is_empty() { none } else { chunk }
+  }) catch streams.LineTooLong(_) {
+    panic("lines have no limit")
+  }
+}
+
+// The number of cells, without the empty ones that a spreadsheet pads a short row with.
+pub fn Rows.width(self) -> Int {
+  last = @reader.row.find_last_where(cell => not cell.is_blank()) else return 0
+  last + 1
+}
+
+// A cell without the spaces around it. One that the row stops short of is empty.
+pub fn Rows.cell(self, column: Size) -> Str {
+  if column < @reader.row.size { @reader.row[column].trim() } else { "" }
+}
+
+pub fn Rows.line(self) -> Int { @reader.line }
+
+pub fn Rows.error(self, take problem: Problem) -> BadLog { @error_at(@line(), problem) }
+
+pub fn Rows.error_at(self, line: Int, take problem: Problem) -> BadLog {
+  BadLog { file: @file, line, problem }
+}
