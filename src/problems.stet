@@ -6,7 +6,15 @@ pub data BadLog {
   problem: Problem,
 }
 
-pub type Problem = not_csv(Text)
+pub type Problem =
+  | not_csv(Text)
+  | missing_row(Text)
+  | repeated_row(Text)
+  | wrong_cell_count(Int)
+  | bad_meter_time(Text)
+  | bad_true_time(Text)
+  | bad_interval(Text)
+  | marks_out_of_order
 
 pub BadLog is Shown {
   fn text(self) -> Text { "{@file}, line {@line}: {explain(@problem)}" }
@@ -15,5 +23,12 @@ pub BadLog is Shown {
 fn explain(problem: Problem) -> Text {
   match problem {
     :not_csv(reason) => reason
+    :missing_row(name) => "the header has no \"{name}\" row"
+    :repeated_row(name) => "the header already has a \"{name}\" row"
+    :wrong_cell_count(expected) => "this row should have {expected} cells"
+    :bad_meter_time(cell) => "\"{cell}\" isn't a meter's time, such as 2026-11-02 23:00:00"
+    :bad_true_time(cell) => "\"{cell}\" isn't a time with an offset, such as 2026-11-02T23:00:00Z"
+    :bad_interval(cell) => "\"{cell}\" isn't an interval in whole milliseconds, such as 1s or 125ms"
+    :marks_out_of_order => "collection has to come after deployment, on both clocks"
   }
 }

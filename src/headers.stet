@@ -1,0 +1,87 @@
+// The top of a log: where the meter stood, how often it took a sample, and its sync marks.
+import time
+import unicode
+import ./drift { Correction, MeterTime, SyncMark }
+import ./problems { BadLog, Problem }
+import ./rows { Rows }
+import ./runs { Interval }
+
+// Only the addresses have been checked. The rest waits for `settings`, so that a fault in one
+// site's log doesn't hold up complaints about another.
+pub type Header { file: Text, addresses: List<Text>, fields: List<Field>, last_line: Int }
+
+data Field { line: Int, name: Text, values: List<Text> }
+
+pub data Settings { clock: Correction, interval: Interval }
+
+const setting_names: [Str; 3] = ["interval", "deployed", "collected"]
+
+// Reads up to and including the `time,level` row. A row that it doesn't know is a person's note.
+pub fn Header.read(edit rows: Rows) -> Header {
+  var addresses = List<Text>(), fields = List<Field>()
+  while rows.next() {
+    name = rows.cell(0).lower_ascii()
+    values = List.filled_by(rows.width() - 1, at => Text(rows.cell(at + 1)))
+    if name == "time" and values.map(value => value.lower_ascii()) == ["level"] {
+      if addresses.is_empty() { fail rows.error(:missing_row("address")) }
+      return Header { file: rows.file, addresses, fields, last_line: rows.line() }
+    }
+
+    if name == "address" {
+      // An address that wasn't quoted has been split at its commas.
+      key = address_key(values.join(","))
+      if not key.is_empty() { addresses.push(key) }
+    } else if setting_names.has(name) {
+      fields.push(Field { line: rows.line(), name, values })
+    }
+  }
+
+  fail rows.error_at(1, :missing_row("time,level"))
+}
+
+pub fn Header.has_address(self, address: Str) -> Bool { @addresses.has(address_key(address)) }
+
+// Ignores case, commas and spacing, and nothing else, since a looser match could blame a neighbor.
+fn address_key(address: Str) -> Text {
+  unicode.name_key(address).replace(",", " ").words().list().join(" ")
+}
+
+pub fn Header.settings(self) -> Settings {
+  interval = @interval()
+  clock = Correction.of(@mark("deployed"), @mark("collected"))
+    else fail @error(@field("collected", 2).line, :marks_out_of_order)
+
+  Settings { clock, interval }
+}
+
+fn Header.interval(self) -> Interval {
+  field = @field("interval", 1)
+  read_interval(field.values[0]) else fail @error(field.line, :bad_interval(field.values[0]))
+}
+
+fn read_interval(text: Str) -> Interval? {
+  length = try time.parse_duration(text)
+  if length % 1ms == 0s { Interval.of(length.ms()) } else { none }
+}
+
+fn Header.mark(self, name: Str) -> SyncMark {
+  Field { line, values, .. } = @field(name, 2)
+  SyncMark {
+    raw: MeterTime.read(values[0]) else fail @error(line, :bad_meter_time(values[0])),
+    actual: time.parse(values[1]) else fail @error(line, :bad_true_time(values[1])),
+  }
+}
+
+// The one row that has this name.
+fn Header.field(self, name: Str, value_count: Int) -> Field {
+  match @fields.filter(field => field.name == name) {
+    [] => fail @error(@last_line, :missing_row(name))
+    [field] if field.values.size == value_count => field
+    [field] => fail @error(field.line, :wrong_cell_count(value_count + 1))
+    [_, second, ..] => fail @error(second.line, :repeated_row(name))
+  }
+}
+
+fn Header.error(self, line: Int, take problem: Problem) -> BadLog {
+  BadLog { file: @file, line, problem }
+}
