@@ -15,6 +15,8 @@ pub type Problem =
   | bad_true_time(Text)
   | bad_interval(Text)
   | marks_out_of_order
+  | bad_level(Text)
+  | sample_out_of_order
 
 pub BadLog is Shown {
   fn text(self) -> Text { "{@file}, line {@line}: {explain(@problem)}" }
@@ -30,5 +32,7 @@ fn explain(problem: Problem) -> Text {
     :bad_true_time(cell) => "\"{cell}\" isn't a time with an offset, such as 2026-11-02T23:00:00Z"
     :bad_interval(cell) => "\"{cell}\" isn't an interval in whole milliseconds, such as 1s or 125ms"
     :marks_out_of_order => "collection has to come after deployment, on both clocks"
+    :bad_level(cell) => "\"{cell}\" isn't a level from 0 to 200 dB, with at most two decimal places"
+    :sample_out_of_order => "this sample starts before the one above it has ended"
   }
 }
