@@ -17,3 +17,49 @@ pub fn Span.overlaps(self, other: Span) -> Bool {
   prove if latest_start < min(@end, other.end) { @has(latest_start) and other.has(latest_start) }
   latest_start < min(@end, other.end)
 }
+
+pub spec fn covers(spans: [Span], moment: Moment) -> Bool {
+  any span in spans { span.has(moment) }
+}
+
+// Adds a span to a list, by lengthening the last one if it can. That keeps a run's windows to one
+// entry, however many there are.
+pub fn include(edit spans: List<Span>, span: Span) {
+  claim every moment: Moment {
+    covers(spans, moment) == (covers(old spans, moment) or span.has(moment))
+  }
+
+  if edit spans.last() is some(last) and last.start <= span.start <= last.end {
+    last.end = max(last.end, span.end)
+  } else {
+    spans.push(span)
+  }
+}
+
+// The parts of `whole` that none of the spans cover, earliest first.
+pub fn gaps_in(whole: Span, spans: [Span]) -> List<Span> {
+  claim every gap in result { gap.start < gap.end }
+  claim every moment: Moment {
+    covers(result, moment) == (whole.has(moment) and not covers(spans, moment))
+  }
+
+  sorted = spans.filter(span => span.overlaps(whole)).sorted_by(span => span.start)
+  var gaps = List<Span>(), reached = whole.start
+  for at, span in sorted {
+    invariant reached >= whole.start and every done in sorted[..at] { done.end <= reached }
+    invariant every gap in gaps { whole.start <= gap.start < gap.end <= whole.end }
+    invariant every gap in gaps {
+      every other in sorted { other.end <= gap.start or gap.end <= other.start }
+    }
+
+    invariant every moment: Moment {
+      if whole.start <= moment < reached { covers(gaps, moment) or covers(spans, moment) }
+    }
+
+    if reached < span.start { gaps.push(Span { start: reached, end: span.start }) }
+    reached = max(reached, span.end)
+  }
+
+  if reached < whole.end { gaps.push(Span { start: reached, end: whole.end }) }
+  gaps
+}
