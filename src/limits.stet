@@ -1,0 +1,38 @@
+// The limits that applied at one place over some time. The caller's lookup may be slow, and windows
+// overlap a great deal, so it's asked once for each minute and not for each window.
+import ./levels { Level }
+import ./spans { Span }
+
+pub type Limits { first_minute: Int, by_minute: List<Level> }
+
+// Asks for the limit at the start of each minute that a span touches.
+pub fn Limits.fetch<E>(span: Span, limit_at: readonly fn(Moment) -> Level fails E) -> Limits
+    fails E {
+  first_minute = minute_of(span.start)
+  var by_minute = List<Level>()
+  for minute in first_minute..=minute_of(span.end - 1us) {
+    by_minute.push(limit_at(Moment.from_seconds(minute * 60)))
+  }
+
+  Limits { first_minute, by_minute }
+}
+
+// The limit for a window that lies in the fetched span. If the limit changes during the window,
+// this is the highest, so that noise that was allowed at 22:58 isn't held to the limit of 23:00.
+pub fn Limits.during(self, window: Span) -> Level {
+  claim every moment: Moment {
+    if window.has(moment) { @at(moment) <= result }
+  }
+
+  claim any minute in minute_of(window.start)..=minute_of(window.end - 1us) {
+    @by_minute[minute - @first_minute] == result
+  }
+
+  first = minute_of(window.start) - @first_minute
+  last = minute_of(window.end - 1us) - @first_minute
+  @by_minute[first..last + 1].max() else panic("a window isn't empty")
+}
+
+spec fn Limits.at(self, moment: Moment) -> Level { @by_minute[minute_of(moment) - @first_minute] }
+
+fn minute_of(moment: Moment) -> Int { moment.micros().floor_div(60_000_000) }

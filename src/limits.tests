@@ -1,0 +1,36 @@
+import ./helpers { utc }
+
+fn evening(from: Str, to: Str) -> Span {
+  Span { start: utc("2026-11-01 {from}"), end: utc("2026-11-01 {to}") }
+}
+
+// The night limit starts at 23:00, and fireworks are allowed for a minute at 23:30.
+fn limit_at(moment: Moment) -> Level {
+  if moment == utc("2026-11-01 23:30:00") { return 90 }
+  if moment < utc("2026-11-01 23:00:00") { 55 } else { 45 }
+}
+
+fn limit_for(from: Str, to: Str) -> Level {
+  Limits.fetch(evening("22:49:30", "23:40:00"), limit_at).during(evening(from, to))
+}
+
+test limit_for {
+  "22:49:30", "22:54:30"        => 55
+  "22:59:59.999", "23:05:00"    => 55
+  "23:00:00", "23:05:00"        => 45
+  "23:25:00", "23:30:00"        => 45
+  "23:25:00", "23:30:00.000001" => 90
+  "23:28:00", "23:33:00"        => 90
+  "23:31:00", "23:40:00"        => 45
+}
+
+port Zoning {
+  limit_at(moment: Moment) readonly -> Level
+}
+
+test "the lookup is asked once for each minute" {
+  for _ in 0..3 { Zoning.limit_at.answer_next(45) }
+  _ = Limits.fetch(evening("22:58:30", "23:01:00"), moment => Zoning.limit_at(moment))
+  expect Zoning.limit_at.calls.map(call => call.args.moment)
+    == [utc("2026-11-01 22:58:00"), utc("2026-11-01 22:59:00"), utc("2026-11-01 23:00:00")]
+}
