@@ -4,6 +4,7 @@
 1. **What does a corrected time equal at a sync mark?** SPEC.md says "the raw time". Taken literally, that leaves nothing to correct: a steady correction that changes neither mark changes no time between them. So a mark is taken to be a pair, the meter's reading and the true time noted beside it, and the corrected time equals that *noted* time. It equals the meter's reading too whenever the meter was right.
 2. **How near is a near miss?** SPEC.md has three answers and no margin, so a fully measured band with no exceedance is a near miss, however quiet it was. The answer carries the closest window and its limit, so the case tool can apply a margin of its own. A loud window just outside the band isn't reported.
 3. **What if only part of the band was measured?** An exceedance in that part is a match. Otherwise the answer is no coverage, however short the gap, since the noise may have fallen in it. The answer lists the gaps.
+4. **How much drift is too much?** SPEC.md says "seconds per day" but gives no limit. Marks are refused only if the meter would have run at under half speed or over double. A smaller slip, such as a mark that is an hour out, is corrected as if it were drift, so each finding gives its meter's drift per day for the officer to judge.
 
 ## Rules that must always hold
 1. Correcting a meter's clock never swaps or merges two of its times.

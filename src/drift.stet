@@ -21,20 +21,33 @@ pub fn MeterTime.display(self) -> Text {
 pub data SyncMark { raw: MeterTime, actual: Moment }
 
 pub type Correction { pub readonly deployed: SyncMark, pub readonly collected: SyncMark }
-  where are_in_order(deployed, collected)
+  where marks_agree(deployed, collected)
 
-// Raw times count milliseconds and corrected times microseconds, so that rounding can't merge two
-// times of a meter that runs fast. That takes at least a true microsecond for each raw millisecond.
-fn are_in_order(deployed: SyncMark, collected: SyncMark) -> Bool {
-  0 < Int(collected.raw) - Int(deployed.raw) <= collected.actual.micros() - deployed.actual.micros()
+// A clock that seems to have run at under half speed, or over double, has a mistyped mark and not
+// drift, and its windows would be nothing like the length that was asked for.
+//
+// This also keeps corrected times apart. They count microseconds where raw times count
+// milliseconds, so rounding can't merge two times of a meter that runs fast.
+fn marks_agree(deployed: SyncMark, collected: SyncMark) -> Bool {
+  raw_span = (Int(collected.raw) - Int(deployed.raw)) * 1000
+  actual_span = collected.actual.micros() - deployed.actual.micros()
+  raw_span > 0 and raw_span <= 2 * actual_span and actual_span <= 2 * raw_span
 }
 
-// Returns none unless collection came after deployment on both clocks.
+// Returns none unless collection came after deployment, by a similar time on both clocks.
 pub fn Correction.of(deployed: SyncMark, collected: SyncMark) -> Correction? {
-  claim (result is not none) == are_in_order(deployed, collected)
+  claim (result is not none) == marks_agree(deployed, collected)
   claim if result is some(made) { made.deployed == deployed and made.collected == collected }
 
-  if are_in_order(deployed, collected) { Correction { deployed, collected } } else { none }
+  if marks_agree(deployed, collected) { Correction { deployed, collected } } else { none }
+}
+
+// How much the meter's clock gained in a true day. It's negative if the clock ran slow.
+pub fn Correction.drift_per_day(self) -> Duration {
+  actual_span = (@collected.actual - @deployed.actual).micros()
+  gained = (Int(@collected.raw) - Int(@deployed.raw)) * 1000 - actual_span
+  micros = gained.mul_div(24h.micros(), actual_span, :half_even) else panic("it's at most a day")
+  micros * 1us
 }
 
 // Nothing is known of the clock outside its marks, so only a time between them can be corrected.

@@ -48,6 +48,24 @@ test "collection has to follow deployment on both clocks" {
   expect Correction.of(mark(noon, noon), mark(later, wrong)) is none
 }
 
+// The drift of a meter that was on site from the 1st to the 11th.
+fn drift_if_it_showed(at_collection: Str) -> Duration? {
+  Correction.of(
+    mark("2026-11-01 12:00:00", "2026-11-01 12:00:00"),
+    mark(at_collection, "2026-11-11 12:00:00"),
+  ).map(clock => clock.drift_per_day())
+}
+
+test drift_if_it_showed {
+  "2026-11-11 12:00:42" => 4.2s
+  "2026-11-11 11:59:30" => -3s
+  "2026-11-21 12:00:00" => 24h
+  "2026-11-21 12:00:01" => none
+  "2026-11-06 12:00:00" => -12h
+  "2026-11-06 11:59:59" => none
+  "2062-11-11 12:00:00" => none
+}
+
 test "a meter's time has no zone, and nothing finer than a millisecond" {
   expect shown("2026-11-02T23:00:00.1").display() == "2026-11-02 23:00:00.100"
   expect shown("2026-11-02 23:00:00").display() == "2026-11-02 23:00:00"

@@ -49,7 +49,7 @@ fn address_key(address: Str) -> Text {
 pub fn Header.settings(self) -> Settings {
   interval = @interval()
   clock = Correction.of(@mark("deployed"), @mark("collected"))
-    else fail @error(@field("collected", 2).line, :marks_out_of_order)
+    else fail @error(@field("collected", 2).line, :marks_disagree)
 
   Settings { clock, interval }
 }

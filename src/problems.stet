@@ -14,7 +14,7 @@ pub type Problem =
   | bad_meter_time(Text)
   | bad_true_time(Text)
   | bad_interval(Text)
-  | marks_out_of_order
+  | marks_disagree
   | bad_level(Text)
   | sample_out_of_order
 
@@ -31,7 +31,7 @@ fn explain(problem: Problem) -> Text {
     :bad_meter_time(cell) => "\"{cell}\" isn't a meter's time, such as 2026-11-02 23:00:00"
     :bad_true_time(cell) => "\"{cell}\" isn't a time with an offset, such as 2026-11-02T23:00:00Z"
     :bad_interval(cell) => "\"{cell}\" isn't an interval in whole milliseconds, such as 1s or 125ms"
-    :marks_out_of_order => "collection has to come after deployment, on both clocks"
+    :marks_disagree => "collection has to follow deployment, by a similar time on both clocks"
     :bad_level(cell) => "\"{cell}\" isn't a level from 0 to 200 dB, with at most two decimal places"
     :sample_out_of_order => "this sample starts before the one above it has ended"
   }
