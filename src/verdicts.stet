@@ -1,0 +1,95 @@
+// Decides a complaint from the windows that overlap its tolerance band.
+import ./levels { Decibels, Level }
+import ./runs { Window }
+import ./spans { Span, covers, gaps_in, include }
+
+// A window, with where it came from and the limit that it's held to.
+pub data Finding {
+  file: Text,               // the log, relative to the folder
+  drift_per_day: Duration,  // what its meter's clock gained, which is large if a mark was mistyped
+  window: Window,
+  limit: Level,
+}
+
+// How far the window is above its limit. It's zero or negative if the window is within it.
+pub fn Finding.excess(self) -> Decibels {
+  claim result.units == @window.level.units - @limit.units
+
+  Decibels.units(@window.level.units - @limit.units)
+}
+
+// Each case holds the window with the greatest excess, of those that overlap the band.
+pub type Verdict =
+  // That window is above its limit.
+  | matched(Finding)
+  // All of the band was measured, and no window is above its limit.
+  | near_miss(Finding)
+  // No window is above its limit, but nothing is known of these parts of the band.
+  | no_coverage(gaps: List<Span>, closest: Finding?)
+
+// What has been found out about one complaint so far.
+pub type Inquiry {
+  pub readonly band: Span,
+  pub readonly worst: Finding? = none,
+  pub readonly measured: List<Span> = [],
+}
+  claim if @worst is some(finding) { finding.window.span.overlaps(@band) }
+
+pub fn Inquiry.new(band: Span) -> Inquiry { Inquiry { band } }
+
+// Of two findings with the same excess, the first is kept.
+pub fn Inquiry.add(edit self, take finding: Finding) {
+  proved require finding.window.span.overlaps(@band)
+
+  include(edit @measured, finding.window.span)
+  if @worst is some(worst) and worst.excess() >= finding.excess() { return }
+  @worst = finding
+}
+
+pub fn Inquiry.verdict(self) -> Verdict {
+  if @worst is some(worst) and worst.excess() > 0 { return :matched(worst) }
+
+  gaps = gaps_in(@band, @measured)
+  if @worst is some(closest) and gaps.is_empty() { return :near_miss(closest) }
+  :no_coverage(gaps, @worst)
+}
+
+// The rules for a verdict, whatever windows are added and in whatever order. Only proofs and tests
+// call this.
+pub fn decide(band: Span, findings: [Finding]) -> Verdict {
+  require every finding in findings { finding.window.span.overlaps(band) }
+
+  claim (result is :matched(_)) == any finding in findings { finding.window.level > finding.limit }
+  claim match result {
+    :matched(worst) => is_worst(worst, findings) and worst.window.level > worst.limit
+    :near_miss(closest) => is_worst(closest, findings) and every moment: Moment {
+      if band.has(moment) { was_measured(moment, findings) }
+    }
+    :no_coverage(gaps, _) => (findings.is_empty() or not gaps.is_empty())
+      and (every gap in gaps { gap.start < gap.end })
+      and every moment: Moment {
+        covers(gaps, moment) == (band.has(moment) and not was_measured(moment, findings))
+      }
+  }
+
+  var inquiry = Inquiry.new(band)
+  for at, finding in findings {
+    invariant inquiry.band == band
+    invariant if inquiry.worst is some(worst) { is_worst(worst, findings[..at]) } else { at == 0 }
+    invariant every moment: Moment {
+      covers(inquiry.measured, moment) == was_measured(moment, findings[..at])
+    }
+
+    inquiry.add(finding)
+  }
+
+  inquiry.verdict()
+}
+
+spec fn is_worst(worst: Finding, findings: [Finding]) -> Bool {
+  findings.has(worst) and every other in findings { other.excess() <= worst.excess() }
+}
+
+spec fn was_measured(moment: Moment, findings: [Finding]) -> Bool {
+  any finding in findings { finding.window.span.has(moment) }
+}

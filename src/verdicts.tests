@@ -1,0 +1,30 @@
+import ./drift { MeterTime }
+
+fn span(from: Int, to: Int) -> Span {
+  Span { start: Moment.from_seconds(from), end: Moment.from_seconds(to) }
+}
+
+fn finding(from: Int, to: Int, level: Level, limit: Level = 45) -> Finding {
+  window = Window { span: span(from, to), meter_start: MeterTime(from * 1000), level }
+  Finding { file: "log.csv", drift_per_day: 0s, window, limit }
+}
+
+test "a level has to be above the limit, and not just at it" {
+  expect decide(span(0, 10), [finding(0, 10, 45.01)]) == :matched(finding(0, 10, 45.01))
+  expect decide(span(0, 10), [finding(0, 10, 45)]) == :near_miss(finding(0, 10, 45))
+}
+
+test "the worst window is the furthest over its own limit, and the first of equals" {
+  findings = [finding(0, 4, 56, limit: 55), finding(3, 7, 48), finding(6, 10, 48)]
+  expect decide(span(0, 10), findings) == :matched(finding(3, 7, 48))
+}
+
+test "an exceedance matches even if most of the band wasn't measured" {
+  expect decide(span(0, 10), [finding(9, 14, 60)]) == :matched(finding(9, 14, 60))
+}
+
+test "a quiet band with a gap isn't cleared" {
+  expect decide(span(0, 10), [finding(5, 12, 44), finding(-2, 4, 30)])
+    == :no_coverage([span(4, 5)], finding(5, 12, 44))
+  expect decide(span(0, 10), []) == :no_coverage([span(0, 10)], none)
+}
