@@ -54,6 +54,16 @@ pub fn Header.settings(self) -> Settings {
   Settings { clock, interval }
 }
 
+// How many samples make up a window. A longer window won't do, since it could average noise away.
+pub fn Header.samples_per_window(self, window: Duration) -> Int {
+  interval = Duration.from_ms(@interval())
+  if window % interval != 0s {
+    fail @error(@field("interval", 1).line, :window_does_not_fit(window, interval))
+  }
+
+  window / interval
+}
+
 fn Header.interval(self) -> Interval {
   field = @field("interval", 1)
   read_interval(field.values[0]) else fail @error(field.line, :bad_interval(field.values[0]))

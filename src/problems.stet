@@ -17,6 +17,7 @@ pub type Problem =
   | marks_disagree
   | bad_level(Text)
   | sample_out_of_order
+  | window_does_not_fit(window: Duration, interval: Duration)
 
 pub BadLog is Shown {
   fn text(self) -> Text { "{@file}, line {@line}: {explain(@problem)}" }
@@ -34,5 +35,7 @@ fn explain(problem: Problem) -> Text {
     :marks_disagree => "collection has to follow deployment, by a similar time on both clocks"
     :bad_level(cell) => "\"{cell}\" isn't a level from 0 to 200 dB, with at most two decimal places"
     :sample_out_of_order => "this sample starts before the one above it has ended"
+    :window_does_not_fit(window, interval) =>
+      "samples of {interval} can't make a window of {window}"
   }
 }

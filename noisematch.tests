@@ -1,0 +1,111 @@
+import system { FakeDisk }
+import ./src/helpers { utc }
+
+with Fs, Disk, FileInfo, FileControl = FakeDisk.new()
+
+// This meter gains a minute a day, so it's five minutes fast on the evening of the 6th. It shows
+// the noise from 23:15 to 23:20, which was really from 23:10 to 23:15.
+const mill_lane = """
+  address,12 Mill Lane
+  interval,5m
+  deployed,2026-11-01 23:10:00,2026-11-01T23:10:00Z
+  collected,2026-11-11 23:20:00,2026-11-11T23:10:00Z
+  time,level
+  2026-11-06 23:05:00,41.0
+  2026-11-06 23:10:00,44.5
+  2026-11-06 23:15:00,58.2
+  2026-11-06 23:20:00,43.0
+  2026-11-06 23:25:00,40.0
+  """
+
+fn complaint_at(time: Str, tolerance: Tolerance = 1m, address: Str = "12 Mill Lane") -> Complaint {
+  Complaint { address, time: utc("2026-11-06 {time}:00"), tolerance }
+}
+
+fn verdict_on(complaint: Complaint, window: WindowLength = 5m) -> Verdict {
+  check(grants.fake_folder().readable, complaint, window, (_, _) => 45)
+}
+
+test "a complaint matches at the true time of the noise, and not at the meter's" {
+  Fs.write_file("mill.csv", mill_lane)
+  expect verdict_on(complaint_at("23:12")) is :matched(found)
+    and found.file == "mill.csv"
+    and found.drift_per_day == 1m
+    and found.window.span.start == utc("2026-11-06 23:10:00")
+    and found.window.meter_start.display() == "2026-11-06 23:15:00"
+    and found.excess() == 13.2
+
+  expect verdict_on(complaint_at("23:18")) is :near_miss(closest) and closest.excess() == -2
+}
+
+test "the band has to overlap the window, and not just touch it" {
+  Fs.write_file("mill.csv", mill_lane)
+  expect verdict_on(complaint_at("23:08", 2m)) is :near_miss(_)
+  expect verdict_on(complaint_at("23:08", 2m + 1us)) is :matched(_)
+  expect verdict_on(complaint_at("23:10", 0s)) is :matched(_)
+}
+
+test "another address, another time and an empty folder have no coverage" {
+  complaint = complaint_at("23:12")
+  expect verdict_on(complaint) == :no_coverage([complaint.band()], none)
+
+  Fs.write_file("mill.csv", mill_lane)
+  for other in [complaint_at("23:12", address: "2 Mill Lane"), complaint_at("12:00")] {
+    expect verdict_on(other) == :no_coverage([other.band()], none)
+  }
+}
+
+test "a complaint at either end of time, or with no end to its tolerance, gets a verdict" {
+  Fs.write_file("mill.csv", mill_lane)
+  endless = Duration.from_seconds(Int.max_value())
+  expect verdict_on(complaint_at("12:00", endless)) is :matched(_)
+
+  time = Moment.epoch() + each(endless, -endless)
+  complaint = Complaint { address: "12 Mill Lane", time, tolerance: each(0s, 1h) }
+  expect verdict_on(complaint) is :no_coverage(_, none)
+}
+
+test "logs are found in subfolders, and other files are left alone" {
+  Fs.write_file("2026.csv/MILL.CSV", mill_lane)
+  for name in ["2026.csv/._MILL.CSV", ".trash/mill.csv", "site.jpg"] { Fs.write_file(name, [0xff]) }
+  expect verdict_on(complaint_at("23:12")) is :matched(found) and found.file == "2026.csv/MILL.CSV"
+}
+
+test "a damaged log fails only the complaints that it could bear on" {
+  Fs.write_file("mill.csv", mill_lane.replace("40.0", "loud"))
+  Fs.write_file("still-on-site.csv", "address,3 Kiln Row\ntime,level\n")
+  expect verdict_on(complaint_at("23:12")) fails BadLog {
+    file: "mill.csv",
+    line: 10,
+    problem: :bad_level("loud"),
+  }
+
+  expect verdict_on(complaint_at("23:12", address: "3 Kiln Row")) fails BadLog { line: 2, .. }
+
+  later = Complaint { ..complaint_at("23:12"), time: utc("2026-12-01 00:00:00") }
+  expect verdict_on(later) is :no_coverage(_, none)
+
+  // This could be anyone's log.
+  Fs.write_file("unknown.csv", "time,level\n")
+  expect verdict_on(later) fails BadLog { file: "unknown.csv", .. }
+}
+
+test "a log whose samples can't make up the window is refused" {
+  Fs.write_file("mill.csv", mill_lane)
+  window = each(1m, 7m)
+  expect verdict_on(complaint_at("23:12"), window) fails BadLog {
+    file: "mill.csv",
+    line: 2,
+    problem: :window_does_not_fit(_, _),
+  }
+}
+
+data NotZoned { address: Text }
+
+test "the lookup gets the complaint's address, and its failure reaches the caller" {
+  Fs.write_file("mill.csv", mill_lane)
+  complaint = complaint_at("23:12", address: "12 MILL LANE")
+  expect check(grants.fake_folder().readable, complaint, 5m, (address, _) => fail NotZoned {
+    address,
+  }) fails NotZoned { address: "12 MILL LANE" }
+}
