@@ -109,3 +109,29 @@ test "the lookup gets the complaint's address, and its failure reaches the calle
     address,
   }) fails NotZoned { address: "12 MILL LANE" }
 }
+
+test "a failing disk never changes a verdict, and nothing is written to it" {
+  Fs.write_file("a-quiet.csv", mill_lane.replace("58.2", "40.0"))
+  Fs.write_file("b-loud.csv", mill_lane)
+  expected = verdict_on(complaint_at("23:12"))
+  expect expected is :matched(_)
+
+  simulate(() => {
+    verdict = verdict_on(complaint_at("23:12")) catch io.Error(_) { return }
+    expect verdict == expected
+  })
+
+  expect Fs.changes_tried == 0
+}
+
+test "a log that can't be listed fails the check" {
+  Fs.write_file("mill.csv", mill_lane)
+  Fs.denied.push("mill.csv")
+  expect verdict_on(complaint_at("23:12")) fails io.Error { path: ".", reason: :denied, .. }
+}
+
+test "a log that can't be read fails the check" {
+  Fs.write_file("mill.csv", mill_lane)
+  Disk.read_at_yielding.answer_next(:failed(:denied))
+  expect verdict_on(complaint_at("23:12")) fails io.Error { path: "mill.csv", reason: :denied, .. }
+}
