@@ -32,7 +32,7 @@ test "a complaint matches at the true time of the noise, and not at the meter's"
     and found.file == "mill.csv"
     and found.drift_per_day == 1m
     and found.window.span.start == utc("2026-11-06 23:10:00")
-    and found.window.meter_start.display() == "2026-11-06 23:15:00"
+    and found.window.meter_start.text() == "2026-11-06 23:15:00"
     and found.excess() == 13.2
 
   expect verdict_on(complaint_at("23:18")) is :near_miss(closest) and closest.excess() == -2

@@ -12,9 +12,11 @@ pub fn MeterTime.read(text: Str) -> MeterTime? {
   if micros % 1000 == 0 { MeterTime.of(micros / 1000) } else { none }
 }
 
-// The reading as the meter would show it.
-pub fn MeterTime.display(self) -> Text {
-  time.format_ms(Moment.from_ms(Int(self))).trim_suffix("Z").trim_suffix(".000").replace("T", " ")
+pub MeterTime is Shown {
+  fn text(self) -> Text {
+    stamp = time.format_ms(Moment.from_ms(Int(self)))
+    stamp.trim_suffix("Z").trim_suffix(".000").replace("T", " ")
+  }
 }
 
 // What the meter's clock showed, and the true time that was noted beside it.

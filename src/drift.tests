@@ -67,8 +67,8 @@ test drift_if_it_showed {
 }
 
 test "a meter's time has no zone, and nothing finer than a millisecond" {
-  expect shown("2026-11-02T23:00:00.1").display() == "2026-11-02 23:00:00.100"
-  expect shown("2026-11-02 23:00:00").display() == "2026-11-02 23:00:00"
+  expect shown("2026-11-02T23:00:00.1").text() == "2026-11-02 23:00:00.100"
+  expect shown("2026-11-02 23:00:00").text() == "2026-11-02 23:00:00"
   for text in ["", "2026-11-02 23:00", "2026-11-02 23:00:00Z", "2026-11-02 23:00:00.0005"] {
     expect MeterTime.read(text) is none
   }

@@ -17,7 +17,7 @@ fn runs_of(lines: [Str]) -> List<Text> {
   folder = grants.fake_folder()
   var rows = Rows.new(folder.readable, "log.csv")
   read_runs(edit rows, Settings { clock, interval: 1000 })
-    .map(run => "{run.start.display()[17..]}: {run.samples}")
+    .map(run => "{run.start.text()[17..]}: {run.samples}")
 }
 
 test "missing time or a blank level ends a run" {
