@@ -1,0 +1,45 @@
+// A small case tool. Run it from the package's folder, and it checks three complaints against the
+// log in demo/logs.
+import grants
+import noisematch { Complaint, Finding, Level, Verdict }
+import time
+
+// A real lookup would use the address's zone, and local time.
+fn limit_at(_address: Str, minute: Moment) -> Level {
+  if 7 <= time.time_of_day(minute).hour < 23 { 55 } else { 45 }
+}
+
+fn describe(verdict: Verdict) -> Text {
+  match verdict {
+    :matched(finding) => "match: {describe_finding(finding)}"
+    :near_miss(finding) => "near miss: {describe_finding(finding)}"
+    :no_coverage(gaps, _) => "no coverage: {gaps.map(gap => clock_times(gap)).join(", ")}"
+  }
+}
+
+fn describe_finding(finding: Finding) -> Text {
+  Finding { file, window, limit, .. } = finding
+  "{window.level} dB against a limit of {limit}, {clock_times(window.span)}, in {file}"
+}
+
+fn clock_times(span: noisematch.Span) -> Text {
+  "{time.time_of_day(span.start)} to {time.time_of_day(span.end)}"
+}
+
+fn complaint(address: Str, heard: Str) -> Complaint {
+  Complaint { address, time: time.parse(heard) else panic("that's a time"), tolerance: 10m }
+}
+
+fn main() {
+  complaints = [
+    complaint("12 Mill Lane, Otley", "2026-11-06T23:15:00Z"),
+    complaint("14 Mill Lane, Otley", "2026-11-06T22:45:00Z"),
+    complaint("12 Mill Lane, Otley", "2026-11-06T23:55:00Z"),
+  ]
+
+  verdicts = noisematch.check_all(grants.readable("demo/logs"), complaints, 5m, limit_at)
+  for at, verdict in verdicts {
+    Console.print("{complaints[at].address}, at about {time.time_of_day(complaints[at].time)}")
+    Console.print("  {describe(verdict)}")
+  }
+}
