@@ -1,0 +1,58 @@
+// Checks 600 complaints against a month of one-second samples, on a real disk. Each night has a
+// party from 23:30 to 23:40 in true time, and the meter gains 8.64 seconds a day.
+import grants
+import io
+import noisematch { Complaint, Level, Verdict }
+import time
+
+const days = 30
+const deployed = Moment.from_seconds(1_793_491_200)  // 2026-11-01 00:00 UTC
+
+fn meter_time(seconds: Int) -> Text { time.format(deployed + seconds * 1s).trim_suffix("Z") }
+
+fn write_log(path: Path) {
+  io.save_with(path, durable: false, add => {
+    add("address,12 Mill Lane\ninterval,1s\n")
+    add("deployed,{meter_time(0)},{deployed}\n")
+    add("collected,{meter_time(days * 86_400 * 10_001 / 10_000)},{deployed + days * 24h}\n")
+    add("time,level\n")
+    for second in 0..days * 86_400 {
+      minute_of_day = second * 10_000 / 10_001 % 86_400 / 60
+      add("{meter_time(second)},{if 1410 <= minute_of_day < 1420 { "62.5" } else { "38.0" }}\n")
+    }
+  })
+}
+
+fn limit_at(_address: Str, _minute: Moment) -> Level { 45 }
+
+fn is_whole_party(verdict: Verdict) -> Bool {
+  verdict is :matched(finding)
+    and finding.window.level == 62.5
+    and time.time_of_day(finding.window.span.start + 2s).minute == 30
+}
+
+fn complaint_at(since_deployment: Duration, tolerance: Duration) -> Complaint {
+  Complaint { address: "12 Mill Lane", time: deployed + since_deployment, tolerance }
+}
+
+fn main() {
+  io.with_temp_folder(path => {
+    write_log("{path}/month.csv")
+    folder = grants.readable(path)
+
+    // There's one every hour, and the 24th of each day is at 23:30.
+    complaints = List.filled_by(600, hour => complaint_at(hour * 1h + 30m, 20m))
+    started = Clock.monotonic()
+    for hour, verdict in noisematch.check_all(folder, complaints, 5m, limit_at) {
+      is_right = if hour % 24 == 23 { is_whole_party(verdict) } else { verdict is :near_miss(_) }
+      if not is_right { panic("hour {hour} got {verdict}") }
+    }
+
+    Console.print("600 complaints: {Clock.monotonic() - started}")
+
+    restarted = Clock.monotonic()
+    verdict = noisematch.check(folder, complaint_at(0s, days * 24h), 5m, limit_at)
+    if not is_whole_party(verdict) { panic("the whole month got {verdict}") }
+    Console.print("a band of the whole month: {Clock.monotonic() - restarted}")
+  })
+}
