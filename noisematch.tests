@@ -135,3 +135,20 @@ test "a log that can't be read fails the check" {
   Disk.read_at_yielding.answer_next(:failed(:denied))
   expect verdict_on(complaint_at("23:12")) fails io.Error { path: "mill.csv", reason: :denied, .. }
 }
+
+test "a failure says which file and line to mend" {
+  Fs.write_file("mill.csv", mill_lane.replace("44.5", "44,5"))
+  _ = verdict_on(complaint_at("23:12")) catch e {
+    expect "{e}" == "mill.csv, line 7: this row should have 2 cells"
+    return
+  }
+
+  panic("the log was accepted")
+}
+
+test "a sample with no level is a gap, and not silence" {
+  Fs.write_file("mill.csv", mill_lane.replace(",58.2", each("", ",")))
+  expect verdict_on(complaint_at("23:10")) is :no_coverage([gap], some(closest))
+    and "{gap}" == "2026-11-06T23:10:00.000Z to 2026-11-06T23:11:00.000Z"
+    and closest.window.level == 44.5
+}
