@@ -14,3 +14,14 @@
 5. No exceedance is overlooked: if a window at that address overlaps the band and is above the limit, the complaint matches.
 6. No complaint is dismissed for a time that nobody measured, or because a log couldn't be read.
 7. The logs are never modified.
+
+## Other rules
+- A window that only touches the band, at either end, doesn't overlap it. A complaint with no tolerance is about its one moment.
+- A window's level is rounded to the nearest 0.01 dB before it's compared with the limit. A level at the limit isn't above it.
+- A window's length is counted on the meter's clock, so its true length differs by the drift.
+- A window never spans two logs, but several logs for one address can cover a band between them. If their meters disagree, an exceedance on either is a match.
+- Of windows that are equally far above or below their limits, the one in the first file by name is reported, and then the earliest.
+- Samples have to be in order and not overlap, so a log whose clock was put back is refused.
+- A damaged log fails the call if it might bear on a complaint: always if its addresses can't be read, for its addresses if its interval or marks are bad or missing, and for its addresses and dates if a sample is bad or the window doesn't fit its interval. In `check_all`, that fails the whole list.
+- An address that no log names has no coverage, and isn't a failure.
+- A link to a folder isn't followed.
