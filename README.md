@@ -9,7 +9,7 @@ import council/noisematch { Complaint, Level }
 import grants
 import time
 
-// It may read files or ask a zoning service, but it can't change anything.
+// It may read a zoning file, say, but it can't change anything.
 fn limit_at(_address: Str, _minute: Moment) -> Level { 45 }
 
 fn main() {
