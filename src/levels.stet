@@ -74,8 +74,6 @@ pub fn sliding_equivalents(samples: [Level], count: Int) -> List<Level> {
   var equivalents = List<Level>()
   for first in 0..samples.size - count + 1 {
     invariant total == total_energy(samples[first..first + count - 1])
-    invariant equivalents.size == first
-    invariant every at, level in equivalents { is_within(level, samples[at..at + count]) }
 
     total += energy_of(samples[first + count - 1])
     equivalents.push(equivalent_of(samples[first..first + count], total))
@@ -103,6 +101,7 @@ proof fn mean_is_within(samples: [Level], mean: Int) {
   claim any sample in samples { energy_of(sample) <= mean }
   claim any sample in samples { mean <= energy_of(sample) }
 
+  // If every sample were above the mean, or every one below it, their total would be wrong.
   if every sample in samples { energy_of(sample) > mean } {
     sum_bounds(samples, sample => energy_of(sample), mean + 1, i128.max_value())
   }

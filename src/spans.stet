@@ -13,9 +13,7 @@ pub spec fn Span.has(self, moment: Moment) -> Bool { @start <= moment < @end }
 pub fn Span.overlaps(self, other: Span) -> Bool {
   claim result == any moment: Moment { @has(moment) and other.has(moment) }
 
-  latest_start = max(@start, other.start)
-  prove if latest_start < min(@end, other.end) { @has(latest_start) and other.has(latest_start) }
-  latest_start < min(@end, other.end)
+  max(@start, other.start) < min(@end, other.end)
 }
 
 pub spec fn covers(spans: [Span], moment: Moment) -> Bool {

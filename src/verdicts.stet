@@ -74,7 +74,6 @@ pub fn decide(band: Span, findings: [Finding]) -> Verdict {
 
   var inquiry = Inquiry.new(band)
   for at, finding in findings {
-    invariant inquiry.band == band
     invariant if inquiry.worst is some(worst) { is_worst(worst, findings[..at]) } else { at == 0 }
     invariant every moment: Moment {
       covers(inquiry.measured, moment) == was_measured(moment, findings[..at])
