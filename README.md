@@ -2,7 +2,7 @@
 A Stet package that matches noise complaints to a folder of sound-meter logs. It corrects each meter's clock from the sync marks made at deployment and collection, works out equivalent levels (Leq) around the time of a complaint, and says whether the limit was exceeded.
 
 ## Using it
-Add the package with `stet add DIR council/noisematch`, and write `may use files.read` below its entry in package.stet. This program reads the sample log, if you copy demo/logs to its folder:
+Add the package with `stet add DIR council/noisematch`, and write `may use files.read` below its entry in package.stet. To try this program, copy demo/logs to its folder, and add `may read logs` to its own limits:
 
 ```stet
 import council/noisematch { Complaint, Level }
