@@ -1,3 +1,4 @@
+import file_details
 import system { FakeDisk }
 import ./src/helpers { utc }
 
@@ -69,6 +70,60 @@ test "logs are found in subfolders, and other files are left alone" {
   Fs.write_file("2026.csv/MILL.CSV", mill_lane)
   for name in ["2026.csv/._MILL.CSV", ".trash/mill.csv", "site.jpg"] { Fs.write_file(name, [0xff]) }
   expect verdict_on(complaint_at("23:12")) is :matched(found) and found.file == "2026.csv/MILL.CSV"
+}
+
+test "every log is read, however many there are and however deep they lie" {
+  names = List.filled_by(120, at => "{"_old/".repeat(at % 6)}{at}.csv")
+  for name in names { Fs.write_file(name, mill_lane.replace("12 Mill Lane", name)) }
+  Fs.write_file("0.csv.bak", [0xff])
+  complaints = names.map(name => complaint_at("23:12", address: name))
+  for at, verdict in check_all(grants.fake_folder().readable, complaints, 5m, (_, _) => 45) {
+    expect verdict is :matched(found) and found.file == names[at]
+  }
+}
+
+test "a hidden folder isn't entered, so it needn't be readable" {
+  Fs.write_file("mill.csv", mill_lane)
+  Fs.write_file(".Trashes/501/mill.csv", mill_lane)
+  Fs.denied.push(".Trashes/501")
+  expect verdict_on(complaint_at("23:12")) is :matched(_)
+}
+
+test "an empty log fails the check, since it could be anyone's" {
+  Fs.write_file("mill.csv", "")
+  expect verdict_on(complaint_at("23:12")) fails BadLog { file: "mill.csv", line: 1, .. }
+}
+
+test "a log that is a link is read" {
+  Fs.write_file("export.txt", mill_lane)
+  file_details.make_symlink("export.txt", "mill.csv")
+  expect verdict_on(complaint_at("23:12")) is :matched(found) and found.file == "mill.csv"
+}
+
+test "a link that leads nowhere, in a circle or out of the folder fails the check" {
+  Fs.write_file("quiet.csv", mill_lane.replace("58.2", "40.0"))
+  Fs.write_file("/tmp/outside.csv", mill_lane)
+  target: Path = each("gone.txt", "mill.csv", "/tmp/outside.csv")
+  file_details.make_symlink(target, "mill.csv")
+  expect verdict_on(complaint_at("23:12")) fails io.Error { path: "mill.csv", .. }
+}
+
+test "a link to a folder isn't followed" {
+  Fs.write_file(".withdrawn/mill.csv", mill_lane)
+  file_details.make_symlink(".withdrawn", "november")
+  expect verdict_on(complaint_at("23:12")) is :no_coverage(_, none)
+}
+
+test "a tie goes to the first file by name, and then to the earliest window" {
+  // Neither the order of writing nor the earlier noise in the other files may decide it.
+  Fs.write_file("c.csv", mill_lane.replace("44.5", "58.2"))
+  Fs.write_file("a/z.csv", mill_lane.replace("43.0", "58.2"))
+  Fs.write_file("b.csv", mill_lane.replace("44.5", "58.2"))
+  limit: Level = each(45, 60)
+  verdict = check(grants.fake_folder().readable, complaint_at("23:12", 10m), 5m, (_, _) => limit)
+  expect verdict is :matched(found) | :near_miss(found)
+    and found.file == "a/z.csv"
+    and found.window.meter_start.text() == "2026-11-06 23:15:00"
 }
 
 test "a damaged log fails only the complaints that it could bear on" {
