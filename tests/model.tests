@@ -1,14 +1,16 @@
 // Compares the package with a slow, plain model, on generated logs. Times here are in seconds.
 import grants
-import noisematch { Complaint, Level, Verdict }
+import noisematch { Complaint, Decibels, Finding, Level, MeterTime, Span, Verdict, Window }
 import system { FakeDisk }
 import time
 
 with Fs, Disk, FileInfo, FileControl = FakeDisk.new()
 
-table Site | address: Str {
-  mill     | "12 Mill Lane"
-  kiln     | "3 Kiln Row"
+// Each site's limits repeat minute by minute. They rise, fall, and peak for a single minute.
+table Site | address: Str   | limits: [Int; 5] {
+  mill     | "12 Mill Lane" | [55, 55, 45, 45, 50]
+  kiln     | "3 Kiln Row"   | [57, 44, 58, 44, 47]
+  yard     | "1 Mill Yard"  | [38, 47, 47, 60, 40]
 }
 
 table Sound | decibels: Int? {
@@ -18,16 +20,17 @@ table Sound | decibels: Int? {
   missing   | none
 }
 
+type Sites = List<Site> where 1 <= it.size <= 3
 type Sounds = List<Sound> where it.size <= 24
 type Gain = Int where -60 <= it <= 60
-type Start = Int where 0 <= it <= 200
-type When = Int where -20 <= it <= 400
-type Leeway = Int where 1 <= it <= 60
-type Count = Int where 1 <= it <= 3
+type Start = Int where -100 <= it <= 200
+type When = Int where -120 <= it <= 400
+type Leeway = Int where 0 <= it <= 400
+type Count = Int where 1 <= it <= 7
 
 // A meter is deployed at `deployed`, when its clock shows 5,000, and is collected 400 seconds
 // later. Its first sample starts 20 seconds before deployment.
-data Meter { site: Site, deployed: Start, gain: Gain, sounds: Sounds }
+data Meter { sites: Sites, deployed: Start, gain: Gain, sounds: Sounds }
 data Call { site: Site, time: When, tolerance: Leeway }
 type Meters = List<Meter> where it.size <= 4
 
@@ -39,7 +42,7 @@ fn stamp(second: Int) -> Text { time.format(Moment.from_seconds(second)) }
 
 fn log_of(meter: Meter) -> Text {
   var text = """
-    address,{meter.site.address}
+    {meter.sites.map(site => "address,{site.address}").join("\n")}
     interval,{interval}s
     deployed,{stamp(5000).trim_suffix("Z")},{stamp(meter.deployed)}
     collected,{stamp(5400 + meter.gain).trim_suffix("Z")},{stamp(meter.deployed + 400)}
@@ -55,14 +58,14 @@ fn log_of(meter: Meter) -> Text {
   text
 }
 
-fn limit(address: Str, second: Int) -> Int {
-  if address == "3 Kiln Row" { 57 } else if second < 120 { 55 } else { 45 }
+fn Site.limit(self, minute: Int) -> Level { Decibels(@limits[minute.floor_mod(5)]) }
+
+fn Meter.true_time(self, shown: Int) -> Moment {
+  Moment.from_seconds(@deployed) + (shown - 5000) * 400_000_000 / (400 + @gain) * 1us
 }
 
-data ModelWindow { start: F64, end: F64, level: F64 }
-
-fn windows_of(meter: Meter, count: Int) -> List<ModelWindow> {
-  var found = List<ModelWindow>()
+fn windows_of(meter: Meter, count: Int) -> List<Window> {
+  var found = List<Window>()
   for first in 0..=meter.sounds.size - count {
     levels = meter.sounds[first..first + count].filter_map(sound => sound.decibels)
     (from, to) = (sample_start(first), sample_start(first + count))
@@ -70,52 +73,78 @@ fn windows_of(meter: Meter, count: Int) -> List<ModelWindow> {
 
     var energy = 0.0
     for level in levels { energy += F64(10).pow(F64(level) / 10.0) }
-    found.push(ModelWindow {
-      start: F64(meter.deployed) + F64((from - 5000) * 400) / F64(400 + meter.gain),
-      end: F64(meter.deployed) + F64((to - 5000) * 400) / F64(400 + meter.gain),
-      level: 10.0 * (energy / F64(count)).log10(),
+    found.push(Window {
+      span: Span { start: meter.true_time(from), end: meter.true_time(to) },
+      meter_start: MeterTime(from * 1000),
+      level: Decibels.units(rounded(1000.0 * (energy / F64(count)).log10())),
     })
   }
 
   found
 }
 
-// The kind of verdict, and the greatest excess in hundredths of a decibel.
-fn modeled(meters: [Meter], call: Call, count: Int) -> (Text, Int?) {
-  (from, to) = (F64(call.time - call.tolerance), F64(call.time + call.tolerance))
-  windows = meters
-    .filter(meter => meter.site == call.site)
-    .flat_map(meter => windows_of(meter, count))
-    .filter(window => window.start < to and window.end > from)
+fn rounded(number: F64) -> Int { number.round().to_int() else panic("it's small") }
 
-  // These limits never rise, so a window's highest is the one at its start.
-  excess = windows
-    .map(window => {
-      whole((window.level * 100.0).round()) - 100 * limit(call.site.address, whole(window.start))
-    })
-    .max()
+fn highest_limit(site: Site, span: Span) -> Level {
+  var highest: Level = 0
+  for minute in -2..10 {
+    start = Moment.from_seconds(minute * 60)
+    if start < span.end and span.start < start + 1m { highest = max(highest, site.limit(minute)) }
+  }
 
-  // A gap can only begin at the start of the band or at the end of a window.
-  has_gap = ([from] + windows.map(window => window.end)).any(
-    at => at < to and not windows.any(window => window.start <= at < window.end)
-  )
-
-  if excess is some(most) and most > 0 { return ("match", excess) }
-  (if has_gap { "no coverage" } else { "near miss" }, excess)
+  highest
 }
 
-fn whole(number: F64) -> Int { number.to_int() else panic("it's small") }
+// Cuts the band at both ends of every window, and joins the pieces that no window has.
+fn gaps_of(band: Span, spans: [Span]) -> List<Span> {
+  edges = ([band.start, band.end] + spans.flat_map(span => [span.start, span.end]))
+    .filter(edge => band.start <= edge <= band.end)
+    .sorted()
 
-fn summary(verdict: Verdict) -> (Text, Int?) {
-  match verdict {
-    :matched(found) => ("match", found.excess().units)
-    :near_miss(found) => ("near miss", found.excess().units)
-    :no_coverage(_, closest) => ("no coverage", closest.map(found => found.excess().units))
+  var gaps = List<Span>()
+  for at in 1..edges.size {
+    (start, end) = (edges[at - 1], edges[at])
+    if start == end or spans.any(span => span.start <= start < span.end) { continue }
+    if edit gaps.last() is some(gap) and gap.end == start {
+      gap.end = end
+    } else {
+      gaps.push(Span { start, end })
+    }
   }
+
+  gaps
+}
+
+fn excess(finding: Finding) -> Int { finding.window.level.units - finding.limit.units }
+
+fn modeled(meters: [Meter], call: Call, count: Int) -> Verdict {
+  start = Moment.from_seconds(call.time - call.tolerance)
+  band = Span { start, end: start + if call.tolerance == 0 { 1us } else { call.tolerance * 2s } }
+
+  // These are in the order of their files' names, and then of time.
+  var findings = List<Finding>()
+  for index, meter in meters {
+    for window in windows_of(meter, count) {
+      if meter.sites.has(call.site) and window.span.start < band.end and window.span.end > start {
+        limit = highest_limit(call.site, window.span)
+        drift_per_day = meter.gain * 24h / 400
+        findings.push(Finding { file: "{index}.csv", drift_per_day, window, limit })
+      }
+    }
+  }
+
+  gaps = gaps_of(band, findings.map(finding => finding.window.span))
+  worst = findings.first_where(one => findings.all(other => excess(other) <= excess(one)))
+    else return :no_coverage(gaps, none)
+
+  if excess(worst) > 0 { return :matched(worst) }
+  if gaps.is_empty() { :near_miss(worst) } else { :no_coverage(gaps, worst) }
 }
 
 fn limit_at(address: Str, minute: Moment) -> Level {
-  noisematch.Decibels(limit(address, minute.seconds()))
+  site = Site.all.first_where(site => site.address == address) else panic("{address} isn't a site")
+  if minute.micros() % 60_000_000 != 0 { panic("{minute} isn't the start of a minute") }
+  site.limit(minute.seconds() / 60)
 }
 
 fn complaint_of(call: Call) -> Complaint {
@@ -123,32 +152,64 @@ fn complaint_of(call: Call) -> Complaint {
   Complaint { address: call.site.address, time: time_heard, tolerance: call.tolerance * 1s }
 }
 
-test "every verdict is the model's" (meters: Meters, calls: List<Call>, count: Count) {
+// Writes the meters' logs, and expects each call to get the model's verdict.
+fn checked(meters: [Meter], calls: [Call], count: Int) -> List<Verdict> {
   for index, meter in meters { Fs.write_file("{index}.csv", log_of(meter)) }
   folder = grants.fake_folder()
   window = count * interval * 1s
   verdicts = noisematch.check_all(folder.readable, calls.map(complaint_of), window, limit_at)
 
-  expect verdicts.map(summary) == calls.map(call => modeled(meters, call, count))
+  expect verdicts.size == calls.size
+  for at, call in calls {
+    expect (call, verdicts[at]) == (call, modeled(meters, call, count))
+  }
+
+  verdicts
+}
+
+fn has_every_kind(verdicts: [Verdict]) -> Bool {
+  verdicts.any(verdict => verdict is :matched(_))
+    and verdicts.any(verdict => verdict is :near_miss(_))
+    and verdicts.any(verdict => verdict is :no_coverage(_, _))
+}
+
+test "every verdict is the model's" (meters: Meters, calls: List<Call>, count: Count) {
+  verdicts = checked(meters, calls, count)
+  folder = grants.fake_folder()
+  window = count * interval * 1s
   for at, call in calls {
     expect noisematch.check(folder.readable, complaint_of(call), window, limit_at) == verdicts[at]
   }
 }
 
-// Generated logs are mostly short, so this sweeps across two long ones that overlap.
+// Generated logs are mostly short, so the rest of these tests sweep across long ones.
+const pattern: List<Sound> = [:quiet, :quiet, :quiet, :missing, :quiet, :traffic, :party, :quiet]
+
+// A call from every site, every seven seconds.
+fn calls_throughout(tolerance: Leeway) -> List<Call> {
+  Site.all.flat_map(site => List.filled_by(75, at => Call { site, time: at * 7 - 120, tolerance }))
+}
+
 test "two meters at one address fill each other's gaps" {
-  pattern: List<Sound> = [:quiet, :quiet, :quiet, :missing, :quiet, :traffic, :party, :quiet]
   sounds = pattern + pattern + pattern
   meters = [
-    Meter { site: :mill, deployed: 0, gain: 7, sounds },
-    Meter { site: :mill, deployed: 130, gain: -11, sounds },
+    Meter { sites: [:mill], deployed: 0, gain: 7, sounds },
+    Meter { sites: [:mill], deployed: 130, gain: -11, sounds },
   ]
 
-  for index, meter in meters { Fs.write_file("{index}.csv", log_of(meter)) }
   calls = List.filled_by(420, at => Call { site: :mill, time: at - 20, tolerance: 9 })
-  folder = grants.fake_folder()
-  found = noisematch.check_all(folder.readable, calls.map(complaint_of), 40s, limit_at).map(summary)
+  expect has_every_kind(checked(meters, calls, 2))
+}
 
-  expect found == calls.map(call => modeled(meters, call, 2))
-  expect Set.of(found.map(pair => pair.0)).size == 3
+test "neighbors who share a meter are each held to their own limits, as those change" {
+  sounds = pattern + pattern + pattern
+  meter = Meter { sites: [:mill, :kiln, :yard], deployed: -70, gain: each(0, -11), sounds }
+  expect has_every_kind(checked([meter], calls_throughout(each(0, 45)), each(1, 2, 7)))
+}
+
+test "an exceedance is found however many gaps come before it" {
+  var sounds = List.filled_by(21, at => if at % 2 == 0 { Sound.missing } else { :quiet })
+  sounds[each(0..10) * 2 + 1] = :party
+  meter = Meter { sites: [:mill, :kiln, :yard], deployed: 0, gain: 7, sounds }
+  expect checked([meter], calls_throughout(each(5, 400)), 1).any(verdict => verdict is :matched(_))
 }
