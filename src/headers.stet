@@ -43,7 +43,7 @@ pub fn Header.has_address(self, address: Str) -> Bool { @addresses.has(address_k
 
 // Ignores case, commas and spacing, and nothing else, since a looser match could blame a neighbor.
 fn address_key(address: Str) -> Text {
-  unicode.name_key(address).replace(",", " ").words().list().join(" ")
+  unicode.words(unicode.name_key(address).replace(",", " ")).join(" ")
 }
 
 pub fn Header.settings(self) -> Settings {

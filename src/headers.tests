@@ -42,6 +42,20 @@ test is_covered {
   ""                      => false
 }
 
+fn is_same_address(logged: Str, given: Str) -> Bool {
+  header_of("address,{logged}\naddress,,\naddress,\",\"\ntime,level").has_address(given)
+}
+
+test is_same_address {
+  "4 Rue de l'Église", "4 RUE DE L'ÉGLISE" => true
+  "4 Café Row", "4 Cafe\u{301}\u{a0}Row"   => true
+  "1-2 Mill Lane", "12 Mill Lane"          => false
+  "1/2 Mill Lane", "12 Mill Lane"          => false
+  "1 2 Mill Lane", "12 Mill Lane"          => false
+  "12A Mill Lane", "12 Mill Lane"          => false
+  "12 Mill Lane", ""                       => false
+}
+
 // What's wrong with the sample, and on which line, once some of its text is replaced.
 fn fault_after(before: Str, after: Str) -> (Int, Problem)? {
   _ = header_of(sample.replace(before, after)).settings() catch BadLog(bad) {
