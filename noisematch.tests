@@ -44,6 +44,11 @@ test "the band has to overlap the window, and not just touch it" {
   expect verdict_on(complaint_at("23:08", 2m)) is :near_miss(_)
   expect verdict_on(complaint_at("23:08", 2m + 1us)) is :matched(_)
   expect verdict_on(complaint_at("23:10", 0s)) is :matched(_)
+
+  // The meter runs fast, so its five minutes end a little early.
+  since_end = utc("2026-11-06 23:15:00") - utc("2026-11-06 23:14:59.791811")
+  expect verdict_on(complaint_at("23:15", since_end)) is :near_miss(_)
+  expect verdict_on(complaint_at("23:15", since_end + 1us)) is :matched(_)
 }
 
 test "another address, another time and an empty folder have no coverage" {
@@ -153,6 +158,9 @@ test "a log whose samples can't make up the window is refused" {
     line: 2,
     problem: :window_does_not_fit(_, _),
   }
+
+  later = Complaint { ..complaint_at("23:12"), time: utc("2026-12-01 00:00:00") }
+  expect verdict_on(later, window) is :no_coverage(_, none)
 }
 
 data NotZoned { address: Text }
@@ -163,6 +171,27 @@ test "the lookup gets the complaint's address, and its failure reaches the calle
   expect check(grants.fake_folder().readable, complaint, 5m, (address, _) => fail NotZoned {
     address,
   }) fails NotZoned { address: "12 MILL LANE" }
+}
+
+test "the lookup's failure for any one minute fails the check, even after a match" {
+  Fs.write_file("mill.csv", mill_lane)
+  unzoned = utc("2026-11-06 23:10:00") + each(0..10) * 1m
+  expect check(grants.fake_folder().readable, complaint_at("23:15"), 5m, (address, minute) => {
+    if minute == unzoned { fail NotZoned { address } }
+    45
+  }) fails NotZoned { .. }
+}
+
+test "one damaged log fails a whole list, even after a match" {
+  Fs.write_file("a.csv", mill_lane)
+  damaged = each("12 Mill Lane", "3 Kiln Row")
+  Fs.write_file("b.csv", mill_lane.replace("12 Mill Lane", damaged).replace("40.0", "loud"))
+  complaints = [complaint_at("23:12"), complaint_at("23:12", address: "3 Kiln Row")]
+  expect check_all(grants.fake_folder().readable, complaints, 5m, (_, _) => 45) fails BadLog {
+    file: "b.csv",
+    line: 10,
+    ..,
+  }
 }
 
 test "a failing disk never changes a verdict, and nothing is written to it" {

@@ -1,3 +1,4 @@
+import io
 import system { FakeDisk }
 
 with Fs, Disk, FileInfo, FileControl = FakeDisk.new()
@@ -22,6 +23,15 @@ test "a file that a spreadsheet saved is read" {
 test "rows are whole across the ends of chunks" {
   found = rows_of("0123456789,abcdefghi\n".repeat(4000))
   expect found == List.filled_by(4000, at => "{at + 1}: 0123456789|abcdefghi")
+}
+
+test "a read that fails partway through a file isn't taken for its end" {
+  Fs.write_file("log.csv", "0123456789,abcd\n".repeat(chunk_bytes))
+  folder = grants.fake_folder()
+  var rows = Rows.new(folder.readable, "log.csv")
+  for _ in 0..chunk_bytes / 16 { expect rows.next() }
+  Disk.read_at_yielding.answer_next(:failed(:denied))
+  expect rows.next() fails io.Error { reason: :denied, .. }
 }
 
 test "broken CSV is refused, with its line" {

@@ -30,6 +30,13 @@ test "only samples that are wholly between the marks are kept" {
   expect runs_of(["09.999,90", "19.001,90"]).is_empty()
 }
 
+test "a sample that isn't used is still checked" {
+  expect runs_of(["12,", "11,40"]) fails BadLog { line: 2, problem: :sample_out_of_order, .. }
+  expect runs_of(["21,40", "15,90"]) fails BadLog { line: 2, problem: :sample_out_of_order, .. }
+  expect runs_of(["21,40", "22,loud"]) fails BadLog { line: 2, problem: :bad_level(_), .. }
+  expect runs_of(["05,loud"]) fails BadLog { line: 1, problem: :bad_level(_), .. }
+}
+
 // What's wrong with a row that follows a good one.
 fn fault_in(line: Str) -> Problem? {
   _ = runs_of(["12,40", line]) catch BadLog(bad) {
