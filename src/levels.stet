@@ -31,8 +31,14 @@ fn energy_at_half_step(step: Int) -> i128 {
 
 fn energy_of(level: Level) -> i128 { scale.energies[2 * level.units] }
 
-// The level that is nearest to an energy.
+// Whether an energy is within half of a hundredth of a decibel of a level.
+spec fn is_nearest(level: Level, energy: Int) -> Bool {
+  (level == 0 or scale.energies[2 * level.units - 1] <= energy)
+    and (level == 200 or energy < scale.energies[2 * level.units + 1])
+}
+
 fn level_of(energy: i128) -> Level {
+  claim is_nearest(result, energy)
   claim every level: Level {
     (energy < energy_of(level) or result >= level)
       and (energy > energy_of(level) or result <= level)
@@ -57,12 +63,18 @@ pub spec fn is_within(level: Level, samples: [Level]) -> Bool {
   (any sample in samples { sample <= level }) and (any sample in samples { level <= sample })
 }
 
+// Whether a level is that of the samples' mean energy.
+pub spec fn is_equivalent(level: Level, samples: [Level]) -> Bool {
+  samples.size > 0 and is_nearest(level, total_energy(samples) / samples.size)
+}
+
 // The equivalent level of each `count` samples in a row, in the order of their first samples.
 pub fn sliding_equivalents(samples: [Level], count: Int) -> List<Level> {
   require 1 <= count <= samples.size
 
   claim result.size == samples.size - count + 1
   claim every first, level in result { is_within(level, samples[first..first + count]) }
+  claim every first, level in result { is_equivalent(level, samples[first..first + count]) }
 
   var total: i128 = 0
   for at, sample in samples[..count - 1] {
@@ -88,7 +100,7 @@ spec fn total_energy(samples: [Level]) -> Int { samples.sum(sample => energy_of(
 fn equivalent_of(samples: [Level], total: i128) -> Level {
   proved require samples.size > 0 and total == total_energy(samples)
 
-  claim is_within(result, samples)
+  claim is_within(result, samples), is_equivalent(result, samples)
 
   mean = total / samples.size
   proof mean_is_within(samples, mean)

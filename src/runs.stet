@@ -1,7 +1,7 @@
 // A run is some samples that follow one another with no gap. A window is a whole number of a run's
 // samples, so its level is all measured, and none of it is estimated.
 import ./drift { Correction, MeterTime }
-import ./levels { Level, is_within, sliding_equivalents }
+import ./levels { Level, is_equivalent, is_within, sliding_equivalents }
 import ./spans { Span }
 
 // How long each sample lasts, in milliseconds on the meter's clock.
@@ -31,6 +31,11 @@ fn Run.true_time(self, samples_before: Int) -> Moment { @clock.correct(@raw_time
 
 // The true time that `count` samples took, starting with the one at index `first`.
 pub fn Run.span_of(self, first: Int, count: Int) -> Span {
+  require 0 <= first < first + count <= @samples.size
+
+  claim result.start == @clock.correct(@raw_time(first))
+  claim result.end == @clock.correct(@raw_time(first + count))
+
   Span { start: @true_time(first), end: @true_time(first + count) }
 }
 
@@ -42,7 +47,7 @@ pub fn Run.windows(self, band: Span, count: Int) -> List<Window> {
   claim every window in result { window.span.overlaps(band) and @has_window(window, count) }
   claim every first in 0..=@samples.size - count {
     if @span_of(first, count).overlaps(band) {
-      any window in result { window.span == @span_of(first, count) }
+      any window in result { @is_window_at(window, first, count) }
     }
   }
 
@@ -58,13 +63,18 @@ pub fn Run.windows(self, band: Span, count: Int) -> List<Window> {
   })
 }
 
-// Whether a window has the corrected times of `count` samples in a row, and a level that is neither
-// below the quietest of them nor above the loudest.
 pub spec fn Run.has_window(self, window: Window, count: Int) -> Bool {
-  any first in 0..=@samples.size - count {
-    window.span == @span_of(first, count)
-      and is_within(window.level, @samples[first..first + count])
-  }
+  any first in 0..=@samples.size - count { @is_window_at(window, first, count) }
+}
+
+// Whether a window has the times of the `count` samples from index `first`, and their equivalent
+// level, which is neither below the quietest of them nor above the loudest.
+pub spec fn Run.is_window_at(self, window: Window, first: Int, count: Int) -> Bool {
+  0 <= first < first + count <= @samples.size
+    and window.span == @span_of(first, count)
+    and window.meter_start == @raw_time(first)
+    and is_equivalent(window.level, @samples[first..first + count])
+    and is_within(window.level, @samples[first..first + count])
 }
 
 // An edge is the start of a sample, or the end of the last. Counts those at or before a moment.
