@@ -5,13 +5,41 @@ import ./spans { Span }
 
 pub type Limits { first_minute: Int, by_minute: List<Level> }
 
+// Whether a limit is the highest that the lookup gives for the minutes that a span touches.
+pub spec fn is_limit_for<E>(
+  limit: Level,
+  span: Span,
+  limit_at: fn(Moment) -> Level fails E,
+) -> Bool {
+  minutes = (minute_of(span.start), minute_of(span.end - 1us))
+  (every minute in minutes.0..=minutes.1 {
+    limit_at(start_of(minute)) returns given and given <= limit
+  })
+    and (any minute in minutes.0..=minutes.1 {
+      limit_at(start_of(minute)) returns given and given == limit
+    })
+}
+
 // Asks for the limit at the start of each minute that a span touches.
 pub fn Limits.fetch<E>(span: Span, limit_at: readonly fn(Moment) -> Level fails E) -> Limits
     fails E {
+  claim if succeeds {
+    every window: Span {
+      if span.start <= window.start < window.end <= span.end {
+        is_limit_for(result.during(window), window, limit_at)
+      }
+    }
+  }
+
   first_minute = minute_of(span.start)
   var by_minute = List<Level>()
   for minute in first_minute..=minute_of(span.end - 1us) {
-    by_minute.push(limit_at(Moment.from_seconds(minute * 60)))
+    invariant by_minute.size == minute - first_minute
+    invariant every at, limit in by_minute {
+      limit_at(start_of(first_minute + at)) returns given and given == limit
+    }
+
+    by_minute.push(limit_at(start_of(minute)))
   }
 
   Limits { first_minute, by_minute }
@@ -35,4 +63,14 @@ pub fn Limits.during(self, window: Span) -> Level {
 
 spec fn Limits.at(self, moment: Moment) -> Level { @by_minute[minute_of(moment) - @first_minute] }
 
-fn minute_of(moment: Moment) -> Int { moment.micros().floor_div(60_000_000) }
+fn minute_of(moment: Moment) -> Int {
+  claim result * 60_000_000 <= moment.micros() < (result + 1) * 60_000_000
+
+  moment.micros().floor_div(60_000_000)
+}
+
+fn start_of(minute: Int) -> Moment {
+  claim result.micros() == minute * 60_000_000
+
+  Moment.from_seconds(minute * 60)
+}
