@@ -30,23 +30,35 @@ pub type Verdict =
 // What has been found out about one complaint so far.
 pub type Inquiry {
   pub readonly band: Span,
-  pub readonly worst: Finding? = none,
-  pub readonly measured: List<Span> = [],
+  pub readonly findings: ProofOnly<List<Finding>> = proof_only([]),  // all that were added
+  worst: Finding? = none,
+  measured: List<Span> = [],
 }
-  claim if @worst is some(finding) { finding.window.span.overlaps(@band) }
+  claim every finding in @findings { finding.window.span.overlaps(@band) }
+  claim is_worst(@worst, @findings)
+  claim every moment: Moment { covers(@measured, moment) == was_measured(moment, @findings) }
 
-pub fn Inquiry.new(band: Span) -> Inquiry { Inquiry { band } }
+pub fn Inquiry.new(band: Span) -> Inquiry {
+  claim result.band == band, result.findings.is_empty()
+
+  Inquiry { band }
+}
 
 // Of two findings with the same excess, the first is kept.
 pub fn Inquiry.add(edit self, take finding: Finding) {
   proved require finding.window.span.overlaps(@band)
 
+  claim @band == old @band, @findings == old @findings + [finding]
+
+  @findings = proof_only(@findings + [finding])
   include(edit @measured, finding.window.span)
   if @worst is some(worst) and worst.excess() >= finding.excess() { return }
   @worst = finding
 }
 
 pub fn Inquiry.verdict(self) -> Verdict {
+  claim follows_from(result, @band, @findings)
+
   if @worst is some(worst) and worst.excess() > 0 { return :matched(worst) }
 
   gaps = gaps_in(@band, @measured)
@@ -54,39 +66,29 @@ pub fn Inquiry.verdict(self) -> Verdict {
   :no_coverage(gaps, @worst)
 }
 
-// The rules for a verdict, whatever windows are added and in whatever order. Only proofs and tests
-// call this.
-pub fn decide(band: Span, findings: [Finding]) -> Verdict {
-  require every finding in findings { finding.window.span.overlaps(band) }
-
-  claim (result is :matched(_)) == any finding in findings { finding.window.level > finding.limit }
-  claim match result {
-    :matched(worst) => is_worst(worst, findings) and worst.window.level > worst.limit
-    :near_miss(closest) => is_worst(closest, findings) and every moment: Moment {
-      if band.has(moment) { was_measured(moment, findings) }
-    }
-    :no_coverage(gaps, _) => (findings.is_empty() or not gaps.is_empty())
-      and (every gap in gaps { gap.start < gap.end })
-      and every moment: Moment {
-        covers(gaps, moment) == (band.has(moment) and not was_measured(moment, findings))
+// The rules for a verdict on a band, given the findings that overlap it.
+pub spec fn follows_from(verdict: Verdict, band: Span, findings: [Finding]) -> Bool {
+  (verdict is :matched(_)) == (any finding in findings { finding.window.level > finding.limit })
+    and match verdict {
+      :matched(worst) => is_worst(worst, findings) and worst.window.level > worst.limit
+      :near_miss(closest) => is_worst(closest, findings) and every moment: Moment {
+        if band.has(moment) { was_measured(moment, findings) }
       }
-  }
-
-  var inquiry = Inquiry.new(band)
-  for at, finding in findings {
-    invariant if inquiry.worst is some(worst) { is_worst(worst, findings[..at]) } else { at == 0 }
-    invariant every moment: Moment {
-      covers(inquiry.measured, moment) == was_measured(moment, findings[..at])
+      :no_coverage(gaps, closest) => is_worst(closest, findings)
+        and (findings.is_empty() or not gaps.is_empty())
+        and (every gap in gaps { gap.start < gap.end })
+        and every moment: Moment {
+          covers(gaps, moment) == (band.has(moment) and not was_measured(moment, findings))
+        }
     }
-
-    inquiry.add(finding)
-  }
-
-  inquiry.verdict()
 }
 
-spec fn is_worst(worst: Finding, findings: [Finding]) -> Bool {
-  findings.has(worst) and every other in findings { other.excess() <= worst.excess() }
+// Whether a finding is the first of those with the greatest excess, or there are none.
+spec fn is_worst(chosen: Finding?, findings: [Finding]) -> Bool {
+  worst = chosen else return findings.is_empty()
+  (every other in findings { other.excess() <= worst.excess() }) and any at, finding in findings {
+    finding == worst and every earlier in findings[..at] { earlier.excess() < worst.excess() }
+  }
 }
 
 spec fn was_measured(moment: Moment, findings: [Finding]) -> Bool {

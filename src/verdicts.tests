@@ -9,6 +9,12 @@ fn finding(from: Int, to: Int, level: Level, limit: Level = 45) -> Finding {
   Finding { file: "log.csv", drift_per_day: 0s, window, limit }
 }
 
+fn decide(band: Span, findings: [Finding]) -> Verdict {
+  var inquiry = Inquiry.new(band)
+  for one in findings { inquiry.add(one) }
+  inquiry.verdict()
+}
+
 test "a level has to be above the limit, and not just at it" {
   expect decide(span(0, 10), [finding(0, 10, 45.01)]) == :matched(finding(0, 10, 45.01))
   expect decide(span(0, 10), [finding(0, 10, 45)]) == :near_miss(finding(0, 10, 45))
