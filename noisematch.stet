@@ -8,7 +8,7 @@ import io
 import ./src/drift
 import ./src/headers { Header }
 import ./src/levels
-import ./src/limits { Limits }
+import ./src/limits { Limits, is_limit_for }
 import ./src/problems
 import ./src/rows { Rows }
 import ./src/runs
@@ -108,7 +108,7 @@ data MeterLog {
   concerns: List<Int>,  // the positions of the complaints that it bears on
   samples_per_window: Int,
   runs: List<runs.Run>,
-}
+} where samples_per_window >= 1
 
 // Returns none, without reading any samples, if the log bears on none of the complaints.
 fn read_log(edit rows: Rows, complaints: [Complaint], window: WindowLength) -> MeterLog? {
@@ -129,22 +129,75 @@ fn read_log(edit rows: Rows, complaints: [Complaint], window: WindowLength) -> M
   MeterLog { file: rows.file, concerns, samples_per_window, runs: read_runs(edit rows, settings) }
 }
 
+// Adds a finding for each of the log's windows that overlaps the inquiry's band.
 fn MeterLog.add_findings<E>(
   self,
   edit inquiry: Inquiry,
   limit_at: readonly fn(Moment) -> Level fails E,
 ) fails E {
   claim inquiry.band == old inquiry.band
+  claim every finding in old inquiry.findings { inquiry.findings.has(finding) }
+  claim if succeeds { @is_all_in(inquiry.findings, inquiry.band) }
+  claim if succeeds {
+    every finding in inquiry.findings {
+      (old inquiry.findings).has(finding)
+        or (@shows(finding) and is_limit_for(finding.limit, finding.window.span, limit_at))
+    }
+  }
 
-  for run in @runs {
+  for done, run in @runs {
+    invariant every finding in old inquiry.findings { inquiry.findings.has(finding) }
+    invariant every earlier in @runs[..done] {
+      @has_run_in(earlier, inquiry.findings, inquiry.band)
+    }
+
+    invariant every finding in inquiry.findings {
+      (old inquiry.findings).has(finding)
+        or (@shows(finding) and is_limit_for(finding.limit, finding.window.span, limit_at))
+    }
+
     windows = run.windows(inquiry.band, @samples_per_window)
     if windows.is_empty() { continue }
 
     whole = Span { start: windows[0].span.start, end: windows[windows.size - 1].span.end }
     limits = Limits.fetch(whole, limit_at)
     drift_per_day = run.clock.drift_per_day()
-    for window in windows {
+    spec before = inquiry.findings
+    for at, window in windows {
+      invariant inquiry.findings.size == before.size + at
+        and inquiry.findings[..before.size] == before
+      invariant every i in 0..at {
+        finding = inquiry.findings[before.size + i]
+        finding.window == windows[i]
+          and finding.file == @file
+          and @shows(finding)
+          and is_limit_for(finding.limit, finding.window.span, limit_at)
+      }
+
       inquiry.add(Finding { file: @file, drift_per_day, window, limit: limits.during(window.span) })
+    }
+  }
+}
+
+// Whether a finding names this log, and has one of its windows and its meter's drift.
+spec fn MeterLog.shows(self, finding: Finding) -> Bool {
+  finding.file == @file and any run in @runs {
+    run.has_window(finding.window, @samples_per_window)
+      and finding.drift_per_day == run.clock.drift_per_day()
+  }
+}
+
+// Whether there's a finding for each of this log's windows that overlaps a band.
+spec fn MeterLog.is_all_in(self, findings: [Finding], band: Span) -> Bool {
+  every run in @runs { @has_run_in(run, findings, band) }
+}
+
+spec fn MeterLog.has_run_in(self, run: runs.Run, findings: [Finding], band: Span) -> Bool {
+  every first in 0..=run.samples.size - @samples_per_window {
+    if run.span_of(first, @samples_per_window).overlaps(band) {
+      any finding in findings {
+        finding.file == @file and run.is_window_at(finding.window, first, @samples_per_window)
+      }
     }
   }
 }

@@ -1,6 +1,6 @@
 // A run is some samples that follow one another with no gap. A window is a whole number of a run's
 // samples, so its level is all measured, and none of it is estimated.
-import ./drift { Correction, MeterTime }
+import ./drift { Correction, MeterTime, corrected_times_increase }
 import ./levels { Level, is_equivalent, is_within, sliding_equivalents }
 import ./spans { Span }
 
@@ -45,6 +45,11 @@ pub fn Run.windows(self, band: Span, count: Int) -> List<Window> {
   require count >= 1
 
   claim every window in result { window.span.overlaps(band) and @has_window(window, count) }
+  claim every window in result {
+    result[0].span.start <= window.span.start
+      and window.span.end <= result[result.size - 1].span.end
+  }
+
   claim every first in 0..=@samples.size - count {
     if @span_of(first, count).overlaps(band) {
       any window in result { @is_window_at(window, first, count) }
@@ -54,6 +59,14 @@ pub fn Run.windows(self, band: Span, count: Int) -> List<Window> {
   from = max(@count_edges_through(band.start) - count, 0)
   to = min(@count_edges_through(band.end - 1us), @samples.size - count + 1)
   if band.start >= band.end or from >= to { return [] }
+
+  prove every first in from..to {
+    @span_of(from, count).start <= @span_of(first, count).start
+      and @span_of(first, count).end <= @span_of(to - 1, count).end
+  } by {
+    edges_are_in_order(self, from, first)
+    edges_are_in_order(self, first + count, to - 1 + count)
+  }
 
   levels = sliding_equivalents(@samples[from..to + count - 1], count)
   List.filled_by(to - from, at => Window {
@@ -94,4 +107,14 @@ fn Run.count_edges_through(self, moment: Moment) -> Int {
   }
 
   low
+}
+
+proof fn edges_are_in_order(run: Run, earlier: Int, later: Int) {
+  require 0 <= earlier <= later <= run.samples.size
+
+  claim run.true_time(earlier) <= run.true_time(later)
+
+  if earlier < later {
+    corrected_times_increase(run.clock, run.raw_time(earlier), run.raw_time(later))
+  }
 }
