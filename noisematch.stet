@@ -14,7 +14,7 @@ import ./src/rows { Rows }
 import ./src/runs
 import ./src/samples { read_runs }
 import ./src/spans
-import ./src/verdicts { Inquiry }
+import ./src/verdicts { Inquiry, follows_from }
 
 pub type Decibels = levels.Decibels
 pub type Level = levels.Level
@@ -51,6 +51,14 @@ pub fn check<E>(
   limit_at: readonly fn(Str, Moment) -> Level fails E,
 ) -> Verdict fails E | BadLog | io.Error uses files.read {
   claim if succeeds { is_supported(result, complaint) }
+  claim if succeeds {
+    any evidence: Evidence {
+      follows_from(result, complaint.band(), evidence.findings)
+        and are_the_windows_read(evidence.findings, 0, complaint.band())
+        and are_held_to(evidence.findings, complaint.address, limit_at)
+    }
+  }
+
   claim never uses files except [files.read]
 
   check_all(folder, [complaint], window, limit_at)[0]
@@ -68,18 +76,83 @@ pub fn check_all<E>(
       and every at, verdict in result { is_supported(verdict, complaints[at]) }
   }
 
+  // Each verdict follows from all of the windows in the logs that were read for its complaint.
+  // - It covers a lookup that only computes. One that reads a file, say, is only tested.
+  claim if succeeds {
+    every at, verdict in result {
+      any evidence: Evidence {
+        follows_from(verdict, complaints[at].band(), evidence.findings)
+          and are_the_windows_read(evidence.findings, at, complaints[at].band())
+          and are_held_to(evidence.findings, complaints[at].address, limit_at)
+      }
+    }
+  }
+
   claim never uses files except [files.read]
 
   var inquiries = complaints.map(complaint => Inquiry.new(complaint.band()))
   for file in list_logs(folder) {
-    var rows = Rows.new(folder, file)
-    log = read_log(edit rows, complaints, window) else continue
-    for at in log.concerns {
-      log.add_findings(edit inquiries[at], minute => limit_at(complaints[at].address, minute))
+    invariant inquiries.size == complaints.size
+    invariant every at, inquiry in inquiries {
+      inquiry.band == complaints[at].band()
+        and are_the_windows_read(inquiry.findings, at, complaints[at].band())
+        and are_held_to(inquiry.findings, complaints[at].address, limit_at)
+    }
+
+    log = read_log(folder, file, complaints, window) else continue
+    spec before = inquiries
+    for done, at in log.concerns {
+      invariant inquiries.size == complaints.size
+      invariant every i, inquiry in inquiries { inquiry.band == complaints[i].band() }
+      invariant every i, inquiry in inquiries {
+        every finding in before[i].findings { inquiry.findings.has(finding) }
+      }
+
+      invariant every i in log.concerns[..done] {
+        log.is_all_in(inquiries[i].findings, inquiries[i].band)
+      }
+
+      invariant every i, inquiry in inquiries {
+        every finding in inquiry.findings {
+          before[i].findings.has(finding)
+            or (log.concerns.has(i)
+              and log.shows(finding)
+              and is_limit_for(finding.limit, finding.window.span, complaints[i].address, limit_at))
+        }
+      }
+
+      log.add_findings(edit inquiries[at], complaints[at].address, limit_at)
     }
   }
 
   inquiries.map(inquiry => inquiry.verdict())
+}
+
+// The findings on one complaint. The code keeps only the worst of them.
+spec data Evidence { findings: List<Finding> }
+
+// Whether the findings are all of the windows that overlap a band, and nothing else, from the logs
+// that bear on the complaint at position `at`.
+spec fn are_the_windows_read(findings: [Finding], at: Int, band: Span) -> Bool {
+  (every read_log returned found {
+    if found is some(log) and log.concerns.has(at) { log.is_all_in(findings, band) }
+  })
+    and every finding in findings {
+      finding.window.span.overlaps(band) and any read_log returned found {
+        found is some(log) and log.concerns.has(at) and log.shows(finding)
+      }
+    }
+}
+
+// Whether each finding has the limit that the lookup gives for this address and its own minutes.
+spec fn are_held_to<E>(
+  findings: [Finding],
+  address: Str,
+  limit_at: fn(Str, Moment) -> Level fails E,
+) -> Bool {
+  every finding in findings {
+    is_limit_for(finding.limit, finding.window.span, address, limit_at)
+  }
 }
 
 // A match has a window that is above its limit, and that overlaps the complaint's tolerance band.
@@ -111,7 +184,13 @@ data MeterLog {
 } where samples_per_window >= 1
 
 // Returns none, without reading any samples, if the log bears on none of the complaints.
-fn read_log(edit rows: Rows, complaints: [Complaint], window: WindowLength) -> MeterLog? {
+fn read_log(
+  folder: grants.Readable,
+  file: Str,
+  complaints: [Complaint],
+  window: WindowLength,
+) -> MeterLog? {
+  var rows = Rows.new(folder, file)
   header = Header.read(edit rows)
   var concerns = List<Int>()
   for at, complaint in complaints {
@@ -126,14 +205,15 @@ fn read_log(edit rows: Rows, complaints: [Complaint], window: WindowLength) -> M
   if concerns.is_empty() { return none }
 
   samples_per_window = header.samples_per_window(window)
-  MeterLog { file: rows.file, concerns, samples_per_window, runs: read_runs(edit rows, settings) }
+  MeterLog { file, concerns, samples_per_window, runs: read_runs(edit rows, settings) }
 }
 
 // Adds a finding for each of the log's windows that overlaps the inquiry's band.
 fn MeterLog.add_findings<E>(
   self,
   edit inquiry: Inquiry,
-  limit_at: readonly fn(Moment) -> Level fails E,
+  address: Str,
+  limit_at: readonly fn(Str, Moment) -> Level fails E,
 ) fails E {
   claim inquiry.band == old inquiry.band
   claim every finding in old inquiry.findings { inquiry.findings.has(finding) }
@@ -141,7 +221,7 @@ fn MeterLog.add_findings<E>(
   claim if succeeds {
     every finding in inquiry.findings {
       (old inquiry.findings).has(finding)
-        or (@shows(finding) and is_limit_for(finding.limit, finding.window.span, limit_at))
+        or (@shows(finding) and is_limit_for(finding.limit, finding.window.span, address, limit_at))
     }
   }
 
@@ -153,14 +233,14 @@ fn MeterLog.add_findings<E>(
 
     invariant every finding in inquiry.findings {
       (old inquiry.findings).has(finding)
-        or (@shows(finding) and is_limit_for(finding.limit, finding.window.span, limit_at))
+        or (@shows(finding) and is_limit_for(finding.limit, finding.window.span, address, limit_at))
     }
 
     windows = run.windows(inquiry.band, @samples_per_window)
     if windows.is_empty() { continue }
 
     whole = Span { start: windows[0].span.start, end: windows[windows.size - 1].span.end }
-    limits = Limits.fetch(whole, limit_at)
+    limits = Limits.fetch(whole, address, limit_at)
     drift_per_day = run.clock.drift_per_day()
     spec before = inquiry.findings
     for at, window in windows {
@@ -171,7 +251,7 @@ fn MeterLog.add_findings<E>(
         finding.window == windows[i]
           and finding.file == @file
           and @shows(finding)
-          and is_limit_for(finding.limit, finding.window.span, limit_at)
+          and is_limit_for(finding.limit, finding.window.span, address, limit_at)
       }
 
       inquiry.add(Finding { file: @file, drift_per_day, window, limit: limits.during(window.span) })

@@ -5,28 +5,37 @@ import ./spans { Span }
 
 pub type Limits { first_minute: Int, by_minute: List<Level> }
 
-// Whether a limit is the highest that the lookup gives for the minutes that a span touches.
+// Whether a limit is the highest that the lookup gives at an address, for the minutes of a span.
 pub spec fn is_limit_for<E>(
   limit: Level,
   span: Span,
-  limit_at: fn(Moment) -> Level fails E,
+  address: Str,
+  limit_at: fn(Str, Moment) -> Level fails E,
 ) -> Bool {
-  minutes = (minute_of(span.start), minute_of(span.end - 1us))
-  (every minute in minutes.0..=minutes.1 {
-    limit_at(start_of(minute)) returns given and given <= limit
+  (every minute: Moment {
+    if starts_minute_of(minute, span) { limit_at(address, minute) returns given and given <= limit }
   })
-    and (any minute in minutes.0..=minutes.1 {
-      limit_at(start_of(minute)) returns given and given == limit
-    })
+    and any minute: Moment {
+      starts_minute_of(minute, span) and limit_at(address, minute) returns given and given == limit
+    }
+}
+
+// Whether a moment is the start of a minute that a span touches.
+spec fn starts_minute_of(moment: Moment, span: Span) -> Bool {
+  moment.micros() % 60_000_000 == 0
+    and span.start.micros() - 60_000_000 < moment.micros() < span.end.micros()
 }
 
 // Asks for the limit at the start of each minute that a span touches.
-pub fn Limits.fetch<E>(span: Span, limit_at: readonly fn(Moment) -> Level fails E) -> Limits
-    fails E {
+pub fn Limits.fetch<E>(
+  span: Span,
+  address: Str,
+  limit_at: readonly fn(Str, Moment) -> Level fails E,
+) -> Limits fails E {
   claim if succeeds {
     every window: Span {
       if span.start <= window.start < window.end <= span.end {
-        is_limit_for(result.during(window), window, limit_at)
+        is_limit_for(result.during(window), window, address, limit_at)
       }
     }
   }
@@ -36,10 +45,10 @@ pub fn Limits.fetch<E>(span: Span, limit_at: readonly fn(Moment) -> Level fails 
   for minute in first_minute..=minute_of(span.end - 1us) {
     invariant by_minute.size == minute - first_minute
     invariant every at, limit in by_minute {
-      limit_at(start_of(first_minute + at)) returns given and given == limit
+      limit_at(address, start_of(first_minute + at)) returns given and given == limit
     }
 
-    by_minute.push(limit_at(start_of(minute)))
+    by_minute.push(limit_at(address, start_of(minute)))
   }
 
   Limits { first_minute, by_minute }

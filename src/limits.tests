@@ -5,13 +5,13 @@ fn evening(from: Str, to: Str) -> Span {
 }
 
 // The night limit starts at 23:00, and fireworks are allowed for a minute at 23:30.
-fn limit_at(moment: Moment) -> Level {
+fn limit_at(_address: Str, moment: Moment) -> Level {
   if moment == utc("2026-11-01 23:30:00") { return 90 }
   if moment < utc("2026-11-01 23:00:00") { 55 } else { 45 }
 }
 
 fn limit_for(from: Str, to: Str) -> Level {
-  Limits.fetch(evening("22:49:30", "23:40:00"), limit_at).during(evening(from, to))
+  Limits.fetch(evening("22:49:30", "23:40:00"), "12 Mill Lane", limit_at).during(evening(from, to))
 }
 
 test limit_for {
@@ -30,7 +30,11 @@ port Zoning {
 
 test "the lookup is asked once for each minute" {
   for _ in 0..3 { Zoning.limit_at.answer_next(45) }
-  _ = Limits.fetch(evening("22:58:30", "23:01:00"), moment => Zoning.limit_at(moment))
+  _ = Limits.fetch(
+    evening("22:58:30", "23:01:00"),
+    "12 Mill Lane",
+    (_, moment) => Zoning.limit_at(moment),
+  )
   expect Zoning.limit_at.calls.map(call => call.args.moment)
     == [utc("2026-11-01 22:58:00"), utc("2026-11-01 22:59:00"), utc("2026-11-01 23:00:00")]
 }
