@@ -36,6 +36,15 @@ pub data Complaint { address: Text, time: Moment, tolerance: Tolerance }
 
 // The tolerance band. With no tolerance, it's the one moment.
 pub fn Complaint.band(self) -> Span {
+  // The last moment that there is has no span around it.
+  claim every moment: Moment {
+    if moment + 1us > moment {
+      result.has(moment)
+        == (moment == @time
+          or -@tolerance.micros() <= moment.micros() - @time.micros() < @tolerance.micros())
+    }
+  }
+
   Span { start: @time - @tolerance, end: @time + max(@tolerance, 1us) }
 }
 
@@ -88,10 +97,26 @@ pub fn check_all<E>(
     }
   }
 
+  // Every log that was listed is read, and no failure is swallowed.
+  claim before read_log(_, _, asked, length) { asked == complaints and length == window }
+  claim if succeeds {
+    read_log never failed and any list_logs returned files {
+      every file in files {
+        any read_log(_, name) returned _ { name == file }
+      }
+    }
+  }
+
   claim never uses files except [files.read]
 
   var inquiries = complaints.map(complaint => Inquiry.new(complaint.band()))
-  for file in list_logs(folder) {
+  files = list_logs(folder)
+  for listed, file in files {
+    invariant read_log never failed
+    invariant every earlier in files[..listed] {
+      any read_log(_, name) returned _ { name == earlier }
+    }
+
     invariant inquiries.size == complaints.size
     invariant every at, inquiry in inquiries {
       inquiry.band == complaints[at].band()
@@ -167,6 +192,17 @@ spec fn is_supported(verdict: Verdict, complaint: Complaint) -> Bool {
 // Every .csv file in the folder or below it. Hidden ones are left out, since a meter's memory card
 // collects files such as ._log.csv from the computers that it's put in.
 fn list_logs(folder: grants.Readable) -> List<Text> {
+  // Nothing that is named like a log is passed over, whatever it is, unless it's a folder.
+  claim if succeeds {
+    any grants.Readable.walk returned entries {
+      every entry in entries {
+        if entry.name.lower_ascii().ends_with(".csv") and not is_hidden(entry.name) {
+          entry.stat.kind is :folder or result.has(entry.name)
+        }
+      }
+    }
+  }
+
   folder
     .walk(below => not is_hidden(below))
     .filter(entry => entry.stat.kind is not :folder)
@@ -190,10 +226,40 @@ fn read_log(
   complaints: [Complaint],
   window: WindowLength,
 ) -> MeterLog? {
+  // A log bears on just the complaints at its addresses whose bands overlap its deployment.
+  claim if succeeds {
+    any Header.read returned header {
+      every at, complaint in complaints {
+        (result is some(log) and log.concerns.has(at))
+          == (header.has_address(complaint.address)
+            and header.settings() returns settings
+            and was_on_site(settings.clock, complaint.band()))
+      }
+    }
+  }
+
+  // Its samples are read with its own header's settings, and all of its runs are kept.
+  claim before read_runs(_, given) {
+    any Header.read returned header { header.settings() returns settings and settings == given }
+  }
+
+  claim if succeeds and result is some(log) {
+    log.file == file
+      and (any read_runs returned found { found == log.runs })
+      and any Header.read returned header {
+        header.samples_per_window(window) returns count and count == log.samples_per_window
+      }
+  }
+
   var rows = Rows.new(folder, file)
   header = Header.read(edit rows)
   var concerns = List<Int>()
   for at, complaint in complaints {
+    invariant every i in concerns { 0 <= i < at and header.has_address(complaints[i].address) }
+    invariant every i in 0..at {
+      if header.has_address(complaints[i].address) { concerns.has(i) }
+    }
+
     if header.has_address(complaint.address) { concerns.push(at) }
   }
 
@@ -202,10 +268,25 @@ fn read_log(
   settings = header.settings()
   on_site = Span { start: settings.clock.deployed.actual, end: settings.clock.collected.actual }
   concerns.retain(at => on_site.overlaps(complaints[at].band()))
+  prove every complaint in complaints {
+    on_site.overlaps(complaint.band()) == was_on_site(settings.clock, complaint.band())
+  }
+
+  prove every at, complaint in complaints {
+    concerns.has(at)
+      == (header.has_address(complaint.address) and on_site.overlaps(complaint.band()))
+  }
+
   if concerns.is_empty() { return none }
 
   samples_per_window = header.samples_per_window(window)
   MeterLog { file, concerns, samples_per_window, runs: read_runs(edit rows, settings) }
+}
+
+spec fn was_on_site(clock: drift.Correction, band: Span) -> Bool {
+  any moment: Moment {
+    band.has(moment) and clock.deployed.actual <= moment < clock.collected.actual
+  }
 }
 
 // Adds a finding for each of the log's windows that overlaps the inquiry's band.
