@@ -10,9 +10,40 @@ import ./runs { Run }
 // A sample that isn't wholly between the sync marks is checked and then left out, since the meter
 // wasn't known to be on site.
 pub fn read_runs(edit rows: Rows, settings: Settings) -> List<Run> {
+  claim if succeeds {
+    every run in result {
+      run.clock == settings.clock and run.interval == settings.interval
+    }
+  }
+
+  // No sample is made up, moved or dropped.
+  claim if succeeds { were_all_read(result) and has_all_read(result, settings) }
+
+  // A run only ends at a gap, since no window could span the break.
+  claim if succeeds {
+    every at in 1..result.size { end_of(result[at - 1]) < Int(result[at].start) }
+  }
+
+  // Every row is read as a sample, to the end of the log.
+  claim if succeeds {
+    Rows.next returned false
+      and read_sample never failed
+      and read_sample.calls.size == Rows.next.calls.size - 1
+  }
+
   Settings { clock, interval } = settings
   var runs = List<Run>(), previous: MeterTime? = none
   while rows.next() {
+    invariant every run in runs { run.clock == clock and run.interval == interval }
+    invariant were_all_read(runs)
+    invariant has_all_read(runs, settings)
+    invariant every at in 1..runs.size { end_of(runs[at - 1]) < Int(runs[at].start) }
+    invariant if runs.last() is some(run) {
+      previous is some(before) and end_of(run) <= Int(before) + interval
+    }
+
+    invariant read_sample never failed and read_sample.calls.size == Rows.next.calls.size
+
     (start, reading) = read_sample(rows)
 
     // A clock that was put back has two readings for one time, which two marks can't tell apart.
@@ -32,6 +63,32 @@ pub fn read_runs(edit rows: Rows, settings: Settings) -> List<Run> {
   }
 
   runs
+}
+
+spec fn time_of(run: Run, index: Int) -> Int { Int(run.start) + index * run.interval }
+
+spec fn end_of(run: Run) -> Int { time_of(run, run.samples.size) }
+
+// Whether each of the runs' samples is one that was read, with the time that its row gave.
+spec fn were_all_read(runs: [Run]) -> Bool {
+  every run in runs {
+    every index, level in run.samples {
+      any read_sample returned sample { Int(sample.0) == time_of(run, index) and sample.1 == level }
+    }
+  }
+}
+
+// Whether the runs have each sample that was read, if it has a level and is between the marks.
+spec fn has_all_read(runs: [Run], settings: Settings) -> Bool {
+  every read_sample returned sample {
+    if sample.1 is some(level)
+        and settings.clock.deployed.raw <= sample.0
+        and Int(sample.0) + settings.interval <= Int(settings.clock.collected.raw) {
+      any run in runs {
+        any index, kept in run.samples { Int(sample.0) == time_of(run, index) and kept == level }
+      }
+    }
+  }
 }
 
 fn read_sample(rows: Rows) -> (MeterTime, Level?) {
