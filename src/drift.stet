@@ -76,6 +76,18 @@ pub proof fn corrected_times_increase(clock: Correction, earlier: MeterTime, lat
   claim clock.correct(earlier) < clock.correct(later)
 }
 
+// A corrected time is as far between the true marks as the raw time is between the raw ones, to
+// within a microsecond.
+pub proof fn drift_is_spread_evenly(clock: Correction, raw: MeterTime) {
+  require clock.covers(raw)
+
+  spec raw_span = Int(clock.collected.raw) - Int(clock.deployed.raw)
+  spec raw_elapsed = Int(raw) - Int(clock.deployed.raw)
+  spec actual_span = clock.collected.actual.micros() - clock.deployed.actual.micros()
+  spec elapsed = clock.correct(raw).micros() - clock.deployed.actual.micros()
+  claim elapsed * raw_span <= raw_elapsed * actual_span < (elapsed + 1) * raw_span
+}
+
 pub proof fn a_right_clock_is_left_alone(clock: Correction, raw: MeterTime) {
   require clock.covers(raw)
   require clock.deployed.actual.micros() == Int(clock.deployed.raw) * 1000
