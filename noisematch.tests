@@ -163,6 +163,24 @@ test "a log whose samples can't make up the window is refused" {
   expect verdict_on(later, window) is :no_coverage(_, none)
 }
 
+fn limit_on_file(address: Str, minute: Moment) -> Level {
+  lines = io.read_text("zoning/{address}.txt").lines()
+  limit = lines[(minute - utc("2026-11-06 23:10:00")) / 1m]
+  Level.of(Decibels.read(limit) else panic("it's a number")) else panic("it's a level")
+}
+
+// The proofs only cover a lookup that computes its answer.
+test "a lookup may read each neighbor's limits from a file" {
+  Fs.write_file("mill.csv", "address,14 Mill Lane\n{mill_lane}")
+  Fs.write_file("zoning/12 Mill Lane.txt", "45\n45\n50\n45\n45\n")
+  Fs.write_file("zoning/14 Mill Lane.txt", "45\n45\n45\n45\n60\n")
+  complaints = [complaint_at("23:12"), complaint_at("23:12", address: "14 Mill Lane")]
+  expect check_all(grants.fake_folder().readable, complaints, 5m, limit_on_file)
+      is [:matched(over), :near_miss(under)]
+    and over.limit == 50
+    and under.limit == 60
+}
+
 data NotZoned { address: Text }
 
 test "the lookup gets the complaint's address, and its failure reaches the caller" {
