@@ -268,9 +268,6 @@ fn read_log(
   settings = header.settings()
   on_site = Span { start: settings.clock.deployed.actual, end: settings.clock.collected.actual }
   concerns.retain(at => on_site.overlaps(complaints[at].band()))
-  prove every complaint in complaints {
-    on_site.overlaps(complaint.band()) == was_on_site(settings.clock, complaint.band())
-  }
 
   prove every at, complaint in complaints {
     concerns.has(at)

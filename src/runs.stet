@@ -114,6 +114,7 @@ proof fn edges_are_in_order(run: Run, earlier: Int, later: Int) {
 
   claim run.true_time(earlier) <= run.true_time(later)
 
+  // The edges' raw times are in order, and correction keeps them so.
   if earlier < later {
     corrected_times_increase(run.clock, run.raw_time(earlier), run.raw_time(later))
   }

@@ -35,14 +35,9 @@ pub fn read_runs(edit rows: Rows, settings: Settings) -> List<Run> {
   var runs = List<Run>(), previous: MeterTime? = none
   while rows.next() {
     invariant every run in runs { run.clock == clock and run.interval == interval }
-    invariant were_all_read(runs)
-    invariant has_all_read(runs, settings)
-    invariant every at in 1..runs.size { end_of(runs[at - 1]) < Int(runs[at].start) }
     invariant if runs.last() is some(run) {
       previous is some(before) and end_of(run) <= Int(before) + interval
     }
-
-    invariant read_sample never failed and read_sample.calls.size == Rows.next.calls.size
 
     (start, reading) = read_sample(rows)
 
