@@ -68,6 +68,9 @@ pub fn check<E>(
     }
   }
 
+  // The logs are chosen and read as `check_all` says.
+  claim before check_all(_, asked, length) { asked == [complaint] and length == window }
+  claim if succeeds { check_all returned _ }
   claim never uses files except [files.read]
 
   check_all(folder, [complaint], window, limit_at)[0]

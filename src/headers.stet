@@ -56,6 +56,10 @@ pub fn Header.settings(self) -> Settings {
 
 // How many samples make up a window. A longer window won't do, since it could average noise away.
 pub fn Header.samples_per_window(self, window: Duration) -> Int {
+  claim if succeeds and @settings() returns settings {
+    result * Duration.from_ms(settings.interval).micros() == window.micros()
+  }
+
   interval = Duration.from_ms(@interval())
   if window % interval != 0s {
     fail @error(@field("interval", 1).line, :window_does_not_fit(window, interval))
