@@ -24,4 +24,4 @@
 - Samples have to be in order and not overlap, so a log whose clock was put back is refused.
 - A damaged log fails the call if it might bear on a complaint: always if its addresses can't be read, for its addresses if its interval or marks are bad or missing, and for its addresses and dates if a sample is bad or the window doesn't fit its interval. In `check_all`, that fails the whole list.
 - An address that no log names has no coverage, and isn't a failure.
-- A link to a folder isn't followed.
+- A log that is a link is read. One that leads nowhere, or out of the folder, fails the call. A link to a folder isn't followed.

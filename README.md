@@ -62,15 +62,28 @@ time,level
 - Each sample has the meter's time at its start, to a millisecond at most, and a level from 0 to 200 dB, with up to two decimal places. A blank level means that nothing was measured.
 
 ## What's proved
-- Between the sync marks, corrected times increase strictly as the meter's times do. At each mark, the corrected time is the true time that was noted. A clock that was right at both marks is left as it is.
-- A window's level is never below its quietest sample or above its loudest.
-- In an unbroken run of samples, every window that overlaps the band is found, with its corrected times, and no other is.
-- `check` and `check_all` report a match only with a window that overlaps that complaint's band and is above the limit in its finding.
-- Of the windows that were found, any that is above its limit makes a match, and the worst is reported. A near miss needs them to cover all of the band, and the gaps of no coverage are exactly what they leave out.
+The proofs start from the list of files and from what was parsed out of them, and end at the verdict that `check` or `check_all` returns.
+
+- Between the sync marks, corrected times increase strictly as the meter's times do, and drift is spread evenly. At each mark, the corrected time is the true time that was noted. A clock that was right at both marks is left as it is.
+- Every entry in the folder's listing that is named like a log is read, even a link, unless it's hidden or a folder. If reading one fails, so does the call.
+- A log is used for just the complaints at its addresses whose bands overlap its deployment. Each of its samples that has a level and lies between the marks is kept at its own time, and none is made up.
+- A window is as long as you asked, on the meter's clock. Its level is that of its samples' mean energy, and is never below the quietest of them or above the loudest.
+- A window's limit is the highest that the lookup gives for that complaint's address, over the minutes that the window touches.
+- A complaint matches if, and only if, a window in those logs overlaps its band and is above its limit. The finding in any verdict is such a log's window, and no other in the band has a greater excess.
+- A near miss needs those windows to cover all of the band, and the gaps of no coverage are exactly what they leave out.
 - The package only reads files. The compiler checks that, and that the lookup changes nothing.
 
+The proofs are about calls that give a verdict, and don't rule out a failure or a panic. Those about limits and verdicts cover a lookup that only computes its answer. For one that reads a file, say, it's proved that a match overlaps the band and is above the limit in its finding.
+
 ## What's only tested
-Reading the logs, choosing them by address and date, getting each window's limit from the lookup, and passing every window on to the verdict are only tested. So are that drift is spread evenly, and that a level is the textbook Leq to the nearest 0.01 dB. The tests compare whole verdicts with a plain model on generated logs, and check that a failing disk gives a failure and never a different verdict.
+- That good logs get a verdict, and that damaged ones are refused.
+- Walking the folder, and which names are hidden.
+- Turning a file into rows, a header and samples, and whether two addresses are the same.
+- The table of each level's energy, and so that a level is the textbook Leq to the nearest 0.01 dB.
+- That a tie goes to the first file by name and then the earliest window, and a finding's drift per day.
+- Limits and verdicts with a lookup that reads a file.
+
+The tests compare whole verdicts with a plain model on generated logs, with shared meters and limits that rise and fall. They also check that a failing disk gives a failure and never a different verdict.
 
 That a tolerance isn't negative, and that a window's length is above zero, is checked at run time, with a panic. For numbers from outside, use `Tolerance.of` and `WindowLength.of`.
 
