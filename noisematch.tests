@@ -1,5 +1,6 @@
 import file_details
 import system { FakeDisk }
+import tasks
 import ./src/helpers { utc }
 
 with Fs, Disk, FileInfo, FileControl = FakeDisk.new()
@@ -224,6 +225,27 @@ test "a failing disk never changes a verdict, and nothing is written to it" {
   })
 
   expect Fs.changes_tried == 0
+}
+
+test "a log that is replaced during a check never lends its noise to another address" {
+  // The blank rows make each log too long for one read.
+  quiet = mill_lane
+    .replace("level\n", "level\n{"{" ".repeat(999)}\n".repeat(70)}")
+    .replace("58.2", "40.0")
+
+  loud = quiet.replace("12 Mill Lane", "99 Kiln Road").replace("40.0", "70.0")
+  Fs.write_file("meter.csv", quiet)
+  Fs.write_file("next.tmp", loud)
+  simulate(() => {
+    (verdict, _) = tasks.all(
+      () => verdict_on(complaint_at("23:12")),
+      () => io.rename("next.tmp", "meter.csv"),
+    ) catch io.Error(_) {
+      return
+    }
+
+    expect verdict is :near_miss(_) | :no_coverage(_, none)
+  })
 }
 
 test "a log that can't be listed fails the check" {
