@@ -23,6 +23,7 @@ pub fn Header.read(edit rows: Rows) -> Header {
     name = rows.cell(0).lower_ascii()
     values = List.filled_by(rows.width() - 1, at => Text(rows.cell(at + 1)))
     if name == "time" and values.map(value => value.lower_ascii()) == ["level"] {
+      rows.fail_if_changed()
       if addresses.is_empty() { fail rows.error(:missing_row("address")) }
       return Header { file: rows.file, addresses, fields, last_line: rows.line() }
     }
