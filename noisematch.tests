@@ -151,6 +151,12 @@ test "a damaged log fails only the complaints that it could bear on" {
   expect verdict_on(later) fails BadLog { file: "unknown.csv", .. }
 }
 
+test "a log that is cut off in its last level doesn't dismiss a complaint" {
+  (before, _) = mill_lane.cut_text("8.2")
+  Fs.write_file("mill.csv", before)
+  expect verdict_on(complaint_at("23:12")) fails BadLog { file: "mill.csv", line: 8, .. }
+}
+
 test "a log whose samples can't make up the window is refused" {
   Fs.write_file("mill.csv", mill_lane)
   window = each(1m, 7m)
