@@ -23,6 +23,7 @@
 - Of windows that are equally far above or below their limits, the one in the first file by name is reported, and then the earliest.
 - Samples have to be in order and not overlap, so a log whose clock was put back is refused.
 - A damaged log fails the call if it might bear on a complaint: always if its addresses can't be read, for its addresses if its interval or marks are bad or missing, and for its addresses and dates if a sample is bad or the window doesn't fit its interval. In `check_all`, that fails the whole list.
+- A last level with no line ending is a bad sample if it could have been cut off: it has fewer decimal places than a level above it, or it's a whole number up to 20, or it's the only level and has fewer than two places. A cut that this misses can only be in a log whose levels vary in their places, and lowers one level by less than 1 dB. A log that is cut between rows just has no coverage from there on.
 - A log that changes while it's being read gives the verdict of one whole version of it, or fails the call. The failure is an `io.Error` whose reason is `:changed`, or a `BadLog` if the mixture didn't parse, and the call can be tried again.
 - An address that no log names has no coverage, and isn't a failure.
 - A log that is a link is read. One that leads nowhere, or out of the folder, fails the call. A link to a folder isn't followed.

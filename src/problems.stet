@@ -18,6 +18,7 @@ pub type Problem =
   | bad_level(Text)
   | sample_out_of_order
   | window_does_not_fit(window: Duration, interval: Duration)
+  | cut_off
 
 pub BadLog is Shown {
   fn text(self) -> Text { "{@file}, line {@line}: {explain(@problem)}" }
@@ -35,6 +36,7 @@ fn explain(problem: Problem) -> Text {
     :marks_disagree => "collection has to follow deployment, by a similar time on both clocks"
     :bad_level(cell) => "\"{cell}\" isn't a level from 0 to 200 dB, with at most two decimal places"
     :sample_out_of_order => "this sample starts before the one above it has ended"
+    :cut_off => "the log seems to be cut off in this level. If it's whole, add a line ending"
     :window_does_not_fit(window, interval) =>
       "samples of {interval} can't make a window of {window}"
   }

@@ -12,6 +12,7 @@ const chunk_bytes = 64 * 1024
 pub unique type Rows {
   folder: read grants.Readable,
   pub readonly file: Str,
+  pub readonly has_line_ending: Bool = true,  // only a file's last row can lack one
   offset: Size = 0,
   chunks: List<Chunk> = [],
   lines: streams.LineReader,
@@ -34,6 +35,7 @@ pub fn Rows.new(folder: grants.Readable, file: Str) -> Rows {
 pub fn Rows.next(edit self) -> Bool {
   loop {
     has_line = @next_line()
+    if has_line { @has_line_ending = @lines.line_with_ending().ends_with("\n") }
     outcome = if has_line { @reader.add_line(@lines.line_with_ending()) } else { @reader.end() }
     match outcome {
       :row => if @width() > 0 { return true }

@@ -32,7 +32,7 @@ pub fn read_runs(edit rows: Rows, settings: Settings) -> List<Run> {
   }
 
   Settings { clock, interval } = settings
-  var runs = List<Run>(), previous: MeterTime? = none
+  var runs = List<Run>(), previous: MeterTime? = none, most_places: Int? = none
   while rows.next() {
     invariant every run in runs { run.clock == clock and run.interval == interval }
     invariant if runs.last() is some(run) {
@@ -48,6 +48,14 @@ pub fn read_runs(edit rows: Rows, settings: Settings) -> List<Run> {
 
     previous = start
     level = reading else continue
+
+    // If a copy stopped partway through 58.2, the 5 that's left would pass for a quiet minute.
+    places = decimal_places(rows.cell(1))
+    if not rows.has_line_ending and could_go_on(level, places, most_places) {
+      fail rows.error(:cut_off)
+    }
+
+    most_places = max(most_places else 0, places)
     if start < clock.deployed.raw or Int(clock.collected.raw) - Int(start) < interval { continue }
 
     if edit runs.last() is some(run) and run.raw_time(run.samples.size) == start {
@@ -99,3 +107,12 @@ fn read_sample(rows: Rows) -> (MeterTime, Level?) {
 }
 
 fn read_level(text: Str) -> Level? { Level.of(try Decibels.read(text)) }
+
+fn decimal_places(number: Str) -> Int { number.cut('.').1?.size else 0 }
+
+// Whether a level with this many decimal places could be the start of a longer one. The levels
+// above it show how many places its meter writes, and with none to go by, that could be two.
+fn could_go_on(level: Level, places: Int, most_places_above: Int?) -> Bool {
+  has_room_for_a_digit = places == 0 and level <= 20
+  has_room_for_a_digit or places < (most_places_above else 2)
+}

@@ -68,3 +68,8 @@ test "the last row needs no line ending, unless its level could go on" (
   could_go_on = places == 0 and F64(levels[levels.size - 1]).to_fixed(0).to_int() is some(0..=20)
   expect verdicts_on(log.trim_end()) == if could_go_on { none } else { verdicts_on(log) }
 }
+
+test "a log's only level needs a line ending, unless it has both decimal places" {
+  places = each(0, 1, 2)
+  expect (verdicts_on(log_of([58], places, "")) is none) == (places < 2)
+}

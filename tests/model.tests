@@ -55,7 +55,7 @@ fn log_of(meter: Meter) -> Text {
     }
   }
 
-  text
+  text + "\n"
 }
 
 fn Site.limit(self, minute: Int) -> Level { Decibels(@limits[minute.floor_mod(5)]) }
