@@ -62,6 +62,14 @@ test "another address, another time and an empty folder have no coverage" {
   }
 }
 
+test "an address that was typed on a phone, or pasted from a map, finds its log" {
+  Fs.write_file("mill.csv", mill_lane.replace("12 Mill Lane", "12-14 St John's Road"))
+  address =
+    each("12-14 St John’s Road", "12–14 St John's Road", "\u{202a}12-14 St John's Road\u{202c}")
+
+  expect verdict_on(complaint_at("23:12", address: address)) is :matched(_)
+}
+
 test "a complaint at either end of time, or with no end to its tolerance, gets a verdict" {
   Fs.write_file("mill.csv", mill_lane)
   endless = Duration.from_seconds(Int.max_value())
