@@ -56,6 +56,56 @@ test is_same_address {
   "12 Mill Lane", ""                       => false
 }
 
+// The parts of an address, each with ways of writing it that a reader wouldn't tell apart.
+table Part   | spellings: [Str; 4] {
+  one        | ["1", "1", "1", "1"]
+  two        | ["2", "2", "2", "2"]
+  letter     | ["a", "A", "a", "A"]
+  accented   | ["é", "É", "e\u{301}", "E\u{301}"]
+  space      | [" ", "\u{a0}", ", ", "\u{202f}\t"]
+  apostrophe | ["'", "’", "‘", "\u{2bc}"]
+  dash       | ["-", "–", "\u{2011}", "\u{2212}"]
+  slash      | ["/", "/", "/", "/"]
+}
+
+table Unseen      | characters: Str {
+  nothing         | ""
+  zero_width      | "\u{200b}"
+  left_to_right   | "\u{200e}"
+  embedding       | "\u{202a}\u{202c}"
+  soft_hyphen     | "\u{ad}"
+  byte_order_mark | "\u{feff}"
+}
+
+type Spelling = Int where 0 <= it <= 3
+data Typed { part: Part, spelling: Spelling, after: Unseen }
+
+fn written(typed: [Typed]) -> Text {
+  typed.map(one => "{one.part.spellings[one.spelling]}{one.after.characters}").join("")
+}
+
+// What a reader makes of it, in one spelling.
+fn as_read(typed: [Typed]) -> Text {
+  typed.map(one => one.part.spellings[0]).join("").words().list().join(" ")
+}
+
+test "two addresses are the same just if they read the same" (
+  logged: List<Typed>,
+  other: List<Typed>,
+) {
+  header = header_of("address,\"{written(logged)} Road\"\ntime,level")
+  expect header.has_address("{as_read(logged)} Road")
+  expect header.has_address("{written(other)} Road") == (as_read(other) == as_read(logged))
+
+  plain = header_of("address,{as_read(logged)} Road\ntime,level")
+  expect plain.has_address("{written(logged)} Road")
+}
+
+test "a row whose name reads as address isn't taken for a note" (before: Unseen, after: Unseen) {
+  name = "{before.characters}Address{after.characters}{each(Part.space.spellings[1], " ", "")}"
+  expect header_of("address,1 Mill Yard\n{name},3 Kiln Row\ntime,level").has_address("3 Kiln Row")
+}
+
 // What's wrong with the sample, and on which line, once some of its text is replaced.
 fn fault_after(before: Str, after: Str) -> (Int, Problem)? {
   _ = header_of(sample.replace(before, after)).settings() catch BadLog(bad) {
