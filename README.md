@@ -55,7 +55,7 @@ time,level
 2026-11-06 22:31:00,49.2
 ```
 
-- `address` can be repeated, for each address that the meter stands for. Case, commas and spacing don't matter, but the words have to be the complaint's.
+- `address` can be repeated, for each address that the meter stands for. Case, commas, extra spaces, invisible characters and the shapes of apostrophes and dashes don't matter. Otherwise the words have to be the complaint's, so `St. John's` isn't `St John's`, and `LS211AB` isn't `LS21 1AB`.
 - `interval` is how long each sample lasts, such as `125ms` or `1s`. The window has to be a whole number of intervals.
 - `deployed` and `collected` are the sync marks: what the meter's clock showed, and then the true time, with `Z` or an offset. Samples that aren't wholly between them aren't used.
 - Any other row above `time,level` is a note.

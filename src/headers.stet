@@ -20,9 +20,9 @@ const setting_names: [Str; 3] = ["interval", "deployed", "collected"]
 pub fn Header.read(edit rows: Rows) -> Header {
   var addresses = List<Text>(), fields = List<Field>()
   while rows.next() {
-    name = rows.cell(0).lower_ascii()
+    name = key_of(rows.cell(0))
     values = List.filled_by(rows.width() - 1, at => Text(rows.cell(at + 1)))
-    if name == "time" and values.map(value => value.lower_ascii()) == ["level"] {
+    if name == "time" and values.map(value => key_of(value)) == ["level"] {
       rows.fail_if_changed()
       if addresses.is_empty() { fail rows.error(:missing_row("address")) }
       return Header { file: rows.file, addresses, fields, last_line: rows.line() }
@@ -30,7 +30,7 @@ pub fn Header.read(edit rows: Rows) -> Header {
 
     if name == "address" {
       // An address that wasn't quoted has been split at its commas.
-      key = address_key(values.join(","))
+      key = key_of(values.join(","))
       if not key.is_empty() { addresses.push(key) }
     } else if setting_names.has(name) {
       fields.push(Field { line: rows.line(), name, values })
@@ -40,11 +40,25 @@ pub fn Header.read(edit rows: Rows) -> Header {
   fail rows.error_at(1, :missing_row("time,level"))
 }
 
-pub fn Header.has_address(self, address: Str) -> Bool { @addresses.has(address_key(address)) }
+pub fn Header.has_address(self, address: Str) -> Bool { @addresses.has(key_of(address)) }
 
-// Ignores case, commas and spacing, and nothing else, since a looser match could blame a neighbor.
-fn address_key(address: Str) -> Text {
-  unicode.words(unicode.name_key(address).replace(",", " ")).join(" ")
+// What a person would read in an address or a row's name. It ignores case, commas, extra spaces,
+// invisible characters and the shapes of apostrophes and dashes, and nothing else, since a looser
+// match could blame a neighbor.
+fn key_of(text: Str) -> Text {
+  var plain = ""
+  for c in text.chars {
+    if not unicode.is_default_ignorable(c) { plain.push_char(plain_form(c)) }
+  }
+
+  unicode.words(unicode.name_key(plain)).join(" ")
+}
+
+table plain_form(c: Char) -> Char {
+  ','                                   => ' '
+  '‘' or '’' or '\u{2bc}'               => '\''
+  '\u{2010}'..='\u{2015}' or '\u{2212}' => '-'
+  else                                  => c
 }
 
 pub fn Header.settings(self) -> Settings {
