@@ -215,12 +215,13 @@ fn list_logs(folder: grants.Readable) -> List<Text> {
 
 fn is_hidden(name: Str) -> Bool { name.split('/').any(part => part.starts_with(".")) }
 
-data MeterLog {
+type MeterLog {
   file: Text,
   concerns: List<Int>,  // the positions of the complaints that it bears on
   samples_per_window: Int,
   runs: List<runs.Run>,
 } where samples_per_window >= 1
+  claim runs.are_in_order(@runs)
 
 // Returns none, without reading any samples, if the log bears on none of the complaints.
 fn read_log(
@@ -306,9 +307,10 @@ fn MeterLog.add_findings<E>(
     }
   }
 
-  for done, run in @runs {
+  (from, to) = runs.find_near(@runs, inquiry.band)
+  for index in from..to {
     invariant every finding in old inquiry.findings { inquiry.findings.has(finding) }
-    invariant every earlier in @runs[..done] {
+    invariant every earlier in @runs[..index] {
       @has_run_in(earlier, inquiry.findings, inquiry.band)
     }
 
@@ -317,6 +319,7 @@ fn MeterLog.add_findings<E>(
         or (@shows(finding) and is_limit_for(finding.limit, finding.window.span, address, limit_at))
     }
 
+    run = @runs[index]
     windows = run.windows(inquiry.band, @samples_per_window)
     if windows.is_empty() { continue }
 

@@ -39,6 +39,49 @@ pub fn Run.span_of(self, first: Int, count: Int) -> Span {
   Span { start: @true_time(first), end: @true_time(first + count) }
 }
 
+// The true time that all of the run took.
+pub fn Run.span(self) -> Span {
+  Span { start: @true_time(0), end: @true_time(@samples.size) }
+}
+
+// Whether the runs are from one clock, and each has ended before any later one starts.
+pub spec fn are_in_order(runs: [Run]) -> Bool {
+  every at, later in runs {
+    every earlier in runs[..at] {
+      earlier.clock == later.clock and earlier.raw_time(earlier.samples.size) <= later.start
+    }
+  }
+}
+
+// The range of the runs that could have a window in the band. A log has a run for every gap, so
+// there can be too many to ask each one about each complaint.
+pub fn find_near(runs: [Run], band: Span) -> (Int, Int) {
+  proved require are_in_order(runs)
+
+  claim 0 <= result.0 <= runs.size, 0 <= result.1 <= runs.size
+  claim every at, run in runs { result.0 <= at < result.1 or run.has_none_in(band) }
+
+  from = runs.partition_point(run => run.span().end <= band.start)
+  to = runs.partition_point(run => run.span().start < band.end)
+  prove every at in 0..from { runs[at].has_none_in(band) } by {
+    spans_are_in_order(runs, at, from - 1)
+    has_none_beyond_its_span(runs[at], band)
+  }
+
+  prove every at in to..runs.size { runs[at].has_none_in(band) } by {
+    spans_are_in_order(runs, to, at)
+    has_none_beyond_its_span(runs[at], band)
+  }
+
+  (from, to)
+}
+
+pub spec fn Run.has_none_in(self, band: Span) -> Bool {
+  every first in 0..@samples.size {
+    every count in 1..=@samples.size - first { not @span_of(first, count).overlaps(band) }
+  }
+}
+
 // Each window of `count` samples that overlaps the band. One starts at every sample, since a noise
 // that straddled two back-to-back windows could be under the limit in both.
 pub fn Run.windows(self, band: Span, count: Int) -> List<Window> {
@@ -117,5 +160,34 @@ proof fn edges_are_in_order(run: Run, earlier: Int, later: Int) {
   // The edges' raw times are in order, and correction keeps them so.
   if earlier < later {
     corrected_times_increase(run.clock, run.raw_time(earlier), run.raw_time(later))
+  }
+}
+
+proof fn spans_are_in_order(runs: [Run], earlier: Int, later: Int) {
+  require are_in_order(runs), 0 <= earlier <= later < runs.size
+
+  claim runs[earlier].span().start <= runs[later].span().start
+  claim runs[earlier].span().end <= runs[later].span().end
+
+  (first, second) = (runs[earlier], runs[later])
+  if earlier < later {
+    edges_are_in_order(first, 0, first.samples.size)
+    edges_are_in_order(second, 0, second.samples.size)
+    if first.raw_time(first.samples.size) < second.start {
+      corrected_times_increase(first.clock, first.raw_time(first.samples.size), second.start)
+    }
+  }
+}
+
+proof fn has_none_beyond_its_span(run: Run, band: Span) {
+  require run.span().end <= band.start or band.end <= run.span().start
+
+  claim run.has_none_in(band)
+
+  prove every edge in 0..=run.samples.size {
+    run.span().start <= run.true_time(edge) <= run.span().end
+  } by {
+    edges_are_in_order(run, 0, edge)
+    edges_are_in_order(run, edge, run.samples.size)
   }
 }

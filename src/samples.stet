@@ -3,7 +3,7 @@ import ./drift { MeterTime }
 import ./headers { Settings }
 import ./levels { Decibels, Level }
 import ./rows { Rows }
-import ./runs { Run }
+import ./runs { Run, are_in_order }
 
 // Reads the rest of a log, and splits it wherever time is missing or a level is blank.
 //
@@ -18,6 +18,8 @@ pub fn read_runs(edit rows: Rows, settings: Settings) -> List<Run> {
 
   // No sample is made up, moved or dropped.
   claim if succeeds { were_all_read(result) and has_all_read(result, settings) }
+
+  claim if succeeds { are_in_order(result) }
 
   // A run only ends at a gap, since no window could span the break.
   claim if succeeds {
