@@ -242,6 +242,15 @@ fn read_log(
     }
   }
 
+  // It's the named file that is read, and a fault that is found in it is never passed over.
+  claim before Rows.new(_, name) { name == file }
+  claim if succeeds {
+    Header.read never failed
+      and Header.settings never failed
+      and Header.samples_per_window never failed
+      and read_runs never failed
+  }
+
   // Its samples are read with its own header's settings, and all of its runs are kept.
   claim before read_runs(_, given) {
     any Header.read returned header { header.settings() returns settings and settings == given }
