@@ -174,6 +174,7 @@ proof fn spans_are_in_order(runs: [Run], earlier: Int, later: Int) {
     edges_are_in_order(first, 0, first.samples.size)
     edges_are_in_order(second, 0, second.samples.size)
     if first.raw_time(first.samples.size) < second.start {
+      // Correction keeps the order across the gap between them too.
       corrected_times_increase(first.clock, first.raw_time(first.samples.size), second.start)
     }
   }
