@@ -4,7 +4,10 @@
 1. **What does a corrected time equal at a sync mark?** SPEC.md says "the raw time". Taken literally, that leaves nothing to correct: a steady correction that changes neither mark changes no time between them. So a mark is taken to be a pair, the meter's reading and the true time noted beside it, and the corrected time equals that *noted* time. It equals the meter's reading too whenever the meter was right.
 2. **How near is a near miss?** SPEC.md has three answers and no margin, so a fully measured band with no exceedance is a near miss, however quiet it was. The answer carries the closest window and its limit, so the case tool can apply a margin of its own. A loud window just outside the band isn't reported.
 3. **What if only part of the band was measured?** An exceedance in that part is a match. Otherwise the answer is no coverage, however short the gap, since the noise may have fallen in it. The answer lists the gaps.
-4. **How much drift is too much?** SPEC.md says "seconds per day" but gives no limit. Marks are refused only if the meter would have run at under half speed or over double. A smaller slip, such as a mark that is an hour out, is corrected as if it were drift, so each finding gives its meter's drift per day for the officer to judge.
+4. **How much drift is too much?** SPEC.md says "seconds per day" but gives no limit. Marks are refused only if the meter would have run at under half speed or over double. A smaller slip, such as a mark that is an hour out, is corrected as if it were drift, so each finding gives its meter's drift per day for the officer to judge. This can give a wrong verdict either way. If a meter moves itself on to summer time halfway through eight days, a noise at 23:30 is put at 23:00, so the complaint about it is a near miss, and one about a quiet 23:07 matches. Should a log be refused above some drift, such as a minute a day?
+5. **Which limit applies to a window in which the limit changes?** SPEC.md doesn't say, so it's the highest, even if that's for only a second of the window. That defeats a limit whose window is the whole night, such as LAeq,8h from 23:00 to 07:00: once the clock has drifted at all, every window touches the day. A steady 52 dB against 45 at night and 55 by day is then a near miss. For now, the caller has to pass a lookup that gives the night's limit throughout, and then a match may be for a window that is largely in the day. Should it be the limit at the window's middle, or should the caller choose the window's times?
+6. **Should a log that was overlooked be told apart from no log?** All of these give plain no coverage, or leave the verdict to another meter: an address that's spelled differently, a second address row with a mistyped name such as `Address:`, logs behind a link to a folder, and the second of two logs that were pasted into one file. The alternatives are a verdict of its own for an address that no log names, and failing on such a link.
+7. **Should a note have to be valid CSV?** It does, so an unquoted `mic,1/2" free field` in any log fails every check, with its file and line. Accepting stray quotes would also hide some damage.
 
 ## Rules that must always hold
 1. Correcting a meter's clock never swaps or merges two of its times.

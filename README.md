@@ -35,9 +35,9 @@ The *tolerance band* is the complaint's time, give or take its tolerance. A *win
 
 A finding has the log's `file`, its meter's `drift_per_day`, the `limit`, and the `window`, with its `level`, its corrected `span` and the `meter_start` to look for in the log.
 
-The lookup is asked for the limit at the start of each minute that a window touches. If the limit changes during a window, the highest applies.
+The lookup is asked for the limit at the start of each minute that a window touches. If the limit changes during a window, the highest applies. So a window as long as the whole night is nearly always held to the day's limit (NOTES.md, question 5).
 
-`check_all` takes a list of complaints and reads each log only once. 600 complaints against a month of one-second samples take under a second. demo/main.stet is a small case tool that uses it, and runs from this folder.
+`check_all` takes a list of complaints and reads each log only once. 600 complaints against a month of one-second samples take under a second with five-minute windows, and about ten with windows of a day. demo/main.stet is a small case tool that uses it, and runs from this folder.
 
 Both calls fail with the lookup's own failure, an `io.Error`, or a `BadLog` that gives the file, the line and the problem.
 
@@ -58,14 +58,15 @@ time,level
 - `address` can be repeated, for each address that the meter stands for. Case, commas, extra spaces, invisible characters and the shapes of apostrophes and dashes don't matter. Otherwise the words have to be the complaint's, so `St. John's` isn't `St John's`, and `LS211AB` isn't `LS21 1AB`.
 - `interval` is how long each sample lasts, such as `125ms` or `1s`. The window has to be a whole number of intervals.
 - `deployed` and `collected` are the sync marks: what the meter's clock showed, and then the true time, with `Z` or an offset. Samples that aren't wholly between them aren't used.
-- Any other row above `time,level` is a note.
+- Any other row above `time,level` is a note. It still has to be valid CSV, so `1/2" mic` is written `"1/2"" mic"`.
 - Each sample has the meter's time at its start, to a millisecond at most, and a level from 0 to 200 dB, with up to two decimal places. A blank level means that nothing was measured.
+- A last row with no line ending is refused if its level looks cut off, as when 58.2 has become 5.
 
 ## What's proved
 The proofs start from the list of files and from what was parsed out of them, and end at the verdict that `check` or `check_all` returns.
 
 - Between the sync marks, corrected times increase strictly as the meter's times do, and drift is spread evenly. At each mark, the corrected time is the true time that was noted. A clock that was right at both marks is left as it is.
-- Every entry in the folder's listing that is named like a log is read, even a link, unless it's hidden or a folder. If reading one fails, so does the call.
+- Every entry in the folder's listing that is named like a log is read, even a link, unless it's hidden or a folder. If reading one fails, or finds a fault in it, so does the call.
 - A log is used for just the complaints at its addresses whose bands overlap its deployment. Each of its samples that has a level and lies between the marks is kept at its own time, and none is made up.
 - A window is as long as you asked, on the meter's clock. Its level is that of its samples' mean energy, and is never below the quietest of them or above the loudest.
 - A window's limit is the highest that the lookup gives for that complaint's address, over the minutes that the window touches.
@@ -76,7 +77,8 @@ The proofs start from the list of files and from what was parsed out of them, an
 The proofs are about calls that give a verdict, and don't rule out a failure or a panic. Those about limits and verdicts cover a lookup that only computes its answer. For one that reads a file, say, it's proved that a match overlaps the band and is above the limit in its finding.
 
 ## What's only tested
-- That good logs get a verdict, and that damaged ones are refused.
+- That good logs get a verdict, and that damage is noticed, such as a level that was cut off.
+- That a log which is replaced during a check never gives a mixture of its two versions.
 - Walking the folder, and which names are hidden.
 - Turning a file into rows, a header and samples, and whether two addresses are the same.
 - The table of each level's energy, and so that a level is the textbook Leq to the nearest 0.01 dB.
