@@ -57,6 +57,9 @@ pub fn Limits.fetch<E>(
 // The limit for a window that lies in the fetched span. If the limit changes during the window,
 // this is the highest, so that noise that was allowed at 22:58 isn't held to the limit of 23:00.
 pub fn Limits.during(self, window: Span) -> Level {
+  require 0 <= minute_of(window.start) - @first_minute
+  require minute_of(window.start) <= minute_of(window.end - 1us) < @first_minute + @by_minute.size
+
   claim every moment: Moment {
     if window.has(moment) { @at(moment) <= result }
   }
