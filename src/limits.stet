@@ -51,6 +51,14 @@ pub fn Limits.fetch<E>(
     by_minute.push(limit_at(address, start_of(minute)))
   }
 
+  // Every window in the span has its minutes here, as `during` requires.
+  prove every window: Span {
+    if span.start <= window.start < window.end <= span.end {
+      first_minute <= minute_of(window.start) <= minute_of(window.end - 1us)
+        and minute_of(window.end - 1us) < first_minute + by_minute.size
+    }
+  }
+
   Limits { first_minute, by_minute }
 }
 
