@@ -1,13 +1,8 @@
 # Notes
 
 ## Open questions about the spec
-1. **What does a corrected time equal at a sync mark?** SPEC.md says "the raw time". Taken literally, that leaves nothing to correct: a steady correction that changes neither mark changes no time between them. So a mark is taken to be a pair, the meter's reading and the true time noted beside it, and the corrected time equals that *noted* time. It equals the meter's reading too whenever the meter was right.
-2. **How near is a near miss?** SPEC.md has three answers and no margin, so a fully measured band with no exceedance is a near miss, however quiet it was. The answer carries the closest window and its limit, so the case tool can apply a margin of its own. A loud window just outside the band isn't reported.
-3. **What if only part of the band was measured?** An exceedance in that part is a match. Otherwise the answer is no coverage, however short the gap, since the noise may have fallen in it. The answer lists the gaps.
 4. **How much drift is too much?** SPEC.md says "seconds per day" but gives no limit. Marks are refused only if the meter would have run at under half speed or over double. A smaller slip, such as a mark that is an hour out, is corrected as if it were drift, so each finding gives its meter's drift per day for the officer to judge. This can give a wrong verdict either way. If a meter moves itself on to summer time halfway through eight days, a noise at 23:30 is put at 23:00, so the complaint about it is a near miss, and one about a quiet 23:07 matches. Should a log be refused above some drift, such as a minute a day?
 5. **Which limit applies to a window in which the limit changes?** SPEC.md doesn't say, so it's the highest, even if that's for only a second of the window. That defeats a limit whose window is the whole night, such as LAeq,8h from 23:00 to 07:00: once the clock has drifted at all, every window touches the day. A steady 52 dB against 45 at night and 55 by day is then a near miss. For now, the caller has to pass a lookup that gives the night's limit throughout, and then a match may be for a window that is largely in the day. Should it be the limit at the window's middle, or should the caller choose the window's times?
-6. **Should a log that was overlooked be told apart from no log?** All of these give plain no coverage, or leave the verdict to another meter: an address that's spelled differently, a second address row with a mistyped name such as `Address:`, logs behind a link to a folder, and the second of two logs that were pasted into one file. The alternatives are a verdict of its own for an address that no log names, and failing on such a link.
-7. **Should a note have to be valid CSV?** It does, so an unquoted `mic,1/2" free field` in any log fails every check, with its file and line. Accepting stray quotes would also hide some damage.
 
 ## Rules that must always hold
 1. Correcting a meter's clock never swaps or merges two of its times.
@@ -19,6 +14,10 @@
 7. The logs are never modified.
 
 ## Other rules
+- A sync mark is a pair: the meter's reading, and the true time that was noted beside it. Where SPEC.md says that a corrected time equals "the raw time" at a mark, it means that noted time.
+- A near miss has no margin: a fully measured band with no exceedance is one, however quiet it was. A loud window just outside the band isn't reported.
+- If only part of the band was measured, an exceedance in that part is a match. Otherwise the answer is no coverage, however short the gap.
+- A note that isn't valid CSV, such as an unquoted `mic,1/2" free field`, fails every check, with its file and line.
 - A window that only touches the band, at either end, doesn't overlap it. A complaint with no tolerance is about its one moment.
 - A window's level is rounded to the nearest 0.01 dB before it's compared with the limit. A level at the limit isn't above it.
 - A window's length is counted on the meter's clock, so its true length differs by the drift.
@@ -28,5 +27,5 @@
 - A damaged log fails the call if it might bear on a complaint: always if its addresses can't be read, for its addresses if its interval or marks are bad or missing, and for its addresses and dates if a sample is bad or the window doesn't fit its interval. In `check_all`, that fails the whole list.
 - A last level with no line ending is a bad sample if it could have been cut off: it has fewer decimal places than a level above it, or it's a whole number up to 20, or it's the only level and has fewer than two places. A cut that this misses can only be in a log whose levels vary in their places, and lowers one level by less than 1 dB. A log that is cut between rows just has no coverage from there on.
 - A log that changes while it's being read gives the verdict of one whole version of it, or fails the call. The failure is an `io.Error` whose reason is `:changed`, or a `BadLog` if the mixture didn't parse, and the call can be tried again.
-- An address that no log names has no coverage, and isn't a failure.
+- An address that no log names has no coverage, and isn't a failure. No coverage always says whether any log in the folder names the complaint's address, whatever that log's dates.
 - A log that is a link is read. One that leads nowhere, or out of the folder, fails the call. A link to a folder isn't followed.
