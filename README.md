@@ -20,7 +20,8 @@ fn main() {
   match noisematch.check(grants.readable("logs"), complaint, 5m, limit_at) {
     :matched(found) => Console.print("{found.excess()} dB over, {found.window.span}")
     :near_miss(closest) => Console.print("{-closest.excess()} dB under at the closest")
-    :no_coverage(gaps, _) => Console.print("not measured: {gaps}")
+    :no_coverage(_, _, false) => Console.print("no log names this address")
+    :no_coverage(gaps, _, true) => Console.print("not measured: {gaps}")
   }
 }
 ```
@@ -31,7 +32,13 @@ The *tolerance band* is the complaint's time, give or take its tolerance. A *win
 |-|-|
 | `:matched(finding)` | A window overlaps the band and is above its limit. The finding is the one furthest above. |
 | `:near_miss(finding)` | Windows cover all of the band, and none is above its limit. The finding is the closest, which may be well below. |
-| `:no_coverage(gaps, closest)` | No window is above its limit, but none covers these parts of the band. `closest` is from the rest, if there is any. |
+| `:no_coverage(gaps, closest, is_address_named)` | No window is above its limit, but none covers these parts of the band. `closest` is from the rest, if there is any. `is_address_named` says whether any log in the folder names the complaint's address, whatever its dates. |
+
+If no log names the address, one may have been overlooked. Before closing the case, look for:
+- a different spelling, such as `12 Mill Lane` for `12 Mill Lane, Otley`
+- a mistyped address row, such as `Address:`, which is taken for a note
+- logs behind a link to a folder, which isn't followed
+- two logs pasted into one file, where only the first one's addresses are read
 
 A finding has the log's `file`, its meter's `drift_per_day`, the `limit`, and the `window`, with its `level`, its corrected `span` and the `meter_start` to look for in the log.
 

@@ -100,6 +100,13 @@ pub fn check_all<E>(
     }
   }
 
+  // No coverage says whether any of the logs that were read names the address.
+  claim if succeeds {
+    every at, verdict in result {
+      if verdict is :no_coverage(_, _, is_address_named) { is_address_named == was_named(at) }
+    }
+  }
+
   // Every log that was listed is read, and no failure is swallowed.
   claim before read_log(_, _, asked, length) { asked == complaints and length == window }
   claim if succeeds {
@@ -113,6 +120,7 @@ pub fn check_all<E>(
   claim never uses files except [files.read]
 
   var inquiries = complaints.map(complaint => Inquiry.new(complaint.band()))
+  var named = Set<Int>()
   files = list_logs(folder)
   for listed, file in files {
     invariant read_log never failed
@@ -120,6 +128,7 @@ pub fn check_all<E>(
       any read_log(_, name) returned _ { name == earlier }
     }
 
+    invariant every at in 0..complaints.size { named.has(at) == was_named(at) }
     invariant inquiries.size == complaints.size
     invariant every at, inquiry in inquiries {
       inquiry.band == complaints[at].band()
@@ -127,7 +136,9 @@ pub fn check_all<E>(
         and are_held_to(inquiry.findings, complaints[at].address, limit_at)
     }
 
-    log = read_log(folder, file, complaints, window) else continue
+    reading = read_log(folder, file, complaints, window)
+    named.extend(reading.named)
+    log = reading.log else continue
     spec before = inquiries
     for done, at in log.concerns {
       invariant inquiries.size == complaints.size
@@ -153,7 +164,12 @@ pub fn check_all<E>(
     }
   }
 
-  inquiries.map(inquiry => inquiry.verdict())
+  List.filled_by(inquiries.size, at => inquiries[at].verdict(named.has(at)))
+}
+
+// Whether a log that was read names the address of the complaint at position `at`.
+spec fn was_named(at: Int) -> Bool {
+  any read_log returned found { found.named.has(at) }
 }
 
 // The findings on one complaint. The code keeps only the worst of them.
@@ -163,11 +179,11 @@ spec data Evidence { findings: List<Finding> }
 // that bear on the complaint at position `at`.
 spec fn are_the_windows_read(findings: [Finding], at: Int, band: Span) -> Bool {
   (every read_log returned found {
-    if found is some(log) and log.concerns.has(at) { log.is_all_in(findings, band) }
+    if found.log is some(log) and log.concerns.has(at) { log.is_all_in(findings, band) }
   })
     and every finding in findings {
       finding.window.span.overlaps(band) and any read_log returned found {
-        found is some(log) and log.concerns.has(at) and log.shows(finding)
+        found.log is some(log) and log.concerns.has(at) and log.shows(finding)
       }
     }
 }
@@ -223,18 +239,30 @@ type MeterLog {
 } where samples_per_window >= 1
   claim runs.are_in_order(@runs)
 
-// Returns none, without reading any samples, if the log bears on none of the complaints.
+type Reading {
+  named: List<Int>,  // the positions of the complaints at the log's addresses, whatever their dates
+  log: MeterLog?,    // none if it bears on no complaint, and then its samples weren't read
+}
+
 fn read_log(
   folder: grants.Readable,
   file: Str,
   complaints: [Complaint],
   window: WindowLength,
-) -> MeterLog? {
+) -> Reading {
+  claim if succeeds {
+    any Header.read returned header {
+      every at, complaint in complaints {
+        result.named.has(at) == header.has_address(complaint.address)
+      }
+    }
+  }
+
   // A log bears on just the complaints at its addresses whose bands overlap its deployment.
   claim if succeeds {
     any Header.read returned header {
       every at, complaint in complaints {
-        (result is some(log) and log.concerns.has(at))
+        (result.log is some(log) and log.concerns.has(at))
           == (header.has_address(complaint.address)
             and header.settings() returns settings
             and was_on_site(settings.clock, complaint.band()))
@@ -256,7 +284,7 @@ fn read_log(
     any Header.read returned header { header.settings() returns settings and settings == given }
   }
 
-  claim if succeeds and result is some(log) {
+  claim if succeeds and result.log is some(log) {
     log.file == file
       and (any read_runs returned found { found == log.runs })
       and any Header.read returned header {
@@ -266,31 +294,32 @@ fn read_log(
 
   var rows = Rows.new(folder, file)
   header = Header.read(edit rows)
-  var concerns = List<Int>()
+  var named = List<Int>()
   for at, complaint in complaints {
-    invariant every i in concerns { 0 <= i < at and header.has_address(complaints[i].address) }
+    invariant every i in named { 0 <= i < at and header.has_address(complaints[i].address) }
     invariant every i in 0..at {
-      if header.has_address(complaints[i].address) { concerns.has(i) }
+      if header.has_address(complaints[i].address) { named.has(i) }
     }
 
-    if header.has_address(complaint.address) { concerns.push(at) }
+    if header.has_address(complaint.address) { named.push(at) }
   }
 
-  if concerns.is_empty() { return none }
+  if named.is_empty() { return Reading { named, log: none } }
 
   settings = header.settings()
   on_site = Span { start: settings.clock.deployed.actual, end: settings.clock.collected.actual }
-  concerns.retain(at => on_site.overlaps(complaints[at].band()))
+  concerns = named.filter(at => on_site.overlaps(complaints[at].band()))
 
   prove every at, complaint in complaints {
     concerns.has(at)
       == (header.has_address(complaint.address) and on_site.overlaps(complaint.band()))
   }
 
-  if concerns.is_empty() { return none }
+  if concerns.is_empty() { return Reading { named, log: none } }
 
   samples_per_window = header.samples_per_window(window)
-  MeterLog { file, concerns, samples_per_window, runs: read_runs(edit rows, settings) }
+  log = MeterLog { file, concerns, samples_per_window, runs: read_runs(edit rows, settings) }
+  Reading { named, log }
 }
 
 spec fn was_on_site(clock: drift.Correction, band: Span) -> Bool {

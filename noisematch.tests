@@ -54,12 +54,18 @@ test "the band has to overlap the window, and not just touch it" {
 
 test "another address, another time and an empty folder have no coverage" {
   complaint = complaint_at("23:12")
-  expect verdict_on(complaint) == :no_coverage([complaint.band()], none)
+  expect verdict_on(complaint) == :no_coverage([complaint.band()], none, false)
 
   Fs.write_file("mill.csv", mill_lane)
   for other in [complaint_at("23:12", address: "2 Mill Lane"), complaint_at("12:00")] {
-    expect verdict_on(other) == :no_coverage([other.band()], none)
+    expect verdict_on(other) == :no_coverage([other.band()], none, other.address == "12 Mill Lane")
   }
+}
+
+test "a mistyped address row, or a log pasted below another, doesn't name its address" {
+  kiln_row = mill_lane.replace("12 Mill Lane", "3 Kiln Row")
+  Fs.write_file("both.csv", each("Address:,12 Mill Lane\n{kiln_row}", "{kiln_row}\n{mill_lane}"))
+  expect verdict_on(complaint_at("23:12")) is :no_coverage(_, none, false)
 }
 
 test "an address that was typed on a phone, or pasted from a map, finds its log" {
@@ -77,7 +83,7 @@ test "a complaint at either end of time, or with no end to its tolerance, gets a
 
   time = Moment.epoch() + each(endless, -endless)
   complaint = Complaint { address: "12 Mill Lane", time, tolerance: each(0s, 1h) }
-  expect verdict_on(complaint) is :no_coverage(_, none)
+  expect verdict_on(complaint) is :no_coverage(_, none, true)
 }
 
 test "logs are found in subfolders, and other files are left alone" {
@@ -125,7 +131,7 @@ test "a link that leads nowhere, in a circle or out of the folder fails the chec
 test "a link to a folder isn't followed" {
   Fs.write_file(".withdrawn/mill.csv", mill_lane)
   file_details.make_symlink(".withdrawn", "november")
-  expect verdict_on(complaint_at("23:12")) is :no_coverage(_, none)
+  expect verdict_on(complaint_at("23:12")) is :no_coverage(_, none, false)
 }
 
 test "a tie goes to the first file by name, and then to the earliest window" {
@@ -152,7 +158,7 @@ test "a damaged log fails only the complaints that it could bear on" {
   expect verdict_on(complaint_at("23:12", address: "3 Kiln Row")) fails BadLog { line: 2, .. }
 
   later = Complaint { ..complaint_at("23:12"), time: utc("2026-12-01 00:00:00") }
-  expect verdict_on(later) is :no_coverage(_, none)
+  expect verdict_on(later) is :no_coverage(_, none, true)
 
   // This could be anyone's log.
   Fs.write_file("unknown.csv", "time,level\n")
@@ -175,7 +181,7 @@ test "a log whose samples can't make up the window is refused" {
   }
 
   later = Complaint { ..complaint_at("23:12"), time: utc("2026-12-01 00:00:00") }
-  expect verdict_on(later, window) is :no_coverage(_, none)
+  expect verdict_on(later, window) is :no_coverage(_, none, true)
 }
 
 fn limit_on_file(address: Str, minute: Moment) -> Level {
@@ -258,7 +264,7 @@ test "a log that is replaced during a check never lends its noise to another add
       return
     }
 
-    expect verdict is :near_miss(_) | :no_coverage(_, none)
+    expect verdict is :near_miss(_) | :no_coverage(_, none, false)
   })
 }
 
@@ -286,7 +292,7 @@ test "a failure says which file and line to mend" {
 
 test "a sample with no level is a gap, and not silence" {
   Fs.write_file("mill.csv", mill_lane.replace(",58.2", each("", ",")))
-  expect verdict_on(complaint_at("23:10")) is :no_coverage([gap], some(closest))
+  expect verdict_on(complaint_at("23:10")) is :no_coverage([gap], some(closest), true)
     and "{gap}" == "2026-11-06T23:10:00.000Z to 2026-11-06T23:11:00.000Z"
     and closest.window.level == 44.5
 }

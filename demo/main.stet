@@ -1,4 +1,4 @@
-// A small case tool. Run it from the package's folder, and it checks three complaints against the
+// A small case tool. Run it from the package's folder, and it checks four complaints against the
 // log in demo/logs.
 import grants
 import noisematch { Complaint, Finding, Level, Verdict }
@@ -13,7 +13,8 @@ fn describe(verdict: Verdict) -> Text {
   match verdict {
     :matched(finding) => "match: {describe_finding(finding)}"
     :near_miss(finding) => "near miss: {describe_finding(finding)}"
-    :no_coverage(gaps, _) => "no coverage: {gaps.map(gap => clock_times(gap)).join(", ")}"
+    :no_coverage(_, _, false) => "no coverage: no log names this address"
+    :no_coverage(gaps, _, true) => "no coverage: {gaps.map(gap => clock_times(gap)).join(", ")}"
   }
 }
 
@@ -35,6 +36,7 @@ fn main() {
     complaint("12 Mill Lane, Otley", "2026-11-06T23:15:00Z"),
     complaint("14 Mill Lane, Otley", "2026-11-06T22:45:00Z"),
     complaint("12 Mill Lane, Otley", "2026-11-06T23:55:00Z"),
+    complaint("12 Mill Lane", "2026-11-06T23:15:00Z"),
   ]
 
   verdicts = noisematch.check_all(grants.readable("demo/logs"), complaints, 5m, limit_at)

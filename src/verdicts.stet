@@ -24,8 +24,9 @@ pub type Verdict =
   | matched(Finding)
   // All of the band was measured, and no window is above its limit.
   | near_miss(Finding)
-  // No window is above its limit, but nothing is known of these parts of the band.
-  | no_coverage(gaps: List<Span>, closest: Finding?)
+  // No window is above its limit, but nothing is known of these parts of the band. It also says
+  // whether any log in the folder names the complaint's address, whatever that log's dates.
+  | no_coverage(gaps: List<Span>, closest: Finding?, is_address_named: Bool)
 
 // What has been found out about one complaint so far.
 pub type Inquiry {
@@ -56,14 +57,15 @@ pub fn Inquiry.add(edit self, take finding: Finding) {
   @worst = finding
 }
 
-pub fn Inquiry.verdict(self) -> Verdict {
+pub fn Inquiry.verdict(self, is_address_named: Bool) -> Verdict {
   claim follows_from(result, @band, @findings)
+  claim if result is :no_coverage(_, _, said) { said == is_address_named }
 
   if @worst is some(worst) and worst.excess() > 0 { return :matched(worst) }
 
   gaps = gaps_in(@band, @measured)
   if @worst is some(closest) and gaps.is_empty() { return :near_miss(closest) }
-  :no_coverage(gaps, @worst)
+  :no_coverage(gaps, @worst, is_address_named)
 }
 
 // The rules for a verdict on a band, given the findings that overlap it.
@@ -74,7 +76,7 @@ pub spec fn follows_from(verdict: Verdict, band: Span, findings: [Finding]) -> B
       :near_miss(closest) => is_worst(closest, findings) and every moment: Moment {
         if band.has(moment) { was_measured(moment, findings) }
       }
-      :no_coverage(gaps, closest) => is_worst(closest, findings)
+      :no_coverage(gaps, closest, _) => is_worst(closest, findings)
         and (findings.is_empty() or not gaps.is_empty())
         and (every gap in gaps { gap.start < gap.end })
         and every moment: Moment {

@@ -12,7 +12,7 @@ fn finding(from: Int, to: Int, level: Level, limit: Level = 45) -> Finding {
 fn decide(band: Span, findings: [Finding]) -> Verdict {
   var inquiry = Inquiry.new(band)
   for one in findings { inquiry.add(one) }
-  inquiry.verdict()
+  inquiry.verdict(is_address_named: true)
 }
 
 test "a level has to be above the limit, and not just at it" {
@@ -31,6 +31,6 @@ test "an exceedance matches even if most of the band wasn't measured" {
 
 test "a quiet band with a gap isn't cleared" {
   expect decide(span(0, 10), [finding(5, 12, 44), finding(-2, 4, 30)])
-    == :no_coverage([span(4, 5)], finding(5, 12, 44))
-  expect decide(span(0, 10), []) == :no_coverage([span(0, 10)], none)
+    == :no_coverage([span(4, 5)], finding(5, 12, 44), true)
+  expect decide(span(0, 10), []) == :no_coverage([span(0, 10)], none, true)
 }

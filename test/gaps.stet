@@ -34,7 +34,7 @@ fn time_taken(folder: grants.Readable, count: Size) -> Duration {
 
   started = Clock.monotonic()
   for hour, verdict in noisematch.check_all(folder, complaints, 5s, limit_at) {
-    is_right = verdict is :no_coverage(gaps, some(_)) and gaps.size == 12
+    is_right = verdict is :no_coverage(gaps, some(_), true) and gaps.size == 12
     if not is_right { panic("hour {hour} got {verdict}") }
   }
 

@@ -53,7 +53,7 @@ test "a cut can lose a measurement, but never changes one" (levels: Levels, plac
   for size in header.size - 2..log.size {
     match verdicts_on(log[..size]) {
       some(verdicts) => for at, verdict in verdicts {
-        expect verdict == whole[at] or verdict is :no_coverage(_, none)
+        expect verdict == whole[at] or verdict is :no_coverage(_, none, true)
       }
       none => expect not log[..size].ends_with("\n")
     }

@@ -134,11 +134,12 @@ fn modeled(meters: [Meter], call: Call, count: Int) -> Verdict {
   }
 
   gaps = gaps_of(band, findings.map(finding => finding.window.span))
+  is_named = meters.any(meter => meter.sites.has(call.site))
   worst = findings.first_where(one => findings.all(other => excess(other) <= excess(one)))
-    else return :no_coverage(gaps, none)
+    else return :no_coverage(gaps, none, is_named)
 
   if excess(worst) > 0 { return :matched(worst) }
-  if gaps.is_empty() { :near_miss(worst) } else { :no_coverage(gaps, worst) }
+  if gaps.is_empty() { :near_miss(worst) } else { :no_coverage(gaps, worst, is_named) }
 }
 
 fn limit_at(address: Str, minute: Moment) -> Level {
@@ -170,7 +171,7 @@ fn checked(meters: [Meter], calls: [Call], count: Int) -> List<Verdict> {
 fn has_every_kind(verdicts: [Verdict]) -> Bool {
   verdicts.any(verdict => verdict is :matched(_))
     and verdicts.any(verdict => verdict is :near_miss(_))
-    and verdicts.any(verdict => verdict is :no_coverage(_, _))
+    and verdicts.any(verdict => verdict is :no_coverage(_, _, _))
 }
 
 test "every verdict is the model's" (meters: Meters, calls: List<Call>, count: Count) {
