@@ -1,6 +1,6 @@
 // Whole cases on a week or so of one-minute samples, with a night limit from 23:00 to 07:00.
 import grants
-import noisematch { Complaint, Level, Tolerance, Verdict, WindowLength }
+import noisematch { BadLog, Complaint, Level, Tolerance, Verdict, WindowLength }
 import system { FakeDisk }
 import time
 
@@ -48,4 +48,41 @@ fn verdict_on(
 test "no coverage says whether a log names the address, whatever its dates" {
   expect verdict_on(november(), address: "12 Mill Lane") is :no_coverage(_, none, false)
   expect verdict_on(november(), "2026-12-07 02:00:00") is :no_coverage(_, none, true)
+}
+
+// The meter moves itself on to summer time halfway, and the only noise is at 23:30 on the 28th.
+fn march() -> Text {
+  rows = [
+    samples("2026-03-25 01:00:00", "2026-03-28 23:29:00", "35.0"),
+    samples("2026-03-28 23:30:00", "2026-03-28 23:39:00", "60.0"),
+    samples("2026-03-28 23:40:00", "2026-03-29 00:59:00", "35.0"),
+    samples("2026-03-29 02:00:00", "2026-04-02 01:59:00", "35.0"),
+  ]
+
+  """
+    address,"12 Mill Lane, Otley"
+    interval,1m
+    deployed,2026-03-25 01:00:00,2026-03-25T01:00:00Z
+    collected,2026-04-02 02:00:00,2026-04-02T01:00:00Z
+    time,level
+    {rows.join("")}
+    """
+}
+
+test "a meter that changed to summer time fails the calls about its address, and no others" {
+  heard = each("2026-03-28 23:35:00", "2026-03-28 23:05:00", "2026-12-07 02:00:00")
+  expect verdict_on(march(), heard, 5m, 5m) fails BadLog { file: "mill.csv", line: 4, .. }
+  expect verdict_on(march(), heard, 5m, 5m, "14 Mill Lane, Otley") is :no_coverage(_, none, false)
+}
+
+test "seven days allow a clock to gain or lose nine minutes" {
+  log = november().replace("10:00:14", each("10:09:00", "09:51:00"))
+  expect verdict_on(log, window: 5m) is :matched(found)
+    and found.window.level == 52
+    and found.limit == 45
+}
+
+test "seven days don't allow a millisecond more" {
+  log = november().replace("10:00:14", each("10:09:00.001", "09:50:59.999"))
+  expect verdict_on(log, window: 5m) fails BadLog { file: "mill.csv", line: 4, .. }
 }
