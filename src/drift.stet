@@ -24,6 +24,16 @@ pub data SyncMark { raw: MeterTime, actual: Moment }
 
 pub type Correction { pub readonly deployed: SyncMark, pub readonly collected: SyncMark }
   where marks_agree(deployed, collected)
+  // Every window's times come from a Correction, so no verdict rests on a clock that jumped.
+  claim is_only_drift(@deployed, @collected)
+
+// Whether a clock gained or lost at most two minutes, and one more for each true day, in
+// proportion.
+spec fn is_only_drift(deployed: SyncMark, collected: SyncMark) -> Bool {
+  actual_span = collected.actual.micros() - deployed.actual.micros()
+  gained = (Int(collected.raw) - Int(deployed.raw)) * 1000 - actual_span
+  (max(gained, -gained) - 2m.micros()) * 24h.micros() <= actual_span * 1m.micros()
+}
 
 // A clock that seems to have run at under half speed, or over double, has a mistyped mark and not
 // drift, and its windows would be nothing like the length that was asked for.
