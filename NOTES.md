@@ -1,7 +1,6 @@
 # Notes
 
 ## Open questions about the spec
-4. **How much drift is too much?** SPEC.md says "seconds per day" but gives no limit. Marks are refused only if the meter would have run at under half speed or over double. A smaller slip, such as a mark that is an hour out, is corrected as if it were drift, so each finding gives its meter's drift per day for the officer to judge. This can give a wrong verdict either way. If a meter moves itself on to summer time halfway through eight days, a noise at 23:30 is put at 23:00, so the complaint about it is a near miss, and one about a quiet 23:07 matches. Should a log be refused above some drift, such as a minute a day?
 5. **Which limit applies to a window in which the limit changes?** SPEC.md doesn't say, so it's the highest, even if that's for only a second of the window. That defeats a limit whose window is the whole night, such as LAeq,8h from 23:00 to 07:00: once the clock has drifted at all, every window touches the day. A steady 52 dB against 45 at night and 55 by day is then a near miss. For now, the caller has to pass a lookup that gives the night's limit throughout, and then a match may be for a window that is largely in the day. Should it be the limit at the window's middle, or should the caller choose the window's times?
 
 ## Rules that must always hold
@@ -12,9 +11,11 @@
 5. No exceedance is overlooked: if a window at that address overlaps the band and is above the limit, the complaint matches.
 6. No complaint is dismissed for a time that nobody measured, or because a log couldn't be read.
 7. The logs are never modified.
+8. No verdict rests on a clock that moved further than drift allows.
 
 ## Other rules
 - A sync mark is a pair: the meter's reading, and the true time that was noted beside it. Where SPEC.md says that a corrected time equals "the raw time" at a mark, it means that noted time.
+- Between its marks, a clock may gain or lose up to two minutes, plus one minute for each true day, counting parts of a day in proportion. Any more makes the marks bad, with the problem `:clock_jumped` at the `collected` row. Marks that are out of order, or at under half speed or over double, have the problem `:marks_disagree` instead.
 - A near miss has no margin: a fully measured band with no exceedance is one, however quiet it was. A loud window just outside the band isn't reported.
 - If only part of the band was measured, an exceedance in that part is a match. Otherwise the answer is no coverage, however short the gap.
 - A note that isn't valid CSV, such as an unquoted `mic,1/2" free field`, fails every check, with its file and line.

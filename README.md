@@ -65,6 +65,7 @@ time,level
 - `address` can be repeated, for each address that the meter stands for. Case, commas, extra spaces, invisible characters and the shapes of apostrophes and dashes don't matter. Otherwise the words have to be the complaint's, so `St. John's` isn't `St John's`, and `LS211AB` isn't `LS21 1AB`.
 - `interval` is how long each sample lasts, such as `125ms` or `1s`. The window has to be a whole number of intervals.
 - `deployed` and `collected` are the sync marks: what the meter's clock showed, and then the true time, with `Z` or an offset. Samples that aren't wholly between them aren't used.
+- A log is refused if its clock gained or lost more than two minutes, plus one for each day, between the marks. That catches most mistyped marks and changes to summer time. But a smaller slip, or an hour in 58 days or more, still passes for drift, so look at a finding's `drift_per_day`.
 - Any other row above `time,level` is a note. It still has to be valid CSV, so `1/2" mic` is written `"1/2"" mic"`.
 - Each sample has the meter's time at its start, to a millisecond at most, and a level from 0 to 200 dB, with up to two decimal places. A blank level means that nothing was measured.
 - A last row with no line ending is refused if its level looks cut off, as when 58.2 has become 5.

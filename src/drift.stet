@@ -1,5 +1,6 @@
 // Corrects a meter's clock, on the assumption that it drifted steadily between two sync marks.
 import time
+import ./problems { Problem }
 
 // A reading of a meter's own clock, in milliseconds. It has no time zone, and only a Correction can
 // say what time it really was.
@@ -46,18 +47,33 @@ fn marks_agree(deployed: SyncMark, collected: SyncMark) -> Bool {
   raw_span > 0 and raw_span <= 2 * actual_span and actual_span <= 2 * raw_span
 }
 
-// Returns none unless collection came after deployment, by a similar time on both clocks.
-pub fn Correction.of(deployed: SyncMark, collected: SyncMark) -> Correction? {
-  claim (result is not none) == marks_agree(deployed, collected)
-  claim if result is some(made) { made.deployed == deployed and made.collected == collected }
+// Fails unless collection came after deployment, by the same time on both clocks apart from drift.
+pub fn Correction.of(deployed: SyncMark, collected: SyncMark) -> Correction fails Problem {
+  claim succeeds == (marks_agree(deployed, collected) and is_only_drift(deployed, collected))
+  claim if not marks_agree(deployed, collected) { fails :marks_disagree }
+  claim if succeeds {
+    result.deployed == deployed and result.collected == collected
+  }
 
-  if marks_agree(deployed, collected) { Correction { deployed, collected } } else { none }
+  if not marks_agree(deployed, collected) { fail :marks_disagree }
+
+  // A jump would be spread over the whole deployment, and move noise to times that were quiet.
+  gained = gain_between(deployed, collected)
+  allowed = 2m + (collected.actual - deployed.actual) / (24h / 1m)
+  if gained.abs() > allowed { fail :clock_jumped(gained) }
+
+  Correction { deployed, collected }
+}
+
+// It's negative if the meter's clock lost time.
+fn gain_between(deployed: SyncMark, collected: SyncMark) -> Duration {
+  (Int(collected.raw) - Int(deployed.raw)) * 1ms - (collected.actual - deployed.actual)
 }
 
 // How much the meter's clock gained in a true day. It's negative if the clock ran slow.
 pub fn Correction.drift_per_day(self) -> Duration {
   actual_span = (@collected.actual - @deployed.actual).micros()
-  gained = (Int(@collected.raw) - Int(@deployed.raw)) * 1000 - actual_span
+  gained = gain_between(@deployed, @collected).micros()
   micros = gained.mul_div(24h.micros(), actual_span, :half_even) else panic("it's at most a day")
   micros * 1us
 }

@@ -63,8 +63,10 @@ table plain_form(c: Char) -> Char {
 
 pub fn Header.settings(self) -> Settings {
   interval = @interval()
-  clock = Correction.of(@mark("deployed"), @mark("collected"))
-    else fail @error(@field("collected", 2).line, :marks_disagree)
+  (deployed, collected) = (@mark("deployed"), @mark("collected"))
+  clock = Correction.of(deployed, collected) catch problem {
+    fail @error(@field("collected", 2).line, problem)
+  }
 
   Settings { clock, interval }
 }

@@ -128,4 +128,5 @@ test fault_after {
   "10:00:03", "10:00"          => (5, :bad_meter_time("2026-06-01 10:00"))
   "+01:00", ""                 => (5, :bad_true_time("2026-06-01T10:00:00"))
   "2026-06-08T", "2026-05-08T" => (6, :marks_disagree)
+  "+01:00", "Z"                => (6, :clock_jumped(1h + 42s))
 }

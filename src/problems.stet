@@ -1,4 +1,5 @@
 // Why a log can't be used.
+import time
 
 pub data BadLog {
   file: Text,  // relative to the folder
@@ -19,6 +20,7 @@ pub type Problem =
   | sample_out_of_order
   | window_does_not_fit(window: Duration, interval: Duration)
   | cut_off
+  | clock_jumped(gained: Duration)  // between the marks, and negative if it lost time
 
 pub BadLog is Shown {
   fn text(self) -> Text { "{@file}, line {@line}: {explain(@problem)}" }
@@ -39,5 +41,10 @@ fn explain(problem: Problem) -> Text {
     :cut_off => "the log seems to be cut off in this level. If it's whole, add a line ending"
     :window_does_not_fit(window, interval) =>
       "samples of {interval} can't make a window of {window}"
+    :clock_jumped(gained) => {
+      verb = if gained > 0s { "gained" } else { "lost" }
+      "the clock {verb} {time.format_duration(gained.abs())} between the marks, which is too much "
+        + "for drift. Look for a mistyped mark, or a change to summer time"
+    }
   }
 }

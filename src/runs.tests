@@ -8,7 +8,7 @@ fn run_of(take samples: List<Level>, actual_span: Duration) -> Run {
   clock = Correction.of(
     SyncMark { raw: shown(start_of_run), actual: utc(start_of_run) },
     SyncMark { raw: shown("2026-11-01 00:01:40"), actual: utc(start_of_run) + actual_span },
-  ) else panic("the marks are in order")
+  )
 
   Run { clock, interval: 1000, start: shown(start_of_run), samples }
 }

@@ -11,7 +11,7 @@ fn runs_of(lines: [Str]) -> List<Text> {
   clock = Correction.of(
     SyncMark { raw: shown("2026-11-01 00:00:10"), actual: utc("2026-11-01 00:00:10") },
     SyncMark { raw: shown("2026-11-01 00:00:20"), actual: utc("2026-11-01 00:00:20") },
-  ) else panic("the marks are in order")
+  )
 
   Fs.write_file("log.csv", lines.map(line => "2026-11-01 00:00:{line}\n").join(""))
   folder = grants.fake_folder()

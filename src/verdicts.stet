@@ -6,7 +6,7 @@ import ./spans { Span, covers, gaps_in, include }
 // A window, with where it came from and the limit that it's held to.
 pub data Finding {
   file: Text,               // the log, relative to the folder
-  drift_per_day: Duration,  // what its meter's clock gained, which is large if a mark was mistyped
+  drift_per_day: Duration,  // what its meter's clock gained, which may show a slip in a mark
   window: Window,
   limit: Level,
 }

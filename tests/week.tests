@@ -86,3 +86,16 @@ test "seven days don't allow a millisecond more" {
   log = november().replace("10:00:14", each("10:09:00.001", "09:50:59.999"))
   expect verdict_on(log, window: 5m) fails BadLog { file: "mill.csv", line: 4, .. }
 }
+
+fn failure_of(log: Str) -> Text {
+  _ = verdict_on(log, window: 5m) catch e { return "{e}" }
+  panic("the log was accepted")
+}
+
+test "the failure says how much the clock gained or lost, and what to look for" {
+  advice = "which is too much for drift. Look for a mistyped mark, or a change to summer time"
+  expect failure_of(march())
+    == "mill.csv, line 4: the clock gained 1h0m0s between the marks, {advice}"
+  expect failure_of(november().replace("10:00:14", "09:50:59.999"))
+    == "mill.csv, line 4: the clock lost 9m0.001s between the marks, {advice}"
+}
