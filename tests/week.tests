@@ -1,6 +1,6 @@
 // Whole cases on a week or so of one-minute samples, with a night limit from 23:00 to 07:00.
 import grants
-import noisematch { BadLog, Complaint, Level, Tolerance, Verdict, WindowLength }
+import noisematch { BadLog, Complaint, Finding, Level, Span, Tolerance, Verdict, WindowLength }
 import system { FakeDisk }
 import time
 
@@ -12,7 +12,7 @@ fn utc(text: Str) -> Moment { time.parse("{text}Z") else panic("{text} isn't a t
 fn samples(first: Str, last: Str, level: Str) -> Text {
   List
     .filled_by((utc(last) - utc(first)) / 1m + 1, minute => {
-      "{time.format(utc(first) + minute * 1m).trim_suffix("Z").replace("T", " ")},{level}\n"
+      "{time.format(utc(first) + minute * 1m).trim_suffix(".000Z").replace("T", " ")},{level}\n"
     })
     .join("")
 }
@@ -48,6 +48,36 @@ fn verdict_on(
 test "no coverage says whether a log names the address, whatever its dates" {
   expect verdict_on(november(), address: "12 Mill Lane") is :no_coverage(_, none, false)
   expect verdict_on(november(), "2026-12-07 02:00:00") is :no_coverage(_, none, true)
+}
+
+fn summary(finding: Finding) -> Text {
+  "{finding.window.level} against {finding.limit}, from {finding.window.meter_start.text()}"
+}
+
+fn span(start: Str, end: Str) -> Span { Span { start: utc(start), end: utc(end) } }
+
+test "a loud night is held to the night's limit, though the clock has drifted" {
+  expect verdict_on(november()) is :matched(found)
+    and summary(found) == "52.00 against 45.00, from 2026-11-06 23:01:00"
+    and found.window.span == span("2026-11-06 23:00:50.915488", "2026-11-07 06:59:50.250225")
+}
+
+test "a band outside the night isn't judged by it" {
+  expect verdict_on(november(), "2026-11-06 15:00:00") is :near_miss(closest)
+    and summary(closest) == "52.00 against 55.00, from 2026-11-06 06:31:00"
+}
+
+test "a sample that began before the night isn't held to its limit" {
+  log = november("30.0").replace("11-06 23:00:00,30.0", "11-06 23:00:00,75.0")
+  expect verdict_on(log) is :near_miss(closest)
+    and summary(closest) == "48.25 against 55.00, from 2026-11-06 17:31:00"
+}
+
+test "a night with a sample missing isn't cleared by windows that reach into the day" {
+  log = november().replace("11-07 03:00:00,52.0", "11-07 03:00:00,")
+  expect verdict_on(log) is :no_coverage(gaps, some(closest), true)
+    and gaps == [span("2026-11-07 01:30:00", "2026-11-07 02:30:00")]
+    and summary(closest) == "52.00 against 55.00, from 2026-11-06 17:31:00"
 }
 
 // The meter moves itself on to summer time halfway, and the only noise is at 23:30 on the 28th.
