@@ -64,23 +64,56 @@ fn Meter.true_time(self, shown: Int) -> Moment {
   Moment.from_seconds(@deployed) + (shown - 5000) * 400_000_000 / (400 + @gain) * 1us
 }
 
+// The window of `count` samples from index `first`, unless one is missing or outside the marks.
+fn window_at(meter: Meter, first: Int, count: Int) -> Window? {
+  levels = meter.sounds[first..first + count].filter_map(sound => sound.decibels)
+  (from, to) = (sample_start(first), sample_start(first + count))
+  if levels.size < count or from < 5000 or to > 5400 + meter.gain { return none }
+
+  var energy = 0.0
+  for level in levels { energy += F64(10).pow(F64(level) / 10.0) }
+  Window {
+    span: Span { start: meter.true_time(from), end: meter.true_time(to) },
+    meter_start: MeterTime(from * 1000),
+    level: Decibels.units(rounded(1000.0 * (energy / F64(count)).log10())),
+  }
+}
+
 fn windows_of(meter: Meter, count: Int) -> List<Window> {
   var found = List<Window>()
   for first in 0..=meter.sounds.size - count {
-    levels = meter.sounds[first..first + count].filter_map(sound => sound.decibels)
-    (from, to) = (sample_start(first), sample_start(first + count))
-    if levels.size < count or from < 5000 or to > 5400 + meter.gain { continue }
-
-    var energy = 0.0
-    for level in levels { energy += F64(10).pow(F64(level) / 10.0) }
-    found.push(Window {
-      span: Span { start: meter.true_time(from), end: meter.true_time(to) },
-      meter_start: MeterTime(from * 1000),
-      level: Decibels.units(rounded(1000.0 * (energy / F64(count)).log10())),
-    })
+    if window_at(meter, first, count) is some(window) { found.push(window) }
   }
 
   found
+}
+
+data Period { span: Span, limit: Level }
+
+// Each stretch that has one limit for exactly this many seconds, and a higher one on both sides.
+fn periods_of(site: Site, seconds: Int) -> List<Period> {
+  var found = List<Period>()
+  for first in -12..16 {
+    var end = first
+    while site.limit(end) == site.limit(first) { end += 1 }
+    limit = site.limit(first)
+    if (end - first) * 60 == seconds and site.limit(first - 1) > limit and site.limit(end) > limit {
+      span = Span { start: Moment.from_seconds(first * 60), end: Moment.from_seconds(end * 60) }
+      found.push(Period { span, limit })
+    }
+  }
+
+  found
+}
+
+// The samples that lie wholly inside a period, if there are any, and none of it went unmeasured.
+fn window_for(meter: Meter, period: Span) -> Window? {
+  samples = windows_of(meter, 1)
+  if not gaps_of(period, samples.map(sample => sample.span)).is_empty() { return none }
+
+  inside = samples.filter(one => period.start <= one.span.start and one.span.end <= period.end)
+  first = try inside.first()
+  window_at(meter, (Int(first.meter_start) / 1000 - sample_start(0)) / interval, inside.size)
 }
 
 fn rounded(number: F64) -> Int { number.round().to_int() else panic("it's small") }
@@ -95,16 +128,17 @@ fn highest_limit(site: Site, span: Span) -> Level {
   highest
 }
 
-// Cuts the band at both ends of every window, and joins the pieces that no window has.
-fn gaps_of(band: Span, spans: [Span]) -> List<Span> {
-  edges = ([band.start, band.end] + spans.flat_map(span => [span.start, span.end]))
+// Cuts the band at both ends of every span, and joins the pieces that aren't measured or are void.
+fn gaps_of(band: Span, measured: [Span], void: [Span] = []) -> List<Span> {
+  edges = ([band] + measured + void)
+    .flat_map(span => [span.start, span.end])
     .filter(edge => band.start <= edge <= band.end)
     .sorted()
 
   var gaps = List<Span>()
   for at in 1..edges.size {
     (start, end) = (edges[at - 1], edges[at])
-    if start == end or spans.any(span => span.start <= start < span.end) { continue }
+    if start == end or (is_in(start, measured) and not is_in(start, void)) { continue }
     if edit gaps.last() is some(gap) and gap.end == start {
       gap.end = end
     } else {
@@ -115,25 +149,38 @@ fn gaps_of(band: Span, spans: [Span]) -> List<Span> {
   gaps
 }
 
+fn is_in(moment: Moment, spans: [Span]) -> Bool {
+  spans.any(span => span.start <= moment < span.end)
+}
+
 fn excess(finding: Finding) -> Int { finding.window.level.units - finding.limit.units }
 
 fn modeled(meters: [Meter], call: Call, count: Int) -> Verdict {
   start = Moment.from_seconds(call.time - call.tolerance)
   band = Span { start, end: start + if call.tolerance == 0 { 1us } else { call.tolerance * 2s } }
 
-  // These are in the order of their files' names, and then of time.
-  var findings = List<Finding>()
+  periods = periods_of(call.site, count * interval)
+
+  // These are in the order of their files' names, then of their starts, and then of their lengths.
+  var findings = List<Finding>(), given = List<Span>()
   for index, meter in meters {
-    for window in windows_of(meter, count) {
-      if meter.sites.has(call.site) and window.span.start < band.end and window.span.end > start {
-        limit = highest_limit(call.site, window.span)
+    if not meter.sites.has(call.site) { continue }
+    var held = windows_of(meter, count).map(one => (one, highest_limit(call.site, one.span)))
+    for period in periods {
+      held.push((window_for(meter, period.span) else continue, period.limit))
+      given.push(period.span)
+    }
+
+    for (window, limit) in held.sorted_by(((one, _)) => (one.span.start, one.span.end)) {
+      if window.span.start < band.end and window.span.end > start {
         drift_per_day = meter.gain * 24h / 400
         findings.push(Finding { file: "{index}.csv", drift_per_day, window, limit })
       }
     }
   }
 
-  gaps = gaps_of(band, findings.map(finding => finding.window.span))
+  void = periods.map(period => period.span).filter(span => not given.has(span))
+  gaps = gaps_of(band, findings.map(finding => finding.window.span), void)
   is_named = meters.any(meter => meter.sites.has(call.site))
   worst = findings.first_where(one => findings.all(other => excess(other) <= excess(one)))
     else return :no_coverage(gaps, none, is_named)
@@ -213,4 +260,40 @@ test "an exceedance is found however many gaps come before it" {
   sounds[each(0..10) * 2 + 1] = :party
   meter = Meter { sites: [:mill, :kiln, :yard], deployed: 0, gain: 7, sounds }
   expect checked([meter], calls_throughout(each(5, 400)), 1).any(verdict => verdict is :matched(_))
+}
+
+// A window of three samples is as long as the kiln's and the yard's periods, and six the mill's.
+test "a period is judged by its own samples, whichever way the clock drifts" {
+  var sounds = List.filled_by(24, at => if at % 7 < 3 { Sound.traffic } else { :quiet })
+  sounds[each(0, 6, 9, 13)] = :missing
+  meter = Meter { sites: [:mill, :kiln, :yard], deployed: -7, gain: each(-60, 0, 60), sounds }
+  expect has_every_kind(checked([meter], calls_throughout(each(0, 45)), each(3, 6)))
+}
+
+test "a period needs one log that has all of it, and either of two will do" {
+  whole = List.filled(24, Sound.quiet)
+  var broken = copy whole
+  broken[each(6..14)] = :missing
+  meters = [
+    Meter { sites: [:mill, :kiln], deployed: each(0, 150), gain: 7, sounds: whole },
+    Meter { sites: [:mill, :kiln], deployed: 3, gain: -11, sounds: broken },
+  ]
+
+  _ = checked(if each(true, false) { meters } else { meters.reversed() }, calls_throughout(9), 6)
+}
+
+// This doesn't use the model. The mill's limit is 45 from second 120 to 240, and traffic is 47.
+test "noise that is above a period's limit throughout is never dismissed" (
+  deployed: Start,
+  gain: Gain,
+  tolerance: Leeway,
+) {
+  meter = Meter { sites: [:mill], deployed, gain, sounds: List.filled(24, Sound.traffic) }
+  Fs.write_file("0.csv", log_of(meter))
+  complaint = complaint_of(Call { site: :mill, time: 180, tolerance })
+  match noisematch.check(grants.fake_folder().readable, complaint, 2m, limit_at) {
+    :matched(found) => expect found.limit == 45
+    :near_miss(closest) => panic("it was held to {closest.limit}")
+    :no_coverage(_, _, _) => expect deployed > 120
+  }
 }
