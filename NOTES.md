@@ -1,7 +1,7 @@
 # Notes
 
 ## Open questions about the spec
-5. **Which limit applies to a window in which the limit changes?** SPEC.md doesn't say, so it's the highest, even if that's for only a second of the window. That defeats a limit whose window is the whole night, such as LAeq,8h from 23:00 to 07:00: once the clock has drifted at all, every window touches the day. A steady 52 dB against 45 at night and 55 by day is then a near miss. For now, the caller has to pass a lookup that gives the night's limit throughout, and then a match may be for a window that is largely in the day. Should it be the limit at the window's middle, or should the caller choose the window's times?
+None.
 
 ## Rules that must always hold
 1. Correcting a meter's clock never swaps or merges two of its times.
@@ -12,6 +12,7 @@
 6. No complaint is dismissed for a time that nobody measured, or because a log couldn't be read.
 7. The logs are never modified.
 8. No verdict rests on a clock that moved further than drift allows.
+9. A window is never held to a lower limit than one that applied during it.
 
 ## Other rules
 - A sync mark is a pair: the meter's reading, and the true time that was noted beside it. Where SPEC.md says that a corrected time equals "the raw time" at a mark, it means that noted time.
@@ -21,9 +22,12 @@
 - A note that isn't valid CSV, such as an unquoted `mic,1/2" free field`, fails every check, with its file and line.
 - A window that only touches the band, at either end, doesn't overlap it. A complaint with no tolerance is about its one moment.
 - A window's level is rounded to the nearest 0.01 dB before it's compared with the limit. A level at the limit isn't above it.
-- A window's length is counted on the meter's clock, so its true length differs by the drift.
+- An ordinary window's length is counted on the meter's clock, so its true length differs by the drift. It's held to the highest limit that it touches, even for a second.
+- A *period* is a stretch for which the lookup gives one limit for exactly the window's length, with a higher limit in both the minute before and the minute after. So a window that isn't a whole number of minutes has no periods.
+- If a log has no sample missing from a period's start to its end, in corrected time, then its samples that lie wholly inside, if there are any, make one more window, held to the period's limit. It overlaps a band, covers it and is reported like any other.
+- If no log gives such a window for a period, the part of the band inside the period is a gap, whatever other windows cover it. An exceedance in any window that overlaps the band still matches.
 - A window never spans two logs, but several logs for one address can cover a band between them. If their meters disagree, an exceedance on either is a match.
-- Of windows that are equally far above or below their limits, the one in the first file by name is reported, and then the earliest.
+- Of windows that are equally far above or below their limits, the one in the first file by name is reported, then the earliest, and then the shorter.
 - Samples have to be in order and not overlap, so a log whose clock was put back is refused.
 - A damaged log fails the call if it might bear on a complaint: always if its addresses can't be read, for its addresses if its interval or marks are bad or missing, and for its addresses and dates if a sample is bad or the window doesn't fit its interval. In `check_all`, that fails the whole list.
 - A last level with no line ending is a bad sample if it could have been cut off: it has fewer decimal places than a level above it, or it's a whole number up to 20, or it's the only level and has fewer than two places. A cut that this misses can only be in a log whose levels vary in their places, and lowers one level by less than 1 dB. A log that is cut between rows just has no coverage from there on.

@@ -32,7 +32,7 @@ The *tolerance band* is the complaint's time, give or take its tolerance. A *win
 |-|-|
 | `:matched(finding)` | A window overlaps the band and is above its limit. The finding is the one furthest above. |
 | `:near_miss(finding)` | Windows cover all of the band, and none is above its limit. The finding is the closest, which may be well below. |
-| `:no_coverage(gaps, closest, is_address_named)` | No window is above its limit, but none covers these parts of the band. `closest` is from the rest, if there is any. `is_address_named` says whether any log in the folder names the complaint's address, whatever its dates. |
+| `:no_coverage(gaps, closest, is_address_named)` | No window is above its limit, but none covers these parts of the band, or they are in a period that has no window of its own (see below). `closest` is the closest window that overlaps the band, if there is any. `is_address_named` says whether any log in the folder names the complaint's address, whatever its dates. |
 
 If no log names the address, one may have been overlooked. Before closing the case, look for:
 - a different spelling, such as `12 Mill Lane` for `12 Mill Lane, Otley`
@@ -42,7 +42,14 @@ If no log names the address, one may have been overlooked. Before closing the ca
 
 A finding has the log's `file`, its meter's `drift_per_day`, the `limit`, and the `window`, with its `level`, its corrected `span` and the `meter_start` to look for in the log.
 
-The lookup is asked for the limit at the start of each minute that a window touches. If the limit changes during a window, the highest applies. So a window as long as the whole night is nearly always held to the day's limit (NOTES.md, question 5).
+The lookup is asked for the limit at the start of each minute that a window touches. If the limit changes during a window, the highest applies.
+
+A limit for the whole night, such as LAeq,8h from 23:00 to 07:00, gets a window of its own. A *period* is a stretch that has one limit for exactly the window's length, with a higher limit in the minute before and the minute after.
+- If a log has no sample missing in a period, its samples that lie wholly inside make one more window, which is held to the period's limit. It may be a little short.
+- If no log gives that window, the part of the band inside the period is a gap, whatever other windows cover it. Any of them that is above its own limit still matches.
+- A night of any other length, as when the clocks change, has only ordinary windows. So a seven-hour night with an eight-hour window is held to the day's limit.
+
+To find periods, the lookup is also asked about minutes up to a window's length either side of the band, even ones that no log covers.
 
 `check_all` takes a list of complaints and reads each log only once. 600 complaints against a month of one-second samples take under a second with five-minute windows, and about ten with windows of a day. demo/main.stet is a small case tool that uses it, and runs from this folder.
 
@@ -97,4 +104,4 @@ The tests compare whole verdicts with a plain model on generated logs, with shar
 
 That a tolerance isn't negative, and that a window's length is above zero, is checked at run time, with a panic. For numbers from outside, use `Tolerance.of` and `WindowLength.of`.
 
-NOTES.md has the questions that the spec leaves open.
+NOTES.md has the rules in full.

@@ -8,7 +8,7 @@ import io
 import ./src/drift
 import ./src/headers { Header }
 import ./src/levels
-import ./src/limits { Limits, is_limit_for }
+import ./src/limits { Limits, is_limit_for, reach_for_periods }
 import ./src/problems
 import ./src/rows { Rows }
 import ./src/runs
@@ -160,7 +160,7 @@ pub fn check_all<E>(
         }
       }
 
-      log.add_findings(edit inquiries[at], complaints[at].address, limit_at)
+      log.add_findings(edit inquiries[at], complaints[at].address, window, limit_at)
     }
   }
 
@@ -328,11 +328,13 @@ spec fn was_on_site(clock: drift.Correction, band: Span) -> Bool {
   }
 }
 
-// Adds a finding for each of the log's windows that overlaps the inquiry's band.
+// Adds a finding for each of the log's windows that overlaps the inquiry's band, and notes the
+// periods near them. `length` is the window's, and so a period's.
 fn MeterLog.add_findings<E>(
   self,
   edit inquiry: Inquiry,
   address: Str,
+  length: WindowLength,
   limit_at: readonly fn(Str, Moment) -> Level fails E,
 ) fails E {
   claim inquiry.band == old inquiry.band
@@ -358,11 +360,24 @@ fn MeterLog.add_findings<E>(
     }
 
     run = @runs[index]
-    windows = run.windows(inquiry.band, @samples_per_window)
-    if windows.is_empty() { continue }
+    var windows = run.windows(inquiry.band, @samples_per_window)
 
-    whole = Span { start: windows[0].span.start, end: windows[windows.size - 1].span.end }
-    limits = Limits.fetch(whole, address, limit_at)
+    // A slow meter's run can last for a whole period, with too few samples for an ordinary window.
+    if windows.is_empty() and run.span().length() < length { continue }
+
+    var needed = reach_for_periods(run.span().within(inquiry.band), length)
+    if not windows.is_empty() {
+      needed.start = min(needed.start, windows[0].span.start)
+      needed.end = max(needed.end, windows[windows.size - 1].span.end)
+    }
+
+    limits = Limits.fetch(needed, address, limit_at)
+    for period in limits.periods(length) {
+      found = run.window_for(period)
+      inquiry.add_period(period, has_window: found is not none)
+      if found is some(window) and window.span.overlaps(inquiry.band) { windows.push(window) }
+    }
+
     drift_per_day = run.clock.drift_per_day()
     spec before = inquiry.findings
     for at, window in windows {

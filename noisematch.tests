@@ -186,7 +186,7 @@ test "a log whose samples can't make up the window is refused" {
 
 fn limit_on_file(address: Str, minute: Moment) -> Level {
   lines = io.read_text("zoning/{address}.txt").lines()
-  limit = lines[(minute - utc("2026-11-06 23:10:00")) / 1m]
+  limit = lines.get((minute - utc("2026-11-06 23:10:00")) / 1m) else "45"
   Level.of(Decibels.read(limit) else panic("it's a number")) else panic("it's a level")
 }
 

@@ -81,6 +81,36 @@ pub fn Limits.during(self, window: Span) -> Level {
   @by_minute[first..last + 1].max() else panic("a window isn't empty")
 }
 
+// The periods of this length that were fetched along with the minute before and the minute after.
+// A period has one limit throughout, and both of those minutes have a higher one.
+pub fn Limits.periods(self, length: Duration) -> List<Span> {
+  require length > 0s
+
+  if length % 1m != 0s { return [] }
+
+  minutes = length / 1m
+  var found = List<Span>()
+  for first in 1..@by_minute.size - minutes {
+    (limit, end) = (@by_minute[first], first + minutes)
+    if @by_minute[first - 1] > limit
+        and @by_minute[end] > limit
+        and @by_minute[first..end].all(other => other == limit) {
+      found.push(Span {
+        start: start_of(@first_minute + first),
+        end: start_of(@first_minute + end),
+      })
+    }
+  }
+
+  found
+}
+
+// What has to be fetched to find every period of this length that overlaps a span. Limits only
+// change on the minute, so for any other length there's none to find.
+pub fn reach_for_periods(span: Span, length: Duration) -> Span {
+  if length % 1m != 0s { span } else { Span { start: span.start - length, end: span.end + length } }
+}
+
 spec fn Limits.at(self, moment: Moment) -> Level { @by_minute[minute_of(moment) - @first_minute] }
 
 fn minute_of(moment: Moment) -> Int {

@@ -38,3 +38,23 @@ test "the lookup is asked once for each minute" {
   expect Zoning.limit_at.calls.map(call => call.args.moment)
     == [utc("2026-11-01 22:58:00"), utc("2026-11-01 22:59:00"), utc("2026-11-01 23:00:00")]
 }
+
+// The starts of the periods, as minutes, where these are the limits from minute 0.
+fn periods_in(by_minute: [Level], length: Duration) -> List<Int> {
+  fetched = Span { start: Moment.epoch(), end: Moment.epoch() + by_minute.size * 1m }
+  Limits
+    .fetch(fetched, "12 Mill Lane", (_, moment) => by_minute[minute_of(moment)])
+    .periods(length)
+    .map(period => minute_of(period.start))
+}
+
+test periods_in {
+  [55, 45, 45, 50], 2m     => [1]
+  [55, 45, 45, 50], 1m     => []
+  [55, 45, 50, 50], 2m     => []
+  [55, 45, 45, 40], 2m     => []
+  [40, 45, 45, 50], 2m     => []
+  [55, 45, 44, 45, 55], 3m => []
+  [55, 45, 55, 40, 41], 1m => [1, 3]
+  [55, 45, 55, 55], 90s    => []
+}

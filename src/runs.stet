@@ -119,6 +119,25 @@ pub fn Run.windows(self, band: Span, count: Int) -> List<Window> {
   })
 }
 
+// The window of the samples that lie wholly inside a period. Returns none if there are none, or if
+// the run doesn't last from the period's start to its end.
+pub fn Run.window_for(self, period: Span) -> Window? {
+  require period.start < period.end
+
+  if not @span().contains(period) { return none }
+
+  edge = @count_edges_through(period.start) - 1
+  first = if @true_time(edge) == period.start { edge } else { edge + 1 }
+  count = @count_edges_through(period.end) - 1 - first
+  if count < 1 { return none }
+
+  Window {
+    span: @span_of(first, count),
+    meter_start: @raw_time(first),
+    level: sliding_equivalents(@samples[first..first + count], count)[0],
+  }
+}
+
 pub spec fn Run.has_window(self, window: Window, count: Int) -> Bool {
   any first in 0..=@samples.size - count { @is_window_at(window, first, count) }
 }

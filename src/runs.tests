@@ -56,3 +56,21 @@ test "searching finds what a scan would" (
 
   expect run.windows(band, count).map(window => (window.span, window.level)) == expected
 }
+
+// The first sample and the level of a period's window, in a run whose samples take 1.1 seconds.
+fn window_between(from: Duration, to: Duration) -> (Int, Level)? {
+  run = run_of([40, 60, 70, 70, 40], 110s)
+  window = try run.window_for(span(from, to))
+  ((Int(window.meter_start) - Int(run.start)) / 1000, window.level)
+}
+
+test window_between {
+  1.1s, 3.3s       => (1, 67.40)
+  1.1s + 1us, 3.3s => (2, 70)
+  1.1s, 3.3s - 1us => (1, 60)
+  1.2s, 3.2s       => none
+  0s, 1.1s         => (0, 40)
+  -1us, 1.1s       => none
+  4.4s, 5.5s       => (4, 40)
+  4.4s, 5.5s + 1us => none
+}

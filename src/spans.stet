@@ -16,6 +16,15 @@ pub fn Span.overlaps(self, other: Span) -> Bool {
   max(@start, other.start) < min(@end, other.end)
 }
 
+pub fn Span.length(self) -> Duration { @end - @start }
+
+pub fn Span.contains(self, other: Span) -> Bool { @start <= other.start and other.end <= @end }
+
+// The part that both spans have.
+pub fn Span.within(self, other: Span) -> Span {
+  Span { start: max(@start, other.start), end: min(@end, other.end) }
+}
+
 pub spec fn covers(spans: [Span], moment: Moment) -> Bool {
   any span in spans { span.has(moment) }
 }
@@ -61,3 +70,7 @@ pub fn gaps_in(whole: Span, spans: [Span]) -> List<Span> {
   if reached < whole.end { gaps.push(Span { start: reached, end: whole.end }) }
   gaps
 }
+
+// The parts of `whole` that the spans cover, earliest first. Those that touch or overlap are
+// joined.
+pub fn parts_in(whole: Span, spans: [Span]) -> List<Span> { gaps_in(whole, gaps_in(whole, spans)) }

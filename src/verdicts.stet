@@ -1,7 +1,7 @@
 // Decides a complaint from the windows that overlap its tolerance band.
 import ./levels { Decibels, Level }
 import ./runs { Window }
-import ./spans { Span, covers, gaps_in, include }
+import ./spans { Span, covers, gaps_in, include, parts_in }
 
 // A window, with where it came from and the limit that it's held to.
 pub data Finding {
@@ -18,13 +18,22 @@ pub fn Finding.excess(self) -> Decibels {
   Decibels.units(@window.level.units - @limit.units)
 }
 
+// Whether this is reported in place of a finding that came before it. A tie stays with the earlier
+// log, and within a log it goes to the earlier window, and then the shorter.
+fn Finding.outranks(self, other: Finding) -> Bool {
+  if @excess() != other.excess() { return @excess() > other.excess() }
+
+  (ours, theirs) = (@window.span, other.window.span)
+  (ours.start, ours.end) < (theirs.start, theirs.end) and @file == other.file
+}
+
 // Each case holds the window with the greatest excess, of those that overlap the band.
 pub type Verdict =
   // That window is above its limit.
   | matched(Finding)
   // All of the band was measured, and no window is above its limit.
   | near_miss(Finding)
-  // No window is above its limit, but nothing is known of these parts of the band. It also says
+  // No window is above its limit, but these parts of the band couldn't be judged. It also says
   // whether any log in the folder names the complaint's address, whatever that log's dates.
   | no_coverage(gaps: List<Span>, closest: Finding?, is_address_named: Bool)
 
@@ -32,6 +41,8 @@ pub type Verdict =
 pub type Inquiry {
   pub readonly band: Span,
   pub readonly findings: ProofOnly<List<Finding>> = proof_only([]),  // all that were added
+  pub readonly periods: Set<Span> = Set(),
+  pub readonly judged: Set<Span> = Set(),  // the periods for which some log gives a window
   worst: Finding? = none,
   measured: List<Span> = [],
 }
@@ -45,7 +56,6 @@ pub fn Inquiry.new(band: Span) -> Inquiry {
   Inquiry { band }
 }
 
-// Of two findings with the same excess, the first is kept.
 pub fn Inquiry.add(edit self, take finding: Finding) {
   proved require finding.window.span.overlaps(@band)
 
@@ -53,8 +63,14 @@ pub fn Inquiry.add(edit self, take finding: Finding) {
 
   @findings = proof_only(@findings + [finding])
   include(edit @measured, finding.window.span)
-  if @worst is some(worst) and worst.excess() >= finding.excess() { return }
+  if @worst is some(worst) and not finding.outranks(worst) { return }
   @worst = finding
+}
+
+// Notes a period, and whether a log gives a window for it, even one that is outside the band.
+pub fn Inquiry.add_period(edit self, period: Span, has_window: Bool) {
+  @periods.add(period)
+  if has_window { @judged.add(period) }
 }
 
 pub fn Inquiry.verdict(self, is_address_named: Bool) -> Verdict {
@@ -63,7 +79,9 @@ pub fn Inquiry.verdict(self, is_address_named: Bool) -> Verdict {
 
   if @worst is some(worst) and worst.excess() > 0 { return :matched(worst) }
 
-  gaps = gaps_in(@band, @measured)
+  // A window that reaches outside a period has a higher limit, so it can't clear the period.
+  unjudged = @periods.keys().filter(period => not @judged.has(period))
+  gaps = parts_in(@band, gaps_in(@band, @measured) + unjudged)
   if @worst is some(closest) and gaps.is_empty() { return :near_miss(closest) }
   :no_coverage(gaps, @worst, is_address_named)
 }

@@ -34,3 +34,18 @@ test "a quiet band with a gap isn't cleared" {
     == :no_coverage([span(4, 5)], finding(5, 12, 44), true)
   expect decide(span(0, 10), []) == :no_coverage([span(0, 10)], none, true)
 }
+
+test "of one log's windows that tie, the earliest is reported, and then the shortest" {
+  findings = [finding(1, 3, 48), finding(0, 10, 48), finding(0, 9, 48)]
+  expect decide(span(0, 10), each(findings, findings.reversed())) == :matched(finding(0, 9, 48))
+}
+
+test "a period that has no window is a gap, and is joined to those that it touches" {
+  var inquiry = Inquiry.new(span(0, 20))
+  inquiry.add(finding(-5, 16, 40))
+  inquiry.add_period(span(-2, 2), has_window: false)
+  inquiry.add_period(span(12, 16), has_window: false)
+  for has_window in [false, true, false] { inquiry.add_period(span(5, 9), has_window) }
+  expect inquiry.verdict(is_address_named: true)
+    == :no_coverage([span(0, 2), span(12, 20)], finding(-5, 16, 40), true)
+}

@@ -264,10 +264,16 @@ test "an exceedance is found however many gaps come before it" {
 
 // A window of three samples is as long as the kiln's and the yard's periods, and six the mill's.
 test "a period is judged by its own samples, whichever way the clock drifts" {
-  var sounds = List.filled_by(24, at => if at % 7 < 3 { Sound.traffic } else { :quiet })
-  sounds[each(0, 6, 9, 13)] = :missing
-  meter = Meter { sites: [:mill, :kiln, :yard], deployed: -7, gain: each(-60, 0, 60), sounds }
-  expect has_every_kind(checked([meter], calls_throughout(each(0, 45)), each(3, 6)))
+  (gain, tolerance, count) = (each(-60, 0, 60), each(0, 45), each(3, 6))
+  var verdicts = List<Verdict>()
+  for missing in [0, 6, 9, 13] {
+    var sounds = List.filled_by(24, at => if 8 <= at < 15 { Sound.traffic } else { :quiet })
+    sounds[missing] = :missing
+    meter = Meter { sites: [:mill, :kiln, :yard], deployed: -7, gain, sounds }
+    verdicts += checked([meter], calls_throughout(tolerance), count)
+  }
+
+  expect has_every_kind(verdicts)
 }
 
 test "a period needs one log that has all of it, and either of two will do" {

@@ -80,6 +80,31 @@ test "a night with a sample missing isn't cleared by windows that reach into the
     and summary(closest) == "52.00 against 55.00, from 2026-11-06 17:31:00"
 }
 
+test "a band that only has the seconds before the night's window isn't matched by it, or a gap" {
+  expect verdict_on(november(), "2026-11-06 22:30:50") is :near_miss(_)
+  expect verdict_on(november(), "2026-11-06 22:30:51") is :matched(_)
+}
+
+test "a night that is longer or shorter than the window has only ordinary windows" {
+  expect verdict_on(november(), window: 9h) is :near_miss(closest) and closest.limit == 55
+  log = november("30.0").replace("11-07 06:30:00,30.0", "11-07 06:30:00,")
+  expect verdict_on(log, window: 7h) is :near_miss(closest) and closest.limit == 45
+}
+
+test "a slow meter can measure a whole night in too few samples for an ordinary window" {
+  log = """
+    address,"12 Mill Lane, Otley"
+    interval,1m
+    deployed,2026-11-06 23:00:00,2026-11-06T23:00:00Z
+    collected,2026-11-07 06:59:00,2026-11-07T07:00:00Z
+    time,level
+    {samples("2026-11-06 23:00:00", "2026-11-07 06:58:00", "52.0")}
+    """
+
+  expect verdict_on(log) is :matched(found)
+    and found.window.span == span("2026-11-06 23:00:00", "2026-11-07 07:00:00")
+}
+
 // The meter moves itself on to summer time halfway, and the only noise is at 23:30 on the 28th.
 fn march() -> Text {
   rows = [
