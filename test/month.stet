@@ -25,6 +25,10 @@ fn write_log(path: Path) {
 
 fn limit_at(_address: Str, _minute: Moment) -> Level { 45 }
 
+fn lower_at_night(_address: Str, minute: Moment) -> Level {
+  if 7 <= time.time_of_day(minute).hour < 23 { 55 } else { 47 }
+}
+
 fn is_whole_party(verdict: Verdict) -> Bool {
   verdict is :matched(finding)
     and finding.window.level == 62.5
@@ -54,5 +58,12 @@ fn main() {
     verdict = noisematch.check(folder, complaint_at(0s, days * 24h), 5m, limit_at)
     if not is_whole_party(verdict) { panic("the whole month got {verdict}") }
     Console.print("a band of the whole month: {Clock.monotonic() - restarted}")
+
+    // With its party, a night is 46.36 dB. One that had no window of its own would be a gap.
+    nights = List.filled_by(days - 1, day => complaint_at(day * 24h + 26h, 30m))
+    for day, night in noisematch.check_all(folder, nights, 8h, lower_at_night) {
+      is_right = night is :near_miss(closest) and closest.excess() == -0.64
+      if not is_right { panic("night {day} got {night}") }
+    }
   })
 }
