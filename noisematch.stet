@@ -62,7 +62,7 @@ pub fn check<E>(
   claim if succeeds { is_supported(result, complaint) }
   claim if succeeds {
     any evidence: Evidence {
-      follows_from(result, complaint.band(), evidence.findings)
+      follows_from(result, complaint.band(), evidence.findings, evidence.periods, evidence.judged)
         and are_the_windows_read(evidence.findings, 0, complaint.band())
         and are_held_to(evidence.findings, complaint.address, limit_at)
     }
@@ -93,7 +93,13 @@ pub fn check_all<E>(
   claim if succeeds {
     every at, verdict in result {
       any evidence: Evidence {
-        follows_from(verdict, complaints[at].band(), evidence.findings)
+        follows_from(
+          verdict,
+          complaints[at].band(),
+          evidence.findings,
+          evidence.periods,
+          evidence.judged,
+        )
           and are_the_windows_read(evidence.findings, at, complaints[at].band())
           and are_held_to(evidence.findings, complaints[at].address, limit_at)
       }
@@ -173,7 +179,7 @@ spec fn was_named(at: Int) -> Bool {
 }
 
 // The findings on one complaint. The code keeps only the worst of them.
-spec data Evidence { findings: List<Finding> }
+spec data Evidence { findings: List<Finding>, periods: Set<Span>, judged: Set<Span> }
 
 // Whether the findings are all of the windows that overlap a band, and nothing else, from the logs
 // that bear on the complaint at position `at`.

@@ -20,6 +20,33 @@ pub spec fn is_limit_for<E>(
     }
 }
 
+// Whether the lookup gives one limit at an address for exactly this span, which is of this length,
+// and a higher one in both the minute before and the minute after.
+pub spec fn is_period<E>(
+  span: Span,
+  length: Duration,
+  address: Str,
+  limit_at: fn(Str, Moment) -> Level fails E,
+) -> Bool {
+  is_on_minutes(span, length)
+    and limit_at(address, span.start) returns limit
+    and (limit_at(address, span.start - 1m) returns before and before > limit)
+    and (limit_at(address, span.end) returns after and after > limit)
+    and every minute: Moment {
+      if starts_minute_of(minute, span) {
+        limit_at(address, minute) returns given and given == limit
+      }
+    }
+}
+
+// Whether a span is of this length, and starts and ends on the minute.
+pub spec fn is_on_minutes(span: Span, length: Duration) -> Bool {
+  span.start < span.end
+    and span.length() == length
+    and span.start.micros() % 60_000_000 == 0
+    and span.end.micros() % 60_000_000 == 0
+}
+
 // Whether a moment is the start of a minute that a span touches.
 spec fn starts_minute_of(moment: Moment, span: Span) -> Bool {
   moment.micros() % 60_000_000 == 0
@@ -36,6 +63,25 @@ pub fn Limits.fetch<E>(
     every window: Span {
       if span.start <= window.start < window.end <= span.end {
         is_limit_for(result.during(window), window, address, limit_at)
+      }
+    }
+  }
+
+  // What it shows to be a period is one, and it shows each whose neighboring minutes it touches.
+  claim if succeeds {
+    every period: Span {
+      if result.shows_period(period, period.length()) {
+        is_period(period, period.length(), address, limit_at)
+      }
+    }
+  }
+
+  claim if succeeds {
+    every period: Span {
+      if span.start < period.start
+          and period.end < span.end
+          and is_period(period, period.length(), address, limit_at) {
+        result.shows_period(period, period.length())
       }
     }
   }
@@ -86,11 +132,20 @@ pub fn Limits.during(self, window: Span) -> Level {
 pub fn Limits.periods(self, length: Duration) -> List<Span> {
   require length > 0s
 
+  claim every period: Span { result.has(period) == @shows_period(period, length) }
+
   if length % 1m != 0s { return [] }
 
   minutes = length / 1m
   var found = List<Span>()
   for first in 1..@by_minute.size - minutes {
+    invariant every period in found { @shows_period(period, length) }
+    invariant every period: Span {
+      if @shows_period(period, length) and minute_of(period.start) < @first_minute + first {
+        found.has(period)
+      }
+    }
+
     (limit, end) = (@by_minute[first], first + minutes)
     if @by_minute[first - 1] > limit
         and @by_minute[end] > limit
@@ -103,6 +158,15 @@ pub fn Limits.periods(self, length: Duration) -> List<Span> {
   }
 
   found
+}
+
+pub spec fn Limits.shows_period(self, span: Span, length: Duration) -> Bool {
+  (first, end) = (minute_of(span.start) - @first_minute, minute_of(span.end) - @first_minute)
+  is_on_minutes(span, length)
+    and 1 <= first < end < @by_minute.size
+    and @by_minute[first - 1] > @by_minute[first]
+    and @by_minute[end] > @by_minute[first]
+    and every at in first..end { @by_minute[at] == @by_minute[first] }
 }
 
 // What has to be fetched to find every period of this length that overlaps a span. Limits only

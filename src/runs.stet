@@ -124,6 +124,11 @@ pub fn Run.windows(self, band: Span, count: Int) -> List<Window> {
 pub fn Run.window_for(self, period: Span) -> Window? {
   require period.start < period.end
 
+  claim (result is not none) == @gives_window_for(period)
+  claim if result is some(window) {
+    @is_window_for(window, period) and period.contains(window.span)
+  }
+
   if not @span().contains(period) { return none }
 
   edge = @count_edges_through(period.start) - 1
@@ -131,10 +136,32 @@ pub fn Run.window_for(self, period: Span) -> Window? {
   count = @count_edges_through(period.end) - 1 - first
   if count < 1 { return none }
 
-  Window {
-    span: @span_of(first, count),
-    meter_start: @raw_time(first),
-    level: sliding_equivalents(@samples[first..first + count], count)[0],
+  prove @are_inside(first, count, period)
+  prove period.contains(@span_of(first, 1))
+  prove @gives_window_for(period)
+  level = sliding_equivalents(@samples[first..first + count], count)[0]
+  window = Window { span: @span_of(first, count), meter_start: @raw_time(first), level }
+  prove @is_window_at(window, first, count)
+  window
+}
+
+// Whether the run has no sample missing in a period, and has one that lies wholly inside it.
+pub spec fn Run.gives_window_for(self, period: Span) -> Bool {
+  @span().contains(period) and any at in 0..@samples.size { period.contains(@span_of(at, 1)) }
+}
+
+pub spec fn Run.is_window_for(self, window: Window, period: Span) -> Bool {
+  @gives_window_for(period) and any first in 0..@samples.size {
+    any count in 1..=@samples.size - first {
+      @are_inside(first, count, period) and @is_window_at(window, first, count)
+    }
+  }
+}
+
+// Whether the `count` samples from index `first` are just those that lie wholly inside a period.
+pub spec fn Run.are_inside(self, first: Int, count: Int, period: Span) -> Bool {
+  every at in 0..@samples.size {
+    (first <= at < first + count) == period.contains(@span_of(at, 1))
   }
 }
 

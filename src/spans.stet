@@ -73,4 +73,11 @@ pub fn gaps_in(whole: Span, spans: [Span]) -> List<Span> {
 
 // The parts of `whole` that the spans cover, earliest first. Those that touch or overlap are
 // joined.
-pub fn parts_in(whole: Span, spans: [Span]) -> List<Span> { gaps_in(whole, gaps_in(whole, spans)) }
+pub fn parts_in(whole: Span, spans: [Span]) -> List<Span> {
+  claim every part in result { part.start < part.end }
+  claim every moment: Moment {
+    covers(result, moment) == (whole.has(moment) and covers(spans, moment))
+  }
+
+  gaps_in(whole, gaps_in(whole, spans))
+}

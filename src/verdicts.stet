@@ -60,6 +60,7 @@ pub fn Inquiry.add(edit self, take finding: Finding) {
   proved require finding.window.span.overlaps(@band)
 
   claim @band == old @band, @findings == old @findings + [finding]
+  claim identical(@periods, old @periods), identical(@judged, old @judged)
 
   @findings = proof_only(@findings + [finding])
   include(edit @measured, finding.window.span)
@@ -69,12 +70,21 @@ pub fn Inquiry.add(edit self, take finding: Finding) {
 
 // Notes a period, and whether a log gives a window for it, even one that is outside the band.
 pub fn Inquiry.add_period(edit self, period: Span, has_window: Bool) {
+  claim @band == old @band, @findings == old @findings
+  claim every span: Span {
+    @periods.has(span) == ((old @periods).has(span) or span == period)
+  }
+
+  claim every span: Span {
+    @judged.has(span) == ((old @judged).has(span) or (has_window and span == period))
+  }
+
   @periods.add(period)
   if has_window { @judged.add(period) }
 }
 
 pub fn Inquiry.verdict(self, is_address_named: Bool) -> Verdict {
-  claim follows_from(result, @band, @findings)
+  claim follows_from(result, @band, @findings, @periods, @judged)
   claim if result is :no_coverage(_, _, said) { said == is_address_named }
 
   if @worst is some(worst) and worst.excess() > 0 { return :matched(worst) }
@@ -86,29 +96,55 @@ pub fn Inquiry.verdict(self, is_address_named: Bool) -> Verdict {
   :no_coverage(gaps, @worst, is_address_named)
 }
 
-// The rules for a verdict on a band, given the findings that overlap it.
-pub spec fn follows_from(verdict: Verdict, band: Span, findings: [Finding]) -> Bool {
+// The rules for a verdict on a band, given the findings that overlap it, the periods near them,
+// and those of the periods for which some log gives a window.
+pub spec fn follows_from(
+  verdict: Verdict,
+  band: Span,
+  findings: [Finding],
+  periods: Set<Span>,
+  judged: Set<Span>,
+) -> Bool {
   (verdict is :matched(_)) == (any finding in findings { finding.window.level > finding.limit })
     and match verdict {
       :matched(worst) => is_worst(worst, findings) and worst.window.level > worst.limit
       :near_miss(closest) => is_worst(closest, findings) and every moment: Moment {
-        if band.has(moment) { was_measured(moment, findings) }
+        if band.has(moment) {
+          was_measured(moment, findings) and not is_unjudged(moment, periods, judged)
+        }
       }
       :no_coverage(gaps, closest, _) => is_worst(closest, findings)
         and (findings.is_empty() or not gaps.is_empty())
         and (every gap in gaps { gap.start < gap.end })
         and every moment: Moment {
-          covers(gaps, moment) == (band.has(moment) and not was_measured(moment, findings))
+          covers(gaps, moment)
+            == (band.has(moment)
+              and (not was_measured(moment, findings) or is_unjudged(moment, periods, judged)))
         }
     }
 }
 
-// Whether a finding is the first of those with the greatest excess, or there are none.
+// Whether a finding has the greatest excess, or there are none. Of those that tie, it's from the
+// first one's log, and no other from that log starts earlier, or starts with it and is shorter.
 spec fn is_worst(chosen: Finding?, findings: [Finding]) -> Bool {
   worst = chosen else return findings.is_empty()
-  (every other in findings { other.excess() <= worst.excess() }) and any at, finding in findings {
-    finding == worst and every earlier in findings[..at] { earlier.excess() < worst.excess() }
-  }
+  findings.has(worst)
+    and (every other in findings { other.excess() <= worst.excess() })
+    and (every other in findings {
+      if other.excess() == worst.excess() and other.file == worst.file {
+        (ours, theirs) = (worst.window.span, other.window.span)
+        ours.start < theirs.start or (ours.start == theirs.start and ours.end <= theirs.end)
+      }
+    })
+    and any at, finding in findings {
+      finding.file == worst.file
+        and finding.excess() == worst.excess()
+        and every earlier in findings[..at] { earlier.excess() < worst.excess() }
+    }
+}
+
+spec fn is_unjudged(moment: Moment, periods: Set<Span>, judged: Set<Span>) -> Bool {
+  any period in periods { period.has(moment) and not judged.has(period) }
 }
 
 spec fn was_measured(moment: Moment, findings: [Finding]) -> Bool {
