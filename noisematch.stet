@@ -8,13 +8,13 @@ import io
 import ./src/drift
 import ./src/headers { Header }
 import ./src/levels
-import ./src/limits { Limits, is_limit_for, reach_for_periods }
+import ./src/limits { Limits, is_limit_for, is_period, reach_for_periods }
 import ./src/problems
 import ./src/rows { Rows }
 import ./src/runs
 import ./src/samples { read_runs }
 import ./src/spans
-import ./src/verdicts { Inquiry, follows_from }
+import ./src/verdicts { Evidence, Inquiry, follows_from }
 
 pub type Decibels = levels.Decibels
 pub type Level = levels.Level
@@ -62,10 +62,20 @@ pub fn check<E>(
   claim if succeeds { is_supported(result, complaint) }
   claim if succeeds {
     any evidence: Evidence {
-      follows_from(result, complaint.band(), evidence.findings, evidence.periods, evidence.judged)
-        and are_the_windows_read(evidence.findings, 0, complaint.band())
-        and are_held_to(evidence.findings, complaint.address, limit_at)
+      evidence.band == complaint.band()
+        and follows_from(result, evidence)
+        and are_the_windows_read(evidence, 0)
+        and agrees_with_lookup(evidence, complaint.address, window, limit_at)
+        and every period: Span {
+          if is_period(period, window, complaint.address, limit_at) {
+            was_period_read(period, evidence, 0)
+          }
+        }
     }
+  }
+
+  claim if succeeds and result is :no_coverage(_, _, is_address_named) {
+    is_address_named == was_named(0)
   }
 
   // The logs are chosen and read as `check_all` says.
@@ -93,15 +103,15 @@ pub fn check_all<E>(
   claim if succeeds {
     every at, verdict in result {
       any evidence: Evidence {
-        follows_from(
-          verdict,
-          complaints[at].band(),
-          evidence.findings,
-          evidence.periods,
-          evidence.judged,
-        )
-          and are_the_windows_read(evidence.findings, at, complaints[at].band())
-          and are_held_to(evidence.findings, complaints[at].address, limit_at)
+        evidence.band == complaints[at].band()
+          and follows_from(verdict, evidence)
+          and are_the_windows_read(evidence, at)
+          and agrees_with_lookup(evidence, complaints[at].address, window, limit_at)
+          and every period: Span {
+            if is_period(period, window, complaints[at].address, limit_at) {
+              was_period_read(period, evidence, at)
+            }
+          }
       }
     }
   }
@@ -138,35 +148,33 @@ pub fn check_all<E>(
     invariant inquiries.size == complaints.size
     invariant every at, inquiry in inquiries {
       inquiry.band == complaints[at].band()
-        and are_the_windows_read(inquiry.findings, at, complaints[at].band())
-        and are_held_to(inquiry.findings, complaints[at].address, limit_at)
+        and are_the_windows_read(inquiry.evidence(), at)
+        and agrees_with_lookup(inquiry.evidence(), complaints[at].address, window, limit_at)
+    }
+
+    invariant every at, inquiry in inquiries {
+      every period: Span {
+        if is_period(period, window, complaints[at].address, limit_at) {
+          was_period_read(period, inquiry.evidence(), at)
+        }
+      }
     }
 
     reading = read_log(folder, file, complaints, window)
     named.extend(reading.named)
     log = reading.log else continue
     spec before = inquiries
-    for done, at in log.concerns {
-      invariant inquiries.size == complaints.size
-      invariant every i, inquiry in inquiries { inquiry.band == complaints[i].band() }
-      invariant every i, inquiry in inquiries {
-        every finding in before[i].findings { inquiry.findings.has(finding) }
-      }
+    log.add_to_each(edit inquiries, complaints, window, limit_at)
+    prove every at, inquiry in inquiries {
+      still_has(before[at].evidence(), inquiry.evidence())
+    } by {
+      nothing_is_lost(before[at].evidence(), inquiry.evidence())
+    }
 
-      invariant every i in log.concerns[..done] {
-        log.is_all_in(inquiries[i].findings, inquiries[i].band)
+    prove every at, inquiry in inquiries {
+      every period in inquiry.judged {
+        before[at].judged.has(period) or (log.concerns.has(at) and log.gives_window_for(period))
       }
-
-      invariant every i, inquiry in inquiries {
-        every finding in inquiry.findings {
-          before[i].findings.has(finding)
-            or (log.concerns.has(i)
-              and log.shows(finding)
-              and is_limit_for(finding.limit, finding.window.span, complaints[i].address, limit_at))
-        }
-      }
-
-      log.add_findings(edit inquiries[at], complaints[at].address, window, limit_at)
     }
   }
 
@@ -178,31 +186,54 @@ spec fn was_named(at: Int) -> Bool {
   any read_log returned found { found.named.has(at) }
 }
 
-// The findings on one complaint. The code keeps only the worst of them.
-spec data Evidence { findings: List<Finding>, periods: Set<Span>, judged: Set<Span> }
-
-// Whether the findings are all of the windows that overlap a band, and nothing else, from the logs
-// that bear on the complaint at position `at`.
-spec fn are_the_windows_read(findings: [Finding], at: Int, band: Span) -> Bool {
+// Whether the evidence has every ordinary window that overlaps its band, from the logs that bear on
+// the complaint at position `at`, and has no window and no judged period that isn't from them.
+spec fn are_the_windows_read(evidence: Evidence, at: Int) -> Bool {
   (every read_log returned found {
-    if found.log is some(log) and log.concerns.has(at) { log.is_all_in(findings, band) }
+    if found.log is some(log) and log.concerns.has(at) { log.is_all_in(evidence) }
   })
-    and every finding in findings {
-      finding.window.span.overlaps(band) and any read_log returned found {
-        found.log is some(log) and log.concerns.has(at) and log.shows(finding)
+    and (every finding in evidence.findings {
+      finding.window.span.overlaps(evidence.band) and any read_log returned found {
+        found.log is some(log) and log.concerns.has(at) and log.shows(finding, evidence.judged)
+      }
+    })
+    and every period in evidence.judged {
+      any read_log returned found {
+        found.log is some(log) and log.concerns.has(at) and log.gives_window_for(period)
       }
     }
 }
 
-// Whether each finding has the limit that the lookup gives for this address and its own minutes.
-spec fn are_held_to<E>(
-  findings: [Finding],
+// Whether the evidence has what each of those logs gives for a period.
+spec fn was_period_read(period: Span, evidence: Evidence, at: Int) -> Bool {
+  every read_log returned found {
+    if found.log is some(log) and log.concerns.has(at) { log.has_period_in(period, evidence) }
+  }
+}
+
+// Whether each finding has the limit that the lookup gives for this address and its own minutes,
+// and the periods are the lookup's. One can be left out only where the band is a gap anyway.
+spec fn agrees_with_lookup<E>(
+  evidence: Evidence,
   address: Str,
+  length: Duration,
   limit_at: fn(Str, Moment) -> Level fails E,
 ) -> Bool {
-  every finding in findings {
+  opaque
+  Evidence { band, findings, periods, judged } = evidence
+  (every finding in findings {
     is_limit_for(finding.limit, finding.window.span, address, limit_at)
-  }
+  })
+    and (every period in periods { is_period(period, length, address, limit_at) })
+    and (every period in judged { periods.has(period) })
+    and every finding in findings {
+      every period: Span {
+        if is_period(period, length, address, limit_at)
+            and period.overlaps(finding.window.span.within(band)) {
+          periods.has(period)
+        }
+      }
+    }
 }
 
 // A match has a window that is above its limit, and that overlaps the complaint's tolerance band.
@@ -334,6 +365,77 @@ spec fn was_on_site(clock: drift.Correction, band: Span) -> Bool {
   }
 }
 
+// Adds to the inquiry of each complaint that the log bears on.
+fn MeterLog.add_to_each<E>(
+  self,
+  edit inquiries: List<Inquiry>,
+  complaints: [Complaint],
+  length: WindowLength,
+  limit_at: readonly fn(Str, Moment) -> Level fails E,
+) fails E {
+  proved require inquiries.size == complaints.size
+  proved require every at, inquiry in inquiries {
+    agrees_with_lookup(inquiry.evidence(), complaints[at].address, length, limit_at)
+  }
+
+  claim inquiries.size == complaints.size
+  claim if succeeds {
+    every at, inquiry in inquiries {
+      (before, after) = ((old inquiries)[at].evidence(), inquiry.evidence())
+      agrees_with_lookup(after, complaints[at].address, length, limit_at)
+        and if @concerns.has(at) {
+          @has_added_to(before, after) and @is_all_in(after) and every period: Span {
+            if is_period(period, length, complaints[at].address, limit_at) {
+              @has_period_in(period, after)
+            }
+          }
+        } else {
+          identical(before, after)
+        }
+    }
+  }
+
+  for done, at in @concerns {
+    invariant inquiries.size == complaints.size
+    invariant every i, inquiry in inquiries {
+      if @concerns[..done].has(i) {
+        @has_added_to((old inquiries)[i].evidence(), inquiry.evidence())
+      } else {
+        identical((old inquiries)[i].evidence(), inquiry.evidence())
+      }
+    }
+
+    invariant every i, inquiry in inquiries {
+      agrees_with_lookup(inquiry.evidence(), complaints[i].address, length, limit_at)
+    }
+
+    invariant every i, inquiry in inquiries {
+      if @concerns[..done].has(i) { @is_all_in(inquiry.evidence()) }
+    }
+
+    invariant every i, inquiry in inquiries {
+      every period: Span {
+        if @concerns[..done].has(i) and is_period(period, length, complaints[i].address, limit_at) {
+          @has_period_in(period, inquiry.evidence())
+        }
+      }
+    }
+
+    spec before = inquiries
+    @add_findings(edit inquiries[at], complaints[at].address, length, limit_at)
+    prove @has_added_to((old inquiries)[at].evidence(), inquiries[at].evidence()) by {
+      if @concerns[..done].has(at) {
+        additions_add_up(
+          self,
+          (old inquiries)[at].evidence(),
+          before[at].evidence(),
+          inquiries[at].evidence(),
+        )
+      }
+    }
+  }
+}
+
 // Adds a finding for each of the log's windows that overlaps the inquiry's band, and notes the
 // periods near them. `length` is the window's, and so a period's.
 fn MeterLog.add_findings<E>(
@@ -343,84 +445,315 @@ fn MeterLog.add_findings<E>(
   length: WindowLength,
   limit_at: readonly fn(Str, Moment) -> Level fails E,
 ) fails E {
-  claim inquiry.band == old inquiry.band
-  claim every finding in old inquiry.findings { inquiry.findings.has(finding) }
-  claim if succeeds { @is_all_in(inquiry.findings, inquiry.band) }
+  proved require agrees_with_lookup(inquiry.evidence(), address, length, limit_at)
+
+  claim if succeeds { @has_added_to((old inquiry).evidence(), inquiry.evidence()) }
   claim if succeeds {
-    every finding in inquiry.findings {
-      (old inquiry.findings).has(finding)
-        or (@shows(finding) and is_limit_for(finding.limit, finding.window.span, address, limit_at))
+    agrees_with_lookup(inquiry.evidence(), address, length, limit_at)
+  }
+
+  claim if succeeds { @is_all_in(inquiry.evidence()) }
+  claim if succeeds {
+    every period: Span {
+      if is_period(period, length, address, limit_at) { @has_period_in(period, inquiry.evidence()) }
     }
   }
 
   (from, to) = runs.find_near(@runs, inquiry.band)
+  prove every at, run in @runs {
+    every period: Span {
+      if period.overlaps(inquiry.band) and run.gives_window_for(period) { from <= at < to }
+    }
+  }
+
   for index in from..to {
-    invariant every finding in old inquiry.findings { inquiry.findings.has(finding) }
+    invariant @has_added_to((old inquiry).evidence(), inquiry.evidence())
+    invariant agrees_with_lookup(inquiry.evidence(), address, length, limit_at)
+    invariant every earlier in @runs[..index] { @has_run_in(earlier, inquiry.evidence()) }
     invariant every earlier in @runs[..index] {
-      @has_run_in(earlier, inquiry.findings, inquiry.band)
-    }
-
-    invariant every finding in inquiry.findings {
-      (old inquiry.findings).has(finding)
-        or (@shows(finding) and is_limit_for(finding.limit, finding.window.span, address, limit_at))
-    }
-
-    run = @runs[index]
-    var windows = run.windows(inquiry.band, @samples_per_window)
-
-    // A slow meter's run can last for a whole period, with too few samples for an ordinary window.
-    if windows.is_empty() and run.span().length() < length { continue }
-
-    var needed = reach_for_periods(run.span().within(inquiry.band), length)
-    if not windows.is_empty() {
-      needed.start = min(needed.start, windows[0].span.start)
-      needed.end = max(needed.end, windows[windows.size - 1].span.end)
-    }
-
-    limits = Limits.fetch(needed, address, limit_at)
-    for period in limits.periods(length) {
-      found = run.window_for(period)
-      inquiry.add_period(period, has_window: found is not none)
-      if found is some(window) and window.span.overlaps(inquiry.band) { windows.push(window) }
-    }
-
-    drift_per_day = run.clock.drift_per_day()
-    spec before = inquiry.findings
-    for at, window in windows {
-      invariant inquiry.findings.size == before.size + at
-        and inquiry.findings[..before.size] == before
-      invariant every i in 0..at {
-        finding = inquiry.findings[before.size + i]
-        finding.window == windows[i]
-          and finding.file == @file
-          and @shows(finding)
-          and is_limit_for(finding.limit, finding.window.span, address, limit_at)
+      every period: Span {
+        if is_period(period, length, address, limit_at) {
+          @has_period_of(earlier, period, inquiry.evidence())
+        }
       }
-
-      inquiry.add(Finding { file: @file, drift_per_day, window, limit: limits.during(window.span) })
     }
+
+    @add_run(@runs[index], edit inquiry, address, length, limit_at)
   }
 }
 
+fn MeterLog.add_run<E>(
+  self,
+  run: runs.Run,
+  edit inquiry: Inquiry,
+  address: Str,
+  length: WindowLength,
+  limit_at: readonly fn(Str, Moment) -> Level fails E,
+) fails E {
+  proved require @runs.has(run)
+  proved require agrees_with_lookup(inquiry.evidence(), address, length, limit_at)
+
+  claim if succeeds { @has_added_to((old inquiry).evidence(), inquiry.evidence()) }
+  claim if succeeds {
+    agrees_with_lookup(inquiry.evidence(), address, length, limit_at)
+  }
+
+  claim if succeeds { @has_run_in(run, inquiry.evidence()) }
+  claim if succeeds {
+    every period: Span {
+      if is_period(period, length, address, limit_at) {
+        @has_period_of(run, period, inquiry.evidence())
+      }
+    }
+  }
+
+  var windows = run.windows(inquiry.band, @samples_per_window)
+
+  // A slow meter's run can last for a whole period, with too few samples for an ordinary window.
+  if windows.is_empty() and run.span().length() < length { return }
+
+  var needed = reach_for_periods(run.span().within(inquiry.band), length)
+  if not windows.is_empty() {
+    needed.start = min(needed.start, windows[0].span.start)
+    needed.end = max(needed.end, windows[windows.size - 1].span.end)
+  }
+
+  limits = Limits.fetch(needed, address, limit_at)
+  periods = limits.periods(length)
+  prove every period in periods { is_period(period, length, address, limit_at) }
+  prove every period: Span {
+    if is_period(period, length, address, limit_at)
+        and period.overlaps(run.span().within(inquiry.band)) {
+      periods.has(period)
+    }
+  }
+
+  spec ordinary = windows
+  extra = add_periods(run, periods, edit inquiry)
+  windows += extra
+  prove every window in ordinary { windows.has(window) }
+  prove every window in extra { windows.has(window) }
+  prove every window in windows { ordinary.has(window) or extra.has(window) }
+  prove every window in windows {
+    needed.contains(window.span) and run.span().contains(window.span)
+  }
+
+  prove every window in windows { @is_window_of(run, window, inquiry.judged) }
+  @add_windows(run, windows, limits, edit inquiry)
+  prove every period in periods {
+    if run.gives_window_for(period) { has_window_for(windows, run, period, inquiry.band) }
+  }
+
+  prove every period in periods { @has_period_of(run, period, inquiry.evidence()) }
+  prove every period: Span {
+    if period.overlaps(inquiry.band) and run.gives_window_for(period) {
+      period.overlaps(run.span().within(inquiry.band))
+    }
+  }
+
+  prove every finding in inquiry.findings {
+    (old inquiry.findings).has(finding)
+      or (@shows(finding, inquiry.judged)
+        and run.span().contains(finding.window.span)
+        and is_limit_for(finding.limit, finding.window.span, address, limit_at))
+  }
+}
+
+// Notes some periods, and returns those of a run's windows for them that overlap the band.
+fn add_periods(run: runs.Run, periods: [Span], edit inquiry: Inquiry) -> List<Window> {
+  claim inquiry.band == old inquiry.band, inquiry.findings == old inquiry.findings
+  claim every span: Span {
+    inquiry.periods.has(span) == ((old inquiry.periods).has(span) or periods.has(span))
+  }
+
+  claim every span: Span {
+    inquiry.judged.has(span)
+      == ((old inquiry.judged).has(span) or (periods.has(span) and run.gives_window_for(span)))
+  }
+
+  claim every window in result {
+    window.span.overlaps(inquiry.band) and any period in periods {
+      run.is_window_for(window, period) and period.contains(window.span)
+    }
+  }
+
+  claim every period in periods {
+    if run.gives_window_for(period) { has_window_for(result, run, period, inquiry.band) }
+  }
+
+  var windows = List<Window>()
+  for at, period in periods {
+    invariant inquiry.band == old inquiry.band and inquiry.findings == old inquiry.findings
+    invariant every span: Span {
+      inquiry.periods.has(span) == ((old inquiry.periods).has(span) or periods[..at].has(span))
+    }
+
+    invariant every span: Span {
+      inquiry.judged.has(span)
+        == ((old inquiry.judged).has(span)
+          or (periods[..at].has(span) and run.gives_window_for(span)))
+    }
+
+    invariant every window in windows {
+      window.span.overlaps(inquiry.band) and any done in periods {
+        run.is_window_for(window, done) and done.contains(window.span)
+      }
+    }
+
+    invariant every done in periods[..at] {
+      if run.gives_window_for(done) { has_window_for(windows, run, done, inquiry.band) }
+    }
+
+    found = run.window_for(period)
+    inquiry.add_period(period, has_window: found is not none)
+    if found is some(window) and window.span.overlaps(inquiry.band) { windows.push(window) }
+  }
+
+  windows
+}
+
+// Whether a run's window for a period is among these, or is outside the band.
+spec fn has_window_for(windows: [Window], run: runs.Run, period: Span, band: Span) -> Bool {
+  any window: Window {
+    run.is_window_for(window, period) and if window.span.overlaps(band) { windows.has(window) }
+  }
+}
+
+fn MeterLog.add_windows(
+  self,
+  run: runs.Run,
+  windows: [Window],
+  limits: Limits,
+  edit inquiry: Inquiry,
+) {
+  proved require every window in windows { window.span.overlaps(inquiry.band) }
+
+  claim inquiry.band == old inquiry.band
+  claim identical(inquiry.periods, old inquiry.periods),
+    identical(inquiry.judged, old inquiry.judged)
+  claim every finding in old inquiry.findings { inquiry.findings.has(finding) }
+  claim every window in windows {
+    any finding in inquiry.findings { finding.file == @file and finding.window == window }
+  }
+
+  claim every finding in inquiry.findings {
+    (old inquiry.findings).has(finding)
+      or (finding.file == @file
+        and finding.drift_per_day == run.clock.drift_per_day()
+        and windows.has(finding.window)
+        and finding.limit == limits.during(finding.window.span))
+  }
+
+  drift_per_day = run.clock.drift_per_day()
+  spec before = inquiry.findings
+  for at, window in windows {
+    invariant inquiry.band == old inquiry.band
+    invariant identical(inquiry.periods, old inquiry.periods)
+      and identical(inquiry.judged, old inquiry.judged)
+    invariant inquiry.findings.size == before.size + at
+      and inquiry.findings[..before.size] == before
+    invariant every i in 0..at {
+      finding = inquiry.findings[before.size + i]
+      finding.window == windows[i]
+        and finding.file == @file
+        and finding.drift_per_day == drift_per_day
+        and finding.limit == limits.during(finding.window.span)
+    }
+
+    inquiry.add(Finding { file: @file, drift_per_day, window, limit: limits.during(window.span) })
+  }
+}
+
+// Whether the evidence has lost nothing, and all that it has gained is from this log.
+spec fn MeterLog.has_added_to(self, before: Evidence, after: Evidence) -> Bool {
+  keeps(before, after)
+    and (every finding in after.findings {
+      before.findings.has(finding) or @shows(finding, after.judged)
+    })
+    and every period in after.judged { before.judged.has(period) or @gives_window_for(period) }
+}
+
+spec fn keeps(before: Evidence, after: Evidence) -> Bool {
+  after.band == before.band
+    and (every finding in before.findings { after.findings.has(finding) })
+    and every period in before.judged { after.judged.has(period) }
+}
+
+// Whether what was true of any log and the earlier evidence is true of the later.
+spec fn still_has(before: Evidence, after: Evidence) -> Bool {
+  every log: MeterLog {
+    (if log.is_all_in(before) { log.is_all_in(after) })
+      and (every period: Span {
+        if log.has_period_in(period, before) { log.has_period_in(period, after) }
+      })
+      and every finding in before.findings {
+        if log.shows(finding, before.judged) { log.shows(finding, after.judged) }
+      }
+  }
+}
+
+proof fn nothing_is_lost(before: Evidence, after: Evidence) {
+  require keeps(before, after)
+
+  claim still_has(before, after)
+}
+
+proof fn additions_add_up(log: MeterLog, first: Evidence, second: Evidence, third: Evidence) {
+  require log.has_added_to(first, second), log.has_added_to(second, third)
+
+  claim log.has_added_to(first, third)
+}
+
 // Whether a finding names this log, and has one of its windows and its meter's drift.
-spec fn MeterLog.shows(self, finding: Finding) -> Bool {
+spec fn MeterLog.shows(self, finding: Finding, periods: Set<Span>) -> Bool {
+  opaque
   finding.file == @file and any run in @runs {
-    run.has_window(finding.window, @samples_per_window)
+    @is_window_of(run, finding.window, periods)
       and finding.drift_per_day == run.clock.drift_per_day()
   }
 }
 
-// Whether there's a finding for each of this log's windows that overlaps a band.
-spec fn MeterLog.is_all_in(self, findings: [Finding], band: Span) -> Bool {
-  every run in @runs { @has_run_in(run, findings, band) }
+// Whether it's one of a run's ordinary windows, or its window for one of the periods.
+spec fn MeterLog.is_window_of(self, run: runs.Run, window: Window, periods: Set<Span>) -> Bool {
+  run.has_window(window, @samples_per_window)
+    or any period in periods { run.is_window_for(window, period) }
 }
 
-spec fn MeterLog.has_run_in(self, run: runs.Run, findings: [Finding], band: Span) -> Bool {
+spec fn MeterLog.gives_window_for(self, period: Span) -> Bool {
+  opaque
+  any run in @runs { run.gives_window_for(period) }
+}
+
+// Whether there's a finding for each of this log's ordinary windows that overlaps the band.
+spec fn MeterLog.is_all_in(self, evidence: Evidence) -> Bool {
+  opaque
+  every run in @runs { @has_run_in(run, evidence) }
+}
+
+spec fn MeterLog.has_run_in(self, run: runs.Run, evidence: Evidence) -> Bool {
   every first in 0..=run.samples.size - @samples_per_window {
-    if run.span_of(first, @samples_per_window).overlaps(band) {
-      any finding in findings {
+    if run.span_of(first, @samples_per_window).overlaps(evidence.band) {
+      any finding in evidence.findings {
         finding.file == @file and run.is_window_at(finding.window, first, @samples_per_window)
       }
+    }
+  }
+}
+
+// If this log gives a window for a period in the band, the period has to be judged, and the window
+// has to have a finding if it overlaps the band too.
+spec fn MeterLog.has_period_in(self, period: Span, evidence: Evidence) -> Bool {
+  opaque
+  every run in @runs { @has_period_of(run, period, evidence) }
+}
+
+spec fn MeterLog.has_period_of(self, run: runs.Run, period: Span, evidence: Evidence) -> Bool {
+  if period.overlaps(evidence.band) and run.gives_window_for(period) {
+    evidence.judged.has(period) and any window: Window {
+      run.is_window_for(window, period)
+        and if window.span.overlaps(evidence.band) {
+          any finding in evidence.findings { finding.file == @file and finding.window == window }
+        }
     }
   }
 }

@@ -28,6 +28,7 @@ pub spec fn is_period<E>(
   address: Str,
   limit_at: fn(Str, Moment) -> Level fails E,
 ) -> Bool {
+  opaque
   is_on_minutes(span, length)
     and limit_at(address, span.start) returns limit
     and (limit_at(address, span.start - 1m) returns before and before > limit)

@@ -77,7 +77,7 @@ pub fn find_near(runs: [Run], band: Span) -> (Int, Int) {
 }
 
 pub spec fn Run.has_none_in(self, band: Span) -> Bool {
-  every first in 0..@samples.size {
+  not @span().overlaps(band) and every first in 0..@samples.size {
     every count in 1..=@samples.size - first { not @span_of(first, count).overlaps(band) }
   }
 }
@@ -89,7 +89,8 @@ pub fn Run.windows(self, band: Span, count: Int) -> List<Window> {
 
   claim every window in result { window.span.overlaps(band) and @has_window(window, count) }
   claim every window in result {
-    result[0].span.start <= window.span.start
+    @span().contains(window.span)
+      and result[0].span.start <= window.span.start
       and window.span.end <= result[result.size - 1].span.end
   }
 
@@ -109,6 +110,11 @@ pub fn Run.windows(self, band: Span, count: Int) -> List<Window> {
   } by {
     edges_are_in_order(self, from, first)
     edges_are_in_order(self, first + count, to - 1 + count)
+  }
+
+  prove @span().contains(Span { start: @true_time(from), end: @true_time(to - 1 + count) }) by {
+    edges_are_in_order(self, 0, from)
+    edges_are_in_order(self, to - 1 + count, @samples.size)
   }
 
   levels = sliding_equivalents(@samples[from..to + count - 1], count)
@@ -147,10 +153,12 @@ pub fn Run.window_for(self, period: Span) -> Window? {
 
 // Whether the run has no sample missing in a period, and has one that lies wholly inside it.
 pub spec fn Run.gives_window_for(self, period: Span) -> Bool {
+  opaque
   @span().contains(period) and any at in 0..@samples.size { period.contains(@span_of(at, 1)) }
 }
 
 pub spec fn Run.is_window_for(self, window: Window, period: Span) -> Bool {
+  opaque
   @gives_window_for(period) and any first in 0..@samples.size {
     any count in 1..=@samples.size - first {
       @are_inside(first, count, period) and @is_window_at(window, first, count)

@@ -52,6 +52,7 @@ pub type Inquiry {
 
 pub fn Inquiry.new(band: Span) -> Inquiry {
   claim result.band == band, result.findings.is_empty()
+  claim result.periods.is_empty(), result.judged.is_empty()
 
   Inquiry { band }
 }
@@ -84,7 +85,7 @@ pub fn Inquiry.add_period(edit self, period: Span, has_window: Bool) {
 }
 
 pub fn Inquiry.verdict(self, is_address_named: Bool) -> Verdict {
-  claim follows_from(result, @band, @findings, @periods, @judged)
+  claim follows_from(result, @evidence())
   claim if result is :no_coverage(_, _, said) { said == is_address_named }
 
   if @worst is some(worst) and worst.excess() > 0 { return :matched(worst) }
@@ -96,32 +97,41 @@ pub fn Inquiry.verdict(self, is_address_named: Bool) -> Verdict {
   :no_coverage(gaps, @worst, is_address_named)
 }
 
-// The rules for a verdict on a band, given the findings that overlap it, the periods near them,
-// and those of the periods for which some log gives a window.
-pub spec fn follows_from(
-  verdict: Verdict,
+// All that a verdict rests on. The code keeps only the worst of the findings.
+pub spec data Evidence {
   band: Span,
-  findings: [Finding],
+  findings: List<Finding>,
   periods: Set<Span>,
   judged: Set<Span>,
-) -> Bool {
+}
+
+pub spec fn Inquiry.evidence(self) -> Evidence {
+  Evidence { band: @band, findings: @findings, periods: @periods, judged: @judged }
+}
+
+// The rules for a verdict.
+pub spec fn follows_from(verdict: Verdict, evidence: Evidence) -> Bool {
+  Evidence { band, findings, .. } = evidence
   (verdict is :matched(_)) == (any finding in findings { finding.window.level > finding.limit })
     and match verdict {
       :matched(worst) => is_worst(worst, findings) and worst.window.level > worst.limit
       :near_miss(closest) => is_worst(closest, findings) and every moment: Moment {
-        if band.has(moment) {
-          was_measured(moment, findings) and not is_unjudged(moment, periods, judged)
-        }
+        if band.has(moment) { evidence.can_judge(moment) }
       }
       :no_coverage(gaps, closest, _) => is_worst(closest, findings)
         and (findings.is_empty() or not gaps.is_empty())
         and (every gap in gaps { gap.start < gap.end })
         and every moment: Moment {
-          covers(gaps, moment)
-            == (band.has(moment)
-              and (not was_measured(moment, findings) or is_unjudged(moment, periods, judged)))
+          covers(gaps, moment) == (band.has(moment) and not evidence.can_judge(moment))
         }
     }
+}
+
+// Whether a window has this moment, and it isn't in a period for which no log gives one.
+spec fn Evidence.can_judge(self, moment: Moment) -> Bool {
+  was_measured(moment, @findings) and every period in @periods {
+    if period.has(moment) { @judged.has(period) }
+  }
 }
 
 // Whether a finding has the greatest excess, or there are none. Of those that tie, it's from the
@@ -141,10 +151,6 @@ spec fn is_worst(chosen: Finding?, findings: [Finding]) -> Bool {
         and finding.excess() == worst.excess()
         and every earlier in findings[..at] { earlier.excess() < worst.excess() }
     }
-}
-
-spec fn is_unjudged(moment: Moment, periods: Set<Span>, judged: Set<Span>) -> Bool {
-  any period in periods { period.has(moment) and not judged.has(period) }
 }
 
 spec fn was_measured(moment: Moment, findings: [Finding]) -> Bool {
