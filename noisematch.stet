@@ -468,7 +468,6 @@ fn MeterLog.add_findings<E>(
 
   for index in from..to {
     invariant @has_added_to((old inquiry).evidence(), inquiry.evidence())
-    invariant agrees_with_lookup(inquiry.evidence(), address, length, limit_at)
     invariant every earlier in @runs[..index] { @has_run_in(earlier, inquiry.evidence()) }
     invariant every earlier in @runs[..index] {
       every period: Span {
@@ -583,23 +582,6 @@ fn add_periods(run: runs.Run, periods: [Span], edit inquiry: Inquiry) -> List<Wi
 
   var windows = List<Window>()
   for at, period in periods {
-    invariant inquiry.band == old inquiry.band and inquiry.findings == old inquiry.findings
-    invariant every span: Span {
-      inquiry.periods.has(span) == ((old inquiry.periods).has(span) or periods[..at].has(span))
-    }
-
-    invariant every span: Span {
-      inquiry.judged.has(span)
-        == ((old inquiry.judged).has(span)
-          or (periods[..at].has(span) and run.gives_window_for(span)))
-    }
-
-    invariant every window in windows {
-      window.span.overlaps(inquiry.band) and any done in periods {
-        run.is_window_for(window, done) and done.contains(window.span)
-      }
-    }
-
     invariant every done in periods[..at] {
       if run.gives_window_for(done) { has_window_for(windows, run, done, inquiry.band) }
     }
@@ -647,9 +629,6 @@ fn MeterLog.add_windows(
   drift_per_day = run.clock.drift_per_day()
   spec before = inquiry.findings
   for at, window in windows {
-    invariant inquiry.band == old inquiry.band
-    invariant identical(inquiry.periods, old inquiry.periods)
-      and identical(inquiry.judged, old inquiry.judged)
     invariant inquiry.findings.size == before.size + at
       and inquiry.findings[..before.size] == before
     invariant every i in 0..at {

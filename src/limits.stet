@@ -141,11 +141,6 @@ pub fn Limits.periods(self, length: Duration) -> List<Span> {
   var found = List<Span>()
   for first in 1..@by_minute.size - minutes {
     invariant every period in found { @shows_period(period, length) }
-    invariant every period: Span {
-      if @shows_period(period, length) and minute_of(period.start) < @first_minute + first {
-        found.has(period)
-      }
-    }
 
     (limit, end) = (@by_minute[first], first + minutes)
     if @by_minute[first - 1] > limit

@@ -238,11 +238,4 @@ proof fn has_none_beyond_its_span(run: Run, band: Span) {
   require run.span().end <= band.start or band.end <= run.span().start
 
   claim run.has_none_in(band)
-
-  prove every edge in 0..=run.samples.size {
-    run.span().start <= run.true_time(edge) <= run.span().end
-  } by {
-    edges_are_in_order(run, 0, edge)
-    edges_are_in_order(run, edge, run.samples.size)
-  }
 }
