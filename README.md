@@ -31,8 +31,8 @@ The *tolerance band* is the complaint's time, give or take its tolerance. A *win
 | Verdict | What it means |
 |-|-|
 | `:matched(finding)` | A window overlaps the band and is above its limit. The finding is the one furthest above. |
-| `:near_miss(finding)` | Windows cover all of the band, and none is above its limit. The finding is the closest, which may be well below. |
-| `:no_coverage(gaps, closest, is_address_named)` | No window is above its limit, but none covers these parts of the band, or they are in a period that has no window of its own (see below). `closest` is the closest window that overlaps the band, if there is any. `is_address_named` says whether any log in the folder names the complaint's address, whatever its dates. |
+| `:near_miss(finding)` | Windows cover all of the band, each period in it has its own (see below), and none is above its limit. The finding is the closest, which may be well below. |
+| `:no_coverage(gaps, closest, is_address_named)` | No window is above its limit, but none covers these parts of the band, or they are in a period that has no window of its own. `closest` is the closest window that overlaps the band, if there is any. `is_address_named` says whether any log in the folder names the complaint's address, whatever its dates. |
 
 If no log names the address, one may have been overlooked. Before closing the case, look for:
 - a different spelling, such as `12 Mill Lane` for `12 Mill Lane, Otley`
@@ -81,12 +81,15 @@ time,level
 The proofs start from the list of files and from what was parsed out of them, and end at the verdict that `check` or `check_all` returns.
 
 - Between the sync marks, corrected times increase strictly as the meter's times do, and drift is spread evenly. At each mark, the corrected time is the true time that was noted. A clock that was right at both marks is left as it is.
+- No time is corrected by a clock that gained or lost more than the allowance above. Marks within it are accepted, if they're in order and the clock ran at between half speed and double.
 - Every entry in the folder's listing that is named like a log is read, even a link, unless it's hidden or a folder. If reading one fails, or finds a fault in it, so does the call.
 - A log is used for just the complaints at its addresses whose bands overlap its deployment. Each of its samples that has a level and lies between the marks is kept at its own time, and none is made up.
-- A window is as long as you asked, on the meter's clock. Its level is that of its samples' mean energy, and is never below the quietest of them or above the loudest.
+- An ordinary window is as long as you asked, on the meter's clock. A period's window has just the samples that lie wholly inside it, from a log with none missing there. There are no other windows.
+- A window's level is that of its samples' mean energy, and is never below the quietest of them or above the loudest.
 - A window's limit is the highest that the lookup gives for that complaint's address, over the minutes that the window touches.
-- A complaint matches if, and only if, a window in those logs overlaps its band and is above its limit. The finding in any verdict is such a log's window, and no other in the band has a greater excess.
-- A near miss needs those windows to cover all of the band, and the gaps of no coverage are exactly what they leave out.
+- A complaint matches if, and only if, a window in those logs overlaps its band and is above its limit. The finding in any verdict is such a log's window, and no other in the band has a greater excess. Of those in that log that tie with it, none starts earlier, or starts with it and is shorter.
+- A near miss needs those windows to cover all of the band, and every period in the band to have a window from some log. The gaps of no coverage are exactly what the windows leave out, and the band's part of any period that has none.
+- No coverage says that the address is named if, and only if, the header of a log that was listed has it.
 - The package only reads files. The compiler checks that, and that the lookup changes nothing.
 
 The proofs are about calls that give a verdict, and don't rule out a failure or a panic. Those about limits and verdicts cover a lookup that only computes its answer. For one that reads a file, say, it's proved that a match overlaps the band and is above the limit in its finding.
@@ -97,10 +100,11 @@ The proofs are about calls that give a verdict, and don't rule out a failure or 
 - Walking the folder, and which names are hidden.
 - Turning a file into rows, a header and samples, and whether two addresses are the same.
 - The table of each level's energy, and so that a level is the textbook Leq to the nearest 0.01 dB.
-- That a tie goes to the first file by name and then the earliest window, and a finding's drift per day.
+- That a tie between logs goes to the first file by name, and a finding's drift per day.
+- The line and the message of a failure, such as how much a clock gained.
 - Limits and verdicts with a lookup that reads a file.
 
-The tests compare whole verdicts with a plain model on generated logs, with shared meters and limits that rise and fall. They also check that a failing disk gives a failure and never a different verdict.
+The tests compare whole verdicts with a plain model on generated logs, with shared meters and limits that rise and fall and make periods. They also check that a failing disk gives a failure and never a different verdict.
 
 That a tolerance isn't negative, and that a window's length is above zero, is checked at run time, with a panic. For numbers from outside, use `Tolerance.of` and `WindowLength.of`.
 

@@ -51,8 +51,9 @@ pub fn Complaint.band(self) -> Span {
 // Says whether the limit was exceeded at a complaint's address, within its tolerance band.
 //
 // `limit_at` gets the complaint's address and the start of a minute, and returns the limit for that
-// minute. If it fails, so does this call. So does a log that might bear on the complaint and can't
-// be read, since a verdict without it could be wrong.
+// minute, which may be one near the band that no log covers. If it fails, so does this call. So
+// does a log that might bear on the complaint and can't be read, since a verdict without it could
+// be wrong.
 pub fn check<E>(
   folder: grants.Readable,
   complaint: Complaint,
@@ -477,10 +478,16 @@ fn MeterLog.add_findings<E>(
       }
     }
 
+    spec before = inquiry.evidence()
     @add_run(@runs[index], edit inquiry, address, length, limit_at)
+
+    // What this run added is from the same log as what the earlier ones did.
+    proof additions_add_up(self, (old inquiry).evidence(), before, inquiry.evidence())
   }
 }
 
+// Periods are only looked for where a run meets the band, since the rest of the band is a gap
+// anyway, and may have no end.
 fn MeterLog.add_run<E>(
   self,
   run: runs.Run,
@@ -529,6 +536,10 @@ fn MeterLog.add_run<E>(
 
   spec ordinary = windows
   extra = add_periods(run, periods, edit inquiry)
+
+  // Each kind of window is the log's for a reason of its own, so they're shown apart.
+  prove every window in ordinary { @is_window_of(run, window, inquiry.judged) }
+  prove every window in extra { @is_window_of(run, window, inquiry.judged) }
   windows += extra
   prove every window in ordinary { windows.has(window) }
   prove every window in extra { windows.has(window) }
@@ -601,6 +612,7 @@ spec fn has_window_for(windows: [Window], run: runs.Run, period: Span, band: Spa
   }
 }
 
+// A period's window lies inside its period, so the highest limit that it touches is the period's.
 fn MeterLog.add_windows(
   self,
   run: runs.Run,
@@ -694,6 +706,7 @@ spec fn MeterLog.shows(self, finding: Finding, periods: Set<Span>) -> Bool {
 
 // Whether it's one of a run's ordinary windows, or its window for one of the periods.
 spec fn MeterLog.is_window_of(self, run: runs.Run, window: Window, periods: Set<Span>) -> Bool {
+  opaque
   run.has_window(window, @samples_per_window)
     or any period in periods { run.is_window_for(window, period) }
 }

@@ -16,12 +16,22 @@ pub fn Span.overlaps(self, other: Span) -> Bool {
   max(@start, other.start) < min(@end, other.end)
 }
 
-pub fn Span.length(self) -> Duration { @end - @start }
+pub fn Span.length(self) -> Duration {
+  claim result.micros() == @end.micros() - @start.micros()
 
-pub fn Span.contains(self, other: Span) -> Bool { @start <= other.start and other.end <= @end }
+  @end - @start
+}
+
+pub fn Span.contains(self, other: Span) -> Bool {
+  claim if other.start < other.end { result == (@has(other.start) and @has(other.end - 1us)) }
+
+  @start <= other.start and other.end <= @end
+}
 
 // The part that both spans have.
 pub fn Span.within(self, other: Span) -> Span {
+  claim every moment: Moment { result.has(moment) == (@has(moment) and other.has(moment)) }
+
   Span { start: max(@start, other.start), end: min(@end, other.end) }
 }
 
