@@ -448,6 +448,7 @@ fn MeterLog.add_findings<E>(
 ) fails E {
   proved require agrees_with_lookup(inquiry.evidence(), address, length, limit_at)
 
+  claim keeps((old inquiry).evidence(), inquiry.evidence())
   claim if succeeds { @has_added_to((old inquiry).evidence(), inquiry.evidence()) }
   claim if succeeds {
     agrees_with_lookup(inquiry.evidence(), address, length, limit_at)
@@ -499,6 +500,7 @@ fn MeterLog.add_run<E>(
   proved require @runs.has(run)
   proved require agrees_with_lookup(inquiry.evidence(), address, length, limit_at)
 
+  claim keeps((old inquiry).evidence(), inquiry.evidence())
   claim if succeeds { @has_added_to((old inquiry).evidence(), inquiry.evidence()) }
   claim if succeeds {
     agrees_with_lookup(inquiry.evidence(), address, length, limit_at)
