@@ -29,7 +29,7 @@ fn energy_at_half_step(step: Int) -> i128 {
   energy
 }
 
-fn energy_of(level: Level) -> i128 { scale.energies[2 * level.units] }
+pub fn energy_of(level: Level) -> i128 { scale.energies[2 * level.units] }
 
 // Whether an energy is within half of a hundredth of a decibel of a level.
 spec fn is_nearest(level: Level, energy: Int) -> Bool {
@@ -68,6 +68,27 @@ pub spec fn is_equivalent(level: Level, samples: [Level]) -> Bool {
   samples.size > 0 and is_nearest(level, total_energy(samples) / samples.size)
 }
 
+// Whether a level is that of some samples' energy, spread over their own time and some silence. It
+// can't be below 0 dB, since that's the nearest level to any energy that is lower.
+pub spec fn is_least(level: Level, samples: [Level], interval: Int, lost: Int) -> Bool {
+  time = samples.size * interval + lost
+  time > 0 and is_nearest(level, total_energy(samples) * interval / time)
+}
+
+// The lowest that the equivalent level can have been, if each sample lasted `interval`, and nothing
+// is known about a further time of `lost`.
+pub fn least_of(samples: [Level], total: i128, interval: Int, lost: Int) -> Level {
+  proved require samples.size > 0 and total == total_energy(samples)
+  require interval >= 1, lost >= 0
+
+  claim is_least(result, samples, interval, lost)
+
+  // It's divided in two parts, since `total * interval` needn't fit.
+  time = samples.size * interval + lost
+  whole = total / time
+  level_of(whole * interval + (total - whole * time) * interval / time)
+}
+
 // The equivalent level of each `count` samples in a row, in the order of their first samples.
 pub fn sliding_equivalents(samples: [Level], count: Int) -> List<Level> {
   require 1 <= count <= samples.size
@@ -95,7 +116,7 @@ pub fn sliding_equivalents(samples: [Level], count: Int) -> List<Level> {
   equivalents
 }
 
-spec fn total_energy(samples: [Level]) -> Int { samples.sum(sample => energy_of(sample)) }
+pub spec fn total_energy(samples: [Level]) -> Int { samples.sum(sample => energy_of(sample)) }
 
 fn equivalent_of(samples: [Level], total: i128) -> Level {
   proved require samples.size > 0 and total == total_energy(samples)

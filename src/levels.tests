@@ -27,3 +27,32 @@ test "each level is the textbook formula's, to the nearest hundredth" (samples: 
     }
   }
 }
+
+fn least(samples: [Level], interval: Int, lost: Int) -> Level {
+  least_of(samples, samples.sum(sample => energy_of(sample)), interval, lost)
+}
+
+test least {
+  [60, 70], 1000, 0                   => 67.40
+  [60], 1000, 1000                    => 56.99
+  [45.46], 9000, 1000                 => 45
+  [45.47], 9000, 1000                 => 45.01
+  [0.4], 9, 1                         => 0
+  [0.5], 9, 1                         => 0.04
+  [200, 200], 9_000_000_000_000, 1000 => 200
+}
+
+type Millis = Int where 0 <= it <= 100_000
+
+test "a least level is the textbook formula's with silence, rounded once" (
+  samples: List<Level>,
+  lost: Millis,
+) {
+  if samples.is_empty() { return }
+
+  interval = each(1, 125, 60_000)
+  var total = 0.0
+  for sample in samples { total += F64(interval) * F64(10).pow(F64(sample) / 10.0) }
+  exact = 10.0 * (total / F64(samples.size * interval + lost)).log10()
+  expect (F64(least(samples, interval, lost)) - max(exact, 0.0)).abs() <= 0.005001
+}
