@@ -9,6 +9,7 @@ import ./src/drift
 import ./src/headers { Header }
 import ./src/levels
 import ./src/limits { Limits, is_limit_for, is_period, reach_for_periods }
+import ./src/losses { Terms }
 import ./src/problems
 import ./src/rows { Rows }
 import ./src/runs
@@ -125,7 +126,10 @@ pub fn check_all<E>(
   }
 
   // Every log that was listed is read, and no failure is swallowed.
-  claim before read_log(_, _, asked, length) { asked == complaints and length == window }
+  claim before read_log(_, _, asked, given) {
+    asked == complaints and given == Terms { length: window, allowance: 0 }
+  }
+
   claim if succeeds {
     read_log never failed and any list_logs returned files {
       every file in files {
@@ -136,6 +140,7 @@ pub fn check_all<E>(
 
   claim never uses files except [files.read]
 
+  terms = Terms { length: window, allowance: 0 }
   var inquiries = complaints.map(complaint => Inquiry.new(complaint.band()))
   var named = Set<Int>()
   files = list_logs(folder)
@@ -161,11 +166,11 @@ pub fn check_all<E>(
       }
     }
 
-    reading = read_log(folder, file, complaints, window)
+    reading = read_log(folder, file, complaints, terms)
     named.extend(reading.named)
     log = reading.log else continue
     spec before = inquiries
-    log.add_to_each(edit inquiries, complaints, window, limit_at)
+    log.add_to_each(edit inquiries, complaints, limit_at)
     prove every at, inquiry in inquiries {
       still_has(before[at].evidence(), inquiry.evidence())
     } by {
@@ -272,9 +277,9 @@ fn is_hidden(name: Str) -> Bool { name.split('/').any(part => part.starts_with("
 type MeterLog {
   file: Text,
   concerns: List<Int>,  // the positions of the complaints that it bears on
-  samples_per_window: Int,
+  terms: Terms,
   runs: List<runs.Run>,
-} where samples_per_window >= 1
+}
   claim runs.are_in_order(@runs)
 
 type Reading {
@@ -282,12 +287,7 @@ type Reading {
   log: MeterLog?,    // none if it bears on no complaint, and then its samples weren't read
 }
 
-fn read_log(
-  folder: grants.Readable,
-  file: Str,
-  complaints: [Complaint],
-  window: WindowLength,
-) -> Reading {
+fn read_log(folder: grants.Readable, file: Str, complaints: [Complaint], terms: Terms) -> Reading {
   claim if succeeds {
     any Header.read returned header {
       every at, complaint in complaints {
@@ -313,21 +313,23 @@ fn read_log(
   claim if succeeds {
     Header.read never failed
       and Header.settings never failed
-      and Header.samples_per_window never failed
+      and Header.check_fit never failed
       and read_runs never failed
   }
 
   // Its samples are read with its own header's settings, and all of its runs are kept.
-  claim before read_runs(_, given) {
-    any Header.read returned header { header.settings() returns settings and settings == given }
+  claim before read_runs(_, given, split_by) {
+    split_by == terms
+      and any Header.read returned header {
+        header.settings() returns settings and settings == given
+      }
   }
 
   claim if succeeds and result.log is some(log) {
     log.file == file
+      and log.terms == terms
       and (any read_runs returned found { found == log.runs })
-      and any Header.read returned header {
-        header.samples_per_window(window) returns count and count == log.samples_per_window
-      }
+      and any Header.read returned header { header.check_fit(terms.length) returns _ }
   }
 
   var rows = Rows.new(folder, file)
@@ -355,8 +357,8 @@ fn read_log(
 
   if concerns.is_empty() { return Reading { named, log: none } }
 
-  samples_per_window = header.samples_per_window(window)
-  log = MeterLog { file, concerns, samples_per_window, runs: read_runs(edit rows, settings) }
+  header.check_fit(terms.length)
+  log = MeterLog { file, concerns, terms, runs: read_runs(edit rows, settings, terms) }
   Reading { named, log }
 }
 
@@ -371,22 +373,21 @@ fn MeterLog.add_to_each<E>(
   self,
   edit inquiries: List<Inquiry>,
   complaints: [Complaint],
-  length: WindowLength,
   limit_at: readonly fn(Str, Moment) -> Level fails E,
 ) fails E {
   proved require inquiries.size == complaints.size
   proved require every at, inquiry in inquiries {
-    agrees_with_lookup(inquiry.evidence(), complaints[at].address, length, limit_at)
+    agrees_with_lookup(inquiry.evidence(), complaints[at].address, @terms.length, limit_at)
   }
 
   claim inquiries.size == complaints.size
   claim if succeeds {
     every at, inquiry in inquiries {
       (before, after) = ((old inquiries)[at].evidence(), inquiry.evidence())
-      agrees_with_lookup(after, complaints[at].address, length, limit_at)
+      agrees_with_lookup(after, complaints[at].address, @terms.length, limit_at)
         and if @concerns.has(at) {
           @has_added_to(before, after) and @is_all_in(after) and every period: Span {
-            if is_period(period, length, complaints[at].address, limit_at) {
+            if is_period(period, @terms.length, complaints[at].address, limit_at) {
               @has_period_in(period, after)
             }
           }
@@ -407,7 +408,7 @@ fn MeterLog.add_to_each<E>(
     }
 
     invariant every i, inquiry in inquiries {
-      agrees_with_lookup(inquiry.evidence(), complaints[i].address, length, limit_at)
+      agrees_with_lookup(inquiry.evidence(), complaints[i].address, @terms.length, limit_at)
     }
 
     invariant every i, inquiry in inquiries {
@@ -416,14 +417,15 @@ fn MeterLog.add_to_each<E>(
 
     invariant every i, inquiry in inquiries {
       every period: Span {
-        if @concerns[..done].has(i) and is_period(period, length, complaints[i].address, limit_at) {
+        if @concerns[..done].has(i)
+            and is_period(period, @terms.length, complaints[i].address, limit_at) {
           @has_period_in(period, inquiry.evidence())
         }
       }
     }
 
     spec before = inquiries
-    @add_findings(edit inquiries[at], complaints[at].address, length, limit_at)
+    @add_findings(edit inquiries[at], complaints[at].address, limit_at)
     prove @has_added_to((old inquiries)[at].evidence(), inquiries[at].evidence()) by {
       if @concerns[..done].has(at) {
         additions_add_up(
@@ -438,33 +440,34 @@ fn MeterLog.add_to_each<E>(
 }
 
 // Adds a finding for each of the log's windows that overlaps the inquiry's band, and notes the
-// periods near them. `length` is the window's, and so a period's.
+// periods near them.
 fn MeterLog.add_findings<E>(
   self,
   edit inquiry: Inquiry,
   address: Str,
-  length: WindowLength,
   limit_at: readonly fn(Str, Moment) -> Level fails E,
 ) fails E {
-  proved require agrees_with_lookup(inquiry.evidence(), address, length, limit_at)
+  proved require agrees_with_lookup(inquiry.evidence(), address, @terms.length, limit_at)
 
   claim keeps((old inquiry).evidence(), inquiry.evidence())
   claim if succeeds { @has_added_to((old inquiry).evidence(), inquiry.evidence()) }
   claim if succeeds {
-    agrees_with_lookup(inquiry.evidence(), address, length, limit_at)
+    agrees_with_lookup(inquiry.evidence(), address, @terms.length, limit_at)
   }
 
   claim if succeeds { @is_all_in(inquiry.evidence()) }
   claim if succeeds {
     every period: Span {
-      if is_period(period, length, address, limit_at) { @has_period_in(period, inquiry.evidence()) }
+      if is_period(period, @terms.length, address, limit_at) {
+        @has_period_in(period, inquiry.evidence())
+      }
     }
   }
 
   (from, to) = runs.find_near(@runs, inquiry.band)
   prove every at, run in @runs {
     every period: Span {
-      if period.overlaps(inquiry.band) and run.gives_window_for(period) { from <= at < to }
+      if period.overlaps(inquiry.band) and run.gives_window_for(period, @terms) { from <= at < to }
     }
   }
 
@@ -473,14 +476,14 @@ fn MeterLog.add_findings<E>(
     invariant every earlier in @runs[..index] { @has_run_in(earlier, inquiry.evidence()) }
     invariant every earlier in @runs[..index] {
       every period: Span {
-        if is_period(period, length, address, limit_at) {
+        if is_period(period, @terms.length, address, limit_at) {
           @has_period_of(earlier, period, inquiry.evidence())
         }
       }
     }
 
     spec before = inquiry.evidence()
-    @add_run(@runs[index], edit inquiry, address, length, limit_at)
+    @add_run(@runs[index], edit inquiry, address, limit_at)
 
     // What this run added is from the same log as what the earlier ones did.
     proof additions_add_up(self, (old inquiry).evidence(), before, inquiry.evidence())
@@ -494,50 +497,49 @@ fn MeterLog.add_run<E>(
   run: runs.Run,
   edit inquiry: Inquiry,
   address: Str,
-  length: WindowLength,
   limit_at: readonly fn(Str, Moment) -> Level fails E,
 ) fails E {
   proved require @runs.has(run)
-  proved require agrees_with_lookup(inquiry.evidence(), address, length, limit_at)
+  proved require agrees_with_lookup(inquiry.evidence(), address, @terms.length, limit_at)
 
   claim keeps((old inquiry).evidence(), inquiry.evidence())
   claim if succeeds { @has_added_to((old inquiry).evidence(), inquiry.evidence()) }
   claim if succeeds {
-    agrees_with_lookup(inquiry.evidence(), address, length, limit_at)
+    agrees_with_lookup(inquiry.evidence(), address, @terms.length, limit_at)
   }
 
   claim if succeeds { @has_run_in(run, inquiry.evidence()) }
   claim if succeeds {
     every period: Span {
-      if is_period(period, length, address, limit_at) {
+      if is_period(period, @terms.length, address, limit_at) {
         @has_period_of(run, period, inquiry.evidence())
       }
     }
   }
 
-  var windows = run.windows(inquiry.band, @samples_per_window)
+  var windows = run.windows(inquiry.band, @terms)
 
   // A slow meter's run can last for a whole period, with too few samples for an ordinary window.
-  if windows.is_empty() and run.span().length() < length { return }
+  if windows.is_empty() and run.span().length() < @terms.length { return }
 
-  var needed = reach_for_periods(run.span().within(inquiry.band), length)
+  var needed = reach_for_periods(run.span().within(inquiry.band), @terms.length)
   if not windows.is_empty() {
     needed.start = min(needed.start, windows[0].span.start)
     needed.end = max(needed.end, windows[windows.size - 1].span.end)
   }
 
   limits = Limits.fetch(needed, address, limit_at)
-  periods = limits.periods(length)
-  prove every period in periods { is_period(period, length, address, limit_at) }
+  periods = limits.periods(@terms.length)
+  prove every period in periods { is_period(period, @terms.length, address, limit_at) }
   prove every period: Span {
-    if is_period(period, length, address, limit_at)
+    if is_period(period, @terms.length, address, limit_at)
         and period.overlaps(run.span().within(inquiry.band)) {
       periods.has(period)
     }
   }
 
   spec ordinary = windows
-  extra = add_periods(run, periods, edit inquiry)
+  extra = @add_periods(run, periods, edit inquiry)
 
   // Each kind of window is the log's for a reason of its own, so they're shown apart.
   prove every window in ordinary { @is_window_of(run, window, inquiry.judged) }
@@ -553,12 +555,12 @@ fn MeterLog.add_run<E>(
   prove every window in windows { @is_window_of(run, window, inquiry.judged) }
   @add_windows(run, windows, limits, edit inquiry)
   prove every period in periods {
-    if run.gives_window_for(period) { has_window_for(windows, run, period, inquiry.band) }
+    if run.gives_window_for(period, @terms) { @has_window_for(windows, run, period, inquiry.band) }
   }
 
   prove every period in periods { @has_period_of(run, period, inquiry.evidence()) }
   prove every period: Span {
-    if period.overlaps(inquiry.band) and run.gives_window_for(period) {
+    if period.overlaps(inquiry.band) and run.gives_window_for(period, @terms) {
       period.overlaps(run.span().within(inquiry.band))
     }
   }
@@ -572,7 +574,12 @@ fn MeterLog.add_run<E>(
 }
 
 // Notes some periods, and returns those of a run's windows for them that overlap the band.
-fn add_periods(run: runs.Run, periods: [Span], edit inquiry: Inquiry) -> List<Window> {
+fn MeterLog.add_periods(
+  self,
+  run: runs.Run,
+  periods: [Span],
+  edit inquiry: Inquiry,
+) -> List<Window> {
   claim inquiry.band == old inquiry.band, inquiry.findings == old inquiry.findings
   claim every span: Span {
     inquiry.periods.has(span) == ((old inquiry.periods).has(span) or periods.has(span))
@@ -580,26 +587,27 @@ fn add_periods(run: runs.Run, periods: [Span], edit inquiry: Inquiry) -> List<Wi
 
   claim every span: Span {
     inquiry.judged.has(span)
-      == ((old inquiry.judged).has(span) or (periods.has(span) and run.gives_window_for(span)))
+      == ((old inquiry.judged).has(span)
+        or (periods.has(span) and run.gives_window_for(span, @terms)))
   }
 
   claim every window in result {
     window.span.overlaps(inquiry.band) and any period in periods {
-      run.is_window_for(window, period) and period.contains(window.span)
+      run.is_window_for(window, period, @terms) and period.contains(window.span)
     }
   }
 
   claim every period in periods {
-    if run.gives_window_for(period) { has_window_for(result, run, period, inquiry.band) }
+    if run.gives_window_for(period, @terms) { @has_window_for(result, run, period, inquiry.band) }
   }
 
   var windows = List<Window>()
   for at, period in periods {
     invariant every done in periods[..at] {
-      if run.gives_window_for(done) { has_window_for(windows, run, done, inquiry.band) }
+      if run.gives_window_for(done, @terms) { @has_window_for(windows, run, done, inquiry.band) }
     }
 
-    found = run.window_for(period)
+    found = run.window_for(period, @terms)
     inquiry.add_period(period, has_window: found is not none)
     if found is some(window) and window.span.overlaps(inquiry.band) { windows.push(window) }
   }
@@ -608,9 +616,16 @@ fn add_periods(run: runs.Run, periods: [Span], edit inquiry: Inquiry) -> List<Wi
 }
 
 // Whether a run's window for a period is among these, or is outside the band.
-spec fn has_window_for(windows: [Window], run: runs.Run, period: Span, band: Span) -> Bool {
+spec fn MeterLog.has_window_for(
+  self,
+  windows: [Window],
+  run: runs.Run,
+  period: Span,
+  band: Span,
+) -> Bool {
   any window: Window {
-    run.is_window_for(window, period) and if window.span.overlaps(band) { windows.has(window) }
+    run.is_window_for(window, period, @terms)
+      and if window.span.overlaps(band) { windows.has(window) }
   }
 }
 
@@ -709,13 +724,13 @@ spec fn MeterLog.shows(self, finding: Finding, periods: Set<Span>) -> Bool {
 // Whether it's one of a run's ordinary windows, or its window for one of the periods.
 spec fn MeterLog.is_window_of(self, run: runs.Run, window: Window, periods: Set<Span>) -> Bool {
   opaque
-  run.has_window(window, @samples_per_window)
-    or any period in periods { run.is_window_for(window, period) }
+  run.has_window(window, @terms)
+    or any period in periods { run.is_window_for(window, period, @terms) }
 }
 
 spec fn MeterLog.gives_window_for(self, period: Span) -> Bool {
   opaque
-  any run in @runs { run.gives_window_for(period) }
+  any run in @runs { run.gives_window_for(period, @terms) }
 }
 
 // Whether there's a finding for each of this log's ordinary windows that overlaps the band.
@@ -725,10 +740,14 @@ spec fn MeterLog.is_all_in(self, evidence: Evidence) -> Bool {
 }
 
 spec fn MeterLog.has_run_in(self, run: runs.Run, evidence: Evidence) -> Bool {
-  every first in 0..=run.samples.size - @samples_per_window {
-    if run.span_of(first, @samples_per_window).overlaps(evidence.band) {
-      any finding in evidence.findings {
-        finding.file == @file and run.is_window_at(finding.window, first, @samples_per_window)
+  every first in 0..run.samples.size {
+    every count in 1..=run.samples.size - first {
+      if run.make_window(first, count, @terms)
+          and run.span_of(first, count).overlaps(evidence.band) {
+        any finding in evidence.findings {
+          finding.file == @file
+            and run.is_window_at(finding.window, first, count, finding.window.span)
+        }
       }
     }
   }
@@ -742,9 +761,9 @@ spec fn MeterLog.has_period_in(self, period: Span, evidence: Evidence) -> Bool {
 }
 
 spec fn MeterLog.has_period_of(self, run: runs.Run, period: Span, evidence: Evidence) -> Bool {
-  if period.overlaps(evidence.band) and run.gives_window_for(period) {
+  if period.overlaps(evidence.band) and run.gives_window_for(period, @terms) {
     evidence.judged.has(period) and any window: Window {
-      run.is_window_for(window, period)
+      run.is_window_for(window, period, @terms)
         and if window.span.overlaps(evidence.band) {
           any finding in evidence.findings { finding.file == @file and finding.window == window }
         }

@@ -71,18 +71,17 @@ pub fn Header.settings(self) -> Settings {
   Settings { clock, interval }
 }
 
-// How many samples make up a window. A longer window won't do, since it could average noise away.
-pub fn Header.samples_per_window(self, window: Duration) -> Int {
+// Fails unless whole samples can make up a window. A longer window won't do, since it could average
+// noise away.
+pub fn Header.check_fit(self, window: Duration) {
   claim if succeeds and @settings() returns settings {
-    result * Duration.from_ms(settings.interval).micros() == window.micros()
+    window.micros() % Duration.from_ms(settings.interval).micros() == 0
   }
 
   interval = Duration.from_ms(@interval())
   if window % interval != 0s {
     fail @error(@field("interval", 1).line, :window_does_not_fit(window, interval))
   }
-
-  window / interval
 }
 
 fn Header.interval(self) -> Interval {

@@ -75,6 +75,19 @@ pub spec fn is_least(level: Level, samples: [Level], interval: Int, lost: Int) -
   time > 0 and is_nearest(level, total_energy(samples) * interval / time)
 }
 
+pub spec fn total_energy(samples: [Level]) -> Int { samples.sum(sample => energy_of(sample)) }
+
+// The equivalent level of some samples, given the total of their energies.
+pub fn equivalent_of(samples: [Level], total: i128) -> Level {
+  proved require samples.size > 0 and total == total_energy(samples)
+
+  claim is_within(result, samples), is_equivalent(result, samples)
+
+  mean = total / samples.size
+  proof mean_is_within(samples, mean)
+  level_of(mean)
+}
+
 // The lowest that the equivalent level can have been, if each sample lasted `interval`, and nothing
 // is known about a further time of `lost`.
 pub fn least_of(samples: [Level], total: i128, interval: Int, lost: Int) -> Level {
@@ -87,45 +100,6 @@ pub fn least_of(samples: [Level], total: i128, interval: Int, lost: Int) -> Leve
   time = samples.size * interval + lost
   whole = total / time
   level_of(whole * interval + (total - whole * time) * interval / time)
-}
-
-// The equivalent level of each `count` samples in a row, in the order of their first samples.
-pub fn sliding_equivalents(samples: [Level], count: Int) -> List<Level> {
-  require 1 <= count <= samples.size
-
-  claim result.size == samples.size - count + 1
-  claim every first, level in result { is_within(level, samples[first..first + count]) }
-  claim every first, level in result { is_equivalent(level, samples[first..first + count]) }
-
-  var total: i128 = 0
-  for at, sample in samples[..count - 1] {
-    invariant total == total_energy(samples[..at])
-
-    total += energy_of(sample)
-  }
-
-  var equivalents = List<Level>()
-  for first in 0..samples.size - count + 1 {
-    invariant total == total_energy(samples[first..first + count - 1])
-
-    total += energy_of(samples[first + count - 1])
-    equivalents.push(equivalent_of(samples[first..first + count], total))
-    total -= energy_of(samples[first])
-  }
-
-  equivalents
-}
-
-pub spec fn total_energy(samples: [Level]) -> Int { samples.sum(sample => energy_of(sample)) }
-
-fn equivalent_of(samples: [Level], total: i128) -> Level {
-  proved require samples.size > 0 and total == total_energy(samples)
-
-  claim is_within(result, samples), is_equivalent(result, samples)
-
-  mean = total / samples.size
-  proof mean_is_within(samples, mean)
-  level_of(mean)
 }
 
 proof fn mean_is_within(samples: [Level], mean: Int) {

@@ -1,4 +1,6 @@
-fn equivalent(samples: [Level]) -> Level { sliding_equivalents(samples, samples.size)[0] }
+fn equivalent(samples: [Level]) -> Level {
+  equivalent_of(samples, samples.sum(sample => energy_of(sample)))
+}
 
 test equivalent {
   [60, 70]          => 67.40
@@ -14,13 +16,10 @@ test "a steady sound's equivalent level is its own, at every level" {
   }
 }
 
-test "a bang leaves no trace once it has left the window" {
-  expect sliding_equivalents([200, 20, 20, 20], 2) == [196.99, 20, 20]
-}
-
 test "each level is the textbook formula's, to the nearest hundredth" (samples: List<Level>) {
   for count in 1..=samples.size {
-    for first, level in sliding_equivalents(samples, count) {
+    for first in 0..=samples.size - count {
+      level = equivalent(samples[first..first + count])
       var total = 0.0
       for sample in samples[first..first + count] { total += F64(10).pow(F64(sample) / 10.0) }
       expect (F64(level) - 10.0 * (total / F64(count)).log10()).abs() <= 0.005001

@@ -1,60 +1,92 @@
-// A run is some samples that follow one another with no gap. A window is a whole number of a run's
-// samples, so its level is all measured, and none of it is estimated.
+// A run is some of a log's samples, with no break between them that is longer than a window may
+// lose. So every window is made from one run, and with no allowance, a run has no breaks at all.
 import ./drift { Correction, MeterTime, corrected_times_increase }
-import ./levels { Level, is_equivalent, is_within, sliding_equivalents }
+import ./levels {
+  Level, energy_of, equivalent_of, is_equivalent, is_least, is_within, least_of, total_energy,
+}
+import ./losses { Terms }
 import ./spans { Span }
 
 // How long each sample lasts, in milliseconds on the meter's clock.
 pub type Interval = Int where it >= 1
 
-// All of a run is between its meter's sync marks.
-pub data Run { clock: Correction, interval: Interval, start: MeterTime, samples: List<Level> }
-  where clock.covers(start) and samples.size <= (Int(clock.collected.raw) - Int(start)) / interval
+pub type Run {
+  pub readonly clock: Correction,
+  pub readonly interval: Interval,
+  pub readonly starts: List<MeterTime>,  // one for each sample
+  pub readonly samples: List<Level>,
+} where starts.size == samples.size and samples.size >= 1
+  claim every start in @starts { is_on_site(start, @interval, @clock) }
+  claim every later in 0..@starts.size {
+    every earlier in 0..later { Int(@starts[earlier]) + @interval <= Int(@starts[later]) }
+  }
+
+// Whether a sample is wholly between its meter's sync marks.
+pub fn is_on_site(start: MeterTime, interval: Interval, clock: Correction) -> Bool {
+  clock.deployed.raw <= start and interval <= Int(clock.collected.raw) - Int(start)
+}
 
 pub data Window {
   span: Span,              // in true time
   meter_start: MeterTime,  // the time of its first sample, as the log gives it
-  level: Level,
+  level: Level,            // of the samples that it has
+  least_level: Level,      // of those samples, with its lost time as silence
+  lost: Duration,          // on the meter's clock
 }
 
-// The time on the meter's clock after this many of the run's samples.
-pub fn Run.raw_time(self, samples_before: Int) -> MeterTime {
-  require 0 <= samples_before <= @samples.size
+pub fn Run.new(clock: Correction, interval: Interval, start: MeterTime, level: Level) -> Run {
+  require is_on_site(start, interval, clock)
 
-  claim Int(result) == Int(@start) + samples_before * @interval
+  Run { clock, interval, starts: [start], samples: [level] }
+}
+
+pub fn Run.push(edit self, start: MeterTime, level: Level) {
+  require is_on_site(start, @interval, @clock), @raw_end() <= start
+
+  @starts.push(start)
+  @samples.push(level)
+}
+
+// The time on the meter's clock at the end of a sample.
+fn Run.raw_end_of(self, at: Int) -> MeterTime {
+  require 0 <= at < @samples.size
+
+  claim Int(result) == Int(@starts[at]) + @interval
   claim @clock.covers(result)
 
-  MeterTime(Int(@start) + samples_before * @interval)
+  MeterTime(Int(@starts[at]) + @interval)
 }
 
-fn Run.true_time(self, samples_before: Int) -> Moment { @clock.correct(@raw_time(samples_before)) }
+pub fn Run.raw_end(self) -> MeterTime { @raw_end_of(@samples.size - 1) }
+
+fn Run.start_of(self, at: Int) -> Moment { @clock.correct(@starts[at]) }
+
+fn Run.end_of(self, at: Int) -> Moment { @clock.correct(@raw_end_of(at)) }
 
 // The true time that `count` samples took, starting with the one at index `first`.
 pub fn Run.span_of(self, first: Int, count: Int) -> Span {
   require 0 <= first < first + count <= @samples.size
 
-  claim result.start == @clock.correct(@raw_time(first))
-  claim result.end == @clock.correct(@raw_time(first + count))
+  claim result.start == @clock.correct(@starts[first])
+  claim result.end == @clock.correct(@raw_end_of(first + count - 1))
 
-  Span { start: @true_time(first), end: @true_time(first + count) }
+  Span { start: @start_of(first), end: @end_of(first + count - 1) }
 }
 
 // The true time that all of the run took.
-pub fn Run.span(self) -> Span {
-  Span { start: @true_time(0), end: @true_time(@samples.size) }
-}
+pub fn Run.span(self) -> Span { @span_of(0, @samples.size) }
 
 // Whether the runs are from one clock, and each has ended before any later one starts.
 pub spec fn are_in_order(runs: [Run]) -> Bool {
   every at, later in runs {
     every earlier in runs[..at] {
-      earlier.clock == later.clock and earlier.raw_time(earlier.samples.size) <= later.start
+      earlier.clock == later.clock and earlier.raw_end() <= later.starts[0]
     }
   }
 }
 
-// The range of the runs that could have a window in the band. A log has a run for every gap, so
-// there can be too many to ask each one about each complaint.
+// The range of the runs that could have a window in the band. A log has a run for every long break,
+// so there can be too many to ask each one about each complaint.
 pub fn find_near(runs: [Run], band: Span) -> (Int, Int) {
   proved require are_in_order(runs)
 
@@ -82,86 +114,125 @@ pub spec fn Run.has_none_in(self, band: Span) -> Bool {
   }
 }
 
-// Each window of `count` samples that overlaps the band. One starts at every sample, since a noise
-// that straddled two back-to-back windows could be under the limit in both.
-pub fn Run.windows(self, band: Span, count: Int) -> List<Window> {
-  require count >= 1
+// Each ordinary window that overlaps the band. One is tried at every sample, since a noise that
+// straddled two back-to-back windows could be under the limit in both.
+pub fn Run.windows(self, band: Span, terms: Terms) -> List<Window> {
+  require terms.length % 1ms == 0s
 
-  claim every window in result { window.span.overlaps(band) and @has_window(window, count) }
+  claim every window in result { window.span.overlaps(band) and @has_window(window, terms) }
   claim every window in result {
     @span().contains(window.span)
       and result[0].span.start <= window.span.start
       and window.span.end <= result[result.size - 1].span.end
   }
 
-  claim every first in 0..=@samples.size - count {
-    if @span_of(first, count).overlaps(band) {
-      any window in result { @is_window_at(window, first, count) }
+  claim every first in 0..@samples.size {
+    every count in 1..=@samples.size - first {
+      if @make_window(first, count, terms) and @span_of(first, count).overlaps(band) {
+        any window in result { @is_window_at(window, first, count, window.span) }
+      }
     }
   }
 
-  from = max(@count_edges_through(band.start) - count, 0)
-  to = min(@count_edges_through(band.end - 1us), @samples.size - count + 1)
-  if band.start >= band.end or from >= to { return [] }
+  (length, most_lost) = (terms.length.ms(), terms.most_lost().ms())
+  if Int(@raw_end()) - Int(@starts[0]) < length or not @span().overlaps(band) { return [] }
 
-  prove every first in from..to {
-    @span_of(from, count).start <= @span_of(first, count).start
-      and @span_of(first, count).end <= @span_of(to - 1, count).end
-  } by {
-    edges_are_in_order(self, from, first)
-    edges_are_in_order(self, first + count, to - 1 + count)
+  // A window has to last until the first sample that ends after the band's start has ended.
+  needed = Int(@raw_end_of(@count_ended_by(band.start)))
+  from = @starts.partition_point(start => Int(start) + length < needed)
+  to = @count_started_before(band.end)
+
+  var windows = List<Window>(), end = from, total: i128 = 0
+  windows.reserve(max(to - from, 0))
+  for first in from..to {
+    finish = Int(@starts[first]) + length
+    while end < @samples.size and Int(@starts[end]) < finish {
+      total += energy_of(@samples[end])
+      end += 1
+    }
+
+    if Int(@raw_end_of(end - 1)) == finish {
+      lost = @lost_between(first, end - 1)
+      if lost <= most_lost { windows.push(@window_of(first, end - first, total, lost)) }
+    }
+
+    total -= energy_of(@samples[first])
   }
 
-  prove @span().contains(Span { start: @true_time(from), end: @true_time(to - 1 + count) }) by {
-    edges_are_in_order(self, 0, from)
-    edges_are_in_order(self, to - 1 + count, @samples.size)
-  }
-
-  levels = sliding_equivalents(@samples[from..to + count - 1], count)
-  List.filled_by(to - from, at => Window {
-    span: @span_of(from + at, count),
-    meter_start: @raw_time(from + at),
-    level: levels[at],
-  })
+  windows
 }
 
-// The window of the samples that lie wholly inside a period. Returns none if there are none, or if
-// the run doesn't last from the period's start to its end.
-pub fn Run.window_for(self, period: Span) -> Window? {
+// The window of the samples that lie wholly inside a period. Returns none if there are none, if the
+// run doesn't last from the period's start to its end, or if it lost too much there.
+pub fn Run.window_for(self, period: Span, terms: Terms) -> Window? {
   require period.start < period.end
 
-  claim (result is not none) == @gives_window_for(period)
+  claim (result is not none) == @gives_window_for(period, terms)
   claim if result is some(window) {
-    @is_window_for(window, period) and period.contains(window.span)
+    @is_window_for(window, period, terms) and period.contains(window.span)
   }
 
   if not @span().contains(period) { return none }
 
-  edge = @count_edges_through(period.start) - 1
-  first = if @true_time(edge) == period.start { edge } else { edge + 1 }
-  count = @count_edges_through(period.end) - 1 - first
-  if count < 1 { return none }
+  (first, end) = (@count_started_before(period.start), @count_ended_by(period.end))
+  if first >= end { return none }
 
-  prove @are_inside(first, count, period)
-  prove period.contains(@span_of(first, 1))
-  prove @gives_window_for(period)
-  level = sliding_equivalents(@samples[first..first + count], count)[0]
-  window = Window { span: @span_of(first, count), meter_start: @raw_time(first), level }
-  prove @is_window_at(window, first, count)
-  window
+  // A break that is only partly in the period still counts, and in full.
+  before = if @start_of(first) == period.start { first } else { first - 1 }
+  after = if @end_of(end - 1) == period.end { end - 1 } else { end }
+  lost = @lost_between(before, after)
+  if lost > terms.most_lost().ms() { return none }
+
+  @window_of(first, end - first, @samples[first..end].sum(sample => energy_of(sample)), lost)
 }
 
-// Whether the run has no sample missing in a period, and has one that lies wholly inside it.
-pub spec fn Run.gives_window_for(self, period: Span) -> Bool {
-  opaque
-  @span().contains(period) and any at in 0..@samples.size { period.contains(@span_of(at, 1)) }
+// `total` is the samples' energy, and `lost` is in milliseconds.
+fn Run.window_of(self, first: Int, count: Int, total: i128, lost: Int) -> Window {
+  samples = @samples[first..first + count]
+  level = equivalent_of(samples, total)
+  Window {
+    span: @span_of(first, count),
+    meter_start: @starts[first],
+    level,
+    least_level: if lost == 0 { level } else { least_of(samples, total, @interval, lost) },
+    lost: lost * 1ms,
+  }
 }
 
-pub spec fn Run.is_window_for(self, window: Window, period: Span) -> Bool {
+// The milliseconds of all the breaks between two samples.
+fn Run.lost_between(self, first: Int, last: Int) -> Int {
+  Int(@starts[last]) - Int(@starts[first]) - (last - first) * @interval
+}
+
+// The true time between a sample and the next, which is empty if there's no break.
+fn Run.break_after(self, at: Int) -> Span { Span { start: @end_of(at), end: @start_of(at + 1) } }
+
+// The milliseconds of all the breaks that overlap a span, each counted in full.
+spec fn Run.lost_in(self, span: Span) -> Int {
   opaque
-  @gives_window_for(period) and any first in 0..@samples.size {
+  @lost_up_to(@samples.size - 1, span)
+}
+
+spec fn Run.lost_up_to(self, last: Int, span: Span) -> Int {
+  if last <= 0 or last >= @samples.size { return 0 }
+
+  length = Int(@starts[last]) - Int(@starts[last - 1]) - @interval
+  @lost_up_to(last - 1, span) + if @break_after(last - 1).overlaps(span) { length } else { 0 }
+}
+
+// Whether the run lasts through a period, has a sample wholly inside it, and lost little enough.
+pub spec fn Run.gives_window_for(self, period: Span, terms: Terms) -> Bool {
+  opaque
+  @span().contains(period)
+    and terms.allows(@lost_in(period))
+    and any at in 0..@samples.size { period.contains(@span_of(at, 1)) }
+}
+
+pub spec fn Run.is_window_for(self, window: Window, period: Span, terms: Terms) -> Bool {
+  opaque
+  @gives_window_for(period, terms) and any first in 0..@samples.size {
     any count in 1..=@samples.size - first {
-      @are_inside(first, count, period) and @is_window_at(window, first, count)
+      @are_inside(first, count, period) and @is_window_at(window, first, count, period)
     }
   }
 }
@@ -173,47 +244,62 @@ pub spec fn Run.are_inside(self, first: Int, count: Int, period: Span) -> Bool {
   }
 }
 
-pub spec fn Run.has_window(self, window: Window, count: Int) -> Bool {
-  any first in 0..=@samples.size - count { @is_window_at(window, first, count) }
+// Whether the `count` samples from index `first` take exactly an ordinary window's length, on the
+// meter's clock, and lost little enough of it.
+pub spec fn Run.make_window(self, first: Int, count: Int, terms: Terms) -> Bool {
+  0 <= first < first + count <= @samples.size
+    and (Int(@starts[first + count - 1]) + @interval - Int(@starts[first])) * 1000
+      == terms.length.micros()
+    and terms.allows(@lost_in(@span_of(first, count)))
+}
+
+pub spec fn Run.has_window(self, window: Window, terms: Terms) -> Bool {
+  any first in 0..@samples.size {
+    any count in 1..=@samples.size - first {
+      @make_window(first, count, terms) and @is_window_at(window, first, count, window.span)
+    }
+  }
 }
 
 // Whether a window has the times of the `count` samples from index `first`, and their equivalent
-// level, which is neither below the quietest of them nor above the loudest.
-pub spec fn Run.is_window_at(self, window: Window, first: Int, count: Int) -> Bool {
+// level, which is neither below the quietest of them nor above the loudest. Its lost time is that
+// of the breaks that overlap `extent`, and its least level takes that as silence.
+pub spec fn Run.is_window_at(self, window: Window, first: Int, count: Int, extent: Span) -> Bool {
   0 <= first < first + count <= @samples.size
     and window.span == @span_of(first, count)
-    and window.meter_start == @raw_time(first)
+    and window.meter_start == @starts[first]
+    and window.lost.micros() == @lost_in(extent) * 1000
     and is_equivalent(window.level, @samples[first..first + count])
     and is_within(window.level, @samples[first..first + count])
+    and is_least(window.least_level, @samples[first..first + count], @interval, @lost_in(extent))
 }
 
-// An edge is the start of a sample, or the end of the last. Counts those at or before a moment.
-fn Run.count_edges_through(self, moment: Moment) -> Int {
-  claim 0 <= result <= @samples.size + 1
-  claim every edge in 0..=@samples.size { (edge < result) == (@true_time(edge) <= moment) }
+fn Run.count_started_before(self, moment: Moment) -> Int {
+  claim 0 <= result <= @samples.size
+  claim every at in 0..@samples.size { (at < result) == (@start_of(at) < moment) }
 
-  var low = 0, high = @samples.size + 1
-  while low < high {
-    invariant 0 <= low <= high <= @samples.size + 1
-    invariant low == 0 or @true_time(low - 1) <= moment
-    invariant high > @samples.size or @true_time(high) > moment
-    decreases high - low
-
-    middle = (low + high) / 2
-    if @true_time(middle) <= moment { low = middle + 1 } else { high = middle }
-  }
-
-  low
+  @starts.partition_point(start => @clock.correct(start) < moment)
 }
 
-proof fn edges_are_in_order(run: Run, earlier: Int, later: Int) {
-  require 0 <= earlier <= later <= run.samples.size
+fn Run.count_ended_by(self, moment: Moment) -> Int {
+  claim 0 <= result <= @samples.size
+  claim every at in 0..@samples.size { (at < result) == (@end_of(at) <= moment) }
 
-  claim run.true_time(earlier) <= run.true_time(later)
+  @starts.partition_point(start => @clock.correct(MeterTime(Int(start) + @interval)) <= moment)
+}
 
-  // The edges' raw times are in order, and correction keeps them so.
-  if earlier < later {
-    corrected_times_increase(run.clock, run.raw_time(earlier), run.raw_time(later))
+proof fn samples_are_in_order(run: Run, earlier: Int, later: Int) {
+  require 0 <= earlier <= later < run.samples.size
+
+  claim run.start_of(earlier) <= run.start_of(later) < run.end_of(later)
+  claim run.start_of(earlier) < run.end_of(earlier) <= run.end_of(later)
+  claim earlier == later or run.end_of(earlier) <= run.start_of(later)
+
+  // Their raw times are in order, and correction keeps them so.
+  corrected_times_increase(run.clock, run.starts[earlier], run.raw_end_of(earlier))
+  corrected_times_increase(run.clock, run.starts[later], run.raw_end_of(later))
+  if run.raw_end_of(earlier) < run.starts[later] {
+    corrected_times_increase(run.clock, run.raw_end_of(earlier), run.starts[later])
   }
 }
 
@@ -225,11 +311,11 @@ proof fn spans_are_in_order(runs: [Run], earlier: Int, later: Int) {
 
   (first, second) = (runs[earlier], runs[later])
   if earlier < later {
-    edges_are_in_order(first, 0, first.samples.size)
-    edges_are_in_order(second, 0, second.samples.size)
-    if first.raw_time(first.samples.size) < second.start {
+    samples_are_in_order(first, 0, first.samples.size - 1)
+    samples_are_in_order(second, 0, second.samples.size - 1)
+    if first.raw_end() < second.starts[0] {
       // Correction keeps the order across the gap between them too.
-      corrected_times_increase(first.clock, first.raw_time(first.samples.size), second.start)
+      corrected_times_increase(first.clock, first.raw_end(), second.starts[0])
     }
   }
 }

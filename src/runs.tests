@@ -1,16 +1,26 @@
 import ./drift { SyncMark }
 import ./helpers { shown, utc }
+import ./losses { LossAllowance }
 
 const start_of_run = "2026-11-01 00:00:00"
 
-// Samples of a second each, from a meter that counted 100 seconds in `actual_span`.
-fn run_of(take samples: List<Level>, actual_span: Duration) -> Run {
+// Samples of a second each, from a meter that counted 100 seconds in `actual_span`. They start
+// at these milliseconds, or else one after another.
+fn run_of(samples: [Level], actual_span: Duration, starts: [Int] = []) -> Run {
   clock = Correction.of(
     SyncMark { raw: shown(start_of_run), actual: utc(start_of_run) },
     SyncMark { raw: shown("2026-11-01 00:01:40"), actual: utc(start_of_run) + actual_span },
   )
 
-  Run { clock, interval: 1000, start: shown(start_of_run), samples }
+  offsets = List.filled_by(samples.size, at => starts.get(at) else (at * 1000))
+  times = offsets.map(offset => MeterTime(Int(shown(start_of_run)) + offset))
+  var run = Run.new(clock, 1000, times[0], samples[0])
+  for at in 1..samples.size { run.push(times[at], samples[at]) }
+  run
+}
+
+fn seconds(count: Int, allowance: LossAllowance = 0) -> Terms {
+  Terms { length: count * 1s, allowance }
 }
 
 fn span(from: Duration, to: Duration) -> Span {
@@ -18,23 +28,41 @@ fn span(from: Duration, to: Duration) -> Span {
 }
 
 test "a window starts at every sample, and has corrected times" {
-  expect run_of([40, 60, 70, 70, 40], 110s).windows(span(2.5s, 3s), 2) == [
-    Window { span: span(1.1s, 3.3s), meter_start: shown("2026-11-01 00:00:01"), level: 67.40 },
-    Window { span: span(2.2s, 4.4s), meter_start: shown("2026-11-01 00:00:02"), level: 70 },
+  expect run_of([40, 60, 70, 70, 40], 110s).windows(span(2.5s, 3s), seconds(2)) == [
+    Window {
+      span: span(1.1s, 3.3s),
+      meter_start: shown("2026-11-01 00:00:01"),
+      level: 67.40,
+      least_level: 67.40,
+      lost: 0s,
+    },
+    Window {
+      span: span(2.2s, 4.4s),
+      meter_start: shown("2026-11-01 00:00:02"),
+      level: 70,
+      least_level: 70,
+      lost: 0s,
+    },
   ]
 }
 
 test "a window that only touches the band is left out" {
   run = run_of([41, 42, 43], 100s)
-  expect run.windows(span(1s, 2s), 1).map(window => window.level) == [42]
-  expect run.windows(span(1s - 1us, 2s + 1us), 1).map(window => window.level) == [41, 42, 43]
+  expect run.windows(span(1s, 2s), seconds(1)).map(window => window.level) == [42]
+  expect run.windows(span(1s - 1us, 2s + 1us), seconds(1)).map(window => window.level)
+    == [41, 42, 43]
 }
 
 test "a run that is shorter than a window has none" {
-  expect run_of([90, 90], 100s).windows(span(0s, 100s), 3).is_empty()
+  expect run_of([90, 90], 100s).windows(span(0s, 100s), seconds(3)).is_empty()
 }
 
-type Samples = List<Level> where it.size <= 100
+test "a bang leaves no trace once it has left the window" {
+  windows = run_of([200, 20, 20, 20], 100s).windows(span(0s, 4s), seconds(2))
+  expect windows.map(window => window.level) == [196.99, 20, 20]
+}
+
+type Samples = List<Level> where 1 <= it.size <= 100
 type Seconds = Int where -5 <= it <= 30
 type Count = Int where 1 <= it <= 6
 
@@ -48,20 +76,21 @@ test "searching finds what a scan would" (
   band = span(from * 1s, to * 1s)
   var expected = List<(Span, Level)>()
   for first in 0..=samples.size - count {
-    level = sliding_equivalents(samples[first..first + count], count)[0]
+    inside = samples[first..first + count]
+    level = equivalent_of(inside, inside.sum(sample => energy_of(sample)))
     if run.span_of(first, count).overlaps(band) {
       expected.push((run.span_of(first, count), level))
     }
   }
 
-  expect run.windows(band, count).map(window => (window.span, window.level)) == expected
+  expect run.windows(band, seconds(count)).map(window => (window.span, window.level)) == expected
 }
 
 // The first sample and the level of a period's window, in a run whose samples take 1.1 seconds.
 fn window_between(from: Duration, to: Duration) -> (Int, Level)? {
   run = run_of([40, 60, 70, 70, 40], 110s)
-  window = try run.window_for(span(from, to))
-  ((Int(window.meter_start) - Int(run.start)) / 1000, window.level)
+  window = try run.window_for(span(from, to), Terms { length: to - from, allowance: 0 })
+  ((Int(window.meter_start) - Int(run.starts[0])) / 1000, window.level)
 }
 
 test window_between {
@@ -73,4 +102,53 @@ test window_between {
   -1us, 1.1s       => none
   4.4s, 5.5s       => (4, 40)
   4.4s, 5.5s + 1us => none
+}
+
+// Twenty steady samples, of which those from each index in `breaks` on are that much later.
+fn broken_run(breaks: [(Int, Int)]) -> Run {
+  starts = List.filled_by(
+    20,
+    at => at * 1000 + breaks.sum(((from, ms)) => if at >= from { ms } else { 0 }),
+  )
+  run_of(List.filled(20, Level(60)), 100s, starts)
+}
+
+// The start, lost time and least level of each ten-second window that has the moment 10s.
+fn windows_across(breaks: [(Int, Int)], allowance: LossAllowance) -> List<Text> {
+  broken_run(breaks)
+    .windows(span(10s, 10s + 1us), seconds(10, allowance))
+    .map(one => "{one.span.start - utc(start_of_run)} {one.lost} {one.least_level}")
+}
+
+test "a window can span a break, but can't start or end in one" {
+  expect windows_across([(10, 1000)], 10) == List.filled_by(8, at => "{at + 2}s 1s 59.54")
+  expect windows_across([(10, 1000)], 9).is_empty()
+}
+
+test "the breaks in a window add up" {
+  expect windows_across([(8, 1000), (10, 1000)], 10)
+    == ["1s 1s 59.54", "9s 1s 59.54", "10s 1s 59.54"]
+}
+
+test "a window can't span a break that puts the meter off its beat, unless another puts it back" {
+  expect windows_across([(10, 500)], 10).is_empty()
+  expect windows_across([(2, 500), (10, 500)], 10) == []
+  expect windows_across([(3, 500), (10, 500)], 10) == ["2s 1s 59.54"]
+}
+
+// What a period's window has lost, where the second from 5s and the half from 15s are breaks.
+fn lost_from(from: Duration, to: Duration, allowance: LossAllowance) -> Duration? {
+  broken_run([(5, 1000), (14, 500)]).window_for(span(from, to), seconds(15, allowance))?.lost
+}
+
+test lost_from {
+  6s, 15s, 0          => 0s
+  6s - 1us, 15s, 10   => 1s
+  6s - 1us, 15s, 6    => none
+  6s, 15s + 1us, 10   => 500ms
+  5.5s, 15.2s, 10     => 1.5s
+  5.5s, 15.2s, 9      => none
+  0s, 21.5s, 10       => 1.5s
+  0s, 21.5s + 1us, 10 => none
+  4.5s, 6.5s, 10      => none
 }

@@ -2,14 +2,16 @@
 import ./drift { MeterTime }
 import ./headers { Settings }
 import ./levels { Decibels, Level }
+import ./losses { Terms }
 import ./rows { Rows }
-import ./runs { Run, are_in_order }
+import ./runs { Run, are_in_order, is_on_site }
 
-// Reads the rest of a log, and splits it wherever time is missing or a level is blank.
+// Reads the rest of a log, and splits it at each break that is longer than a window may lose.
+// Missing time and blank levels count alike.
 //
 // A sample that isn't wholly between the sync marks is checked and then left out, since the meter
 // wasn't known to be on site.
-pub fn read_runs(edit rows: Rows, settings: Settings) -> List<Run> {
+pub fn read_runs(edit rows: Rows, settings: Settings, terms: Terms) -> List<Run> {
   claim if succeeds {
     every run in result {
       run.clock == settings.clock and run.interval == settings.interval
@@ -21,9 +23,11 @@ pub fn read_runs(edit rows: Rows, settings: Settings) -> List<Run> {
 
   claim if succeeds { are_in_order(result) }
 
-  // A run only ends at a gap, since no window could span the break.
+  // A run only ends at a break that no window could span.
   claim if succeeds {
-    every at in 1..result.size { end_of(result[at - 1]) < Int(result[at].start) }
+    every at in 1..result.size {
+      not terms.allows(Int(result[at].starts[0]) - end_of(result[at - 1]))
+    }
   }
 
   // Every row is read as a sample, to the end of the log.
@@ -34,6 +38,7 @@ pub fn read_runs(edit rows: Rows, settings: Settings) -> List<Run> {
   }
 
   Settings { clock, interval } = settings
+  most_lost = terms.most_lost().ms()
   var runs = List<Run>(), previous: MeterTime? = none, most_places: Int? = none
   while rows.next() {
     invariant every run in runs { run.clock == clock and run.interval == interval }
@@ -58,21 +63,21 @@ pub fn read_runs(edit rows: Rows, settings: Settings) -> List<Run> {
     }
 
     most_places = max(most_places else 0, places)
-    if start < clock.deployed.raw or Int(clock.collected.raw) - Int(start) < interval { continue }
+    if not is_on_site(start, interval, clock) { continue }
 
-    if edit runs.last() is some(run) and run.raw_time(run.samples.size) == start {
-      run.samples.push(level)
+    if edit runs.last() is some(run) and Int(start) - Int(run.raw_end()) <= most_lost {
+      run.push(start, level)
     } else {
-      runs.push(Run { clock, interval, start, samples: [level] })
+      runs.push(Run.new(clock, interval, start, level))
     }
   }
 
   runs
 }
 
-spec fn time_of(run: Run, index: Int) -> Int { Int(run.start) + index * run.interval }
+spec fn time_of(run: Run, index: Int) -> Int { Int(run.starts[index]) }
 
-spec fn end_of(run: Run) -> Int { time_of(run, run.samples.size) }
+spec fn end_of(run: Run) -> Int { time_of(run, run.samples.size - 1) + run.interval }
 
 // Whether each of the runs' samples is one that was read, with the time that its row gave.
 spec fn were_all_read(runs: [Run]) -> Bool {

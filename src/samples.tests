@@ -2,12 +2,13 @@ import grants
 import system { FakeDisk }
 import ./drift { Correction, SyncMark }
 import ./helpers { shown, utc }
+import ./losses { LossAllowance }
 import ./problems { BadLog, Problem }
 
 with Fs, Disk, FileInfo, FileControl = FakeDisk.new()
 
 // Reads rows that start with a second, from a meter that was on site from second 10 to second 20.
-fn runs_of(lines: [Str]) -> List<Text> {
+fn runs_of(lines: [Str], allowance: LossAllowance = 0) -> List<Text> {
   clock = Correction.of(
     SyncMark { raw: shown("2026-11-01 00:00:10"), actual: utc("2026-11-01 00:00:10") },
     SyncMark { raw: shown("2026-11-01 00:00:20"), actual: utc("2026-11-01 00:00:20") },
@@ -16,13 +17,18 @@ fn runs_of(lines: [Str]) -> List<Text> {
   Fs.write_file("log.csv", lines.map(line => "2026-11-01 00:00:{line}\n").join(""))
   folder = grants.fake_folder()
   var rows = Rows.new(folder.readable, "log.csv")
-  read_runs(edit rows, Settings { clock, interval: 1000 })
-    .map(run => "{run.start.text()[17..]}: {run.samples}")
+  read_runs(edit rows, Settings { clock, interval: 1000 }, Terms { length: 100s, allowance })
+    .map(run => "{run.starts[0].text()[17..]}: {run.samples}")
 }
 
 test "missing time or a blank level ends a run" {
   expect runs_of(["10,41", "11,42.5", "13,43.25", "14,", "15,0", "16.001,200"])
     == ["10: [41.00, 42.50]", "13: [43.25]", "15: [0.00]", "16.001: [200.00]"]
+}
+
+test "a run goes on through a break that a window may lose, and not a millisecond more" {
+  expect runs_of(["10,41", "12,42", "13,", "14,43", "16.001,44", "17.5,45"], 1)
+    == ["10: [41.00, 42.00, 43.00]", "16.001: [44.00, 45.00]"]
 }
 
 test "only samples that are wholly between the marks are kept" {

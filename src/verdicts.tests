@@ -5,7 +5,14 @@ fn span(from: Int, to: Int) -> Span {
 }
 
 fn finding(from: Int, to: Int, level: Level, limit: Level = 45) -> Finding {
-  window = Window { span: span(from, to), meter_start: MeterTime(from * 1000), level }
+  window = Window {
+    span: span(from, to),
+    meter_start: MeterTime(from * 1000),
+    level,
+    least_level: level,
+    lost: 0s,
+  }
+
   Finding { file: "log.csv", drift_per_day: 0s, window, limit }
 }
 

@@ -72,10 +72,13 @@ fn window_at(meter: Meter, first: Int, count: Int) -> Window? {
 
   var energy = 0.0
   for level in levels { energy += F64(10).pow(F64(level) / 10.0) }
+  level: Level = Decibels.units(rounded(1000.0 * (energy / F64(count)).log10()))
   Window {
     span: Span { start: meter.true_time(from), end: meter.true_time(to) },
     meter_start: MeterTime(from * 1000),
-    level: Decibels.units(rounded(1000.0 * (energy / F64(count)).log10())),
+    level,
+    least_level: level,
+    lost: 0s,
   }
 }
 
