@@ -245,7 +245,7 @@ spec fn agrees_with_lookup<E>(
 // A match has a window that is above its limit, and that overlaps the complaint's tolerance band.
 spec fn is_supported(verdict: Verdict, complaint: Complaint) -> Bool {
   if verdict is :matched(finding) {
-    finding.window.level > finding.limit
+    finding.window.least_level > finding.limit
       and finding.window.span.start <= complaint.time + complaint.tolerance
       and finding.window.span.end > complaint.time - complaint.tolerance
   }

@@ -11,20 +11,26 @@ pub data Finding {
   limit: Level,
 }
 
-// How far the window is above its limit. It's zero or negative if the window is within it.
+// How far the window's least level is above its limit. It's zero or negative if that is within it.
 pub fn Finding.excess(self) -> Decibels {
-  claim result.units == @window.level.units - @limit.units
+  claim result.units == @window.least_level.units - @limit.units
 
-  Decibels.units(@window.level.units - @limit.units)
+  Decibels.units(@window.least_level.units - @limit.units)
 }
 
+// Whether the window would be above its limit if its lost time was like the rest, but not if that
+// was silent. It can neither blame anyone nor clear them.
+fn Finding.is_doubtful(self) -> Bool { @window.least_level <= @limit < @window.level }
+
 // Whether this is reported in place of a finding that came before it. A tie stays with the earlier
-// log, and within a log it goes to the earlier window, and then the shorter.
+// log, and within a log it goes to the earlier window, then the shorter, and then the one that lost
+// less.
 fn Finding.outranks(self, other: Finding) -> Bool {
   if @excess() != other.excess() { return @excess() > other.excess() }
 
-  (ours, theirs) = (@window.span, other.window.span)
-  (ours.start, ours.end) < (theirs.start, theirs.end) and @file == other.file
+  (ours, theirs) = (@window, other.window)
+  (ours.span.start, ours.span.end, ours.lost) < (theirs.span.start, theirs.span.end, theirs.lost)
+    and @file == other.file
 }
 
 // Each case holds the window with the greatest excess, of those that overlap the band.
@@ -44,11 +50,13 @@ pub type Inquiry {
   pub readonly periods: Set<Span> = Set(),
   pub readonly judged: Set<Span> = Set(),  // the periods for which some log gives a window
   worst: Finding? = none,
-  measured: List<Span> = [],
+  covered: List<Span> = [],
+  doubted: List<Span> = [],
 }
   claim every finding in @findings { finding.window.span.overlaps(@band) }
   claim is_worst(@worst, @findings)
-  claim every moment: Moment { covers(@measured, moment) == was_measured(moment, @findings) }
+  claim every moment: Moment { covers(@covered, moment) == is_covered(moment, @findings) }
+  claim every moment: Moment { covers(@doubted, moment) == is_in_doubt(moment, @findings) }
 
 pub fn Inquiry.new(band: Span) -> Inquiry {
   claim result.band == band, result.findings.is_empty()
@@ -64,7 +72,8 @@ pub fn Inquiry.add(edit self, take finding: Finding) {
   claim identical(@periods, old @periods), identical(@judged, old @judged)
 
   @findings = proof_only(@findings + [finding])
-  include(edit @measured, finding.window.span)
+  include(edit @covered, finding.window.span)
+  if finding.is_doubtful() { include(edit @doubted, finding.window.span) }
   if @worst is some(worst) and not finding.outranks(worst) { return }
   @worst = finding
 }
@@ -92,7 +101,7 @@ pub fn Inquiry.verdict(self, is_address_named: Bool) -> Verdict {
 
   // A window that reaches outside a period has a higher limit, so it can't clear the period.
   unjudged = @periods.keys().filter(period => not @judged.has(period))
-  gaps = parts_in(@band, gaps_in(@band, @measured) + unjudged)
+  gaps = parts_in(@band, gaps_in(@band, @covered) + unjudged + @doubted)
   if @worst is some(closest) and gaps.is_empty() { return :near_miss(closest) }
   :no_coverage(gaps, @worst, is_address_named)
 }
@@ -112,9 +121,10 @@ pub spec fn Inquiry.evidence(self) -> Evidence {
 // The rules for a verdict.
 pub spec fn follows_from(verdict: Verdict, evidence: Evidence) -> Bool {
   Evidence { band, findings, .. } = evidence
-  (verdict is :matched(_)) == (any finding in findings { finding.window.level > finding.limit })
+  (verdict is :matched(_))
+      == (any finding in findings { finding.window.least_level > finding.limit })
     and match verdict {
-      :matched(worst) => is_worst(worst, findings) and worst.window.level > worst.limit
+      :matched(worst) => is_worst(worst, findings) and worst.window.least_level > worst.limit
       :near_miss(closest) => is_worst(closest, findings) and every moment: Moment {
         if band.has(moment) { evidence.can_judge(moment) }
       }
@@ -127,15 +137,19 @@ pub spec fn follows_from(verdict: Verdict, evidence: Evidence) -> Bool {
     }
 }
 
-// Whether a window has this moment, and it isn't in a period for which no log gives one.
+// Whether a window has this moment, no doubtful one does, and it isn't in a period for which no log
+// gives one.
 spec fn Evidence.can_judge(self, moment: Moment) -> Bool {
-  was_measured(moment, @findings) and every period in @periods {
-    if period.has(moment) { @judged.has(period) }
-  }
+  is_covered(moment, @findings)
+    and not is_in_doubt(moment, @findings)
+    and every period in @periods {
+      if period.has(moment) { @judged.has(period) }
+    }
 }
 
 // Whether a finding has the greatest excess, or there are none. Of those that tie, it's from the
-// first one's log, and no other from that log starts earlier, or starts with it and is shorter.
+// first one's log, and no other from that log starts earlier, or starts with it and is shorter, or
+// has its span and lost less.
 spec fn is_worst(chosen: Finding?, findings: [Finding]) -> Bool {
   worst = chosen else return findings.is_empty()
   findings.has(worst)
@@ -143,7 +157,9 @@ spec fn is_worst(chosen: Finding?, findings: [Finding]) -> Bool {
     and (every other in findings {
       if other.excess() == worst.excess() and other.file == worst.file {
         (ours, theirs) = (worst.window.span, other.window.span)
-        ours.start < theirs.start or (ours.start == theirs.start and ours.end <= theirs.end)
+        ours.start < theirs.start
+          or (ours.start == theirs.start and ours.end < theirs.end)
+          or (ours == theirs and worst.window.lost <= other.window.lost)
       }
     })
     and any at, finding in findings {
@@ -153,6 +169,14 @@ spec fn is_worst(chosen: Finding?, findings: [Finding]) -> Bool {
     }
 }
 
-spec fn was_measured(moment: Moment, findings: [Finding]) -> Bool {
+spec fn is_covered(moment: Moment, findings: [Finding]) -> Bool {
   any finding in findings { finding.window.span.has(moment) }
+}
+
+spec fn is_in_doubt(moment: Moment, findings: [Finding]) -> Bool {
+  any finding in findings {
+    finding.window.span.has(moment)
+      and finding.window.level > finding.limit
+      and not (finding.window.least_level > finding.limit)
+  }
 }

@@ -56,3 +56,32 @@ test "a period that has no window is a gap, and is joined to those that it touch
   expect inquiry.verdict(is_address_named: true)
     == :no_coverage([span(0, 2), span(12, 20)], finding(-5, 16, 40), true)
 }
+
+fn lossy(from: Int, to: Int, level: Level, least_level: Level, lost: Duration = 1s) -> Finding {
+  whole = finding(from, to, level)
+  Finding { ..whole, window: Window { ..whole.window, least_level, lost } }
+}
+
+test "the least level decides which window is the worst, and whether it's above its limit" {
+  findings = [lossy(0, 10, 50, 49.54), finding(0, 10, 49.8)]
+  expect decide(span(0, 10), findings) == :matched(finding(0, 10, 49.8))
+  expect decide(span(0, 10), [lossy(0, 10, 45.47, 45.01)]) is :matched(found)
+    and found.excess() == 0.01
+}
+
+test "a doubtful window is a gap whatever else covers it, but doesn't stop a match" {
+  (doubtful, quiet) = (lossy(-5, 4, 45.01, 45), finding(0, 10, 36))
+  expect decide(span(0, 10), each([doubtful, quiet], [quiet, doubtful]))
+    == :no_coverage([span(0, 4)], doubtful, true)
+  expect decide(span(0, 10), [doubtful, finding(0, 4, 46)]) == :matched(finding(0, 4, 46))
+}
+
+test "a tie goes to less lost time, but only after the start and the end" {
+  findings = [
+    lossy(0, 9, 48, 47, 3s),
+    lossy(0, 9, 48, 47, 2s),
+    finding(0, 10, 47),
+    finding(1, 5, 47),
+  ]
+  expect decide(span(0, 10), each(findings, findings.reversed())) == :matched(findings[1])
+}
