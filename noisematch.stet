@@ -65,7 +65,7 @@ pub fn check<E>(
   claim if succeeds {
     any evidence: Evidence {
       evidence.band == complaint.band()
-        and follows_from(result, evidence)
+        and follows_from(result, evidence, 0)
         and are_the_windows_read(evidence, 0)
         and agrees_with_lookup(evidence, complaint.address, window, limit_at)
         and every period: Span {
@@ -106,7 +106,7 @@ pub fn check_all<E>(
     every at, verdict in result {
       any evidence: Evidence {
         evidence.band == complaints[at].band()
-          and follows_from(verdict, evidence)
+          and follows_from(verdict, evidence, 0)
           and are_the_windows_read(evidence, at)
           and agrees_with_lookup(evidence, complaints[at].address, window, limit_at)
           and every period: Span {
@@ -184,7 +184,7 @@ pub fn check_all<E>(
     }
   }
 
-  List.filled_by(inquiries.size, at => inquiries[at].verdict(named.has(at)))
+  List.filled_by(inquiries.size, at => inquiries[at].verdict(terms.allowance, named.has(at)))
 }
 
 // Whether a log that was read names the address of the complaint at position `at`.
@@ -226,7 +226,7 @@ spec fn agrees_with_lookup<E>(
   limit_at: fn(Str, Moment) -> Level fails E,
 ) -> Bool {
   opaque
-  Evidence { band, findings, periods, judged } = evidence
+  Evidence { band, findings, periods, judged, .. } = evidence
   (every finding in findings {
     is_limit_for(finding.limit, finding.window.span, address, limit_at)
   })
@@ -554,6 +554,7 @@ fn MeterLog.add_run<E>(
 
   prove every window in windows { @is_window_of(run, window, inquiry.judged) }
   @add_windows(run, windows, limits, edit inquiry)
+  inquiry.add_measured(run.measured_by(windows, inquiry.band))
   prove every period in periods {
     if run.gives_window_for(period, @terms) { @has_window_for(windows, run, period, inquiry.band) }
   }

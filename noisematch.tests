@@ -37,18 +37,18 @@ test "a complaint matches at the true time of the noise, and not at the meter's"
     and found.window.meter_start.text() == "2026-11-06 23:15:00"
     and found.excess() == 13.2
 
-  expect verdict_on(complaint_at("23:18")) is :near_miss(closest) and closest.excess() == -2
+  expect verdict_on(complaint_at("23:18")) is :near_miss(closest, []) and closest.excess() == -2
 }
 
 test "the band has to overlap the window, and not just touch it" {
   Fs.write_file("mill.csv", mill_lane)
-  expect verdict_on(complaint_at("23:08", 2m)) is :near_miss(_)
+  expect verdict_on(complaint_at("23:08", 2m)) is :near_miss(_, [])
   expect verdict_on(complaint_at("23:08", 2m + 1us)) is :matched(_)
   expect verdict_on(complaint_at("23:10", 0s)) is :matched(_)
 
   // The meter runs fast, so its five minutes end a little early.
   since_end = utc("2026-11-06 23:15:00") - utc("2026-11-06 23:14:59.791811")
-  expect verdict_on(complaint_at("23:15", since_end)) is :near_miss(_)
+  expect verdict_on(complaint_at("23:15", since_end)) is :near_miss(_, [])
   expect verdict_on(complaint_at("23:15", since_end + 1us)) is :matched(_)
 }
 
@@ -141,7 +141,7 @@ test "a tie goes to the first file by name, and then to the earliest window" {
   Fs.write_file("b.csv", mill_lane.replace("44.5", "58.2"))
   limit: Level = each(45, 60)
   verdict = check(grants.fake_folder().readable, complaint_at("23:12", 10m), 5m, (_, _) => limit)
-  expect verdict is :matched(found) | :near_miss(found)
+  expect verdict is :matched(found) | :near_miss(found, [])
     and found.file == "a/z.csv"
     and found.window.meter_start.text() == "2026-11-06 23:15:00"
 }
@@ -197,7 +197,7 @@ test "a lookup may read each neighbor's limits from a file" {
   Fs.write_file("zoning/14 Mill Lane.txt", "45\n45\n45\n45\n60\n")
   complaints = [complaint_at("23:12"), complaint_at("23:12", address: "14 Mill Lane")]
   expect check_all(grants.fake_folder().readable, complaints, 5m, limit_on_file)
-      is [:matched(over), :near_miss(under)]
+      is [:matched(over), :near_miss(under, [])]
     and over.limit == 50
     and under.limit == 60
 }
@@ -264,7 +264,7 @@ test "a log that is replaced during a check never lends its noise to another add
       return
     }
 
-    expect verdict is :near_miss(_) | :no_coverage(_, none, false)
+    expect verdict is :near_miss(_, []) | :no_coverage(_, none, false)
   })
 }
 

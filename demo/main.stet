@@ -12,7 +12,7 @@ fn limit_at(_address: Str, minute: Moment) -> Level {
 fn describe(verdict: Verdict) -> Text {
   match verdict {
     :matched(finding) => "match: {describe_finding(finding)}"
-    :near_miss(finding) => "near miss: {describe_finding(finding)}"
+    :near_miss(finding, _) => "near miss: {describe_finding(finding)}"
     :no_coverage(_, _, false) => "no coverage: no log names this address"
     :no_coverage(gaps, _, true) => "no coverage: {gaps.map(gap => clock_times(gap)).join(", ")}"
   }

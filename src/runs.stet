@@ -5,7 +5,7 @@ import ./levels {
   Level, energy_of, equivalent_of, is_equivalent, is_least, is_within, least_of, total_energy,
 }
 import ./losses { Terms }
-import ./spans { Span }
+import ./spans { Span, covers, include, shared_parts }
 
 // How long each sample lasts, in milliseconds on the meter's clock.
 pub type Interval = Int where it >= 1
@@ -184,6 +184,43 @@ pub fn Run.window_for(self, period: Span, terms: Terms) -> Window? {
   if lost > terms.most_lost().ms() { return none }
 
   @window_of(first, end - first, @samples[first..end].sum(sample => energy_of(sample)), lost)
+}
+
+// The parts of the band that some of this run's windows cover, without the breaks in them.
+pub fn Run.measured_by(self, windows: [Window], band: Span) -> List<Span> {
+  claim every moment: Moment {
+    covers(result, moment)
+      == (band.has(moment)
+        and @has_sample_at(moment)
+        and any window in windows { window.span.has(moment) })
+  }
+
+  var covered = List<Span>()
+  for window in windows { include(edit covered, window.span) }
+  shared_parts(band, covered, @unbroken_spans(band))
+}
+
+// The true times of the samples that overlap the band, with one span from each break to the next.
+fn Run.unbroken_spans(self, band: Span) -> List<Span> {
+  claim every moment: Moment {
+    if band.has(moment) { covers(result, moment) == @has_sample_at(moment) }
+  }
+
+  (from, to) = (@count_ended_by(band.start), @count_started_before(band.end))
+  var spans = List<Span>(), first = from
+  for at in from..to {
+    if at + 1 == to or @raw_end_of(at) < @starts[at + 1] {
+      spans.push(@span_of(first, at + 1 - first))
+      first = at + 1
+    }
+  }
+
+  spans
+}
+
+pub spec fn Run.has_sample_at(self, moment: Moment) -> Bool {
+  opaque
+  any at in 0..@samples.size { @span_of(at, 1).has(moment) }
 }
 
 // `total` is the samples' energy, and `lost` is in milliseconds.

@@ -152,3 +152,9 @@ test lost_from {
   0s, 21.5s + 1us, 10 => none
   4.5s, 6.5s, 10      => none
 }
+
+// The sample at 14s is in no window, since one would have to start in a break or end off the beat.
+test "only what a window covers is measured, without its breaks" {
+  (run, band) = (broken_run([(5, 1000), (14, 500)]), span(2s, 21s))
+  expect run.measured_by(run.windows(band, seconds(10, 10)), band) == [span(2s, 5s), span(6s, 14s)]
+}

@@ -39,6 +39,16 @@ pub spec fn covers(spans: [Span], moment: Moment) -> Bool {
   any span in spans { span.has(moment) }
 }
 
+// Whether the spans are in order, and none is empty or touches another.
+pub spec fn are_apart(spans: [Span]) -> Bool {
+  (every span in spans { span.start < span.end })
+    and every at in 1..spans.size { spans[at - 1].end < spans[at].start }
+}
+
+pub spec fn total_micros(spans: [Span]) -> Int {
+  spans.sum(span => span.end.micros() - span.start.micros())
+}
+
 // Adds a span to a list, by lengthening the last one if it can. That keeps a run's windows to one
 // entry, however many there are.
 pub fn include(edit spans: List<Span>, span: Span) {
@@ -55,7 +65,7 @@ pub fn include(edit spans: List<Span>, span: Span) {
 
 // The parts of `whole` that none of the spans cover, earliest first.
 pub fn gaps_in(whole: Span, spans: [Span]) -> List<Span> {
-  claim every gap in result { gap.start < gap.end }
+  claim are_apart(result)
   claim every moment: Moment {
     covers(result, moment) == (whole.has(moment) and not covers(spans, moment))
   }
@@ -84,10 +94,20 @@ pub fn gaps_in(whole: Span, spans: [Span]) -> List<Span> {
 // The parts of `whole` that the spans cover, earliest first. Those that touch or overlap are
 // joined.
 pub fn parts_in(whole: Span, spans: [Span]) -> List<Span> {
-  claim every part in result { part.start < part.end }
+  claim are_apart(result)
   claim every moment: Moment {
     covers(result, moment) == (whole.has(moment) and covers(spans, moment))
   }
 
   gaps_in(whole, gaps_in(whole, spans))
+}
+
+// The parts of `whole` that both lists cover.
+pub fn shared_parts(whole: Span, ours: [Span], theirs: [Span]) -> List<Span> {
+  claim every moment: Moment {
+    covers(result, moment)
+      == (whole.has(moment) and covers(ours, moment) and covers(theirs, moment))
+  }
+
+  gaps_in(whole, gaps_in(whole, ours) + gaps_in(whole, theirs))
 }

@@ -1,7 +1,8 @@
 // Decides a complaint from the windows that overlap its tolerance band.
 import ./levels { Decibels, Level }
+import ./losses { LossAllowance, is_allowed, share_of }
 import ./runs { Window }
-import ./spans { Span, covers, gaps_in, include, parts_in }
+import ./spans { Span, are_apart, covers, gaps_in, include, parts_in, total_micros }
 
 // A window, with where it came from and the limit that it's held to.
 pub data Finding {
@@ -37,8 +38,9 @@ fn Finding.outranks(self, other: Finding) -> Bool {
 pub type Verdict =
   // That window is above its limit.
   | matched(Finding)
-  // All of the band was measured, and no window is above its limit.
-  | near_miss(Finding)
+  // No window is above its limit or doubtful, and all of the band was measured but for these parts,
+  // which are within the loss allowance.
+  | near_miss(closest: Finding, skipped: List<Span>)
   // No window is above its limit, but these parts of the band couldn't be judged. It also says
   // whether any log in the folder names the complaint's address, whatever that log's dates.
   | no_coverage(gaps: List<Span>, closest: Finding?, is_address_named: Bool)
@@ -49,6 +51,7 @@ pub type Inquiry {
   pub readonly findings: ProofOnly<List<Finding>> = proof_only([]),  // all that were added
   pub readonly periods: Set<Span> = Set(),
   pub readonly judged: Set<Span> = Set(),  // the periods for which some log gives a window
+  pub readonly measured: List<Span> = [],  // where some window has a sample, and not a break
   worst: Finding? = none,
   covered: List<Span> = [],
   doubted: List<Span> = [],
@@ -60,7 +63,7 @@ pub type Inquiry {
 
 pub fn Inquiry.new(band: Span) -> Inquiry {
   claim result.band == band, result.findings.is_empty()
-  claim result.periods.is_empty(), result.judged.is_empty()
+  claim result.periods.is_empty(), result.judged.is_empty(), result.measured.is_empty()
 
   Inquiry { band }
 }
@@ -68,7 +71,7 @@ pub fn Inquiry.new(band: Span) -> Inquiry {
 pub fn Inquiry.add(edit self, take finding: Finding) {
   proved require finding.window.span.overlaps(@band)
 
-  claim @band == old @band, @findings == old @findings + [finding]
+  claim @band == old @band, @findings == old @findings + [finding], @measured == old @measured
   claim identical(@periods, old @periods), identical(@judged, old @judged)
 
   @findings = proof_only(@findings + [finding])
@@ -80,7 +83,7 @@ pub fn Inquiry.add(edit self, take finding: Finding) {
 
 // Notes a period, and whether a log gives a window for it, even one that is outside the band.
 pub fn Inquiry.add_period(edit self, period: Span, has_window: Bool) {
-  claim @band == old @band, @findings == old @findings
+  claim @band == old @band, @findings == old @findings, @measured == old @measured
   claim every span: Span {
     @periods.has(span) == ((old @periods).has(span) or span == period)
   }
@@ -93,8 +96,18 @@ pub fn Inquiry.add_period(edit self, period: Span, has_window: Bool) {
   if has_window { @judged.add(period) }
 }
 
-pub fn Inquiry.verdict(self, is_address_named: Bool) -> Verdict {
-  claim follows_from(result, @evidence())
+pub fn Inquiry.add_measured(edit self, spans: [Span]) {
+  claim @band == old @band, @findings == old @findings
+  claim identical(@periods, old @periods), identical(@judged, old @judged)
+  claim every moment: Moment {
+    covers(@measured, moment) == (covers(old @measured, moment) or covers(spans, moment))
+  }
+
+  @measured.extend(spans)
+}
+
+pub fn Inquiry.verdict(self, allowance: LossAllowance, is_address_named: Bool) -> Verdict {
+  claim follows_from(result, @evidence(), allowance)
   claim if result is :no_coverage(_, _, said) { said == is_address_named }
 
   if @worst is some(worst) and worst.excess() > 0 { return :matched(worst) }
@@ -102,8 +115,18 @@ pub fn Inquiry.verdict(self, is_address_named: Bool) -> Verdict {
   // A window that reaches outside a period has a higher limit, so it can't clear the period.
   unjudged = @periods.keys().filter(period => not @judged.has(period))
   gaps = parts_in(@band, gaps_in(@band, @covered) + unjudged + @doubted)
-  if @worst is some(closest) and gaps.is_empty() { return :near_miss(closest) }
-  :no_coverage(gaps, @worst, is_address_named)
+  left_out = parts_in(@band, gaps + gaps_in(@band, @measured))
+  if @worst is some(closest) and gaps.is_empty() and may_skip(left_out, @band, allowance) {
+    return :near_miss(closest, skipped: left_out)
+  }
+
+  :no_coverage(left_out, @worst, is_address_named)
+}
+
+fn may_skip(spans: [Span], band: Span, allowance: LossAllowance) -> Bool {
+  claim result == is_allowed(total_micros(spans), band.length(), allowance)
+
+  spans.sum(span => span.length().micros()) <= share_of(band.length(), allowance).micros()
 }
 
 // All that a verdict rests on. The code keeps only the worst of the findings.
@@ -112,29 +135,50 @@ pub spec data Evidence {
   findings: List<Finding>,
   periods: Set<Span>,
   judged: Set<Span>,
+  measured: List<Span>,
 }
 
 pub spec fn Inquiry.evidence(self) -> Evidence {
-  Evidence { band: @band, findings: @findings, periods: @periods, judged: @judged }
+  Evidence {
+    band: @band,
+    findings: @findings,
+    periods: @periods,
+    judged: @judged,
+    measured: @measured,
+  }
 }
 
 // The rules for a verdict.
-pub spec fn follows_from(verdict: Verdict, evidence: Evidence) -> Bool {
-  Evidence { band, findings, .. } = evidence
+pub spec fn follows_from(verdict: Verdict, evidence: Evidence, allowance: LossAllowance) -> Bool {
+  Evidence { band, findings, measured, .. } = evidence
   (verdict is :matched(_))
       == (any finding in findings { finding.window.least_level > finding.limit })
     and match verdict {
       :matched(worst) => is_worst(worst, findings) and worst.window.least_level > worst.limit
-      :near_miss(closest) => is_worst(closest, findings) and every moment: Moment {
-        if band.has(moment) { evidence.can_judge(moment) }
-      }
+      :near_miss(closest, skipped) => is_worst(closest, findings)
+        and evidence.has_no_gap()
+        and are_apart(skipped)
+        and is_allowed(total_micros(skipped), band.length(), allowance)
+        and every moment: Moment {
+          covers(skipped, moment) == (band.has(moment) and not covers(measured, moment))
+        }
       :no_coverage(gaps, closest, _) => is_worst(closest, findings)
         and (findings.is_empty() or not gaps.is_empty())
-        and (every gap in gaps { gap.start < gap.end })
+        and are_apart(gaps)
+        and (findings.is_empty()
+          or not evidence.has_no_gap()
+          or not is_allowed(total_micros(gaps), band.length(), allowance))
         and every moment: Moment {
-          covers(gaps, moment) == (band.has(moment) and not evidence.can_judge(moment))
+          covers(gaps, moment)
+            == (band.has(moment) and not (evidence.can_judge(moment) and covers(measured, moment)))
         }
     }
+}
+
+spec fn Evidence.has_no_gap(self) -> Bool {
+  every moment: Moment {
+    if @band.has(moment) { @can_judge(moment) }
+  }
 }
 
 // Whether a window has this moment, no doubtful one does, and it isn't in a period for which no log

@@ -16,15 +16,25 @@ fn finding(from: Int, to: Int, level: Level, limit: Level = 45) -> Finding {
   Finding { file: "log.csv", drift_per_day: 0s, window, limit }
 }
 
-fn decide(band: Span, findings: [Finding]) -> Verdict {
+// Every one of the windows has these breaks.
+fn decide(
+  band: Span,
+  findings: [Finding],
+  breaks: [Span] = [],
+  allowance: LossAllowance = 0,
+) -> Verdict {
   var inquiry = Inquiry.new(band)
-  for one in findings { inquiry.add(one) }
-  inquiry.verdict(is_address_named: true)
+  for one in findings {
+    inquiry.add(one)
+    inquiry.add_measured(gaps_in(one.window.span, breaks))
+  }
+
+  inquiry.verdict(allowance, is_address_named: true)
 }
 
 test "a level has to be above the limit, and not just at it" {
   expect decide(span(0, 10), [finding(0, 10, 45.01)]) == :matched(finding(0, 10, 45.01))
-  expect decide(span(0, 10), [finding(0, 10, 45)]) == :near_miss(finding(0, 10, 45))
+  expect decide(span(0, 10), [finding(0, 10, 45)]) == :near_miss(finding(0, 10, 45), [])
 }
 
 test "the worst window is the furthest over its own limit, and the first of equals" {
@@ -50,10 +60,11 @@ test "of one log's windows that tie, the earliest is reported, and then the shor
 test "a period that has no window is a gap, and is joined to those that it touches" {
   var inquiry = Inquiry.new(span(0, 20))
   inquiry.add(finding(-5, 16, 40))
+  inquiry.add_measured([span(-5, 16)])
   inquiry.add_period(span(-2, 2), has_window: false)
   inquiry.add_period(span(12, 16), has_window: false)
   for has_window in [false, true, false] { inquiry.add_period(span(5, 9), has_window) }
-  expect inquiry.verdict(is_address_named: true)
+  expect inquiry.verdict(0, is_address_named: true)
     == :no_coverage([span(0, 2), span(12, 20)], finding(-5, 16, 40), true)
 }
 
@@ -84,4 +95,17 @@ test "a tie goes to less lost time, but only after the start and the end" {
     finding(1, 5, 47),
   ]
   expect decide(span(0, 10), each(findings, findings.reversed())) == :matched(findings[1])
+}
+
+test "a near miss may skip the allowance's share of its band, and no more" {
+  (quiet, breaks) = (finding(-9, 200, 40), [span(50, 51), span(-5, 1), span(51, 52)])
+  skipped = [span(0, 1), span(50, 52)]
+  expect decide(span(0, 100), [quiet], breaks, 3) == :near_miss(quiet, skipped)
+  expect decide(span(0, 99), [quiet], breaks, 3) == :no_coverage(skipped, quiet, true)
+}
+
+test "the allowance doesn't excuse a gap, and the gaps take in what was skipped" {
+  quiet = finding(0, 99, 40)
+  expect decide(span(0, 100), [quiet], [span(7, 8), span(98, 99)], 10)
+    == :no_coverage([span(7, 8), span(98, 100)], quiet, true)
 }

@@ -48,7 +48,12 @@ fn main() {
     complaints = List.filled_by(600, hour => complaint_at(hour * 1h + 30m, 20m))
     started = Clock.monotonic()
     for hour, verdict in noisematch.check_all(folder, complaints, 5m, limit_at) {
-      is_right = if hour % 24 == 23 { is_whole_party(verdict) } else { verdict is :near_miss(_) }
+      is_right = if hour % 24 == 23 {
+        is_whole_party(verdict)
+      } else {
+        verdict is :near_miss(_, [])
+      }
+
       if not is_right { panic("hour {hour} got {verdict}") }
     }
 
@@ -62,7 +67,7 @@ fn main() {
     // With its party, a night is 46.36 dB. One that had no window of its own would be a gap.
     nights = List.filled_by(days - 1, day => complaint_at(day * 24h + 26h, 30m))
     for day, night in noisematch.check_all(folder, nights, 8h, lower_at_night) {
-      is_right = night is :near_miss(closest) and closest.excess() == -0.64
+      is_right = night is :near_miss(closest, []) and closest.excess() == -0.64
       if not is_right { panic("night {day} got {night}") }
     }
   })

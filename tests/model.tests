@@ -189,7 +189,7 @@ fn modeled(meters: [Meter], call: Call, count: Int) -> Verdict {
     else return :no_coverage(gaps, none, is_named)
 
   if excess(worst) > 0 { return :matched(worst) }
-  if gaps.is_empty() { :near_miss(worst) } else { :no_coverage(gaps, worst, is_named) }
+  if gaps.is_empty() { :near_miss(worst, []) } else { :no_coverage(gaps, worst, is_named) }
 }
 
 fn limit_at(address: Str, minute: Moment) -> Level {
@@ -220,7 +220,7 @@ fn checked(meters: [Meter], calls: [Call], count: Int) -> List<Verdict> {
 
 fn has_every_kind(verdicts: [Verdict]) -> Bool {
   verdicts.any(verdict => verdict is :matched(_))
-    and verdicts.any(verdict => verdict is :near_miss(_))
+    and verdicts.any(verdict => verdict is :near_miss(_, _))
     and verdicts.any(verdict => verdict is :no_coverage(_, _, _))
 }
 
@@ -302,7 +302,7 @@ test "noise that is above a period's limit throughout is never dismissed" (
   complaint = complaint_of(Call { site: :mill, time: 180, tolerance })
   match noisematch.check(grants.fake_folder().readable, complaint, 2m, limit_at) {
     :matched(found) => expect found.limit == 45
-    :near_miss(closest) => panic("it was held to {closest.limit}")
+    :near_miss(closest, _) => panic("it was held to {closest.limit}")
     :no_coverage(_, _, _) => expect deployed > 120
   }
 }

@@ -63,13 +63,13 @@ test "a loud night is held to the night's limit, though the clock has drifted" {
 }
 
 test "a band outside the night isn't judged by it" {
-  expect verdict_on(november(), "2026-11-06 15:00:00") is :near_miss(closest)
+  expect verdict_on(november(), "2026-11-06 15:00:00") is :near_miss(closest, [])
     and summary(closest) == "52.00 against 55.00, from 2026-11-06 06:31:00"
 }
 
 test "a sample that began before the night isn't held to its limit" {
   log = november("30.0").replace("11-06 23:00:00,30.0", "11-06 23:00:00,75.0")
-  expect verdict_on(log) is :near_miss(closest)
+  expect verdict_on(log) is :near_miss(closest, [])
     and summary(closest) == "48.25 against 55.00, from 2026-11-06 17:31:00"
 }
 
@@ -81,14 +81,14 @@ test "a night with a sample missing isn't cleared by windows that reach into the
 }
 
 test "a band that only has the seconds before the night's window isn't matched by it, or a gap" {
-  expect verdict_on(november(), "2026-11-06 22:30:50") is :near_miss(_)
+  expect verdict_on(november(), "2026-11-06 22:30:50") is :near_miss(_, [])
   expect verdict_on(november(), "2026-11-06 22:30:51") is :matched(_)
 }
 
 test "a night that is longer or shorter than the window has only ordinary windows" {
-  expect verdict_on(november(), window: 9h) is :near_miss(closest) and closest.limit == 55
+  expect verdict_on(november(), window: 9h) is :near_miss(closest, []) and closest.limit == 55
   log = november("30.0").replace("11-07 06:30:00,30.0", "11-07 06:30:00,")
-  expect verdict_on(log, window: 7h) is :near_miss(closest) and closest.limit == 45
+  expect verdict_on(log, window: 7h) is :near_miss(closest, []) and closest.limit == 45
 }
 
 test "a slow meter can measure a whole night in too few samples for an ordinary window" {
