@@ -32,6 +32,10 @@ pub type Tolerance = Duration where it >= 0s
 // The time that a limit is averaged over, such as 5m for LAeq,5min.
 pub type WindowLength = Duration where it > 0s
 
+// The percentage of a window, or of a tolerance band, that may have gone unmeasured. It's a whole
+// number from 0 to 10.
+pub type LossAllowance = losses.LossAllowance
+
 // The noise was heard within `tolerance` of `time`, on either side.
 pub data Complaint { address: Text, time: Moment, tolerance: Tolerance }
 
@@ -55,17 +59,21 @@ pub fn Complaint.band(self) -> Span {
 // minute, which may be one near the band that no log covers. If it fails, so does this call. So
 // does a log that might bear on the complaint and can't be read, since a verdict without it could
 // be wrong.
+//
+// With an `allowance`, a window may have lost that share of its length, and a near miss may skip
+// that share of the band. Lost time counts as silence, so it never helps to make a match.
 pub fn check<E>(
   folder: grants.Readable,
   complaint: Complaint,
   window: WindowLength,
   limit_at: readonly fn(Str, Moment) -> Level fails E,
+  allowance: LossAllowance = 0,
 ) -> Verdict fails E | BadLog | io.Error uses files.read {
   claim if succeeds { is_supported(result, complaint) }
   claim if succeeds {
     any evidence: Evidence {
       evidence.band == complaint.band()
-        and follows_from(result, evidence, 0)
+        and follows_from(result, evidence, allowance)
         and are_the_windows_read(evidence, 0)
         and agrees_with_lookup(evidence, complaint.address, window, limit_at)
         and every period: Span {
@@ -81,11 +89,14 @@ pub fn check<E>(
   }
 
   // The logs are chosen and read as `check_all` says.
-  claim before check_all(_, asked, length) { asked == [complaint] and length == window }
+  claim before check_all(_, asked, length, _, allowed) {
+    asked == [complaint] and length == window and allowed == allowance
+  }
+
   claim if succeeds { check_all returned _ }
   claim never uses files except [files.read]
 
-  check_all(folder, [complaint], window, limit_at)[0]
+  check_all(folder, [complaint], window, limit_at, allowance)[0]
 }
 
 // Gives each complaint the verdict that `check` would, in order, but reads each log only once.
@@ -94,6 +105,7 @@ pub fn check_all<E>(
   complaints: [Complaint],
   window: WindowLength,
   limit_at: readonly fn(Str, Moment) -> Level fails E,
+  allowance: LossAllowance = 0,
 ) -> List<Verdict> fails E | BadLog | io.Error uses files.read {
   claim if succeeds {
     result.size == complaints.size
@@ -106,7 +118,7 @@ pub fn check_all<E>(
     every at, verdict in result {
       any evidence: Evidence {
         evidence.band == complaints[at].band()
-          and follows_from(verdict, evidence, 0)
+          and follows_from(verdict, evidence, allowance)
           and are_the_windows_read(evidence, at)
           and agrees_with_lookup(evidence, complaints[at].address, window, limit_at)
           and every period: Span {
@@ -127,7 +139,7 @@ pub fn check_all<E>(
 
   // Every log that was listed is read, and no failure is swallowed.
   claim before read_log(_, _, asked, given) {
-    asked == complaints and given == Terms { length: window, allowance: 0 }
+    asked == complaints and given == Terms { length: window, allowance }
   }
 
   claim if succeeds {
@@ -140,7 +152,7 @@ pub fn check_all<E>(
 
   claim never uses files except [files.read]
 
-  terms = Terms { length: window, allowance: 0 }
+  terms = Terms { length: window, allowance }
   var inquiries = complaints.map(complaint => Inquiry.new(complaint.band()))
   var named = Set<Int>()
   files = list_logs(folder)
@@ -184,7 +196,7 @@ pub fn check_all<E>(
     }
   }
 
-  List.filled_by(inquiries.size, at => inquiries[at].verdict(terms.allowance, named.has(at)))
+  List.filled_by(inquiries.size, at => inquiries[at].verdict(allowance, named.has(at)))
 }
 
 // Whether a log that was read names the address of the complaint at position `at`.
