@@ -1,6 +1,9 @@
 // Compares the package with a slow, plain model, on generated logs. Times here are in seconds.
 import grants
-import noisematch { Complaint, Decibels, Finding, Level, MeterTime, Span, Verdict, Window }
+import noisematch {
+  Complaint, Decibels, Finding, Level, LossAllowance, MeterTime, Span, Verdict, Window,
+}
+import random
 import system { FakeDisk }
 import time
 
@@ -13,37 +16,45 @@ table Site | address: Str   | limits: [Int; 5] {
   yard     | "1 Mill Yard"  | [38, 47, 47, 60, 40]
 }
 
-table Sound | decibels: Int? {
+// No mixture of these is so near a rounding point that the model's floats could round it wrongly.
+table Sound | decibels: Decibels? {
   quiet     | 38
+  hum       | 45.2
   traffic   | 47
   party     | 58
   missing   | none
+  stall     | none  // The meter pauses for two seconds, and so goes off its beat.
+}
+
+table Pace | interval: Int {
+  slow     | 20
+  fast     | 4
 }
 
 type Sites = List<Site> where 1 <= it.size <= 3
-type Sounds = List<Sound> where it.size <= 24
+type Sounds = List<Sound> where it.size <= 120
 type Gain = Int where -60 <= it <= 60
 type Start = Int where -100 <= it <= 200
 type When = Int where -120 <= it <= 400
 type Leeway = Int where 0 <= it <= 400
-type Count = Int where 1 <= it <= 7
+type Count = Int where 1 <= it <= 7  // A window is this many slow samples long.
 
 // A meter is deployed at `deployed`, when its clock shows 5,000, and is collected 400 seconds
 // later. Its first sample starts 20 seconds before deployment.
-data Meter { sites: Sites, deployed: Start, gain: Gain, sounds: Sounds }
+data Meter { sites: Sites, deployed: Start, gain: Gain, sounds: Sounds, pace: Pace = :slow }
 data Call { site: Site, time: When, tolerance: Leeway }
 type Meters = List<Meter> where it.size <= 4
 
-const interval = 20
-
-fn sample_start(index: Int) -> Int { 4980 + index * interval }
+fn Meter.start_of(self, index: Int) -> Int {
+  4980 + @sounds[..index].sum(sound => if sound is :stall { 2 } else { @pace.interval })
+}
 
 fn stamp(second: Int) -> Text { time.format(Moment.from_seconds(second)) }
 
 fn log_of(meter: Meter) -> Text {
   var text = """
     {meter.sites.map(site => "address,{site.address}").join("\n")}
-    interval,{interval}s
+    interval,{meter.pace.interval}s
     deployed,{stamp(5000).trim_suffix("Z")},{stamp(meter.deployed)}
     collected,{stamp(5400 + meter.gain).trim_suffix("Z")},{stamp(meter.deployed + 400)}
     time,level
@@ -51,7 +62,7 @@ fn log_of(meter: Meter) -> Text {
 
   for index, sound in meter.sounds {
     if sound.decibels is some(level) {
-      text += "\n{stamp(sample_start(index)).trim_suffix("Z")},{level}"
+      text += "\n{stamp(meter.start_of(index)).trim_suffix("Z")},{level}"
     }
   }
 
@@ -64,28 +75,74 @@ fn Meter.true_time(self, shown: Int) -> Moment {
   Moment.from_seconds(@deployed) + (shown - 5000) * 400_000_000 / (400 + @gain) * 1us
 }
 
-// The window of `count` samples from index `first`, unless one is missing or outside the marks.
-fn window_at(meter: Meter, first: Int, count: Int) -> Window? {
-  levels = meter.sounds[first..first + count].filter_map(sound => sound.decibels)
-  (from, to) = (sample_start(first), sample_start(first + count))
-  if levels.size < count or from < 5000 or to > 5400 + meter.gain { return none }
+data Sample { start: Int, end: Int, decibels: Decibels }
+data Break { span: Span, seconds: Int }
+
+fn Meter.true_span(self, from: Int, to: Int) -> Span {
+  Span { start: @true_time(from), end: @true_time(to) }
+}
+
+// The samples that have a level, and are wholly between the marks.
+fn Meter.usable(self) -> List<Sample> {
+  var samples = List<Sample>()
+  for index, sound in @sounds {
+    start = @start_of(index)
+    end = start + @pace.interval
+    if sound.decibels is some(decibels) and 5000 <= start and end <= 5400 + @gain {
+      samples.push(Sample { start, end, decibels })
+    }
+  }
+
+  samples
+}
+
+fn Meter.breaks_between(self, samples: [Sample]) -> List<Break> {
+  var breaks = List<Break>()
+  for at in 1..samples.size {
+    (from, to) = (samples[at - 1].end, samples[at].start)
+    if from < to {
+      breaks.push(Break { span: @true_span(from, to), seconds: to - from })
+    }
+  }
+
+  breaks
+}
+
+// The window of some samples, unless its breaks come to too much of a length of `seconds`.
+fn window_of(
+  meter: Meter,
+  samples: [Sample],
+  breaks: [Break],
+  seconds: Int,
+  allowance: Int,
+) -> Window? {
+  lost = breaks.sum(one => one.seconds)
+  if samples.is_empty() or 100 * lost > allowance * seconds { return none }
 
   var energy = 0.0
-  for level in levels { energy += F64(10).pow(F64(level) / 10.0) }
-  level: Level = Decibels.units(rounded(1000.0 * (energy / F64(count)).log10()))
+  for sample in samples {
+    energy += F64(meter.pace.interval) * F64(10).pow(F64(sample.decibels) / 10.0)
+  }
+
+  heard = samples.size * meter.pace.interval
   Window {
-    span: Span { start: meter.true_time(from), end: meter.true_time(to) },
-    meter_start: MeterTime(from * 1000),
-    level,
-    least_level: level,
-    lost: 0s,
+    span: meter.true_span(samples[0].start, samples[samples.size - 1].end),
+    meter_start: MeterTime(samples[0].start * 1000),
+    level: Decibels.units(rounded(1000.0 * (energy / F64(heard)).log10())),
+    least_level: Decibels.units(rounded(1000.0 * (energy / F64(heard + lost)).log10())),
+    lost: lost * 1s,
   }
 }
 
-fn windows_of(meter: Meter, count: Int) -> List<Window> {
+fn windows_of(meter: Meter, seconds: Int, allowance: Int) -> List<Window> {
+  samples = meter.usable()
   var found = List<Window>()
-  for first in 0..=meter.sounds.size - count {
-    if window_at(meter, first, count) is some(window) { found.push(window) }
+  for first, sample in samples {
+    last = samples.find_where(other => other.end == sample.start + seconds) else continue
+    inside = samples[first..last + 1]
+    found.push(
+      window_of(meter, inside, meter.breaks_between(inside), seconds, allowance) else continue
+    )
   }
 
   found
@@ -109,15 +166,20 @@ fn periods_of(site: Site, seconds: Int) -> List<Period> {
   found
 }
 
-// The samples that lie wholly inside a period, if there are any, and none of it went unmeasured.
-fn window_for(meter: Meter, period: Span) -> Window? {
-  samples = windows_of(meter, 1)
-  if not gaps_of(period, samples.map(sample => sample.span)).is_empty() { return none }
+// The samples that lie wholly inside a period, if the log reaches both of its ends.
+fn window_for(meter: Meter, period: Span, allowance: Int) -> Window? {
+  samples = meter.usable()
+  if not samples.any(one => meter.true_time(one.start) <= period.start) { return none }
+  if not samples.any(one => meter.true_time(one.end) >= period.end) { return none }
 
-  inside = samples.filter(one => period.start <= one.span.start and one.span.end <= period.end)
-  first = try inside.first()
-  window_at(meter, (Int(first.meter_start) / 1000 - sample_start(0)) / interval, inside.size)
+  inside = samples.filter(
+    one => period.start <= meter.true_time(one.start) and meter.true_time(one.end) <= period.end
+  )
+  breaks = meter.breaks_between(samples).filter(one => overlap(one.span, period))
+  window_of(meter, inside, breaks, (period.end - period.start).seconds(), allowance)
 }
+
+fn overlap(one: Span, other: Span) -> Bool { one.start < other.end and other.start < one.end }
 
 fn rounded(number: F64) -> Int { number.round().to_int() else panic("it's small") }
 
@@ -156,41 +218,53 @@ fn is_in(moment: Moment, spans: [Span]) -> Bool {
   spans.any(span => span.start <= moment < span.end)
 }
 
-fn excess(finding: Finding) -> Int { finding.window.level.units - finding.limit.units }
+fn excess(finding: Finding) -> Int { finding.window.least_level.units - finding.limit.units }
 
-fn modeled(meters: [Meter], call: Call, count: Int) -> Verdict {
+fn modeled(meters: [Meter], call: Call, seconds: Int, allowance: Int) -> Verdict {
   start = Moment.from_seconds(call.time - call.tolerance)
   band = Span { start, end: start + if call.tolerance == 0 { 1us } else { call.tolerance * 2s } }
 
-  periods = periods_of(call.site, count * interval)
+  periods = periods_of(call.site, seconds)
 
-  // These are in the order of their files' names, then of their starts, and then of their lengths.
-  var findings = List<Finding>(), given = List<Span>()
+  // These are in the order of their files' names, their starts, their lengths and their lost times.
+  var findings = List<Finding>(), given = List<Span>(), heard = List<Span>()
   for index, meter in meters {
     if not meter.sites.has(call.site) { continue }
-    var held = windows_of(meter, count).map(one => (one, highest_limit(call.site, one.span)))
+    breaks = meter.breaks_between(meter.usable()).map(one => one.span)
+    var held =
+      windows_of(meter, seconds, allowance).map(one => (one, highest_limit(call.site, one.span)))
     for period in periods {
-      held.push((window_for(meter, period.span) else continue, period.limit))
+      held.push((window_for(meter, period.span, allowance) else continue, period.limit))
       given.push(period.span)
     }
 
-    for (window, limit) in held.sorted_by(((one, _)) => (one.span.start, one.span.end)) {
-      if window.span.start < band.end and window.span.end > start {
+    for (window, limit) in held.sorted_by(((one, _)) => (one.span.start, one.span.end, one.lost)) {
+      if overlap(window.span, band) {
         drift_per_day = meter.gain * 24h / 400
         findings.push(Finding { file: "{index}.csv", drift_per_day, window, limit })
+        heard += gaps_of(window.span, breaks)
       }
     }
   }
 
+  doubtful = findings.filter(one => one.window.level > one.limit and excess(one) <= 0)
   void = periods.map(period => period.span).filter(span => not given.has(span))
+    + doubtful.map(finding => finding.window.span)
   gaps = gaps_of(band, findings.map(finding => finding.window.span), void)
+  skipped = gaps_of(band, heard + gaps_of(band, findings.map(finding => finding.window.span)))
   is_named = meters.any(meter => meter.sites.has(call.site))
   worst = findings.first_where(one => findings.all(other => excess(other) <= excess(one)))
     else return :no_coverage(gaps, none, is_named)
 
   if excess(worst) > 0 { return :matched(worst) }
-  if gaps.is_empty() { :near_miss(worst, []) } else { :no_coverage(gaps, worst, is_named) }
+  if gaps.is_empty() and 100 * micros_in(skipped) <= allowance * micros_in([band]) {
+    return :near_miss(worst, skipped)
+  }
+
+  :no_coverage(gaps_of(band, [band], gaps + skipped), worst, is_named)
 }
+
+fn micros_in(spans: [Span]) -> Int { spans.sum(span => (span.end - span.start).micros()) }
 
 fn limit_at(address: Str, minute: Moment) -> Level {
   site = Site.all.first_where(site => site.address == address) else panic("{address} isn't a site")
@@ -203,16 +277,28 @@ fn complaint_of(call: Call) -> Complaint {
   Complaint { address: call.site.address, time: time_heard, tolerance: call.tolerance * 1s }
 }
 
-// Writes the meters' logs, and expects each call to get the model's verdict.
-fn checked(meters: [Meter], calls: [Call], count: Int) -> List<Verdict> {
+fn verdicts_on(
+  meters: [Meter],
+  calls: [Call],
+  count: Int,
+  allowance: LossAllowance,
+) -> List<Verdict> {
   for index, meter in meters { Fs.write_file("{index}.csv", log_of(meter)) }
   folder = grants.fake_folder()
-  window = count * interval * 1s
-  verdicts = noisematch.check_all(folder.readable, calls.map(complaint_of), window, limit_at)
+  noisematch.check_all(folder.readable, calls.map(complaint_of), count * 20s, limit_at, allowance)
+}
 
+// Writes the meters' logs, and expects each call to get the model's verdict.
+fn checked(
+  meters: [Meter],
+  calls: [Call],
+  count: Int,
+  allowance: LossAllowance = 0,
+) -> List<Verdict> {
+  verdicts = verdicts_on(meters, calls, count, allowance)
   expect verdicts.size == calls.size
   for at, call in calls {
-    expect (call, verdicts[at]) == (call, modeled(meters, call, count))
+    expect (call, verdicts[at]) == (call, modeled(meters, call, count * 20, allowance))
   }
 
   verdicts
@@ -224,12 +310,18 @@ fn has_every_kind(verdicts: [Verdict]) -> Bool {
     and verdicts.any(verdict => verdict is :no_coverage(_, _, _))
 }
 
-test "every verdict is the model's" (meters: Meters, calls: List<Call>, count: Count) {
-  verdicts = checked(meters, calls, count)
+test "every verdict is the model's" (
+  meters: Meters,
+  calls: List<Call>,
+  count: Count,
+  allowance: LossAllowance,
+) {
+  verdicts = checked(meters, calls, count, allowance)
   folder = grants.fake_folder()
-  window = count * interval * 1s
+  window = count * 20s
   for at, call in calls {
-    expect noisematch.check(folder.readable, complaint_of(call), window, limit_at) == verdicts[at]
+    expect noisematch.check(folder.readable, complaint_of(call), window, limit_at, allowance)
+      == verdicts[at]
   }
 }
 
@@ -305,4 +397,61 @@ test "noise that is above a period's limit throughout is never dismissed" (
     :near_miss(closest, _) => panic("it was held to {closest.limit}")
     :no_coverage(_, _, _) => expect deployed > 120
   }
+}
+
+// A whole deployment of fast samples, whose sound changes now and then, and which loses a few.
+fn lossy_meter(edit rng: random.Rng) -> Meter {
+  heard: List<Sound> = [:quiet, :quiet, :quiet, :hum, :hum, :hum, :traffic, :party]
+  var sounds = List<Sound>(), sound = Sound.quiet
+  rarity = 15 + rng.below(100)
+  while sounds.size < 120 {
+    if rng.below(12) == 0 { sound = heard[rng.below(heard.size)] }
+    sounds.push(match rng.below(rarity) {
+      0..=2 => :missing
+      3 => :stall
+      else => sound
+    })
+  }
+
+  gain = [0, 7, -11, 60, -60][rng.below(5)]
+  Meter { sites: [:mill, :kiln, :yard], deployed: rng.below(60) - 60, gain, sounds, pace: :fast }
+}
+
+data Scene { meters: List<Meter>, calls: List<Call>, count: Int, allowance: LossAllowance }
+
+fn scene_of(seed: Int) -> Scene {
+  var rng = random.new(seed)
+  meters = List.filled_by(1 + rng.below(2), _ => lossy_meter(edit rng))
+  calls = List.filled_by(9, at => Call {
+    site: Site.all[at % 3],
+    time: rng.below(340),
+    tolerance: [0, 5, 30, 60][rng.below(4)],
+  })
+
+  Scene {
+    meters,
+    calls,
+    count: [2, 3, 6, 7][rng.below(4)],
+    allowance: [0, 4, 7, 10, 10][rng.below(5)],
+  }
+}
+
+test "every verdict on logs that lose samples is the model's" (seed: Int) {
+  Scene { meters, calls, count, allowance } = scene_of(seed)
+  _ = checked(meters, calls, count, allowance)
+}
+
+test "those logs give matches with lost time, near misses that skip, and doubtful windows" {
+  var verdicts = List<Verdict>()
+  for seed in 0..100 {
+    Scene { meters, calls, count, allowance } = scene_of(seed)
+    _ = Fs.files.swap_remove("1.csv")
+    verdicts += checked(meters, calls, count, allowance)
+  }
+
+  expect verdicts.any(verdict => verdict is :matched(found) and found.window.lost > 0s)
+  expect verdicts.any(verdict => verdict is :near_miss(_, skipped) and skipped.size > 1)
+  expect verdicts.any(
+    verdict => verdict is :no_coverage(_, some(closest), _) and closest.window.level > closest.limit
+  )
 }
