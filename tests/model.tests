@@ -51,7 +51,8 @@ fn Meter.start_of(self, index: Int) -> Int {
 
 fn stamp(second: Int) -> Text { time.format(Moment.from_seconds(second)) }
 
-fn log_of(meter: Meter) -> Text {
+// A missing sample has no row, unless there's something to `fill` its level with.
+fn log_of(meter: Meter, fill: Str? = none) -> Text {
   var text = """
     {meter.sites.map(site => "address,{site.address}").join("\n")}
     interval,{meter.pace.interval}s
@@ -61,9 +62,9 @@ fn log_of(meter: Meter) -> Text {
     """
 
   for index, sound in meter.sounds {
-    if sound.decibels is some(level) {
-      text += "\n{stamp(meter.start_of(index)).trim_suffix("Z")},{level}"
-    }
+    start = stamp(meter.start_of(index)).trim_suffix("Z")
+    if sound.decibels is some(level) { text += "\n{start},{level}" }
+    if sound is :missing and fill is some(level) { text += "\n{start},{level}" }
   }
 
   text + "\n"
@@ -277,15 +278,18 @@ fn complaint_of(call: Call) -> Complaint {
   Complaint { address: call.site.address, time: time_heard, tolerance: call.tolerance * 1s }
 }
 
-fn verdicts_on(
-  meters: [Meter],
-  calls: [Call],
-  count: Int,
-  allowance: LossAllowance,
-) -> List<Verdict> {
-  for index, meter in meters { Fs.write_file("{index}.csv", log_of(meter)) }
+data Scene { meters: List<Meter>, calls: List<Call>, count: Int, allowance: LossAllowance }
+
+fn Scene.verdicts(self, fill: Str?) -> List<Verdict> {
+  for index, meter in @meters { Fs.write_file("{index}.csv", log_of(meter, fill)) }
   folder = grants.fake_folder()
-  noisematch.check_all(folder.readable, calls.map(complaint_of), count * 20s, limit_at, allowance)
+  noisematch.check_all(
+    folder.readable,
+    @calls.map(complaint_of),
+    @count * 20s,
+    limit_at,
+    @allowance,
+  )
 }
 
 // Writes the meters' logs, and expects each call to get the model's verdict.
@@ -295,7 +299,7 @@ fn checked(
   count: Int,
   allowance: LossAllowance = 0,
 ) -> List<Verdict> {
-  verdicts = verdicts_on(meters, calls, count, allowance)
+  verdicts = Scene { meters, calls, count, allowance }.verdicts(fill: none)
   expect verdicts.size == calls.size
   for at, call in calls {
     expect (call, verdicts[at]) == (call, modeled(meters, call, count * 20, allowance))
@@ -417,8 +421,6 @@ fn lossy_meter(edit rng: random.Rng) -> Meter {
   Meter { sites: [:mill, :kiln, :yard], deployed: rng.below(60) - 60, gain, sounds, pace: :fast }
 }
 
-data Scene { meters: List<Meter>, calls: List<Call>, count: Int, allowance: LossAllowance }
-
 fn scene_of(seed: Int) -> Scene {
   var rng = random.new(seed)
   meters = List.filled_by(1 + rng.below(2), _ => lossy_meter(edit rng))
@@ -454,4 +456,32 @@ test "those logs give matches with lost time, near misses that skip, and doubtfu
   expect verdicts.any(
     verdict => verdict is :no_coverage(_, some(closest), _) and closest.window.level > closest.limit
   )
+}
+
+// The rest of these tests don't use the model.
+test "a blank level and an absent row count alike" (seed: Int) {
+  scene = scene_of(seed)
+  expect scene.verdicts(fill: "") == scene.verdicts(fill: none)
+}
+
+test "a match is still a match, whatever the noise was while samples were lost" (seed: Int) {
+  scene = scene_of(seed)
+  filled = scene.verdicts(fill: each("0", "45", "90"))
+  for at, verdict in scene.verdicts(fill: none) {
+    if verdict is :matched(found) {
+      expect filled[at] is :matched(whole) and whole.excess() >= found.excess()
+    }
+  }
+}
+
+test "a near miss lists all that no meter measured, which is within the allowance" (seed: Int) {
+  scene = scene_of(seed)
+  sampled =
+    scene.meters.flat_map(meter => meter.usable().map(one => meter.true_span(one.start, one.end)))
+  for at, verdict in scene.verdicts(fill: none) {
+    :near_miss(_, skipped) = verdict else continue
+    band = complaint_of(scene.calls[at]).band()
+    expect gaps_of(band, sampled + skipped).is_empty()
+    expect 100 * micros_in(skipped) <= scene.allowance * micros_in([band])
+  }
 }
