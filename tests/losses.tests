@@ -191,3 +191,32 @@ test "the time after a log's last sample isn't a break" {
   expect verdict_on() is :no_coverage(gaps, some(_), true)
     and gaps == [span("02:09:59", "02:10:00")]
 }
+
+data AskedAbout { minute: Moment }
+
+test "the lookup isn't asked about a break of weeks, or of centuries" {
+  resumed = each(heard + 21 * 24h, utc("2426-11-07 02:00:00"))
+  rows = List.filled_by(600, second => row(heard - 10m + second * 1s, "36.0"))
+    + List.filled_by(600, second => row(resumed + second * 1s, "36.0"))
+
+  Fs.write_file(
+    "mill.csv",
+    """
+      address,Mill
+      interval,1s
+      deployed,2026-11-06 10:00:00,2026-11-06T10:00:00Z
+      collected,2500-01-01 00:00:00,2500-01-01T00:00:00Z
+      time,level
+      {rows.join("")}
+      """,
+  )
+
+  complaint = Complaint { address: "Mill", time: heard, tolerance: resumed - heard + 10m }
+  verdict = noisematch.check(grants.fake_folder().readable, complaint, 5m, (_, minute) => {
+    if heard + 5m <= minute < resumed - 5m { fail AskedAbout { minute } }
+    45
+  }, 10)
+
+  expect verdict is :no_coverage([_, gap], some(_), true)
+    and gap == Span { start: heard, end: resumed }
+}
