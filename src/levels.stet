@@ -37,11 +37,17 @@ spec fn is_nearest(level: Level, energy: Int) -> Bool {
     and (level == 200 or energy < scale.energies[2 * level.units + 1])
 }
 
-fn level_of(energy: i128) -> Level {
+// A right `guess` saves the search, and a window's level is usually that of the one before it.
+fn level_of(energy: i128, guess: Level) -> Level {
   claim is_nearest(result, energy)
   claim every level: Level {
     (energy < energy_of(level) or result >= level)
       and (energy > energy_of(level) or result <= level)
+  }
+
+  step = 2 * guess.units
+  if 0 < guess < 200 and scale.energies[step - 1] <= energy < scale.energies[step + 1] {
+    return guess
   }
 
   var low = 0, high = highest_units
@@ -78,19 +84,25 @@ pub spec fn is_least(level: Level, samples: [Level], interval: Int, lost: Int) -
 pub spec fn total_energy(samples: [Level]) -> Int { samples.sum(sample => energy_of(sample)) }
 
 // The equivalent level of some samples, given the total of their energies.
-pub fn equivalent_of(samples: [Level], total: i128) -> Level {
+pub fn equivalent_of(samples: [Level], total: i128, guess: Level = 0) -> Level {
   proved require samples.size > 0 and total == total_energy(samples)
 
   claim is_within(result, samples), is_equivalent(result, samples)
 
   mean = total / samples.size
   proof mean_is_within(samples, mean)
-  level_of(mean)
+  level_of(mean, guess)
 }
 
 // The lowest that the equivalent level can have been, if each sample lasted `interval`, and nothing
 // is known about a further time of `lost`.
-pub fn least_of(samples: [Level], total: i128, interval: Int, lost: Int) -> Level {
+pub fn least_of(
+  samples: [Level],
+  total: i128,
+  interval: Int,
+  lost: Int,
+  guess: Level = 0,
+) -> Level {
   proved require samples.size > 0 and total == total_energy(samples)
   require interval >= 1, lost >= 0
 
@@ -99,7 +111,7 @@ pub fn least_of(samples: [Level], total: i128, interval: Int, lost: Int) -> Leve
   // It's divided in two parts, since `total * interval` needn't fit.
   time = samples.size * interval + lost
   whole = total / time
-  level_of(whole * interval + (total - whole * time) * interval / time)
+  level_of(whole * interval + (total - whole * time) * interval / time, guess)
 }
 
 proof fn mean_is_within(samples: [Level], mean: Int) {

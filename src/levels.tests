@@ -55,3 +55,10 @@ test "a least level is the textbook formula's with silence, rounded once" (
   exact = 10.0 * (total / F64(samples.size * interval + lost)).log10()
   expect (F64(least(samples, interval, lost)) - max(exact, 0.0)).abs() <= 0.005001
 }
+
+test "a guess never changes a level" (level: Level) {
+  guess = Level.of(Decibels.units(level.units + each(-1, 0, 1))) else return
+  edge = scale.energies[min(2 * level.units + 1, 2 * highest_units)]
+  energy = each(edge - 1, edge)
+  expect level_of(energy, guess) == level_of(energy, 0)
+}

@@ -5,7 +5,7 @@ import ./levels {
   Level, energy_of, equivalent_of, is_equivalent, is_least, is_within, least_of, total_energy,
 }
 import ./losses { Terms }
-import ./spans { Span, covers, include, shared_parts }
+import ./spans { Span, covers, gaps_in, include }
 
 // How long each sample lasts, in milliseconds on the meter's clock.
 pub type Interval = Int where it >= 1
@@ -153,7 +153,9 @@ pub fn Run.windows(self, band: Span, terms: Terms) -> List<Window> {
 
     if Int(@raw_end_of(end - 1)) == finish {
       lost = @lost_between(first, end - 1)
-      if lost <= most_lost { windows.push(@window_of(first, end - first, total, lost)) }
+      if lost <= most_lost {
+        windows.push(@window_of(first, end - first, total, lost, windows.last()))
+      }
     }
 
     total -= energy_of(@samples[first])
@@ -186,36 +188,37 @@ pub fn Run.window_for(self, period: Span, terms: Terms) -> Window? {
   @window_of(first, end - first, @samples[first..end].sum(sample => energy_of(sample)), lost)
 }
 
-// The parts of the band that some of this run's windows cover, without the breaks in them.
+// What some of this run's windows cover, without the breaks in them. It only holds for the band.
 pub fn Run.measured_by(self, windows: [Window], band: Span) -> List<Span> {
+  proved require every window in windows { @span().contains(window.span) }
+
   claim every moment: Moment {
-    covers(result, moment)
-      == (band.has(moment)
-        and @has_sample_at(moment)
-        and any window in windows { window.span.has(moment) })
+    if band.has(moment) {
+      covers(result, moment)
+        == (@has_sample_at(moment) and any window in windows { window.span.has(moment) })
+    }
   }
 
   var covered = List<Span>()
   for window in windows { include(edit covered, window.span) }
-  shared_parts(band, covered, @unbroken_spans(band))
+  breaks = @breaks_near(band)
+  if breaks.is_empty() { covered } else { gaps_in(band, gaps_in(band, covered) + breaks) }
 }
 
-// The true times of the samples that overlap the band, with one span from each break to the next.
-fn Run.unbroken_spans(self, band: Span) -> List<Span> {
+// The true times of the breaks that overlap the band, and of any that just touches it.
+fn Run.breaks_near(self, band: Span) -> List<Span> {
   claim every moment: Moment {
-    if band.has(moment) { covers(result, moment) == @has_sample_at(moment) }
+    if band.has(moment) and @span().has(moment) { covers(result, moment) != @has_sample_at(moment) }
   }
 
-  (from, to) = (@count_ended_by(band.start), @count_started_before(band.end))
-  var spans = List<Span>(), first = from
+  from = max(@count_ended_by(band.start) - 1, 0)
+  to = min(@count_started_before(band.end), @samples.size - 1)
+  var breaks = List<Span>()
   for at in from..to {
-    if at + 1 == to or @raw_end_of(at) < @starts[at + 1] {
-      spans.push(@span_of(first, at + 1 - first))
-      first = at + 1
-    }
+    if @raw_end_of(at) < @starts[at + 1] { breaks.push(@break_after(at)) }
   }
 
-  spans
+  breaks
 }
 
 pub spec fn Run.has_sample_at(self, moment: Moment) -> Bool {
@@ -223,15 +226,27 @@ pub spec fn Run.has_sample_at(self, moment: Moment) -> Bool {
   any at in 0..@samples.size { @span_of(at, 1).has(moment) }
 }
 
-// `total` is the samples' energy, and `lost` is in milliseconds.
-fn Run.window_of(self, first: Int, count: Int, total: i128, lost: Int) -> Window {
+// `total` is the samples' energy, and `lost` is in milliseconds. A `similar` window only saves
+// time.
+fn Run.window_of(
+  self,
+  first: Int,
+  count: Int,
+  total: i128,
+  lost: Int,
+  similar: Window? = none,
+) -> Window {
   samples = @samples[first..first + count]
-  level = equivalent_of(samples, total)
+  level = equivalent_of(samples, total, similar?.level else 0)
   Window {
     span: @span_of(first, count),
     meter_start: @starts[first],
     level,
-    least_level: if lost == 0 { level } else { least_of(samples, total, @interval, lost) },
+    least_level: if lost == 0 {
+      level
+    } else {
+      least_of(samples, total, @interval, lost, similar?.least_level else 0)
+    },
     lost: lost * 1ms,
   }
 }

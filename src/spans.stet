@@ -101,13 +101,3 @@ pub fn parts_in(whole: Span, spans: [Span]) -> List<Span> {
 
   gaps_in(whole, gaps_in(whole, spans))
 }
-
-// The parts of `whole` that both lists cover.
-pub fn shared_parts(whole: Span, ours: [Span], theirs: [Span]) -> List<Span> {
-  claim every moment: Moment {
-    covers(result, moment)
-      == (whole.has(moment) and covers(ours, moment) and covers(theirs, moment))
-  }
-
-  gaps_in(whole, gaps_in(whole, ours) + gaps_in(whole, theirs))
-}
