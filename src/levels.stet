@@ -114,6 +114,61 @@ pub fn least_of(
   level_of(whole * interval + (total - whole * time) * interval / time, guess)
 }
 
+pub proof fn nothing_lost_is_the_level(level: Level, samples: [Level], interval: Int) {
+  require interval >= 1, is_equivalent(level, samples)
+
+  claim is_least(level, samples, interval, 0)
+}
+
+// If any samples at all had been taken in the lost time, the level would be at least the least.
+pub proof fn lost_time_blames_nobody(
+  least: Level,
+  level: Level,
+  samples: [Level],
+  missed: [Level],
+  whole: [Level],
+  interval: Int,
+  lost: Int,
+) {
+  require interval >= 1, samples.size > 0, is_least(least, samples, interval, lost)
+  require missed.size * interval <= lost, is_permutation(whole, samples + missed)
+  require is_equivalent(level, whole)
+
+  claim level >= least
+
+  permutation_sum(whole, samples + missed, sample => energy_of(sample))
+  sum_join(samples, missed, sample => energy_of(sample))
+  prove every sample: Level { energy_of(sample) >= 0 } by {
+    energies_are_positive(2 * sample.units)
+  }
+
+  prove total_energy(missed) >= 0 and total_energy(samples) >= 0
+  prove total_energy(whole) >= total_energy(samples)
+  spec time = samples.size * interval + lost
+  prove whole.size * interval <= time
+  spread_no_further(total_energy(samples), total_energy(whole), whole.size, interval, time)
+}
+
+proof fn energies_are_positive(step: Int) {
+  require 0 <= step < scale.energies.size
+  decreases step
+
+  claim scale.energies[step] > 0
+
+  if step > 0 { energies_are_positive(step - 1) }
+}
+
+proof fn spread_no_further(part: Int, whole: Int, count: Int, interval: Int, time: Int) {
+  require 0 <= part <= whole, count >= 1, interval >= 1, count * interval <= time
+
+  claim part * interval / time <= whole / count
+
+  spec least = part * interval / time
+  prove least >= 0 and least * time <= part * interval
+  prove least * count * interval <= least * time
+  prove least * count <= part
+}
+
 proof fn mean_is_within(samples: [Level], mean: Int) {
   require samples.size > 0, mean == total_energy(samples) / samples.size
 

@@ -2,7 +2,8 @@
 // lose. So every window is made from one run, and with no allowance, a run has no breaks at all.
 import ./drift { Correction, MeterTime, corrected_times_increase }
 import ./levels {
-  Level, energy_of, equivalent_of, is_equivalent, is_least, is_within, least_of, total_energy,
+  Level, energy_of, equivalent_of, is_equivalent, is_least, is_within, least_of,
+  nothing_lost_is_the_level, total_energy,
 }
 import ./losses { Terms }
 import ./spans { Span, covers, gaps_in, include }
@@ -37,11 +38,17 @@ pub data Window {
 pub fn Run.new(clock: Correction, interval: Interval, start: MeterTime, level: Level) -> Run {
   require is_on_site(start, interval, clock)
 
+  claim result.clock == clock, result.interval == interval
+  claim result.starts == [start], result.samples == [level]
+
   Run { clock, interval, starts: [start], samples: [level] }
 }
 
 pub fn Run.push(edit self, start: MeterTime, level: Level) {
   require is_on_site(start, @interval, @clock), @raw_end() <= start
+
+  claim @clock == old @clock, @interval == old @interval
+  claim @starts == old @starts + [start], @samples == old @samples + [level]
 
   @starts.push(start)
   @samples.push(level)
@@ -135,33 +142,109 @@ pub fn Run.windows(self, band: Span, terms: Terms) -> List<Window> {
   }
 
   (length, most_lost) = (terms.length.ms(), terms.most_lost().ms())
-  if Int(@raw_end()) - Int(@starts[0]) < length or not @span().overlaps(band) { return [] }
-
-  // A window has to last until the first sample that ends after the band's start has ended.
-  needed = Int(@raw_end_of(@count_ended_by(band.start)))
-  from = @starts.partition_point(start => Int(start) + length < needed)
-  to = @count_started_before(band.end)
+  prove length * 1000 == terms.length.micros()
+  prove every lost in 0..=Int.max_value() / 1000 { (lost <= most_lost) == terms.allows(lost) }
+  (from, to) = @find_firsts(band, length)
 
   var windows = List<Window>(), end = from, total: i128 = 0
-  windows.reserve(max(to - from, 0))
+  windows.reserve(to - from)
   for first in from..to {
+    invariant first <= end <= @samples.size and total == total_energy(@samples[first..end])
+    invariant end == first or Int(@starts[end - 1]) < Int(@starts[first]) + length
+    invariant every window in windows { window.span.overlaps(band) and @has_window(window, terms) }
+    invariant every window in windows {
+      windows[0].meter_start <= window.meter_start <= windows[windows.size - 1].meter_start
+    }
+
+    invariant windows.is_empty()
+      or (first > 0 and windows[windows.size - 1].meter_start <= @starts[first - 1])
+    invariant every done in from..first { @has_any_from(done, windows, terms) }
+
     finish = Int(@starts[first]) + length
     while end < @samples.size and Int(@starts[end]) < finish {
+      invariant first <= end <= @samples.size and total == total_energy(@samples[first..end])
+      invariant end == first or Int(@starts[end - 1]) < finish
+
       total += energy_of(@samples[end])
       end += 1
     }
 
+    prove end > first
+    spec before = windows
+    count = end - first
+    prove every other in 1..=@samples.size - first {
+      if @take_exactly(first, other, length) { other == count }
+    }
+
     if Int(@raw_end_of(end - 1)) == finish {
+      prove @take_exactly(first, count, length)
       lost = @lost_between(first, end - 1)
+      proof breaks_inside_add_up(self, first, count)
+      prove @make_window(first, count, terms) == (lost <= most_lost)
       if lost <= most_lost {
-        windows.push(@window_of(first, end - first, total, lost, windows.last()))
+        window = @window_of(first, count, total, lost, windows.last())
+        prove @is_window_at(window, first, count, window.span)
+        prove @has_window(window, terms) and window.span.overlaps(band)
+        windows.push(window)
+        prove windows.has(window)
       }
     }
 
+    prove @has_any_from(first, windows, terms)
+    prove every window in before { windows.has(window) }
     total -= energy_of(@samples[first])
   }
 
+  prove every window in windows {
+    @span().contains(window.span)
+      and windows[0].span.start <= window.span.start
+      and window.span.end <= windows[windows.size - 1].span.end
+  } by {
+    windows_are_in_order(self, windows[0], window, terms)
+    windows_are_in_order(self, window, windows[windows.size - 1], terms)
+  }
+
   windows
+}
+
+// Whether the ordinary window from a sample is among these, if there is one.
+spec fn Run.has_any_from(self, first: Int, windows: [Window], terms: Terms) -> Bool {
+  every count in 1..=@samples.size - first {
+    if @make_window(first, count, terms) {
+      any window in windows { @is_window_at(window, first, count, window.span) }
+    }
+  }
+}
+
+// The range of the samples from which a window of `length` milliseconds would overlap the band.
+fn Run.find_firsts(self, band: Span, length: Int) -> (Int, Int) {
+  claim 0 <= result.0 <= result.1 <= @samples.size
+  claim every first in 0..@samples.size {
+    every count in 1..=@samples.size - first {
+      if @take_exactly(first, count, length) {
+        @span_of(first, count).overlaps(band) == (result.0 <= first < result.1)
+      }
+    }
+  }
+
+  prove every first in 0..@samples.size {
+    every count in 1..=@samples.size - first {
+      @span().contains(@span_of(first, count))
+        and @span_of(first, count).start < @span_of(first, count).end
+    }
+  } by {
+    spans_are_inside(self, first)
+  }
+
+  if Int(@raw_end()) - Int(@starts[0]) < length or not @span().overlaps(band) { return (0, 0) }
+
+  // A window has to take in a sample that ends after the band's start.
+  reached = @count_ended_by(band.start)
+  needed = Int(@raw_end_of(reached))
+  from = @starts.partition_point(start => needed - Int(start) > length)
+  prove every at in 0..@samples.size { (at < from) == (needed - Int(@starts[at]) > length) }
+  prove every at in 0..@samples.size { (at < reached) == (Int(@starts[at]) + @interval < needed) }
+  (from, max(from, @count_started_before(band.end)))
 }
 
 // The window of the samples that lie wholly inside a period. Returns none if there are none, if the
@@ -183,9 +266,20 @@ pub fn Run.window_for(self, period: Span, terms: Terms) -> Window? {
   before = if @start_of(first) == period.start { first } else { first - 1 }
   after = if @end_of(end - 1) == period.end { end - 1 } else { end }
   lost = @lost_between(before, after)
+  proof samples_are_in_order(self, first, end - 1)
+  proof samples_are_in_order(self, max(after - 1, 0), after)
+  proof samples_are_in_order(self, before, min(before + 1, @samples.size - 1))
+  prove @reaches(period, before, after)
+  proof breaks_add_up(self, period, before, after)
   if lost > terms.most_lost().ms() { return none }
 
-  @window_of(first, end - first, @samples[first..end].sum(sample => energy_of(sample)), lost)
+  count = end - first
+  prove @are_inside(first, count, period)
+  prove period.contains(@span_of(first, 1))
+  prove @gives_window_for(period, terms)
+  window = @window_of(first, count, @samples[first..end].sum(sample => energy_of(sample)), lost)
+  prove @is_window_at(window, first, count, period)
+  window
 }
 
 // What some of this run's windows cover, without the breaks in them. It only holds for the band.
@@ -215,10 +309,40 @@ fn Run.breaks_near(self, band: Span) -> List<Span> {
   to = min(@count_started_before(band.end), @samples.size - 1)
   var breaks = List<Span>()
   for at in from..to {
+    invariant every span in breaks {
+      any other in 0..@samples.size - 1 { span == @break_after(other) }
+    }
+
+    invariant every done in from..at {
+      @raw_end_of(done) == @starts[done + 1] or breaks.has(@break_after(done))
+    }
+
     if @raw_end_of(at) < @starts[at + 1] { breaks.push(@break_after(at)) }
   }
 
+  prove every moment: Moment {
+    if covers(breaks, moment) { @is_in_break(moment) }
+  }
+
+  prove every at in 0..@samples.size - 1 {
+    if @break_after(at).overlaps(band) { from <= at < to and breaks.has(@break_after(at)) }
+  }
+
+  prove every moment: Moment {
+    if band.has(moment) and @is_in_break(moment) { covers(breaks, moment) }
+  }
+
+  prove every moment: Moment {
+    if @span().has(moment) { @is_in_break(moment) != @has_sample_at(moment) }
+  } by {
+    is_sample_or_break(self, moment)
+  }
+
   breaks
+}
+
+spec fn Run.is_in_break(self, moment: Moment) -> Bool {
+  any at in 0..@samples.size - 1 { @break_after(at).has(moment) }
 }
 
 pub spec fn Run.has_sample_at(self, moment: Moment) -> Bool {
@@ -236,8 +360,18 @@ fn Run.window_of(
   lost: Int,
   similar: Window? = none,
 ) -> Window {
+  proved require 0 <= first < first + count <= @samples.size
+  proved require total == total_energy(@samples[first..first + count])
+  proved require 0 <= lost <= Int(@raw_end()) - Int(@starts[0])
+
+  claim result.span == @span_of(first, count)
+  claim every extent: Span {
+    if @lost_in(extent) == lost { @is_window_at(result, first, count, extent) }
+  }
+
   samples = @samples[first..first + count]
   level = equivalent_of(samples, total, similar?.level else 0)
+  proof nothing_lost_is_the_level(level, samples, @interval)
   Window {
     span: @span_of(first, count),
     meter_start: @starts[first],
@@ -253,6 +387,12 @@ fn Run.window_of(
 
 // The milliseconds of all the breaks between two samples.
 fn Run.lost_between(self, first: Int, last: Int) -> Int {
+  proved require 0 <= first <= last < @samples.size
+
+  claim result == Int(@starts[last]) - Int(@starts[first]) - (last - first) * @interval
+  claim 0 <= result <= Int(@raw_end()) - Int(@starts[0])
+
+  proof samples_take_their_time(self, first, last)
   Int(@starts[last]) - Int(@starts[first]) - (last - first) * @interval
 }
 
@@ -296,12 +436,17 @@ pub spec fn Run.are_inside(self, first: Int, count: Int, period: Span) -> Bool {
   }
 }
 
-// Whether the `count` samples from index `first` take exactly an ordinary window's length, on the
-// meter's clock, and lost little enough of it.
-pub spec fn Run.make_window(self, first: Int, count: Int, terms: Terms) -> Bool {
+// Whether the `count` samples from index `first` take this many milliseconds on the meter's clock,
+// with the breaks between them.
+spec fn Run.take_exactly(self, first: Int, count: Int, length: Int) -> Bool {
   0 <= first < first + count <= @samples.size
-    and (Int(@starts[first + count - 1]) + @interval - Int(@starts[first])) * 1000
-      == terms.length.micros()
+    and Int(@starts[first + count - 1]) + @interval - Int(@starts[first]) == length
+}
+
+// Whether they take exactly an ordinary window's length, and lost little enough of it.
+pub spec fn Run.make_window(self, first: Int, count: Int, terms: Terms) -> Bool {
+  terms.length.micros() % 1000 == 0
+    and @take_exactly(first, count, terms.length.micros() / 1000)
     and terms.allows(@lost_in(@span_of(first, count)))
 }
 
@@ -330,14 +475,33 @@ fn Run.count_started_before(self, moment: Moment) -> Int {
   claim 0 <= result <= @samples.size
   claim every at in 0..@samples.size { (at < result) == (@start_of(at) < moment) }
 
-  @starts.partition_point(start => @clock.correct(start) < moment)
+  count = @starts.partition_point(start => @clock.correct(start) < moment)
+  prove every at in 0..count { @start_of(at) < moment } by {
+    samples_are_in_order(self, at, count - 1)
+  }
+
+  prove every at in count..@samples.size { @start_of(at) >= moment } by {
+    samples_are_in_order(self, count, at)
+  }
+
+  count
 }
 
 fn Run.count_ended_by(self, moment: Moment) -> Int {
   claim 0 <= result <= @samples.size
   claim every at in 0..@samples.size { (at < result) == (@end_of(at) <= moment) }
 
-  @starts.partition_point(start => @clock.correct(MeterTime(Int(start) + @interval)) <= moment)
+  count =
+    @starts.partition_point(start => @clock.correct(MeterTime(Int(start) + @interval)) <= moment)
+  prove every at in 0..count { @end_of(at) <= moment } by {
+    samples_are_in_order(self, at, count - 1)
+  }
+
+  prove every at in count..@samples.size { @end_of(at) > moment } by {
+    samples_are_in_order(self, count, at)
+  }
+
+  count
 }
 
 proof fn samples_are_in_order(run: Run, earlier: Int, later: Int) {
@@ -352,6 +516,146 @@ proof fn samples_are_in_order(run: Run, earlier: Int, later: Int) {
   corrected_times_increase(run.clock, run.starts[later], run.raw_end_of(later))
   if run.raw_end_of(earlier) < run.starts[later] {
     corrected_times_increase(run.clock, run.raw_end_of(earlier), run.starts[later])
+  }
+}
+
+proof fn samples_take_their_time(run: Run, first: Int, last: Int) {
+  require 0 <= first <= last < run.samples.size
+  decreases last
+
+  claim Int(run.starts[last]) - Int(run.starts[first]) >= (last - first) * run.interval
+
+  if first < last { samples_take_their_time(run, first, last - 1) }
+}
+
+// Whether a span starts in or after one sample, but before the next, and ends after the sample
+// before another, but not after that one. Then it overlaps just the breaks between the two.
+spec fn Run.reaches(self, span: Span, first: Int, last: Int) -> Bool {
+  0 <= first <= last < @samples.size
+    and span.start < span.end
+    and @start_of(first) <= span.start
+    and span.end <= @end_of(last)
+    and (first == last or (span.start < @start_of(first + 1) and @end_of(last - 1) < span.end))
+}
+
+proof fn spans_are_inside(run: Run, first: Int) {
+  require 0 <= first < run.samples.size
+
+  claim every count in 1..=run.samples.size - first {
+    span = run.span_of(first, count)
+    run.span().contains(span) and span.start < span.end
+  } by {
+    samples_are_in_order(run, 0, first)
+    samples_are_in_order(run, first, first + count - 1)
+    samples_are_in_order(run, first + count - 1, run.samples.size - 1)
+  }
+}
+
+proof fn is_sample_or_break(run: Run, moment: Moment) {
+  require run.span().has(moment)
+
+  claim run.is_in_break(moment) != run.has_sample_at(moment)
+
+  spec next = run.count_ended_by(moment)
+  prove next < run.samples.size
+  prove every at in next..run.samples.size { run.start_of(next) <= run.start_of(at) } by {
+    samples_are_in_order(run, next, at)
+  }
+
+  prove every at in 0..next { run.start_of(at + 1) <= run.start_of(next) } by {
+    samples_are_in_order(run, at + 1, next)
+  }
+
+  if run.start_of(next) <= moment {
+    prove run.span_of(next, 1).has(moment)
+  } else {
+    prove next > 0 and run.break_after(next - 1).has(moment)
+  }
+}
+
+proof fn windows_are_in_order(run: Run, earlier: Window, later: Window, terms: Terms) {
+  require run.has_window(earlier, terms), run.has_window(later, terms)
+  require earlier.meter_start <= later.meter_start
+
+  claim earlier.span.start <= later.span.start and earlier.span.end <= later.span.end
+  claim run.span().contains(later.span)
+
+  spec length = terms.length.micros() / 1000
+  window_is_timed(run, earlier, terms)
+  window_is_timed(run, later, terms)
+  if earlier.meter_start < later.meter_start {
+    corrected_times_increase(run.clock, earlier.meter_start, later.meter_start)
+    corrected_times_increase(
+      run.clock,
+      MeterTime(Int(earlier.meter_start) + length),
+      MeterTime(Int(later.meter_start) + length),
+    )
+  }
+}
+
+proof fn window_is_timed(run: Run, window: Window, terms: Terms) {
+  require run.has_window(window, terms)
+
+  spec end = Int(window.meter_start) + terms.length.micros() / 1000
+  claim Int(run.clock.deployed.raw)
+    <= Int(window.meter_start)
+    <= end
+    <= Int(run.clock.collected.raw)
+  claim window.span.start == run.clock.correct(window.meter_start)
+  claim window.span.end == run.clock.correct(MeterTime(end))
+  claim run.span().contains(window.span)
+
+  prove every first in 0..run.samples.size {
+    every count in 1..=run.samples.size - first { run.span().contains(run.span_of(first, count)) }
+  } by {
+    spans_are_inside(run, first)
+  }
+}
+
+proof fn breaks_inside_add_up(run: Run, first: Int, count: Int) {
+  require 0 <= first < first + count <= run.samples.size
+
+  claim run.lost_in(run.span_of(first, count)) == run.lost_between(first, first + count - 1)
+
+  spec last = first + count - 1
+  samples_are_in_order(run, first, last)
+  if first < last {
+    samples_are_in_order(run, first, first + 1)
+    samples_are_in_order(run, last - 1, last)
+  }
+
+  breaks_add_up(run, run.span_of(first, count), first, last)
+}
+
+proof fn breaks_add_up(run: Run, span: Span, first: Int, last: Int) {
+  require run.reaches(span, first, last)
+
+  claim run.lost_in(span) == run.lost_between(first, last)
+
+  breaks_add_up_to(run, span, first, last, run.samples.size - 1)
+}
+
+proof fn breaks_add_up_to(run: Run, span: Span, first: Int, last: Int, at: Int) {
+  require run.reaches(span, first, last), 0 <= at < run.samples.size
+  decreases at
+
+  spec done = min(max(at, first), last)
+  claim run.lost_up_to(at, span)
+    == Int(run.starts[done]) - Int(run.starts[first]) - (done - first) * run.interval
+
+  if at > 0 {
+    breaks_add_up_to(run, span, first, last, at - 1)
+    if at <= first {
+      samples_are_in_order(run, at, first)
+    } else if at > last {
+      samples_are_in_order(run, last, at - 1)
+    } else {
+      samples_are_in_order(run, first + 1, at)
+      samples_are_in_order(run, at - 1, last - 1)
+      if run.raw_end_of(at - 1) < run.starts[at] {
+        corrected_times_increase(run.clock, run.raw_end_of(at - 1), run.starts[at])
+      }
+    }
   }
 }
 

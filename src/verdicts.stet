@@ -116,6 +116,20 @@ pub fn Inquiry.verdict(self, allowance: LossAllowance, is_address_named: Bool) -
   unjudged = @periods.keys().filter(period => not @judged.has(period))
   gaps = parts_in(@band, gaps_in(@band, @covered) + unjudged + @doubted)
   left_out = parts_in(@band, gaps + gaps_in(@band, @measured))
+  prove every moment: Moment {
+    covers(gaps, moment) == (@band.has(moment) and not @evidence().can_judge(moment))
+  }
+
+  prove gaps.is_empty() == @evidence().has_no_gap() by {
+    if not gaps.is_empty() { prove covers(gaps, gaps[0].start) }
+  }
+
+  prove every moment: Moment {
+    covers(left_out, moment)
+      == (covers(gaps, moment) or (@band.has(moment) and not covers(@measured, moment)))
+  }
+
+  prove if not gaps.is_empty() { covers(left_out, gaps[0].start) }
   if @worst is some(closest) and gaps.is_empty() and may_skip(left_out, @band, allowance) {
     return :near_miss(closest, skipped: left_out)
   }
@@ -124,6 +138,8 @@ pub fn Inquiry.verdict(self, allowance: LossAllowance, is_address_named: Bool) -
 }
 
 fn may_skip(spans: [Span], band: Span, allowance: LossAllowance) -> Bool {
+  proved require band.start < band.end
+
   claim result == is_allowed(total_micros(spans), band.length(), allowance)
 
   spans.sum(span => span.length().micros()) <= share_of(band.length(), allowance).micros()
