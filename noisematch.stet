@@ -14,7 +14,7 @@ import ./src/problems
 import ./src/rows { Rows }
 import ./src/runs
 import ./src/samples { read_runs }
-import ./src/spans
+import ./src/spans { covers, total_micros }
 import ./src/verdicts { Evidence, Inquiry, follows_from }
 
 pub type Decibels = levels.Decibels
@@ -88,6 +88,8 @@ pub fn check<E>(
     is_address_named == was_named(0)
   }
 
+  claim if succeeds { hides_nothing(result, complaint.band(), allowance, 0) }
+
   // The logs are chosen and read as `check_all` says.
   claim before check_all(_, asked, length, _, allowed) {
     asked == [complaint] and length == window and allowed == allowance
@@ -128,6 +130,10 @@ pub fn check_all<E>(
           }
       }
     }
+  }
+
+  claim if succeeds {
+    every at, verdict in result { hides_nothing(verdict, complaints[at].band(), allowance, at) }
   }
 
   // No coverage says whether any of the logs that were read names the address.
@@ -194,9 +200,38 @@ pub fn check_all<E>(
         before[at].judged.has(period) or (log.concerns.has(at) and log.gives_window_for(period))
       }
     }
+
+    prove every at, inquiry in inquiries {
+      every period in inquiry.judged { was_period_given(period, at) }
+    }
+
+    prove every at, inquiry in inquiries {
+      every moment: Moment {
+        if inquiry.evidence().has_measured(moment) {
+          before[at].evidence().has_measured(moment)
+            or (log.concerns.has(at) and log.measures(moment, inquiry.judged))
+        }
+      }
+    }
   }
 
   List.filled_by(inquiries.size, at => inquiries[at].verdict(allowance, named.has(at)))
+}
+
+// A near miss lists every moment of its band at which no log for the complaint at position `at` has
+// a sample, and all that it lists comes to no more than the allowance.
+spec fn hides_nothing(verdict: Verdict, band: Span, allowance: LossAllowance, at: Int) -> Bool {
+  if verdict is :near_miss(_, skipped) {
+    100 * total_micros(skipped) <= allowance * band.length().micros() and every moment: Moment {
+      if band.has(moment) and not covers(skipped, moment) {
+        any read_log returned found {
+          found.log is some(log)
+            and log.concerns.has(at)
+            and any run in log.runs { run.has_sample_at(moment) }
+        }
+      }
+    }
+  }
 }
 
 // Whether a log that was read names the address of the complaint at position `at`.
@@ -205,7 +240,8 @@ spec fn was_named(at: Int) -> Bool {
 }
 
 // Whether the evidence has every ordinary window that overlaps its band, from the logs that bear on
-// the complaint at position `at`, and has no window and no judged period that isn't from them.
+// the complaint at position `at`, and has no window, judged period or measured moment that isn't
+// from them.
 spec fn are_the_windows_read(evidence: Evidence, at: Int) -> Bool {
   (every read_log returned found {
     if found.log is some(log) and log.concerns.has(at) { log.is_all_in(evidence) }
@@ -215,11 +251,20 @@ spec fn are_the_windows_read(evidence: Evidence, at: Int) -> Bool {
         found.log is some(log) and log.concerns.has(at) and log.shows(finding, evidence.judged)
       }
     })
-    and every period in evidence.judged {
-      any read_log returned found {
-        found.log is some(log) and log.concerns.has(at) and log.gives_window_for(period)
+    and (every period in evidence.judged { was_period_given(period, at) })
+    and every moment: Moment {
+      if evidence.has_measured(moment) {
+        any read_log returned found {
+          found.log is some(log) and log.concerns.has(at) and log.measures(moment, evidence.judged)
+        }
       }
     }
+}
+
+spec fn was_period_given(period: Span, at: Int) -> Bool {
+  any read_log returned found {
+    found.log is some(log) and log.concerns.has(at) and log.gives_window_for(period)
+  }
 }
 
 // Whether the evidence has what each of those logs gives for a period.
@@ -499,6 +544,7 @@ fn MeterLog.add_findings<E>(
 
     // What this run added is from the same log as what the earlier ones did.
     proof additions_add_up(self, (old inquiry).evidence(), before, inquiry.evidence())
+    proof no_run_is_lost(self, before, inquiry.evidence())
   }
 }
 
@@ -529,20 +575,26 @@ fn MeterLog.add_run<E>(
     }
   }
 
-  var windows = run.windows(inquiry.band, @terms)
+  ordinary = run.windows(inquiry.band, @terms)
 
   // A slow meter's run can last for a whole period, with too few samples for an ordinary window.
-  if windows.is_empty() and run.span().length() < @terms.length { return }
+  proof has_run_once_it_has_windows(self, run, ordinary, inquiry.evidence())
+  if ordinary.is_empty() and run.span().length() < @terms.length { return }
 
   var needed = reach_for_periods(run.span().within(inquiry.band), @terms.length)
-  if not windows.is_empty() {
-    needed.start = min(needed.start, windows[0].span.start)
-    needed.end = max(needed.end, windows[windows.size - 1].span.end)
+  if not ordinary.is_empty() {
+    needed.start = min(needed.start, ordinary[0].span.start)
+    needed.end = max(needed.end, ordinary[ordinary.size - 1].span.end)
   }
 
+  prove every window in ordinary { needed.contains(window.span) }
   limits = Limits.fetch(needed, address, limit_at)
   periods = limits.periods(@terms.length)
   prove every period in periods { is_period(period, @terms.length, address, limit_at) }
+  prove every period in periods {
+    if period.overlaps(run.span().within(inquiry.band)) { needed.contains(period) }
+  }
+
   prove every period: Span {
     if is_period(period, @terms.length, address, limit_at)
         and period.overlaps(run.span().within(inquiry.band)) {
@@ -550,39 +602,119 @@ fn MeterLog.add_run<E>(
     }
   }
 
-  spec ordinary = windows
-  extra = @add_periods(run, periods, edit inquiry)
-
-  // Each kind of window is the log's for a reason of its own, so they're shown apart.
-  prove every window in ordinary { @is_window_of(run, window, inquiry.judged) }
-  prove every window in extra { @is_window_of(run, window, inquiry.judged) }
-  windows += extra
-  prove every window in ordinary { windows.has(window) }
-  prove every window in extra { windows.has(window) }
-  prove every window in windows { ordinary.has(window) or extra.has(window) }
-  prove every window in windows {
-    needed.contains(window.span) and run.span().contains(window.span)
-  }
-
-  prove every window in windows { @is_window_of(run, window, inquiry.judged) }
-  @add_windows(run, windows, limits, edit inquiry)
-  inquiry.add_measured(run.measured_by(windows, inquiry.band))
-  prove every period in periods {
-    if run.gives_window_for(period, @terms) { @has_window_for(windows, run, period, inquiry.band) }
-  }
-
-  prove every period in periods { @has_period_of(run, period, inquiry.evidence()) }
+  @add_run_within(run, ordinary, periods, limits, needed, edit inquiry)
+  proof still_agrees(
+    (old inquiry).evidence(),
+    inquiry.evidence(),
+    run.span(),
+    periods,
+    address,
+    @terms.length,
+    limit_at,
+  )
   prove every period: Span {
     if period.overlaps(inquiry.band) and run.gives_window_for(period, @terms) {
       period.overlaps(run.span().within(inquiry.band))
     }
   }
+}
 
-  prove every finding in inquiry.findings {
+// Adds a run's ordinary windows and those for its periods, with limits that were `fetched` for
+// them.
+fn MeterLog.add_run_within(
+  self,
+  run: runs.Run,
+  take ordinary: List<Window>,
+  periods: [Span],
+  limits: Limits,
+  fetched: Span,
+  edit inquiry: Inquiry,
+) {
+  proved require @runs.has(run), run.has_all_among(ordinary, inquiry.band, @terms)
+  proved require every window in ordinary {
+    run.has_window(window, @terms)
+      and window.span.overlaps(inquiry.band)
+      and run.span().contains(window.span)
+      and fetched.contains(window.span)
+  }
+
+  proved require every period in periods {
+    if period.overlaps(run.span().within(inquiry.band)) { fetched.contains(period) }
+  }
+
+  claim @has_added_to((old inquiry).evidence(), inquiry.evidence())
+  claim @has_run_in(run, inquiry.evidence())
+  claim every period in periods { @has_period_of(run, period, inquiry.evidence()) }
+  claim notes((old inquiry).evidence(), inquiry.evidence(), periods)
+  claim every finding in inquiry.findings {
+    span = finding.window.span
     (old inquiry.findings).has(finding)
-      or (@shows(finding, inquiry.judged)
-        and run.span().contains(finding.window.span)
+      or (span.start < span.end
+        and run.span().contains(span)
+        and fetched.contains(span)
+        and limits.give(finding.limit, span))
+  }
+
+  extra = @add_periods(run, periods, edit inquiry)
+  spec noted = inquiry.evidence()
+
+  // Each kind of window is the log's for a reason of its own, so they're shown apart.
+  prove every window in ordinary { @is_window_of(run, window, inquiry.judged) }
+  spec given = ordinary
+  var windows = ordinary
+  windows += extra
+  prove every window in given { windows.has(window) }
+  prove every window in extra { windows.has(window) }
+  prove every window in windows { given.has(window) or extra.has(window) }
+  @add_windows(run, windows, limits, edit inquiry)
+  proof additions_add_up(self, (old inquiry).evidence(), noted, inquiry.evidence())
+  proof has_run_once_it_has_windows(self, run, given, inquiry.evidence())
+}
+
+// Whether these are all the periods that the evidence has gained, and it has judged no others.
+spec fn notes(before: Evidence, after: Evidence, periods: [Span]) -> Bool {
+  (every span: Span {
+    after.periods.has(span) == (before.periods.has(span) or periods.has(span))
+  }) and every span in after.judged { before.judged.has(span) or periods.has(span) }
+}
+
+proof fn still_agrees<E>(
+  before: Evidence,
+  after: Evidence,
+  extent: Span,
+  periods: [Span],
+  address: Str,
+  length: Duration,
+  limit_at: fn(Str, Moment) -> Level fails E,
+) {
+  require agrees_with_lookup(before, address, length, limit_at)
+  require after.band == before.band, notes(before, after, periods)
+  require every period in periods { is_period(period, length, address, limit_at) }
+  require every period: Span {
+    if is_period(period, length, address, limit_at) and period.overlaps(extent.within(after.band)) {
+      periods.has(period)
+    }
+  }
+
+  require every finding in after.findings {
+    before.findings.has(finding)
+      or (extent.contains(finding.window.span)
         and is_limit_for(finding.limit, finding.window.span, address, limit_at))
+  }
+
+  claim agrees_with_lookup(after, address, length, limit_at)
+}
+
+proof fn has_run_once_it_has_windows(
+  log: MeterLog,
+  run: runs.Run,
+  windows: [Window],
+  evidence: Evidence,
+) {
+  require run.has_all_among(windows, evidence.band, log.terms)
+
+  claim if every window in windows { log.has_window_in(run, window, evidence) } {
+    log.has_run_in(run, evidence)
   }
 }
 
@@ -593,7 +725,11 @@ fn MeterLog.add_periods(
   periods: [Span],
   edit inquiry: Inquiry,
 ) -> List<Window> {
+  proved require @runs.has(run)
+
   claim inquiry.band == old inquiry.band, inquiry.findings == old inquiry.findings
+  claim inquiry.measured == old inquiry.measured
+  claim @has_added_to((old inquiry).evidence(), inquiry.evidence())
   claim every span: Span {
     inquiry.periods.has(span) == ((old inquiry.periods).has(span) or periods.has(span))
   }
@@ -604,10 +740,13 @@ fn MeterLog.add_periods(
         or (periods.has(span) and run.gives_window_for(span, @terms)))
   }
 
+  claim every window in result { @is_window_of(run, window, inquiry.judged) }
   claim every window in result {
-    window.span.overlaps(inquiry.band) and any period in periods {
-      run.is_window_for(window, period, @terms) and period.contains(window.span)
-    }
+    window.span.overlaps(inquiry.band)
+      and run.span().contains(window.span)
+      and any period in periods {
+        run.is_window_for(window, period, @terms) and period.contains(window.span)
+      }
   }
 
   claim every period in periods {
@@ -616,6 +755,16 @@ fn MeterLog.add_periods(
 
   var windows = List<Window>()
   for at, period in periods {
+    invariant every window in windows {
+      window.span.overlaps(inquiry.band)
+        and run.span().contains(window.span)
+        and any period in periods {
+          inquiry.judged.has(period)
+            and run.is_window_for(window, period, @terms)
+            and period.contains(window.span)
+        }
+    }
+
     invariant every done in periods[..at] {
       if run.gives_window_for(done, @terms) { @has_window_for(windows, run, done, inquiry.band) }
     }
@@ -642,8 +791,47 @@ spec fn MeterLog.has_window_for(
   }
 }
 
-// A period's window lies inside its period, so the highest limit that it touches is the period's.
+// Adds a finding for each of a run's windows, and what they measured.
 fn MeterLog.add_windows(
+  self,
+  run: runs.Run,
+  windows: [Window],
+  limits: Limits,
+  edit inquiry: Inquiry,
+) {
+  proved require @runs.has(run)
+  proved require every window in windows {
+    window.span.overlaps(inquiry.band)
+      and run.span().contains(window.span)
+      and @is_window_of(run, window, inquiry.judged)
+  }
+
+  claim @has_added_to((old inquiry).evidence(), inquiry.evidence())
+  claim identical(inquiry.periods, old inquiry.periods),
+    identical(inquiry.judged, old inquiry.judged)
+  claim every window in windows { @has_window_in(run, window, inquiry.evidence()) }
+  claim every finding in inquiry.findings {
+    (old inquiry.findings).has(finding)
+      or (windows.has(finding.window) and limits.give(finding.limit, finding.window.span))
+  }
+
+  @hold_to_limits(run, windows, limits, edit inquiry)
+  measured = run.measured_by(windows, inquiry.band)
+  prove every window in windows {
+    every moment: Moment {
+      if window.span.has(moment) and run.has_sample_at(moment) { @measures(moment, inquiry.judged) }
+    }
+  }
+
+  prove every moment: Moment {
+    if inquiry.band.has(moment) and covers(measured, moment) { @measures(moment, inquiry.judged) }
+  }
+
+  inquiry.add_measured(measured)
+}
+
+// A period's window lies inside its period, so the highest limit that it touches is the period's.
+fn MeterLog.hold_to_limits(
   self,
   run: runs.Run,
   windows: [Window],
@@ -652,7 +840,7 @@ fn MeterLog.add_windows(
 ) {
   proved require every window in windows { window.span.overlaps(inquiry.band) }
 
-  claim inquiry.band == old inquiry.band
+  claim inquiry.band == old inquiry.band, inquiry.measured == old inquiry.measured
   claim identical(inquiry.periods, old inquiry.periods),
     identical(inquiry.judged, old inquiry.judged)
   claim every finding in old inquiry.findings { inquiry.findings.has(finding) }
@@ -665,7 +853,7 @@ fn MeterLog.add_windows(
       or (finding.file == @file
         and finding.drift_per_day == run.clock.drift_per_day()
         and windows.has(finding.window)
-        and finding.limit == limits.during(finding.window.span))
+        and limits.give(finding.limit, finding.window.span))
   }
 
   drift_per_day = run.clock.drift_per_day()
@@ -678,7 +866,7 @@ fn MeterLog.add_windows(
       finding.window == windows[i]
         and finding.file == @file
         and finding.drift_per_day == drift_per_day
-        and finding.limit == limits.during(finding.window.span)
+        and limits.give(finding.limit, finding.window.span)
     }
 
     inquiry.add(Finding { file: @file, drift_per_day, window, limit: limits.during(window.span) })
@@ -691,13 +879,21 @@ spec fn MeterLog.has_added_to(self, before: Evidence, after: Evidence) -> Bool {
     and (every finding in after.findings {
       before.findings.has(finding) or @shows(finding, after.judged)
     })
-    and every period in after.judged { before.judged.has(period) or @gives_window_for(period) }
+    and (every period in after.judged { before.judged.has(period) or @gives_window_for(period) })
+    and every moment: Moment {
+      if after.has_measured(moment) {
+        before.has_measured(moment) or @measures(moment, after.judged)
+      }
+    }
 }
 
 spec fn keeps(before: Evidence, after: Evidence) -> Bool {
   after.band == before.band
     and (every finding in before.findings { after.findings.has(finding) })
-    and every period in before.judged { after.judged.has(period) }
+    and (every period in before.judged { after.judged.has(period) })
+    and every moment: Moment {
+      if before.has_measured(moment) { after.has_measured(moment) }
+    }
 }
 
 // Whether what was true of any log and the earlier evidence is true of the later.
@@ -706,6 +902,9 @@ spec fn still_has(before: Evidence, after: Evidence) -> Bool {
     (if log.is_all_in(before) { log.is_all_in(after) })
       and (every period: Span {
         if log.has_period_in(period, before) { log.has_period_in(period, after) }
+      })
+      and (every moment: Moment {
+        if log.measures(moment, before.judged) { log.measures(moment, after.judged) }
       })
       and every finding in before.findings {
         if log.shows(finding, before.judged) { log.shows(finding, after.judged) }
@@ -717,6 +916,30 @@ proof fn nothing_is_lost(before: Evidence, after: Evidence) {
   require keeps(before, after)
 
   claim still_has(before, after)
+
+  prove every log: MeterLog { log.still_has_runs(before, after) } by {
+    no_run_is_lost(log, before, after)
+  }
+}
+
+spec fn MeterLog.still_has_runs(self, before: Evidence, after: Evidence) -> Bool {
+  every run in @runs {
+    (if @has_run_in(run, before) { @has_run_in(run, after) }) and every period: Span {
+      if @has_period_of(run, period, before) { @has_period_of(run, period, after) }
+    }
+  }
+}
+
+proof fn no_run_is_lost(log: MeterLog, before: Evidence, after: Evidence) {
+  require keeps(before, after)
+
+  claim log.still_has_runs(before, after)
+
+  prove every run in log.runs {
+    every window: Window {
+      if log.has_window_in(run, window, before) { log.has_window_in(run, window, after) }
+    }
+  }
 }
 
 proof fn additions_add_up(log: MeterLog, first: Evidence, second: Evidence, third: Evidence) {
@@ -741,6 +964,28 @@ spec fn MeterLog.is_window_of(self, run: runs.Run, window: Window, periods: Set<
     or any period in periods { run.is_window_for(window, period, @terms) }
 }
 
+// Whether one of this log's windows has a moment, and not in a break.
+spec fn MeterLog.measures(self, moment: Moment, periods: Set<Span>) -> Bool {
+  opaque
+  any run in @runs {
+    run.has_sample_at(moment) and any window: Window {
+      @is_window_of(run, window, periods) and window.span.has(moment)
+    }
+  }
+}
+
+// Whether the evidence has a finding for one of a run's windows, and counts all that the run
+// sampled in both that window and the band as measured.
+spec fn MeterLog.has_window_in(self, run: runs.Run, window: Window, evidence: Evidence) -> Bool {
+  opaque
+  (any finding in evidence.findings { finding.file == @file and finding.window == window })
+    and every moment: Moment {
+      if evidence.band.has(moment) and window.span.has(moment) and run.has_sample_at(moment) {
+        evidence.has_measured(moment)
+      }
+    }
+}
+
 spec fn MeterLog.gives_window_for(self, period: Span) -> Bool {
   opaque
   any run in @runs { run.gives_window_for(period, @terms) }
@@ -753,13 +998,14 @@ spec fn MeterLog.is_all_in(self, evidence: Evidence) -> Bool {
 }
 
 spec fn MeterLog.has_run_in(self, run: runs.Run, evidence: Evidence) -> Bool {
+  opaque
   every first in 0..run.samples.size {
     every count in 1..=run.samples.size - first {
       if run.make_window(first, count, @terms)
           and run.span_of(first, count).overlaps(evidence.band) {
-        any finding in evidence.findings {
-          finding.file == @file
-            and run.is_window_at(finding.window, first, count, finding.window.span)
+        any window: Window {
+          run.is_window_at(window, first, count, window.span)
+            and @has_window_in(run, window, evidence)
         }
       }
     }
@@ -774,12 +1020,11 @@ spec fn MeterLog.has_period_in(self, period: Span, evidence: Evidence) -> Bool {
 }
 
 spec fn MeterLog.has_period_of(self, run: runs.Run, period: Span, evidence: Evidence) -> Bool {
+  opaque
   if period.overlaps(evidence.band) and run.gives_window_for(period, @terms) {
     evidence.judged.has(period) and any window: Window {
       run.is_window_for(window, period, @terms)
-        and if window.span.overlaps(evidence.band) {
-          any finding in evidence.findings { finding.file == @file and finding.window == window }
-        }
+        and if window.span.overlaps(evidence.band) { @has_window_in(run, window, evidence) }
     }
   }
 }

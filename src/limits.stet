@@ -106,6 +106,16 @@ pub fn Limits.fetch<E>(
     }
   }
 
+  prove every window: Span {
+    if span.start <= window.start < window.end <= span.end {
+      every minute in minute_of(window.start)..=minute_of(window.end - 1us) {
+        starts_minute_of(start_of(minute), window)
+          and limit_at(address, start_of(minute)) returns given
+          and given == by_minute[minute - first_minute]
+      }
+    }
+  }
+
   Limits { first_minute, by_minute }
 }
 
@@ -126,6 +136,13 @@ pub fn Limits.during(self, window: Span) -> Level {
   first = minute_of(window.start) - @first_minute
   last = minute_of(window.end - 1us) - @first_minute
   @by_minute[first..last + 1].max() else panic("a window isn't empty")
+}
+
+// Whether a window's minutes were fetched, and this is its limit.
+pub spec fn Limits.give(self, limit: Level, window: Span) -> Bool {
+  @first_minute <= minute_of(window.start) <= minute_of(window.end - 1us)
+    and minute_of(window.end - 1us) < @first_minute + @by_minute.size
+    and limit == @during(window)
 }
 
 // The periods of this length that were fetched along with the minute before and the minute after.

@@ -133,13 +133,7 @@ pub fn Run.windows(self, band: Span, terms: Terms) -> List<Window> {
       and window.span.end <= result[result.size - 1].span.end
   }
 
-  claim every first in 0..@samples.size {
-    every count in 1..=@samples.size - first {
-      if @make_window(first, count, terms) and @span_of(first, count).overlaps(band) {
-        any window in result { @is_window_at(window, first, count, window.span) }
-      }
-    }
-  }
+  claim @has_all_among(result, band, terms)
 
   (length, most_lost) = (terms.length.ms(), terms.most_lost().ms())
   prove length * 1000 == terms.length.micros()
@@ -205,6 +199,18 @@ pub fn Run.windows(self, band: Span, terms: Terms) -> List<Window> {
   }
 
   windows
+}
+
+// Whether each of the run's ordinary windows that overlaps the band is among these.
+pub spec fn Run.has_all_among(self, windows: [Window], band: Span, terms: Terms) -> Bool {
+  opaque
+  every first in 0..@samples.size {
+    every count in 1..=@samples.size - first {
+      if @make_window(first, count, terms) and @span_of(first, count).overlaps(band) {
+        any window in windows { @is_window_at(window, first, count, window.span) }
+      }
+    }
+  }
 }
 
 // Whether the ordinary window from a sample is among these, if there is one.
@@ -445,12 +451,14 @@ spec fn Run.take_exactly(self, first: Int, count: Int, length: Int) -> Bool {
 
 // Whether they take exactly an ordinary window's length, and lost little enough of it.
 pub spec fn Run.make_window(self, first: Int, count: Int, terms: Terms) -> Bool {
+  opaque
   terms.length.micros() % 1000 == 0
     and @take_exactly(first, count, terms.length.micros() / 1000)
     and terms.allows(@lost_in(@span_of(first, count)))
 }
 
 pub spec fn Run.has_window(self, window: Window, terms: Terms) -> Bool {
+  opaque
   any first in 0..@samples.size {
     any count in 1..=@samples.size - first {
       @make_window(first, count, terms) and @is_window_at(window, first, count, window.span)
@@ -462,6 +470,7 @@ pub spec fn Run.has_window(self, window: Window, terms: Terms) -> Bool {
 // level, which is neither below the quietest of them nor above the loudest. Its lost time is that
 // of the breaks that overlap `extent`, and its least level takes that as silence.
 pub spec fn Run.is_window_at(self, window: Window, first: Int, count: Int, extent: Span) -> Bool {
+  opaque
   0 <= first < first + count <= @samples.size
     and window.span == @span_of(first, count)
     and window.meter_start == @starts[first]

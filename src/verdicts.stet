@@ -191,6 +191,11 @@ pub spec fn follows_from(verdict: Verdict, evidence: Evidence, allowance: LossAl
     }
 }
 
+// Whether a moment of the band is in some window, and not in one of its breaks.
+pub spec fn Evidence.has_measured(self, moment: Moment) -> Bool {
+  @band.has(moment) and covers(@measured, moment)
+}
+
 spec fn Evidence.has_no_gap(self) -> Bool {
   every moment: Moment {
     if @band.has(moment) { @can_judge(moment) }
