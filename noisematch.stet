@@ -576,9 +576,9 @@ fn MeterLog.add_run<E>(
   }
 
   ordinary = run.windows(inquiry.band, @terms)
+  proof has_run_once_it_has_windows(self, run, ordinary, inquiry.evidence())
 
   // A slow meter's run can last for a whole period, with too few samples for an ordinary window.
-  proof has_run_once_it_has_windows(self, run, ordinary, inquiry.evidence())
   if ordinary.is_empty() and run.span().length() < @terms.length { return }
 
   var needed = reach_for_periods(run.span().within(inquiry.band), @terms.length)
@@ -595,13 +595,6 @@ fn MeterLog.add_run<E>(
     if period.overlaps(run.span().within(inquiry.band)) { needed.contains(period) }
   }
 
-  prove every period: Span {
-    if is_period(period, @terms.length, address, limit_at)
-        and period.overlaps(run.span().within(inquiry.band)) {
-      periods.has(period)
-    }
-  }
-
   @add_run_within(run, ordinary, periods, limits, needed, edit inquiry)
   proof still_agrees(
     (old inquiry).evidence(),
@@ -612,11 +605,6 @@ fn MeterLog.add_run<E>(
     @terms.length,
     limit_at,
   )
-  prove every period: Span {
-    if period.overlaps(inquiry.band) and run.gives_window_for(period, @terms) {
-      period.overlaps(run.span().within(inquiry.band))
-    }
-  }
 }
 
 // Adds a run's ordinary windows and those for its periods, with limits that were `fetched` for
@@ -656,19 +644,12 @@ fn MeterLog.add_run_within(
   }
 
   extra = @add_periods(run, periods, edit inquiry)
-  spec noted = inquiry.evidence()
 
   // Each kind of window is the log's for a reason of its own, so they're shown apart.
   prove every window in ordinary { @is_window_of(run, window, inquiry.judged) }
-  spec given = ordinary
   var windows = ordinary
   windows += extra
-  prove every window in given { windows.has(window) }
-  prove every window in extra { windows.has(window) }
-  prove every window in windows { given.has(window) or extra.has(window) }
   @add_windows(run, windows, limits, edit inquiry)
-  proof additions_add_up(self, (old inquiry).evidence(), noted, inquiry.evidence())
-  proof has_run_once_it_has_windows(self, run, given, inquiry.evidence())
 }
 
 // Whether these are all the periods that the evidence has gained, and it has judged no others.
@@ -821,10 +802,6 @@ fn MeterLog.add_windows(
     every moment: Moment {
       if window.span.has(moment) and run.has_sample_at(moment) { @measures(moment, inquiry.judged) }
     }
-  }
-
-  prove every moment: Moment {
-    if inquiry.band.has(moment) and covers(measured, moment) { @measures(moment, inquiry.judged) }
   }
 
   inquiry.add_measured(measured)

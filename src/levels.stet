@@ -162,11 +162,6 @@ proof fn spread_no_further(part: Int, whole: Int, count: Int, interval: Int, tim
   require 0 <= part <= whole, count >= 1, interval >= 1, count * interval <= time
 
   claim part * interval / time <= whole / count
-
-  spec least = part * interval / time
-  prove least >= 0 and least * time <= part * interval
-  prove least * count * interval <= least * time
-  prove least * count <= part
 }
 
 proof fn mean_is_within(samples: [Level], mean: Int) {

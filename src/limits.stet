@@ -157,8 +157,6 @@ pub fn Limits.periods(self, length: Duration) -> List<Span> {
   minutes = length / 1m
   var found = List<Span>()
   for first in 1..@by_minute.size - minutes {
-    invariant every period in found { @shows_period(period, length) }
-
     (limit, end) = (@by_minute[first], first + minutes)
     if @by_minute[first - 1] > limit
         and @by_minute[end] > limit

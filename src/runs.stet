@@ -136,7 +136,6 @@ pub fn Run.windows(self, band: Span, terms: Terms) -> List<Window> {
   claim @has_all_among(result, band, terms)
 
   (length, most_lost) = (terms.length.ms(), terms.most_lost().ms())
-  prove length * 1000 == terms.length.micros()
   prove every lost in 0..=Int.max_value() / 1000 { (lost <= most_lost) == terms.allows(lost) }
   (from, to) = @find_firsts(band, length)
 
@@ -164,7 +163,6 @@ pub fn Run.windows(self, band: Span, terms: Terms) -> List<Window> {
     }
 
     prove end > first
-    spec before = windows
     count = end - first
     prove every other in 1..=@samples.size - first {
       if @take_exactly(first, other, length) { other == count }
@@ -178,14 +176,10 @@ pub fn Run.windows(self, band: Span, terms: Terms) -> List<Window> {
       if lost <= most_lost {
         window = @window_of(first, count, total, lost, windows.last())
         prove @is_window_at(window, first, count, window.span)
-        prove @has_window(window, terms) and window.span.overlaps(band)
         windows.push(window)
-        prove windows.has(window)
       }
     }
 
-    prove @has_any_from(first, windows, terms)
-    prove every window in before { windows.has(window) }
     total -= energy_of(@samples[first])
   }
 
@@ -248,8 +242,6 @@ fn Run.find_firsts(self, band: Span, length: Int) -> (Int, Int) {
   reached = @count_ended_by(band.start)
   needed = Int(@raw_end_of(reached))
   from = @starts.partition_point(start => needed - Int(start) > length)
-  prove every at in 0..@samples.size { (at < from) == (needed - Int(@starts[at]) > length) }
-  prove every at in 0..@samples.size { (at < reached) == (Int(@starts[at]) + @interval < needed) }
   (from, max(from, @count_started_before(band.end)))
 }
 
@@ -272,20 +264,15 @@ pub fn Run.window_for(self, period: Span, terms: Terms) -> Window? {
   before = if @start_of(first) == period.start { first } else { first - 1 }
   after = if @end_of(end - 1) == period.end { end - 1 } else { end }
   lost = @lost_between(before, after)
-  proof samples_are_in_order(self, first, end - 1)
   proof samples_are_in_order(self, max(after - 1, 0), after)
   proof samples_are_in_order(self, before, min(before + 1, @samples.size - 1))
-  prove @reaches(period, before, after)
   proof breaks_add_up(self, period, before, after)
   if lost > terms.most_lost().ms() { return none }
 
   count = end - first
   prove @are_inside(first, count, period)
   prove period.contains(@span_of(first, 1))
-  prove @gives_window_for(period, terms)
-  window = @window_of(first, count, @samples[first..end].sum(sample => energy_of(sample)), lost)
-  prove @is_window_at(window, first, count, period)
-  window
+  @window_of(first, count, @samples[first..end].sum(sample => energy_of(sample)), lost)
 }
 
 // What some of this run's windows cover, without the breaks in them. It only holds for the band.
@@ -523,9 +510,6 @@ proof fn samples_are_in_order(run: Run, earlier: Int, later: Int) {
   // Their raw times are in order, and correction keeps them so.
   corrected_times_increase(run.clock, run.starts[earlier], run.raw_end_of(earlier))
   corrected_times_increase(run.clock, run.starts[later], run.raw_end_of(later))
-  if run.raw_end_of(earlier) < run.starts[later] {
-    corrected_times_increase(run.clock, run.raw_end_of(earlier), run.starts[later])
-  }
 }
 
 proof fn samples_take_their_time(run: Run, first: Int, last: Int) {
@@ -555,7 +539,6 @@ proof fn spans_are_inside(run: Run, first: Int) {
     run.span().contains(span) and span.start < span.end
   } by {
     samples_are_in_order(run, 0, first)
-    samples_are_in_order(run, first, first + count - 1)
     samples_are_in_order(run, first + count - 1, run.samples.size - 1)
   }
 }
@@ -566,7 +549,6 @@ proof fn is_sample_or_break(run: Run, moment: Moment) {
   claim run.is_in_break(moment) != run.has_sample_at(moment)
 
   spec next = run.count_ended_by(moment)
-  prove next < run.samples.size
   prove every at in next..run.samples.size { run.start_of(next) <= run.start_of(at) } by {
     samples_are_in_order(run, next, at)
   }
@@ -575,6 +557,7 @@ proof fn is_sample_or_break(run: Run, moment: Moment) {
     samples_are_in_order(run, at + 1, next)
   }
 
+  // The moment is in the first sample that ends after it, or else in the break before that one.
   if run.start_of(next) <= moment {
     prove run.span_of(next, 1).has(moment)
   } else {
@@ -590,6 +573,9 @@ proof fn windows_are_in_order(run: Run, earlier: Window, later: Window, terms: T
   claim run.span().contains(later.span)
 
   spec length = terms.length.micros() / 1000
+
+  // Each starts and ends at the corrected times of its first sample, and of a window's length
+  // later.
   window_is_timed(run, earlier, terms)
   window_is_timed(run, later, terms)
   if earlier.meter_start < later.meter_start {
@@ -627,7 +613,6 @@ proof fn breaks_inside_add_up(run: Run, first: Int, count: Int) {
   claim run.lost_in(run.span_of(first, count)) == run.lost_between(first, first + count - 1)
 
   spec last = first + count - 1
-  samples_are_in_order(run, first, last)
   if first < last {
     samples_are_in_order(run, first, first + 1)
     samples_are_in_order(run, last - 1, last)
@@ -676,7 +661,6 @@ proof fn spans_are_in_order(runs: [Run], earlier: Int, later: Int) {
 
   (first, second) = (runs[earlier], runs[later])
   if earlier < later {
-    samples_are_in_order(first, 0, first.samples.size - 1)
     samples_are_in_order(second, 0, second.samples.size - 1)
     if first.raw_end() < second.starts[0] {
       // Correction keeps the order across the gap between them too.

@@ -74,7 +74,6 @@ pub fn gaps_in(whole: Span, spans: [Span]) -> List<Span> {
   var gaps = List<Span>(), reached = whole.start
   for at, span in sorted {
     invariant reached >= whole.start and every done in sorted[..at] { done.end <= reached }
-    invariant every gap in gaps { whole.start <= gap.start < gap.end <= whole.end }
     invariant every gap in gaps {
       every other in sorted { other.end <= gap.start or gap.end <= other.start }
     }
