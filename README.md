@@ -16,23 +16,31 @@ fn main() {
   heard = time.parse("2026-11-06T23:15:00Z") else panic("that's a time")
   complaint = Complaint { address: "12 Mill Lane, Otley", time: heard, tolerance: 10m }
 
-  // 5m is the time that the limit is averaged over, as in LAeq,5min.
-  match noisematch.check(grants.readable("logs"), complaint, 5m, limit_at) {
-    :matched(found) => Console.print("{found.excess()} dB over, {found.window.span}")
-    :near_miss(closest) => Console.print("{-closest.excess()} dB under at the closest")
+  // 5m is the time that the limit is averaged over, as in LAeq,5min. The allowance lets 1% of a
+  // window, or of the complaint's band, go unmeasured. Leave it out to allow nothing.
+  match noisematch.check(grants.readable("logs"), complaint, 5m, limit_at, allowance: 1) {
+    :matched(found) => {
+      window = found.window
+      Console.print("{found.excess()} dB over, {window.span}")
+      Console.print("{window.level} dB, at least {window.least_level} with {window.lost} lost")
+    }
+    :near_miss(closest, skipped) => {
+      Console.print("{-closest.excess()} dB under at the closest")
+      for span in skipped { Console.print("not measured: {span}") }
+    }
     :no_coverage(_, _, false) => Console.print("no log names this address")
     :no_coverage(gaps, _, true) => Console.print("not measured: {gaps}")
   }
 }
 ```
 
-The *tolerance band* is the complaint's time, give or take its tolerance. A *window* starts at every sample, and has to have no sample missing.
+The *tolerance band* is the complaint's time, give or take its tolerance. A *window* starts at every sample. Unless you give a loss allowance (see below), it has to have no sample missing.
 
 | Verdict | What it means |
 |-|-|
 | `:matched(finding)` | A window overlaps the band and is above its limit. The finding is the one furthest above. |
-| `:near_miss(finding)` | Windows cover all of the band, each period in it has its own (see below), and none is above its limit. The finding is the closest, which may be well below. |
-| `:no_coverage(gaps, closest, is_address_named)` | No window is above its limit, but none covers these parts of the band, or they are in a period that has no window of its own. `closest` is the closest window that overlaps the band, if there is any. `is_address_named` says whether any log in the folder names the complaint's address, whatever its dates. |
+| `:near_miss(finding, skipped)` | Windows cover all of the band, each period in it has its own (see below), and none is above its limit or doubtful. The finding is the closest, which may be well below. `skipped` has the parts of the band that went unmeasured, within the allowance. |
+| `:no_coverage(gaps, closest, is_address_named)` | No window is above its limit, but these parts of the band are covered by no window or by a doubtful one, are in a period that has no window of its own, or were skipped. `closest` is the closest window that overlaps the band, if there is any. `is_address_named` says whether any log in the folder names the complaint's address, whatever its dates. |
 
 If no log names the address, one may have been overlooked. Before closing the case, look for:
 - a different spelling, such as `12 Mill Lane` for `12 Mill Lane, Otley`
@@ -40,12 +48,12 @@ If no log names the address, one may have been overlooked. Before closing the ca
 - logs behind a link to a folder, which isn't followed
 - two logs pasted into one file, where only the first one's addresses are read
 
-A finding has the log's `file`, its meter's `drift_per_day`, the `limit`, and the `window`, with its `level`, its corrected `span` and the `meter_start` to look for in the log.
+A finding has the log's `file`, its meter's `drift_per_day`, the `limit`, and the `window`, with its `level`, its `least_level`, the time that it `lost`, its corrected `span` and the `meter_start` to look for in the log.
 
 The lookup is asked for the limit at the start of each minute that a window touches. If the limit changes during a window, the highest applies.
 
 A limit for the whole night, such as LAeq,8h from 23:00 to 07:00, gets a window of its own. A *period* is a stretch that has one limit for exactly the window's length, with a higher limit in the minute before and the minute after.
-- If a log has no sample missing in a period, its samples that lie wholly inside make one more window, which is held to the period's limit. It may be a little short.
+- If a log lasts through a period, and lost no more there than the allowance, its samples that lie wholly inside make one more window, which is held to the period's limit. It may be a little short.
 - If no log gives that window, the part of the band inside the period is a gap, whatever other windows cover it. Any of them that is above its own limit still matches.
 - A night of any other length, as when the clocks change, has only ordinary windows. So a seven-hour night with an eight-hour window is held to the day's limit.
 
@@ -54,6 +62,27 @@ To find periods, the lookup is also asked about minutes up to a window's length 
 `check_all` takes a list of complaints and reads each log only once. 600 complaints against a month of one-second samples take under a second with five-minute windows, and about ten with windows of a day. demo/main.stet is a small case tool that uses it, and runs from this folder.
 
 Both calls fail with the lookup's own failure, an `io.Error`, or a `BadLog` that gives the file, the line and the problem.
+
+## Lost samples
+Meters drop samples, and officers blank out a passing siren. To judge a complaint in spite of that, give `check` or `check_all` an `allowance`, which is a whole percentage from 0 to 10. It's 0 if you leave it out.
+
+A *break* is the time between two neighboring usable samples of a log, whether the levels there are blank or the rows are absent. A window may lose the allowance's share of its length in breaks, so at 1%, a five-minute window may lose three seconds. A period's window counts every break that overlaps the period, in full.
+
+| A finding's | What it means |
+|-|-|
+| `window.level` | The level of the samples that the window has. |
+| `window.lost` | The total of its breaks, on the meter's clock. |
+| `window.least_level` | Its level if the lost time was silent, and never below 0 dB. With nothing lost, it's the level. |
+| `excess()` | The least level minus the limit. A window is only *above its limit* if this is above zero, so lost time never helps to blame anyone. |
+
+- A window is *doubtful* if its level is over the limit, but its least level isn't. The part of the band that it overlaps is a gap, whatever other windows cover it. Another window can still match.
+- A moment is *skipped* if windows cover it, but it's in a break in every one of them. So a second meter can fill in for the first. A near miss may skip the allowance's share of the band, and lists those spans in order. With any more, it's no coverage.
+
+There are two limits:
+- **A near miss may have skipped a short loud noise.** Compare `skipped` with what the complaint describes, above all if someone blanked those levels.
+- **No ordinary window spans the break where a meter resumed off its beat,** such as half a second late with one-second samples, since no sample would end where the window does. That break is a gap, however short, unless a period's window or another log covers it, or a second break in the same window puts the meter back on its beat.
+
+A month with one sample in a hundred lost takes little longer than a whole one.
 
 ## The logs
 Every .csv file in the folder or below it, unless it's hidden, has to be a log of one deployment, in UTF-8:
@@ -84,11 +113,15 @@ The proofs start from the list of files and from what was parsed out of them, an
 - No time is corrected by a clock that gained or lost more than the allowance above. Marks within it are accepted, if they're in order and the clock ran at between half speed and double.
 - Every entry in the folder's listing that is named like a log is read, even a link, unless it's hidden or a folder. If reading one fails, or finds a fault in it, so does the call.
 - A log is used for just the complaints at its addresses whose bands overlap its deployment. Each of its samples that has a level and lies between the marks is kept at its own time, and none is made up.
-- An ordinary window is as long as you asked, on the meter's clock. A period's window has just the samples that lie wholly inside it, from a log with none missing there. There are no other windows.
-- A window's level is that of its samples' mean energy, and is never below the quietest of them or above the loudest.
+- An ordinary window runs from the start of one sample to the end of one, and is as long as you asked, on the meter's clock. A period's window has just the samples that lie wholly inside it, from a log that lasts through it. There are no other windows.
+- A window's lost time is the total of the breaks inside it, or of those that overlap its period, and is within the allowance. A log is only split where a break is too long for any window.
+- A window's level is that of its samples' mean energy, and is never below the quietest of them or above the loudest. Its least level is that of the same energy, spread over the lost time as well.
+- Whatever samples had been taken in a window's lost time, their level together with the rest would be at least its least level. That the complaint would then still match is only tested.
 - A window's limit is the highest that the lookup gives for that complaint's address, over the minutes that the window touches.
-- A complaint matches if, and only if, a window in those logs overlaps its band and is above its limit. The finding in any verdict is such a log's window, and no other in the band has a greater excess. Of those in that log that tie with it, none starts earlier, or starts with it and is shorter.
-- A near miss needs those windows to cover all of the band, and every period in the band to have a window from some log. The gaps of no coverage are exactly what the windows leave out, and the band's part of any period that has none.
+- A complaint matches if, and only if, a window in those logs overlaps its band and is above its limit. The finding in any verdict is such a log's window, and no other in the band has a greater excess. Of those in that log that tie with it, none starts earlier, starts with it and is shorter, or has its span and lost less.
+- Otherwise it's a near miss if, and only if, those windows cover all of the band, none is doubtful, every period in the band has a window from some log, and the skipped time is within the allowance.
+- A near miss lists exactly what it skipped, in order, with spans that touch joined. That takes in every moment of its band at which no log has a sample, and is never more than the allowance.
+- The gaps of no coverage are exactly what the windows leave out, the band's part of any doubtful window and of any period that has no window, and the skipped time.
 - No coverage says that the address is named if, and only if, the header of a log that was listed has it.
 - The package only reads files. The compiler checks that, and that the lookup changes nothing.
 
@@ -100,12 +133,13 @@ The proofs are about calls that give a verdict, and don't rule out a failure or 
 - Walking the folder, and which names are hidden.
 - Turning a file into rows, a header and samples, and whether two addresses are the same.
 - The table of each level's energy, and so that a level is the textbook Leq to the nearest 0.01 dB.
+- That a match is still a match once a log's lost samples are filled in, whatever their levels.
 - That a tie between logs goes to the first file by name, and a finding's drift per day.
 - The line and the message of a failure, such as how much a clock gained.
 - Limits and verdicts with a lookup that reads a file.
 
-The tests compare whole verdicts with a plain model on generated logs, with shared meters and limits that rise and fall and make periods. They also check that a failing disk gives a failure and never a different verdict.
+The tests compare whole verdicts with a plain model on generated logs, with shared meters, lost samples, meters that go off their beat, and limits that rise and fall and make periods. They also check that a failing disk gives a failure and never a different verdict.
 
-That a tolerance isn't negative, and that a window's length is above zero, is checked at run time, with a panic. For numbers from outside, use `Tolerance.of` and `WindowLength.of`.
+That a tolerance isn't negative, that a window's length is above zero, and that an allowance is from 0 to 10, is checked at run time, with a panic. For numbers from outside, use `Tolerance.of`, `WindowLength.of` and `LossAllowance.of`.
 
 NOTES.md has the rules in full.

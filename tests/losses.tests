@@ -50,7 +50,8 @@ fn verdict_on(
 
 fn summary(finding: Finding) -> Text {
   window = finding.window
-  "{window.meter_start.text()[11..]}: {window.level}, at least {window.least_level}, {window.lost} lost"
+  start = window.meter_start.text()
+  "{start[11..]}: {window.level}, at least {window.least_level}, {window.lost} lost"
 }
 
 fn write_without_whole_hours(level: Str) {
