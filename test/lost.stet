@@ -34,22 +34,16 @@ fn complaint_at(since_deployment: Duration, tolerance: Duration) -> Complaint {
   Complaint { address: "12 Mill Lane", time: deployed + since_deployment, tolerance }
 }
 
-// The least of three times, since the machine may be busy.
 fn time_taken(
   folder: Path,
   complaints: [Complaint],
   window: WindowLength,
   matches: Int,
 ) -> Duration {
-  var least = 24h
-  for _ in 0..3 {
-    started = Clock.monotonic()
-    verdicts = noisematch.check_all(grants.readable(folder), complaints, window, limit_at, 1)
-    least = min(least, Clock.monotonic() - started)
-    expect_all_judged(verdicts, matches)
-  }
-
-  least
+  started = Clock.monotonic()
+  verdicts = noisematch.check_all(grants.readable(folder), complaints, window, limit_at, 1)
+  expect_all_judged(verdicts, matches)
+  Clock.monotonic() - started
 }
 
 fn expect_all_judged(verdicts: [Verdict], matches: Int) {
@@ -59,8 +53,13 @@ fn expect_all_judged(verdicts: [Verdict], matches: Int) {
 }
 
 fn compare(path: Path, name: Str, complaints: [Complaint], window: WindowLength, matches: Int) {
-  whole = time_taken("{path}/whole", complaints, window, matches)
-  lossy = time_taken("{path}/lossy", complaints, window, matches)
+  // The logs take turns, and each keeps its best of three, since the machine may be busy.
+  var whole = 24h, lossy = 24h
+  for _ in 0..3 {
+    whole = min(whole, time_taken("{path}/whole", complaints, window, matches))
+    lossy = min(lossy, time_taken("{path}/lossy", complaints, window, matches))
+  }
+
   Console.print("{name}: {whole} whole, {lossy} with losses")
   if lossy > whole * 2 { panic("{name} took over twice as long with losses") }
 }
