@@ -15,6 +15,8 @@ None.
 9. A window is never held to a lower limit than one that applied during it.
 10. Lost time never helps to blame anyone. A match would still be a match, whatever the noise was while samples were lost.
 11. With no loss allowance, or 0, no window has lost time, and nothing is doubtful or skipped.
+12. A complaint that gets a verdict when it's checked alone gets that same verdict when carrying on through a list.
+13. No verdict uses a sample from a log that was set aside.
 
 ## Other rules
 - A sync mark is a pair: the meter's reading, and the true time that was noted beside it. Where SPEC.md says that a corrected time equals "the raw time" at a mark, it means that noted time.
@@ -39,8 +41,11 @@ None.
 - A window never spans two logs, but several logs for one address can cover a band between them. If their meters disagree, an exceedance on either is a match.
 - Of windows that are equally far above or below their limits, the one in the first file by name is reported, then the earliest, then the shorter, and then the one with less lost time.
 - Samples have to be in order and not overlap, so a log whose clock was put back is refused.
-- A damaged log fails the call if it might bear on a complaint: always if its addresses can't be read, for its addresses if its interval or marks are bad or missing, and for its addresses and dates if a sample is bad or the window doesn't fit its interval. In `check_all`, that fails the whole list.
+- A damaged log fails the call if it might bear on a complaint: always if its addresses can't be read, for its addresses if its interval or marks are bad or missing, and for its addresses and dates if a sample is bad or the window doesn't fit its interval. In `check_all`, that fails the whole list, at the first such log by name.
+- When carrying on, each log that would fail `check_all` for that list with a `BadLog` is *set aside* whole, and is listed once, in order of file name, with that line and problem. Other damage isn't listed. A failure of the disk or of the lookup still fails the call, even if it's the lookup for a complaint that would be held.
+- A complaint is *held* if a log that was set aside might bear on it, as above, and the other logs give no match. It waits for just those logs, in order of file name. By rule 6, it can't be a near miss or no coverage, however well the other logs cover its band. So a file whose addresses can't be read, such as a stray spreadsheet, holds every complaint that doesn't match.
+- A match stands whatever was set aside, and its finding is the worst in the other logs. A log that was set aside still names its addresses, if they could be read.
 - A last level with no line ending is a bad sample if it could have been cut off: it has fewer decimal places than a level above it, or it's a whole number up to 20, or it's the only level and has fewer than two places. A cut that this misses can only be in a log whose levels vary in their places, and lowers one level by less than 1 dB. A log that is cut between rows just has no coverage from there on.
-- A log that changes while it's being read gives the verdict of one whole version of it, or fails the call. The failure is an `io.Error` whose reason is `:changed`, or a `BadLog` if the mixture didn't parse, and the call can be tried again.
+- A log that changes while it's being read gives the verdict of one whole version of it, or fails the call. The failure is an `io.Error` whose reason is `:changed`, or a `BadLog` if the mixture didn't parse, and the call can be tried again. When carrying on, that `BadLog` sets the log aside like any other.
 - An address that no log names has no coverage, and isn't a failure. No coverage always says whether any log in the folder names the complaint's address, whatever that log's dates.
 - A log that is a link is read. One that leads nowhere, or out of the folder, fails the call. A link to a folder isn't followed.
