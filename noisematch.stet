@@ -11,6 +11,7 @@ import ./src/levels
 import ./src/limits { Limits, is_limit_for, is_period, reach_for_periods }
 import ./src/losses { Terms }
 import ./src/problems
+import ./src/reports { Damage }
 import ./src/rows { Rows }
 import ./src/runs
 import ./src/samples { read_runs }
@@ -156,6 +157,10 @@ pub fn check_all<E>(
     }
   }
 
+  claim if succeeds {
+    every read_log returned found { found.damage is none }
+  }
+
   claim never uses files except [files.read]
 
   terms = Terms { length: window, allowance }
@@ -185,6 +190,7 @@ pub fn check_all<E>(
     }
 
     reading = read_log(folder, file, complaints, terms)
+    if reading.damage is some(damage) { fail damage.fault }
     named.extend(reading.named)
     log = reading.log else continue
     spec before = inquiries
@@ -341,12 +347,19 @@ type MeterLog {
 
 type Reading {
   named: List<Int>,  // the positions of the complaints at the log's addresses, whatever their dates
-  log: MeterLog?,    // none if it bears on no complaint, and then its samples weren't read
+  log: MeterLog?,    // none if it's damaged, or if it bears on no complaint and so wasn't read
+  damage: Damage? = none,
 }
 
+fn Reading.damaged(take fault: BadLog, take named: List<Int>, concerns: [Int]) -> Reading {
+  Reading { named, log: none, damage: Damage { fault, concerns: Set.of(concerns) } }
+}
+
+// Only the disk makes this fail. The further it gets before it finds a fault in the log, the fewer
+// complaints that fault might bear on.
 fn read_log(folder: grants.Readable, file: Str, complaints: [Complaint], terms: Terms) -> Reading {
   claim if succeeds {
-    any Header.read returned header {
+    every Header.read returned header {
       every at, complaint in complaints {
         result.named.has(at) == header.has_address(complaint.address)
       }
@@ -354,7 +367,7 @@ fn read_log(folder: grants.Readable, file: Str, complaints: [Complaint], terms: 
   }
 
   // A log bears on just the complaints at its addresses whose bands overlap its deployment.
-  claim if succeeds {
+  claim if succeeds and result.damage is none {
     any Header.read returned header {
       every at, complaint in complaints {
         (result.log is some(log) and log.concerns.has(at))
@@ -368,10 +381,11 @@ fn read_log(folder: grants.Readable, file: Str, complaints: [Complaint], terms: 
   // It's the named file that is read, and a fault that is found in it is never passed over.
   claim before Rows.new(_, name) { name == file }
   claim if succeeds {
-    Header.read never failed
-      and Header.settings never failed
-      and Header.check_fit never failed
-      and read_runs never failed
+    (result.damage is none)
+      == (Header.read never failed
+        and Header.settings never failed
+        and Header.check_fit never failed
+        and read_runs never failed)
   }
 
   // Its samples are read with its own header's settings, and all of its runs are kept.
@@ -390,7 +404,10 @@ fn read_log(folder: grants.Readable, file: Str, complaints: [Complaint], terms: 
   }
 
   var rows = Rows.new(folder, file)
-  header = Header.read(edit rows)
+  header = Header.read(edit rows) catch BadLog(fault) {
+    return Reading.damaged(fault, named: [], concerns: List.filled_by(complaints.size, at => at))
+  }
+
   var named = List<Int>()
   for at, complaint in complaints {
     invariant every i in named { 0 <= i < at and header.has_address(complaints[i].address) }
@@ -403,7 +420,7 @@ fn read_log(folder: grants.Readable, file: Str, complaints: [Complaint], terms: 
 
   if named.is_empty() { return Reading { named, log: none } }
 
-  settings = header.settings()
+  settings = header.settings() catch fault { return Reading.damaged(fault, named, concerns: named) }
   on_site = Span { start: settings.clock.deployed.actual, end: settings.clock.collected.actual }
   concerns = named.filter(at => on_site.overlaps(complaints[at].band()))
 
@@ -414,9 +431,14 @@ fn read_log(folder: grants.Readable, file: Str, complaints: [Complaint], terms: 
 
   if concerns.is_empty() { return Reading { named, log: none } }
 
-  header.check_fit(terms.length)
-  log = MeterLog { file, concerns, terms, runs: read_runs(edit rows, settings, terms) }
-  Reading { named, log }
+  all_runs = {
+    header.check_fit(terms.length)
+    read_runs(edit rows, settings, terms)
+  } catch BadLog(fault) {
+    return Reading.damaged(fault, named, concerns)
+  }
+
+  Reading { named, log: MeterLog { file, concerns, terms, runs: all_runs } }
 }
 
 spec fn was_on_site(clock: drift.Correction, band: Span) -> Bool {

@@ -233,6 +233,41 @@ test "one damaged log fails a whole list, even after a match" {
   }
 }
 
+test "a list fails at its first damaged log, whatever would have failed after it" {
+  Fs.write_file("a.csv", mill_lane.replace("40.0", "loud"))
+  Fs.write_file("b.csv", "site,officer\n")
+  Fs.write_file("c.csv", mill_lane)
+  file_details.make_symlink("gone.txt", "d.csv")
+  expect check_all(grants.fake_folder().readable, [complaint_at("23:12")], 5m, (address, _) => {
+    fail NotZoned { address }
+  }) fails BadLog { file: "a.csv", line: 10, .. }
+}
+
+test "the further a log is read before its fault, the fewer complaints it might bear on" {
+  complaints = [
+    complaint_at("23:12"),
+    Complaint { ..complaint_at("23:12"), time: utc("2026-12-01 00:00:00") },
+    complaint_at("23:12", address: "3 Kiln Row"),
+  ]
+
+  faults: List<(Str, Str, List<Int>, List<Int>)> = [
+    ("time,level", "time,Leq", [], [0, 1, 2]),
+    ("time,level", "mic,1/2\" free field\ntime,level", [], [0, 1, 2]),
+    ("interval,5m", "interval,often", [0, 1], [0, 1]),
+    ("23:20:00,2026", "22:20:00,2026", [0, 1], [0, 1]),
+    ("interval,5m", "interval,2m", [0, 1], [0]),
+    ("40.0", "loud", [0, 1], [0]),
+  ]
+
+  for (good, bad, named, concerns) in faults {
+    Fs.write_file("mill.csv", mill_lane.replace(good, bad))
+    terms = Terms { length: 5m, allowance: 0 }
+    reading = read_log(grants.fake_folder().readable, "mill.csv", complaints, terms)
+    expect reading.log is none and reading.named == named
+    expect reading.damage is some(damage) and damage.concerns.keys() == concerns
+  }
+}
+
 test "a failing disk never changes a verdict, and nothing is written to it" {
   Fs.write_file("a-quiet.csv", mill_lane.replace("58.2", "40.0"))
   Fs.write_file("b-loud.csv", mill_lane)
