@@ -11,7 +11,7 @@ import ./src/levels
 import ./src/limits { Limits, is_limit_for, is_period, reach_for_periods }
 import ./src/losses { Terms }
 import ./src/problems
-import ./src/reports { Damage }
+import ./src/reports { Damage, report_on }
 import ./src/rows { Rows }
 import ./src/runs
 import ./src/samples { read_runs }
@@ -27,6 +27,8 @@ pub type Finding = verdicts.Finding
 pub type Verdict = verdicts.Verdict
 pub type BadLog = problems.BadLog
 pub type Problem = problems.Problem
+pub type Report = reports.Report
+pub type Entry = reports.Entry
 
 pub type Tolerance = Duration where it >= 0s
 
@@ -164,8 +166,41 @@ pub fn check_all<E>(
   claim never uses files except [files.read]
 
   terms = Terms { length: window, allowance }
+  (verdicts, damaged) = judge(folder, complaints, terms, limit_at, carries_on: false)
+  if damaged.first() is some(damage) { fail damage.fault }
+  verdicts
+}
+
+// Checks a list as `check_all` does, but sets aside each log that would fail it with a `BadLog`,
+// and judges the complaints from the others. A failure of the disk or the lookup still fails it.
+//
+// A complaint that such a log might bear on can still match. Otherwise it's held, since that log
+// may have the noise.
+pub fn check_all_carrying_on<E>(
+  folder: grants.Readable,
+  complaints: [Complaint],
+  window: WindowLength,
+  limit_at: readonly fn(Str, Moment) -> Level fails E,
+  allowance: LossAllowance = 0,
+) -> Report fails E | io.Error uses files.read {
+  claim never uses files except [files.read]
+
+  terms = Terms { length: window, allowance }
+  (verdicts, damaged) = judge(folder, complaints, terms, limit_at, carries_on: true)
+  report_on(verdicts, damaged)
+}
+
+// Gives each complaint a verdict from the good logs alone, and lists the damaged ones by name.
+// Unless it `carries_on`, it stops at the first of those, so that no later failure can hide it.
+fn judge<E>(
+  folder: grants.Readable,
+  complaints: [Complaint],
+  terms: Terms,
+  limit_at: readonly fn(Str, Moment) -> Level fails E,
+  carries_on: Bool,
+) -> (List<Verdict>, List<Damage>) fails E | io.Error {
   var inquiries = complaints.map(complaint => Inquiry.new(complaint.band()))
-  var named = Set<Int>()
+  var named = Set<Int>(), damaged = List<Damage>()
   files = list_logs(folder)
   for listed, file in files {
     invariant read_log never failed
@@ -178,20 +213,24 @@ pub fn check_all<E>(
     invariant every at, inquiry in inquiries {
       inquiry.band == complaints[at].band()
         and are_the_windows_read(inquiry.evidence(), at)
-        and agrees_with_lookup(inquiry.evidence(), complaints[at].address, window, limit_at)
+        and agrees_with_lookup(inquiry.evidence(), complaints[at].address, terms.length, limit_at)
     }
 
     invariant every at, inquiry in inquiries {
       every period: Span {
-        if is_period(period, window, complaints[at].address, limit_at) {
+        if is_period(period, terms.length, complaints[at].address, limit_at) {
           was_period_read(period, inquiry.evidence(), at)
         }
       }
     }
 
     reading = read_log(folder, file, complaints, terms)
-    if reading.damage is some(damage) { fail damage.fault }
     named.extend(reading.named)
+    if reading.damage is some(damage) {
+      damaged.push(damage)
+      if not carries_on { return ([], damaged) }
+    }
+
     log = reading.log else continue
     spec before = inquiries
     log.add_to_each(edit inquiries, complaints, limit_at)
@@ -221,7 +260,9 @@ pub fn check_all<E>(
     }
   }
 
-  List.filled_by(inquiries.size, at => inquiries[at].verdict(allowance, named.has(at)))
+  verdicts =
+    List.filled_by(inquiries.size, at => inquiries[at].verdict(terms.allowance, named.has(at)))
+  (verdicts, damaged)
 }
 
 // A near miss lists every moment of its band at which no log for the complaint at position `at` has

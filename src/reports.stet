@@ -1,5 +1,33 @@
-// What a bad log means for a list of complaints.
+// What bad logs mean for a list of complaints, when its check carries on without them.
 import ./problems { BadLog }
+import ./verdicts { Verdict }
 
 // A log's fault, with the positions of the complaints that the log might bear on.
 pub data Damage { fault: BadLog, concerns: Set<Int> }
+
+pub data Report {
+  entries: List<Entry>,     // one for each complaint, in order
+  set_aside: List<BadLog>,  // in order of file name
+}
+
+pub type Entry =
+  | judged(Verdict)
+  // It can't have a verdict until these logs are mended. They're in order of file name.
+  | held(waiting_for: List<Text>)
+
+// Takes the verdicts that the good logs gave, and the damaged logs in order of file name.
+pub fn report_on(verdicts: [Verdict], damaged: [Damage]) -> Report {
+  Report {
+    entries: List.filled_by(verdicts.size, at => entry_for(at, verdicts[at], damaged)),
+    set_aside: damaged.map(damage => damage.fault),
+  }
+}
+
+// No other log could undo a match. But any other verdict would dismiss the complaint, and a damaged
+// log may have the exceedance, however well the good ones cover the band.
+fn entry_for(at: Int, verdict: Verdict, damaged: [Damage]) -> Entry {
+  if verdict is :matched(_) { return :judged(verdict) }
+
+  awaited = damaged.filter(damage => damage.concerns.has(at)).map(damage => damage.fault.file)
+  if awaited.is_empty() { :judged(verdict) } else { :held(waiting_for: awaited) }
+}
