@@ -331,3 +331,62 @@ test "a sample with no level is a gap, and not silence" {
     and "{gap}" == "2026-11-06T23:10:00.000Z to 2026-11-06T23:11:00.000Z"
     and closest.window.level == 44.5
 }
+
+fn carry_on(complaints: [Complaint]) -> Report {
+  check_all_carrying_on(grants.fake_folder().readable, complaints, 5m, (_, _) => 45)
+}
+
+test "logs are set aside and waited for in order of file name, whatever folders they're in" {
+  for name in ["b.csv", "a/z.csv", "a0.csv", "a.csv", "B.CSV", "a-b/c.csv"] {
+    Fs.write_file(name, mill_lane.replace("40.0", "loud"))
+  }
+
+  in_order: List<Text> = ["B.CSV", "a-b/c.csv", "a.csv", "a/z.csv", "a0.csv", "b.csv"]
+  report = carry_on([complaint_at("23:12"), complaint_at("23:18")])
+  expect report.set_aside.map(log => log.file) == in_order
+  expect report.entries == [:held(in_order), :held(in_order)]
+}
+
+test "a file that is empty or isn't text is set aside, even if there are no complaints" {
+  Fs.write_file("empty.csv", "")
+  Fs.write_file("sheet.csv", [0x50, 0x4b, 0x03, 0x04, 0xff, 0x00])
+  expect carry_on([]) is Report { entries: [], set_aside: [empty, sheet] }
+    and empty.problem == :missing_row("time,level")
+    and sheet.problem is :not_csv(_)
+}
+
+test "a lookup's own BadLog fails the call, and sets nothing aside" {
+  Fs.write_file("mill.csv", mill_lane)
+  expect check_all_carrying_on(
+    grants.fake_folder().readable,
+    [complaint_at("23:12")],
+    5m,
+    (_, _) => {
+      fail BadLog { file: "zones.csv", line: 1, problem: :cut_off }
+    },
+  ) fails BadLog { file: "zones.csv", .. }
+}
+
+test "carrying on reads the logs no more for many complaints than for one" {
+  Fs.write_file("a.csv", mill_lane.replace("40.0", "loud"))
+  Fs.write_file("b.csv", mill_lane)
+  _ = carry_on([complaint_at("23:18")])
+  reads_for_one = Disk.read_at_yielding.calls.size
+  _ = carry_on(List.filled_by(50, at => complaint_at("23:{10 + at}")))
+  expect reads_for_one > 0 and Disk.read_at_yielding.calls.size == 2 * reads_for_one
+}
+
+test "a failing disk never sets a log aside or changes an entry, and nothing is written to it" {
+  Fs.write_file("a.csv", mill_lane.replace("40.0", "loud"))
+  Fs.write_file("b.csv", mill_lane)
+  complaints = [complaint_at("23:12"), complaint_at("23:18")]
+  expected = carry_on(complaints)
+  expect expected.entries is [:judged(:matched(_)), :held(_)]
+
+  simulate(() => {
+    report = carry_on(complaints) catch io.Error(_) { return }
+    expect report == expected
+  })
+
+  expect Fs.changes_tried == 0
+}

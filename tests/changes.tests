@@ -36,9 +36,15 @@ fn log_of(export: Export) -> Text {
     """
 }
 
-fn verdict_at(address: Str) -> Verdict {
+// If it carries on and the complaint is held, this fails with the log that was set aside.
+fn verdict_at(address: Str, carries_on: Bool = false) -> Verdict {
   complaint = Complaint { address, time: Moment.epoch() + 1m, tolerance: 1m }
-  noisematch.check(grants.fake_folder().readable, complaint, 2m, (_, _) => 45)
+  folder = grants.fake_folder().readable
+  if not carries_on { return noisematch.check(folder, complaint, 2m, (_, _) => 45) }
+
+  report = noisematch.check_all_carrying_on(folder, [complaint], 2m, (_, _) => 45)
+  :judged(verdict) = report.entries[0] else fail report.set_aside[0]
+  verdict
 }
 
 // Returns none if the check fails.
@@ -48,6 +54,7 @@ fn verdict_during_change(
   after: Export,
   way: Way,
   delay: Delay,
+  carries_on: Bool,
 ) -> Verdict? {
   Fs.write_file("export.txt", log_of(before))
   Fs.write_file("meter.csv", log_of(before))
@@ -58,7 +65,7 @@ fn verdict_during_change(
   }
 
   (verdict, _) = tasks.all(
-    () => verdict_at(address),
+    () => verdict_at(address, carries_on),
     () => {
       _ = tasks.sleep(delay * 1ms)
       match way {
@@ -87,7 +94,7 @@ test "a verdict is that of the whole log before a change, or the whole log after
     verdict_at(address)
   })
 
-  match verdict_during_change(address, before, after, way, delay) {
+  match verdict_during_change(address, before, after, way, delay, carries_on: each(false, true)) {
     some(verdict) => expect allowed.has(verdict)
     none => expect log_of(before) != log_of(after)
   }

@@ -1,7 +1,8 @@
 // Compares the package with a slow, plain model, on generated logs. Times here are in seconds.
 import grants
 import noisematch {
-  Complaint, Decibels, Finding, Level, LossAllowance, MeterTime, Span, Verdict, Window,
+  BadLog, Complaint, Decibels, Entry, Finding, Level, LossAllowance, MeterTime, Report, Span,
+  Verdict, Window,
 }
 import random
 import system { FakeDisk }
@@ -483,5 +484,156 @@ test "a near miss lists all that no meter measured, which is within the allowanc
     band = complaint_of(scene.calls[at]).band()
     expect gaps_of(band, sampled + skipped).is_empty()
     expect 100 * micros_in(skipped) <= scene.allowance * micros_in([band])
+  }
+}
+
+// What a fault leaves unknown: where the log's meter stood, when it stood there, or what it heard.
+type Unknown = nothing | sites | dates | levels
+
+table Fault     | unknown: Unknown | from: Str    | to: Str {
+  sound         | :nothing         | "time,level" | "time,level"
+  no_address    | :sites           | "address,"   | "site,"
+  bad_note      | :sites           | "time,level" | "mic,1/2\" wide\ntime,level"
+  bad_interval  | :dates           | "interval,"  | "interval,about "
+  no_mark       | :dates           | "collected," | "due,"
+  long_interval | :levels          | "interval,"  | "interval,99"
+  bad_last_row  | :levels          | "END"        | "1970-01-02 00:00:00,oops"
+}
+
+// Every log is sound but for its fault.
+fn write_faulty(file: Str, meter: Meter, fault: Fault) {
+  Fs.write_file(file, "{log_of(meter)}END".replace(fault.from, fault.to).replace("END", ""))
+}
+
+fn might_bear_on(meter: Meter, fault: Fault, call: Call) -> Bool {
+  match fault.unknown {
+    :nothing => false
+    :sites => true
+    :dates => meter.sites.has(call.site)
+    :levels => meter.sites.has(call.site)
+      and overlap(meter.true_span(5000, 5400 + meter.gain), complaint_of(call).band())
+  }
+}
+
+// Whether the log would fail a list that had these calls.
+fn is_bad(meter: Meter, fault: Fault, calls: [Call]) -> Bool {
+  fault.unknown is :sites or calls.any(call => might_bear_on(meter, fault, call))
+}
+
+fn modeled_entry(scene: Scene, faults: [Fault], call: Call) -> Entry {
+  var meters = copy scene.meters, awaited = List<Text>()
+  for index, edit meter in meters {
+    if might_bear_on(meter, faults[index], call) { awaited.push("{index}.csv") }
+    if is_bad(meter, faults[index], scene.calls) { meter.sounds = [] }
+  }
+
+  verdict = modeled(meters, call, scene.count * 20, scene.allowance)
+  if verdict is :matched(_) or awaited.is_empty() { :judged(verdict) } else { :held(awaited) }
+}
+
+// Up to four logs, at different sites and times, of which about half have a fault.
+fn faulty_scene_of(seed: Int) -> (Scene, List<Fault>) {
+  var scene = scene_of(seed), rng = random.new(seed)
+  scene.meters += List.filled_by(rng.below(3), _ => lossy_meter(edit rng))
+  for edit meter in scene.meters {
+    meter.sites = [Site.all[rng.below(3)], Site.all[rng.below(3)]]
+    meter.deployed = rng.below(300) - 100
+  }
+
+  scene.calls.truncate(rng.below(10))
+  faults =
+    scene.meters.map(_ => if rng.below(2) == 0 { Fault.sound } else { Fault.all[rng.below(7)] })
+  for index, meter in scene.meters { write_faulty("{index}.csv", meter, faults[index]) }
+  (scene, faults)
+}
+
+fn Scene.report(self) -> Report {
+  folder = grants.fake_folder()
+  complaints = @calls.map(complaint_of)
+  noisematch.check_all_carrying_on(folder.readable, complaints, @count * 20s, limit_at, @allowance)
+}
+
+test "carrying on gives the model's entries, and sets aside just the logs that are bad" (
+  seed: Int,
+) {
+  (scene, faults) = faulty_scene_of(seed)
+  report = scene.report()
+  expect report.entries == scene.calls.map(call => modeled_entry(scene, faults, call))
+
+  var bad = List<Text>()
+  for index, meter in scene.meters {
+    if is_bad(meter, faults[index], scene.calls) { bad.push("{index}.csv") }
+  }
+
+  expect report.set_aside.map(log => log.file) == bad
+}
+
+test "those logs give every kind of verdict beside a bad log, and hold for more than one" {
+  var entries = List<Entry>()
+  for seed in 0..100 {
+    Fs.files.retain((name, _) => not name.ends_with(".csv"))
+    report = faulty_scene_of(seed).0.report()
+    if not report.set_aside.is_empty() { entries += report.entries }
+  }
+
+  expect has_every_kind(entries.filter_map(entry => if entry is :judged(verdict) {
+    verdict
+  } else {
+    none
+  }))
+
+  expect entries.any(entry => entry is :held([_, _, ..]))
+}
+
+// These two don't use the model, but go by the calls that don't carry on.
+test "a verdict that a complaint gets alone is its entry, and otherwise it isn't dismissed" (
+  seed: Int,
+) {
+  (scene, _) = faulty_scene_of(seed)
+  folder = grants.fake_folder().readable
+  for at, entry in scene.report().entries {
+    complaint = complaint_of(scene.calls[at])
+    alone = noisematch.check(
+      folder,
+      complaint,
+      scene.count * 20s,
+      limit_at,
+      scene.allowance,
+    ) catch BadLog(bad) {
+      expect entry is :judged(:matched(_)) or (entry is :held(files) and files[0] == bad.file)
+      continue
+    }
+
+    expect entry == :judged(alone)
+  }
+}
+
+test "the logs set aside are those that fail the list in turn, and no match needs them" (
+  seed: Int,
+) {
+  (scene, _) = faulty_scene_of(seed)
+  report = scene.report()
+  (folder, complaints) = (grants.fake_folder().readable, scene.calls.map(complaint_of))
+  var failures = List<BadLog>()
+  loop {
+    verdicts = noisematch.check_all(
+      folder,
+      complaints,
+      scene.count * 20s,
+      limit_at,
+      scene.allowance,
+    ) catch BadLog(bad) {
+      _ = Fs.files.swap_remove(bad.file)
+      failures.push(bad)
+      continue
+    }
+
+    expect report.set_aside == failures
+    for at, verdict in verdicts {
+      expect (report.entries[at] is :judged(:matched(_))) == (verdict is :matched(_))
+      if verdict is :matched(_) { expect report.entries[at] == :judged(verdict) }
+    }
+
+    return
   }
 }
