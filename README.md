@@ -59,12 +59,47 @@ A limit for the whole night, such as LAeq,8h from 23:00 to 07:00, gets a window 
 
 To find periods, the lookup is also asked about minutes up to a window's length either side of the band, even ones that no log covers.
 
-`check_all` takes a list of complaints and reads each log only once. 600 complaints against a month of one-second samples take under a second with five-minute windows, and about ten with windows of a day. demo/main.stet is a small case tool that uses it, and runs from this folder.
+`check_all` takes a list of complaints and reads each log only once. 600 complaints against a month of one-second samples take under a second with five-minute windows, and about ten with windows of a day.
 
 Both calls fail with the lookup's own failure, an `io.Error`, or a `BadLog` that gives the file, the line and the problem.
 
+## Carrying on past a bad log
+One bad log fails the whole of `check_all`. To get what verdicts you can, and find all of the bad logs in one run, call `check_all_carrying_on` with the same arguments:
+
+```stet
+report = noisematch.check_all_carrying_on(grants.readable("logs"), [complaint], 5m, limit_at)
+for bad in report.set_aside { Console.print("set aside: {bad}") }
+for entry in report.entries {
+  match entry {
+    :judged(verdict) => Console.print("{verdict}")
+    :held(files) => Console.print("held: waiting for {files.join(", ")}")
+  }
+}
+```
+
+`set_aside` has the `BadLog` of each log that would have failed this list, in order of file name. None of its samples is used, wherever its fault is. Damage that wouldn't fail this list isn't listed.
+
+`entries` has one of these for each complaint, in order:
+
+| Entry | What it means |
+|-|-|
+| `:judged(verdict)` | No log that was set aside might bear on the complaint, and this is the verdict that `check` gives. Or one might, but another log gives a match. That stays a match once the log is mended, though the finding may change. |
+| `:held(files)` | These logs, in order of file name, were set aside and might bear on the complaint, and no other gives a match. Mend them and check again. |
+
+A complaint is held even if a good meter was quiet throughout, since the bad log may have the noise. Which complaints a log might bear on depends on its fault:
+
+| Its fault | It might bear on |
+|-|-|
+| A bad sample, or an interval that doesn't fit the window | Those at its addresses whose bands overlap its deployment |
+| A bad or missing interval or mark | All at its addresses |
+| No address, no `time,level` row, or a header that isn't valid CSV | All, since it could be anyone's log |
+
+So a stray spreadsheet holds every complaint that doesn't match, until you move it out of the folder.
+
+A failure of the disk or of the lookup still fails the whole call, and each log is still read only once. demo/main.stet is a small case tool that carries on, and runs from this folder.
+
 ## Lost samples
-Meters drop samples, and officers blank out a passing siren. To judge a complaint in spite of that, give `check` or `check_all` an `allowance`, which is a whole percentage from 0 to 10. It's 0 if you leave it out.
+Meters drop samples, and officers blank out a passing siren. To judge a complaint in spite of that, give any of the three calls an `allowance`, which is a whole percentage from 0 to 10. It's 0 if you leave it out.
 
 A *break* is the time between two neighboring usable samples of a log, whether the levels there are blank or the rows are absent. A window may lose the allowance's share of its length in breaks, so at 1%, a five-minute window may lose three seconds. A period's window counts every break that overlaps the period, in full.
 
