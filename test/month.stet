@@ -10,7 +10,7 @@ const deployed = Moment.from_seconds(1_793_491_200)  // 2026-11-01 00:00 UTC
 
 fn meter_time(seconds: Int) -> Text { time.format(deployed + seconds * 1s).trim_suffix("Z") }
 
-fn write_log(path: Path) {
+fn write_log(path: Path, last_row: Str = "") {
   io.save_with(path, durable: false, add => {
     add("address,12 Mill Lane\ninterval,1s\n")
     add("deployed,{meter_time(0)},{deployed}\n")
@@ -20,6 +20,8 @@ fn write_log(path: Path) {
       minute_of_day = second * 10_000 / 10_001 % 86_400 / 60
       add("{meter_time(second)},{if 1410 <= minute_of_day < 1420 { "62.5" } else { "38.0" }}\n")
     }
+
+    add(last_row)
   })
 }
 
@@ -37,6 +39,30 @@ fn is_whole_party(verdict: Verdict) -> Bool {
 
 fn complaint_at(since_deployment: Duration, tolerance: Duration) -> Complaint {
   Complaint { address: "12 Mill Lane", time: deployed + since_deployment, tolerance }
+}
+
+// Adds a second month whose last row is bad, and 1,000 stray spreadsheets. Only the parties can
+// then be judged.
+fn carry_on_past_bad_logs(path: Path, complaints: [Complaint]) {
+  write_log("{path}/spare.csv", last_row: "{meter_time(days * 86_400)},oops\n")
+  for sheet in 0..1000 {
+    io.save("{path}/index-{sheet}.csv", "site,officer\n", durable: false)
+  }
+
+  started = Clock.monotonic()
+  report = noisematch.check_all_carrying_on(grants.readable(path), complaints, 5m, limit_at)
+  Console.print("carrying on past 1,001 bad logs: {Clock.monotonic() - started}")
+
+  files = report.set_aside.map(bad => bad.file)
+  if files.size != 1001 or not files.is_sorted() { panic("{files} were set aside") }
+  for hour, entry in report.entries {
+    is_right = match entry {
+      :judged(verdict) => hour % 24 == 23 and is_whole_party(verdict)
+      :held(awaited) => hour % 24 != 23 and awaited == files
+    }
+
+    if not is_right { panic("hour {hour} got {entry}") }
+  }
 }
 
 fn main() {
@@ -70,5 +96,7 @@ fn main() {
       is_right = night is :near_miss(closest, []) and closest.excess() == -0.64
       if not is_right { panic("night {day} got {night}") }
     }
+
+    carry_on_past_bad_logs(path, complaints)
   })
 }
