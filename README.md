@@ -142,12 +142,12 @@ time,level
 - A last row with no line ending is refused if its level looks cut off, as when 58.2 has become 5.
 
 ## What's proved
-The proofs start from the list of files and from what was parsed out of them, and end at the verdict that `check` or `check_all` returns.
+The proofs start from the list of files and from what was parsed out of them, and end at what `check`, `check_all` or `check_all_carrying_on` returns.
 
 - Between the sync marks, corrected times increase strictly as the meter's times do, and drift is spread evenly. At each mark, the corrected time is the true time that was noted. A clock that was right at both marks is left as it is.
 - No time is corrected by a clock that gained or lost more than the allowance above. Marks within it are accepted, if they're in order and the clock ran at between half speed and double.
-- Every entry in the folder's listing that is named like a log is read, even a link, unless it's hidden or a folder. If reading one fails, or finds a fault in it, so does the call.
-- A log is used for just the complaints at its addresses whose bands overlap its deployment. Each of its samples that has a level and lies between the marks is kept at its own time, and none is made up.
+- Every entry in the folder's listing that is named like a log is read, even a link, unless it's hidden or a folder. If reading one fails, so does the call. A fault that is found in one fails `check` and `check_all`.
+- A log with no fault is used for just the complaints at its addresses whose bands overlap its deployment. Each of its samples that has a level and lies between the marks is kept at its own time, and none is made up.
 - An ordinary window runs from the start of one sample to the end of one, and is as long as you asked, on the meter's clock. A period's window has just the samples that lie wholly inside it, from a log that lasts through it. There are no other windows.
 - A window's lost time is the total of the breaks inside it, or of those that overlap its period, and is within the allowance. A log is only split where a break is too long for any window.
 - A window's level is that of its samples' mean energy, and is never below the quietest of them or above the loudest. Its least level is that of the same energy, spread over the lost time as well.
@@ -158,6 +158,8 @@ The proofs start from the list of files and from what was parsed out of them, an
 - A near miss lists exactly what it skipped, in order, with spans that touch joined. That takes in every moment of its band at which no log has a sample, and is never more than the allowance.
 - The gaps of no coverage are exactly what the windows leave out, the band's part of any doubtful window and of any period that has no window, and the skipped time.
 - No coverage says that the address is named if, and only if, the header of a log that was listed has it.
+- When carrying on, each listed log is read once, and `set_aside` has just the faults that were found. A log with a fault gives no samples, and every verdict keeps the rules above, for the other logs. Such a log still names its addresses, if its header could be read.
+- A complaint is held if, and only if, a log with a fault might bear on it, and the other logs give no match. So it's never dismissed while such a log is set aside. It waits for just the files that those faults name.
 - The package only reads files. The compiler checks that, and that the lookup changes nothing.
 
 The proofs are about calls that give a verdict, and don't rule out a failure or a panic. Those about limits and verdicts cover a lookup that only computes its answer. For one that reads a file, say, it's proved that a match overlaps the band and is above the limit in its finding.
@@ -170,10 +172,12 @@ The proofs are about calls that give a verdict, and don't rule out a failure or 
 - The table of each level's energy, and so that a level is the textbook Leq to the nearest 0.01 dB.
 - That a match is still a match once a log's lost samples are filled in, whatever their levels.
 - That a tie between logs goes to the first file by name, and a finding's drift per day.
-- The line and the message of a failure, such as how much a clock gained.
+- The file, the line and the message of a fault, such as how much a clock gained.
+- That carrying on gives a complaint the very verdict that it gets alone, if it gets one, and sets aside the logs that would fail `check_all`.
+- That logs are set aside and waited for in order of file name, each once, and that the lookup's failure still fails a call that carries on.
 - Limits and verdicts with a lookup that reads a file.
 
-The tests compare whole verdicts with a plain model on generated logs, with shared meters, lost samples, meters that go off their beat, and limits that rise and fall and make periods. They also check that a failing disk gives a failure and never a different verdict.
+The tests compare whole verdicts with a plain model on generated logs, with shared meters, lost samples, meters that go off their beat, faults in headers and in samples, and limits that rise and fall and make periods. They also check that a failing disk gives a failure and never a different verdict.
 
 That a tolerance isn't negative, that a window's length is above zero, and that an allowance is from 0 to 10, is checked at run time, with a panic. For numbers from outside, use `Tolerance.of`, `WindowLength.of` and `LossAllowance.of`.
 

@@ -151,14 +151,7 @@ pub fn check_all<E>(
     asked == complaints and given == Terms { length: window, allowance }
   }
 
-  claim if succeeds {
-    read_log never failed and any list_logs returned files {
-      every file in files {
-        any read_log(_, name) returned _ { name == file }
-      }
-    }
-  }
-
+  claim if succeeds { were_all_logs_read() }
   claim if succeeds {
     every read_log returned found { found.damage is none }
   }
@@ -183,6 +176,71 @@ pub fn check_all_carrying_on<E>(
   limit_at: readonly fn(Str, Moment) -> Level fails E,
   allowance: LossAllowance = 0,
 ) -> Report fails E | io.Error uses files.read {
+  claim if succeeds {
+    result.entries.size == complaints.size and every at, entry in result.entries {
+      if entry is :judged(verdict) { is_fair(verdict, complaints[at], at, allowance) }
+    }
+  }
+
+  // Each entry stands for a verdict that keeps `check_all`'s rules, on the logs that were good.
+  claim if succeeds {
+    every at, entry in result.entries {
+      any verdict: Verdict {
+        entry.stands_for(verdict) and any evidence: Evidence {
+          evidence.band == complaints[at].band()
+            and follows_from(verdict, evidence, allowance)
+            and are_the_windows_read(evidence, at)
+            and agrees_with_lookup(evidence, complaints[at].address, window, limit_at)
+            and every period: Span {
+              if is_period(period, window, complaints[at].address, limit_at) {
+                was_period_read(period, evidence, at)
+              }
+            }
+        }
+      }
+    }
+  }
+
+  // No complaint is dismissed while a log that might bear on it is set aside.
+  claim if succeeds {
+    every read_log returned found {
+      every at, entry in result.entries {
+        if found.damage is some(damage) and damage.concerns.has(at) {
+          entry is :held(_) | :judged(:matched(_))
+        }
+      }
+    }
+  }
+
+  // A complaint is only held for bad logs that might bear on it, and it waits for all of them.
+  claim if succeeds {
+    every at, entry in result.entries {
+      if entry is :held(files) {
+        not files.is_empty() and every file: Text { files.has(file) == is_awaited(file, at) }
+      }
+    }
+  }
+
+  // It lists just the faults that were found, and their logs gave no samples.
+  claim if succeeds {
+    every fault: BadLog {
+      result.set_aside.has(fault)
+        == any read_log returned found { found.damage is some(damage) and damage.fault == fault }
+    }
+  }
+
+  claim every read_log returned found { found.damage is none or found.log is none }
+
+  // Every log that was listed is read, just once, and no failure of the disk is swallowed.
+  claim before read_log(_, _, asked, given) {
+    asked == complaints and given == Terms { length: window, allowance }
+  }
+
+  claim if succeeds { were_all_logs_read() }
+  claim if succeeds {
+    any list_logs returned files { read_log.calls.size == files.size }
+  }
+
   claim never uses files except [files.read]
 
   terms = Terms { length: window, allowance }
@@ -199,11 +257,40 @@ fn judge<E>(
   limit_at: readonly fn(Str, Moment) -> Level fails E,
   carries_on: Bool,
 ) -> (List<Verdict>, List<Damage>) fails E | io.Error {
+  claim if succeeds and (carries_on or result.1.is_empty()) {
+    result.0.size == complaints.size
+      and every at, verdict in result.0 { is_fair(verdict, complaints[at], at, terms.allowance) }
+  }
+
+  claim if succeeds {
+    every at, verdict in result.0 {
+      any evidence: Evidence {
+        evidence.band == complaints[at].band()
+          and follows_from(verdict, evidence, terms.allowance)
+          and are_the_windows_read(evidence, at)
+          and agrees_with_lookup(evidence, complaints[at].address, terms.length, limit_at)
+          and every period: Span {
+            if is_period(period, terms.length, complaints[at].address, limit_at) {
+              was_period_read(period, evidence, at)
+            }
+          }
+      }
+    }
+  }
+
+  claim if succeeds { is_the_damage_found(result.1) }
+  claim every read_log returned found { found.damage is none or found.log is none }
+  claim before read_log(_, _, asked, given) { asked == complaints and given == terms }
+  claim if succeeds and (carries_on or result.1.is_empty()) {
+    were_all_logs_read() and any list_logs returned files { read_log.calls.size == files.size }
+  }
+
   var inquiries = complaints.map(complaint => Inquiry.new(complaint.band()))
   var named = Set<Int>(), damaged = List<Damage>()
   files = list_logs(folder)
   for listed, file in files {
-    invariant read_log never failed
+    invariant read_log never failed and read_log.calls.size == listed
+    invariant is_the_damage_found(damaged)
     invariant every earlier in files[..listed] {
       any read_log(_, name) returned _ { name == earlier }
     }
@@ -263,6 +350,40 @@ fn judge<E>(
   verdicts =
     List.filled_by(inquiries.size, at => inquiries[at].verdict(terms.allowance, named.has(at)))
   (verdicts, damaged)
+}
+
+// What `check_all` claims of the verdict on the complaint at position `at`, besides its evidence.
+spec fn is_fair(verdict: Verdict, complaint: Complaint, at: Int, allowance: LossAllowance) -> Bool {
+  is_supported(verdict, complaint)
+    and hides_nothing(verdict, complaint.band(), allowance, at)
+    and if verdict is :no_coverage(_, _, is_address_named) { is_address_named == was_named(at) }
+}
+
+spec fn were_all_logs_read() -> Bool {
+  read_log never failed and any list_logs returned files {
+    every file in files {
+      any read_log(_, name) returned _ { name == file }
+    }
+  }
+}
+
+// Whether this is all of the damage in the logs that were read, and no more.
+spec fn is_the_damage_found(damaged: [Damage]) -> Bool {
+  (every read_log returned found {
+    if found.damage is some(damage) {
+      any listed in damaged { identical(listed, damage) }
+    }
+  })
+    and every listed in damaged {
+      any read_log returned found { found.damage is some(damage) and identical(listed, damage) }
+    }
+}
+
+// Whether a file is a damaged log that might bear on the complaint at position `at`.
+spec fn is_awaited(file: Str, at: Int) -> Bool {
+  any read_log returned found {
+    found.damage is some(damage) and damage.concerns.has(at) and damage.fault.file == file
+  }
 }
 
 // A near miss lists every moment of its band at which no log for the complaint at position `at` has
@@ -400,11 +521,12 @@ fn Reading.damaged(take fault: BadLog, take named: List<Int>, concerns: [Int]) -
 // complaints that fault might bear on.
 fn read_log(folder: grants.Readable, file: Str, complaints: [Complaint], terms: Terms) -> Reading {
   claim if succeeds {
-    every Header.read returned header {
-      every at, complaint in complaints {
-        result.named.has(at) == header.has_address(complaint.address)
+    (result.damage is not none and result.named.is_empty() and Header.read never returned _)
+      or any Header.read returned header {
+        every at, complaint in complaints {
+          result.named.has(at) == header.has_address(complaint.address)
+        }
       }
-    }
   }
 
   // A log bears on just the complaints at its addresses whose bands overlap its deployment.
@@ -419,7 +541,26 @@ fn read_log(folder: grants.Readable, file: Str, complaints: [Complaint], terms: 
     }
   }
 
-  // It's the named file that is read, and a fault that is found in it is never passed over.
+  // A damaged log gives no samples. It might bear on each complaint that isn't ruled out by what
+  // could be read of its header.
+  claim if succeeds and result.damage is some(damage) {
+    result.log is none and every at, complaint in complaints {
+      damage.concerns.has(at)
+        == every Header.read returned header {
+          header.has_address(complaint.address)
+            and if header.settings() returns settings {
+              was_on_site(settings.clock, complaint.band())
+            }
+        }
+    }
+  }
+
+  // It's the named file that is read, and a fault that is found in it is never passed over. A
+  // failure of the disk is never taken for one.
+  claim if succeeds {
+    Header.read never failed io.Error(_) and read_runs never failed io.Error(_)
+  }
+
   claim before Rows.new(_, name) { name == file }
   claim if succeeds {
     (result.damage is none)
