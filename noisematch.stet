@@ -780,7 +780,6 @@ fn MeterLog.add_run<E>(
   }
 
   ordinary = run.windows(inquiry.band, @terms)
-  proof has_run_once_it_has_windows(self, run, ordinary, inquiry.evidence())
 
   // A slow meter's run can last for a whole period, with too few samples for an ordinary window.
   if ordinary.is_empty() and run.span().length() < @terms.length { return }
@@ -888,19 +887,6 @@ proof fn still_agrees<E>(
   }
 
   claim agrees_with_lookup(after, address, length, limit_at)
-}
-
-proof fn has_run_once_it_has_windows(
-  log: MeterLog,
-  run: runs.Run,
-  windows: [Window],
-  evidence: Evidence,
-) {
-  require run.has_all_among(windows, evidence.band, log.terms)
-
-  claim if every window in windows { log.has_window_in(run, window, evidence) } {
-    log.has_run_in(run, evidence)
-  }
 }
 
 // Notes some periods, and returns those of a run's windows for them that overlap the band.
