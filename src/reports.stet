@@ -34,7 +34,13 @@ fn entry_for(at: Int, verdict: Verdict, damaged: [Damage]) -> Entry {
 
   if verdict is :matched(_) { return :judged(verdict) }
 
-  awaited = damaged.filter(damage => damage.concerns.has(at)).map(damage => damage.fault.file)
+  // A `filter` would copy each log's set of complaints, once for every complaint.
+  awaited = damaged.filter_map(damage => if damage.concerns.has(at) {
+    Text(damage.fault.file)
+  } else {
+    none
+  })
+
   if awaited.is_empty() { :judged(verdict) } else { :held(waiting_for: awaited) }
 }
 

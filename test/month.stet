@@ -51,7 +51,8 @@ fn carry_on_past_bad_logs(path: Path, complaints: [Complaint]) {
 
   started = Clock.monotonic()
   report = noisematch.check_all_carrying_on(grants.readable(path), complaints, 5m, limit_at)
-  Console.print("carrying on past 1,001 bad logs: {Clock.monotonic() - started}")
+  took = Clock.monotonic() - started
+  Console.print("carrying on past 1,001 bad logs: {took}")
 
   files = report.set_aside.map(bad => bad.file)
   if files.size != 1001 or not files.is_sorted() { panic("{files} were set aside") }
@@ -63,6 +64,14 @@ fn carry_on_past_bad_logs(path: Path, complaints: [Complaint]) {
 
     if not is_right { panic("hour {hour} got {entry}") }
   }
+
+  // The logs are only read once, so a list that is eight times as long takes about twice the time.
+  longer = List.filled_by(8 * complaints.size, at => complaints[at % complaints.size])
+  restarted = Clock.monotonic()
+  _ = noisematch.check_all_carrying_on(grants.readable(path), longer, 5m, limit_at)
+  took_longer = Clock.monotonic() - restarted
+  Console.print("with eight times the complaints: {took_longer}")
+  if took_longer > took * 10 { panic("the time grows faster than the list") }
 }
 
 fn main() {
