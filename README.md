@@ -142,30 +142,44 @@ time,level
 - A last row with no line ending is refused if its level looks cut off, as when 58.2 has become 5.
 
 ## What's proved
-The proofs start from the list of files and from what was parsed out of them, and end at what `check`, `check_all` or `check_all_carrying_on` returns.
+The proofs cover `check`, `check_all` and `check_all_carrying_on`, from the list of files and what was parsed out of them, to the answer. They don't rule out a failure, a panic, or a good log being taken for a bad one.
 
+The rules about limits and verdicts are proved for a lookup that only computes its answer. For one that reads a file, say, it's still proved that a match overlaps the band and is above the limit in its finding.
+
+**Clocks**
 - Between the sync marks, corrected times increase strictly as the meter's times do, and drift is spread evenly. At each mark, the corrected time is the true time that was noted. A clock that was right at both marks is left as it is.
-- No time is corrected by a clock that gained or lost more than the allowance above. Marks within it are accepted, if they're in order and the clock ran at between half speed and double.
-- Every entry in the folder's listing that is named like a log is read, even a link, unless it's hidden or a folder. If reading one fails, so does the call. A fault that is found in one fails `check` and `check_all`.
-- A log with no fault is used for just the complaints at its addresses whose bands overlap its deployment. Each of its samples that has a level and lies between the marks is kept at its own time, and none is made up.
-- An ordinary window runs from the start of one sample to the end of one, and is as long as you asked, on the meter's clock. A period's window has just the samples that lie wholly inside it, from a log that lasts through it. There are no other windows.
-- A window's lost time is the total of the breaks inside it, or of those that overlap its period, and is within the allowance. A log is only split where a break is too long for any window.
-- A window's level is that of its samples' mean energy, and is never below the quietest of them or above the loudest. Its least level is that of the same energy, spread over the lost time as well.
-- Whatever samples had been taken in a window's lost time, their level together with the rest would be at least its least level. That the complaint would then still match is only tested.
-- A window's limit is the highest that the lookup gives for that complaint's address, over the minutes that the window touches.
-- A complaint matches if, and only if, a window in those logs overlaps its band and is above its limit. The finding in any verdict is such a log's window, and no other in the band has a greater excess. Of those in that log that tie with it, none starts earlier, starts with it and is shorter, or has its span and lost less.
-- Otherwise it's a near miss if, and only if, those windows cover all of the band, none is doubtful, every period in the band has a window from some log, and the skipped time is within the allowance.
-- A near miss lists exactly what it skipped, in order, with spans that touch joined. That takes in every moment of its band at which no log has a sample, and is never more than the allowance.
-- The gaps of no coverage are exactly what the windows leave out, the band's part of any doubtful window and of any period that has no window, and the skipped time.
-- No coverage says that the address is named if, and only if, the header of a log that was listed has it.
-- When carrying on, each listed log is read once, and `set_aside` has just the faults that were found. A log with a fault gives no samples, and every verdict keeps the rules above, for the other logs. Such a log still names its addresses, if its header could be read.
-- A complaint is held if, and only if, a log with a fault might bear on it, and the other logs give no match. So it's never dismissed while such a log is set aside. It waits for just the files that those faults name.
+- No time is corrected by a clock that gained or lost more than two minutes, plus one for each day. Marks within that are accepted, if they're in order and the clock ran at between half speed and double.
+
+**Logs**
+- Every .csv file that is found is looked at, even a link, unless it's hidden. A fault that is found in one fails `check` and `check_all`.
+- A *complaint's logs* are just those that have no fault, name its address, and were on site during some of its band. Its verdict uses no other log's samples.
+- Each of their samples that has a level and lies between the marks is kept at its own time, and none is made up.
 - The package only reads files. The compiler checks that, and that the lookup changes nothing.
 
-The proofs are about calls that give a verdict, and don't rule out a failure or a panic. Those about limits and verdicts cover a lookup that only computes its answer. For one that reads a file, say, it's proved that a match overlaps the band and is above the limit in its finding.
+**Windows**
+- An ordinary window runs from the start of one sample to the end of one, and is as long as you asked, on the meter's clock. A period's window has just the samples that lie wholly inside the period, from a log that lasts through it. There are no other windows.
+- A window's lost time is the total of the breaks inside it, or of those that overlap its period. A window counts if, and only if, that's within the loss allowance.
+- A window's level is that of its samples' mean energy, and is never below the quietest of them or above the loudest.
+- Its least level is that of the same energy, spread over the lost time as well. Whatever the noise was in that time, the level would have been at least this.
+- A window's limit is the highest that the lookup gives for the complaint's address, over the minutes that the window touches.
+
+**Verdicts**
+- A complaint matches if, and only if, a window in its logs overlaps its band and is above its limit.
+- Otherwise it's a near miss if, and only if, those windows cover all of the band, none is doubtful, every period in the band has a window, and the skipped time is within the loss allowance.
+- A verdict's finding is the window with the greatest excess, of those that overlap the band. Within one log, a tie goes to the earliest, then the shortest, and then the one that lost least.
+- A near miss lists exactly what it skipped, in order, with spans that touch joined. That includes every moment of its band at which none of its logs has a sample.
+- No coverage lists exactly the parts of the band that have no window, are in a doubtful one, are in a period that has no window, or were skipped.
+- No coverage says that the address is named if, and only if, some log's header has it. That includes a log that was set aside, if its header could be read.
+
+**Carrying on**
+- `set_aside` has just the faults that were found. Those logs give no samples, and every verdict keeps the rules above.
+- A complaint is held if, and only if, a log that was set aside might bear on it, and its other logs give no match. It waits for just those logs.
+- What a log might bear on goes by its header, as in the table of faults above. So a second log that is pasted below it doesn't hold complaints at that second log's address.
 
 ## What's only tested
-- That good logs get a verdict, and that damage is noticed, such as a level that was cut off.
+- That good logs get a verdict and aren't set aside, and that damage is noticed, such as a level that was cut off.
+- That a failing disk fails the call, and is never taken for the end of a log or for a fault in it.
+- That a longer list of complaints doesn't make it read the logs more often. Each is parsed once, and then read again to see that it hasn't changed.
 - That a log which is replaced during a check never gives a mixture of its two versions.
 - Walking the folder, and which names are hidden.
 - Turning a file into rows, a header and samples, and whether two addresses are the same.
@@ -177,7 +191,7 @@ The proofs are about calls that give a verdict, and don't rule out a failure or 
 - That logs are set aside and waited for in order of file name, each once, and that the lookup's failure still fails a call that carries on.
 - Limits and verdicts with a lookup that reads a file.
 
-The tests compare whole verdicts with a plain model on generated logs, with shared meters, lost samples, meters that go off their beat, faults in headers and in samples, and limits that rise and fall and make periods. They also check that a failing disk gives a failure and never a different verdict.
+The tests compare whole verdicts with a plain model on generated logs, with shared meters, lost samples, meters that go off their beat, faults in headers and in samples, and limits that rise and fall and make periods.
 
 That a tolerance isn't negative, that a window's length is above zero, and that an allowance is from 0 to 10, is checked at run time, with a panic. For numbers from outside, use `Tolerance.of`, `WindowLength.of` and `LossAllowance.of`.
 
