@@ -1,0 +1,111 @@
+// Whole cases in which a log was loud, but no window is above its limit. The night limit is from
+// 23:00 to 07:00.
+import grants
+import noisematch {
+  Complaint, Finding, Level, LossAllowance, Span, Tolerance, Verdict, WindowLength,
+}
+import system { FakeDisk }
+import time
+
+with Fs, Disk, FileInfo, FileControl = FakeDisk.new()
+
+const deployed = Moment.from_seconds(1_793_959_200)  // 2026-11-06 10:00 UTC
+
+// A time in the day that follows deployment.
+fn at(clock: Str) -> Moment {
+  moment = time.parse("2026-11-06T{clock}Z") else panic("{clock} isn't a time")
+  if moment < deployed { moment + 24h } else { moment }
+}
+
+fn span(start: Str, end: Str) -> Span { Span { start: at(start), end: at(end) } }
+
+data Log {
+  file: Text = "a.csv",
+  interval: Duration = 1s,
+  collected: Moment = deployed + 24h,
+  gain: Duration = 0s,
+}
+
+fn meter_time(moment: Moment) -> Text { time.format(moment).trim_suffix("Z") }
+
+// There's no row where `level_at` gives an empty level.
+fn Log.write(self, level_at: fn(Moment) -> Text) {
+  var text = """
+    address,"12 Mill Lane, Otley"
+    interval,{@interval.seconds()}s
+    deployed,{meter_time(deployed)},{deployed}
+    collected,{meter_time(@collected + @gain)},{@collected}
+    time,level
+
+    """
+
+  for index in 0..24h / @interval {
+    start = deployed + index * @interval
+    level = level_at(start)
+    if not level.is_empty() { text += "{meter_time(start)},{level}\n" }
+  }
+
+  Fs.write_file(@file, text)
+}
+
+fn limit_at(_address: Str, minute: Moment) -> Level {
+  if 7 <= time.time_of_day(minute).hour < 23 { 55 } else { 45 }
+}
+
+// The verdict that all three calls give.
+fn verdict_on(
+  heard: Str,
+  window: WindowLength = 15m,
+  tolerance: Tolerance = 10m,
+  allowance: LossAllowance = 0,
+) -> Verdict {
+  folder = grants.fake_folder().readable
+  complaint = Complaint { address: "12 Mill Lane, Otley", time: at(heard), tolerance }
+  verdict = noisematch.check(folder, complaint, window, limit_at, allowance)
+  expect noisematch.check_all(folder, [complaint], window, limit_at, allowance) == [verdict]
+  expect noisematch.check_all_carrying_on(folder, [complaint], window, limit_at, allowance).entries
+    == [:judged(verdict)]
+
+  verdict
+}
+
+fn summary(finding: Finding) -> Text {
+  start = finding.window.meter_start.text()
+  "{finding.window.level} against {finding.limit}, from {start[11..]} in {finding.file}"
+}
+
+test "two seconds of drift don't dismiss a loud night, even beside a quiet log" {
+  Log { interval: 15m, gain: 2s }.write(_ => "52.0")
+  if each(false, true) { Log { file: "b.csv" }.write(_ => "36.0") }
+  expect verdict_on("23:07:00", 8h, 5m) is :no_coverage(gaps, some(closest), true)
+    and gaps == [span("23:02:00", "23:12:00")]
+    and summary(closest) == "52.00 against 55.00, from 15:15:00 in a.csv"
+
+  expect verdict_on("02:00:00", 8h) is :matched(found)
+    and summary(found) == "52.00 against 45.00, from 23:15:00 in a.csv"
+}
+
+fn write_one_long_sample(clock: Str, level: Str, gain: Duration) {
+  Log { interval: 15m, gain }.write(start => if start == at(clock) { level } else { "36.0" })
+}
+
+test "a sample that starts a second before the night is a gap if it's above the night's limit" {
+  gap = span("23:00:00", "23:14:58.895858")
+  write_one_long_sample("23:00:00", "54.0", gain: 2s)
+  expect verdict_on("23:10:00") is :no_coverage(gaps, some(closest), true)
+    and gaps == [gap]
+    and summary(closest) == "54.00 against 55.00, from 23:00:00 in a.csv"
+
+  write_one_long_sample("23:00:00", "45.01", gain: 2s)
+  expect verdict_on("23:10:00") is :no_coverage(gaps, some(_), true) and gaps == [gap]
+
+  write_one_long_sample("23:00:00", "45.0", gain: 2s)
+  expect verdict_on("23:10:00") is :near_miss(closest, [])
+    and summary(closest) == "36.00 against 45.00, from 23:15:00 in a.csv"
+}
+
+test "a sample that runs a second into the night has the day's limit" {
+  write_one_long_sample("22:45:00", "54.0", gain: -2s)
+  expect verdict_on("23:00:00") is :near_miss(closest, [])
+    and summary(closest) == "54.00 against 55.00, from 22:45:00 in a.csv"
+}
