@@ -195,6 +195,18 @@ fn highest_limit(site: Site, span: Span) -> Level {
   highest
 }
 
+fn own_limit(site: Site, sample: Span) -> Level {
+  site.limit((sample.start.micros() + sample.end.micros()).floor_div(2 * 60_000_000))
+}
+
+// The samples that are in some of a meter's windows, all of which are above the sample's own limit.
+fn suspect_samples(meter: Meter, windows: [Window], site: Site) -> List<Span> {
+  meter.usable().map(one => meter.true_span(one.start, one.end)).filter(sample => {
+    around = windows.filter(one => one.span.start <= sample.start and sample.end <= one.span.end)
+    not around.is_empty() and around.all(one => one.level > own_limit(site, sample))
+  })
+}
+
 // Cuts the band at both ends of every span, and joins the pieces that aren't measured or are void.
 fn gaps_of(band: Span, measured: [Span], void: [Span] = []) -> List<Span> {
   edges = ([band] + measured + void)
@@ -230,6 +242,7 @@ fn modeled(meters: [Meter], call: Call, seconds: Int, allowance: Int) -> Verdict
 
   // These are in the order of their files' names, their starts, their lengths and their lost times.
   var findings = List<Finding>(), given = List<Span>(), heard = List<Span>()
+  var suspect = List<Span>()
   for index, meter in meters {
     if not meter.sites.has(call.site) { continue }
     breaks = meter.breaks_between(meter.usable()).map(one => one.span)
@@ -240,6 +253,7 @@ fn modeled(meters: [Meter], call: Call, seconds: Int, allowance: Int) -> Verdict
       given.push(period.span)
     }
 
+    suspect += suspect_samples(meter, held.map(((window, _)) => window), call.site)
     for (window, limit) in held.sorted_by(((one, _)) => (one.span.start, one.span.end, one.lost)) {
       if overlap(window.span, band) {
         drift_per_day = meter.gain * 24h / 400
@@ -252,6 +266,7 @@ fn modeled(meters: [Meter], call: Call, seconds: Int, allowance: Int) -> Verdict
   doubtful = findings.filter(one => one.window.level > one.limit and excess(one) <= 0)
   void = periods.map(period => period.span).filter(span => not given.has(span))
     + doubtful.map(finding => finding.window.span)
+    + suspect
   gaps = gaps_of(band, findings.map(finding => finding.window.span), void)
   skipped = gaps_of(band, heard + gaps_of(band, findings.map(finding => finding.window.span)))
   is_named = meters.any(meter => meter.sites.has(call.site))
@@ -402,6 +417,36 @@ test "noise that is above a period's limit throughout is never dismissed" (
     :near_miss(closest, _) => panic("it was held to {closest.limit}")
     :no_coverage(_, _, _) => expect deployed > 120
   }
+}
+
+// Nor does this. The limits change inside samples and windows, and needn't make a period.
+test "a steady noise is never dismissed if it was over the limit for most of a sample in the band" (
+  deployed: Start,
+  gain: Gain,
+  count: Count,
+) {
+  meter = Meter { sites: Site.all, deployed, gain, sounds: List.filled(24, Sound.traffic) }
+  samples = meter.usable().map(one => meter.true_span(one.start, one.end))
+  calls = calls_throughout(3)
+  for at, verdict in Scene { meters: [meter], calls, count, allowance: 0 }.verdicts(fill: none) {
+    if verdict is not :near_miss(_, _) { continue }
+    for sample in samples.filter(one => overlap(one, complaint_of(calls[at]).band())) {
+      expect 2 * time_under(47, calls[at].site, sample) <= sample.length()
+    }
+  }
+}
+
+// How much of a span had a limit that is under this level.
+fn time_under(level: Level, site: Site, span: Span) -> Duration {
+  var total = 0s
+  for minute in -2..11 {
+    start = Moment.from_seconds(minute * 60)
+    if site.limit(minute) < level {
+      total += max(0s, min(span.end, start + 1m) - max(span.start, start))
+    }
+  }
+
+  total
 }
 
 // A whole deployment of fast samples, whose sound changes now and then, and which loses a few.
