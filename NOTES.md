@@ -28,6 +28,7 @@ None.
 - A window's level is that of the samples that it has. Its *least level* is that of those samples together with its lost time as silence, rounded once, and never below 0 dB. "Above its limit" means that the least level is, and a finding's excess goes by the least level too.
 - A window is *doubtful* if its level is higher than its limit, but its least level isn't. The part of the band that it overlaps is a gap, whatever other windows cover it.
 - A moment of the band is *skipped* if windows cover it, but it's in a break in every one of them. So a second meter fills in for the first only where it has a window.
+- A sample's *own limit* is the limit for the minute that holds its middle, in corrected time. If a sample is in any windows, of either kind, and all of them have a level above its own limit, the part of the band that it overlaps is a gap, whatever other windows or logs cover it.
 - A near miss needs there to be no gap, and the skipped time to total at most the allowance's share of the band, in true time. So a complaint with no tolerance can't skip its one moment. The gaps of no coverage take in the skipped time.
 - A near miss has no margin: a fully measured band with no exceedance and no doubtful window is one, however quiet it was. A loud window just outside the band isn't reported.
 - If only part of the band was measured, an exceedance in that part is a match. Otherwise any gap, however short, makes it no coverage.

@@ -53,15 +53,22 @@ A finding has the log's `file`, its meter's `drift_per_day`, the `limit`, and th
 The lookup is asked for the limit at the start of each minute that a window touches. If the limit changes during a window, the highest applies.
 
 A limit for the whole night, such as LAeq,8h from 23:00 to 07:00, gets a window of its own. A *period* is a stretch that has one limit for exactly the window's length, with a higher limit in the minute before and the minute after.
-- If a log lasts through a period, and lost no more there than the allowance, its samples that lie wholly inside make one more window, which is held to the period's limit. It may be a little short.
+- If a log lasts through a period, and lost no more there than the allowance, its samples that lie wholly inside make one more window, which is held to the period's limit. It can lack nearly a whole sample at each end.
 - If no log gives that window, the part of the band inside the period is a gap, whatever other windows cover it. Any of them that is above its own limit still matches.
-- A night of any other length, as when the clocks change, has only ordinary windows. So a seven-hour night with an eight-hour window is held to the day's limit.
+- A night of any other length, as when the clocks change, has only ordinary windows. So a seven-hour night with an eight-hour window is held to the day's limit, and if it's loud, it can be no coverage (see below).
 
 To find periods, the lookup is also asked about minutes up to a window's length either side of the band, even ones that no log covers.
 
 `check_all` takes a list of complaints and reads each log only once. 600 complaints against a month of one-second samples take under a second with five-minute windows, and about ten with windows of a day.
 
 Both calls fail with the lookup's own failure, an `io.Error`, or a `BadLog` that gives the file, the line and the problem.
+
+## Loud, but no match
+A log can be loud where no window is above its limit. That blames nobody, but it doesn't clear the complaint either, so that part of the band is a gap, whatever other windows or logs cover it. A window that is above its limit still matches.
+
+**A sample's own limit** is the limit for the minute that holds its middle, in corrected time. If a sample is in any windows, ordinary or a period's, and all of them have a level above its own limit, it's a gap. So a loud sample that starts a second before the night isn't cleared by the day's limit.
+- A sample that straddles a change of limit goes by its middle, though nearly half of it may have had a lower limit.
+- A period's window can lack nearly a whole sample at each end. So with long samples, it can read higher or lower than the night really was.
 
 ## Carrying on past a bad log
 One bad log fails the whole of `check_all`. To get what verdicts you can, and find all of the bad logs in one run, call `check_all_carrying_on` with the same arguments:

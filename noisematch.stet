@@ -10,6 +10,7 @@ import ./src/headers { Header }
 import ./src/levels
 import ./src/limits { Limits, is_limit_for, is_period, reach_for_periods }
 import ./src/losses { Terms }
+import ./src/own_limits { find_uncleared }
 import ./src/problems
 import ./src/reports { Damage, report_on }
 import ./src/rows { Rows }
@@ -847,6 +848,7 @@ fn MeterLog.add_run_within(
   }
 
   extra = @add_periods(run, periods, edit inquiry)
+  inquiry.add_suspect(find_uncleared(run, ordinary, extra, limits, inquiry.band))
 
   // Each kind of window is the log's for a reason of its own, so they're shown apart.
   prove every window in ordinary { @is_window_of(run, window, inquiry.judged) }

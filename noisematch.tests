@@ -192,13 +192,16 @@ fn limit_on_file(address: Str, minute: Moment) -> Level {
 
 // The proofs only cover a lookup that computes its answer.
 test "a lookup may read each neighbor's limits from a file" {
-  Fs.write_file("mill.csv", "address,14 Mill Lane\n{mill_lane}")
+  Fs.write_file("mill.csv", "address,14 Mill Lane\naddress,16 Mill Lane\n{mill_lane}")
   Fs.write_file("zoning/12 Mill Lane.txt", "45\n45\n50\n45\n45\n")
   Fs.write_file("zoning/14 Mill Lane.txt", "45\n45\n45\n45\n60\n")
-  complaints = [complaint_at("23:12"), complaint_at("23:12", address: "14 Mill Lane")]
+  Fs.write_file("zoning/16 Mill Lane.txt", "45\n45\n60\n45\n45\n")
+  complaints = [12, 14, 16].map(number => complaint_at("23:12", address: "{number} Mill Lane"))
   expect check_all(grants.fake_folder().readable, complaints, 5m, limit_on_file)
-      is [:matched(over), :near_miss(under, [])]
+      is [:matched(over), :no_coverage(gaps, some(closest), true), :near_miss(under, [])]
     and over.limit == 50
+    and gaps == [complaints[1].band()]
+    and closest.limit == 60
     and under.limit == 60
 }
 

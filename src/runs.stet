@@ -467,7 +467,7 @@ pub spec fn Run.is_window_at(self, window: Window, first: Int, count: Int, exten
     and is_least(window.least_level, @samples[first..first + count], @interval, @lost_in(extent))
 }
 
-fn Run.count_started_before(self, moment: Moment) -> Int {
+pub fn Run.count_started_before(self, moment: Moment) -> Int {
   claim 0 <= result <= @samples.size
   claim every at in 0..@samples.size { (at < result) == (@start_of(at) < moment) }
 
@@ -483,7 +483,7 @@ fn Run.count_started_before(self, moment: Moment) -> Int {
   count
 }
 
-fn Run.count_ended_by(self, moment: Moment) -> Int {
+pub fn Run.count_ended_by(self, moment: Moment) -> Int {
   claim 0 <= result <= @samples.size
   claim every at in 0..@samples.size { (at < result) == (@end_of(at) <= moment) }
 

@@ -52,6 +52,7 @@ pub type Inquiry {
   pub readonly periods: Set<Span> = Set(),
   pub readonly judged: Set<Span> = Set(),  // the periods for which some log gives a window
   pub readonly measured: List<Span> = [],  // where some window has a sample, and not a break
+  pub readonly suspect: List<Span> = [],   // where a log was too loud to clear the complaint
   worst: Finding? = none,
   covered: List<Span> = [],
   doubted: List<Span> = [],
@@ -106,6 +107,8 @@ pub fn Inquiry.add_measured(edit self, spans: [Span]) {
   @measured.extend(spans)
 }
 
+pub fn Inquiry.add_suspect(edit self, spans: [Span]) { @suspect.extend(spans) }
+
 pub fn Inquiry.verdict(self, allowance: LossAllowance, is_address_named: Bool) -> Verdict {
   claim follows_from(result, @evidence(), allowance)
   claim if result is :no_coverage(_, _, said) { said == is_address_named }
@@ -114,7 +117,7 @@ pub fn Inquiry.verdict(self, allowance: LossAllowance, is_address_named: Bool) -
 
   // A window that reaches outside a period has a higher limit, so it can't clear the period.
   unjudged = @periods.keys().filter(period => not @judged.has(period))
-  gaps = parts_in(@band, gaps_in(@band, @covered) + unjudged + @doubted)
+  gaps = parts_in(@band, gaps_in(@band, @covered) + unjudged + @doubted + @suspect)
   left_out = parts_in(@band, gaps + gaps_in(@band, @measured))
   prove every moment: Moment {
     covers(gaps, moment) == (@band.has(moment) and not @evidence().can_judge(moment))

@@ -80,13 +80,20 @@ test "a night with a sample missing isn't cleared by windows that reach into the
     and summary(closest) == "52.00 against 55.00, from 2026-11-06 17:31:00"
 }
 
-test "a band that only has the seconds before the night's window isn't matched by it, or a gap" {
-  expect verdict_on(november(), "2026-11-06 22:30:50") is :near_miss(_, [])
+test "the seconds before the night's window aren't matched by it, and are only a gap if loud" {
+  expect verdict_on(november("45.0"), "2026-11-06 22:30:50") is :near_miss(_, [])
+  expect verdict_on(november(), "2026-11-06 22:30:50") is :no_coverage(gaps, some(_), true)
+    and gaps == [span("2026-11-06 22:59:50.916876", "2026-11-06 23:00:50")]
+
   expect verdict_on(november(), "2026-11-06 22:30:51") is :matched(_)
 }
 
 test "a night that is longer or shorter than the window has only ordinary windows" {
-  expect verdict_on(november(), window: 9h) is :near_miss(closest, []) and closest.limit == 55
+  expect verdict_on(november("45.0"), window: 9h) is :near_miss(closest, []) and closest.limit == 55
+  expect verdict_on(november(), window: 9h) is :no_coverage(gaps, some(closest), true)
+    and gaps == [span("2026-11-07 01:30:00", "2026-11-07 02:30:00")]
+    and closest.limit == 55
+
   log = november("30.0").replace("11-07 06:30:00,30.0", "11-07 06:30:00,")
   expect verdict_on(log, window: 7h) is :near_miss(closest, []) and closest.limit == 45
 }
