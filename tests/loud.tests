@@ -109,3 +109,93 @@ test "a sample that runs a second into the night has the day's limit" {
   expect verdict_on("23:00:00") is :near_miss(closest, [])
     and summary(closest) == "54.00 against 55.00, from 22:45:00 in a.csv"
 }
+
+// A noise of 22 minutes, in which one second was lost.
+fn write_lossy_noise(level: Str) {
+  (noise, lost) = (span("01:30:00", "01:52:00"), at("01:48:00"))
+  Log {}.write(start => if start == lost {
+    ""
+  } else if noise.start <= start < noise.end {
+    level
+  } else {
+    "36.0"
+  })
+}
+
+test "one lost second doesn't dismiss a complaint" {
+  write_lossy_noise("50.0")
+  expect verdict_on("02:00:00") is :no_coverage(gaps, some(closest), true)
+    and gaps == [span("01:50:00", "02:02:39")]
+    and summary(closest) == "44.70 against 45.00, from 01:48:01 in a.csv"
+
+  expect verdict_on("02:00:00", allowance: 1) is :matched(found)
+    and summary(found) == "50.00 against 45.00, from 01:35:01 in a.csv"
+}
+
+test "a lost second in a noise that is at the limit is no gap" {
+  write_lossy_noise("45.0")
+  expect verdict_on("02:00:00") is :near_miss(closest, []) and closest.window.level == 40.54
+}
+
+fn write_file_for_each_day(level_at: fn(Moment) -> Text) {
+  midnight = at("00:00:00")
+  Log {}.write(start => if start < midnight { level_at(start) } else { "" })
+  Log { file: "b.csv" }.write(start => if start < midnight { "" } else { level_at(start) })
+}
+
+fn even_noise(start: Moment) -> Text {
+  if -5m <= start - (deployed + 14h) < 5m { "48.0" } else { "36.0" }
+}
+
+test "a noise at midnight isn't averaged away by a file for each day" {
+  Log {}.write(even_noise)
+  expect verdict_on("00:00:00") is :matched(found) and found.window.level == 46.37
+
+  write_file_for_each_day(even_noise)
+  expect verdict_on("00:00:00", allowance: each(0, 10)) is :no_coverage(gaps, some(closest), true)
+    and gaps == [span("23:50:00", "00:10:00")]
+    and summary(closest) == "43.74 against 45.00, from 23:45:00 in a.csv"
+}
+
+test "a quiet midnight is a near miss, even with a file for each day" {
+  write_file_for_each_day(_ => "36.0")
+  expect verdict_on("00:00:00") is :near_miss(closest, []) and closest.window.level == 36
+}
+
+fn rising_noise(start: Moment) -> Text {
+  match (start - (deployed + 14h)).seconds() {
+    -600..=-1 => "44.0"
+    0..=299 => "47.0"
+    else => "36.0"
+  }
+}
+
+test "a noise that is only over the limit in the second day's file is a gap" {
+  Log {}.write(rising_noise)
+  expect verdict_on("00:00:00") is :matched(found) and found.window.level == 45.24
+
+  write_file_for_each_day(rising_noise)
+  expect verdict_on("00:00:00") is :no_coverage(gaps, some(closest), true)
+    and gaps == [span("23:50:00", "00:08:20")]
+    and summary(closest) == "42.87 against 45.00, from 00:00:00 in b.csv"
+}
+
+test "a loud last sample is a gap up to its log's collection, and no further" {
+  last = at("02:09:59")
+  Log { collected: last + 1s }.write(start => if start == last { "60.0" } else { "36.0" })
+  Log { file: "b.csv" }.write(_ => "36.0")
+  expect verdict_on("02:10:00") is :no_coverage(gaps, some(_), true)
+    and gaps == [span("02:09:25", "02:10:00")]
+
+  expect verdict_on("02:20:00") is :near_miss(closest, []) and closest.window.level == 36
+}
+
+test "a quiet meter doesn't clear a complaint while a loud one has no window" {
+  heard = at("02:00:00")
+  Log {}.write(start => if (start - heard) % 4m == 0s { "" } else { "70.0" })
+  Log { file: "b.csv" }.write(_ => "36.0")
+  expect verdict_on("02:00:00", 5m) is :no_coverage(gaps, some(_), true)
+    and gaps == [span("01:50:00", "02:10:00")]
+
+  expect verdict_on("02:00:00", 5m, allowance: 1) is :matched(found) and found.window.level == 70
+}
