@@ -207,6 +207,23 @@ fn suspect_samples(meter: Meter, windows: [Window], site: Site) -> List<Span> {
   })
 }
 
+// The spans of a meter's stretches that are above the highest limit that they touch.
+fn loud_stretches(meter: Meter, seconds: Int, allowance: Int, site: Site) -> List<Span> {
+  samples = meter.usable()
+  ordinary = windows_of(meter, seconds, allowance).map(window => Int(window.meter_start) / 1000)
+  var loud = List<Span>()
+  for from in samples.flat_map(one => [one.start, one.end - seconds]) {
+    if ordinary.has(from) { continue }
+    (start, end) = (max(from, 5000), min(from + seconds, 5400 + meter.gain))
+    inside = samples.filter(one => start <= one.start and one.end <= end)
+    whole = window_of(meter, inside, [], seconds, 0) else panic("it has a sample")
+    span = meter.true_span(start, end)
+    if whole.level > highest_limit(site, span) { loud.push(span) }
+  }
+
+  loud
+}
+
 // Cuts the band at both ends of every span, and joins the pieces that aren't measured or are void.
 fn gaps_of(band: Span, measured: [Span], void: [Span] = []) -> List<Span> {
   edges = ([band] + measured + void)
@@ -254,6 +271,7 @@ fn modeled(meters: [Meter], call: Call, seconds: Int, allowance: Int) -> Verdict
     }
 
     suspect += suspect_samples(meter, held.map(((window, _)) => window), call.site)
+    suspect += loud_stretches(meter, seconds, allowance, call.site)
     for (window, limit) in held.sorted_by(((one, _)) => (one.span.start, one.span.end, one.lost)) {
       if overlap(window.span, band) {
         drift_per_day = meter.gain * 24h / 400
@@ -518,6 +536,79 @@ test "a match is still a match, whatever the noise was while samples were lost" 
       expect filled[at] is :matched(whole) and whole.excess() >= found.excess()
     }
   }
+}
+
+// The same meter, but it only has those of its samples that are `kept`.
+fn Meter.only(self, kept: fn(Int) -> Bool) -> Meter {
+  var meter = copy self
+  for index, edit sound in meter.sounds {
+    if sound is not :stall and not kept(index) { sound = :missing }
+  }
+
+  meter
+}
+
+// A scene with one log, and calls throughout it.
+fn lone_scene_of(seed: Int) -> Scene {
+  scene = scene_of(seed)
+  Scene { ..scene, meters: [scene.meters[0]], calls: calls_throughout(scene.calls[0].tolerance) }
+}
+
+type Cut = Int where 0 <= it <= 120
+
+test "cutting a log into two files never turns a match into a near miss" (seed: Int, cut: Cut) {
+  whole = lone_scene_of(seed)
+  before = whole.verdicts(fill: none)
+  halves = [whole.meters[0].only(index => index < cut), whole.meters[0].only(index => index >= cut)]
+  for at, verdict in Scene { ..whole, meters: halves }.verdicts(fill: none) {
+    expect not (before[at] is :matched(_) and verdict is :near_miss(_, _))
+  }
+}
+
+test "losing quiet samples inside a match's window never makes it a near miss" (seed: Int) {
+  whole = lone_scene_of(seed)
+  meter = whole.meters[0]
+  var rng = random.new(seed)
+  for at, verdict in whole.verdicts(fill: none) {
+    :matched(found) = verdict else continue
+    Span { start, end } = found.window.span
+    lossy = meter.only(index => {
+      sample = meter.true_span(meter.start_of(index), meter.start_of(index + 1))
+      is_quiet = meter.sounds[index].decibels is some(level) and level <= found.limit
+      not (is_quiet and start < sample.start and sample.end < end and rng.below(4) == 0)
+    })
+
+    after = Scene { ..whole, meters: [lossy], calls: [whole.calls[at]] }.verdicts(fill: none)
+    expect after is not [:near_miss(_, _)]
+  }
+}
+
+// Raising every limit by as much keeps the periods.
+test "where no sample is above the lowest limit, higher limits would leave the same gaps" (
+  seed: Int,
+) {
+  var scene = scene_of(seed)
+  for edit meter in scene.meters {
+    for edit sound in meter.sounds {
+      if sound.decibels is not none { sound = :quiet }
+    }
+  }
+
+  (folder, complaints) = (grants.fake_folder().readable, scene.calls.map(complaint_of))
+  verdicts = scene.verdicts(fill: none)
+  raised = noisematch.check_all(
+    folder,
+    complaints,
+    scene.count * 20s,
+    (address, minute) => limit_at(address, minute) + 100,
+    scene.allowance,
+  )
+
+  expect verdicts.map(gaps_in) == raised.map(gaps_in)
+}
+
+fn gaps_in(verdict: Verdict) -> List<Span> {
+  if verdict is :no_coverage(gaps, _, _) { gaps } else { [] }
 }
 
 test "a near miss lists all that no meter measured, which is within the allowance" (seed: Int) {
