@@ -17,6 +17,9 @@ None.
 11. With no loss allowance, or 0, no window has lost time, and nothing is doubtful or skipped.
 12. A complaint that gets a verdict when it's checked alone gets that same verdict when carrying on through a list.
 13. No verdict uses a sample from a log that was set aside.
+14. A gap for a loud sample or a loud stretch never makes, changes or takes away a match.
+15. Cutting an address's only log into two files, with the same marks, never turns a match into a near miss.
+16. Where no sample is above the lowest limit, there are no gaps for loud samples or loud stretches.
 
 ## Other rules
 - A sync mark is a pair: the meter's reading, and the true time that was noted beside it. Where SPEC.md says that a corrected time equals "the raw time" at a mark, it means that noted time.
@@ -29,14 +32,15 @@ None.
 - A window is *doubtful* if its level is higher than its limit, but its least level isn't. The part of the band that it overlaps is a gap, whatever other windows cover it.
 - A moment of the band is *skipped* if windows cover it, but it's in a break in every one of them. So a second meter fills in for the first only where it has a window.
 - A sample's *own limit* is the limit for the minute that holds its middle, in corrected time. If a sample is in any windows, of either kind, and all of them have a level above its own limit, the part of the band that it overlaps is a gap, whatever other windows or logs cover it.
+- A *stretch* of a log lasts the window's length on the meter's clock, and starts where a usable sample starts, or ends where one ends, but isn't an ordinary window. It's cut short at the log's sync marks. Its level is that of the log's usable samples that lie wholly inside it, rounded as a window's is. If that's above the highest limit that it touches, the part of the band that it overlaps is a gap, at any allowance, and whatever windows or logs cover it. A stretch is never a finding, and covers nothing.
 - A near miss needs there to be no gap, and the skipped time to total at most the allowance's share of the band, in true time. So a complaint with no tolerance can't skip its one moment. The gaps of no coverage take in the skipped time.
-- A near miss has no margin: a fully measured band with no exceedance and no doubtful window is one, however quiet it was. A loud window just outside the band isn't reported.
+- A near miss has no margin: a fully measured band with no exceedance and no gap is one, however quiet it was. A loud window just outside the band isn't reported.
 - If only part of the band was measured, an exceedance in that part is a match. Otherwise any gap, however short, makes it no coverage.
 - A note that isn't valid CSV, such as an unquoted `mic,1/2" free field`, fails every check, with its file and line.
 - A window that only touches the band, at either end, doesn't overlap it. A complaint with no tolerance is about its one moment.
 - A window's level and least level are rounded to the nearest 0.01 dB before they're compared with the limit. A level at the limit isn't above it.
 - An ordinary window's length is counted on the meter's clock, so its true length differs by the drift. It's held to the highest limit that it touches, even for a second.
-- A *period* is a stretch for which the lookup gives one limit for exactly the window's length, with a higher limit in both the minute before and the minute after. So a window that isn't a whole number of minutes has no periods.
+- A *period* is a span of time for which the lookup gives one limit for exactly the window's length, with a higher limit in both the minute before and the minute after. So a window that isn't a whole number of minutes has no periods.
 - If a log has a usable sample that starts at or before a period's start, and one that ends at or after its end, in corrected time, then its samples that lie wholly inside, if there are any, make one more window, held to the period's limit. Its lost time is the total of the breaks that overlap the period, each counted in full. It overlaps a band, covers it and is reported like any other.
 - If no log gives such a window for a period, the part of the band inside the period is a gap, whatever other windows cover it. An exceedance in any window that overlaps the band still matches.
 - A window never spans two logs, but several logs for one address can cover a band between them. If their meters disagree, an exceedance on either is a match.

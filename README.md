@@ -39,8 +39,8 @@ The *tolerance band* is the complaint's time, give or take its tolerance. A *win
 | Verdict | What it means |
 |-|-|
 | `:matched(finding)` | A window overlaps the band and is above its limit. The finding is the one furthest above. |
-| `:near_miss(finding, skipped)` | Windows cover all of the band, each period in it has its own (see below), and none is above its limit or doubtful. The finding is the closest, which may be well below. `skipped` has the parts of the band that went unmeasured, within the allowance. |
-| `:no_coverage(gaps, closest, is_address_named)` | No window is above its limit, but these parts of the band are covered by no window or by a doubtful one, are in a period that has no window of its own, or were skipped. `closest` is the closest window that overlaps the band, if there is any. `is_address_named` says whether any log in the folder names the complaint's address, whatever its dates. |
+| `:near_miss(finding, skipped)` | Windows cover all of the band, each period in it has its own (see below), none is above its limit or doubtful, and no log was too loud to clear it (see below). The finding is the closest, which may be well below. `skipped` has the parts of the band that went unmeasured, within the allowance. |
+| `:no_coverage(gaps, closest, is_address_named)` | No window is above its limit, but these parts of the band are covered by no window or by a doubtful one, are in a period that has no window of its own, were too loud to clear, or were skipped. `closest` is the closest window that overlaps the band, if there is any. `is_address_named` says whether any log in the folder names the complaint's address, whatever its dates. |
 
 If no log names the address, one may have been overlooked. Before closing the case, look for:
 - a different spelling, such as `12 Mill Lane` for `12 Mill Lane, Otley`
@@ -50,9 +50,9 @@ If no log names the address, one may have been overlooked. Before closing the ca
 
 A finding has the log's `file`, its meter's `drift_per_day`, the `limit`, and the `window`, with its `level`, its `least_level`, the time that it `lost`, its corrected `span` and the `meter_start` to look for in the log.
 
-The lookup is asked for the limit at the start of each minute that a window touches. If the limit changes during a window, the highest applies.
+The lookup is asked for the limit at the start of each minute that a window or a stretch (see below) touches. If the limit changes during a window, the highest applies.
 
-A limit for the whole night, such as LAeq,8h from 23:00 to 07:00, gets a window of its own. A *period* is a stretch that has one limit for exactly the window's length, with a higher limit in the minute before and the minute after.
+A limit for the whole night, such as LAeq,8h from 23:00 to 07:00, gets a window of its own. A *period* is a span of time that has one limit for exactly the window's length, with a higher limit in the minute before and the minute after.
 - If a log lasts through a period, and lost no more there than the allowance, its samples that lie wholly inside make one more window, which is held to the period's limit. It can lack nearly a whole sample at each end.
 - If no log gives that window, the part of the band inside the period is a gap, whatever other windows cover it. Any of them that is above its own limit still matches.
 - A night of any other length, as when the clocks change, has only ordinary windows. So a seven-hour night with an eight-hour window is held to the day's limit, and if it's loud, it can be no coverage (see below).
@@ -69,6 +69,10 @@ A log can be loud where no window is above its limit. That blames nobody, but it
 **A sample's own limit** is the limit for the minute that holds its middle, in corrected time. If a sample is in any windows, ordinary or a period's, and all of them have a level above its own limit, it's a gap. So a loud sample that starts a second before the night isn't cleared by the day's limit.
 - A sample that straddles a change of limit goes by its middle, though nearly half of it may have had a lower limit.
 - A period's window can lack nearly a whole sample at each end. So with long samples, it can read higher or lower than the night really was.
+
+**A stretch** is where a window would be, but for lost samples or the end of its log. It lasts the window's length on the meter's clock, and starts where a usable sample starts, or ends where one ends, but isn't an ordinary window. It's cut short at the log's sync marks. Its level is that of the log's usable samples that lie wholly inside it. If that's above the highest limit that the stretch touches, it's a gap, at any allowance. So a noise isn't averaged away because a second of it was lost, or because it runs from one day's file into the next.
+- A stretch is never a finding, and covers nothing. A window still never spans two logs.
+- A stretch may have very few samples. So one loud sample beside a long break, or at a log's end, can be enough for no coverage.
 
 ## Carrying on past a bad log
 One bad log fails the whole of `check_all`. To get what verdicts you can, and find all of the bad logs in one run, call `check_all_carrying_on` with the same arguments:

@@ -17,6 +17,7 @@ import ./src/rows { Rows }
 import ./src/runs
 import ./src/samples { read_runs }
 import ./src/spans { covers, total_micros }
+import ./src/stretches
 import ./src/verdicts { Evidence, Inquiry, follows_from }
 
 pub type Decibels = levels.Decibels
@@ -505,6 +506,7 @@ type MeterLog {
   concerns: List<Int>,  // the positions of the complaints that it bears on
   terms: Terms,
   runs: List<runs.Run>,
+  joined: runs.Run?,  // all of those runs as one
 }
   claim runs.are_in_order(@runs)
 
@@ -621,7 +623,8 @@ fn read_log(folder: grants.Readable, file: Str, complaints: [Complaint], terms: 
     return Reading.damaged(fault, named, concerns)
   }
 
-  Reading { named, log: MeterLog { file, concerns, terms, runs: all_runs } }
+  joined = runs.join(all_runs)
+  Reading { named, log: MeterLog { file, concerns, terms, runs: all_runs, joined } }
 }
 
 spec fn was_on_site(clock: drift.Correction, band: Span) -> Bool {
@@ -702,7 +705,7 @@ fn MeterLog.add_to_each<E>(
 }
 
 // Adds a finding for each of the log's windows that overlaps the inquiry's band, and notes the
-// periods near them.
+// periods near them, and where the log is too loud to clear the complaint.
 fn MeterLog.add_findings<E>(
   self,
   edit inquiry: Inquiry,
@@ -750,6 +753,10 @@ fn MeterLog.add_findings<E>(
     // What this run added is from the same log as what the earlier ones did.
     proof additions_add_up(self, (old inquiry).evidence(), before, inquiry.evidence())
     proof no_run_is_lost(self, before, inquiry.evidence())
+  }
+
+  if @joined is some(joined) {
+    inquiry.add_suspect(stretches.find_loud(joined, inquiry.band, @terms, address, limit_at))
   }
 }
 

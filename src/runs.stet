@@ -1,5 +1,6 @@
 // A run is some of a log's samples, with no break between them that is longer than a window may
 // lose. So every window is made from one run, and with no allowance, a run has no breaks at all.
+// Only `join` makes one with longer breaks.
 import ./drift { Correction, MeterTime, corrected_times_increase }
 import ./levels {
   Level, energy_of, equivalent_of, is_equivalent, is_least, is_within, least_of,
@@ -90,6 +91,21 @@ pub spec fn are_in_order(runs: [Run]) -> Bool {
       earlier.clock == later.clock and earlier.raw_end() <= later.starts[0]
     }
   }
+}
+
+// All of a log's samples as one run, if it has any.
+pub fn join(runs: [Run]) -> Run? {
+  first = try runs.first()
+  var starts = List<MeterTime>(), samples = List<Level>()
+  size = runs.sum(run => run.samples.size)
+  starts.reserve(size)
+  samples.reserve(size)
+  for run in runs {
+    starts.extend(run.starts)
+    samples.extend(run.samples)
+  }
+
+  Run { clock: first.clock, interval: first.interval, starts, samples }
 }
 
 // The range of the runs that could have a window in the band. A log has a run for every long break,

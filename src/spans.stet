@@ -1,4 +1,4 @@
-// Stretches of true time.
+// Spans of true time.
 
 // The moments from `start` up to, but not including, `end`.
 pub data Span { start: Moment, end: Moment }

@@ -152,7 +152,7 @@ fn windows_of(meter: Meter, seconds: Int, allowance: Int) -> List<Window> {
 
 data Period { span: Span, limit: Level }
 
-// Each stretch that has one limit for exactly this many seconds, and a higher one on both sides.
+// Each span that has one limit for exactly this many seconds, and a higher one on both sides.
 fn periods_of(site: Site, seconds: Int) -> List<Period> {
   var found = List<Period>()
   for first in -12..16 {
