@@ -506,9 +506,14 @@ type MeterLog {
   concerns: List<Int>,  // the positions of the complaints that it bears on
   terms: Terms,
   runs: List<runs.Run>,
-  joined: runs.Run?,  // all of those runs as one
+  joined: runs.Run?,  // those runs as one, if there are several
 }
   claim runs.are_in_order(@runs)
+
+// All of the log's samples as one run, if it has any.
+fn MeterLog.whole(self) -> read runs.Run? {
+  if @runs.size > 1 { @joined } else { @runs.first() }
+}
 
 type Reading {
   named: List<Int>,  // the positions of the complaints at the log's addresses, whatever their dates
@@ -623,7 +628,7 @@ fn read_log(folder: grants.Readable, file: Str, complaints: [Complaint], terms: 
     return Reading.damaged(fault, named, concerns)
   }
 
-  joined = runs.join(all_runs)
+  joined = if all_runs.size > 1 { runs.join(all_runs) } else { none }
   Reading { named, log: MeterLog { file, concerns, terms, runs: all_runs, joined } }
 }
 
@@ -755,8 +760,8 @@ fn MeterLog.add_findings<E>(
     proof no_run_is_lost(self, before, inquiry.evidence())
   }
 
-  if @joined is some(joined) {
-    inquiry.add_suspect(stretches.find_loud(joined, inquiry.band, @terms, address, limit_at))
+  if @whole() is some(whole) {
+    inquiry.add_suspect(stretches.find_loud(whole, inquiry.band, @terms, address, limit_at))
   }
 }
 

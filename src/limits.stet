@@ -138,6 +138,12 @@ pub fn Limits.during(self, window: Span) -> Level {
   @by_minute[first..last + 1].max() else panic("a window isn't empty")
 }
 
+// Spans that touch the same minutes have the same limit.
+pub fn touch_same_minutes(one: Span, other: Span) -> Bool {
+  minute_of(one.start) == minute_of(other.start)
+    and minute_of(one.end - 1us) == minute_of(other.end - 1us)
+}
+
 // Whether a window's minutes were fetched, and this is its limit.
 pub spec fn Limits.give(self, limit: Level, window: Span) -> Bool {
   @first_minute <= minute_of(window.start) <= minute_of(window.end - 1us)

@@ -93,9 +93,10 @@ pub spec fn are_in_order(runs: [Run]) -> Bool {
   }
 }
 
-// All of a log's samples as one run, if it has any.
-pub fn join(runs: [Run]) -> Run? {
-  first = try runs.first()
+// All of a log's samples as one run.
+pub fn join(runs: [Run]) -> Run {
+  require not runs.is_empty()
+
   var starts = List<MeterTime>(), samples = List<Level>()
   size = runs.sum(run => run.samples.size)
   starts.reserve(size)
@@ -105,7 +106,7 @@ pub fn join(runs: [Run]) -> Run? {
     samples.extend(run.samples)
   }
 
-  Run { clock: first.clock, interval: first.interval, starts, samples }
+  Run { clock: runs[0].clock, interval: runs[0].interval, starts, samples }
 }
 
 // The range of the runs that could have a window in the band. A log has a run for every long break,

@@ -3,7 +3,7 @@
 // A loud one can't blame anyone, but it stops the quieter windows around it from clearing them.
 import ./drift { Correction, MeterTime }
 import ./levels { Level, energy_of, equivalent_of }
-import ./limits { Limits }
+import ./limits { Limits, touch_same_minutes }
 import ./losses { Terms }
 import ./runs { Run }
 import ./spans { Span, include }
@@ -26,8 +26,11 @@ pub fn find_loud<E>(
     // The lookup is only asked about minutes that a stretch touches, as a break may last for years.
     (reach, end) = reach_from(stretches, done)
     limits = Limits.fetch(reach, address, limit_at)
+    var previous = reach, limit = limits.during(reach)
     for Stretch { span, level } in stretches[done..end] {
-      if level > limits.during(span) { include(edit loud, span) }
+      // A long stretch has many minutes to look through, and most have their neighbor's.
+      if not touch_same_minutes(span, previous) { (previous, limit) = (span, limits.during(span)) }
+      if level > limit { include(edit loud, span) }
     }
 
     done = end
