@@ -1,5 +1,5 @@
-// Whole cases in which a log was loud, but no window is above its limit. The night limit is from
-// 23:00 to 07:00.
+// Whole cases in which a log was loud, and its complaint mustn't be dismissed. The night limit is
+// from 23:00 to 07:00.
 import grants
 import noisematch {
   Complaint, Finding, Level, LossAllowance, Span, Tolerance, Verdict, WindowLength,
@@ -19,8 +19,11 @@ fn at(clock: Str) -> Moment {
 
 fn span(start: Str, end: Str) -> Span { Span { start: at(start), end: at(end) } }
 
+const mill_lane = "12 Mill Lane, Otley"
+
 data Log {
   file: Text = "a.csv",
+  address: Text = mill_lane,
   interval: Duration = 1s,
   collected: Moment = deployed + 24h,
   gain: Duration = 0s,
@@ -31,7 +34,7 @@ fn meter_time(moment: Moment) -> Text { time.format(moment).trim_suffix("Z") }
 // There's no row where `level_at` gives an empty level.
 fn Log.write(self, level_at: fn(Moment) -> Text) {
   var text = """
-    address,"12 Mill Lane, Otley"
+    address,"{@address}"
     interval,{@interval.seconds()}s
     deployed,{meter_time(deployed)},{deployed}
     collected,{meter_time(@collected + @gain)},{@collected}
@@ -58,9 +61,10 @@ fn verdict_on(
   window: WindowLength = 15m,
   tolerance: Tolerance = 10m,
   allowance: LossAllowance = 0,
+  address: Str = mill_lane,
 ) -> Verdict {
   folder = grants.fake_folder().readable
-  complaint = Complaint { address: "12 Mill Lane, Otley", time: at(heard), tolerance }
+  complaint = Complaint { address, time: at(heard), tolerance }
   verdict = noisematch.check(folder, complaint, window, limit_at, allowance)
   expect noisematch.check_all(folder, [complaint], window, limit_at, allowance) == [verdict]
   expect noisematch.check_all_carrying_on(folder, [complaint], window, limit_at, allowance).entries
@@ -198,4 +202,31 @@ test "a quiet meter doesn't clear a complaint while a loud one has no window" {
     and gaps == [span("01:50:00", "02:10:00")]
 
   expect verdict_on("02:00:00", 5m, allowance: 1) is :matched(found) and found.window.level == 70
+}
+
+const apostrophes: List<Text> = ["\u{b4}", "`", "\u{2032}", "\u{201b}", "\u{ff07}"]
+const dashes: List<Text> = ["\u{ff0d}", "\u{fe63}", "\u{fe58}"]
+
+const st_johns = "4 St John's Road, Otley"
+const kiln_row = "1-3 Kiln Row, Otley"
+
+fn verdict_for(address: Str, logged: Str) -> Verdict {
+  Log { address: logged }.write(_ => "58.0")
+  verdict_on("02:00:00", 5m, address: address)
+}
+
+test "the shape of an apostrophe, a dash or a comma doesn't hide a log" {
+  pairs = apostrophes.map(shape => (st_johns, st_johns.replace("'", shape)))
+    + dashes.map(shape => (kiln_row, kiln_row.replace("-", shape)))
+    + [(kiln_row, kiln_row.replace(",", "\u{ff0c}"))]
+
+  for (plain, shaped) in pairs {
+    expect verdict_for(shaped, logged: plain) is :matched(found) and found.window.level == 58
+    expect verdict_for(plain, logged: shaped) is :matched(found) and found.window.level == 58
+  }
+}
+
+test "leaving out an apostrophe or a dash makes another address" {
+  expect verdict_for("4 St Johns Road, Otley", logged: st_johns) is :no_coverage(_, none, false)
+  expect verdict_for("13 Kiln Row, Otley", logged: kiln_row) is :no_coverage(_, none, false)
 }
