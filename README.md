@@ -144,13 +144,23 @@ time,level
 2026-11-06 22:31:00,49.2
 ```
 
-- `address` can be repeated, for each address that the meter stands for. Case, commas, extra spaces, invisible characters and the shapes of apostrophes and dashes don't matter. Otherwise the words have to be the complaint's, so `St. John's` isn't `St John's`, and `LS211AB` isn't `LS21 1AB`.
+- `address` can be repeated, for each address that the meter stands for. Case, commas, extra spaces, invisible characters and the shapes in the table below don't matter. Otherwise the words have to be the complaint's, so `St. John's` isn't `St John's`, and `LS211AB` isn't `LS21 1AB`.
 - `interval` is how long each sample lasts, such as `125ms` or `1s`. The window has to be a whole number of intervals.
 - `deployed` and `collected` are the sync marks: what the meter's clock showed, and then the true time, with `Z` or an offset. Samples that aren't wholly between them aren't used.
 - A log is refused if its clock gained or lost more than two minutes, plus one for each day, between the marks. That catches most mistyped marks and changes to summer time. But a smaller slip, or an hour in 58 days or more, still passes for drift, so look at a finding's `drift_per_day`.
 - Any other row above `time,level` is a note. It still has to be valid CSV, so `1/2" mic` is written `"1/2"" mic"`.
 - Each sample has the meter's time at its start, to a millisecond at most, and a level from 0 to 200 dB, with up to two decimal places. A blank level means that nothing was measured.
 - A last row with no line ending is refused if its level looks cut off, as when 58.2 has become 5.
+
+In an address, whether it's a complaint's or a log's, just these shapes count:
+
+| As | Shapes |
+|-|-|
+| An apostrophe | `'` U+0027, `` ` `` U+0060, `´` U+00B4, `ʼ` U+02BC, `‘` U+2018, `’` U+2019, `‛` U+201B, `′` U+2032, `＇` U+FF07 |
+| A dash | `-` U+002D, `‐` U+2010, `‑` U+2011, `‒` U+2012, `–` U+2013, `—` U+2014, `―` U+2015, `−` U+2212, `﹘` U+FE58, `﹣` U+FE63, `－` U+FF0D |
+| A comma | `,` U+002C, `，` U+FF0C |
+
+Only the first of those commas separates a log's cells.
 
 ## What's proved
 The proofs cover `check`, `check_all` and `check_all_carrying_on`, from the list of files and what was parsed out of them, to the answer. They don't rule out a failure, a panic, or a good log being taken for a bad one.

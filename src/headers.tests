@@ -68,6 +68,33 @@ table Part   | spellings: [Str; 4] {
   slash      | ["/", "/", "/", "/"]
 }
 
+const readme: [u8] = embed "../README.md"
+
+// The characters in a row of README.md's table of shapes.
+fn shapes_listed(kind: Str) -> List<Char> {
+  text = readme.utf8_lossy()
+  row = text.lines().first_where(line => line.starts_with("| {kind} |")) else panic("no such row")
+  row.split_text("U+").list()[1..].map(rest => {
+    Char.of(u32(rest[..4].parse_digits(16) else panic("it's hex"))) else panic("it's a character")
+  })
+}
+
+test "of all characters, just those that README.md lists are apostrophes, dashes and commas" {
+  set_time_limit(120s)
+  var found = Map<Text, List<Char>>()
+  for code in u32(0)..0x11_0000 {
+    c = Char.of(code) else continue
+    key = key_of("1{c}3")
+    if key is "1'3" | "1-3" | "1 3" and not unicode.trim("{c}").is_empty() {
+      found.get_or_insert(key, []).push(c)
+    }
+  }
+
+  expect found["1'3"] == shapes_listed("An apostrophe")
+  expect found["1-3"] == shapes_listed("A dash")
+  expect found["1 3"] == shapes_listed("A comma")
+}
+
 table Unseen      | characters: Str {
   nothing         | ""
   zero_width      | "\u{200b}"
