@@ -43,7 +43,7 @@ pub fn Header.read(edit rows: Rows) -> Header {
 pub fn Header.has_address(self, address: Str) -> Bool { @addresses.has(key_of(address)) }
 
 // What a person would read in an address or a row's name. It ignores case, commas, extra spaces,
-// invisible characters and the shapes of apostrophes and dashes, and nothing else, since a looser
+// invisible characters and some shapes of apostrophes and dashes, and nothing else, since a looser
 // match could blame a neighbor.
 fn key_of(text: Str) -> Text {
   var plain = ""
@@ -54,11 +54,14 @@ fn key_of(text: Str) -> Text {
   unicode.words(unicode.name_key(plain)).join(" ")
 }
 
+// README.md lists these.
 table plain_form(c: Char) -> Char {
-  ','                                   => ' '
-  '‘' or '’' or '\u{2bc}'               => '\''
-  '\u{2010}'..='\u{2015}' or '\u{2212}' => '-'
-  else                                  => c
+  ',' or '\u{ff0c}'                           => ' '
+  '‘' or '’' or '\u{201b}' or '\u{2bc}'       => '\''
+  '`' or '\u{b4}' or '\u{2032}' or '\u{ff07}' => '\''
+  '\u{2010}'..='\u{2015}' or '\u{2212}'       => '-'
+  '\u{fe58}' or '\u{fe63}' or '\u{ff0d}'      => '-'
+  else                                        => c
 }
 
 pub fn Header.settings(self) -> Settings {
