@@ -45,6 +45,17 @@ pub type Verdict =
   // whether any log in the folder names the complaint's address, whatever that log's dates.
   | no_coverage(gaps: List<Span>, closest: Finding?, is_address_named: Bool)
 
+// Without this, only code in this project could print one, since it holds text and lists.
+pub Verdict is Shown {
+  fn text(self) -> Text {
+    match self {
+      :matched(worst) => "matched({worst})"
+      :near_miss(closest, skipped) => "near_miss{(closest, skipped)}"
+      :no_coverage(gaps, closest, is_named) => "no_coverage{(gaps, closest, is_named)}"
+    }
+  }
+}
+
 // What has been found out about one complaint so far.
 pub type Inquiry {
   pub readonly band: Span,

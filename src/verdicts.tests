@@ -37,6 +37,13 @@ test "a level has to be above the limit, and not just at it" {
   expect decide(span(0, 10), [finding(0, 10, 45)]) == :near_miss(finding(0, 10, 45), [])
 }
 
+test "a verdict prints as its case and its parts" {
+  (loud, quiet) = (finding(0, 10, 48), finding(0, 10, 40))
+  expect "{decide(span(0, 10), [loud])}" == "matched({loud})"
+  expect "{decide(span(0, 10), [quiet])}" == "near_miss({quiet}, [])"
+  expect "{decide(span(0, 11), [quiet])}" == "no_coverage([{span(10, 11)}], some({quiet}), true)"
+}
+
 test "the worst window is the furthest over its own limit, and the first of equals" {
   findings = [finding(0, 4, 56, limit: 55), finding(3, 7, 48), finding(6, 10, 48)]
   expect decide(span(0, 10), findings) == :matched(finding(3, 7, 48))
