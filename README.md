@@ -184,12 +184,15 @@ The rules about limits and verdicts are proved for a lookup that only computes i
 - Its least level is that of the same energy, spread over the lost time as well. Whatever the noise was in that time, the level would have been at least this.
 - A window's limit is the highest that the lookup gives for the complaint's address, over the minutes that the window touches.
 
+**Loud, but no match**
+- A moment of the band is *too loud to clear* if, and only if, one of the complaint's logs has it in a sample whose windows are all above its own limit, or in a stretch that is above the highest limit that it touches. Those are as "Loud, but no match" says, and a stretch is made from all of its log's usable samples.
+
 **Verdicts**
-- A complaint matches if, and only if, a window in its logs overlaps its band and is above its limit.
-- Otherwise it's a near miss if, and only if, those windows cover all of the band, none is doubtful, every period in the band has a window, and the skipped time is within the loss allowance.
+- A complaint matches if, and only if, a window in its logs overlaps its band and is above its limit. So a gap never makes or takes away a match.
+- Otherwise it's a near miss if, and only if, those windows cover all of the band, none is doubtful, every period in the band has a window, no moment is too loud to clear, and the skipped time is within the loss allowance.
 - A verdict's finding is the window with the greatest excess, of those that overlap the band. Within one log, a tie goes to the earliest, then the shortest, and then the one that lost least.
 - A near miss lists exactly what it skipped, in order, with spans that touch joined. That includes every moment of its band at which none of its logs has a sample.
-- No coverage lists exactly the parts of the band that have no window, are in a doubtful one, are in a period that has no window, or were skipped.
+- No coverage lists exactly the parts of the band that have no window, are in a doubtful one, are in a period that has no window, are too loud to clear, or were skipped.
 - No coverage says that the address is named if, and only if, some log's header has it. That includes a log that was set aside, if its header could be read.
 
 **Carrying on**
@@ -203,14 +206,18 @@ The rules about limits and verdicts are proved for a lookup that only computes i
 - That a longer list of complaints doesn't make it read the logs more often. Each is parsed once, and then read again to see that it hasn't changed.
 - That a log which is replaced during a check never gives a mixture of its two versions.
 - Walking the folder, and which names are hidden.
-- Turning a file into rows, a header and samples, and whether two addresses are the same.
+- Turning a file into rows, a header and samples, and whether two addresses are the same. The table of shapes is checked against every character.
 - The table of each level's energy, and so that a level is the textbook Leq to the nearest 0.01 dB.
 - That a match is still a match once a log's lost samples are filled in, whatever their levels.
+- That cutting a log into two files, or losing quiet samples from inside a match's window, never turns the match into a near miss.
+- That nothing is too loud to clear where no sample is above the lowest limit.
+- That the lookup isn't asked about the middle of a long break.
 - That a tie between logs goes to the first file by name, and a finding's drift per day.
 - The file, the line and the message of a fault, such as how much a clock gained.
 - That carrying on gives a complaint the very verdict that it gets alone, if it gets one, and sets aside the logs that would fail `check_all`.
 - That logs are set aside and waited for in order of file name, each once, and that the lookup's failure still fails a call that carries on.
 - Limits and verdicts with a lookup that reads a file.
+- That this page's examples run in a new program.
 
 The tests compare whole verdicts with a plain model on generated logs, with shared meters, lost samples, meters that go off their beat, faults in headers and in samples, and limits that rise and fall and make periods.
 

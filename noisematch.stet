@@ -10,7 +10,10 @@ import ./src/headers { Header }
 import ./src/levels
 import ./src/limits { Limits, is_limit_for, is_period, reach_for_periods }
 import ./src/losses { Terms }
-import ./src/own_limits { find_uncleared }
+import ./src/own_limits {
+  adds_left, adds_uncleared, find_uncleared, is_in_uncleared_sample, it_takes_a_window,
+  no_other_window_matters,
+}
 import ./src/problems
 import ./src/reports { Damage, report_on }
 import ./src/rows { Rows }
@@ -81,6 +84,13 @@ pub fn check<E>(
         and follows_from(result, evidence, allowance)
         and are_the_windows_read(evidence, 0)
         and agrees_with_lookup(evidence, complaint.address, window, limit_at)
+        and (every moment: Moment {
+          if evidence.band.has(moment) {
+            covers(evidence.suspect, moment) == any read_log returned found {
+              found.is_too_loud_at(moment, 0, complaint.address, limit_at)
+            }
+          }
+        })
         and every period: Span {
           if is_period(period, window, complaint.address, limit_at) {
             was_period_read(period, evidence, 0)
@@ -128,6 +138,13 @@ pub fn check_all<E>(
           and follows_from(verdict, evidence, allowance)
           and are_the_windows_read(evidence, at)
           and agrees_with_lookup(evidence, complaints[at].address, window, limit_at)
+          and (every moment: Moment {
+            if evidence.band.has(moment) {
+              covers(evidence.suspect, moment) == any read_log returned found {
+                found.is_too_loud_at(moment, at, complaints[at].address, limit_at)
+              }
+            }
+          })
           and every period: Span {
             if is_period(period, window, complaints[at].address, limit_at) {
               was_period_read(period, evidence, at)
@@ -193,6 +210,13 @@ pub fn check_all_carrying_on<E>(
             and follows_from(verdict, evidence, allowance)
             and are_the_windows_read(evidence, at)
             and agrees_with_lookup(evidence, complaints[at].address, window, limit_at)
+            and (every moment: Moment {
+              if evidence.band.has(moment) {
+                covers(evidence.suspect, moment) == any read_log returned found {
+                  found.is_too_loud_at(moment, at, complaints[at].address, limit_at)
+                }
+              }
+            })
             and every period: Span {
               if is_period(period, window, complaints[at].address, limit_at) {
                 was_period_read(period, evidence, at)
@@ -271,6 +295,13 @@ fn judge<E>(
           and follows_from(verdict, evidence, terms.allowance)
           and are_the_windows_read(evidence, at)
           and agrees_with_lookup(evidence, complaints[at].address, terms.length, limit_at)
+          and (every moment: Moment {
+            if evidence.band.has(moment) {
+              covers(evidence.suspect, moment) == any read_log returned found {
+                found.is_too_loud_at(moment, at, complaints[at].address, limit_at)
+              }
+            }
+          })
           and every period: Span {
             if is_period(period, terms.length, complaints[at].address, limit_at) {
               was_period_read(period, evidence, at)
@@ -309,6 +340,16 @@ fn judge<E>(
       every period: Span {
         if is_period(period, terms.length, complaints[at].address, limit_at) {
           was_period_read(period, inquiry.evidence(), at)
+        }
+      }
+    }
+
+    invariant every at, inquiry in inquiries {
+      every moment: Moment {
+        if inquiry.band.has(moment) {
+          covers(inquiry.suspect, moment) == any read_log returned found {
+            found.is_too_loud_at(moment, at, complaints[at].address, limit_at)
+          }
         }
       }
     }
@@ -509,9 +550,12 @@ type MeterLog {
   joined: runs.Run?,  // those runs as one, if there are several
 }
   claim runs.are_in_order(@runs)
+  claim @runs.size <= 1 or (@joined is some(joined) and joined.is_join_of(@runs))
 
 // All of the log's samples as one run, if it has any.
 fn MeterLog.whole(self) -> read runs.Run? {
+  claim if result is some(whole) { whole.is_join_of(@runs) } else { @runs.is_empty() }
+
   if @runs.size > 1 { @joined } else { @runs.first() }
 }
 
@@ -523,6 +567,17 @@ type Reading {
 
 fn Reading.damaged(take fault: BadLog, take named: List<Int>, concerns: [Int]) -> Reading {
   Reading { named, log: none, damage: Damage { fault, concerns: Set.of(concerns) } }
+}
+
+// Whether this log bears on the complaint at position `at`, and is too loud to clear a moment.
+spec fn Reading.is_too_loud_at<E>(
+  self,
+  moment: Moment,
+  at: Int,
+  address: Str,
+  limit_at: fn(Str, Moment) -> Level fails E,
+) -> Bool {
+  @log is some(log) and log.concerns.has(at) and log.is_too_loud_at(moment, address, limit_at)
 }
 
 // Only the disk makes this fail. The further it gets before it finds a fault in the log, the fewer
@@ -638,6 +693,37 @@ spec fn was_on_site(clock: drift.Correction, band: Span) -> Bool {
   }
 }
 
+// Whether a moment is in a sample that no window clears, or in a loud stretch.
+spec fn MeterLog.is_too_loud_at<E>(
+  self,
+  moment: Moment,
+  address: Str,
+  limit_at: fn(Str, Moment) -> Level fails E,
+) -> Bool {
+  opaque
+  (any run in @runs {
+    is_in_uncleared_sample(moment, run, @terms, address, limit_at)
+  })
+    or (@whole() is some(whole)
+      and stretches.is_in_loud_stretch(moment, whole, @terms, address, limit_at))
+}
+
+// Whether the band's suspect parts have gained just those where this log is too loud.
+spec fn MeterLog.has_added_loud<E>(
+  self,
+  before: Evidence,
+  after: Evidence,
+  address: Str,
+  limit_at: fn(Str, Moment) -> Level fails E,
+) -> Bool {
+  every moment: Moment {
+    if before.band.has(moment) {
+      covers(after.suspect, moment)
+        == (covers(before.suspect, moment) or @is_too_loud_at(moment, address, limit_at))
+    }
+  }
+}
+
 // Adds to the inquiry of each complaint that the log bears on.
 fn MeterLog.add_to_each<E>(
   self,
@@ -667,6 +753,19 @@ fn MeterLog.add_to_each<E>(
     }
   }
 
+  claim if succeeds {
+    every at, inquiry in inquiries {
+      if @concerns.has(at) {
+        @has_added_loud(
+          (old inquiries)[at].evidence(),
+          inquiry.evidence(),
+          complaints[at].address,
+          limit_at,
+        )
+      }
+    }
+  }
+
   for done, at in @concerns {
     invariant inquiries.size == complaints.size
     invariant every i, inquiry in inquiries {
@@ -691,6 +790,17 @@ fn MeterLog.add_to_each<E>(
             and is_period(period, @terms.length, complaints[i].address, limit_at) {
           @has_period_in(period, inquiry.evidence())
         }
+      }
+    }
+
+    invariant every i, inquiry in inquiries {
+      if @concerns[..done].has(i) {
+        @has_added_loud(
+          (old inquiries)[i].evidence(),
+          inquiry.evidence(),
+          complaints[i].address,
+          limit_at,
+        )
       }
     }
 
@@ -734,11 +844,27 @@ fn MeterLog.add_findings<E>(
     }
   }
 
+  claim if succeeds {
+    @has_added_loud((old inquiry).evidence(), inquiry.evidence(), address, limit_at)
+  }
+
   (from, to) = runs.find_near(@runs, inquiry.band)
   prove every at, run in @runs {
     every period: Span {
       if period.overlaps(inquiry.band) and run.gives_window_for(period, @terms) { from <= at < to }
     }
+  }
+
+  prove every at, run in @runs {
+    if at < from or at >= to {
+      every moment: Moment {
+        if inquiry.band.has(moment) {
+          not is_in_uncleared_sample(moment, run, @terms, address, limit_at)
+        }
+      }
+    }
+  } by {
+    it_takes_a_window(run, inquiry.band, @terms, address, limit_at)
   }
 
   for index in from..to {
@@ -752,6 +878,15 @@ fn MeterLog.add_findings<E>(
       }
     }
 
+    invariant every moment: Moment {
+      if inquiry.band.has(moment) {
+        covers(inquiry.suspect, moment)
+          == (covers(old inquiry.suspect, moment) or any at in from..index {
+            is_in_uncleared_sample(moment, @runs[at], @terms, address, limit_at)
+          })
+      }
+    }
+
     spec before = inquiry.evidence()
     @add_run(@runs[index], edit inquiry, address, limit_at)
 
@@ -761,7 +896,9 @@ fn MeterLog.add_findings<E>(
   }
 
   if @whole() is some(whole) {
+    spec before = inquiry.evidence()
     inquiry.add_suspect(stretches.find_loud(whole, inquiry.band, @terms, address, limit_at))
+    proof no_run_is_lost(self, before, inquiry.evidence())
   }
 }
 
@@ -792,10 +929,23 @@ fn MeterLog.add_run<E>(
     }
   }
 
+  claim if succeeds {
+    every moment: Moment {
+      if inquiry.band.has(moment) {
+        covers(inquiry.suspect, moment)
+          == (covers(old inquiry.suspect, moment)
+            or is_in_uncleared_sample(moment, run, @terms, address, limit_at))
+      }
+    }
+  }
+
   ordinary = run.windows(inquiry.band, @terms)
 
   // A slow meter's run can last for a whole period, with too few samples for an ordinary window.
-  if ordinary.is_empty() and run.span().length() < @terms.length { return }
+  if ordinary.is_empty() and run.span().length() < @terms.length {
+    proof it_takes_a_window(run, inquiry.band, @terms, address, limit_at)
+    return
+  }
 
   var needed = reach_for_periods(run.span().within(inquiry.band), @terms.length)
   if not ordinary.is_empty() {
@@ -811,6 +961,7 @@ fn MeterLog.add_run<E>(
     if period.overlaps(run.span().within(inquiry.band)) { needed.contains(period) }
   }
 
+  spec given = ordinary
   @add_run_within(run, ordinary, periods, limits, needed, edit inquiry)
   proof still_agrees(
     (old inquiry).evidence(),
@@ -819,6 +970,20 @@ fn MeterLog.add_run<E>(
     periods,
     address,
     @terms.length,
+    limit_at,
+  )
+
+  proof no_other_window_matters(
+    old inquiry.suspect,
+    inquiry.suspect,
+    run,
+    given,
+    periods,
+    limits,
+    needed,
+    inquiry.band,
+    @terms,
+    address,
     limit_at,
   )
 }
@@ -859,8 +1024,21 @@ fn MeterLog.add_run_within(
         and limits.give(finding.limit, span))
   }
 
+  claim adds_uncleared(
+    old inquiry.suspect,
+    inquiry.suspect,
+    run,
+    ordinary,
+    periods,
+    limits,
+    inquiry.band,
+    @terms,
+  )
+
   extra = @add_periods(run, periods, edit inquiry)
   inquiry.add_suspect(find_uncleared(run, ordinary, extra, limits, inquiry.band))
+  prove run.gives_just(extra, periods, inquiry.band, @terms)
+  prove adds_left(old inquiry.suspect, inquiry.suspect, run, ordinary, extra, limits, inquiry.band)
 
   // Each kind of window is the log's for a reason of its own, so they're shown apart.
   prove every window in ordinary { @is_window_of(run, window, inquiry.judged) }

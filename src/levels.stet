@@ -120,6 +120,12 @@ pub proof fn nothing_lost_is_the_level(level: Level, samples: [Level], interval:
   claim is_least(level, samples, interval, 0)
 }
 
+pub proof fn samples_have_one_level(level: Level, other: Level, samples: [Level]) {
+  require is_equivalent(level, samples), is_equivalent(other, samples)
+
+  claim level == other
+}
+
 // If any samples at all had been taken in the lost time, the level would be at least the least.
 pub proof fn lost_time_blames_nobody(
   least: Level,

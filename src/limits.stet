@@ -20,6 +20,32 @@ pub spec fn is_limit_for<E>(
     }
 }
 
+// Whether a level is above all that the lookup gives at an address, for the minutes of a span.
+pub spec fn is_above_limits<E>(
+  level: Level,
+  span: Span,
+  address: Str,
+  limit_at: fn(Str, Moment) -> Level fails E,
+) -> Bool {
+  opaque
+  every minute: Moment {
+    if starts_minute_of(minute, span) { limit_at(address, minute) returns given and given < level }
+  }
+}
+
+pub proof fn only_the_highest_matters<E>(
+  limit: Level,
+  span: Span,
+  address: Str,
+  limit_at: fn(Str, Moment) -> Level fails E,
+) {
+  require is_limit_for(limit, span, address, limit_at)
+
+  claim every level: Level {
+    is_above_limits(level, span, address, limit_at) == (level > limit)
+  }
+}
+
 // Whether the lookup gives one limit at an address for exactly this span, which is of this length,
 // and a higher one in both the minute before and the minute after.
 pub spec fn is_period<E>(
@@ -67,6 +93,8 @@ pub fn Limits.fetch<E>(
       }
     }
   }
+
+  claim if succeeds { result.are_right_for(span, address, limit_at) }
 
   // What it shows to be a period is one, and it shows each whose neighboring minutes it touches.
   claim if succeeds {
@@ -149,6 +177,21 @@ pub spec fn Limits.give(self, limit: Level, window: Span) -> Bool {
   @first_minute <= minute_of(window.start) <= minute_of(window.end - 1us)
     and minute_of(window.end - 1us) < @first_minute + @by_minute.size
     and limit == @during(window)
+}
+
+// Whether they give the lookup's limit for every window in a span.
+pub spec fn Limits.are_right_for<E>(
+  self,
+  span: Span,
+  address: Str,
+  limit_at: fn(Str, Moment) -> Level fails E,
+) -> Bool {
+  opaque
+  every window: Span {
+    if span.start <= window.start < window.end <= span.end {
+      @give(@during(window), window) and is_limit_for(@during(window), window, address, limit_at)
+    }
+  }
 }
 
 // The periods of this length that were fetched along with the minute before and the minute after.

@@ -1,11 +1,63 @@
 // A window is held to the highest limit that it touches, so one that is within that needn't clear
 // each of its samples. A sample's own limit is the one for the minute that holds its middle.
 import ./levels { Level }
-import ./limits { Limits }
-import ./runs { Run, Window }
-import ./spans { Span, include }
+import ./limits { Limits, is_above_limits, is_limit_for, is_period, only_the_highest_matters }
+import ./losses { Terms }
+import ./runs {
+  Run, Window, a_period_has_one_window, each_period_window_is_among, each_window_is_among, has_twin,
+  samples_are_in_order, window_is_timed,
+}
+import ./spans { Span, covers, include }
 
-// The samples in the band that are in some window, but only in ones that are above their own limit.
+// Whether a moment is in a sample that is in some window, but only in ones that are above its own
+// limit.
+pub spec fn is_in_uncleared_sample<E>(
+  moment: Moment,
+  run: Run,
+  terms: Terms,
+  address: Str,
+  limit_at: fn(Str, Moment) -> Level fails E,
+) -> Bool {
+  opaque
+  any at in 0..run.samples.size {
+    run.span_of(at, 1).has(moment)
+      and is_uncleared(run.span_of(at, 1), run, terms, address, limit_at)
+  }
+}
+
+spec fn is_uncleared<E>(
+  sample: Span,
+  run: Run,
+  terms: Terms,
+  address: Str,
+  limit_at: fn(Str, Moment) -> Level fails E,
+) -> Bool {
+  opaque
+  (any window: Window {
+    is_window(window, run, terms, address, limit_at) and window.span.contains(sample)
+  })
+    and every window: Window {
+      if is_window(window, run, terms, address, limit_at) and window.span.contains(sample) {
+        is_above_limits(window.level, middle_of(sample), address, limit_at)
+      }
+    }
+}
+
+// Whether it's one of a run's windows, of either kind.
+spec fn is_window<E>(
+  window: Window,
+  run: Run,
+  terms: Terms,
+  address: Str,
+  limit_at: fn(Str, Moment) -> Level fails E,
+) -> Bool {
+  opaque
+  run.has_window(window, terms) or any period: Span {
+    is_period(period, terms.length, address, limit_at) and run.is_window_for(window, period, terms)
+  }
+}
+
+// The samples in the band that no window clears.
 pub fn find_uncleared(
   run: Run,
   ordinary: [Window],
@@ -15,20 +67,71 @@ pub fn find_uncleared(
 ) -> List<Span> {
   require are_in_order(ordinary), are_in_order(for_periods)
 
+  claim every moment: Moment {
+    if band.has(moment) {
+      covers(result, moment) == is_left_by(moment, run, ordinary, for_periods, limits)
+    }
+  }
+
   var uncleared = List<Span>(), ordinary_sweep = Sweep {}, period_sweep = Sweep {}
-  for at in run.count_ended_by(band.start)..run.count_started_before(band.end) {
+  (from, to) = (run.count_ended_by(band.start), run.count_started_before(band.end))
+  for at in from..to {
+    invariant at >= run.samples.size or ordinary_sweep.is_ready_for(run.span_of(at, 1), ordinary)
+    invariant at >= run.samples.size or period_sweep.is_ready_for(run.span_of(at, 1), for_periods)
+    invariant every moment: Moment {
+      covers(uncleared, moment) == any done in from..at {
+        run.span_of(done, 1).has(moment)
+          and is_uncleared_by(run.span_of(done, 1), ordinary, for_periods, limits)
+      }
+    }
+
     sample = run.span_of(at, 1)
+    proof samples_are_in_order(run, at, min(at + 1, run.samples.size - 1))
     quietest = lower_of(
       ordinary_sweep.quietest_around(sample, ordinary),
       period_sweep.quietest_around(sample, for_periods),
     )
 
-    if quietest is some(level) and level > limits.during(middle_of(sample)) {
-      include(edit uncleared, sample)
-    }
+    is_above = quietest is some(level) and level > limits.during(middle_of(sample))
+    prove is_above == is_uncleared_by(sample, ordinary, for_periods, limits)
+    if is_above { include(edit uncleared, sample) }
   }
 
   uncleared
+}
+
+spec fn is_left_by(
+  moment: Moment,
+  run: Run,
+  ordinary: [Window],
+  for_periods: [Window],
+  limits: Limits,
+) -> Bool {
+  opaque
+  any at in 0..run.samples.size {
+    run.span_of(at, 1).has(moment)
+      and is_uncleared_by(run.span_of(at, 1), ordinary, for_periods, limits)
+  }
+}
+
+spec fn is_uncleared_by(
+  sample: Span,
+  ordinary: [Window],
+  for_periods: [Window],
+  limits: Limits,
+) -> Bool {
+  opaque
+  ((any window in ordinary { window.span.contains(sample) })
+      or (any window in for_periods { window.span.contains(sample) }))
+    and any limit: Level {
+      limits.give(limit, middle_of(sample))
+        and (every window in ordinary {
+          if window.span.contains(sample) { window.level > limit }
+        })
+        and (every window in for_periods {
+          if window.span.contains(sample) { window.level > limit }
+        })
+    }
 }
 
 fn are_in_order(windows: [Window]) -> Bool {
@@ -44,6 +147,11 @@ fn lower_of(one: Level?, other: Level?) -> Level? {
 
 // The one moment that is halfway through a span.
 fn middle_of(span: Span) -> Span {
+  claim if span.start < span.end {
+    0 <= span.start.micros() + span.end.micros() - 2 * result.start.micros() <= 1
+      and result.end.micros() == result.start.micros() + 1
+  }
+
   middle = span.start + span.length() / 2
   Span { start: middle, end: middle + 1us }
 }
@@ -57,8 +165,30 @@ type Sweep {
 
 // The lowest level of the windows that have a sample. It has to be given the samples in order.
 fn Sweep.quietest_around(edit self, sample: Span, windows: [Window]) -> Level? {
+  proved require are_in_order(windows), @is_ready_for(sample, windows)
+
+  claim every later: Span {
+    if sample.start <= later.start and sample.end <= later.end { @is_ready_for(later, windows) }
+  }
+
+  claim every window in windows {
+    if window.span.contains(sample) { result is some(level) and level <= window.level }
+  }
+
+  claim if result is some(level) {
+    any window in windows { window.span.contains(sample) and window.level == level }
+  }
+
   while @started < windows.size and windows[@started].span.start <= sample.start {
+    invariant @is_ready_for(sample, windows)
+
     while @rising.last() is some(last) and windows[last].level >= windows[@started].level {
+      invariant is_rising(@rising.items(), @started, windows)
+      invariant every at in 0..@started {
+        windows[at].level >= windows[@started].level
+          or is_outdone(at, @rising.items(), sample, windows)
+      }
+
       @rising.pop_back()
     }
 
@@ -67,8 +197,275 @@ fn Sweep.quietest_around(edit self, sample: Span, windows: [Window]) -> Level? {
   }
 
   while @rising.first() is some(first) and windows[first].span.end < sample.end {
+    invariant @is_ready_for(sample, windows)
+
+    prove every at in 0..=first { windows[at].span.end < sample.end } by {
+      stay_in_order(windows, at, first)
+    }
+
     @rising.pop_front()
   }
 
+  prove every at in @started..windows.size { windows[at].span.start > sample.start } by {
+    stay_in_order(windows, @started, at)
+  }
+
   windows[try @rising.first()].level
+}
+
+spec fn Sweep.is_ready_for(self, sample: Span, windows: [Window]) -> Bool {
+  @started <= windows.size
+    and is_rising(@rising.items(), @started, windows)
+    and (every at in 0..@started { windows[at].span.start <= sample.start })
+    and every at in 0..@started { is_outdone(at, @rising.items(), sample, windows) }
+}
+
+spec fn is_rising(kept: [Size], started: Int, windows: [Window]) -> Bool {
+  started <= windows.size and (every at in kept { at < started }) and every later in 0..kept.size {
+    every earlier in 0..later { windows[kept[earlier]].level < windows[kept[later]].level }
+  }
+}
+
+// Whether a window ends too soon for a sample, or one that's kept is no earlier and no louder.
+spec fn is_outdone(at: Int, kept: [Size], sample: Span, windows: [Window]) -> Bool {
+  0 <= at < windows.size
+    and (windows[at].span.end < sample.end or any other in kept {
+      at <= other < windows.size and windows[other].level <= windows[at].level
+    })
+}
+
+proof fn stay_in_order(windows: [Window], earlier: Int, later: Int) {
+  require are_in_order(windows), 0 <= earlier <= later < windows.size
+  decreases later
+
+  claim windows[earlier].span.start <= windows[later].span.start
+  claim windows[earlier].span.end <= windows[later].span.end
+
+  if earlier < later { stay_in_order(windows, earlier, later - 1) }
+}
+
+// Whether `after` adds to `before` just what is left uncleared by these ordinary windows, and by
+// the run's windows for these periods.
+pub spec fn adds_uncleared(
+  before: [Span],
+  after: [Span],
+  run: Run,
+  ordinary: [Window],
+  periods: [Span],
+  limits: Limits,
+  band: Span,
+  terms: Terms,
+) -> Bool {
+  opaque
+  any for_periods: List<Window> {
+    run.gives_just(for_periods, periods, band, terms)
+      and adds_left(before, after, run, ordinary, for_periods, limits, band)
+  }
+}
+
+pub spec fn adds_left(
+  before: [Span],
+  after: [Span],
+  run: Run,
+  ordinary: [Window],
+  for_periods: [Window],
+  limits: Limits,
+  band: Span,
+) -> Bool {
+  opaque
+  every moment: Moment {
+    if band.has(moment) {
+      covers(after, moment)
+        == (covers(before, moment) or is_left_by(moment, run, ordinary, for_periods, limits))
+    }
+  }
+}
+
+// If those are all of a run's windows in the band, and the limits that were `fetched` are the
+// lookup's, then what they leave uncleared is what the rule says.
+pub proof fn no_other_window_matters<E>(
+  before: [Span],
+  after: [Span],
+  run: Run,
+  ordinary: [Window],
+  periods: [Span],
+  limits: Limits,
+  fetched: Span,
+  band: Span,
+  terms: Terms,
+  address: Str,
+  limit_at: fn(Str, Moment) -> Level fails E,
+) {
+  require adds_uncleared(before, after, run, ordinary, periods, limits, band, terms)
+  require run.has_all_among(ordinary, band, terms)
+  require every window in ordinary {
+    run.has_window(window, terms) and fetched.contains(window.span)
+  }
+
+  require every period in periods { is_period(period, terms.length, address, limit_at) }
+  require every period: Span {
+    if is_period(period, terms.length, address, limit_at)
+        and period.overlaps(run.span().within(band)) {
+      periods.has(period) and fetched.contains(period)
+    }
+  }
+
+  require limits.are_right_for(fetched, address, limit_at)
+
+  claim every moment: Moment {
+    if band.has(moment) {
+      covers(after, moment)
+        == (covers(before, moment) or is_in_uncleared_sample(moment, run, terms, address, limit_at))
+    }
+  }
+
+  prove every for_periods: List<Window> {
+    if run.gives_just(for_periods, periods, band, terms) {
+      every moment: Moment {
+        if band.has(moment) {
+          is_left_by(moment, run, ordinary, for_periods, limits)
+            == is_in_uncleared_sample(moment, run, terms, address, limit_at)
+        }
+      }
+    }
+  } by {
+    prove every window: Window {
+      if run.has_window(window, terms) and window.span.overlaps(band) { has_twin(ordinary, window) }
+    } by {
+      each_window_is_among(run, window, ordinary, band, terms)
+    }
+
+    prove every window: Window {
+      every period: Span {
+        if is_period(period, terms.length, address, limit_at)
+            and run.is_window_for(window, period, terms)
+            and window.span.overlaps(band) {
+          has_twin(for_periods, window)
+        }
+      }
+    } by {
+      a_period_has_one_window(run, window, period, terms)
+      prove period.overlaps(run.span().within(band)) and periods.has(period)
+      each_period_window_is_among(run, window, period, for_periods, periods, band, terms)
+    }
+
+    prove are_the_windows(ordinary, for_periods, run, band, terms, address, limit_at)
+    prove every window in for_periods { fetched.contains(window.span) }
+    prove every at in 0..run.samples.size {
+      if run.span_of(at, 1).overlaps(band) {
+        is_uncleared_by(run.span_of(at, 1), ordinary, for_periods, limits)
+          == is_uncleared(run.span_of(at, 1), run, terms, address, limit_at)
+      }
+    } by {
+      agree_on_a_sample(
+        run.span_of(at, 1),
+        run,
+        ordinary,
+        for_periods,
+        limits,
+        fetched,
+        band,
+        terms,
+        address,
+        limit_at,
+      )
+    }
+  }
+}
+
+// A sample can only be uncleared in the band if its run has a window there.
+pub proof fn it_takes_a_window<E>(
+  run: Run,
+  band: Span,
+  terms: Terms,
+  address: Str,
+  limit_at: fn(Str, Moment) -> Level fails E,
+) {
+  require not run.span().overlaps(band)
+    or (run.has_all_among([], band, terms) and run.span().length() < terms.length)
+
+  claim every moment: Moment {
+    if band.has(moment) {
+      not is_in_uncleared_sample(moment, run, terms, address, limit_at)
+    }
+  }
+
+  prove every window: Window {
+    if run.has_window(window, terms) { not window.span.overlaps(band) }
+  } by {
+    window_is_timed(run, window, terms)
+  }
+
+  prove every window: Window {
+    every period: Span {
+      if is_period(period, terms.length, address, limit_at)
+          and run.is_window_for(window, period, terms) {
+        not window.span.overlaps(band)
+      }
+    }
+  } by {
+    a_period_has_one_window(run, window, period, terms)
+  }
+
+  prove every window: Window {
+    if is_window(window, run, terms, address, limit_at) { not window.span.overlaps(band) }
+  }
+}
+
+proof fn agree_on_a_sample<E>(
+  sample: Span,
+  run: Run,
+  ordinary: [Window],
+  for_periods: [Window],
+  limits: Limits,
+  fetched: Span,
+  band: Span,
+  terms: Terms,
+  address: Str,
+  limit_at: fn(Str, Moment) -> Level fails E,
+) {
+  require sample.overlaps(band)
+  require are_the_windows(ordinary, for_periods, run, band, terms, address, limit_at)
+  require limits.are_right_for(fetched, address, limit_at)
+  require every window in ordinary { fetched.contains(window.span) }
+  require every window in for_periods { fetched.contains(window.span) }
+
+  claim is_uncleared_by(sample, ordinary, for_periods, limits)
+    == is_uncleared(sample, run, terms, address, limit_at)
+
+  spec middle = middle_of(sample)
+  prove sample.contains(middle) and middle.start < middle.end
+  prove every window: Window {
+    if is_window(window, run, terms, address, limit_at) and window.span.contains(sample) {
+      has_twin(ordinary, window) or has_twin(for_periods, window)
+    }
+  }
+
+  if (any window in ordinary { window.span.contains(sample) })
+      or (any window in for_periods { window.span.contains(sample) }) {
+    prove limits.give(limits.during(middle), middle)
+      and is_limit_for(limits.during(middle), middle, address, limit_at)
+    only_the_highest_matters(limits.during(middle), middle, address, limit_at)
+    prove any window: Window {
+      is_window(window, run, terms, address, limit_at) and window.span.contains(sample)
+    }
+  }
+}
+
+spec fn are_the_windows<E>(
+  ordinary: [Window],
+  for_periods: [Window],
+  run: Run,
+  band: Span,
+  terms: Terms,
+  address: Str,
+  limit_at: fn(Str, Moment) -> Level fails E,
+) -> Bool {
+  (every window in ordinary { is_window(window, run, terms, address, limit_at) })
+    and (every window in for_periods { is_window(window, run, terms, address, limit_at) })
+    and every window: Window {
+      if is_window(window, run, terms, address, limit_at) and window.span.overlaps(band) {
+        has_twin(ordinary, window) or has_twin(for_periods, window)
+      }
+    }
 }

@@ -4,7 +4,7 @@
 import ./drift { Correction, MeterTime, corrected_times_increase }
 import ./levels {
   Level, energy_of, equivalent_of, is_equivalent, is_least, is_within, least_of,
-  nothing_lost_is_the_level, total_energy,
+  nothing_lost_is_the_level, samples_have_one_level, total_energy,
 }
 import ./losses { Terms }
 import ./spans { Span, covers, gaps_in, include }
@@ -96,17 +96,41 @@ pub spec fn are_in_order(runs: [Run]) -> Bool {
 // All of a log's samples as one run.
 pub fn join(runs: [Run]) -> Run {
   require not runs.is_empty()
+  proved require are_in_order(runs), every run in runs { run.interval == runs[0].interval }
+
+  claim result.is_join_of(runs)
 
   var starts = List<MeterTime>(), samples = List<Level>()
   size = runs.sum(run => run.samples.size)
   starts.reserve(size)
   samples.reserve(size)
-  for run in runs {
+  for at, run in runs {
+    invariant starts == runs[..at].flat_map(done => done.starts)
+    invariant samples == runs[..at].flat_map(done => done.samples)
+    invariant starts.size == samples.size and (at == 0 or samples.size >= 1)
+    invariant every start in starts { is_on_site(start, runs[0].interval, runs[0].clock) }
+    invariant every start in starts {
+      at > 0 and Int(start) + runs[0].interval <= Int(runs[at - 1].raw_end())
+    }
+
+    invariant every later in 0..starts.size {
+      every earlier in 0..later {
+        Int(starts[earlier]) + runs[0].interval <= Int(starts[later])
+      }
+    }
+
     starts.extend(run.starts)
     samples.extend(run.samples)
   }
 
   Run { clock: runs[0].clock, interval: runs[0].interval, starts, samples }
+}
+
+pub spec fn Run.is_join_of(self, runs: [Run]) -> Bool {
+  opaque
+  (every run in runs { run.clock == @clock and run.interval == @interval })
+    and @starts == runs.flat_map(run => run.starts)
+    and @samples == runs.flat_map(run => run.samples)
 }
 
 // The range of the runs that could have a window in the band. A log has a run for every long break,
@@ -439,6 +463,30 @@ pub spec fn Run.is_window_for(self, window: Window, period: Span, terms: Terms) 
   }
 }
 
+// Whether these are just the run's windows for some periods, of those that overlap the band.
+pub spec fn Run.gives_just(
+  self,
+  windows: [Window],
+  periods: [Span],
+  band: Span,
+  terms: Terms,
+) -> Bool {
+  opaque
+  (every window in windows {
+    window.span.overlaps(band) and @span().contains(window.span) and any period in periods {
+      @is_window_for(window, period, terms) and period.contains(window.span)
+    }
+  })
+    and every period in periods {
+      if @gives_window_for(period, terms) {
+        any window: Window {
+          @is_window_for(window, period, terms)
+            and if window.span.overlaps(band) { windows.has(window) }
+        }
+      }
+    }
+}
+
 // Whether the `count` samples from index `first` are just those that lie wholly inside a period.
 pub spec fn Run.are_inside(self, first: Int, count: Int, period: Span) -> Bool {
   every at in 0..@samples.size {
@@ -517,7 +565,7 @@ pub fn Run.count_ended_by(self, moment: Moment) -> Int {
   count
 }
 
-proof fn samples_are_in_order(run: Run, earlier: Int, later: Int) {
+pub proof fn samples_are_in_order(run: Run, earlier: Int, later: Int) {
   require 0 <= earlier <= later < run.samples.size
 
   claim run.start_of(earlier) <= run.start_of(later) < run.end_of(later)
@@ -605,7 +653,7 @@ proof fn windows_are_in_order(run: Run, earlier: Window, later: Window, terms: T
   }
 }
 
-proof fn window_is_timed(run: Run, window: Window, terms: Terms) {
+pub proof fn window_is_timed(run: Run, window: Window, terms: Terms) {
   require run.has_window(window, terms)
 
   spec end = Int(window.meter_start) + terms.length.micros() / 1000
@@ -622,6 +670,109 @@ proof fn window_is_timed(run: Run, window: Window, terms: Terms) {
   } by {
     spans_are_inside(run, first)
   }
+}
+
+pub spec fn has_twin(windows: [Window], window: Window) -> Bool {
+  any other in windows { other.span == window.span and other.level == window.level }
+}
+
+pub proof fn each_window_is_among(
+  run: Run,
+  window: Window,
+  windows: [Window],
+  band: Span,
+  terms: Terms,
+) {
+  require run.has_all_among(windows, band, terms),
+    run.has_window(window, terms),
+    window.span.overlaps(band)
+
+  claim has_twin(windows, window)
+
+  prove every first in 0..run.samples.size {
+    every count in 1..=run.samples.size - first {
+      every other in windows {
+        if run.is_window_at(window, first, count, window.span)
+            and run.is_window_at(other, first, count, other.span) {
+          other.span == window.span and other.level == window.level
+        }
+      }
+    }
+  } by {
+    samples_have_one_level(window.level, other.level, run.samples[first..first + count])
+  }
+}
+
+pub proof fn each_period_window_is_among(
+  run: Run,
+  window: Window,
+  period: Span,
+  windows: [Window],
+  periods: [Span],
+  band: Span,
+  terms: Terms,
+) {
+  require run.gives_just(windows, periods, band, terms), periods.has(period)
+  require run.is_window_for(window, period, terms), window.span.overlaps(band)
+
+  claim has_twin(windows, window)
+
+  a_period_has_one_window(run, window, period, terms)
+}
+
+pub proof fn a_period_has_one_window(run: Run, window: Window, period: Span, terms: Terms) {
+  require run.is_window_for(window, period, terms)
+
+  claim run.gives_window_for(period, terms),
+    run.span().contains(period),
+    period.contains(window.span)
+  claim every other: Window {
+    if run.is_window_for(other, period, terms) {
+      other.span == window.span and other.level == window.level
+    }
+  }
+
+  prove every first in 0..run.samples.size {
+    every count in 1..=run.samples.size - first {
+      if run.are_inside(first, count, period) and run.is_window_at(window, first, count, period) {
+        period.contains(window.span) and every other: Window {
+          if run.is_window_for(other, period, terms) {
+            other.span == window.span and other.level == window.level
+          }
+        }
+      }
+    }
+  } by {
+    prove period.contains(run.span_of(first, 1))
+      and period.contains(run.span_of(first + count - 1, 1))
+    prove every low in 0..run.samples.size {
+      every size in 1..=run.samples.size - low {
+        if run.are_inside(low, size, period) { low == first and size == count }
+      }
+    } by {
+      prove period.contains(run.span_of(low, 1)) and period.contains(run.span_of(low + size - 1, 1))
+    }
+
+    prove every other: Window {
+      if run.is_window_at(other, first, count, period) {
+        other.span == window.span and other.level == window.level
+      }
+    } by {
+      samples_have_one_level(window.level, other.level, run.samples[first..first + count])
+    }
+  }
+}
+
+// A window loses whatever its samples don't fill.
+pub proof fn windows_lose_the_rest(run: Run, first: Int, count: Int, terms: Terms) {
+  require 0 <= first < first + count <= run.samples.size, terms.length.micros() % 1000 == 0
+
+  spec length = terms.length.micros() / 1000
+  claim run.make_window(first, count, terms)
+    == (Int(run.starts[first + count - 1]) + run.interval == Int(run.starts[first]) + length
+      and terms.allows(length - count * run.interval))
+
+  breaks_inside_add_up(run, first, count)
 }
 
 proof fn breaks_inside_add_up(run: Run, first: Int, count: Int) {

@@ -1,18 +1,76 @@
 // A stretch is where a window would be, but for a break or the end of its log. It lasts a window's
 // length from the start of a sample, or up to the end of one, and is cut short at the sync marks.
 // A loud one can't blame anyone, but it stops the quieter windows around it from clearing them.
-import ./drift { Correction, MeterTime }
-import ./levels { Level, energy_of, equivalent_of }
-import ./limits { Limits, touch_same_minutes }
+//
+// Each `log` here has all of a log's samples, since a stretch can span any break.
+import ./drift { Correction, MeterTime, corrected_times_increase }
+import ./levels {
+  Level, energy_of, equivalent_of, is_equivalent, samples_have_one_level, total_energy,
+}
+import ./limits { Limits, is_above_limits, only_the_highest_matters, touch_same_minutes }
 import ./losses { Terms }
-import ./runs { Run }
-import ./spans { Span, include }
+import ./runs { Run, windows_lose_the_rest }
+import ./spans { Span, covers, include }
 
-// Its level is that of the samples that lie wholly inside it.
 data Stretch { span: Span, level: Level }
 
-// What is covered by the stretches that overlap the band, and are above the highest limit that they
-// touch. `log` has all of a log's samples, since a stretch can span any break.
+// Whether a moment is in a stretch that is above the highest limit that it touches.
+pub spec fn is_in_loud_stretch<E>(
+  moment: Moment,
+  log: Run,
+  terms: Terms,
+  address: Str,
+  limit_at: fn(Str, Moment) -> Level fails E,
+) -> Bool {
+  opaque
+  any stretch: Stretch {
+    is_stretch(stretch, log, terms)
+      and stretch.span.has(moment)
+      and is_above_limits(stretch.level, stretch.span, address, limit_at)
+  }
+}
+
+spec fn is_stretch(stretch: Stretch, log: Run, terms: Terms) -> Bool {
+  opaque
+  any start in log.starts {
+    is_stretch_from(stretch, Int(start), log, terms)
+      or is_stretch_from(stretch, Int(start) + log.interval - terms.length.ms(), log, terms)
+  }
+}
+
+// Whether a stretch has the times and the level of a window's length from `from`, on the meter's
+// clock, where there's no ordinary window.
+spec fn is_stretch_from(stretch: Stretch, from: Int, log: Run, terms: Terms) -> Bool {
+  opaque
+  to = from + terms.length.ms()
+  Int.min_value() <= from <= to <= Int.max_value()
+    and stretch.span.start == true_time(log.clock, from)
+    and stretch.span.end == true_time(log.clock, to)
+    and not has_window_from(log, from, terms)
+    and any first in 0..log.samples.size {
+      any end in first + 1..=log.samples.size {
+        are_between(log, first, end, from, to)
+          and is_equivalent(stretch.level, log.samples[first..end])
+      }
+    }
+}
+
+spec fn has_window_from(log: Run, from: Int, terms: Terms) -> Bool {
+  opaque
+  any first, start in log.starts {
+    Int(start) == from
+      and any count in 1..=log.samples.size - first { log.make_window(first, count, terms) }
+  }
+}
+
+// Whether the samples from index `first` up to `end` are just those wholly between two raw times.
+spec fn are_between(log: Run, first: Int, end: Int, from: Int, to: Int) -> Bool {
+  every at, start in log.starts {
+    (first <= at < end) == (from <= Int(start) and Int(start) + log.interval <= to)
+  }
+}
+
+// What the loud stretches cover. It only holds for the band.
 pub fn find_loud<E>(
   log: Run,
   band: Span,
@@ -20,16 +78,43 @@ pub fn find_loud<E>(
   address: Str,
   limit_at: readonly fn(Str, Moment) -> Level fails E,
 ) -> List<Span> fails E {
+  claim if succeeds {
+    every moment: Moment {
+      if band.has(moment) {
+        covers(result, moment) == is_in_loud_stretch(moment, log, terms, address, limit_at)
+      }
+    }
+  }
+
   stretches = stretches_in(log, band, terms)
   var loud = List<Span>(), done = 0
   while done < stretches.size {
+    invariant 0 <= done <= stretches.size
+    invariant every moment: Moment {
+      covers(loud, moment) == any at in 0..done {
+        stretches[at].span.has(moment)
+          and is_above_limits(stretches[at].level, stretches[at].span, address, limit_at)
+      }
+    }
+
     // The lookup is only asked about minutes that a stretch touches, as a break may last for years.
     (reach, end) = reach_from(stretches, done)
     limits = Limits.fetch(reach, address, limit_at)
     var previous = reach, limit = limits.during(reach)
-    for Stretch { span, level } in stretches[done..end] {
+    for next in done..end {
+      invariant limits.give(limit, previous)
+      invariant every moment: Moment {
+        covers(loud, moment) == any at in 0..next {
+          stretches[at].span.has(moment)
+            and is_above_limits(stretches[at].level, stretches[at].span, address, limit_at)
+        }
+      }
+
       // A long stretch has many minutes to look through, and most have their neighbor's.
+      Stretch { span, level } = stretches[next]
       if not touch_same_minutes(span, previous) { (previous, limit) = (span, limits.during(span)) }
+      prove limits.give(limit, span)
+      proof only_the_highest_matters(limit, span, address, limit_at)
       if level > limit { include(edit loud, span) }
     }
 
@@ -42,8 +127,16 @@ pub fn find_loud<E>(
 // What the stretches from index `first` cover without a break, and the index after the last of
 // them.
 fn reach_from(stretches: [Stretch], first: Int) -> (Span, Int) {
+  require 0 <= first < stretches.size
+
+  claim first < result.1 <= stretches.size
+  claim every at in first..result.1 { result.0.contains(stretches[at].span) }
+
   var reach = stretches[first].span, end = first + 1
   while end < stretches.size and reach.start <= stretches[end].span.start <= reach.end {
+    invariant first < end <= stretches.size
+    invariant every at in first..end { reach.contains(stretches[at].span) }
+
     reach.end = max(reach.end, stretches[end].span.end)
     end += 1
   }
@@ -55,16 +148,74 @@ fn reach_from(stretches: [Stretch], first: Int) -> (Span, Int) {
 fn stretches_in(log: Run, band: Span, terms: Terms) -> List<Stretch> {
   require terms.length % 1ms == 0s, log.interval <= terms.length.ms()
 
+  claim every stretch in result {
+    stretch.span.overlaps(band) and is_stretch(stretch, log, terms)
+  }
+
+  claim every stretch: Stretch {
+    if is_stretch(stretch, log, terms) and stretch.span.overlaps(band) { result.has(stretch) }
+  }
+
   (length, most_lost) = (terms.length.ms(), terms.most_lost().ms())
+  prove every lost in 0..=Int.max_value() / 1000 { (lost <= most_lost) == terms.allows(lost) }
   (size, interval) = (log.samples.size, log.interval)
 
   // The next stretch starts with the sample at `first`, or ends with the one at `end`, or both.
   var first = count_before(log, length, band.start), end = count_before(log, interval, band.start)
   last_first = count_before(log, 0, band.end)
   last_end = count_before(log, interval - length, band.end)
+  prove end == 0
+      or first == size
+      or Int(log.starts[end - 1]) + interval < Int(log.starts[first]) + length by {
+    if end > 0
+        and first < size
+        and Int(log.starts[end - 1]) + interval >= Int(log.starts[first]) + length {
+      true_times_are_in_order(
+        log.clock,
+        Int(log.starts[first]) + length,
+        Int(log.starts[end - 1]) + interval,
+      )
+    }
+  }
+
+  prove first == 0
+      or end == size
+      or Int(log.starts[first - 1]) + length < Int(log.starts[end]) + interval by {
+    if first > 0
+        and end < size
+        and Int(log.starts[first - 1]) + length >= Int(log.starts[end]) + interval {
+      true_times_are_in_order(
+        log.clock,
+        Int(log.starts[end]) + interval,
+        Int(log.starts[first - 1]) + length,
+      )
+    }
+  }
+
   var total: i128 = log.samples[first..end].sum(sample => energy_of(sample))
   var stretches = List<Stretch>()
   while first < last_first or end < last_end {
+    invariant 0 <= first <= end <= size and total == total_energy(log.samples[first..end])
+    invariant first == 0
+      or end == size
+      or Int(log.starts[first - 1]) + length < Int(log.starts[end]) + interval
+    invariant end == 0
+      or first == size
+      or Int(log.starts[end - 1]) + interval < Int(log.starts[first]) + length
+    invariant every stretch in stretches {
+      stretch.span.overlaps(band) and is_stretch(stretch, log, terms)
+    }
+
+    invariant every at in 0..first {
+      has_any_from(stretches, Int(log.starts[at]), log, band, terms)
+    }
+
+    invariant every at in 0..end {
+      has_any_from(stretches, Int(log.starts[at]) + interval - length, log, band, terms)
+    }
+
+    decreases 2 * size - first - end
+
     start = Int(log.starts[first])
     from = if end < size { min(start, Int(log.starts[end]) + interval - length) } else { start }
     ends_with_sample = end < size and Int(log.starts[end]) + interval == from + length
@@ -73,29 +224,155 @@ fn stretches_in(log: Run, band: Span, terms: Terms) -> List<Stretch> {
       end += 1
     }
 
+    prove first < end and total == total_energy(log.samples[first..end])
+    prove are_between(log, first, end, from, from + length)
     is_window =
       from == start and ends_with_sample and length - (end - first) * interval <= most_lost
-    if not is_window {
-      span = Span { start: true_time(log.clock, from), end: true_time(log.clock, from + length) }
-      level = equivalent_of(log.samples[first..end], total, stretches.last()?.level else 0)
-      if span.overlaps(band) { stretches.push(Stretch { span, level }) }
+    prove is_window == has_window_from(log, from, terms) by {
+      only_these_could_make_a_window(log, first, end, from, terms)
     }
 
+    if not is_window {
+      stretch = stretch_from(log, from, first, end, total, terms, stretches.last()?.level else 0)
+      prove is_stretch_from(stretch, from, log, terms)
+      prove is_stretch(stretch, log, terms)
+      if stretch.span.overlaps(band) { stretches.push(stretch) }
+    } else {
+      prove every stretch: Stretch { not is_stretch_from(stretch, from, log, terms) }
+    }
+
+    prove has_any_from(stretches, from, log, band, terms)
     if from == start {
       total -= energy_of(log.samples[first])
       first += 1
+      prove total == total_energy(log.samples[first..end])
     }
+  }
+
+  prove every at in 0..size {
+    has_any_from(stretches, Int(log.starts[at]), log, band, terms)
+  }
+
+  prove every at in 0..size {
+    has_any_from(stretches, Int(log.starts[at]) + interval - length, log, band, terms)
   }
 
   stretches
 }
 
+// `total` is the energy of the samples from index `first` up to `end`. A `guess` only saves time.
+fn stretch_from(
+  log: Run,
+  from: Int,
+  first: Int,
+  end: Int,
+  total: i128,
+  terms: Terms,
+  guess: Level,
+) -> Stretch {
+  proved require 0 <= first < end <= log.samples.size
+    and total == total_energy(log.samples[first..end])
+  proved require are_between(log, first, end, from, from + terms.length.ms())
+  proved require not has_window_from(log, from, terms)
+
+  claim is_stretch_from(result, from, log, terms)
+  claim every other: Stretch {
+    if is_stretch_from(other, from, log, terms) { other == result }
+  }
+
+  level = equivalent_of(log.samples[first..end], total, guess)
+  prove every other: Level {
+    if is_equivalent(other, log.samples[first..end]) { other == level }
+  } by {
+    samples_have_one_level(level, other, log.samples[first..end])
+  }
+
+  to = from + terms.length.ms()
+  prove every low in 0..log.samples.size {
+    every high in low + 1..=log.samples.size {
+      if are_between(log, low, high, from, to) { low == first and high == end }
+    }
+  } by {
+    prove from <= Int(log.starts[first]) and Int(log.starts[end - 1]) + log.interval <= to
+    prove if are_between(log, low, high, from, to) {
+      from <= Int(log.starts[low]) and Int(log.starts[high - 1]) + log.interval <= to
+    }
+  }
+
+  Stretch { span: Span { start: true_time(log.clock, from), end: true_time(log.clock, to) }, level }
+}
+
+// Whether the stretch from a raw time is among these, if there is one and it overlaps the band.
+spec fn has_any_from(stretches: [Stretch], from: Int, log: Run, band: Span, terms: Terms) -> Bool {
+  every stretch: Stretch {
+    if is_stretch_from(stretch, from, log, terms) and stretch.span.overlaps(band) {
+      stretches.has(stretch)
+    }
+  }
+}
+
 // How many samples there are for which `offset` milliseconds after their start is before a moment.
 fn count_before(log: Run, offset: Int, moment: Moment) -> Int {
-  log.starts.partition_point(start => true_time(log.clock, Int(start) + offset) < moment)
+  require Int.min_value() / 2 <= offset <= Int.max_value() / 2
+
+  claim 0 <= result <= log.starts.size
+  claim every at, start in log.starts {
+    (at < result) == (true_time(log.clock, Int(start) + offset) < moment)
+  }
+
+  count = log.starts.partition_point(start => true_time(log.clock, Int(start) + offset) < moment)
+  prove every at in 0..count { true_time(log.clock, Int(log.starts[at]) + offset) < moment } by {
+    true_times_are_in_order(
+      log.clock,
+      Int(log.starts[at]) + offset,
+      Int(log.starts[count - 1]) + offset,
+    )
+  }
+
+  prove every at in count..log.starts.size {
+    true_time(log.clock, Int(log.starts[at]) + offset) >= moment
+  } by {
+    true_times_are_in_order(
+      log.clock,
+      Int(log.starts[count]) + offset,
+      Int(log.starts[at]) + offset,
+    )
+  }
+
+  count
 }
 
 // The true time at which a clock showed `raw`, or that of the sync mark that it's beyond.
 fn true_time(clock: Correction, raw: Int) -> Moment {
+  claim if raw < Int(clock.deployed.raw) {
+    result == clock.deployed.actual
+  } else if raw > Int(clock.collected.raw) {
+    result == clock.collected.actual
+  } else {
+    result == clock.correct(MeterTime(raw))
+  }
+
   clock.correct(MeterTime(raw.clamp(Int(clock.deployed.raw), Int(clock.collected.raw))))
+}
+
+proof fn true_times_are_in_order(clock: Correction, earlier: Int, later: Int) {
+  require Int.min_value() <= earlier <= later <= Int.max_value()
+
+  claim true_time(clock, earlier) <= true_time(clock, later)
+
+  if Int(clock.deployed.raw) <= earlier < later <= Int(clock.collected.raw) {
+    corrected_times_increase(clock, MeterTime(earlier), MeterTime(later))
+  }
+}
+
+proof fn only_these_could_make_a_window(log: Run, first: Int, end: Int, from: Int, terms: Terms) {
+  require 0 <= first < end <= log.samples.size, terms.length.micros() % 1000 == 0
+  require are_between(log, first, end, from, from + terms.length.ms())
+
+  claim has_window_from(log, from, terms)
+    == (Int(log.starts[first]) == from
+      and Int(log.starts[end - 1]) + log.interval == from + terms.length.ms()
+      and terms.allows(terms.length.ms() - (end - first) * log.interval))
+
+  windows_lose_the_rest(log, first, end - first, terms)
 }

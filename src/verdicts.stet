@@ -76,6 +76,7 @@ pub type Inquiry {
 pub fn Inquiry.new(band: Span) -> Inquiry {
   claim result.band == band, result.findings.is_empty()
   claim result.periods.is_empty(), result.judged.is_empty(), result.measured.is_empty()
+  claim result.suspect.is_empty()
 
   Inquiry { band }
 }
@@ -118,7 +119,15 @@ pub fn Inquiry.add_measured(edit self, spans: [Span]) {
   @measured.extend(spans)
 }
 
-pub fn Inquiry.add_suspect(edit self, spans: [Span]) { @suspect.extend(spans) }
+pub fn Inquiry.add_suspect(edit self, spans: [Span]) {
+  claim @band == old @band, @findings == old @findings, @measured == old @measured
+  claim identical(@periods, old @periods), identical(@judged, old @judged)
+  claim every moment: Moment {
+    covers(@suspect, moment) == (covers(old @suspect, moment) or covers(spans, moment))
+  }
+
+  @suspect.extend(spans)
+}
 
 pub fn Inquiry.verdict(self, allowance: LossAllowance, is_address_named: Bool) -> Verdict {
   claim follows_from(result, @evidence(), allowance)
@@ -166,6 +175,7 @@ pub spec data Evidence {
   periods: Set<Span>,
   judged: Set<Span>,
   measured: List<Span>,
+  suspect: List<Span>,
 }
 
 pub spec fn Inquiry.evidence(self) -> Evidence {
@@ -175,6 +185,7 @@ pub spec fn Inquiry.evidence(self) -> Evidence {
     periods: @periods,
     judged: @judged,
     measured: @measured,
+    suspect: @suspect,
   }
 }
 
@@ -216,11 +227,12 @@ spec fn Evidence.has_no_gap(self) -> Bool {
   }
 }
 
-// Whether a window has this moment, no doubtful one does, and it isn't in a period for which no log
-// gives one.
+// Whether a window has this moment, no doubtful one does, no log was too loud to clear it, and it
+// isn't in a period for which no log gives a window.
 spec fn Evidence.can_judge(self, moment: Moment) -> Bool {
   is_covered(moment, @findings)
     and not is_in_doubt(moment, @findings)
+    and not covers(@suspect, moment)
     and every period in @periods {
       if period.has(moment) { @judged.has(period) }
     }
