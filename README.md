@@ -50,7 +50,7 @@ If no log names the address, one may have been overlooked. Before closing the ca
 
 A finding has the log's `file`, its meter's `drift_per_day`, the `limit`, and the `window`, with its `level`, its `least_level`, the time that it `lost`, its corrected `span` and the `meter_start` to look for in the log.
 
-The lookup is asked for the limit at the start of each minute that a window or a stretch (see below) touches. If the limit changes during a window, the highest applies.
+The lookup is asked for the limit at the start of each minute that a window or a stretch (see below) touches, even in a break. If the limit changes during a window, the highest applies.
 
 A limit for the whole night, such as LAeq,8h from 23:00 to 07:00, gets a window of its own. A *period* is a span of time that has one limit for exactly the window's length, with a higher limit in the minute before and the minute after.
 - If a log lasts through a period, and lost no more there than the allowance, its samples that lie wholly inside make one more window, which is held to the period's limit. It can lack nearly a whole sample at each end.
@@ -128,7 +128,7 @@ There are two limits:
 - **A near miss may have skipped a short loud noise.** Compare `skipped` with what the complaint describes, above all if someone blanked those levels.
 - **No ordinary window spans the break where a meter resumed off its beat,** such as half a second late with one-second samples, since no sample would end where the window does. That break is a gap, however short, unless a period's window or another log covers it, or a second break in the same window puts the meter back on its beat.
 
-A month with one sample in a hundred lost takes little longer than a whole one.
+A month with one sample in a hundred lost takes little longer than a whole one. A log with a break that no window may span needs about twice the memory.
 
 ## The logs
 Every .csv file in the folder or below it, unless it's hidden, has to be a log of one deployment, in UTF-8:
@@ -211,7 +211,7 @@ The rules about limits and verdicts are proved for a lookup that only computes i
 - That a match is still a match once a log's lost samples are filled in, whatever their levels.
 - That cutting a log into two files, or losing quiet samples from inside a match's window, never turns the match into a near miss.
 - That nothing is too loud to clear where no sample is above the lowest limit.
-- That the lookup isn't asked about the middle of a long break.
+- That the lookup isn't asked about the middle of a long break, or for a stretch's minutes beyond its log's marks.
 - That a tie between logs goes to the first file by name, and a finding's drift per day.
 - The file, the line and the message of a fault, such as how much a clock gained.
 - That carrying on gives a complaint the very verdict that it gets alone, if it gets one, and sets aside the logs that would fail `check_all`.

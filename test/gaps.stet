@@ -1,8 +1,9 @@
 // Checks that a complaint only costs as much as the part of a log that's near it, however many gaps
 // the rest has. The log is a month of one-second samples, of which every tenth is missing.
+// It also checks that such a log stops a quiet one from clearing a complaint, if it's loud.
 import grants
 import io
-import noisematch { Complaint, Level }
+import noisematch { Complaint, Level, Tolerance }
 import time
 
 const days = 30
@@ -10,19 +11,30 @@ const deployed = Moment.from_seconds(1_793_491_200)  // 2026-11-01 00:00 UTC
 
 fn meter_time(seconds: Int) -> Text { time.format(deployed + seconds * 1s).trim_suffix("Z") }
 
+fn header(interval: Str) -> Text {
+  """
+    address,12 Mill Lane
+    address,14 Mill Lane
+    interval,{interval}
+    deployed,{meter_time(0)},{deployed}
+    collected,{meter_time(days * 86_400)},{deployed + days * 24h}
+    time,level
+
+    """
+}
+
 fn write_log(path: Path) {
   io.save_with(path, durable: false, add => {
-    add("address,12 Mill Lane\ninterval,1s\n")
-    add("deployed,{meter_time(0)},{deployed}\n")
-    add("collected,{meter_time(days * 86_400)},{deployed + days * 24h}\n")
-    add("time,level\n")
+    add(header("1s"))
     for second in 0..days * 86_400 {
       if second % 10 != 9 { add("{meter_time(second)},38.0\n") }
     }
   })
 }
 
-fn limit_at(_address: Str, _minute: Moment) -> Level { 45 }
+fn limit_at(address: Str, _minute: Moment) -> Level {
+  if address == "14 Mill Lane" { 37 } else { 45 }
+}
 
 // Each complaint's band is two minutes long, so it has twelve gaps.
 fn time_taken(folder: grants.Readable, count: Size) -> Duration {
@@ -41,6 +53,22 @@ fn time_taken(folder: grants.Readable, count: Size) -> Duration {
   Clock.monotonic() - started
 }
 
+// The month's log has no window of a day, but it has a stretch at every sample.
+fn check_beside_quiet_log(path: Path) {
+  rows = List.filled_by(days * 24, hour => "{meter_time(hour * 3600)},30.0\n")
+  io.save("{path}/quiet.csv", header("1h") + rows.join(""), durable: false)
+
+  (time, tolerance) = (deployed + days * 12h, Tolerance(days * 12h))
+  within = Complaint { address: "12 Mill Lane", time, tolerance }
+  over = Complaint { address: "14 Mill Lane", time, tolerance }
+  started = Clock.monotonic()
+  verdicts = noisematch.check_all(grants.readable(path), [within, over], 24h, limit_at)
+  Console.print("two bands of the whole month: {Clock.monotonic() - started}")
+  is_right =
+    verdicts is [:near_miss(_, []), :no_coverage([gap], some(_), true)] and gap == over.band()
+  if not is_right { panic("the whole month got {verdicts}") }
+}
+
 fn main() {
   io.with_temp_folder(path => {
     write_log("{path}/month.csv")
@@ -50,5 +78,7 @@ fn main() {
     (one, many) = (time_taken(folder, 1), time_taken(folder, 600))
     Console.print("1 complaint: {one}, 600 complaints: {many}")
     if many > one * 10 { panic("600 complaints took over ten times as long as one") }
+
+    check_beside_quiet_log(path)
   })
 }

@@ -204,6 +204,24 @@ test "a quiet meter doesn't clear a complaint while a loud one has no window" {
   expect verdict_on("02:00:00", 5m, allowance: 1) is :matched(found) and found.window.level == 70
 }
 
+data AskedAbout { minute: Moment }
+
+test "the lookup is asked about every minute of a stretch, but none beyond the marks" {
+  Log { interval: 15m }.write(start => if start == at("02:00:00") { "60.0" } else { "" })
+  complaint = Complaint { address: mill_lane, time: at("02:05:00"), tolerance: 10m }
+  (folder, years) = (grants.fake_folder().readable, WindowLength(1000 * 365 * 24h))
+  expect noisematch.check(folder, complaint, years, (_, minute) => {
+    if not (deployed <= minute < deployed + 24h) { fail AskedAbout { minute } }
+    45
+  }) == :no_coverage([complaint.band()], none, true)
+
+  unzoned = each(deployed, at("09:59:00"))
+  expect noisematch.check(folder, complaint, years, (_, minute) => {
+    if minute == unzoned { fail AskedAbout { minute } }
+    45
+  }) fails AskedAbout { .. }
+}
+
 const apostrophes: List<Text> = ["\u{b4}", "`", "\u{2032}", "\u{201b}", "\u{ff07}"]
 const dashes: List<Text> = ["\u{ff0d}", "\u{fe63}", "\u{fe58}"]
 
