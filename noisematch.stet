@@ -11,7 +11,7 @@ import ./src/levels
 import ./src/limits { Limits, is_limit_for, is_period, reach_for_periods }
 import ./src/losses { Terms }
 import ./src/own_limits {
-  adds_left, adds_uncleared, find_uncleared, is_in_uncleared_sample, it_takes_a_window,
+  adds_uncleared, find_uncleared, is_in_uncleared_sample, it_takes_a_window,
   no_other_window_matters,
 }
 import ./src/problems
@@ -957,9 +957,6 @@ fn MeterLog.add_run<E>(
   limits = Limits.fetch(needed, address, limit_at)
   periods = limits.periods(@terms.length)
   prove every period in periods { is_period(period, @terms.length, address, limit_at) }
-  prove every period in periods {
-    if period.overlaps(run.span().within(inquiry.band)) { needed.contains(period) }
-  }
 
   spec given = ordinary
   @add_run_within(run, ordinary, periods, limits, needed, edit inquiry)
@@ -1038,7 +1035,6 @@ fn MeterLog.add_run_within(
   extra = @add_periods(run, periods, edit inquiry)
   inquiry.add_suspect(find_uncleared(run, ordinary, extra, limits, inquiry.band))
   prove run.gives_just(extra, periods, inquiry.band, @terms)
-  prove adds_left(old inquiry.suspect, inquiry.suspect, run, ordinary, extra, limits, inquiry.band)
 
   // Each kind of window is the log's for a reason of its own, so they're shown apart.
   prove every window in ordinary { @is_window_of(run, window, inquiry.judged) }

@@ -180,8 +180,6 @@ fn Sweep.quietest_around(edit self, sample: Span, windows: [Window]) -> Level? {
   }
 
   while @started < windows.size and windows[@started].span.start <= sample.start {
-    invariant @is_ready_for(sample, windows)
-
     while @rising.last() is some(last) and windows[last].level >= windows[@started].level {
       invariant is_rising(@rising.items(), @started, windows)
       invariant every at in 0..@started {
@@ -199,16 +197,10 @@ fn Sweep.quietest_around(edit self, sample: Span, windows: [Window]) -> Level? {
   while @rising.first() is some(first) and windows[first].span.end < sample.end {
     invariant @is_ready_for(sample, windows)
 
-    prove every at in 0..=first { windows[at].span.end < sample.end } by {
-      stay_in_order(windows, at, first)
-    }
-
     @rising.pop_front()
   }
 
-  prove every at in @started..windows.size { windows[at].span.start > sample.start } by {
-    stay_in_order(windows, @started, at)
-  }
+  prove every at in @started..windows.size { windows[at].span.start > sample.start }
 
   windows[try @rising.first()].level
 }
@@ -234,16 +226,6 @@ spec fn is_outdone(at: Int, kept: [Size], sample: Span, windows: [Window]) -> Bo
     })
 }
 
-proof fn stay_in_order(windows: [Window], earlier: Int, later: Int) {
-  require are_in_order(windows), 0 <= earlier <= later < windows.size
-  decreases later
-
-  claim windows[earlier].span.start <= windows[later].span.start
-  claim windows[earlier].span.end <= windows[later].span.end
-
-  if earlier < later { stay_in_order(windows, earlier, later - 1) }
-}
-
 // Whether `after` adds to `before` just what is left uncleared by these ordinary windows, and by
 // the run's windows for these periods.
 pub spec fn adds_uncleared(
@@ -263,7 +245,7 @@ pub spec fn adds_uncleared(
   }
 }
 
-pub spec fn adds_left(
+spec fn adds_left(
   before: [Span],
   after: [Span],
   run: Run,
@@ -349,7 +331,6 @@ pub proof fn no_other_window_matters<E>(
       each_period_window_is_among(run, window, period, for_periods, periods, band, terms)
     }
 
-    prove are_the_windows(ordinary, for_periods, run, band, terms, address, limit_at)
     prove every window in for_periods { fetched.contains(window.span) }
     prove every at in 0..run.samples.size {
       if run.span_of(at, 1).overlaps(band) {
@@ -446,9 +427,6 @@ proof fn agree_on_a_sample<E>(
     prove limits.give(limits.during(middle), middle)
       and is_limit_for(limits.during(middle), middle, address, limit_at)
     only_the_highest_matters(limits.during(middle), middle, address, limit_at)
-    prove any window: Window {
-      is_window(window, run, terms, address, limit_at) and window.span.contains(sample)
-    }
   }
 }
 

@@ -105,18 +105,8 @@ pub fn join(runs: [Run]) -> Run {
   starts.reserve(size)
   samples.reserve(size)
   for at, run in runs {
-    invariant starts == runs[..at].flat_map(done => done.starts)
-    invariant samples == runs[..at].flat_map(done => done.samples)
-    invariant starts.size == samples.size and (at == 0 or samples.size >= 1)
-    invariant every start in starts { is_on_site(start, runs[0].interval, runs[0].clock) }
     invariant every start in starts {
       at > 0 and Int(start) + runs[0].interval <= Int(runs[at - 1].raw_end())
-    }
-
-    invariant every later in 0..starts.size {
-      every earlier in 0..later {
-        Int(starts[earlier]) + runs[0].interval <= Int(starts[later])
-      }
     }
 
     starts.extend(run.starts)

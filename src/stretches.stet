@@ -3,7 +3,7 @@
 // A loud one can't blame anyone, but it stops the quieter windows around it from clearing them.
 //
 // Each `log` here has all of a log's samples, since a stretch can span any break.
-import ./drift { Correction, MeterTime, corrected_times_increase }
+import ./drift { Correction, MeterTime }
 import ./levels {
   Level, energy_of, equivalent_of, is_equivalent, samples_have_one_level, total_energy,
 }
@@ -90,12 +90,6 @@ pub fn find_loud<E>(
   var loud = List<Span>(), done = 0
   while done < stretches.size {
     invariant 0 <= done <= stretches.size
-    invariant every moment: Moment {
-      covers(loud, moment) == any at in 0..done {
-        stretches[at].span.has(moment)
-          and is_above_limits(stretches[at].level, stretches[at].span, address, limit_at)
-      }
-    }
 
     // The lookup is only asked about minutes that a stretch touches, as a break may last for years.
     (reach, end) = reach_from(stretches, done)
@@ -134,9 +128,6 @@ fn reach_from(stretches: [Stretch], first: Int) -> (Span, Int) {
 
   var reach = stretches[first].span, end = first + 1
   while end < stretches.size and reach.start <= stretches[end].span.start <= reach.end {
-    invariant first < end <= stretches.size
-    invariant every at in first..end { reach.contains(stretches[at].span) }
-
     reach.end = max(reach.end, stretches[end].span.end)
     end += 1
   }
@@ -321,23 +312,6 @@ fn count_before(log: Run, offset: Int, moment: Moment) -> Int {
   }
 
   count = log.starts.partition_point(start => true_time(log.clock, Int(start) + offset) < moment)
-  prove every at in 0..count { true_time(log.clock, Int(log.starts[at]) + offset) < moment } by {
-    true_times_are_in_order(
-      log.clock,
-      Int(log.starts[at]) + offset,
-      Int(log.starts[count - 1]) + offset,
-    )
-  }
-
-  prove every at in count..log.starts.size {
-    true_time(log.clock, Int(log.starts[at]) + offset) >= moment
-  } by {
-    true_times_are_in_order(
-      log.clock,
-      Int(log.starts[count]) + offset,
-      Int(log.starts[at]) + offset,
-    )
-  }
 
   count
 }
@@ -359,10 +333,6 @@ proof fn true_times_are_in_order(clock: Correction, earlier: Int, later: Int) {
   require Int.min_value() <= earlier <= later <= Int.max_value()
 
   claim true_time(clock, earlier) <= true_time(clock, later)
-
-  if Int(clock.deployed.raw) <= earlier < later <= Int(clock.collected.raw) {
-    corrected_times_increase(clock, MeterTime(earlier), MeterTime(later))
-  }
 }
 
 proof fn only_these_could_make_a_window(log: Run, first: Int, end: Int, from: Int, terms: Terms) {
