@@ -37,6 +37,7 @@ None.
 - A near miss has no margin: a fully measured band with no exceedance and no gap is one, however quiet it was. A loud window just outside the band isn't reported.
 - If only part of the band was measured, an exceedance in that part is a match. Otherwise any gap, however short, makes it no coverage.
 - A note that isn't valid CSV, such as an unquoted `mic,1/2" free field`, fails every check, with its file and line.
+- The lookup is asked about every minute of a stretch that overlaps the band, and its failure there fails the call, even for a complaint that would match.
 - A window that only touches the band, at either end, doesn't overlap it. A complaint with no tolerance is about its one moment.
 - A window's level and least level are rounded to the nearest 0.01 dB before they're compared with the limit. A level at the limit isn't above it.
 - An ordinary window's length is counted on the meter's clock, so its true length differs by the drift. It's held to the highest limit that it touches, even for a second.

@@ -129,7 +129,8 @@ pub fn check_all<E>(
       and every at, verdict in result { is_supported(verdict, complaints[at]) }
   }
 
-  // Each verdict follows from all of the windows in the logs that were read for its complaint.
+  // Each verdict follows from all of the windows in the logs that were read for its complaint, and
+  // from just where those logs are too loud to clear it.
   // - It covers a lookup that only computes. One that reads a file, say, is only tested.
   claim if succeeds {
     every at, verdict in result {
@@ -986,7 +987,7 @@ fn MeterLog.add_run<E>(
 }
 
 // Adds a run's ordinary windows and those for its periods, with limits that were `fetched` for
-// them.
+// them, and notes the samples that they don't clear.
 fn MeterLog.add_run_within(
   self,
   run: runs.Run,

@@ -38,8 +38,8 @@ fn Finding.outranks(self, other: Finding) -> Bool {
 pub type Verdict =
   // That window is above its limit.
   | matched(Finding)
-  // No window is above its limit or doubtful, and all of the band was measured but for these parts,
-  // which are within the loss allowance.
+  // No window is above its limit or doubtful, no log is too loud to clear the band, and all of it
+  // was measured but for these parts, which are within the loss allowance.
   | near_miss(closest: Finding, skipped: List<Span>)
   // No window is above its limit, but these parts of the band couldn't be judged. It also says
   // whether any log in the folder names the complaint's address, whatever that log's dates.
