@@ -185,7 +185,8 @@ The rules about limits and verdicts are proved for a lookup that only computes i
 - A window's limit is the highest that the lookup gives for the complaint's address, over the minutes that the window touches.
 
 **Loud, but no match**
-- A moment of the band is *too loud to clear* if, and only if, one of the complaint's logs has it in a sample whose windows are all above its own limit, or in a stretch that is above the highest limit that it touches. Those are as "Loud, but no match" says, and a stretch is made from all of its log's usable samples.
+- A moment of the band is *too loud to clear* if, and only if, one of the complaint's logs has it in a sample that is in some window but only in ones above its own limit, or in a stretch that is above the highest limit that it touches.
+- A stretch lasts a window's length from a sample's start or up to a sample's end, where there's no ordinary window, and is cut short at the marks. Its level is that of all of the log's usable samples that lie wholly inside it.
 
 **Verdicts**
 - A complaint matches if, and only if, a window in its logs overlaps its band and is above its limit. So a gap never makes or takes away a match.
