@@ -2,56 +2,27 @@
 import file_details
 import grants
 import io
-import noisematch { BadLog, Complaint, Entry, Level, LossAllowance, Report, Span, Verdict }
+import noisematch { BadLog, Complaint, Entry, Report, Verdict }
 import system { FakeDisk }
-import time
+import /src/helpers { utc }
+import ./fixtures { Log, at, carry_on, limit_at, mill_lane, span, summary }
 
 with Fs, Disk, FileInfo, FileControl = FakeDisk.new()
 
-fn utc(text: Str) -> Moment { time.parse("{text}Z") else panic("{text} isn't a time") }
-
-fn at(clock: Str) -> Moment { utc("2026-11-07 {clock}") }
-
-const mill_lane = "12 Mill Lane, Otley"
 const bridge_street = "7 Bridge Street"
 
 const party = Complaint { address: mill_lane, time: at("02:00:00"), tolerance: 10m }
 const quiet = Complaint { address: mill_lane, time: at("05:00:00"), tolerance: 10m }
 const bridge = Complaint { address: bridge_street, time: at("02:00:00"), tolerance: 10m }
 
-const party_match = "match: 58.00 from 01:45:01 in mill.csv"
-const quiet_miss = "near miss: 36.00 from 04:45:01 in mill.csv"
-const bridge_match = "match: 50.00 from 01:45:01 in bridge.csv"
-
-// A day of one-second samples.
-fn day_at(address: Str, level_at: fn(Moment) -> Text) -> Text {
-  var log = """
-    address,"{address}"
-    interval,1s
-    deployed,2026-11-06 10:00:00,2026-11-06T10:00:00Z
-    collected,2026-11-07 10:00:00,2026-11-07T10:00:00Z
-    time,level
-
-    """
-
-  deployed = utc("2026-11-06 10:00:00")
-  for second in 0..86_400 {
-    start = deployed + second * 1s
-    log += "{time.format(start).trim_suffix("Z")},{level_at(start)}\n"
-  }
-
-  log
-}
+const party_match = "match: 58.00 against 45.00, from 2026-11-07 01:45:01 in mill.csv"
+const quiet_miss = "near miss: 36.00 against 45.00, from 2026-11-07 04:45:01 in mill.csv"
+const bridge_match = "match: 50.00 against 45.00, from 2026-11-07 01:45:01 in bridge.csv"
 
 fn write_folder() {
   (from, to) = (at("01:00:00"), at("03:00:00"))
-  Fs.write_file("mill.csv", day_at(mill_lane, start => if from <= start < to {
-    "58.0"
-  } else {
-    "36.0"
-  }))
-
-  Fs.write_file("bridge.csv", day_at(bridge_street, _ => "50.0"))
+  Log { file: "mill.csv" }.write(start => if from <= start < to { "58.0" } else { "36.0" })
+  Log { file: "bridge.csv", address: bridge_street }.write(_ => "50.0")
 }
 
 fn change(file: Path, from: Str, to: Str) {
@@ -68,43 +39,28 @@ const jumped = BadLog { file: "bridge.csv", line: 4, problem: :clock_jumped(1h) 
 
 fn write_spare() {
   last = at("09:59:59")
-  Fs.write_file("spare.csv", day_at(mill_lane, start => if start == last {
-    "oops"
-  } else {
-    "70.0"
-  }))
+  Log { file: "spare.csv" }.write(start => if start == last { "oops" } else { "70.0" })
 }
 
 fn oops_in(file: Str) -> BadLog { BadLog { file, line: 86_405, problem: :bad_level("oops") } }
-
-fn limit_at(_address: Str, minute: Moment) -> Level {
-  if 7 <= time.time_of_day(minute).hour < 23 { 55 } else { 45 }
-}
-
-fn carry_on(complaints: [Complaint], allowance: LossAllowance = 0) -> Report {
-  folder = grants.fake_folder()
-  noisematch.check_all_carrying_on(folder.readable, complaints, 5m, limit_at, allowance)
-}
 
 fn check_all(complaints: [Complaint]) -> List<Verdict> {
   noisematch.check_all(grants.fake_folder().readable, complaints, 5m, limit_at)
 }
 
-fn summary(entry: Entry) -> Text {
-  (kind, found) = match entry {
-    :judged(:matched(found)) => ("match", found)
-    :judged(:near_miss(closest, _)) => ("near miss", closest)
-    :judged(:no_coverage(_, _, _)) => return "no coverage"
-    :held(files) => return "held for {files.join(", ")}"
+fn outcome(entry: Entry) -> Text {
+  match entry {
+    :judged(:matched(found)) => "match: {summary(found)}"
+    :judged(:near_miss(closest, _)) => "near miss: {summary(closest)}"
+    :judged(:no_coverage(_, _, _)) => "no coverage"
+    :held(files) => "held for {files.join(", ")}"
   }
-
-  "{kind}: {found.window.level} from {found.window.meter_start.text()[11..]} in {found.file}"
 }
 
 test "with good logs, every complaint has its verdict and nothing is set aside" {
   write_folder()
   report = carry_on([party, quiet, bridge])
-  expect report.entries.map(summary) == [party_match, quiet_miss, bridge_match]
+  expect report.entries.map(outcome) == [party_match, quiet_miss, bridge_match]
   expect report.set_aside.is_empty()
 }
 
@@ -112,7 +68,7 @@ test "a mistyped mark holds only its own site's complaints, and isn't listed wit
   write_folder()
   mistype_bridge_mark()
   report = carry_on([party, quiet, bridge])
-  expect report.entries.map(summary) == [party_match, quiet_miss, "held for bridge.csv"]
+  expect report.entries.map(outcome) == [party_match, quiet_miss, "held for bridge.csv"]
   expect report.set_aside == [jumped]
   expect check_all([party, quiet, bridge]) fails BadLog {
     file: "bridge.csv",
@@ -127,7 +83,7 @@ test "a match stands, and uses nothing from a louder log whose last row is bad" 
   write_folder()
   write_spare()
   report = carry_on([party, bridge])
-  expect report.entries.map(summary) == [party_match, bridge_match]
+  expect report.entries.map(outcome) == [party_match, bridge_match]
   expect report.set_aside == [oops_in("spare.csv")]
 }
 
@@ -136,7 +92,7 @@ test "a stray spreadsheet is set aside too, and holds each complaint that doesn'
   write_spare()
   Fs.write_file("index.csv", "site,officer\n")
   report = carry_on([party, bridge])
-  expect report.entries.map(summary) == [party_match, bridge_match]
+  expect report.entries.map(outcome) == [party_match, bridge_match]
   expect report.set_aside == [
     BadLog { file: "index.csv", line: 1, problem: :missing_row("time,level") },
     oops_in("spare.csv"),
@@ -155,25 +111,26 @@ test "a quiet meter can't dismiss a complaint while another of its logs is set a
 
 test "a log with a bad sample holds no complaint outside its dates, and still names its address" {
   write_folder()
-  change("bridge.csv", "09:59:59.000,50.0", "09:59:59.000,oops")
+  change("bridge.csv", "09:59:59,50.0", "09:59:59,oops")
   later = Complaint { ..bridge, time: utc("2026-12-01 02:00:00") }
   report = carry_on([party, quiet, bridge, later])
-  expect report.entries[..3].map(summary) == [party_match, quiet_miss, "held for bridge.csv"]
+  expect report.entries[..3].map(outcome) == [party_match, quiet_miss, "held for bridge.csv"]
   expect report.entries[3] == :judged(:no_coverage([later.band()], none, true))
   expect report.set_aside == [oops_in("bridge.csv")]
 }
 
 test "a lost second isn't damage, and the allowance applies to it" {
   write_folder()
-  change("mill.csv", "2026-11-07T05:00:00.000,36.0\n", "")
-  lost = Span { start: at("05:00:00"), end: at("05:00:01") }
+  change("mill.csv", "2026-11-07 05:00:00,36.0\n", "")
+  lost = span("05:00:00", "05:00:01")
   list = [party, quiet, bridge]
   verdicts = check_all(list)
   expect verdicts[1] is :no_coverage(gaps, _, true) and gaps == [lost]
   expect carry_on(list)
     == Report { entries: verdicts.map(verdict => Entry.judged(verdict)), set_aside: [] }
 
-  expect carry_on(list, 1).entries[1] is :judged(:near_miss(_, skipped)) and skipped == [lost]
+  expect carry_on(list, allowance: 1).entries[1] is :judged(:near_miss(_, skipped))
+    and skipped == [lost]
 }
 
 data NotZoned { address: Text }

@@ -1,81 +1,20 @@
 // Whole cases in which a log was loud, and its complaint mustn't be dismissed. The night limit is
 // from 23:00 to 07:00.
 import grants
-import noisematch {
-  Complaint, Finding, Level, LossAllowance, Span, Tolerance, Verdict, WindowLength,
-}
+import noisematch { Complaint, LossAllowance, Tolerance, Verdict, WindowLength }
 import system { FakeDisk }
-import time
+import ./fixtures { AskedAbout, Log, agreed_verdict, at, deployed, mill_lane, span, summary }
 
 with Fs, Disk, FileInfo, FileControl = FakeDisk.new()
 
-const deployed = Moment.from_seconds(1_793_959_200)  // 2026-11-06 10:00 UTC
-
-// A time in the day that follows deployment.
-fn at(clock: Str) -> Moment {
-  moment = time.parse("2026-11-06T{clock}Z") else panic("{clock} isn't a time")
-  if moment < deployed { moment + 24h } else { moment }
-}
-
-fn span(start: Str, end: Str) -> Span { Span { start: at(start), end: at(end) } }
-
-const mill_lane = "12 Mill Lane, Otley"
-
-data Log {
-  file: Text = "a.csv",
-  address: Text = mill_lane,
-  interval: Duration = 1s,
-  collected: Moment = deployed + 24h,
-  gain: Duration = 0s,
-}
-
-fn meter_time(moment: Moment) -> Text { time.format(moment).trim_suffix("Z") }
-
-// There's no row where `level_at` gives an empty level.
-fn Log.write(self, level_at: fn(Moment) -> Text) {
-  var text = """
-    address,"{@address}"
-    interval,{@interval.seconds()}s
-    deployed,{meter_time(deployed)},{deployed}
-    collected,{meter_time(@collected + @gain)},{@collected}
-    time,level
-
-    """
-
-  for index in 0..24h / @interval {
-    start = deployed + index * @interval
-    level = level_at(start)
-    if not level.is_empty() { text += "{meter_time(start)},{level}\n" }
-  }
-
-  Fs.write_file(@file, text)
-}
-
-fn limit_at(_address: Str, minute: Moment) -> Level {
-  if 7 <= time.time_of_day(minute).hour < 23 { 55 } else { 45 }
-}
-
-// The verdict that all three calls give.
 fn verdict_on(
   heard: Str,
   window: WindowLength = 15m,
   tolerance: Tolerance = 10m,
-  allowance: LossAllowance = 0,
+  allowance: LossAllowance? = none,
   address: Str = mill_lane,
 ) -> Verdict {
-  folder = grants.fake_folder().readable
-  complaint = Complaint { address, time: at(heard), tolerance }
-  verdict = noisematch.check(folder, complaint, window, limit_at, allowance)
-  expect noisematch.check_all(folder, [complaint], window, limit_at, allowance) == [verdict]
-  expect noisematch.check_all_carrying_on(folder, [complaint], window, limit_at, allowance).entries
-    == [:judged(verdict)]
-
-  verdict
-}
-
-fn summary(finding: Finding) -> Text {
-  start = finding.window.meter_start.text()
-  "{finding.window.level} against {finding.limit}, from {start[11..]} in {finding.file}"
+  agreed_verdict(Complaint { address, time: at(heard), tolerance }, window, allowance)
 }
 
 test "two seconds of drift don't dismiss a loud night, even beside a quiet log" {
@@ -83,10 +22,10 @@ test "two seconds of drift don't dismiss a loud night, even beside a quiet log" 
   if each(false, true) { Log { file: "b.csv" }.write(_ => "36.0") }
   expect verdict_on("23:07:00", 8h, 5m) is :no_coverage(gaps, some(closest), true)
     and gaps == [span("23:02:00", "23:12:00")]
-    and summary(closest) == "52.00 against 55.00, from 15:15:00 in a.csv"
+    and summary(closest) == "52.00 against 55.00, from 2026-11-06 15:15:00 in a.csv"
 
   expect verdict_on("02:00:00", 8h) is :matched(found)
-    and summary(found) == "52.00 against 45.00, from 23:15:00 in a.csv"
+    and summary(found) == "52.00 against 45.00, from 2026-11-06 23:15:00 in a.csv"
 }
 
 fn write_one_long_sample(clock: Str, level: Str, gain: Duration) {
@@ -98,27 +37,27 @@ test "a sample that starts a second before the night is a gap if it's above the 
   write_one_long_sample("23:00:00", "54.0", gain: 2s)
   expect verdict_on("23:10:00") is :no_coverage(gaps, some(closest), true)
     and gaps == [gap]
-    and summary(closest) == "54.00 against 55.00, from 23:00:00 in a.csv"
+    and summary(closest) == "54.00 against 55.00, from 2026-11-06 23:00:00 in a.csv"
 
   write_one_long_sample("23:00:00", "45.01", gain: 2s)
   expect verdict_on("23:10:00") is :no_coverage(gaps, some(_), true) and gaps == [gap]
 
   write_one_long_sample("23:00:00", "45.0", gain: 2s)
   expect verdict_on("23:10:00") is :near_miss(closest, [])
-    and summary(closest) == "36.00 against 45.00, from 23:15:00 in a.csv"
+    and summary(closest) == "36.00 against 45.00, from 2026-11-06 23:15:00 in a.csv"
 }
 
 test "a sample that runs a second into the night has the day's limit" {
   write_one_long_sample("22:45:00", "54.0", gain: -2s)
   expect verdict_on("23:00:00") is :near_miss(closest, [])
-    and summary(closest) == "54.00 against 55.00, from 22:45:00 in a.csv"
+    and summary(closest) == "54.00 against 55.00, from 2026-11-06 22:45:00 in a.csv"
 }
 
 // A noise of 22 minutes, in which one second was lost.
 fn write_lossy_noise(level: Str) {
   (noise, lost) = (span("01:30:00", "01:52:00"), at("01:48:00"))
   Log {}.write(start => if start == lost {
-    ""
+    none
   } else if noise.start <= start < noise.end {
     level
   } else {
@@ -130,10 +69,11 @@ test "one lost second doesn't dismiss a complaint" {
   write_lossy_noise("50.0")
   expect verdict_on("02:00:00") is :no_coverage(gaps, some(closest), true)
     and gaps == [span("01:50:00", "02:02:39")]
-    and summary(closest) == "44.70 against 45.00, from 01:48:01 in a.csv"
+    and summary(closest) == "44.70 against 45.00, from 2026-11-07 01:48:01 in a.csv"
 
   expect verdict_on("02:00:00", allowance: 1) is :matched(found)
-    and summary(found) == "50.00 against 45.00, from 01:35:01 in a.csv"
+    and summary(found)
+      == "50.00 against 45.00, from 2026-11-07 01:35:01 in a.csv, at least 50.00 with 1s lost"
 }
 
 test "a lost second in a noise that is at the limit is no gap" {
@@ -143,8 +83,8 @@ test "a lost second in a noise that is at the limit is no gap" {
 
 fn write_file_for_each_day(level_at: fn(Moment) -> Text) {
   midnight = at("00:00:00")
-  Log {}.write(start => if start < midnight { level_at(start) } else { "" })
-  Log { file: "b.csv" }.write(start => if start < midnight { "" } else { level_at(start) })
+  Log {}.write(start => if start < midnight { level_at(start) } else { none })
+  Log { file: "b.csv" }.write(start => if start < midnight { none } else { level_at(start) })
 }
 
 fn even_noise(start: Moment) -> Text {
@@ -158,7 +98,7 @@ test "a noise at midnight isn't averaged away by a file for each day" {
   write_file_for_each_day(even_noise)
   expect verdict_on("00:00:00", allowance: each(0, 10)) is :no_coverage(gaps, some(closest), true)
     and gaps == [span("23:50:00", "00:10:00")]
-    and summary(closest) == "43.74 against 45.00, from 23:45:00 in a.csv"
+    and summary(closest) == "43.74 against 45.00, from 2026-11-06 23:45:00 in a.csv"
 }
 
 test "a quiet midnight is a near miss, even with a file for each day" {
@@ -181,12 +121,18 @@ test "a noise that is only over the limit in the second day's file is a gap" {
   write_file_for_each_day(rising_noise)
   expect verdict_on("00:00:00") is :no_coverage(gaps, some(closest), true)
     and gaps == [span("23:50:00", "00:08:20")]
-    and summary(closest) == "42.87 against 45.00, from 00:00:00 in b.csv"
+    and summary(closest) == "42.87 against 45.00, from 2026-11-07 00:00:00 in b.csv"
 }
 
 test "a loud last sample is a gap up to its log's collection, and no further" {
   last = at("02:09:59")
-  Log { collected: last + 1s }.write(start => if start == last { "60.0" } else { "36.0" })
+  log = Log { collected: last + 1s }
+  log.write_rows(log.rows(deployed, deployed + 24h, start => if start == last {
+    "60.0"
+  } else {
+    "36.0"
+  }))
+
   Log { file: "b.csv" }.write(_ => "36.0")
   expect verdict_on("02:10:00") is :no_coverage(gaps, some(_), true)
     and gaps == [span("02:09:25", "02:10:00")]
@@ -196,7 +142,7 @@ test "a loud last sample is a gap up to its log's collection, and no further" {
 
 test "a quiet meter doesn't clear a complaint while a loud one has no window" {
   heard = at("02:00:00")
-  Log {}.write(start => if (start - heard) % 4m == 0s { "" } else { "70.0" })
+  Log {}.write(start => if (start - heard) % 4m == 0s { none } else { "70.0" })
   Log { file: "b.csv" }.write(_ => "36.0")
   expect verdict_on("02:00:00", 5m) is :no_coverage(gaps, some(_), true)
     and gaps == [span("01:50:00", "02:10:00")]
@@ -204,10 +150,8 @@ test "a quiet meter doesn't clear a complaint while a loud one has no window" {
   expect verdict_on("02:00:00", 5m, allowance: 1) is :matched(found) and found.window.level == 70
 }
 
-data AskedAbout { minute: Moment }
-
 test "the lookup is asked about every minute of a stretch, but none beyond the marks" {
-  Log { interval: 15m }.write(start => if start == at("02:00:00") { "60.0" } else { "" })
+  Log { interval: 15m }.write(start => if start == at("02:00:00") { "60.0" } else { none })
   complaint = Complaint { address: mill_lane, time: at("02:05:00"), tolerance: 10m }
   (folder, years) = (grants.fake_folder().readable, WindowLength(1000 * 365 * 24h))
   expect noisematch.check(folder, complaint, years, (_, minute) => {
