@@ -4,33 +4,9 @@
 import grants
 import io
 import noisematch { Complaint, Level, Tolerance }
-import time
+import ./month_log { MonthLog, complaint_at, days, deployed }
 
-const days = 30
-const deployed = Moment.from_seconds(1_793_491_200)  // 2026-11-01 00:00 UTC
-
-fn meter_time(seconds: Int) -> Text { time.format(deployed + seconds * 1s).trim_suffix("Z") }
-
-fn header(interval: Str) -> Text {
-  """
-    address,12 Mill Lane
-    address,14 Mill Lane
-    interval,{interval}
-    deployed,{meter_time(0)},{deployed}
-    collected,{meter_time(days * 86_400)},{deployed + days * 24h}
-    time,level
-
-    """
-}
-
-fn write_log(path: Path) {
-  io.save_with(path, durable: false, add => {
-    add(header("1s"))
-    for second in 0..days * 86_400 {
-      if second % 10 != 9 { add("{meter_time(second)},38.0\n") }
-    }
-  })
-}
+const addresses: List<Text> = ["12 Mill Lane", "14 Mill Lane"]
 
 fn limit_at(address: Str, _minute: Moment) -> Level {
   if address == "14 Mill Lane" { 37 } else { 45 }
@@ -38,12 +14,7 @@ fn limit_at(address: Str, _minute: Moment) -> Level {
 
 // Each complaint's band is two minutes long, so it has twelve gaps.
 fn time_taken(folder: grants.Readable, count: Size) -> Duration {
-  complaints = List.filled_by(count, hour => Complaint {
-    address: "12 Mill Lane",
-    time: deployed + hour * 1h + 30m,
-    tolerance: 1m,
-  })
-
+  complaints = List.filled_by(count, hour => complaint_at(hour * 1h + 30m, 1m))
   started = Clock.monotonic()
   for hour, verdict in noisematch.check_all(folder, complaints, 5s, limit_at) {
     is_right = verdict is :no_coverage(gaps, some(_), true) and gaps.size == 12
@@ -55,8 +26,7 @@ fn time_taken(folder: grants.Readable, count: Size) -> Duration {
 
 // The month's log has no window of a day, but it has a stretch at every sample.
 fn check_beside_quiet_log(path: Path) {
-  rows = List.filled_by(days * 24, hour => "{meter_time(hour * 3600)},30.0\n")
-  io.save("{path}/quiet.csv", header("1h") + rows.join(""), durable: false)
+  MonthLog { addresses, interval: 3600 }.write("{path}/quiet.csv", _ => "30.0")
 
   (time, tolerance) = (deployed + days * 12h, Tolerance(days * 12h))
   within = Complaint { address: "12 Mill Lane", time, tolerance }
@@ -71,7 +41,8 @@ fn check_beside_quiet_log(path: Path) {
 
 fn main() {
   io.with_temp_folder(path => {
-    write_log("{path}/month.csv")
+    log = MonthLog { addresses }
+    log.write("{path}/month.csv", second => if second % 10 == 9 { none } else { "38.0" })
     folder = grants.readable(path)
 
     // Nearly all of the time should go on reading the log, which both calls do once.

@@ -3,36 +3,16 @@
 import grants
 import io
 import noisematch { Complaint, Level, Verdict, WindowLength }
-import time
-
-const days = 30
-const deployed = Moment.from_seconds(1_793_491_200)  // 2026-11-01 00:00 UTC
-
-fn meter_time(seconds: Int) -> Text { time.format(deployed + seconds * 1s).trim_suffix("Z") }
+import ./month_log { MonthLog, complaint_at, day_or_night, days, nightly_party }
 
 fn write_log(folder: Path, is_lossy: Bool) {
   io.make_folders(folder)
-  io.save_with("{folder}/month.csv", durable: false, add => {
-    add("address,12 Mill Lane\ninterval,1s\n")
-    add("deployed,{meter_time(0)},{deployed}\n")
-    add("collected,{meter_time(days * 86_400)},{deployed + days * 24h}\n")
-    add("time,level\n")
-    for second in 0..days * 86_400 {
-      if is_lossy and second % 100 == 50 { continue }
-      add(
-        "{meter_time(second)},{if 1410 <= second % 86_400 / 60 < 1420 { "62.5" } else { "38.0" }}\n"
-      )
-    }
+  MonthLog {}.write("{folder}/month.csv", second => {
+    if is_lossy and second % 100 == 50 { none } else { nightly_party(second) }
   })
 }
 
-fn limit_at(_address: Str, minute: Moment) -> Level {
-  if 7 <= time.time_of_day(minute).hour < 23 { 55 } else { 45 }
-}
-
-fn complaint_at(since_deployment: Duration, tolerance: Duration) -> Complaint {
-  Complaint { address: "12 Mill Lane", time: deployed + since_deployment, tolerance }
-}
+fn limit_at(_address: Str, minute: Moment) -> Level { day_or_night(minute, night: 45) }
 
 fn time_taken(
   folder: Path,

@@ -4,32 +4,16 @@ import grants
 import io
 import noisematch { Complaint, Level, Verdict }
 import time
+import ./month_log { MonthLog, complaint_at, day_or_night, days, nightly_party }
 
-const days = 30
-const deployed = Moment.from_seconds(1_793_491_200)  // 2026-11-01 00:00 UTC
-
-fn meter_time(seconds: Int) -> Text { time.format(deployed + seconds * 1s).trim_suffix("Z") }
-
-fn write_log(path: Path, last_row: Str = "") {
-  io.save_with(path, durable: false, add => {
-    add("address,12 Mill Lane\ninterval,1s\n")
-    add("deployed,{meter_time(0)},{deployed}\n")
-    add("collected,{meter_time(days * 86_400 * 10_001 / 10_000)},{deployed + days * 24h}\n")
-    add("time,level\n")
-    for second in 0..days * 86_400 {
-      minute_of_day = second * 10_000 / 10_001 % 86_400 / 60
-      add("{meter_time(second)},{if 1410 <= minute_of_day < 1420 { "62.5" } else { "38.0" }}\n")
-    }
-
-    add(last_row)
-  })
+fn write_log(path: Path, take last_level: Text? = none) {
+  log = MonthLog { gain: 259s, last_level }
+  log.write(path, second => nightly_party(second * 10_000 / 10_001))
 }
 
 fn limit_at(_address: Str, _minute: Moment) -> Level { 45 }
 
-fn lower_at_night(_address: Str, minute: Moment) -> Level {
-  if 7 <= time.time_of_day(minute).hour < 23 { 55 } else { 47 }
-}
+fn lower_at_night(_address: Str, minute: Moment) -> Level { day_or_night(minute, night: 47) }
 
 fn is_whole_party(verdict: Verdict) -> Bool {
   verdict is :matched(finding)
@@ -37,14 +21,10 @@ fn is_whole_party(verdict: Verdict) -> Bool {
     and time.time_of_day(finding.window.span.start + 2s).minute == 30
 }
 
-fn complaint_at(since_deployment: Duration, tolerance: Duration) -> Complaint {
-  Complaint { address: "12 Mill Lane", time: deployed + since_deployment, tolerance }
-}
-
 // Adds a second month whose last row is bad, and 1,000 stray spreadsheets. Only the parties can
 // then be judged.
 fn carry_on_past_bad_logs(path: Path, complaints: [Complaint]) {
-  write_log("{path}/spare.csv", last_row: "{meter_time(days * 86_400)},oops\n")
+  write_log("{path}/spare.csv", last_level: "oops")
   for sheet in 0..1000 {
     io.save("{path}/index-{sheet}.csv", "site,officer\n", durable: false)
   }
