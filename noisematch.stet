@@ -5,7 +5,9 @@ pub module
 
 import grants
 import io
+import ./src/complaints
 import ./src/drift
+import ./src/folders { list_logs }
 import ./src/headers { Header }
 import ./src/levels
 import ./src/limits { Limits, is_limit_for, is_period, reach_for_periods }
@@ -35,7 +37,11 @@ pub type Problem = problems.Problem
 pub type Report = reports.Report
 pub type Entry = reports.Entry
 
-pub type Tolerance = Duration where it >= 0s
+// An `address`, and a `time` at which noise was heard there, give or take a `tolerance`.
+pub type Complaint = complaints.Complaint
+
+// A Duration that isn't negative.
+pub type Tolerance = complaints.Tolerance
 
 // The time that a limit is averaged over, such as 5m for LAeq,5min.
 pub type WindowLength = Duration where it > 0s
@@ -43,23 +49,6 @@ pub type WindowLength = Duration where it > 0s
 // The percentage of a window, or of a tolerance band, that may have gone unmeasured. It's a whole
 // number from 0 to 10.
 pub type LossAllowance = losses.LossAllowance
-
-// The noise was heard within `tolerance` of `time`, on either side.
-pub data Complaint { address: Text, time: Moment, tolerance: Tolerance }
-
-// The tolerance band. With no tolerance, it's the one moment.
-pub fn Complaint.band(self) -> Span {
-  // The last moment that there is has no span around it.
-  claim every moment: Moment {
-    if moment + 1us > moment {
-      result.has(moment)
-        == (moment == @time
-          or -@tolerance.micros() <= moment.micros() - @time.micros() < @tolerance.micros())
-    }
-  }
-
-  Span { start: @time - @tolerance, end: @time + max(@tolerance, 1us) }
-}
 
 // Says whether the limit was exceeded at a complaint's address, within its tolerance band.
 //
@@ -519,29 +508,6 @@ spec fn is_supported(verdict: Verdict, complaint: Complaint) -> Bool {
       and finding.window.span.end > complaint.time - complaint.tolerance
   }
 }
-
-// Every .csv file in the folder or below it. Hidden ones are left out, since a meter's memory card
-// collects files such as ._log.csv from the computers that it's put in.
-fn list_logs(folder: grants.Readable) -> List<Text> {
-  // Nothing that is named like a log is passed over, whatever it is, unless it's a folder.
-  claim if succeeds {
-    any grants.Readable.walk returned entries {
-      every entry in entries {
-        if entry.name.lower_ascii().ends_with(".csv") and not is_hidden(entry.name) {
-          entry.stat.kind is :folder or result.has(entry.name)
-        }
-      }
-    }
-  }
-
-  folder
-    .walk(below => not is_hidden(below))
-    .filter(entry => entry.stat.kind is not :folder)
-    .map(entry => entry.name)
-    .filter(name => name.lower_ascii().ends_with(".csv") and not is_hidden(name))
-}
-
-fn is_hidden(name: Str) -> Bool { name.split('/').any(part => part.starts_with(".")) }
 
 type MeterLog {
   file: Text,
