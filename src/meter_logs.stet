@@ -1,0 +1,683 @@
+// Adds what one log shows to the inquiries that it bears on.
+part lemmas/meter_logs
+
+import ./complaints { Complaint }
+import ./levels { Level }
+import ./limits { Limits, is_limit_for, is_period, reach_for_periods }
+import ./losses { Terms }
+import ./own_limits {
+  adds_uncleared, find_uncleared, is_in_uncleared_sample, it_takes_a_window,
+  no_other_window_matters,
+}
+import ./runs { Window }
+import ./spans { Span, covers }
+import ./stretches
+import ./verdicts { Evidence, Finding, Inquiry }
+
+// A log that was read whole, and had no fault.
+pub type MeterLog {
+  pub readonly file: Text,
+  pub readonly concerns: List<Int>,  // the positions of the complaints that it bears on
+  pub readonly terms: Terms,
+  pub readonly runs: List<runs.Run>,
+  joined: runs.Run?,  // those runs as one, if there are several
+}
+  claim runs.are_in_order(@runs)
+  claim @runs.size <= 1 or (@joined is some(joined) and joined.is_join_of(@runs))
+
+pub fn MeterLog.new(
+  take file: Text,
+  take concerns: List<Int>,
+  terms: Terms,
+  take all_runs: List<runs.Run>,
+) -> MeterLog {
+  proved require runs.are_in_order(all_runs)
+  proved require every run in all_runs { run.interval == all_runs[0].interval }
+
+  joined = if all_runs.size > 1 { runs.join(all_runs) } else { none }
+  MeterLog { file, concerns, terms, runs: all_runs, joined }
+}
+
+// All of the log's samples as one run, if it has any.
+fn MeterLog.whole(self) -> read runs.Run? {
+  claim if result is some(whole) { whole.is_join_of(@runs) } else { @runs.is_empty() }
+
+  if @runs.size > 1 { @joined } else { @runs.first() }
+}
+
+// Whether a moment is in a sample that no window clears, or in a loud stretch.
+pub spec fn MeterLog.is_too_loud_at<E>(
+  self,
+  moment: Moment,
+  address: Str,
+  limit_at: fn(Str, Moment) -> Level fails E,
+) -> Bool {
+  opaque
+  (any run in @runs {
+    is_in_uncleared_sample(moment, run, @terms, address, limit_at)
+  })
+    or (@whole() is some(whole)
+      and stretches.is_in_loud_stretch(moment, whole, @terms, address, limit_at))
+}
+
+// Whether the band's suspect parts have gained just those where this log is too loud.
+spec fn MeterLog.has_added_loud<E>(
+  self,
+  before: Evidence,
+  after: Evidence,
+  address: Str,
+  limit_at: fn(Str, Moment) -> Level fails E,
+) -> Bool {
+  every moment: Moment {
+    if before.band.has(moment) {
+      covers(after.suspect, moment)
+        == (covers(before.suspect, moment) or @is_too_loud_at(moment, address, limit_at))
+    }
+  }
+}
+
+// Adds to the inquiry of each complaint that the log bears on.
+pub fn MeterLog.add_to_each<E>(
+  self,
+  edit inquiries: List<Inquiry>,
+  complaints: [Complaint],
+  limit_at: readonly fn(Str, Moment) -> Level fails E,
+) fails E {
+  proved require inquiries.size == complaints.size
+  proved require every at, inquiry in inquiries {
+    agrees_with_lookup(inquiry.evidence(), complaints[at].address, @terms.length, limit_at)
+  }
+
+  claim inquiries.size == complaints.size
+  claim if succeeds {
+    every at, inquiry in inquiries {
+      (before, after) = ((old inquiries)[at].evidence(), inquiry.evidence())
+      agrees_with_lookup(after, complaints[at].address, @terms.length, limit_at)
+        and if @concerns.has(at) {
+          @has_added_to(before, after) and @is_all_in(after) and every period: Span {
+            if is_period(period, @terms.length, complaints[at].address, limit_at) {
+              @has_period_in(period, after)
+            }
+          }
+        } else {
+          identical(before, after)
+        }
+    }
+  }
+
+  claim if succeeds {
+    every at, inquiry in inquiries {
+      if @concerns.has(at) {
+        @has_added_loud(
+          (old inquiries)[at].evidence(),
+          inquiry.evidence(),
+          complaints[at].address,
+          limit_at,
+        )
+      }
+    }
+  }
+
+  for done, at in @concerns {
+    invariant inquiries.size == complaints.size
+    invariant every i, inquiry in inquiries {
+      if @concerns[..done].has(i) {
+        @has_added_to((old inquiries)[i].evidence(), inquiry.evidence())
+      } else {
+        identical((old inquiries)[i].evidence(), inquiry.evidence())
+      }
+    }
+
+    invariant every i, inquiry in inquiries {
+      agrees_with_lookup(inquiry.evidence(), complaints[i].address, @terms.length, limit_at)
+    }
+
+    invariant every i, inquiry in inquiries {
+      if @concerns[..done].has(i) { @is_all_in(inquiry.evidence()) }
+    }
+
+    invariant every i, inquiry in inquiries {
+      every period: Span {
+        if @concerns[..done].has(i)
+            and is_period(period, @terms.length, complaints[i].address, limit_at) {
+          @has_period_in(period, inquiry.evidence())
+        }
+      }
+    }
+
+    invariant every i, inquiry in inquiries {
+      if @concerns[..done].has(i) {
+        @has_added_loud(
+          (old inquiries)[i].evidence(),
+          inquiry.evidence(),
+          complaints[i].address,
+          limit_at,
+        )
+      }
+    }
+
+    spec before = inquiries
+    @add_findings(edit inquiries[at], complaints[at].address, limit_at)
+    prove @has_added_to((old inquiries)[at].evidence(), inquiries[at].evidence()) by {
+      if @concerns[..done].has(at) {
+        additions_add_up(
+          self,
+          (old inquiries)[at].evidence(),
+          before[at].evidence(),
+          inquiries[at].evidence(),
+        )
+      }
+    }
+  }
+}
+
+// Adds a finding for each of the log's windows that overlaps the inquiry's band, and notes the
+// periods near them, and where the log is too loud to clear the complaint.
+fn MeterLog.add_findings<E>(
+  self,
+  edit inquiry: Inquiry,
+  address: Str,
+  limit_at: readonly fn(Str, Moment) -> Level fails E,
+) fails E {
+  proved require agrees_with_lookup(inquiry.evidence(), address, @terms.length, limit_at)
+
+  claim keeps((old inquiry).evidence(), inquiry.evidence())
+  claim if succeeds { @has_added_to((old inquiry).evidence(), inquiry.evidence()) }
+  claim if succeeds {
+    agrees_with_lookup(inquiry.evidence(), address, @terms.length, limit_at)
+  }
+
+  claim if succeeds { @is_all_in(inquiry.evidence()) }
+  claim if succeeds {
+    every period: Span {
+      if is_period(period, @terms.length, address, limit_at) {
+        @has_period_in(period, inquiry.evidence())
+      }
+    }
+  }
+
+  claim if succeeds {
+    @has_added_loud((old inquiry).evidence(), inquiry.evidence(), address, limit_at)
+  }
+
+  (from, to) = runs.find_near(@runs, inquiry.band)
+  prove every at, run in @runs {
+    every period: Span {
+      if period.overlaps(inquiry.band) and run.gives_window_for(period, @terms) { from <= at < to }
+    }
+  }
+
+  prove every at, run in @runs {
+    if at < from or at >= to {
+      every moment: Moment {
+        if inquiry.band.has(moment) {
+          not is_in_uncleared_sample(moment, run, @terms, address, limit_at)
+        }
+      }
+    }
+  } by {
+    it_takes_a_window(run, inquiry.band, @terms, address, limit_at)
+  }
+
+  for index in from..to {
+    invariant @has_added_to((old inquiry).evidence(), inquiry.evidence())
+    invariant every earlier in @runs[..index] { @has_run_in(earlier, inquiry.evidence()) }
+    invariant every earlier in @runs[..index] {
+      every period: Span {
+        if is_period(period, @terms.length, address, limit_at) {
+          @has_period_of(earlier, period, inquiry.evidence())
+        }
+      }
+    }
+
+    invariant every moment: Moment {
+      if inquiry.band.has(moment) {
+        covers(inquiry.suspect, moment)
+          == (covers(old inquiry.suspect, moment) or any at in from..index {
+            is_in_uncleared_sample(moment, @runs[at], @terms, address, limit_at)
+          })
+      }
+    }
+
+    spec before = inquiry.evidence()
+    @add_run(@runs[index], edit inquiry, address, limit_at)
+
+    // What this run added is from the same log as what the earlier ones did.
+    proof additions_add_up(self, (old inquiry).evidence(), before, inquiry.evidence())
+    proof no_run_is_lost(self, before, inquiry.evidence())
+  }
+
+  if @whole() is some(whole) {
+    spec before = inquiry.evidence()
+    inquiry.add_suspect(stretches.find_loud(whole, inquiry.band, @terms, address, limit_at))
+    proof no_run_is_lost(self, before, inquiry.evidence())
+  }
+}
+
+// Periods are only looked for where a run meets the band, since the rest of the band is a gap
+// anyway, and may have no end.
+fn MeterLog.add_run<E>(
+  self,
+  run: runs.Run,
+  edit inquiry: Inquiry,
+  address: Str,
+  limit_at: readonly fn(Str, Moment) -> Level fails E,
+) fails E {
+  proved require @runs.has(run)
+  proved require agrees_with_lookup(inquiry.evidence(), address, @terms.length, limit_at)
+
+  claim keeps((old inquiry).evidence(), inquiry.evidence())
+  claim if succeeds { @has_added_to((old inquiry).evidence(), inquiry.evidence()) }
+  claim if succeeds {
+    agrees_with_lookup(inquiry.evidence(), address, @terms.length, limit_at)
+  }
+
+  claim if succeeds { @has_run_in(run, inquiry.evidence()) }
+  claim if succeeds {
+    every period: Span {
+      if is_period(period, @terms.length, address, limit_at) {
+        @has_period_of(run, period, inquiry.evidence())
+      }
+    }
+  }
+
+  claim if succeeds {
+    every moment: Moment {
+      if inquiry.band.has(moment) {
+        covers(inquiry.suspect, moment)
+          == (covers(old inquiry.suspect, moment)
+            or is_in_uncleared_sample(moment, run, @terms, address, limit_at))
+      }
+    }
+  }
+
+  ordinary = run.windows(inquiry.band, @terms)
+
+  // A slow meter's run can last for a whole period, with too few samples for an ordinary window.
+  if ordinary.is_empty() and run.span().length() < @terms.length {
+    proof it_takes_a_window(run, inquiry.band, @terms, address, limit_at)
+    return
+  }
+
+  var needed = reach_for_periods(run.span().within(inquiry.band), @terms.length)
+  if not ordinary.is_empty() {
+    needed.start = min(needed.start, ordinary[0].span.start)
+    needed.end = max(needed.end, ordinary[ordinary.size - 1].span.end)
+  }
+
+  prove every window in ordinary { needed.contains(window.span) }
+  limits = Limits.fetch(needed, address, limit_at)
+  periods = limits.periods(@terms.length)
+  prove every period in periods { is_period(period, @terms.length, address, limit_at) }
+
+  spec given = ordinary
+  @add_run_within(run, ordinary, periods, limits, needed, edit inquiry)
+  proof still_agrees(
+    (old inquiry).evidence(),
+    inquiry.evidence(),
+    run.span(),
+    periods,
+    address,
+    @terms.length,
+    limit_at,
+  )
+
+  proof no_other_window_matters(
+    old inquiry.suspect,
+    inquiry.suspect,
+    run,
+    given,
+    periods,
+    limits,
+    needed,
+    inquiry.band,
+    @terms,
+    address,
+    limit_at,
+  )
+}
+
+// Adds a run's ordinary windows and those for its periods, with limits that were `fetched` for
+// them, and notes the samples that they don't clear.
+fn MeterLog.add_run_within(
+  self,
+  run: runs.Run,
+  take ordinary: List<Window>,
+  periods: [Span],
+  limits: Limits,
+  fetched: Span,
+  edit inquiry: Inquiry,
+) {
+  proved require @runs.has(run), run.has_all_among(ordinary, inquiry.band, @terms)
+  proved require every window in ordinary {
+    run.has_window(window, @terms)
+      and window.span.overlaps(inquiry.band)
+      and run.span().contains(window.span)
+      and fetched.contains(window.span)
+  }
+
+  proved require every period in periods {
+    if period.overlaps(run.span().within(inquiry.band)) { fetched.contains(period) }
+  }
+
+  claim @has_added_to((old inquiry).evidence(), inquiry.evidence())
+  claim @has_run_in(run, inquiry.evidence())
+  claim every period in periods { @has_period_of(run, period, inquiry.evidence()) }
+  claim notes((old inquiry).evidence(), inquiry.evidence(), periods)
+  claim every finding in inquiry.findings {
+    span = finding.window.span
+    (old inquiry.findings).has(finding)
+      or (span.start < span.end
+        and run.span().contains(span)
+        and fetched.contains(span)
+        and limits.give(finding.limit, span))
+  }
+
+  claim adds_uncleared(
+    old inquiry.suspect,
+    inquiry.suspect,
+    run,
+    ordinary,
+    periods,
+    limits,
+    inquiry.band,
+    @terms,
+  )
+
+  extra = @add_periods(run, periods, edit inquiry)
+  inquiry.add_suspect(find_uncleared(run, ordinary, extra, limits, inquiry.band))
+  prove run.gives_just(extra, periods, inquiry.band, @terms)
+
+  // Each kind of window is the log's for a reason of its own, so they're shown apart.
+  prove every window in ordinary { @is_window_of(run, window, inquiry.judged) }
+  var windows = ordinary
+  windows += extra
+  @add_windows(run, windows, limits, edit inquiry)
+}
+
+// Whether these are all the periods that the evidence has gained, and it has judged no others.
+spec fn notes(before: Evidence, after: Evidence, periods: [Span]) -> Bool {
+  (every span: Span {
+    after.periods.has(span) == (before.periods.has(span) or periods.has(span))
+  }) and every span in after.judged { before.judged.has(span) or periods.has(span) }
+}
+
+// Notes some periods, and returns those of a run's windows for them that overlap the band.
+fn MeterLog.add_periods(
+  self,
+  run: runs.Run,
+  periods: [Span],
+  edit inquiry: Inquiry,
+) -> List<Window> {
+  proved require @runs.has(run)
+
+  claim inquiry.band == old inquiry.band, inquiry.findings == old inquiry.findings
+  claim inquiry.measured == old inquiry.measured
+  claim @has_added_to((old inquiry).evidence(), inquiry.evidence())
+  claim every span: Span {
+    inquiry.periods.has(span) == ((old inquiry.periods).has(span) or periods.has(span))
+  }
+
+  claim every span: Span {
+    inquiry.judged.has(span)
+      == ((old inquiry.judged).has(span)
+        or (periods.has(span) and run.gives_window_for(span, @terms)))
+  }
+
+  claim every window in result { @is_window_of(run, window, inquiry.judged) }
+  claim every window in result {
+    window.span.overlaps(inquiry.band)
+      and run.span().contains(window.span)
+      and any period in periods {
+        run.is_window_for(window, period, @terms) and period.contains(window.span)
+      }
+  }
+
+  claim every period in periods {
+    if run.gives_window_for(period, @terms) { @has_window_for(result, run, period, inquiry.band) }
+  }
+
+  var windows = List<Window>()
+  for at, period in periods {
+    invariant every window in windows {
+      window.span.overlaps(inquiry.band)
+        and run.span().contains(window.span)
+        and any period in periods {
+          inquiry.judged.has(period)
+            and run.is_window_for(window, period, @terms)
+            and period.contains(window.span)
+        }
+    }
+
+    invariant every done in periods[..at] {
+      if run.gives_window_for(done, @terms) { @has_window_for(windows, run, done, inquiry.band) }
+    }
+
+    found = run.window_for(period, @terms)
+    inquiry.add_period(period, has_window: found is not none)
+    if found is some(window) and window.span.overlaps(inquiry.band) { windows.push(window) }
+  }
+
+  windows
+}
+
+// Whether a run's window for a period is among these, or is outside the band.
+spec fn MeterLog.has_window_for(
+  self,
+  windows: [Window],
+  run: runs.Run,
+  period: Span,
+  band: Span,
+) -> Bool {
+  any window: Window {
+    run.is_window_for(window, period, @terms)
+      and if window.span.overlaps(band) { windows.has(window) }
+  }
+}
+
+// Adds a finding for each of a run's windows, and what they measured.
+fn MeterLog.add_windows(
+  self,
+  run: runs.Run,
+  windows: [Window],
+  limits: Limits,
+  edit inquiry: Inquiry,
+) {
+  proved require @runs.has(run)
+  proved require every window in windows {
+    window.span.overlaps(inquiry.band)
+      and run.span().contains(window.span)
+      and @is_window_of(run, window, inquiry.judged)
+  }
+
+  claim @has_added_to((old inquiry).evidence(), inquiry.evidence())
+  claim identical(inquiry.periods, old inquiry.periods),
+    identical(inquiry.judged, old inquiry.judged)
+  claim every window in windows { @has_window_in(run, window, inquiry.evidence()) }
+  claim every finding in inquiry.findings {
+    (old inquiry.findings).has(finding)
+      or (windows.has(finding.window) and limits.give(finding.limit, finding.window.span))
+  }
+
+  @hold_to_limits(run, windows, limits, edit inquiry)
+  measured = run.measured_by(windows, inquiry.band)
+  prove every window in windows {
+    every moment: Moment {
+      if window.span.has(moment) and run.has_sample_at(moment) { @measures(moment, inquiry.judged) }
+    }
+  }
+
+  inquiry.add_measured(measured)
+}
+
+// A period's window lies inside its period, so the highest limit that it touches is the period's.
+fn MeterLog.hold_to_limits(
+  self,
+  run: runs.Run,
+  windows: [Window],
+  limits: Limits,
+  edit inquiry: Inquiry,
+) {
+  proved require every window in windows { window.span.overlaps(inquiry.band) }
+
+  claim inquiry.band == old inquiry.band, inquiry.measured == old inquiry.measured
+  claim identical(inquiry.periods, old inquiry.periods),
+    identical(inquiry.judged, old inquiry.judged)
+  claim every finding in old inquiry.findings { inquiry.findings.has(finding) }
+  claim every window in windows {
+    any finding in inquiry.findings { finding.file == @file and finding.window == window }
+  }
+
+  claim every finding in inquiry.findings {
+    (old inquiry.findings).has(finding)
+      or (finding.file == @file
+        and finding.drift_per_day == run.clock.drift_per_day()
+        and windows.has(finding.window)
+        and limits.give(finding.limit, finding.window.span))
+  }
+
+  drift_per_day = run.clock.drift_per_day()
+  spec before = inquiry.findings
+  for at, window in windows {
+    invariant inquiry.findings.size == before.size + at
+      and inquiry.findings[..before.size] == before
+    invariant every i in 0..at {
+      finding = inquiry.findings[before.size + i]
+      finding.window == windows[i]
+        and finding.file == @file
+        and finding.drift_per_day == drift_per_day
+        and limits.give(finding.limit, finding.window.span)
+    }
+
+    inquiry.add(Finding { file: @file, drift_per_day, window, limit: limits.during(window.span) })
+  }
+}
+
+// Whether the evidence has lost nothing, and all that it has gained is from this log.
+spec fn MeterLog.has_added_to(self, before: Evidence, after: Evidence) -> Bool {
+  keeps(before, after)
+    and (every finding in after.findings {
+      before.findings.has(finding) or @shows(finding, after.judged)
+    })
+    and (every period in after.judged { before.judged.has(period) or @gives_window_for(period) })
+    and every moment: Moment {
+      if after.has_measured(moment) {
+        before.has_measured(moment) or @measures(moment, after.judged)
+      }
+    }
+}
+
+spec fn keeps(before: Evidence, after: Evidence) -> Bool {
+  after.band == before.band
+    and (every finding in before.findings { after.findings.has(finding) })
+    and (every period in before.judged { after.judged.has(period) })
+    and every moment: Moment {
+      if before.has_measured(moment) { after.has_measured(moment) }
+    }
+}
+
+// Whether a finding names this log, and has one of its windows and its meter's drift.
+pub spec fn MeterLog.shows(self, finding: Finding, periods: Set<Span>) -> Bool {
+  opaque
+  finding.file == @file and any run in @runs {
+    @is_window_of(run, finding.window, periods)
+      and finding.drift_per_day == run.clock.drift_per_day()
+  }
+}
+
+// Whether it's one of a run's ordinary windows, or its window for one of the periods.
+spec fn MeterLog.is_window_of(self, run: runs.Run, window: Window, periods: Set<Span>) -> Bool {
+  opaque
+  run.has_window(window, @terms)
+    or any period in periods { run.is_window_for(window, period, @terms) }
+}
+
+// Whether one of this log's windows has a moment, and not in a break.
+pub spec fn MeterLog.measures(self, moment: Moment, periods: Set<Span>) -> Bool {
+  opaque
+  any run in @runs {
+    run.has_sample_at(moment) and any window: Window {
+      @is_window_of(run, window, periods) and window.span.has(moment)
+    }
+  }
+}
+
+// Whether the evidence has a finding for one of a run's windows, and counts all that the run
+// sampled in both that window and the band as measured.
+spec fn MeterLog.has_window_in(self, run: runs.Run, window: Window, evidence: Evidence) -> Bool {
+  opaque
+  (any finding in evidence.findings { finding.file == @file and finding.window == window })
+    and every moment: Moment {
+      if evidence.band.has(moment) and window.span.has(moment) and run.has_sample_at(moment) {
+        evidence.has_measured(moment)
+      }
+    }
+}
+
+pub spec fn MeterLog.gives_window_for(self, period: Span) -> Bool {
+  opaque
+  any run in @runs { run.gives_window_for(period, @terms) }
+}
+
+// Whether there's a finding for each of this log's ordinary windows that overlaps the band.
+pub spec fn MeterLog.is_all_in(self, evidence: Evidence) -> Bool {
+  opaque
+  every run in @runs { @has_run_in(run, evidence) }
+}
+
+spec fn MeterLog.has_run_in(self, run: runs.Run, evidence: Evidence) -> Bool {
+  opaque
+  every first in 0..run.samples.size {
+    every count in 1..=run.samples.size - first {
+      if run.make_window(first, count, @terms)
+          and run.span_of(first, count).overlaps(evidence.band) {
+        any window: Window {
+          run.is_window_at(window, first, count, window.span)
+            and @has_window_in(run, window, evidence)
+        }
+      }
+    }
+  }
+}
+
+// If this log gives a window for a period in the band, the period has to be judged, and the window
+// has to have a finding if it overlaps the band too.
+pub spec fn MeterLog.has_period_in(self, period: Span, evidence: Evidence) -> Bool {
+  opaque
+  every run in @runs { @has_period_of(run, period, evidence) }
+}
+
+spec fn MeterLog.has_period_of(self, run: runs.Run, period: Span, evidence: Evidence) -> Bool {
+  opaque
+  if period.overlaps(evidence.band) and run.gives_window_for(period, @terms) {
+    evidence.judged.has(period) and any window: Window {
+      run.is_window_for(window, period, @terms)
+        and if window.span.overlaps(evidence.band) { @has_window_in(run, window, evidence) }
+    }
+  }
+}
+
+// Whether each finding has the limit that the lookup gives for this address and its own minutes,
+// and the periods are the lookup's. One can be left out only where the band is a gap anyway.
+pub spec fn agrees_with_lookup<E>(
+  evidence: Evidence,
+  address: Str,
+  length: Duration,
+  limit_at: fn(Str, Moment) -> Level fails E,
+) -> Bool {
+  opaque
+  Evidence { band, findings, periods, judged, .. } = evidence
+  (every finding in findings {
+    is_limit_for(finding.limit, finding.window.span, address, limit_at)
+  })
+    and (every period in periods { is_period(period, length, address, limit_at) })
+    and (every period in judged { periods.has(period) })
+    and every finding in findings {
+      every period: Span {
+        if is_period(period, length, address, limit_at)
+            and period.overlaps(finding.window.span.within(band)) {
+          periods.has(period)
+        }
+      }
+    }
+}
