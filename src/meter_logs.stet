@@ -1,7 +1,6 @@
 // Adds what one log shows to the inquiries that it bears on.
 part lemmas/meter_logs
 
-import ./complaints { Complaint }
 import ./levels { Level }
 import ./limits { Limits, is_limit_for, is_period, reach_for_periods }
 import ./losses { Terms }
@@ -17,7 +16,7 @@ import ./verdicts { Evidence, Finding, Inquiry }
 // A log that was read whole, and had no fault.
 pub type MeterLog {
   pub readonly file: Text,
-  pub readonly concerns: List<Int>,  // the positions of the complaints that it bears on
+  pub readonly concerns: Set<Int>,  // the positions of the complaints that it bears on
   pub readonly terms: Terms,
   pub readonly runs: List<runs.Run>,
   joined: runs.Run?,  // those runs as one, if there are several
@@ -27,7 +26,7 @@ pub type MeterLog {
 
 pub fn MeterLog.new(
   take file: Text,
-  take concerns: List<Int>,
+  take concerns: Set<Int>,
   terms: Terms,
   take all_runs: List<runs.Run>,
 ) -> MeterLog {
@@ -60,144 +59,43 @@ pub spec fn MeterLog.is_too_loud_at<E>(
       and stretches.is_in_loud_stretch(moment, whole, @terms, address, limit_at))
 }
 
-// Whether the band's suspect parts have gained just those where this log is too loud.
-spec fn MeterLog.has_added_loud<E>(
+// Whether the evidence still agrees with the lookup, has all that this log gives for the lookup's
+// periods, and has gained just the parts of the band where this log is too loud to clear.
+pub spec fn MeterLog.has_applied_limits<E>(
   self,
   before: Evidence,
   after: Evidence,
   address: Str,
   limit_at: fn(Str, Moment) -> Level fails E,
 ) -> Bool {
-  every moment: Moment {
-    if before.band.has(moment) {
-      covers(after.suspect, moment)
-        == (covers(before.suspect, moment) or @is_too_loud_at(moment, address, limit_at))
-    }
-  }
-}
-
-// Adds to the inquiry of each complaint that the log bears on.
-pub fn MeterLog.add_to_each<E>(
-  self,
-  edit inquiries: List<Inquiry>,
-  complaints: [Complaint],
-  limit_at: readonly fn(Str, Moment) -> Level fails E,
-) fails E {
-  proved require inquiries.size == complaints.size
-  proved require every at, inquiry in inquiries {
-    agrees_with_lookup(inquiry.evidence(), complaints[at].address, @terms.length, limit_at)
-  }
-
-  claim inquiries.size == complaints.size
-  claim if succeeds {
-    every at, inquiry in inquiries {
-      (before, after) = ((old inquiries)[at].evidence(), inquiry.evidence())
-      agrees_with_lookup(after, complaints[at].address, @terms.length, limit_at)
-        and if @concerns.has(at) {
-          @has_added_to(before, after) and @is_all_in(after) and every period: Span {
-            if is_period(period, @terms.length, complaints[at].address, limit_at) {
-              @has_period_in(period, after)
-            }
-          }
-        } else {
-          identical(before, after)
-        }
-    }
-  }
-
-  claim if succeeds {
-    every at, inquiry in inquiries {
-      if @concerns.has(at) {
-        @has_added_loud(
-          (old inquiries)[at].evidence(),
-          inquiry.evidence(),
-          complaints[at].address,
-          limit_at,
-        )
+  opaque
+  (if agrees_with_lookup(before, address, @terms.length, limit_at) {
+    agrees_with_lookup(after, address, @terms.length, limit_at)
+  })
+    and (every period: Span {
+      if is_period(period, @terms.length, address, limit_at) { @has_period_in(period, after) }
+    })
+    and every moment: Moment {
+      if before.band.has(moment) {
+        covers(after.suspect, moment)
+          == (covers(before.suspect, moment) or @is_too_loud_at(moment, address, limit_at))
       }
     }
-  }
-
-  for done, at in @concerns {
-    invariant inquiries.size == complaints.size
-    invariant every i, inquiry in inquiries {
-      if @concerns[..done].has(i) {
-        @has_added_to((old inquiries)[i].evidence(), inquiry.evidence())
-      } else {
-        identical((old inquiries)[i].evidence(), inquiry.evidence())
-      }
-    }
-
-    invariant every i, inquiry in inquiries {
-      agrees_with_lookup(inquiry.evidence(), complaints[i].address, @terms.length, limit_at)
-    }
-
-    invariant every i, inquiry in inquiries {
-      if @concerns[..done].has(i) { @is_all_in(inquiry.evidence()) }
-    }
-
-    invariant every i, inquiry in inquiries {
-      every period: Span {
-        if @concerns[..done].has(i)
-            and is_period(period, @terms.length, complaints[i].address, limit_at) {
-          @has_period_in(period, inquiry.evidence())
-        }
-      }
-    }
-
-    invariant every i, inquiry in inquiries {
-      if @concerns[..done].has(i) {
-        @has_added_loud(
-          (old inquiries)[i].evidence(),
-          inquiry.evidence(),
-          complaints[i].address,
-          limit_at,
-        )
-      }
-    }
-
-    spec before = inquiries
-    @add_findings(edit inquiries[at], complaints[at].address, limit_at)
-    prove @has_added_to((old inquiries)[at].evidence(), inquiries[at].evidence()) by {
-      if @concerns[..done].has(at) {
-        additions_add_up(
-          self,
-          (old inquiries)[at].evidence(),
-          before[at].evidence(),
-          inquiries[at].evidence(),
-        )
-      }
-    }
-  }
 }
 
 // Adds a finding for each of the log's windows that overlaps the inquiry's band, and notes the
 // periods near them, and where the log is too loud to clear the complaint.
-fn MeterLog.add_findings<E>(
+pub fn MeterLog.add_findings<E>(
   self,
   edit inquiry: Inquiry,
   address: Str,
   limit_at: readonly fn(Str, Moment) -> Level fails E,
 ) fails E {
-  proved require agrees_with_lookup(inquiry.evidence(), address, @terms.length, limit_at)
-
   claim keeps((old inquiry).evidence(), inquiry.evidence())
   claim if succeeds { @has_added_to((old inquiry).evidence(), inquiry.evidence()) }
-  claim if succeeds {
-    agrees_with_lookup(inquiry.evidence(), address, @terms.length, limit_at)
-  }
-
   claim if succeeds { @is_all_in(inquiry.evidence()) }
   claim if succeeds {
-    every period: Span {
-      if is_period(period, @terms.length, address, limit_at) {
-        @has_period_in(period, inquiry.evidence())
-      }
-    }
-  }
-
-  claim if succeeds {
-    @has_added_loud((old inquiry).evidence(), inquiry.evidence(), address, limit_at)
+    @has_applied_limits((old inquiry).evidence(), inquiry.evidence(), address, limit_at)
   }
 
   (from, to) = runs.find_near(@runs, inquiry.band)
@@ -221,6 +119,10 @@ fn MeterLog.add_findings<E>(
 
   for index in from..to {
     invariant @has_added_to((old inquiry).evidence(), inquiry.evidence())
+    invariant if agrees_with_lookup((old inquiry).evidence(), address, @terms.length, limit_at) {
+      agrees_with_lookup(inquiry.evidence(), address, @terms.length, limit_at)
+    }
+
     invariant every earlier in @runs[..index] { @has_run_in(earlier, inquiry.evidence()) }
     invariant every earlier in @runs[..index] {
       every period: Span {
@@ -264,11 +166,11 @@ fn MeterLog.add_run<E>(
   limit_at: readonly fn(Str, Moment) -> Level fails E,
 ) fails E {
   proved require @runs.has(run)
-  proved require agrees_with_lookup(inquiry.evidence(), address, @terms.length, limit_at)
 
   claim keeps((old inquiry).evidence(), inquiry.evidence())
   claim if succeeds { @has_added_to((old inquiry).evidence(), inquiry.evidence()) }
-  claim if succeeds {
+  claim if succeeds
+      and agrees_with_lookup((old inquiry).evidence(), address, @terms.length, limit_at) {
     agrees_with_lookup(inquiry.evidence(), address, @terms.length, limit_at)
   }
 
@@ -554,7 +456,7 @@ fn MeterLog.hold_to_limits(
 }
 
 // Whether the evidence has lost nothing, and all that it has gained is from this log.
-spec fn MeterLog.has_added_to(self, before: Evidence, after: Evidence) -> Bool {
+pub spec fn MeterLog.has_added_to(self, before: Evidence, after: Evidence) -> Bool {
   keeps(before, after)
     and (every finding in after.findings {
       before.findings.has(finding) or @shows(finding, after.judged)
@@ -567,7 +469,7 @@ spec fn MeterLog.has_added_to(self, before: Evidence, after: Evidence) -> Bool {
     }
 }
 
-spec fn keeps(before: Evidence, after: Evidence) -> Bool {
+pub spec fn keeps(before: Evidence, after: Evidence) -> Bool {
   after.band == before.band
     and (every finding in before.findings { after.findings.has(finding) })
     and (every period in before.judged { after.judged.has(period) })

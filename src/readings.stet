@@ -4,7 +4,6 @@ import io
 import ./complaints { Complaint }
 import ./drift { Correction }
 import ./headers { Header }
-import ./levels { Level }
 import ./losses { Terms }
 import ./meter_logs { MeterLog }
 import ./problems { BadLog }
@@ -23,15 +22,21 @@ fn Reading.damaged(take fault: BadLog, take named: List<Int>, concerns: [Int]) -
   Reading { named, log: none, damage: Damage { fault, concerns: Set.of(concerns) } }
 }
 
-// Whether this log bears on the complaint at position `at`, and is too loud to clear a moment.
-pub spec fn Reading.is_too_loud_at<E>(
-  self,
-  moment: Moment,
-  at: Int,
-  address: Str,
-  limit_at: fn(Str, Moment) -> Level fails E,
-) -> Bool {
-  @log is some(log) and log.concerns.has(at) and log.is_too_loud_at(moment, address, limit_at)
+// What each call of `read_log` has returned so far.
+pub spec fn all_readings() -> [Reading] { read_log.calls.filter_map(call => call.result) }
+
+// The logs that bear on the complaint at position `at`.
+pub spec fn logs_for(at: Int, readings: [Reading]) -> [MeterLog] {
+  readings.filter_map(reading => if reading.log is some(log) and log.concerns.has(at) {
+    log
+  } else {
+    none
+  })
+}
+
+// Whether any of the logs names the address of the complaint at position `at`.
+pub spec fn is_named_in(at: Int, readings: [Reading]) -> Bool {
+  any reading in readings { reading.named.has(at) }
 }
 
 // Only the disk makes this fail. The further it gets before it finds a fault in the log, the fewer
@@ -142,7 +147,7 @@ pub fn read_log(
     return Reading.damaged(fault, named, concerns)
   }
 
-  Reading { named, log: MeterLog(file, concerns, terms, all_runs) }
+  Reading { named, log: MeterLog(file, Set.of(concerns), terms, all_runs) }
 }
 
 spec fn was_on_site(clock: Correction, band: Span) -> Bool {

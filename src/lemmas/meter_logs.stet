@@ -9,7 +9,6 @@ proof fn still_agrees<E>(
   length: Duration,
   limit_at: fn(Str, Moment) -> Level fails E,
 ) {
-  require agrees_with_lookup(before, address, length, limit_at)
   require after.band == before.band, notes(before, after, periods)
   require every period in periods { is_period(period, length, address, limit_at) }
   require every period: Span {
@@ -24,7 +23,9 @@ proof fn still_agrees<E>(
         and is_limit_for(finding.limit, finding.window.span, address, limit_at))
   }
 
-  claim agrees_with_lookup(after, address, length, limit_at)
+  claim if agrees_with_lookup(before, address, length, limit_at) {
+    agrees_with_lookup(after, address, length, limit_at)
+  }
 }
 
 // Whether what was true of any log and the earlier evidence is true of the later.
