@@ -35,14 +35,14 @@ pub spec fn is_gathered_from(evidence: Evidence, logs: [MeterLog]) -> Bool {
   (every log in logs { log.is_all_in(evidence) })
     and (every finding in evidence.findings {
       finding.window.span.overlaps(evidence.band)
-        and any log in logs { log.shows(finding, evidence.judged) }
+        and any log in logs { log.shows(finding, evidence.periods_with_window) }
     })
-    and (every period in evidence.judged {
-      any log in logs { log.gives_window_for(period) }
+    and (every period in evidence.periods_with_window {
+      any log in logs { log.gives_period_window(period) }
     })
     and every moment: Moment {
       if evidence.has_measured(moment) {
-        any log in logs { log.measures(moment, evidence.judged) }
+        any log in logs { log.measures(moment, evidence.periods_with_window) }
       }
     }
 }
@@ -65,7 +65,7 @@ pub spec fn is_held_to_limits<E>(
     })
     and every moment: Moment {
       if evidence.band.has(moment) {
-        covers(evidence.suspect, moment)
+        covers(evidence.too_loud, moment)
           == any log in logs { log.is_too_loud_at(moment, address, limit_at) }
       }
     }

@@ -5,7 +5,7 @@ import ./levels { Level }
 import ./limits { Limits, is_limit_for, is_period, reach_for_periods }
 import ./losses { Terms }
 import ./own_limits {
-  adds_uncleared, find_uncleared, is_in_uncleared_sample, it_takes_a_window,
+  adds_too_loud, find_too_loud_samples, is_in_too_loud_sample, it_takes_a_window,
   no_other_window_matters,
 }
 import ./runs { Window }
@@ -53,7 +53,7 @@ pub spec fn MeterLog.is_too_loud_at<E>(
 ) -> Bool {
   opaque
   (any run in @runs {
-    is_in_uncleared_sample(moment, run, @terms, address, limit_at)
+    is_in_too_loud_sample(moment, run, @terms, address, limit_at)
   })
     or (@whole() is some(whole)
       and stretches.is_in_loud_stretch(moment, whole, @terms, address, limit_at))
@@ -77,8 +77,8 @@ pub spec fn MeterLog.has_applied_limits<E>(
     })
     and every moment: Moment {
       if before.band.has(moment) {
-        covers(after.suspect, moment)
-          == (covers(before.suspect, moment) or @is_too_loud_at(moment, address, limit_at))
+        covers(after.too_loud, moment)
+          == (covers(before.too_loud, moment) or @is_too_loud_at(moment, address, limit_at))
       }
     }
 }
@@ -101,7 +101,9 @@ pub fn MeterLog.add_findings<E>(
   (from, to) = runs.find_near(@runs, inquiry.band)
   prove every at, run in @runs {
     every period: Span {
-      if period.overlaps(inquiry.band) and run.gives_window_for(period, @terms) { from <= at < to }
+      if period.overlaps(inquiry.band) and run.gives_period_window(period, @terms) {
+        from <= at < to
+      }
     }
   }
 
@@ -109,7 +111,7 @@ pub fn MeterLog.add_findings<E>(
     if at < from or at >= to {
       every moment: Moment {
         if inquiry.band.has(moment) {
-          not is_in_uncleared_sample(moment, run, @terms, address, limit_at)
+          not is_in_too_loud_sample(moment, run, @terms, address, limit_at)
         }
       }
     }
@@ -134,9 +136,9 @@ pub fn MeterLog.add_findings<E>(
 
     invariant every moment: Moment {
       if inquiry.band.has(moment) {
-        covers(inquiry.suspect, moment)
-          == (covers(old inquiry.suspect, moment) or any at in from..index {
-            is_in_uncleared_sample(moment, @runs[at], @terms, address, limit_at)
+        covers(inquiry.too_loud, moment)
+          == (covers(old inquiry.too_loud, moment) or any at in from..index {
+            is_in_too_loud_sample(moment, @runs[at], @terms, address, limit_at)
           })
       }
     }
@@ -151,7 +153,9 @@ pub fn MeterLog.add_findings<E>(
 
   if @whole() is some(whole) {
     spec before = inquiry.evidence()
-    inquiry.add_suspect(stretches.find_loud(whole, inquiry.band, @terms, address, limit_at))
+    inquiry.add_too_loud(
+      stretches.find_loud_stretches(whole, inquiry.band, @terms, address, limit_at)
+    )
     proof no_run_is_lost(self, before, inquiry.evidence())
   }
 }
@@ -186,9 +190,9 @@ fn MeterLog.add_run<E>(
   claim if succeeds {
     every moment: Moment {
       if inquiry.band.has(moment) {
-        covers(inquiry.suspect, moment)
-          == (covers(old inquiry.suspect, moment)
-            or is_in_uncleared_sample(moment, run, @terms, address, limit_at))
+        covers(inquiry.too_loud, moment)
+          == (covers(old inquiry.too_loud, moment)
+            or is_in_too_loud_sample(moment, run, @terms, address, limit_at))
       }
     }
   }
@@ -225,8 +229,8 @@ fn MeterLog.add_run<E>(
   )
 
   proof no_other_window_matters(
-    old inquiry.suspect,
-    inquiry.suspect,
+    old inquiry.too_loud,
+    inquiry.too_loud,
     run,
     given,
     periods,
@@ -250,9 +254,9 @@ fn MeterLog.add_run_within(
   fetched: Span,
   edit inquiry: Inquiry,
 ) {
-  proved require @runs.has(run), run.has_all_among(ordinary, inquiry.band, @terms)
+  proved require @runs.has(run), run.lists_every_ordinary(ordinary, inquiry.band, @terms)
   proved require every window in ordinary {
-    run.has_window(window, @terms)
+    run.is_ordinary_window(window, @terms)
       and window.span.overlaps(inquiry.band)
       and run.span().contains(window.span)
       and fetched.contains(window.span)
@@ -275,9 +279,9 @@ fn MeterLog.add_run_within(
         and limits.give(finding.limit, span))
   }
 
-  claim adds_uncleared(
-    old inquiry.suspect,
-    inquiry.suspect,
+  claim adds_too_loud(
+    old inquiry.too_loud,
+    inquiry.too_loud,
     run,
     ordinary,
     periods,
@@ -287,21 +291,24 @@ fn MeterLog.add_run_within(
   )
 
   extra = @add_periods(run, periods, edit inquiry)
-  inquiry.add_suspect(find_uncleared(run, ordinary, extra, limits, inquiry.band))
-  prove run.gives_just(extra, periods, inquiry.band, @terms)
+  inquiry.add_too_loud(find_too_loud_samples(run, ordinary, extra, limits, inquiry.band))
+  prove run.lists_period_windows(extra, periods, inquiry.band, @terms)
 
   // Each kind of window is the log's for a reason of its own, so they're shown apart.
-  prove every window in ordinary { @is_window_of(run, window, inquiry.judged) }
+  prove every window in ordinary { @accounts_for(run, window, inquiry.periods_with_window) }
   var windows = ordinary
   windows += extra
   @add_windows(run, windows, limits, edit inquiry)
 }
 
-// Whether these are all the periods that the evidence has gained, and it has judged no others.
+// Whether these are all the periods that the evidence has gained, with a window or without.
 spec fn notes(before: Evidence, after: Evidence, periods: [Span]) -> Bool {
   (every span: Span {
     after.periods.has(span) == (before.periods.has(span) or periods.has(span))
-  }) and every span in after.judged { before.judged.has(span) or periods.has(span) }
+  })
+    and every span in after.periods_with_window {
+      before.periods_with_window.has(span) or periods.has(span)
+    }
 }
 
 // Notes some periods, and returns those of a run's windows for them that overlap the band.
@@ -321,22 +328,24 @@ fn MeterLog.add_periods(
   }
 
   claim every span: Span {
-    inquiry.judged.has(span)
-      == ((old inquiry.judged).has(span)
-        or (periods.has(span) and run.gives_window_for(span, @terms)))
+    inquiry.periods_with_window.has(span)
+      == ((old inquiry.periods_with_window).has(span)
+        or (periods.has(span) and run.gives_period_window(span, @terms)))
   }
 
-  claim every window in result { @is_window_of(run, window, inquiry.judged) }
+  claim every window in result { @accounts_for(run, window, inquiry.periods_with_window) }
   claim every window in result {
     window.span.overlaps(inquiry.band)
       and run.span().contains(window.span)
       and any period in periods {
-        run.is_window_for(window, period, @terms) and period.contains(window.span)
+        run.is_period_window(window, period, @terms) and period.contains(window.span)
       }
   }
 
   claim every period in periods {
-    if run.gives_window_for(period, @terms) { @has_window_for(result, run, period, inquiry.band) }
+    if run.gives_period_window(period, @terms) {
+      @lists_period_window(result, run, period, inquiry.band)
+    }
   }
 
   var windows = List<Window>()
@@ -345,14 +354,16 @@ fn MeterLog.add_periods(
       window.span.overlaps(inquiry.band)
         and run.span().contains(window.span)
         and any period in periods {
-          inquiry.judged.has(period)
-            and run.is_window_for(window, period, @terms)
+          inquiry.periods_with_window.has(period)
+            and run.is_period_window(window, period, @terms)
             and period.contains(window.span)
         }
     }
 
     invariant every done in periods[..at] {
-      if run.gives_window_for(done, @terms) { @has_window_for(windows, run, done, inquiry.band) }
+      if run.gives_period_window(done, @terms) {
+        @lists_period_window(windows, run, done, inquiry.band)
+      }
     }
 
     found = run.window_for(period, @terms)
@@ -364,7 +375,7 @@ fn MeterLog.add_periods(
 }
 
 // Whether a run's window for a period is among these, or is outside the band.
-spec fn MeterLog.has_window_for(
+spec fn MeterLog.lists_period_window(
   self,
   windows: [Window],
   run: runs.Run,
@@ -372,7 +383,7 @@ spec fn MeterLog.has_window_for(
   band: Span,
 ) -> Bool {
   any window: Window {
-    run.is_window_for(window, period, @terms)
+    run.is_period_window(window, period, @terms)
       and if window.span.overlaps(band) { windows.has(window) }
   }
 }
@@ -389,13 +400,13 @@ fn MeterLog.add_windows(
   proved require every window in windows {
     window.span.overlaps(inquiry.band)
       and run.span().contains(window.span)
-      and @is_window_of(run, window, inquiry.judged)
+      and @accounts_for(run, window, inquiry.periods_with_window)
   }
 
   claim @has_added_to((old inquiry).evidence(), inquiry.evidence())
   claim identical(inquiry.periods, old inquiry.periods),
-    identical(inquiry.judged, old inquiry.judged)
-  claim every window in windows { @has_window_in(run, window, inquiry.evidence()) }
+    identical(inquiry.periods_with_window, old inquiry.periods_with_window)
+  claim every window in windows { @is_recorded(run, window, inquiry.evidence()) }
   claim every finding in inquiry.findings {
     (old inquiry.findings).has(finding)
       or (windows.has(finding.window) and limits.give(finding.limit, finding.window.span))
@@ -405,7 +416,9 @@ fn MeterLog.add_windows(
   measured = run.measured_by(windows, inquiry.band)
   prove every window in windows {
     every moment: Moment {
-      if window.span.has(moment) and run.has_sample_at(moment) { @measures(moment, inquiry.judged) }
+      if window.span.has(moment) and run.has_sample_at(moment) {
+        @measures(moment, inquiry.periods_with_window)
+      }
     }
   }
 
@@ -424,7 +437,7 @@ fn MeterLog.hold_to_limits(
 
   claim inquiry.band == old inquiry.band, inquiry.measured == old inquiry.measured
   claim identical(inquiry.periods, old inquiry.periods),
-    identical(inquiry.judged, old inquiry.judged)
+    identical(inquiry.periods_with_window, old inquiry.periods_with_window)
   claim every finding in old inquiry.findings { inquiry.findings.has(finding) }
   claim every window in windows {
     any finding in inquiry.findings { finding.file == @file and finding.window == window }
@@ -451,7 +464,12 @@ fn MeterLog.hold_to_limits(
         and limits.give(finding.limit, finding.window.span)
     }
 
-    inquiry.add(Finding { file: @file, drift_per_day, window, limit: limits.during(window.span) })
+    inquiry.add_finding(Finding {
+      file: @file,
+      drift_per_day,
+      window,
+      limit: limits.during(window.span),
+    })
   }
 }
 
@@ -459,12 +477,14 @@ fn MeterLog.hold_to_limits(
 pub spec fn MeterLog.has_added_to(self, before: Evidence, after: Evidence) -> Bool {
   keeps(before, after)
     and (every finding in after.findings {
-      before.findings.has(finding) or @shows(finding, after.judged)
+      before.findings.has(finding) or @shows(finding, after.periods_with_window)
     })
-    and (every period in after.judged { before.judged.has(period) or @gives_window_for(period) })
+    and (every period in after.periods_with_window {
+      before.periods_with_window.has(period) or @gives_period_window(period)
+    })
     and every moment: Moment {
       if after.has_measured(moment) {
-        before.has_measured(moment) or @measures(moment, after.judged)
+        before.has_measured(moment) or @measures(moment, after.periods_with_window)
       }
     }
 }
@@ -472,7 +492,7 @@ pub spec fn MeterLog.has_added_to(self, before: Evidence, after: Evidence) -> Bo
 pub spec fn keeps(before: Evidence, after: Evidence) -> Bool {
   after.band == before.band
     and (every finding in before.findings { after.findings.has(finding) })
-    and (every period in before.judged { after.judged.has(period) })
+    and (every period in before.periods_with_window { after.periods_with_window.has(period) })
     and every moment: Moment {
       if before.has_measured(moment) { after.has_measured(moment) }
     }
@@ -482,16 +502,16 @@ pub spec fn keeps(before: Evidence, after: Evidence) -> Bool {
 pub spec fn MeterLog.shows(self, finding: Finding, periods: Set<Span>) -> Bool {
   opaque
   finding.file == @file and any run in @runs {
-    @is_window_of(run, finding.window, periods)
+    @accounts_for(run, finding.window, periods)
       and finding.drift_per_day == run.clock.drift_per_day()
   }
 }
 
 // Whether it's one of a run's ordinary windows, or its window for one of the periods.
-spec fn MeterLog.is_window_of(self, run: runs.Run, window: Window, periods: Set<Span>) -> Bool {
+spec fn MeterLog.accounts_for(self, run: runs.Run, window: Window, periods: Set<Span>) -> Bool {
   opaque
-  run.has_window(window, @terms)
-    or any period in periods { run.is_window_for(window, period, @terms) }
+  run.is_ordinary_window(window, @terms)
+    or any period in periods { run.is_period_window(window, period, @terms) }
 }
 
 // Whether one of this log's windows has a moment, and not in a break.
@@ -499,14 +519,14 @@ pub spec fn MeterLog.measures(self, moment: Moment, periods: Set<Span>) -> Bool 
   opaque
   any run in @runs {
     run.has_sample_at(moment) and any window: Window {
-      @is_window_of(run, window, periods) and window.span.has(moment)
+      @accounts_for(run, window, periods) and window.span.has(moment)
     }
   }
 }
 
 // Whether the evidence has a finding for one of a run's windows, and counts all that the run
 // sampled in both that window and the band as measured.
-spec fn MeterLog.has_window_in(self, run: runs.Run, window: Window, evidence: Evidence) -> Bool {
+spec fn MeterLog.is_recorded(self, run: runs.Run, window: Window, evidence: Evidence) -> Bool {
   opaque
   (any finding in evidence.findings { finding.file == @file and finding.window == window })
     and every moment: Moment {
@@ -516,9 +536,9 @@ spec fn MeterLog.has_window_in(self, run: runs.Run, window: Window, evidence: Ev
     }
 }
 
-pub spec fn MeterLog.gives_window_for(self, period: Span) -> Bool {
+pub spec fn MeterLog.gives_period_window(self, period: Span) -> Bool {
   opaque
-  any run in @runs { run.gives_window_for(period, @terms) }
+  any run in @runs { run.gives_period_window(period, @terms) }
 }
 
 // Whether there's a finding for each of this log's ordinary windows that overlaps the band.
@@ -531,19 +551,18 @@ spec fn MeterLog.has_run_in(self, run: runs.Run, evidence: Evidence) -> Bool {
   opaque
   every first in 0..run.samples.size {
     every count in 1..=run.samples.size - first {
-      if run.make_window(first, count, @terms)
+      if run.meet_terms(first, count, @terms)
           and run.span_of(first, count).overlaps(evidence.band) {
         any window: Window {
-          run.is_window_at(window, first, count, window.span)
-            and @has_window_in(run, window, evidence)
+          run.is_made_of(window, first, count, window.span) and @is_recorded(run, window, evidence)
         }
       }
     }
   }
 }
 
-// If this log gives a window for a period in the band, the period has to be judged, and the window
-// has to have a finding if it overlaps the band too.
+// If this log gives a window for a period in the band, the evidence has to say so, and have a
+// finding for that window if it overlaps the band too.
 pub spec fn MeterLog.has_period_in(self, period: Span, evidence: Evidence) -> Bool {
   opaque
   every run in @runs { @has_period_of(run, period, evidence) }
@@ -551,10 +570,10 @@ pub spec fn MeterLog.has_period_in(self, period: Span, evidence: Evidence) -> Bo
 
 spec fn MeterLog.has_period_of(self, run: runs.Run, period: Span, evidence: Evidence) -> Bool {
   opaque
-  if period.overlaps(evidence.band) and run.gives_window_for(period, @terms) {
-    evidence.judged.has(period) and any window: Window {
-      run.is_window_for(window, period, @terms)
-        and if window.span.overlaps(evidence.band) { @has_window_in(run, window, evidence) }
+  if period.overlaps(evidence.band) and run.gives_period_window(period, @terms) {
+    evidence.periods_with_window.has(period) and any window: Window {
+      run.is_period_window(window, period, @terms)
+        and if window.span.overlaps(evidence.band) { @is_recorded(run, window, evidence) }
     }
   }
 }
@@ -568,12 +587,12 @@ pub spec fn agrees_with_lookup<E>(
   limit_at: fn(Str, Moment) -> Level fails E,
 ) -> Bool {
   opaque
-  Evidence { band, findings, periods, judged, .. } = evidence
+  Evidence { band, findings, periods, periods_with_window, .. } = evidence
   (every finding in findings {
     is_limit_for(finding.limit, finding.window.span, address, limit_at)
   })
     and (every period in periods { is_period(period, length, address, limit_at) })
-    and (every period in judged { periods.has(period) })
+    and (every period in periods_with_window { periods.has(period) })
     and every finding in findings {
       every period: Span {
         if is_period(period, length, address, limit_at)

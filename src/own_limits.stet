@@ -9,9 +9,8 @@ import ./runs {
 }
 import ./spans { Span, covers, include }
 
-// Whether a moment is in a sample that is in some window, but only in ones that are above its own
-// limit.
-pub spec fn is_in_uncleared_sample<E>(
+// Whether a moment is in a sample that is too loud to clear a complaint.
+pub spec fn is_in_too_loud_sample<E>(
   moment: Moment,
   run: Run,
   terms: Terms,
@@ -21,11 +20,12 @@ pub spec fn is_in_uncleared_sample<E>(
   opaque
   any at in 0..run.samples.size {
     run.span_of(at, 1).has(moment)
-      and is_uncleared(run.span_of(at, 1), run, terms, address, limit_at)
+      and is_too_loud(run.span_of(at, 1), run, terms, address, limit_at)
   }
 }
 
-spec fn is_uncleared<E>(
+// Whether a sample is in some window, but only in ones that are above its own limit.
+spec fn is_too_loud<E>(
   sample: Span,
   run: Run,
   terms: Terms,
@@ -34,17 +34,17 @@ spec fn is_uncleared<E>(
 ) -> Bool {
   opaque
   (any window: Window {
-    is_window(window, run, terms, address, limit_at) and window.span.contains(sample)
+    is_of_either_kind(window, run, terms, address, limit_at) and window.span.contains(sample)
   })
     and every window: Window {
-      if is_window(window, run, terms, address, limit_at) and window.span.contains(sample) {
+      if is_of_either_kind(window, run, terms, address, limit_at) and window.span.contains(sample) {
         is_above_limits(window.level, middle_of(sample), address, limit_at)
       }
     }
 }
 
 // Whether it's one of a run's windows, of either kind.
-spec fn is_window<E>(
+spec fn is_of_either_kind<E>(
   window: Window,
   run: Run,
   terms: Terms,
@@ -52,13 +52,14 @@ spec fn is_window<E>(
   limit_at: fn(Str, Moment) -> Level fails E,
 ) -> Bool {
   opaque
-  run.has_window(window, terms) or any period: Span {
-    is_period(period, terms.length, address, limit_at) and run.is_window_for(window, period, terms)
+  run.is_ordinary_window(window, terms) or any period: Span {
+    is_period(period, terms.length, address, limit_at)
+      and run.is_period_window(window, period, terms)
   }
 }
 
-// The samples in the band that no window clears.
-pub fn find_uncleared(
+// The samples in the band that are too loud to clear.
+pub fn find_too_loud_samples(
   run: Run,
   ordinary: [Window],
   for_periods: [Window],
@@ -69,19 +70,19 @@ pub fn find_uncleared(
 
   claim every moment: Moment {
     if band.has(moment) {
-      covers(result, moment) == is_left_by(moment, run, ordinary, for_periods, limits)
+      covers(result, moment) == is_in_too_loud_among(moment, run, ordinary, for_periods, limits)
     }
   }
 
-  var uncleared = List<Span>(), ordinary_sweep = Sweep {}, period_sweep = Sweep {}
+  var too_loud = List<Span>(), ordinary_sweep = Sweep {}, period_sweep = Sweep {}
   (from, to) = (run.count_ended_by(band.start), run.count_started_before(band.end))
   for at in from..to {
     invariant at >= run.samples.size or ordinary_sweep.is_ready_for(run.span_of(at, 1), ordinary)
     invariant at >= run.samples.size or period_sweep.is_ready_for(run.span_of(at, 1), for_periods)
     invariant every moment: Moment {
-      covers(uncleared, moment) == any done in from..at {
+      covers(too_loud, moment) == any done in from..at {
         run.span_of(done, 1).has(moment)
-          and is_uncleared_by(run.span_of(done, 1), ordinary, for_periods, limits)
+          and is_too_loud_among(run.span_of(done, 1), ordinary, for_periods, limits)
       }
     }
 
@@ -93,14 +94,15 @@ pub fn find_uncleared(
     )
 
     is_above = quietest is some(level) and level > limits.during(middle_of(sample))
-    prove is_above == is_uncleared_by(sample, ordinary, for_periods, limits)
-    if is_above { include(edit uncleared, sample) }
+    prove is_above == is_too_loud_among(sample, ordinary, for_periods, limits)
+    if is_above { include(edit too_loud, sample) }
   }
 
-  uncleared
+  too_loud
 }
 
-spec fn is_left_by(
+// The same two rules, but for the windows and limits that the code has at hand.
+spec fn is_in_too_loud_among(
   moment: Moment,
   run: Run,
   ordinary: [Window],
@@ -110,11 +112,11 @@ spec fn is_left_by(
   opaque
   any at in 0..run.samples.size {
     run.span_of(at, 1).has(moment)
-      and is_uncleared_by(run.span_of(at, 1), ordinary, for_periods, limits)
+      and is_too_loud_among(run.span_of(at, 1), ordinary, for_periods, limits)
   }
 }
 
-spec fn is_uncleared_by(
+spec fn is_too_loud_among(
   sample: Span,
   ordinary: [Window],
   for_periods: [Window],
@@ -226,9 +228,9 @@ spec fn is_outdone(at: Int, kept: [Size], sample: Span, windows: [Window]) -> Bo
     })
 }
 
-// Whether `after` adds to `before` just what is left uncleared by these ordinary windows, and by
-// the run's windows for these periods.
-pub spec fn adds_uncleared(
+// Whether `after` adds to `before` just the samples that are too loud among these ordinary
+// windows and the run's windows for these periods.
+pub spec fn adds_too_loud(
   before: [Span],
   after: [Span],
   run: Run,
@@ -240,12 +242,12 @@ pub spec fn adds_uncleared(
 ) -> Bool {
   opaque
   any for_periods: List<Window> {
-    run.gives_just(for_periods, periods, band, terms)
-      and adds_left(before, after, run, ordinary, for_periods, limits, band)
+    run.lists_period_windows(for_periods, periods, band, terms)
+      and adds_too_loud_among(before, after, run, ordinary, for_periods, limits, band)
   }
 }
 
-spec fn adds_left(
+spec fn adds_too_loud_among(
   before: [Span],
   after: [Span],
   run: Run,
@@ -258,13 +260,14 @@ spec fn adds_left(
   every moment: Moment {
     if band.has(moment) {
       covers(after, moment)
-        == (covers(before, moment) or is_left_by(moment, run, ordinary, for_periods, limits))
+        == (covers(before, moment)
+          or is_in_too_loud_among(moment, run, ordinary, for_periods, limits))
     }
   }
 }
 
 // If those are all of a run's windows in the band, and the limits that were `fetched` are the
-// lookup's, then what they leave uncleared is what the rule says.
+// lookup's, then the samples that are too loud among them are those that the rule names.
 pub proof fn no_other_window_matters<E>(
   before: [Span],
   after: [Span],
@@ -278,10 +281,10 @@ pub proof fn no_other_window_matters<E>(
   address: Str,
   limit_at: fn(Str, Moment) -> Level fails E,
 ) {
-  require adds_uncleared(before, after, run, ordinary, periods, limits, band, terms)
-  require run.has_all_among(ordinary, band, terms)
+  require adds_too_loud(before, after, run, ordinary, periods, limits, band, terms)
+  require run.lists_every_ordinary(ordinary, band, terms)
   require every window in ordinary {
-    run.has_window(window, terms) and fetched.contains(window.span)
+    run.is_ordinary_window(window, terms) and fetched.contains(window.span)
   }
 
   require every period in periods { is_period(period, terms.length, address, limit_at) }
@@ -297,22 +300,24 @@ pub proof fn no_other_window_matters<E>(
   claim every moment: Moment {
     if band.has(moment) {
       covers(after, moment)
-        == (covers(before, moment) or is_in_uncleared_sample(moment, run, terms, address, limit_at))
+        == (covers(before, moment) or is_in_too_loud_sample(moment, run, terms, address, limit_at))
     }
   }
 
   prove every for_periods: List<Window> {
-    if run.gives_just(for_periods, periods, band, terms) {
+    if run.lists_period_windows(for_periods, periods, band, terms) {
       every moment: Moment {
         if band.has(moment) {
-          is_left_by(moment, run, ordinary, for_periods, limits)
-            == is_in_uncleared_sample(moment, run, terms, address, limit_at)
+          is_in_too_loud_among(moment, run, ordinary, for_periods, limits)
+            == is_in_too_loud_sample(moment, run, terms, address, limit_at)
         }
       }
     }
   } by {
     prove every window: Window {
-      if run.has_window(window, terms) and window.span.overlaps(band) { has_twin(ordinary, window) }
+      if run.is_ordinary_window(window, terms) and window.span.overlaps(band) {
+        has_twin(ordinary, window)
+      }
     } by {
       each_window_is_among(run, window, ordinary, band, terms)
     }
@@ -320,7 +325,7 @@ pub proof fn no_other_window_matters<E>(
     prove every window: Window {
       every period: Span {
         if is_period(period, terms.length, address, limit_at)
-            and run.is_window_for(window, period, terms)
+            and run.is_period_window(window, period, terms)
             and window.span.overlaps(band) {
           has_twin(for_periods, window)
         }
@@ -334,8 +339,8 @@ pub proof fn no_other_window_matters<E>(
     prove every window in for_periods { fetched.contains(window.span) }
     prove every at in 0..run.samples.size {
       if run.span_of(at, 1).overlaps(band) {
-        is_uncleared_by(run.span_of(at, 1), ordinary, for_periods, limits)
-          == is_uncleared(run.span_of(at, 1), run, terms, address, limit_at)
+        is_too_loud_among(run.span_of(at, 1), ordinary, for_periods, limits)
+          == is_too_loud(run.span_of(at, 1), run, terms, address, limit_at)
       }
     } by {
       agree_on_a_sample(
@@ -354,7 +359,7 @@ pub proof fn no_other_window_matters<E>(
   }
 }
 
-// A sample can only be uncleared in the band if its run has a window there.
+// A sample can only be too loud in the band if its run has a window there.
 pub proof fn it_takes_a_window<E>(
   run: Run,
   band: Span,
@@ -363,16 +368,16 @@ pub proof fn it_takes_a_window<E>(
   limit_at: fn(Str, Moment) -> Level fails E,
 ) {
   require not run.span().overlaps(band)
-    or (run.has_all_among([], band, terms) and run.span().length() < terms.length)
+    or (run.lists_every_ordinary([], band, terms) and run.span().length() < terms.length)
 
   claim every moment: Moment {
     if band.has(moment) {
-      not is_in_uncleared_sample(moment, run, terms, address, limit_at)
+      not is_in_too_loud_sample(moment, run, terms, address, limit_at)
     }
   }
 
   prove every window: Window {
-    if run.has_window(window, terms) { not window.span.overlaps(band) }
+    if run.is_ordinary_window(window, terms) { not window.span.overlaps(band) }
   } by {
     window_is_timed(run, window, terms)
   }
@@ -380,7 +385,7 @@ pub proof fn it_takes_a_window<E>(
   prove every window: Window {
     every period: Span {
       if is_period(period, terms.length, address, limit_at)
-          and run.is_window_for(window, period, terms) {
+          and run.is_period_window(window, period, terms) {
         not window.span.overlaps(band)
       }
     }
@@ -389,7 +394,7 @@ pub proof fn it_takes_a_window<E>(
   }
 
   prove every window: Window {
-    if is_window(window, run, terms, address, limit_at) { not window.span.overlaps(band) }
+    if is_of_either_kind(window, run, terms, address, limit_at) { not window.span.overlaps(band) }
   }
 }
 
@@ -411,13 +416,13 @@ proof fn agree_on_a_sample<E>(
   require every window in ordinary { fetched.contains(window.span) }
   require every window in for_periods { fetched.contains(window.span) }
 
-  claim is_uncleared_by(sample, ordinary, for_periods, limits)
-    == is_uncleared(sample, run, terms, address, limit_at)
+  claim is_too_loud_among(sample, ordinary, for_periods, limits)
+    == is_too_loud(sample, run, terms, address, limit_at)
 
   spec middle = middle_of(sample)
   prove sample.contains(middle) and middle.start < middle.end
   prove every window: Window {
-    if is_window(window, run, terms, address, limit_at) and window.span.contains(sample) {
+    if is_of_either_kind(window, run, terms, address, limit_at) and window.span.contains(sample) {
       has_twin(ordinary, window) or has_twin(for_periods, window)
     }
   }
@@ -439,10 +444,10 @@ spec fn are_the_windows<E>(
   address: Str,
   limit_at: fn(Str, Moment) -> Level fails E,
 ) -> Bool {
-  (every window in ordinary { is_window(window, run, terms, address, limit_at) })
-    and (every window in for_periods { is_window(window, run, terms, address, limit_at) })
+  (every window in ordinary { is_of_either_kind(window, run, terms, address, limit_at) })
+    and (every window in for_periods { is_of_either_kind(window, run, terms, address, limit_at) })
     and every window: Window {
-      if is_window(window, run, terms, address, limit_at) and window.span.overlaps(band) {
+      if is_of_either_kind(window, run, terms, address, limit_at) and window.span.overlaps(band) {
         has_twin(ordinary, window) or has_twin(for_periods, window)
       }
     }

@@ -157,14 +157,17 @@ pub spec fn Run.has_none_in(self, band: Span) -> Bool {
 pub fn Run.windows(self, band: Span, terms: Terms) -> List<Window> {
   require terms.length % 1ms == 0s
 
-  claim every window in result { window.span.overlaps(band) and @has_window(window, terms) }
+  claim every window in result {
+    window.span.overlaps(band) and @is_ordinary_window(window, terms)
+  }
+
   claim every window in result {
     @span().contains(window.span)
       and result[0].span.start <= window.span.start
       and window.span.end <= result[result.size - 1].span.end
   }
 
-  claim @has_all_among(result, band, terms)
+  claim @lists_every_ordinary(result, band, terms)
 
   (length, most_lost) = (terms.length.ms(), terms.most_lost().ms())
   prove every lost in 0..=Int.max_value() / 1000 { (lost <= most_lost) == terms.allows(lost) }
@@ -175,7 +178,10 @@ pub fn Run.windows(self, band: Span, terms: Terms) -> List<Window> {
   for first in from..to {
     invariant first <= end <= @samples.size and total == total_energy(@samples[first..end])
     invariant end == first or Int(@starts[end - 1]) < Int(@starts[first]) + length
-    invariant every window in windows { window.span.overlaps(band) and @has_window(window, terms) }
+    invariant every window in windows {
+      window.span.overlaps(band) and @is_ordinary_window(window, terms)
+    }
+
     invariant every window in windows {
       windows[0].meter_start <= window.meter_start <= windows[windows.size - 1].meter_start
     }
@@ -203,10 +209,10 @@ pub fn Run.windows(self, band: Span, terms: Terms) -> List<Window> {
       prove @take_exactly(first, count, length)
       lost = @lost_between(first, end - 1)
       proof breaks_inside_add_up(self, first, count)
-      prove @make_window(first, count, terms) == (lost <= most_lost)
+      prove @meet_terms(first, count, terms) == (lost <= most_lost)
       if lost <= most_lost {
         window = @window_of(first, count, total, lost, windows.last())
-        prove @is_window_at(window, first, count, window.span)
+        prove @is_made_of(window, first, count, window.span)
         windows.push(window)
       }
     }
@@ -227,12 +233,12 @@ pub fn Run.windows(self, band: Span, terms: Terms) -> List<Window> {
 }
 
 // Whether each of the run's ordinary windows that overlaps the band is among these.
-pub spec fn Run.has_all_among(self, windows: [Window], band: Span, terms: Terms) -> Bool {
+pub spec fn Run.lists_every_ordinary(self, windows: [Window], band: Span, terms: Terms) -> Bool {
   opaque
   every first in 0..@samples.size {
     every count in 1..=@samples.size - first {
-      if @make_window(first, count, terms) and @span_of(first, count).overlaps(band) {
-        any window in windows { @is_window_at(window, first, count, window.span) }
+      if @meet_terms(first, count, terms) and @span_of(first, count).overlaps(band) {
+        any window in windows { @is_made_of(window, first, count, window.span) }
       }
     }
   }
@@ -241,8 +247,8 @@ pub spec fn Run.has_all_among(self, windows: [Window], band: Span, terms: Terms)
 // Whether the ordinary window from a sample is among these, if there is one.
 spec fn Run.has_any_from(self, first: Int, windows: [Window], terms: Terms) -> Bool {
   every count in 1..=@samples.size - first {
-    if @make_window(first, count, terms) {
-      any window in windows { @is_window_at(window, first, count, window.span) }
+    if @meet_terms(first, count, terms) {
+      any window in windows { @is_made_of(window, first, count, window.span) }
     }
   }
 }
@@ -281,9 +287,9 @@ fn Run.find_firsts(self, band: Span, length: Int) -> (Int, Int) {
 pub fn Run.window_for(self, period: Span, terms: Terms) -> Window? {
   require period.start < period.end
 
-  claim (result is not none) == @gives_window_for(period, terms)
+  claim (result is not none) == @gives_period_window(period, terms)
   claim if result is some(window) {
-    @is_window_for(window, period, terms) and period.contains(window.span)
+    @is_period_window(window, period, terms) and period.contains(window.span)
   }
 
   if not @span().contains(period) { return none }
@@ -390,7 +396,7 @@ fn Run.window_of(
 
   claim result.span == @span_of(first, count)
   claim every extent: Span {
-    if @lost_in(extent) == lost { @is_window_at(result, first, count, extent) }
+    if @lost_in(extent) == lost { @is_made_of(result, first, count, extent) }
   }
 
   samples = @samples[first..first + count]
@@ -437,24 +443,24 @@ spec fn Run.lost_up_to(self, last: Int, span: Span) -> Int {
 }
 
 // Whether the run lasts through a period, has a sample wholly inside it, and lost little enough.
-pub spec fn Run.gives_window_for(self, period: Span, terms: Terms) -> Bool {
+pub spec fn Run.gives_period_window(self, period: Span, terms: Terms) -> Bool {
   opaque
   @span().contains(period)
     and terms.allows(@lost_in(period))
     and any at in 0..@samples.size { period.contains(@span_of(at, 1)) }
 }
 
-pub spec fn Run.is_window_for(self, window: Window, period: Span, terms: Terms) -> Bool {
+pub spec fn Run.is_period_window(self, window: Window, period: Span, terms: Terms) -> Bool {
   opaque
-  @gives_window_for(period, terms) and any first in 0..@samples.size {
+  @gives_period_window(period, terms) and any first in 0..@samples.size {
     any count in 1..=@samples.size - first {
-      @are_inside(first, count, period) and @is_window_at(window, first, count, period)
+      @are_inside(first, count, period) and @is_made_of(window, first, count, period)
     }
   }
 }
 
 // Whether these are just the run's windows for some periods, of those that overlap the band.
-pub spec fn Run.gives_just(
+pub spec fn Run.lists_period_windows(
   self,
   windows: [Window],
   periods: [Span],
@@ -464,13 +470,13 @@ pub spec fn Run.gives_just(
   opaque
   (every window in windows {
     window.span.overlaps(band) and @span().contains(window.span) and any period in periods {
-      @is_window_for(window, period, terms) and period.contains(window.span)
+      @is_period_window(window, period, terms) and period.contains(window.span)
     }
   })
     and every period in periods {
-      if @gives_window_for(period, terms) {
+      if @gives_period_window(period, terms) {
         any window: Window {
-          @is_window_for(window, period, terms)
+          @is_period_window(window, period, terms)
             and if window.span.overlaps(band) { windows.has(window) }
         }
       }
@@ -492,18 +498,18 @@ spec fn Run.take_exactly(self, first: Int, count: Int, length: Int) -> Bool {
 }
 
 // Whether they take exactly an ordinary window's length, and lost little enough of it.
-pub spec fn Run.make_window(self, first: Int, count: Int, terms: Terms) -> Bool {
+pub spec fn Run.meet_terms(self, first: Int, count: Int, terms: Terms) -> Bool {
   opaque
   terms.length.micros() % 1000 == 0
     and @take_exactly(first, count, terms.length.micros() / 1000)
     and terms.allows(@lost_in(@span_of(first, count)))
 }
 
-pub spec fn Run.has_window(self, window: Window, terms: Terms) -> Bool {
+pub spec fn Run.is_ordinary_window(self, window: Window, terms: Terms) -> Bool {
   opaque
   any first in 0..@samples.size {
     any count in 1..=@samples.size - first {
-      @make_window(first, count, terms) and @is_window_at(window, first, count, window.span)
+      @meet_terms(first, count, terms) and @is_made_of(window, first, count, window.span)
     }
   }
 }
@@ -511,7 +517,7 @@ pub spec fn Run.has_window(self, window: Window, terms: Terms) -> Bool {
 // Whether a window has the times of the `count` samples from index `first`, and their equivalent
 // level, which is neither below the quietest of them nor above the loudest. Its lost time is that
 // of the breaks that overlap `extent`, and its least level takes that as silence.
-pub spec fn Run.is_window_at(self, window: Window, first: Int, count: Int, extent: Span) -> Bool {
+pub spec fn Run.is_made_of(self, window: Window, first: Int, count: Int, extent: Span) -> Bool {
   opaque
   0 <= first < first + count <= @samples.size
     and window.span == @span_of(first, count)
@@ -621,7 +627,7 @@ proof fn is_sample_or_break(run: Run, moment: Moment) {
 }
 
 proof fn windows_are_in_order(run: Run, earlier: Window, later: Window, terms: Terms) {
-  require run.has_window(earlier, terms), run.has_window(later, terms)
+  require run.is_ordinary_window(earlier, terms), run.is_ordinary_window(later, terms)
   require earlier.meter_start <= later.meter_start
 
   claim earlier.span.start <= later.span.start and earlier.span.end <= later.span.end
@@ -644,7 +650,7 @@ proof fn windows_are_in_order(run: Run, earlier: Window, later: Window, terms: T
 }
 
 pub proof fn window_is_timed(run: Run, window: Window, terms: Terms) {
-  require run.has_window(window, terms)
+  require run.is_ordinary_window(window, terms)
 
   spec end = Int(window.meter_start) + terms.length.micros() / 1000
   claim Int(run.clock.deployed.raw)
@@ -673,8 +679,8 @@ pub proof fn each_window_is_among(
   band: Span,
   terms: Terms,
 ) {
-  require run.has_all_among(windows, band, terms),
-    run.has_window(window, terms),
+  require run.lists_every_ordinary(windows, band, terms),
+    run.is_ordinary_window(window, terms),
     window.span.overlaps(band)
 
   claim has_twin(windows, window)
@@ -682,8 +688,8 @@ pub proof fn each_window_is_among(
   prove every first in 0..run.samples.size {
     every count in 1..=run.samples.size - first {
       every other in windows {
-        if run.is_window_at(window, first, count, window.span)
-            and run.is_window_at(other, first, count, other.span) {
+        if run.is_made_of(window, first, count, window.span)
+            and run.is_made_of(other, first, count, other.span) {
           other.span == window.span and other.level == window.level
         }
       }
@@ -702,8 +708,8 @@ pub proof fn each_period_window_is_among(
   band: Span,
   terms: Terms,
 ) {
-  require run.gives_just(windows, periods, band, terms), periods.has(period)
-  require run.is_window_for(window, period, terms), window.span.overlaps(band)
+  require run.lists_period_windows(windows, periods, band, terms), periods.has(period)
+  require run.is_period_window(window, period, terms), window.span.overlaps(band)
 
   claim has_twin(windows, window)
 
@@ -711,22 +717,22 @@ pub proof fn each_period_window_is_among(
 }
 
 pub proof fn a_period_has_one_window(run: Run, window: Window, period: Span, terms: Terms) {
-  require run.is_window_for(window, period, terms)
+  require run.is_period_window(window, period, terms)
 
-  claim run.gives_window_for(period, terms),
+  claim run.gives_period_window(period, terms),
     run.span().contains(period),
     period.contains(window.span)
   claim every other: Window {
-    if run.is_window_for(other, period, terms) {
+    if run.is_period_window(other, period, terms) {
       other.span == window.span and other.level == window.level
     }
   }
 
   prove every first in 0..run.samples.size {
     every count in 1..=run.samples.size - first {
-      if run.are_inside(first, count, period) and run.is_window_at(window, first, count, period) {
+      if run.are_inside(first, count, period) and run.is_made_of(window, first, count, period) {
         period.contains(window.span) and every other: Window {
-          if run.is_window_for(other, period, terms) {
+          if run.is_period_window(other, period, terms) {
             other.span == window.span and other.level == window.level
           }
         }
@@ -744,7 +750,7 @@ pub proof fn a_period_has_one_window(run: Run, window: Window, period: Span, ter
     }
 
     prove every other: Window {
-      if run.is_window_at(other, first, count, period) {
+      if run.is_made_of(other, first, count, period) {
         other.span == window.span and other.level == window.level
       }
     } by {
@@ -758,7 +764,7 @@ pub proof fn windows_lose_the_rest(run: Run, first: Int, count: Int, terms: Term
   require 0 <= first < first + count <= run.samples.size, terms.length.micros() % 1000 == 0
 
   spec length = terms.length.micros() / 1000
-  claim run.make_window(first, count, terms)
+  claim run.meet_terms(first, count, terms)
     == (Int(run.starts[first + count - 1]) + run.interval == Int(run.starts[first]) + length
       and terms.allows(length - count * run.interval))
 

@@ -46,7 +46,7 @@ spec fn is_stretch_from(stretch: Stretch, from: Int, log: Run, terms: Terms) -> 
   Int.min_value() <= from <= to <= Int.max_value()
     and stretch.span.start == true_time(log.clock, from)
     and stretch.span.end == true_time(log.clock, to)
-    and not has_window_from(log, from, terms)
+    and not starts_ordinary_window(log, from, terms)
     and any first in 0..log.samples.size {
       any end in first + 1..=log.samples.size {
         are_between(log, first, end, from, to)
@@ -55,11 +55,11 @@ spec fn is_stretch_from(stretch: Stretch, from: Int, log: Run, terms: Terms) -> 
     }
 }
 
-spec fn has_window_from(log: Run, from: Int, terms: Terms) -> Bool {
+spec fn starts_ordinary_window(log: Run, from: Int, terms: Terms) -> Bool {
   opaque
   any first, start in log.starts {
     Int(start) == from
-      and any count in 1..=log.samples.size - first { log.make_window(first, count, terms) }
+      and any count in 1..=log.samples.size - first { log.meet_terms(first, count, terms) }
   }
 }
 
@@ -71,7 +71,7 @@ spec fn are_between(log: Run, first: Int, end: Int, from: Int, to: Int) -> Bool 
 }
 
 // What the loud stretches cover. It only holds for the band.
-pub fn find_loud<E>(
+pub fn find_loud_stretches<E>(
   log: Run,
   band: Span,
   terms: Terms,
@@ -219,7 +219,7 @@ fn stretches_in(log: Run, band: Span, terms: Terms) -> List<Stretch> {
     prove are_between(log, first, end, from, from + length)
     is_window =
       from == start and ends_with_sample and length - (end - first) * interval <= most_lost
-    prove is_window == has_window_from(log, from, terms) by {
+    prove is_window == starts_ordinary_window(log, from, terms) by {
       only_these_could_make_a_window(log, first, end, from, terms)
     }
 
@@ -264,7 +264,7 @@ fn stretch_from(
   proved require 0 <= first < end <= log.samples.size
     and total == total_energy(log.samples[first..end])
   proved require are_between(log, first, end, from, from + terms.length.ms())
-  proved require not has_window_from(log, from, terms)
+  proved require not starts_ordinary_window(log, from, terms)
 
   claim is_stretch_from(result, from, log, terms)
   claim every other: Stretch {
@@ -339,7 +339,7 @@ proof fn only_these_could_make_a_window(log: Run, first: Int, end: Int, from: In
   require 0 <= first < end <= log.samples.size, terms.length.micros() % 1000 == 0
   require are_between(log, first, end, from, from + terms.length.ms())
 
-  claim has_window_from(log, from, terms)
+  claim starts_ordinary_window(log, from, terms)
     == (Int(log.starts[first]) == from
       and Int(log.starts[end - 1]) + log.interval == from + terms.length.ms()
       and terms.allows(terms.length.ms() - (end - first) * log.interval))

@@ -61,9 +61,9 @@ pub type Inquiry {
   pub readonly band: Span,
   pub readonly findings: ProofOnly<List<Finding>> = proof_only([]),  // all that were added
   pub readonly periods: Set<Span> = Set(),
-  pub readonly judged: Set<Span> = Set(),  // the periods for which some log gives a window
+  pub readonly periods_with_window: Set<Span> = Set(),  // from any log
   pub readonly measured: List<Span> = [],  // where some window has a sample, and not a break
-  pub readonly suspect: List<Span> = [],   // where a log was too loud to clear the complaint
+  pub readonly too_loud: List<Span> = [],  // where a log was too loud to clear the complaint
   worst: Finding? = none,
   covered: List<Span> = [],
   doubted: List<Span> = [],
@@ -75,17 +75,17 @@ pub type Inquiry {
 
 pub fn Inquiry.new(band: Span) -> Inquiry {
   claim result.band == band, result.findings.is_empty()
-  claim result.periods.is_empty(), result.judged.is_empty(), result.measured.is_empty()
-  claim result.suspect.is_empty()
+  claim result.periods.is_empty(), result.periods_with_window.is_empty(), result.measured.is_empty()
+  claim result.too_loud.is_empty()
 
   Inquiry { band }
 }
 
-pub fn Inquiry.add(edit self, take finding: Finding) {
+pub fn Inquiry.add_finding(edit self, take finding: Finding) {
   proved require finding.window.span.overlaps(@band)
 
   claim @band == old @band, @findings == old @findings + [finding], @measured == old @measured
-  claim identical(@periods, old @periods), identical(@judged, old @judged)
+  claim identical(@periods, old @periods), identical(@periods_with_window, old @periods_with_window)
 
   @findings = proof_only(@findings + [finding])
   include(edit @covered, finding.window.span)
@@ -102,16 +102,17 @@ pub fn Inquiry.add_period(edit self, period: Span, has_window: Bool) {
   }
 
   claim every span: Span {
-    @judged.has(span) == ((old @judged).has(span) or (has_window and span == period))
+    @periods_with_window.has(span)
+      == ((old @periods_with_window).has(span) or (has_window and span == period))
   }
 
   @periods.add(period)
-  if has_window { @judged.add(period) }
+  if has_window { @periods_with_window.add(period) }
 }
 
 pub fn Inquiry.add_measured(edit self, spans: [Span]) {
   claim @band == old @band, @findings == old @findings
-  claim identical(@periods, old @periods), identical(@judged, old @judged)
+  claim identical(@periods, old @periods), identical(@periods_with_window, old @periods_with_window)
   claim every moment: Moment {
     covers(@measured, moment) == (covers(old @measured, moment) or covers(spans, moment))
   }
@@ -119,14 +120,14 @@ pub fn Inquiry.add_measured(edit self, spans: [Span]) {
   @measured.extend(spans)
 }
 
-pub fn Inquiry.add_suspect(edit self, spans: [Span]) {
+pub fn Inquiry.add_too_loud(edit self, spans: [Span]) {
   claim @band == old @band, @findings == old @findings, @measured == old @measured
-  claim identical(@periods, old @periods), identical(@judged, old @judged)
+  claim identical(@periods, old @periods), identical(@periods_with_window, old @periods_with_window)
   claim every moment: Moment {
-    covers(@suspect, moment) == (covers(old @suspect, moment) or covers(spans, moment))
+    covers(@too_loud, moment) == (covers(old @too_loud, moment) or covers(spans, moment))
   }
 
-  @suspect.extend(spans)
+  @too_loud.extend(spans)
 }
 
 pub fn Inquiry.verdict(self, allowance: LossAllowance, is_address_named: Bool) -> Verdict {
@@ -136,8 +137,8 @@ pub fn Inquiry.verdict(self, allowance: LossAllowance, is_address_named: Bool) -
   if @worst is some(worst) and worst.excess() > 0 { return :matched(worst) }
 
   // A window that reaches outside a period has a higher limit, so it can't clear the period.
-  unjudged = @periods.keys().filter(period => not @judged.has(period))
-  gaps = parts_in(@band, gaps_in(@band, @covered) + unjudged + @doubted + @suspect)
+  without_window = @periods.keys().filter(period => not @periods_with_window.has(period))
+  gaps = parts_in(@band, gaps_in(@band, @covered) + without_window + @doubted + @too_loud)
   left_out = parts_in(@band, gaps + gaps_in(@band, @measured))
   prove every moment: Moment {
     covers(gaps, moment) == (@band.has(moment) and not @evidence().can_judge(moment))
@@ -173,9 +174,9 @@ pub spec data Evidence {
   band: Span,
   findings: List<Finding>,
   periods: Set<Span>,
-  judged: Set<Span>,
+  periods_with_window: Set<Span>,
   measured: List<Span>,
-  suspect: List<Span>,
+  too_loud: List<Span>,
 }
 
 pub spec fn Inquiry.evidence(self) -> Evidence {
@@ -183,9 +184,9 @@ pub spec fn Inquiry.evidence(self) -> Evidence {
     band: @band,
     findings: @findings,
     periods: @periods,
-    judged: @judged,
+    periods_with_window: @periods_with_window,
     measured: @measured,
-    suspect: @suspect,
+    too_loud: @too_loud,
   }
 }
 
@@ -232,9 +233,9 @@ spec fn Evidence.has_no_gap(self) -> Bool {
 spec fn Evidence.can_judge(self, moment: Moment) -> Bool {
   is_covered(moment, @findings)
     and not is_in_doubt(moment, @findings)
-    and not covers(@suspect, moment)
+    and not covers(@too_loud, moment)
     and every period in @periods {
-      if period.has(moment) { @judged.has(period) }
+      if period.has(moment) { @periods_with_window.has(period) }
     }
 }
 

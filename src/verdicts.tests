@@ -25,7 +25,7 @@ fn decide(
 ) -> Verdict {
   var inquiry = Inquiry.new(band)
   for one in findings {
-    inquiry.add(one)
+    inquiry.add_finding(one)
     inquiry.add_measured(gaps_in(one.window.span, breaks))
   }
 
@@ -66,7 +66,7 @@ test "of one log's windows that tie, the earliest is reported, and then the shor
 
 test "a period that has no window is a gap, and is joined to those that it touches" {
   var inquiry = Inquiry.new(span(0, 20))
-  inquiry.add(finding(-5, 16, 40))
+  inquiry.add_finding(finding(-5, 16, 40))
   inquiry.add_measured([span(-5, 16)])
   inquiry.add_period(span(-2, 2), has_window: false)
   inquiry.add_period(span(12, 16), has_window: false)

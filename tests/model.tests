@@ -10,7 +10,7 @@ pub fn modeled(meters: [Meter], call: Call, seconds: Int, allowance: Int) -> Ver
 
   // These are in the order of their files' names, their starts, their lengths and their lost times.
   var findings = List<Finding>(), given = List<Span>(), heard = List<Span>()
-  var suspect = List<Span>()
+  var too_loud = List<Span>()
   for index, meter in meters {
     if not meter.sites.has(call.site) { continue }
     breaks = breaks_between(meter, meter.usable()).map(one => one.span)
@@ -21,8 +21,8 @@ pub fn modeled(meters: [Meter], call: Call, seconds: Int, allowance: Int) -> Ver
       given.push(period.span)
     }
 
-    suspect += suspect_samples(meter, held.map(((window, _)) => window), call.site)
-    suspect += loud_stretches(meter, seconds, allowance, call.site)
+    too_loud += too_loud_samples(meter, held.map(((window, _)) => window), call.site)
+    too_loud += loud_stretches(meter, seconds, allowance, call.site)
     for (window, limit) in held.sorted_by(((one, _)) => (one.span.start, one.span.end, one.lost)) {
       if overlap(window.span, band) {
         drift_per_day = meter.gain * 24h / 400
@@ -35,7 +35,7 @@ pub fn modeled(meters: [Meter], call: Call, seconds: Int, allowance: Int) -> Ver
   doubtful = findings.filter(one => one.window.level > one.limit and excess(one) <= 0)
   void = periods.map(period => period.span).filter(span => not given.has(span))
     + doubtful.map(finding => finding.window.span)
-    + suspect
+    + too_loud
   gaps = gaps_of(band, findings.map(finding => finding.window.span), void)
   skipped = gaps_of(band, heard + gaps_of(band, findings.map(finding => finding.window.span)))
   is_named = meters.any(meter => meter.sites.has(call.site))
@@ -163,7 +163,7 @@ fn own_limit(site: Site, sample: Span) -> Level {
 }
 
 // The samples that are in some of a meter's windows, all of which are above the sample's own limit.
-fn suspect_samples(meter: Meter, windows: [Window], site: Site) -> List<Span> {
+fn too_loud_samples(meter: Meter, windows: [Window], site: Site) -> List<Span> {
   meter.usable().map(one => meter.true_span(one.start, one.end)).filter(sample => {
     around = windows.filter(one => one.span.start <= sample.start and sample.end <= one.span.end)
     not around.is_empty() and around.all(one => one.level > own_limit(site, sample))

@@ -36,10 +36,14 @@ pub spec fn still_has(before: Evidence, after: Evidence) -> Bool {
         if log.has_period_in(period, before) { log.has_period_in(period, after) }
       })
       and (every moment: Moment {
-        if log.measures(moment, before.judged) { log.measures(moment, after.judged) }
+        if log.measures(moment, before.periods_with_window) {
+          log.measures(moment, after.periods_with_window)
+        }
       })
       and every finding in before.findings {
-        if log.shows(finding, before.judged) { log.shows(finding, after.judged) }
+        if log.shows(finding, before.periods_with_window) {
+          log.shows(finding, after.periods_with_window)
+        }
       }
   }
 }
@@ -69,7 +73,7 @@ proof fn no_run_is_lost(log: MeterLog, before: Evidence, after: Evidence) {
 
   prove every run in log.runs {
     every window: Window {
-      if log.has_window_in(run, window, before) { log.has_window_in(run, window, after) }
+      if log.is_recorded(run, window, before) { log.is_recorded(run, window, after) }
     }
   }
 }
