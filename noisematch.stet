@@ -15,15 +15,15 @@ import ./src/main_rule { follows_from_logs, is_fair }
 import ./src/problems
 import ./src/readings { all_readings, logs_for, read_log }
 import ./src/reports { Damage, report_on }
-import ./src/runs
 import ./src/spans
 import ./src/verdicts
+import ./src/windows
 
 pub type Decibels = levels.Decibels
 pub type Level = levels.Level
 pub type MeterTime = drift.MeterTime
 pub type Span = spans.Span
-pub type Window = runs.Window
+pub type Window = windows.Window
 pub type Finding = verdicts.Finding
 pub type Verdict = verdicts.Verdict
 pub type BadLog = problems.BadLog

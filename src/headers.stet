@@ -4,7 +4,7 @@ import unicode
 import ./drift { Correction, MeterTime, SyncMark }
 import ./problems { BadLog, Problem }
 import ./rows { Rows }
-import ./runs { Interval }
+import ./samples { Interval }
 
 // Only the addresses have been checked. The rest waits for `settings`, so that a fault in one
 // site's log doesn't hold up complaints about another.

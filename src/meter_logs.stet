@@ -8,10 +8,14 @@ import ./own_limits {
   adds_too_loud, find_too_loud_samples, is_in_too_loud_sample, it_takes_a_window,
   no_other_window_matters,
 }
-import ./runs { Window }
+import ./runs
 import ./spans { Span, covers }
 import ./stretches
 import ./verdicts { Evidence, Finding, Inquiry }
+import ./windows {
+  Window, gives_period_window, is_made_of, is_ordinary_window, is_period_window,
+  lists_every_ordinary, lists_period_windows, measured_by, meet_terms, ordinary_windows, window_for,
+}
 
 // A log that was read whole, and had no fault.
 pub type MeterLog {
@@ -22,7 +26,7 @@ pub type MeterLog {
   joined: runs.Run?,  // those runs as one, if there are several
 }
   claim runs.are_in_order(@runs)
-  claim @runs.size <= 1 or (@joined is some(joined) and joined.is_join_of(@runs))
+  claim @runs.size <= 1 or (@joined is some(joined) and runs.is_join_of(joined, @runs))
 
 pub fn MeterLog.new(
   take file: Text,
@@ -39,7 +43,7 @@ pub fn MeterLog.new(
 
 // All of the log's samples as one run, if it has any.
 fn MeterLog.whole(self) -> read runs.Run? {
-  claim if result is some(whole) { whole.is_join_of(@runs) } else { @runs.is_empty() }
+  claim if result is some(whole) { runs.is_join_of(whole, @runs) } else { @runs.is_empty() }
 
   if @runs.size > 1 { @joined } else { @runs.first() }
 }
@@ -101,7 +105,7 @@ pub fn MeterLog.add_findings<E>(
   (from, to) = runs.find_near(@runs, inquiry.band)
   prove every at, run in @runs {
     every period: Span {
-      if period.overlaps(inquiry.band) and run.gives_period_window(period, @terms) {
+      if period.overlaps(inquiry.band) and gives_period_window(run, period, @terms) {
         from <= at < to
       }
     }
@@ -197,7 +201,7 @@ fn MeterLog.add_run<E>(
     }
   }
 
-  ordinary = run.windows(inquiry.band, @terms)
+  ordinary = ordinary_windows(run, inquiry.band, @terms)
 
   // A slow meter's run can last for a whole period, with too few samples for an ordinary window.
   if ordinary.is_empty() and run.span().length() < @terms.length {
@@ -254,9 +258,9 @@ fn MeterLog.add_run_within(
   fetched: Span,
   edit inquiry: Inquiry,
 ) {
-  proved require @runs.has(run), run.lists_every_ordinary(ordinary, inquiry.band, @terms)
+  proved require @runs.has(run), lists_every_ordinary(run, ordinary, inquiry.band, @terms)
   proved require every window in ordinary {
-    run.is_ordinary_window(window, @terms)
+    is_ordinary_window(run, window, @terms)
       and window.span.overlaps(inquiry.band)
       and run.span().contains(window.span)
       and fetched.contains(window.span)
@@ -292,7 +296,7 @@ fn MeterLog.add_run_within(
 
   extra = @add_periods(run, periods, edit inquiry)
   inquiry.add_too_loud(find_too_loud_samples(run, ordinary, extra, limits, inquiry.band))
-  prove run.lists_period_windows(extra, periods, inquiry.band, @terms)
+  prove lists_period_windows(run, extra, periods, inquiry.band, @terms)
 
   // Each kind of window is the log's for a reason of its own, so they're shown apart.
   prove every window in ordinary { @accounts_for(run, window, inquiry.periods_with_window) }
@@ -330,7 +334,7 @@ fn MeterLog.add_periods(
   claim every span: Span {
     inquiry.periods_with_window.has(span)
       == ((old inquiry.periods_with_window).has(span)
-        or (periods.has(span) and run.gives_period_window(span, @terms)))
+        or (periods.has(span) and gives_period_window(run, span, @terms)))
   }
 
   claim every window in result { @accounts_for(run, window, inquiry.periods_with_window) }
@@ -338,12 +342,12 @@ fn MeterLog.add_periods(
     window.span.overlaps(inquiry.band)
       and run.span().contains(window.span)
       and any period in periods {
-        run.is_period_window(window, period, @terms) and period.contains(window.span)
+        is_period_window(run, window, period, @terms) and period.contains(window.span)
       }
   }
 
   claim every period in periods {
-    if run.gives_period_window(period, @terms) {
+    if gives_period_window(run, period, @terms) {
       @lists_period_window(result, run, period, inquiry.band)
     }
   }
@@ -355,18 +359,18 @@ fn MeterLog.add_periods(
         and run.span().contains(window.span)
         and any period in periods {
           inquiry.periods_with_window.has(period)
-            and run.is_period_window(window, period, @terms)
+            and is_period_window(run, window, period, @terms)
             and period.contains(window.span)
         }
     }
 
     invariant every done in periods[..at] {
-      if run.gives_period_window(done, @terms) {
+      if gives_period_window(run, done, @terms) {
         @lists_period_window(windows, run, done, inquiry.band)
       }
     }
 
-    found = run.window_for(period, @terms)
+    found = window_for(run, period, @terms)
     inquiry.add_period(period, has_window: found is not none)
     if found is some(window) and window.span.overlaps(inquiry.band) { windows.push(window) }
   }
@@ -383,7 +387,7 @@ spec fn MeterLog.lists_period_window(
   band: Span,
 ) -> Bool {
   any window: Window {
-    run.is_period_window(window, period, @terms)
+    is_period_window(run, window, period, @terms)
       and if window.span.overlaps(band) { windows.has(window) }
   }
 }
@@ -413,7 +417,7 @@ fn MeterLog.add_windows(
   }
 
   @hold_to_limits(run, windows, limits, edit inquiry)
-  measured = run.measured_by(windows, inquiry.band)
+  measured = measured_by(run, windows, inquiry.band)
   prove every window in windows {
     every moment: Moment {
       if window.span.has(moment) and run.has_sample_at(moment) {
@@ -510,8 +514,8 @@ pub spec fn MeterLog.shows(self, finding: Finding, periods: Set<Span>) -> Bool {
 // Whether it's one of a run's ordinary windows, or its window for one of the periods.
 spec fn MeterLog.accounts_for(self, run: runs.Run, window: Window, periods: Set<Span>) -> Bool {
   opaque
-  run.is_ordinary_window(window, @terms)
-    or any period in periods { run.is_period_window(window, period, @terms) }
+  is_ordinary_window(run, window, @terms)
+    or any period in periods { is_period_window(run, window, period, @terms) }
 }
 
 // Whether one of this log's windows has a moment, and not in a break.
@@ -538,7 +542,7 @@ spec fn MeterLog.is_recorded(self, run: runs.Run, window: Window, evidence: Evid
 
 pub spec fn MeterLog.gives_period_window(self, period: Span) -> Bool {
   opaque
-  any run in @runs { run.gives_period_window(period, @terms) }
+  any run in @runs { gives_period_window(run, period, @terms) }
 }
 
 // Whether there's a finding for each of this log's ordinary windows that overlaps the band.
@@ -549,12 +553,12 @@ pub spec fn MeterLog.is_all_in(self, evidence: Evidence) -> Bool {
 
 spec fn MeterLog.has_run_in(self, run: runs.Run, evidence: Evidence) -> Bool {
   opaque
-  every first in 0..run.samples.size {
-    every count in 1..=run.samples.size - first {
-      if run.meet_terms(first, count, @terms)
+  every first in 0..run.levels.size {
+    every count in 1..=run.levels.size - first {
+      if meet_terms(run, first, count, @terms)
           and run.span_of(first, count).overlaps(evidence.band) {
         any window: Window {
-          run.is_made_of(window, first, count, window.span) and @is_recorded(run, window, evidence)
+          is_made_of(run, window, first, count, window.span) and @is_recorded(run, window, evidence)
         }
       }
     }
@@ -570,9 +574,9 @@ pub spec fn MeterLog.has_period_in(self, period: Span, evidence: Evidence) -> Bo
 
 spec fn MeterLog.has_period_of(self, run: runs.Run, period: Span, evidence: Evidence) -> Bool {
   opaque
-  if period.overlaps(evidence.band) and run.gives_period_window(period, @terms) {
+  if period.overlaps(evidence.band) and gives_period_window(run, period, @terms) {
     evidence.periods_with_window.has(period) and any window: Window {
-      run.is_period_window(window, period, @terms)
+      is_period_window(run, window, period, @terms)
         and if window.span.overlaps(evidence.band) { @is_recorded(run, window, evidence) }
     }
   }

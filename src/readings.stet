@@ -9,7 +9,7 @@ import ./meter_logs { MeterLog }
 import ./problems { BadLog }
 import ./reports { Damage }
 import ./rows { Rows }
-import ./samples { read_runs }
+import ./sample_rows { read_runs }
 import ./spans { Span }
 
 pub data Reading {

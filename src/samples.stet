@@ -1,125 +1,205 @@
-// The body of a log: a row for each sample, with the meter's time at its start, and its level.
-import ./drift { MeterTime }
-import ./headers { Settings }
-import ./levels { Decibels, Level }
-import ./losses { Terms }
-import ./rows { Rows }
-import ./runs { Run, are_in_order, is_on_site }
+// Samples from one meter, in order, and the breaks between them.
+part lemmas/samples
 
-// Reads the rest of a log, and splits it at each break that is longer than a window may lose.
-// Missing time and blank levels count alike.
-//
-// A sample that isn't wholly between the sync marks is checked and then left out, since the meter
-// wasn't known to be on site.
-pub fn read_runs(edit rows: Rows, settings: Settings, terms: Terms) -> List<Run> {
-  claim if succeeds {
-    every run in result {
-      run.clock == settings.clock and run.interval == settings.interval
-    }
+import ./drift { Correction, MeterTime, corrected_times_increase }
+import ./levels { Level }
+import ./spans { Span, covers }
+
+// How long each sample lasts, in milliseconds on the meter's clock.
+pub type Interval = Int where it >= 1
+
+pub type Samples {
+  pub readonly clock: Correction,
+  pub readonly interval: Interval,
+  pub readonly starts: List<MeterTime>,  // one for each sample
+  pub readonly levels: List<Level>,
+} where starts.size == levels.size and levels.size >= 1
+  claim every start in @starts { is_on_site(start, @interval, @clock) }
+  claim every later in 0..@starts.size {
+    every earlier in 0..later { Int(@starts[earlier]) + @interval <= Int(@starts[later]) }
   }
 
-  // No sample is made up, moved or dropped.
-  claim if succeeds { were_all_read(result) and has_all_read(result, settings) }
-
-  claim if succeeds { are_in_order(result) }
-
-  // A run only ends at a break that no window could span.
-  claim if succeeds {
-    every at in 1..result.size {
-      not terms.allows(Int(result[at].starts[0]) - end_of(result[at - 1]))
-    }
-  }
-
-  // Every row is read as a sample, to the end of the log.
-  claim if succeeds {
-    Rows.next returned false
-      and read_sample never failed
-      and read_sample.calls.size == Rows.next.calls.size - 1
-  }
-
-  Settings { clock, interval } = settings
-  most_lost = terms.most_lost().ms()
-  var runs = List<Run>(), previous: MeterTime? = none, most_places: Int? = none
-  while rows.next() {
-    invariant every run in runs { run.clock == clock and run.interval == interval }
-    invariant if runs.last() is some(run) {
-      previous is some(before) and end_of(run) <= Int(before) + interval
-    }
-
-    (start, reading) = read_sample(rows)
-
-    // A clock that was put back has two readings for one time, which two marks can't tell apart.
-    if previous is some(before) and Int(start) - Int(before) < interval {
-      fail rows.error(:sample_out_of_order)
-    }
-
-    previous = start
-    level = reading else continue
-
-    // If a copy stopped partway through 58.2, the 5 that's left would pass for a quiet minute.
-    places = decimal_places(rows.cell(1))
-    if not rows.has_line_ending and could_go_on(level, places, most_places) {
-      fail rows.error(:cut_off)
-    }
-
-    most_places = max(most_places else 0, places)
-    if not is_on_site(start, interval, clock) { continue }
-
-    if edit runs.last() is some(run) and Int(start) - Int(run.raw_end()) <= most_lost {
-      run.push(start, level)
-    } else {
-      runs.push(Run.new(clock, interval, start, level))
-    }
-  }
-
-  runs
+// Whether a sample is wholly between its meter's sync marks.
+pub fn is_on_site(start: MeterTime, interval: Interval, clock: Correction) -> Bool {
+  clock.deployed.raw <= start and interval <= Int(clock.collected.raw) - Int(start)
 }
 
-spec fn time_of(run: Run, index: Int) -> Int { Int(run.starts[index]) }
+pub fn Samples.new(
+  clock: Correction,
+  interval: Interval,
+  start: MeterTime,
+  level: Level,
+) -> Samples {
+  require is_on_site(start, interval, clock)
 
-spec fn end_of(run: Run) -> Int { time_of(run, run.samples.size - 1) + run.interval }
+  claim result.clock == clock, result.interval == interval
+  claim result.starts == [start], result.levels == [level]
 
-// Whether each of the runs' samples is one that was read, with the time that its row gave.
-spec fn were_all_read(runs: [Run]) -> Bool {
-  every run in runs {
-    every index, level in run.samples {
-      any read_sample returned sample { Int(sample.0) == time_of(run, index) and sample.1 == level }
-    }
+  Samples { clock, interval, starts: [start], levels: [level] }
+}
+
+pub fn Samples.of(
+  clock: Correction,
+  interval: Interval,
+  take starts: List<MeterTime>,
+  take levels: List<Level>,
+) -> Samples {
+  proved require every start in starts { is_on_site(start, interval, clock) }
+  proved require every later in 0..starts.size {
+    every earlier in 0..later { Int(starts[earlier]) + interval <= Int(starts[later]) }
   }
+
+  Samples { clock, interval, starts, levels }
 }
 
-// Whether the runs have each sample that was read, if it has a level and is between the marks.
-spec fn has_all_read(runs: [Run], settings: Settings) -> Bool {
-  every read_sample returned sample {
-    if sample.1 is some(level)
-        and settings.clock.deployed.raw <= sample.0
-        and Int(sample.0) + settings.interval <= Int(settings.clock.collected.raw) {
-      any run in runs {
-        any index, kept in run.samples { Int(sample.0) == time_of(run, index) and kept == level }
-      }
-    }
+pub fn Samples.push(edit self, start: MeterTime, level: Level) {
+  require is_on_site(start, @interval, @clock), @raw_end() <= start
+
+  claim @clock == old @clock, @interval == old @interval
+  claim @starts == old @starts + [start], @levels == old @levels + [level]
+
+  @starts.push(start)
+  @levels.push(level)
+}
+
+// The time on the meter's clock at the end of a sample.
+pub fn Samples.raw_end_of(self, at: Int) -> MeterTime {
+  require 0 <= at < @levels.size
+
+  claim Int(result) == Int(@starts[at]) + @interval
+  claim @clock.covers(result)
+
+  MeterTime(Int(@starts[at]) + @interval)
+}
+
+pub fn Samples.raw_end(self) -> MeterTime { @raw_end_of(@levels.size - 1) }
+
+pub fn Samples.start_of(self, at: Int) -> Moment { @clock.correct(@starts[at]) }
+
+pub fn Samples.end_of(self, at: Int) -> Moment { @clock.correct(@raw_end_of(at)) }
+
+// The true time that `count` samples took, starting with the one at index `first`.
+pub fn Samples.span_of(self, first: Int, count: Int) -> Span {
+  require 0 <= first < first + count <= @levels.size
+
+  claim result.start == @clock.correct(@starts[first])
+  claim result.end == @clock.correct(@raw_end_of(first + count - 1))
+
+  Span { start: @start_of(first), end: @end_of(first + count - 1) }
+}
+
+// The true time that all of them took.
+pub fn Samples.span(self) -> Span { @span_of(0, @levels.size) }
+
+pub fn Samples.count_started_before(self, moment: Moment) -> Int {
+  claim 0 <= result <= @levels.size
+  claim every at in 0..@levels.size { (at < result) == (@start_of(at) < moment) }
+
+  count = @starts.partition_point(start => @clock.correct(start) < moment)
+  prove every at in 0..count { @start_of(at) < moment } by {
+    samples_are_in_order(self, at, count - 1)
   }
+
+  prove every at in count..@levels.size { @start_of(at) >= moment } by {
+    samples_are_in_order(self, count, at)
+  }
+
+  count
 }
 
-fn read_sample(rows: Rows) -> (MeterTime, Level?) {
-  // Otherwise a level with a decimal comma would lose its fraction.
-  if rows.width() > 2 { fail rows.error(:wrong_cell_count(2)) }
+pub fn Samples.count_ended_by(self, moment: Moment) -> Int {
+  claim 0 <= result <= @levels.size
+  claim every at in 0..@levels.size { (at < result) == (@end_of(at) <= moment) }
 
-  (time_cell, level_cell) = (rows.cell(0), rows.cell(1))
-  start = MeterTime.read(time_cell) else fail rows.error(:bad_meter_time(time_cell))
-  if level_cell.is_empty() { return (start, none) }
+  count =
+    @starts.partition_point(start => @clock.correct(MeterTime(Int(start) + @interval)) <= moment)
+  prove every at in 0..count { @end_of(at) <= moment } by {
+    samples_are_in_order(self, at, count - 1)
+  }
 
-  level = read_level(level_cell) else fail rows.error(:bad_level(level_cell))
-  (start, level)
+  prove every at in count..@levels.size { @end_of(at) > moment } by {
+    samples_are_in_order(self, count, at)
+  }
+
+  count
 }
 
-fn read_level(text: Str) -> Level? { Level.of(try Decibels.read(text)) }
+// The milliseconds of all the breaks between two samples.
+pub fn Samples.lost_between(self, first: Int, last: Int) -> Int {
+  proved require 0 <= first <= last < @levels.size
 
-fn decimal_places(number: Str) -> Int { number.cut('.').1?.size else 0 }
+  claim result == Int(@starts[last]) - Int(@starts[first]) - (last - first) * @interval
+  claim 0 <= result <= Int(@raw_end()) - Int(@starts[0])
 
-// Whether a level with this many decimal places could be the start of a longer one. The levels
-// above it show how many places its meter writes, and with none to go by, that could be two.
-fn could_go_on(level: Level, places: Int, most_places_above: Int?) -> Bool {
-  has_room_for_a_digit = places == 0 and level <= 20
-  has_room_for_a_digit or places < (most_places_above else 2)
+  proof samples_take_their_time(self, first, last)
+  Int(@starts[last]) - Int(@starts[first]) - (last - first) * @interval
+}
+
+// The true time between a sample and the next, which is empty if there's no break.
+fn Samples.break_after(self, at: Int) -> Span {
+  Span { start: @end_of(at), end: @start_of(at + 1) }
+}
+
+// The true times of the breaks that overlap the band, and of any that just touches it.
+pub fn Samples.breaks_near(self, band: Span) -> List<Span> {
+  claim every moment: Moment {
+    if band.has(moment) and @span().has(moment) { covers(result, moment) != @has_sample_at(moment) }
+  }
+
+  from = max(@count_ended_by(band.start) - 1, 0)
+  to = min(@count_started_before(band.end), @levels.size - 1)
+  var breaks = List<Span>()
+  for at in from..to {
+    invariant every span in breaks {
+      any other in 0..@levels.size - 1 { span == @break_after(other) }
+    }
+
+    invariant every done in from..at {
+      @raw_end_of(done) == @starts[done + 1] or breaks.has(@break_after(done))
+    }
+
+    if @raw_end_of(at) < @starts[at + 1] { breaks.push(@break_after(at)) }
+  }
+
+  prove every moment: Moment {
+    if covers(breaks, moment) { @is_in_break(moment) }
+  }
+
+  prove every at in 0..@levels.size - 1 {
+    if @break_after(at).overlaps(band) { from <= at < to and breaks.has(@break_after(at)) }
+  }
+
+  prove every moment: Moment {
+    if band.has(moment) and @is_in_break(moment) { covers(breaks, moment) }
+  }
+
+  prove every moment: Moment {
+    if @span().has(moment) { @is_in_break(moment) != @has_sample_at(moment) }
+  } by {
+    is_sample_or_break(self, moment)
+  }
+
+  breaks
+}
+
+pub spec fn Samples.has_sample_at(self, moment: Moment) -> Bool {
+  opaque
+  any at in 0..@levels.size { @span_of(at, 1).has(moment) }
+}
+
+spec fn Samples.is_in_break(self, moment: Moment) -> Bool {
+  any at in 0..@levels.size - 1 { @break_after(at).has(moment) }
+}
+
+// The milliseconds of all the breaks that overlap a span, each counted in full.
+pub spec fn Samples.lost_in(self, span: Span) -> Int {
+  opaque
+  @lost_up_to(@levels.size - 1, span)
+}
+
+spec fn Samples.lost_up_to(self, last: Int, span: Span) -> Int {
+  if last <= 0 or last >= @levels.size { return 0 }
+
+  length = Int(@starts[last]) - Int(@starts[last - 1]) - @interval
+  @lost_up_to(last - 1, span) + if @break_after(last - 1).overlaps(span) { length } else { 0 }
 }

@@ -9,15 +9,16 @@ import ./levels {
 }
 import ./limits { Limits, is_above_limits, only_the_highest_matters, touch_same_minutes }
 import ./losses { Terms }
-import ./runs { Run, windows_lose_the_rest }
+import ./samples { Samples }
 import ./spans { Span, covers, include }
+import ./windows { meet_terms, windows_lose_the_rest }
 
 data Stretch { span: Span, level: Level }
 
 // Whether a moment is in a stretch that is above the highest limit that it touches.
 pub spec fn is_in_loud_stretch<E>(
   moment: Moment,
-  log: Run,
+  log: Samples,
   terms: Terms,
   address: Str,
   limit_at: fn(Str, Moment) -> Level fails E,
@@ -30,7 +31,7 @@ pub spec fn is_in_loud_stretch<E>(
   }
 }
 
-spec fn is_stretch(stretch: Stretch, log: Run, terms: Terms) -> Bool {
+spec fn is_stretch(stretch: Stretch, log: Samples, terms: Terms) -> Bool {
   opaque
   any start in log.starts {
     is_stretch_from(stretch, Int(start), log, terms)
@@ -40,31 +41,31 @@ spec fn is_stretch(stretch: Stretch, log: Run, terms: Terms) -> Bool {
 
 // Whether a stretch has the times and the level of a window's length from `from`, on the meter's
 // clock, where there's no ordinary window.
-spec fn is_stretch_from(stretch: Stretch, from: Int, log: Run, terms: Terms) -> Bool {
+spec fn is_stretch_from(stretch: Stretch, from: Int, log: Samples, terms: Terms) -> Bool {
   opaque
   to = from + terms.length.ms()
   Int.min_value() <= from <= to <= Int.max_value()
     and stretch.span.start == true_time(log.clock, from)
     and stretch.span.end == true_time(log.clock, to)
     and not starts_ordinary_window(log, from, terms)
-    and any first in 0..log.samples.size {
-      any end in first + 1..=log.samples.size {
+    and any first in 0..log.levels.size {
+      any end in first + 1..=log.levels.size {
         are_between(log, first, end, from, to)
-          and is_equivalent(stretch.level, log.samples[first..end])
+          and is_equivalent(stretch.level, log.levels[first..end])
       }
     }
 }
 
-spec fn starts_ordinary_window(log: Run, from: Int, terms: Terms) -> Bool {
+spec fn starts_ordinary_window(log: Samples, from: Int, terms: Terms) -> Bool {
   opaque
   any first, start in log.starts {
     Int(start) == from
-      and any count in 1..=log.samples.size - first { log.meet_terms(first, count, terms) }
+      and any count in 1..=log.levels.size - first { meet_terms(log, first, count, terms) }
   }
 }
 
 // Whether the samples from index `first` up to `end` are just those wholly between two raw times.
-spec fn are_between(log: Run, first: Int, end: Int, from: Int, to: Int) -> Bool {
+spec fn are_between(log: Samples, first: Int, end: Int, from: Int, to: Int) -> Bool {
   every at, start in log.starts {
     (first <= at < end) == (from <= Int(start) and Int(start) + log.interval <= to)
   }
@@ -72,7 +73,7 @@ spec fn are_between(log: Run, first: Int, end: Int, from: Int, to: Int) -> Bool 
 
 // What the loud stretches cover. It only holds for the band.
 pub fn find_loud_stretches<E>(
-  log: Run,
+  log: Samples,
   band: Span,
   terms: Terms,
   address: Str,
@@ -136,7 +137,7 @@ fn reach_from(stretches: [Stretch], first: Int) -> (Span, Int) {
 }
 
 // Each stretch that overlaps the band, in order.
-fn stretches_in(log: Run, band: Span, terms: Terms) -> List<Stretch> {
+fn stretches_in(log: Samples, band: Span, terms: Terms) -> List<Stretch> {
   require terms.length % 1ms == 0s, log.interval <= terms.length.ms()
 
   claim every stretch in result {
@@ -149,7 +150,7 @@ fn stretches_in(log: Run, band: Span, terms: Terms) -> List<Stretch> {
 
   (length, most_lost) = (terms.length.ms(), terms.most_lost().ms())
   prove every lost in 0..=Int.max_value() / 1000 { (lost <= most_lost) == terms.allows(lost) }
-  (size, interval) = (log.samples.size, log.interval)
+  (size, interval) = (log.levels.size, log.interval)
 
   // The next stretch starts with the sample at `first`, or ends with the one at `end`, or both.
   var first = count_before(log, length, band.start), end = count_before(log, interval, band.start)
@@ -183,10 +184,10 @@ fn stretches_in(log: Run, band: Span, terms: Terms) -> List<Stretch> {
     }
   }
 
-  var total: i128 = log.samples[first..end].sum(sample => energy_of(sample))
+  var total: i128 = log.levels[first..end].sum(sample => energy_of(sample))
   var stretches = List<Stretch>()
   while first < last_first or end < last_end {
-    invariant 0 <= first <= end <= size and total == total_energy(log.samples[first..end])
+    invariant 0 <= first <= end <= size and total == total_energy(log.levels[first..end])
     invariant first == 0
       or end == size
       or Int(log.starts[first - 1]) + length < Int(log.starts[end]) + interval
@@ -211,11 +212,11 @@ fn stretches_in(log: Run, band: Span, terms: Terms) -> List<Stretch> {
     from = if end < size { min(start, Int(log.starts[end]) + interval - length) } else { start }
     ends_with_sample = end < size and Int(log.starts[end]) + interval == from + length
     if ends_with_sample {
-      total += energy_of(log.samples[end])
+      total += energy_of(log.levels[end])
       end += 1
     }
 
-    prove first < end and total == total_energy(log.samples[first..end])
+    prove first < end and total == total_energy(log.levels[first..end])
     prove are_between(log, first, end, from, from + length)
     is_window =
       from == start and ends_with_sample and length - (end - first) * interval <= most_lost
@@ -234,9 +235,9 @@ fn stretches_in(log: Run, band: Span, terms: Terms) -> List<Stretch> {
 
     prove has_any_from(stretches, from, log, band, terms)
     if from == start {
-      total -= energy_of(log.samples[first])
+      total -= energy_of(log.levels[first])
       first += 1
-      prove total == total_energy(log.samples[first..end])
+      prove total == total_energy(log.levels[first..end])
     }
   }
 
@@ -253,7 +254,7 @@ fn stretches_in(log: Run, band: Span, terms: Terms) -> List<Stretch> {
 
 // `total` is the energy of the samples from index `first` up to `end`. A `guess` only saves time.
 fn stretch_from(
-  log: Run,
+  log: Samples,
   from: Int,
   first: Int,
   end: Int,
@@ -261,8 +262,8 @@ fn stretch_from(
   terms: Terms,
   guess: Level,
 ) -> Stretch {
-  proved require 0 <= first < end <= log.samples.size
-    and total == total_energy(log.samples[first..end])
+  proved require 0 <= first < end <= log.levels.size
+    and total == total_energy(log.levels[first..end])
   proved require are_between(log, first, end, from, from + terms.length.ms())
   proved require not starts_ordinary_window(log, from, terms)
 
@@ -271,16 +272,16 @@ fn stretch_from(
     if is_stretch_from(other, from, log, terms) { other == result }
   }
 
-  level = equivalent_of(log.samples[first..end], total, guess)
+  level = equivalent_of(log.levels[first..end], total, guess)
   prove every other: Level {
-    if is_equivalent(other, log.samples[first..end]) { other == level }
+    if is_equivalent(other, log.levels[first..end]) { other == level }
   } by {
-    samples_have_one_level(level, other, log.samples[first..end])
+    samples_have_one_level(level, other, log.levels[first..end])
   }
 
   to = from + terms.length.ms()
-  prove every low in 0..log.samples.size {
-    every high in low + 1..=log.samples.size {
+  prove every low in 0..log.levels.size {
+    every high in low + 1..=log.levels.size {
       if are_between(log, low, high, from, to) { low == first and high == end }
     }
   } by {
@@ -294,7 +295,13 @@ fn stretch_from(
 }
 
 // Whether the stretch from a raw time is among these, if there is one and it overlaps the band.
-spec fn has_any_from(stretches: [Stretch], from: Int, log: Run, band: Span, terms: Terms) -> Bool {
+spec fn has_any_from(
+  stretches: [Stretch],
+  from: Int,
+  log: Samples,
+  band: Span,
+  terms: Terms,
+) -> Bool {
   every stretch: Stretch {
     if is_stretch_from(stretch, from, log, terms) and stretch.span.overlaps(band) {
       stretches.has(stretch)
@@ -303,7 +310,7 @@ spec fn has_any_from(stretches: [Stretch], from: Int, log: Run, band: Span, term
 }
 
 // How many samples there are for which `offset` milliseconds after their start is before a moment.
-fn count_before(log: Run, offset: Int, moment: Moment) -> Int {
+fn count_before(log: Samples, offset: Int, moment: Moment) -> Int {
   require Int.min_value() / 2 <= offset <= Int.max_value() / 2
 
   claim 0 <= result <= log.starts.size
@@ -335,8 +342,14 @@ proof fn true_times_are_in_order(clock: Correction, earlier: Int, later: Int) {
   claim true_time(clock, earlier) <= true_time(clock, later)
 }
 
-proof fn only_these_could_make_a_window(log: Run, first: Int, end: Int, from: Int, terms: Terms) {
-  require 0 <= first < end <= log.samples.size, terms.length.micros() % 1000 == 0
+proof fn only_these_could_make_a_window(
+  log: Samples,
+  first: Int,
+  end: Int,
+  from: Int,
+  terms: Terms,
+) {
+  require 0 <= first < end <= log.levels.size, terms.length.micros() % 1000 == 0
   require are_between(log, first, end, from, from + terms.length.ms())
 
   claim starts_ordinary_window(log, from, terms)

@@ -1,8 +1,8 @@
 // Decides a complaint from the windows that overlap its tolerance band.
 import ./levels { Decibels, Level }
 import ./losses { LossAllowance, is_allowed, share_of }
-import ./runs { Window }
 import ./spans { Span, are_apart, covers, gaps_in, include, parts_in, total_micros }
+import ./windows { Window }
 
 // A window, with where it came from and the limit that it's held to.
 pub data Finding {

@@ -1,4 +1,4 @@
-import ./drift { SyncMark }
+import ./drift { Correction, SyncMark }
 import ./helpers { shown, utc }
 import ./losses { LossAllowance }
 
@@ -6,7 +6,7 @@ const start_of_run = "2026-11-01 00:00:00"
 
 // Samples of a second each, from a meter that counted 100 seconds in `actual_span`. They start
 // at these milliseconds, or else one after another.
-fn run_of(samples: [Level], actual_span: Duration, starts: [Int] = []) -> Run {
+fn run_of(samples: [Level], actual_span: Duration, starts: [Int] = []) -> Samples {
   clock = Correction.of(
     SyncMark { raw: shown(start_of_run), actual: utc(start_of_run) },
     SyncMark { raw: shown("2026-11-01 00:01:40"), actual: utc(start_of_run) + actual_span },
@@ -14,7 +14,7 @@ fn run_of(samples: [Level], actual_span: Duration, starts: [Int] = []) -> Run {
 
   offsets = List.filled_by(samples.size, at => starts.get(at) else (at * 1000))
   times = offsets.map(offset => MeterTime(Int(shown(start_of_run)) + offset))
-  var run = Run.new(clock, 1000, times[0], samples[0])
+  var run = Samples.new(clock, 1000, times[0], samples[0])
   for at in 1..samples.size { run.push(times[at], samples[at]) }
   run
 }
@@ -28,7 +28,7 @@ fn span(from: Duration, to: Duration) -> Span {
 }
 
 test "a window starts at every sample, and has corrected times" {
-  expect run_of([40, 60, 70, 70, 40], 110s).windows(span(2.5s, 3s), seconds(2)) == [
+  expect ordinary_windows(run_of([40, 60, 70, 70, 40], 110s), span(2.5s, 3s), seconds(2)) == [
     Window {
       span: span(1.1s, 3.3s),
       meter_start: shown("2026-11-01 00:00:01"),
@@ -48,26 +48,26 @@ test "a window starts at every sample, and has corrected times" {
 
 test "a window that only touches the band is left out" {
   run = run_of([41, 42, 43], 100s)
-  expect run.windows(span(1s, 2s), seconds(1)).map(window => window.level) == [42]
-  expect run.windows(span(1s - 1us, 2s + 1us), seconds(1)).map(window => window.level)
+  expect ordinary_windows(run, span(1s, 2s), seconds(1)).map(window => window.level) == [42]
+  expect ordinary_windows(run, span(1s - 1us, 2s + 1us), seconds(1)).map(window => window.level)
     == [41, 42, 43]
 }
 
 test "a run that is shorter than a window has none" {
-  expect run_of([90, 90], 100s).windows(span(0s, 100s), seconds(3)).is_empty()
+  expect ordinary_windows(run_of([90, 90], 100s), span(0s, 100s), seconds(3)).is_empty()
 }
 
 test "a bang leaves no trace once it has left the window" {
-  windows = run_of([200, 20, 20, 20], 100s).windows(span(0s, 4s), seconds(2))
+  windows = ordinary_windows(run_of([200, 20, 20, 20], 100s), span(0s, 4s), seconds(2))
   expect windows.map(window => window.level) == [196.99, 20, 20]
 }
 
-type Samples = List<Level> where 1 <= it.size <= 100
+type Levels = List<Level> where 1 <= it.size <= 100
 type Seconds = Int where -5 <= it <= 30
 type Count = Int where 1 <= it <= 6
 
 test "searching finds what a scan would" (
-  samples: Samples,
+  samples: Levels,
   from: Seconds,
   to: Seconds,
   count: Count,
@@ -83,13 +83,14 @@ test "searching finds what a scan would" (
     }
   }
 
-  expect run.windows(band, seconds(count)).map(window => (window.span, window.level)) == expected
+  expect ordinary_windows(run, band, seconds(count)).map(window => (window.span, window.level))
+    == expected
 }
 
 // The first sample and the level of a period's window, in a run whose samples take 1.1 seconds.
 fn window_between(from: Duration, to: Duration) -> (Int, Level)? {
   run = run_of([40, 60, 70, 70, 40], 110s)
-  window = try run.window_for(span(from, to), Terms { length: to - from, allowance: 0 })
+  window = try window_for(run, span(from, to), Terms { length: to - from, allowance: 0 })
   ((Int(window.meter_start) - Int(run.starts[0])) / 1000, window.level)
 }
 
@@ -105,7 +106,7 @@ test window_between {
 }
 
 // Twenty steady samples, of which those from each index in `breaks` on are that much later.
-fn broken_run(breaks: [(Int, Int)]) -> Run {
+fn broken_run(breaks: [(Int, Int)]) -> Samples {
   starts = List.filled_by(
     20,
     at => at * 1000 + breaks.sum(((from, ms)) => if at >= from { ms } else { 0 }),
@@ -115,8 +116,7 @@ fn broken_run(breaks: [(Int, Int)]) -> Run {
 
 // The start, lost time and least level of each ten-second window that has the moment 10s.
 fn windows_across(breaks: [(Int, Int)], allowance: LossAllowance) -> List<Text> {
-  broken_run(breaks)
-    .windows(span(10s, 10s + 1us), seconds(10, allowance))
+  ordinary_windows(broken_run(breaks), span(10s, 10s + 1us), seconds(10, allowance))
     .map(one => "{one.span.start - utc(start_of_run)} {one.lost} {one.least_level}")
 }
 
@@ -138,7 +138,7 @@ test "a window can't span a break that puts the meter off its beat, unless anoth
 
 // What a period's window has lost, where the second from 5s and the half from 15s are breaks.
 fn lost_from(from: Duration, to: Duration, allowance: LossAllowance) -> Duration? {
-  broken_run([(5, 1000), (14, 500)]).window_for(span(from, to), seconds(15, allowance))?.lost
+  window_for(broken_run([(5, 1000), (14, 500)]), span(from, to), seconds(15, allowance))?.lost
 }
 
 test lost_from {
@@ -156,5 +156,6 @@ test lost_from {
 // The sample at 14s is in no window, since one would have to start in a break or end off the beat.
 test "only what a window covers is measured, without its breaks" {
   (run, band) = (broken_run([(5, 1000), (14, 500)]), span(2s, 21s))
-  expect run.measured_by(run.windows(band, seconds(10, 10)), band) == [span(2s, 5s), span(6s, 14s)]
+  expect measured_by(run, ordinary_windows(run, band, seconds(10, 10)), band)
+    == [span(2s, 5s), span(6s, 14s)]
 }

@@ -18,7 +18,7 @@ fn runs_of(lines: [Str], allowance: LossAllowance = 0) -> List<Text> {
   folder = grants.fake_folder()
   var rows = Rows.new(folder.readable, "log.csv")
   read_runs(edit rows, Settings { clock, interval: 1000 }, Terms { length: 100s, allowance })
-    .map(run => "{run.starts[0].text()[17..]}: {run.samples}")
+    .map(run => "{run.starts[0].text()[17..]}: {run.levels}")
 }
 
 test "missing time or a blank level ends a run" {

@@ -1,0 +1,349 @@
+// What a window is, and then how to find a log's windows. An ordinary one can start at any sample,
+// and a period's has the samples that lie wholly inside the period.
+part lemmas/windows
+
+import ./drift { MeterTime, corrected_times_increase }
+import ./levels {
+  Level, energy_of, equivalent_of, is_equivalent, is_least, is_within, least_of,
+  nothing_lost_is_the_level, samples_have_one_level, total_energy,
+}
+import ./losses { Terms }
+import ./samples {
+  Samples, breaks_add_up, breaks_inside_add_up, samples_are_in_order, spans_are_inside,
+}
+import ./spans { Span, covers, gaps_in, include }
+
+pub data Window {
+  span: Span,              // in true time
+  meter_start: MeterTime,  // the time of its first sample, as the log gives it
+  level: Level,            // of the samples that it has
+  least_level: Level,      // of those samples, with its lost time as silence
+  lost: Duration,          // on the meter's clock
+}
+
+pub spec fn is_ordinary_window(samples: Samples, window: Window, terms: Terms) -> Bool {
+  opaque
+  any first in 0..samples.levels.size {
+    any count in 1..=samples.levels.size - first {
+      meet_terms(samples, first, count, terms)
+        and is_made_of(samples, window, first, count, window.span)
+    }
+  }
+}
+
+// Whether they take exactly an ordinary window's length, and lost little enough of it.
+pub spec fn meet_terms(samples: Samples, first: Int, count: Int, terms: Terms) -> Bool {
+  opaque
+  terms.length.micros() % 1000 == 0
+    and take_exactly(samples, first, count, terms.length.micros() / 1000)
+    and terms.allows(samples.lost_in(samples.span_of(first, count)))
+}
+
+// Whether the `count` samples from index `first` take this many milliseconds on the meter's clock,
+// with the breaks between them.
+spec fn take_exactly(samples: Samples, first: Int, count: Int, length: Int) -> Bool {
+  0 <= first < first + count <= samples.levels.size
+    and Int(samples.starts[first + count - 1]) + samples.interval - Int(samples.starts[first])
+      == length
+}
+
+pub spec fn is_period_window(samples: Samples, window: Window, period: Span, terms: Terms) -> Bool {
+  opaque
+  gives_period_window(samples, period, terms) and any first in 0..samples.levels.size {
+    any count in 1..=samples.levels.size - first {
+      are_inside(samples, first, count, period)
+        and is_made_of(samples, window, first, count, period)
+    }
+  }
+}
+
+// Whether the run lasts through a period, has a sample wholly inside it, and lost little enough.
+pub spec fn gives_period_window(samples: Samples, period: Span, terms: Terms) -> Bool {
+  opaque
+  samples.span().contains(period)
+    and terms.allows(samples.lost_in(period))
+    and any at in 0..samples.levels.size { period.contains(samples.span_of(at, 1)) }
+}
+
+// Whether the `count` samples from index `first` are just those that lie wholly inside a period.
+pub spec fn are_inside(samples: Samples, first: Int, count: Int, period: Span) -> Bool {
+  every at in 0..samples.levels.size {
+    (first <= at < first + count) == period.contains(samples.span_of(at, 1))
+  }
+}
+
+// Whether a window has the times of the `count` samples from index `first`, and their equivalent
+// level, which is neither below the quietest of them nor above the loudest. Its lost time is that
+// of the breaks that overlap `extent`, and its least level takes that as silence.
+pub spec fn is_made_of(
+  samples: Samples,
+  window: Window,
+  first: Int,
+  count: Int,
+  extent: Span,
+) -> Bool {
+  opaque
+  0 <= first < first + count <= samples.levels.size
+    and window.span == samples.span_of(first, count)
+    and window.meter_start == samples.starts[first]
+    and window.lost.micros() == samples.lost_in(extent) * 1000
+    and is_equivalent(window.level, samples.levels[first..first + count])
+    and is_within(window.level, samples.levels[first..first + count])
+    and is_least(
+      window.least_level,
+      samples.levels[first..first + count],
+      samples.interval,
+      samples.lost_in(extent),
+    )
+}
+
+// Each ordinary window that overlaps the band. One is tried at every sample, since a noise that
+// straddled two back-to-back windows could be under the limit in both.
+pub fn ordinary_windows(samples: Samples, band: Span, terms: Terms) -> List<Window> {
+  require terms.length % 1ms == 0s
+
+  claim every window in result {
+    window.span.overlaps(band) and is_ordinary_window(samples, window, terms)
+  }
+
+  claim every window in result {
+    samples.span().contains(window.span)
+      and result[0].span.start <= window.span.start
+      and window.span.end <= result[result.size - 1].span.end
+  }
+
+  claim lists_every_ordinary(samples, result, band, terms)
+
+  (length, most_lost) = (terms.length.ms(), terms.most_lost().ms())
+  prove every lost in 0..=Int.max_value() / 1000 { (lost <= most_lost) == terms.allows(lost) }
+  (from, to) = find_firsts(samples, band, length)
+
+  var windows = List<Window>(), end = from, total: i128 = 0
+  windows.reserve(to - from)
+  for first in from..to {
+    invariant first <= end <= samples.levels.size
+      and total == total_energy(samples.levels[first..end])
+    invariant end == first or Int(samples.starts[end - 1]) < Int(samples.starts[first]) + length
+    invariant every window in windows {
+      window.span.overlaps(band) and is_ordinary_window(samples, window, terms)
+    }
+
+    invariant every window in windows {
+      windows[0].meter_start <= window.meter_start <= windows[windows.size - 1].meter_start
+    }
+
+    invariant windows.is_empty()
+      or (first > 0 and windows[windows.size - 1].meter_start <= samples.starts[first - 1])
+    invariant every done in from..first { has_any_from(samples, done, windows, terms) }
+
+    finish = Int(samples.starts[first]) + length
+    while end < samples.levels.size and Int(samples.starts[end]) < finish {
+      invariant first <= end <= samples.levels.size
+        and total == total_energy(samples.levels[first..end])
+      invariant end == first or Int(samples.starts[end - 1]) < finish
+
+      total += energy_of(samples.levels[end])
+      end += 1
+    }
+
+    prove end > first
+    count = end - first
+    prove every other in 1..=samples.levels.size - first {
+      if take_exactly(samples, first, other, length) { other == count }
+    }
+
+    if Int(samples.raw_end_of(end - 1)) == finish {
+      prove take_exactly(samples, first, count, length)
+      lost = samples.lost_between(first, end - 1)
+      proof breaks_inside_add_up(samples, first, count)
+      prove meet_terms(samples, first, count, terms) == (lost <= most_lost)
+      if lost <= most_lost {
+        window = window_of(samples, first, count, total, lost, windows.last())
+        prove is_made_of(samples, window, first, count, window.span)
+        windows.push(window)
+      }
+    }
+
+    total -= energy_of(samples.levels[first])
+  }
+
+  prove every window in windows {
+    samples.span().contains(window.span)
+      and windows[0].span.start <= window.span.start
+      and window.span.end <= windows[windows.size - 1].span.end
+  } by {
+    windows_are_in_order(samples, windows[0], window, terms)
+    windows_are_in_order(samples, window, windows[windows.size - 1], terms)
+  }
+
+  windows
+}
+
+// The range of the samples from which a window of `length` milliseconds would overlap the band.
+fn find_firsts(samples: Samples, band: Span, length: Int) -> (Int, Int) {
+  claim 0 <= result.0 <= result.1 <= samples.levels.size
+  claim every first in 0..samples.levels.size {
+    every count in 1..=samples.levels.size - first {
+      if take_exactly(samples, first, count, length) {
+        samples.span_of(first, count).overlaps(band) == (result.0 <= first < result.1)
+      }
+    }
+  }
+
+  prove every first in 0..samples.levels.size {
+    every count in 1..=samples.levels.size - first {
+      samples.span().contains(samples.span_of(first, count))
+        and samples.span_of(first, count).start < samples.span_of(first, count).end
+    }
+  } by {
+    spans_are_inside(samples, first)
+  }
+
+  if Int(samples.raw_end()) - Int(samples.starts[0]) < length or not samples.span().overlaps(band) {
+    return (0, 0)
+  }
+
+  // A window has to take in a sample that ends after the band's start.
+  reached = samples.count_ended_by(band.start)
+  needed = Int(samples.raw_end_of(reached))
+  from = samples.starts.partition_point(start => needed - Int(start) > length)
+  (from, max(from, samples.count_started_before(band.end)))
+}
+
+// The window of the samples that lie wholly inside a period. Returns none if there are none, if the
+// run doesn't last from the period's start to its end, or if it lost too much there.
+pub fn window_for(samples: Samples, period: Span, terms: Terms) -> Window? {
+  require period.start < period.end
+
+  claim (result is not none) == gives_period_window(samples, period, terms)
+  claim if result is some(window) {
+    is_period_window(samples, window, period, terms) and period.contains(window.span)
+  }
+
+  if not samples.span().contains(period) { return none }
+
+  (first, end) = (samples.count_started_before(period.start), samples.count_ended_by(period.end))
+  if first >= end { return none }
+
+  // A break that is only partly in the period still counts, and in full.
+  before = if samples.start_of(first) == period.start { first } else { first - 1 }
+  after = if samples.end_of(end - 1) == period.end { end - 1 } else { end }
+  lost = samples.lost_between(before, after)
+  proof samples_are_in_order(samples, max(after - 1, 0), after)
+  proof samples_are_in_order(samples, before, min(before + 1, samples.levels.size - 1))
+  proof breaks_add_up(samples, period, before, after)
+  if lost > terms.most_lost().ms() { return none }
+
+  count = end - first
+  prove are_inside(samples, first, count, period)
+  prove period.contains(samples.span_of(first, 1))
+  window_of(
+    samples,
+    first,
+    count,
+    samples.levels[first..end].sum(sample => energy_of(sample)),
+    lost,
+  )
+}
+
+// `total` is the samples' energy, and `lost` is in milliseconds. A `similar` window only saves
+// time.
+fn window_of(
+  samples: Samples,
+  first: Int,
+  count: Int,
+  total: i128,
+  lost: Int,
+  similar: Window? = none,
+) -> Window {
+  proved require 0 <= first < first + count <= samples.levels.size
+  proved require total == total_energy(samples.levels[first..first + count])
+  proved require 0 <= lost <= Int(samples.raw_end()) - Int(samples.starts[0])
+
+  claim result.span == samples.span_of(first, count)
+  claim every extent: Span {
+    if samples.lost_in(extent) == lost { is_made_of(samples, result, first, count, extent) }
+  }
+
+  levels = samples.levels[first..first + count]
+  level = equivalent_of(levels, total, similar?.level else 0)
+  proof nothing_lost_is_the_level(level, levels, samples.interval)
+  Window {
+    span: samples.span_of(first, count),
+    meter_start: samples.starts[first],
+    level,
+    least_level: if lost == 0 {
+      level
+    } else {
+      least_of(levels, total, samples.interval, lost, similar?.least_level else 0)
+    },
+    lost: lost * 1ms,
+  }
+}
+
+// What some of this run's windows cover, without the breaks in them. It only holds for the band.
+pub fn measured_by(samples: Samples, windows: [Window], band: Span) -> List<Span> {
+  proved require every window in windows { samples.span().contains(window.span) }
+
+  claim every moment: Moment {
+    if band.has(moment) {
+      covers(result, moment)
+        == (samples.has_sample_at(moment) and any window in windows { window.span.has(moment) })
+    }
+  }
+
+  var covered = List<Span>()
+  for window in windows { include(edit covered, window.span) }
+  breaks = samples.breaks_near(band)
+  if breaks.is_empty() { covered } else { gaps_in(band, gaps_in(band, covered) + breaks) }
+}
+
+// Whether each of the run's ordinary windows that overlaps the band is among these.
+pub spec fn lists_every_ordinary(
+  samples: Samples,
+  windows: [Window],
+  band: Span,
+  terms: Terms,
+) -> Bool {
+  opaque
+  every first in 0..samples.levels.size {
+    every count in 1..=samples.levels.size - first {
+      if meet_terms(samples, first, count, terms) and samples.span_of(first, count).overlaps(band) {
+        any window in windows { is_made_of(samples, window, first, count, window.span) }
+      }
+    }
+  }
+}
+
+// Whether the ordinary window from a sample is among these, if there is one.
+spec fn has_any_from(samples: Samples, first: Int, windows: [Window], terms: Terms) -> Bool {
+  every count in 1..=samples.levels.size - first {
+    if meet_terms(samples, first, count, terms) {
+      any window in windows { is_made_of(samples, window, first, count, window.span) }
+    }
+  }
+}
+
+// Whether these are just the run's windows for some periods, of those that overlap the band.
+pub spec fn lists_period_windows(
+  samples: Samples,
+  windows: [Window],
+  periods: [Span],
+  band: Span,
+  terms: Terms,
+) -> Bool {
+  opaque
+  (every window in windows {
+    window.span.overlaps(band) and samples.span().contains(window.span) and any period in periods {
+      is_period_window(samples, window, period, terms) and period.contains(window.span)
+    }
+  })
+    and every period in periods {
+      if gives_period_window(samples, period, terms) {
+        any window: Window {
+          is_period_window(samples, window, period, terms)
+            and if window.span.overlaps(band) { windows.has(window) }
+        }
+      }
+    }
+}
