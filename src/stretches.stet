@@ -11,7 +11,7 @@ import ./limits { Limits, is_above_limits, only_the_highest_matters, touch_same_
 import ./losses { Terms }
 import ./samples { Samples }
 import ./spans { Span, covers, include }
-import ./windows { meet_terms, windows_lose_the_rest }
+import ./windows { Gauge, meet_terms }
 
 data Stretch { span: Span, level: Level }
 
@@ -148,9 +148,8 @@ fn stretches_in(log: Samples, band: Span, terms: Terms) -> List<Stretch> {
     if is_stretch(stretch, log, terms) and stretch.span.overlaps(band) { result.has(stretch) }
   }
 
-  (length, most_lost) = (terms.length.ms(), terms.most_lost().ms())
-  prove every lost in 0..=Int.max_value() / 1000 { (lost <= most_lost) == terms.allows(lost) }
-  (size, interval) = (log.levels.size, log.interval)
+  gauge = Gauge(terms)
+  (length, size, interval) = (gauge.length, log.levels.size, log.interval)
 
   // The next stretch starts with the sample at `first`, or ends with the one at `end`, or both.
   var first = count_before(log, length, band.start), end = count_before(log, interval, band.start)
@@ -218,8 +217,7 @@ fn stretches_in(log: Samples, band: Span, terms: Terms) -> List<Stretch> {
 
     prove first < end and total == total_energy(log.levels[first..end])
     prove are_between(log, first, end, from, from + length)
-    is_window =
-      from == start and ends_with_sample and length - (end - first) * interval <= most_lost
+    is_window = from == start and gauge.admits(log, first, end - first)
     prove is_window == starts_ordinary_window(log, from, terms) by {
       only_these_could_make_a_window(log, first, end, from, terms)
     }
@@ -318,9 +316,7 @@ fn count_before(log: Samples, offset: Int, moment: Moment) -> Int {
     (at < result) == (true_time(log.clock, Int(start) + offset) < moment)
   }
 
-  count = log.starts.partition_point(start => true_time(log.clock, Int(start) + offset) < moment)
-
-  count
+  log.starts.partition_point(start => true_time(log.clock, Int(start) + offset) < moment)
 }
 
 // The true time at which a clock showed `raw`, or that of the sync mark that it's beyond.
@@ -353,9 +349,5 @@ proof fn only_these_could_make_a_window(
   require are_between(log, first, end, from, from + terms.length.ms())
 
   claim starts_ordinary_window(log, from, terms)
-    == (Int(log.starts[first]) == from
-      and Int(log.starts[end - 1]) + log.interval == from + terms.length.ms()
-      and terms.allows(terms.length.ms() - (end - first) * log.interval))
-
-  windows_lose_the_rest(log, first, end - first, terms)
+    == (Int(log.starts[first]) == from and meet_terms(log, first, end - first, terms))
 }

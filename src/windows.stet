@@ -31,7 +31,8 @@ pub spec fn is_ordinary_window(samples: Samples, window: Window, terms: Terms) -
   }
 }
 
-// Whether they take exactly an ordinary window's length, and lost little enough of it.
+// Whether the `count` samples from index `first` take exactly an ordinary window's length, and lost
+// little enough of it.
 pub spec fn meet_terms(samples: Samples, first: Int, count: Int, terms: Terms) -> Bool {
   opaque
   terms.length.micros() % 1000 == 0
@@ -39,8 +40,7 @@ pub spec fn meet_terms(samples: Samples, first: Int, count: Int, terms: Terms) -
     and terms.allows(samples.lost_in(samples.span_of(first, count)))
 }
 
-// Whether the `count` samples from index `first` take this many milliseconds on the meter's clock,
-// with the breaks between them.
+// Whether they take this many milliseconds on the meter's clock, with the breaks between them.
 spec fn take_exactly(samples: Samples, first: Int, count: Int, length: Int) -> Bool {
   0 <= first < first + count <= samples.levels.size
     and Int(samples.starts[first + count - 1]) + samples.interval - Int(samples.starts[first])
@@ -97,6 +97,32 @@ pub spec fn is_made_of(
     )
 }
 
+// A window's terms in milliseconds, worked out once for a pass over many samples.
+pub type Gauge { pub readonly terms: Terms, pub readonly length: Int, most_lost: Int }
+  claim @length * 1000 == @terms.length.micros()
+  claim every lost in 0..=Int.max_value() / 1000 { (lost <= @most_lost) == @terms.allows(lost) }
+
+pub fn Gauge.new(terms: Terms) -> Gauge {
+  require terms.length % 1ms == 0s
+
+  claim result.terms == terms, result.length == terms.length.ms()
+
+  Gauge { terms, length: terms.length.ms(), most_lost: terms.most_lost().ms() }
+}
+
+// Whether the `count` samples from index `first` make an ordinary window. Stretches are what this
+// refuses, so no other code decides it.
+pub fn Gauge.admits(self, samples: Samples, first: Int, count: Int) -> Bool {
+  proved require 0 <= first < first + count <= samples.levels.size
+
+  claim result == meet_terms(samples, first, count, @terms)
+
+  last = first + count - 1
+  proof breaks_inside_add_up(samples, first, count)
+  Int(samples.raw_end_of(last)) - Int(samples.starts[first]) == @length
+    and samples.lost_between(first, last) <= @most_lost
+}
+
 // Each ordinary window that overlaps the band. One is tried at every sample, since a noise that
 // straddled two back-to-back windows could be under the limit in both.
 pub fn ordinary_windows(samples: Samples, band: Span, terms: Terms) -> List<Window> {
@@ -114,8 +140,8 @@ pub fn ordinary_windows(samples: Samples, band: Span, terms: Terms) -> List<Wind
 
   claim lists_every_ordinary(samples, result, band, terms)
 
-  (length, most_lost) = (terms.length.ms(), terms.most_lost().ms())
-  prove every lost in 0..=Int.max_value() / 1000 { (lost <= most_lost) == terms.allows(lost) }
+  gauge = Gauge(terms)
+  length = gauge.length
   (from, to) = find_firsts(samples, band, length)
 
   var windows = List<Window>(), end = from, total: i128 = 0
@@ -152,16 +178,13 @@ pub fn ordinary_windows(samples: Samples, band: Span, terms: Terms) -> List<Wind
       if take_exactly(samples, first, other, length) { other == count }
     }
 
-    if Int(samples.raw_end_of(end - 1)) == finish {
+    if gauge.admits(samples, first, count) {
       prove take_exactly(samples, first, count, length)
       lost = samples.lost_between(first, end - 1)
       proof breaks_inside_add_up(samples, first, count)
-      prove meet_terms(samples, first, count, terms) == (lost <= most_lost)
-      if lost <= most_lost {
-        window = window_of(samples, first, count, total, lost, windows.last())
-        prove is_made_of(samples, window, first, count, window.span)
-        windows.push(window)
-      }
+      window = window_of(samples, first, count, total, lost, windows.last())
+      prove is_made_of(samples, window, first, count, window.span)
+      windows.push(window)
     }
 
     total -= energy_of(samples.levels[first])

@@ -88,16 +88,3 @@ pub proof fn a_period_has_one_window(samples: Samples, window: Window, period: S
     }
   }
 }
-
-// A window loses whatever its samples don't fill.
-pub proof fn windows_lose_the_rest(samples: Samples, first: Int, count: Int, terms: Terms) {
-  require 0 <= first < first + count <= samples.levels.size, terms.length.micros() % 1000 == 0
-
-  spec length = terms.length.micros() / 1000
-  claim meet_terms(samples, first, count, terms)
-    == (Int(samples.starts[first + count - 1]) + samples.interval
-        == Int(samples.starts[first]) + length
-      and terms.allows(length - count * samples.interval))
-
-  breaks_inside_add_up(samples, first, count)
-}
