@@ -50,7 +50,8 @@ pub fn Caseload.add<E>(
       invariant every i, inquiry in @inquiries {
         before = (old @inquiries)[i].evidence()
         if log.concerns.has(i) and not _rest.has(i) {
-          log.has_added_to(before, inquiry.evidence()) and log.is_all_in(inquiry.evidence())
+          log.has_added_to(before, inquiry.evidence())
+            and log.are_ordinary_recorded(inquiry.band, inquiry.evidence())
         } else {
           identical(before, inquiry.evidence())
         }
@@ -67,7 +68,7 @@ pub fn Caseload.add<E>(
         }
       }
 
-      log.add_findings(edit @inquiries[at], @complaints[at].address, limit_at)
+      log.add_evidence(edit @inquiries[at], @complaints[at].address, limit_at)
     }
 
     prove every at, inquiry in @inquiries {

@@ -7,6 +7,7 @@ import ./meter_logs { MeterLog, agrees_with_lookup }
 import ./readings { Reading, is_named_in, logs_for }
 import ./spans { Span, covers, total_micros }
 import ./verdicts { Evidence, Verdict, follows_from }
+import ./windows { gives_period_window }
 
 // The main rule: a verdict follows from all of the windows in its complaint's logs, held to the
 // lookup's limits, and from just where those logs are too loud to clear it.
@@ -32,13 +33,13 @@ pub spec fn follows_from_logs<E>(
 // window, period with a window or measured moment that isn't from them.
 pub spec fn is_gathered_from(evidence: Evidence, logs: [MeterLog]) -> Bool {
   opaque
-  (every log in logs { log.is_all_in(evidence) })
+  (every log in logs { log.are_ordinary_recorded(evidence.band, evidence) })
     and (every finding in evidence.findings {
       finding.window.span.overlaps(evidence.band)
         and any log in logs { log.shows(finding, evidence.periods_with_window) }
     })
     and (every period in evidence.periods_with_window {
-      any log in logs { log.gives_period_window(period) }
+      any log in logs { gives_period_window(log.samples, period, log.terms) }
     })
     and every moment: Moment {
       if evidence.has_measured(moment) {
@@ -59,8 +60,8 @@ pub spec fn is_held_to_limits<E>(
   opaque
   agrees_with_lookup(evidence, address, length, limit_at)
     and (every period: Span {
-      if is_period(period, length, address, limit_at) {
-        every log in logs { log.has_period_in(period, evidence) }
+      if is_period(period, length, address, limit_at) and period.overlaps(evidence.band) {
+        every log in logs { log.is_period_recorded(period, evidence) }
       }
     })
     and every moment: Moment {
@@ -106,9 +107,7 @@ pub spec fn hides_nothing(
   if verdict is :near_miss(_, skipped) {
     100 * total_micros(skipped) <= allowance * band.length().micros() and every moment: Moment {
       if band.has(moment) and not covers(skipped, moment) {
-        any log in logs {
-          any run in log.runs { run.has_sample_at(moment) }
-        }
+        any log in logs { log.samples.has_sample_at(moment) }
       }
     }
   }

@@ -5,11 +5,12 @@ part lemmas/own_limits
 import ./levels { Level, samples_have_one_level }
 import ./limits { Limits, is_above_limits, is_limit_for, is_period, only_the_highest_matters }
 import ./losses { Terms }
+import ./runs { Run }
 import ./samples { Samples, samples_are_in_order }
 import ./spans { Span, covers, include }
 import ./windows {
-  Window, a_period_has_one_window, is_made_of, is_ordinary_window, is_period_window,
-  lists_every_ordinary, lists_period_windows, window_is_timed,
+  Window, a_period_has_one_window, a_period_stays_in_its_run, is_made_of, is_ordinary_window,
+  is_period_window, lists_every_ordinary, lists_period_windows, window_is_timed,
 }
 
 // Whether a moment is in a sample that is too loud to clear a complaint.
@@ -47,7 +48,7 @@ spec fn is_too_loud<E>(
     }
 }
 
-// Whether it's one of a run's windows, of either kind.
+// Whether it's one of a log's windows, of either kind.
 spec fn is_of_either_kind<E>(
   window: Window,
   samples: Samples,
@@ -62,24 +63,27 @@ spec fn is_of_either_kind<E>(
   }
 }
 
-// The samples in the band that are too loud to clear.
+// The parts of the band where a run's samples are too loud to clear a complaint.
 pub fn find_too_loud_samples(
   samples: Samples,
+  run: Run,
   ordinary: [Window],
   for_periods: [Window],
   limits: Limits,
   band: Span,
 ) -> List<Span> {
   require are_in_order(ordinary), are_in_order(for_periods)
+  proved require run.is_in(samples)
 
   claim every moment: Moment {
-    if band.has(moment) {
-      covers(result, moment) == is_in_too_loud_among(moment, samples, ordinary, for_periods, limits)
-    }
+    covers(result, moment)
+      == (run.span.within(band).has(moment)
+        and is_in_too_loud_among(moment, samples, ordinary, for_periods, limits))
   }
 
   var too_loud = List<Span>(), ordinary_sweep = Sweep {}, period_sweep = Sweep {}
-  (from, to) = (samples.count_ended_by(band.start), samples.count_started_before(band.end))
+  part = run.span.within(band)
+  (from, to) = run.find_overlapping(samples, band)
   for at in from..to {
     invariant at >= samples.levels.size
       or ordinary_sweep.is_ready_for(samples.span_of(at, 1), ordinary)
@@ -87,7 +91,8 @@ pub fn find_too_loud_samples(
       or period_sweep.is_ready_for(samples.span_of(at, 1), for_periods)
     invariant every moment: Moment {
       covers(too_loud, moment) == any done in from..at {
-        samples.span_of(done, 1).has(moment)
+        part.has(moment)
+          and samples.span_of(done, 1).has(moment)
           and is_too_loud_among(samples.span_of(done, 1), ordinary, for_periods, limits)
       }
     }
@@ -101,14 +106,14 @@ pub fn find_too_loud_samples(
 
     is_above = quietest is some(level) and level > limits.during(middle_of(sample))
     prove is_above == is_too_loud_among(sample, ordinary, for_periods, limits)
-    if is_above { include(edit too_loud, sample) }
+    if is_above { include(edit too_loud, sample.within(part)) }
   }
 
   too_loud
 }
 
 // The same two rules, but for the windows and limits that the code has at hand.
-spec fn is_in_too_loud_among(
+pub spec fn is_in_too_loud_among(
   moment: Moment,
   samples: Samples,
   ordinary: [Window],
@@ -232,42 +237,4 @@ spec fn is_outdone(at: Int, kept: [Size], sample: Span, windows: [Window]) -> Bo
     and (windows[at].span.end < sample.end or any other in kept {
       at <= other < windows.size and windows[other].level <= windows[at].level
     })
-}
-
-// Whether `after` adds to `before` just the samples that are too loud among these ordinary
-// windows and the run's windows for these periods.
-pub spec fn adds_too_loud(
-  before: [Span],
-  after: [Span],
-  samples: Samples,
-  ordinary: [Window],
-  periods: [Span],
-  limits: Limits,
-  band: Span,
-  terms: Terms,
-) -> Bool {
-  opaque
-  any for_periods: List<Window> {
-    lists_period_windows(samples, for_periods, periods, band, terms)
-      and adds_too_loud_among(before, after, samples, ordinary, for_periods, limits, band)
-  }
-}
-
-spec fn adds_too_loud_among(
-  before: [Span],
-  after: [Span],
-  samples: Samples,
-  ordinary: [Window],
-  for_periods: [Window],
-  limits: Limits,
-  band: Span,
-) -> Bool {
-  opaque
-  every moment: Moment {
-    if band.has(moment) {
-      covers(after, moment)
-        == (covers(before, moment)
-          or is_in_too_loud_among(moment, samples, ordinary, for_periods, limits))
-    }
-  }
 }

@@ -9,7 +9,7 @@ import ./meter_logs { MeterLog }
 import ./problems { BadLog }
 import ./reports { Damage }
 import ./rows { Rows }
-import ./sample_rows { read_runs }
+import ./sample_rows { read_samples }
 import ./spans { Span }
 
 pub data Reading {
@@ -85,7 +85,7 @@ pub fn read_log(
   // It's the named file that is read, and a fault that is found in it is never passed over. A
   // failure of the disk is never taken for one.
   claim if succeeds {
-    Header.read never failed io.Error(_) and read_runs never failed io.Error(_)
+    Header.read never failed io.Error(_) and read_samples never failed io.Error(_)
   }
 
   claim before Rows.new(_, name) { name == file }
@@ -94,21 +94,18 @@ pub fn read_log(
       == (Header.read never failed
         and Header.settings never failed
         and Header.check_fit never failed
-        and read_runs never failed)
+        and read_samples never failed)
   }
 
-  // Its samples are read with its own header's settings, and all of its runs are kept.
-  claim before read_runs(_, given, split_by) {
-    split_by == terms
-      and any Header.read returned header {
-        header.settings() returns settings and settings == given
-      }
+  // Its samples are read with its own header's settings, and all of them are kept.
+  claim before read_samples(_, given) {
+    any Header.read returned header { header.settings() returns settings and settings == given }
   }
 
   claim if succeeds and result.log is some(log) {
     log.file == file
       and log.terms == terms
-      and (any read_runs returned found { found == log.runs })
+      and (any read_samples returned found { found == log.samples })
       and any Header.read returned header { header.check_fit(terms.length) returns _ }
   }
 
@@ -140,14 +137,14 @@ pub fn read_log(
 
   if concerns.is_empty() { return Reading { named, log: none } }
 
-  all_runs = {
+  samples = {
     header.check_fit(terms.length)
-    read_runs(edit rows, settings, terms)
+    read_samples(edit rows, settings)
   } catch BadLog(fault) {
     return Reading.damaged(fault, named, concerns)
   }
 
-  Reading { named, log: MeterLog(file, Set.of(concerns), terms, all_runs) }
+  Reading { named, log: MeterLog(file, Set.of(concerns), terms, samples) }
 }
 
 spec fn was_on_site(clock: Correction, band: Span) -> Bool {

@@ -1,101 +1,208 @@
-// A run is some of a log's samples, with no break between them that is longer than a window may
-// lose. So every window is made from one run, and with no allowance, a run has no breaks at all.
-// Only `join` makes one with longer breaks.
+// A run is a range of a log's samples, from one break that is longer than a window may lose to the
+// next. No window reaches out of its run, so a complaint only needs the runs in its band, and the
+// lookup needn't be asked about the time between them.
+part lemmas/runs
+
 import ./drift { MeterTime, corrected_times_increase }
-import ./levels { Level }
-import ./samples { Samples, samples_are_in_order }
-import ./spans { Span }
+import ./losses { Terms }
+import ./samples { Samples, a_break_counts_in_full, samples_are_in_order }
+import ./spans { Span, covers }
 
-pub type Run = Samples
+// The samples from index `first` up to `end`, and the true time that they took.
+pub data Run { first: Int, end: Int, span: Span }
 
-// Whether the runs are from one clock, and each has ended before any later one starts.
-pub spec fn are_in_order(runs: [Run]) -> Bool {
-  every at, later in runs {
-    every earlier in runs[..at] {
-      earlier.clock == later.clock and earlier.raw_end() <= later.starts[0]
-    }
-  }
-}
+// All of a log's runs, in order.
+pub fn split_into_runs(samples: Samples, terms: Terms) -> List<Run> {
+  claim are_the_runs(result, samples, terms)
 
-// All of a log's samples as one run.
-pub fn join(runs: [Run]) -> Run {
-  require not runs.is_empty()
-  proved require are_in_order(runs), every run in runs { run.interval == runs[0].interval }
-
-  claim is_join_of(result, runs)
-
-  var starts = List<MeterTime>(), samples = List<Level>()
-  size = runs.sum(run => run.levels.size)
-  starts.reserve(size)
-  samples.reserve(size)
-  for at, run in runs {
-    invariant every start in starts {
-      at > 0 and Int(start) + runs[0].interval <= Int(runs[at - 1].raw_end())
+  most_lost = terms.most_lost().ms()
+  var runs = List<Run>(), first = 0
+  for last in 0..samples.levels.size {
+    invariant 0 <= first <= last and is_boundary(first, samples, terms)
+    invariant last < samples.levels.size or first == last
+    invariant every run in runs { run.is_of(samples, terms) and run.end <= first }
+    invariant every at in 0..first {
+      any run in runs { run.first <= at < run.end }
     }
 
-    starts.extend(run.starts)
-    samples.extend(run.levels)
+    invariant every later in 0..runs.size {
+      every earlier in 0..later { runs[earlier].end <= runs[later].first }
+    }
+
+    end = last + 1
+    if end == samples.levels.size or samples.lost_between(last, end) > most_lost {
+      runs.push(Run { first, end, span: samples.span_of(first, end - first) })
+      first = end
+    }
   }
 
-  Samples.of(runs[0].clock, runs[0].interval, starts, samples)
+  proof spans_are_in_order(runs, samples)
+  runs
 }
 
-pub spec fn is_join_of(joined: Run, runs: [Run]) -> Bool {
-  opaque
-  (every run in runs {
-    run.clock == joined.clock and run.interval == joined.interval
-  })
-    and joined.starts == runs.flat_map(run => run.starts)
-    and joined.levels == runs.flat_map(run => run.levels)
-}
-
-// The range of the runs that could have a window in the band. A log has a run for every long break,
-// so there can be too many to ask each one about each complaint.
+// The range of the runs that overlap the band. A log has a run for every long break, so there can
+// be too many to ask each one about each complaint.
 pub fn find_near(runs: [Run], band: Span) -> (Int, Int) {
   proved require are_in_order(runs)
 
   claim 0 <= result.0 <= runs.size, 0 <= result.1 <= runs.size
-  claim every at, run in runs { result.0 <= at < result.1 or has_none_in(run, band) }
+  claim every at, run in runs { result.0 <= at < result.1 or not run.span.overlaps(band) }
 
-  from = runs.partition_point(run => run.span().end <= band.start)
-  to = runs.partition_point(run => run.span().start < band.end)
-  prove every at in 0..from { has_none_in(runs[at], band) } by {
-    spans_are_in_order(runs, at, from - 1)
-    has_none_beyond_its_span(runs[at], band)
-  }
-
-  prove every at in to..runs.size { has_none_in(runs[at], band) } by {
-    spans_are_in_order(runs, to, at)
-    has_none_beyond_its_span(runs[at], band)
-  }
-
+  from = runs.partition_point(run => run.span.end <= band.start)
+  to = runs.partition_point(run => run.span.start < band.end)
   (from, to)
 }
 
-pub spec fn has_none_in(run: Run, band: Span) -> Bool {
-  not run.span().overlaps(band) and every first in 0..run.levels.size {
-    every count in 1..=run.levels.size - first { not run.span_of(first, count).overlaps(band) }
+// How many of the log's samples started before a moment in this run. Only the run is searched.
+pub fn Run.count_started_before(self, samples: Samples, moment: Moment) -> Int {
+  proved require @is_in(samples), @span.start <= moment <= @span.end
+
+  claim @first <= result <= @end
+  claim every at in 0..samples.levels.size { (at < result) == (samples.start_of(at) < moment) }
+
+  count = @first
+    + samples.starts[@first..@end].partition_point(start => samples.clock.correct(start) < moment)
+  prove every at in 0..count { samples.start_of(at) < moment } by {
+    samples_are_in_order(samples, at, count - 1)
+    if count == @first { samples_are_in_order(samples, at, @first) }
   }
+
+  prove every at in count..samples.levels.size { samples.start_of(at) >= moment } by {
+    samples_are_in_order(samples, count, at)
+    if count == @end { samples_are_in_order(samples, @end - 1, at) }
+  }
+
+  count
 }
 
-proof fn spans_are_in_order(runs: [Run], earlier: Int, later: Int) {
-  require are_in_order(runs), 0 <= earlier <= later < runs.size
+// How many of the log's samples had ended by a moment in this run.
+pub fn Run.count_ended_by(self, samples: Samples, moment: Moment) -> Int {
+  proved require @is_in(samples), @span.start <= moment <= @span.end
 
-  claim runs[earlier].span().start <= runs[later].span().start
-  claim runs[earlier].span().end <= runs[later].span().end
+  claim @first <= result <= @end
+  claim every at in 0..samples.levels.size { (at < result) == (samples.end_of(at) <= moment) }
 
-  (first, second) = (runs[earlier], runs[later])
-  if earlier < later {
-    samples_are_in_order(second, 0, second.levels.size - 1)
-    if first.raw_end() < second.starts[0] {
-      // Correction keeps the order across the gap between them too.
-      corrected_times_increase(first.clock, first.raw_end(), second.starts[0])
+  count = @first + samples.starts[@first..@end].partition_point(
+    start => samples.clock.correct(MeterTime(Int(start) + samples.interval)) <= moment
+  )
+  prove every at in 0..count { samples.end_of(at) <= moment } by {
+    samples_are_in_order(samples, at, count - 1)
+    if count == @first { samples_are_in_order(samples, at, @first) }
+  }
+
+  prove every at in count..samples.levels.size { samples.end_of(at) > moment } by {
+    samples_are_in_order(samples, count, at)
+    if count == @end { samples_are_in_order(samples, @end - 1, at) }
+  }
+
+  count
+}
+
+// The range of this run's samples that overlap the band.
+pub fn Run.find_overlapping(self, samples: Samples, band: Span) -> (Int, Int) {
+  proved require @is_in(samples)
+
+  claim @first <= result.0 <= @end, @first <= result.1 <= @end
+  claim if @span.overlaps(band) {
+    every at in 0..samples.levels.size {
+      (at < result.0) == (samples.end_of(at) <= @span.within(band).start)
+        and (at < result.1) == (samples.start_of(at) < @span.within(band).end)
+    }
+  } else {
+    result.0 == result.1
+  }
+
+  if not @span.overlaps(band) { return (@first, @first) }
+
+  Span { start, end } = @span.within(band)
+  (@count_ended_by(samples, start), @count_started_before(samples, end))
+}
+
+// The true times of this run's breaks that overlap the band, and of any that just touches it.
+pub fn Run.breaks_near(self, samples: Samples, band: Span) -> List<Span> {
+  proved require @is_in(samples)
+
+  spec part = @span.within(band)
+  claim every moment: Moment {
+    if part.has(moment) { covers(result, moment) != samples.has_sample_at(moment) }
+  }
+
+  (first, end) = @find_overlapping(samples, band)
+  (from, to) = (max(first - 1, @first), min(end, @end - 1))
+  var breaks = List<Span>()
+  for at in from..to {
+    invariant every span in breaks {
+      any other in 0..samples.levels.size - 1 { span == samples.break_after(other) }
+    }
+
+    invariant every done in from..at {
+      samples.raw_end_of(done) == samples.starts[done + 1] or breaks.has(samples.break_after(done))
+    }
+
+    if samples.raw_end_of(at) < samples.starts[at + 1] { breaks.push(samples.break_after(at)) }
+  }
+
+  prove every moment: Moment {
+    if covers(breaks, moment) { samples.is_in_break(moment) }
+  }
+
+  prove every at in 0..samples.levels.size - 1 {
+    if samples.break_after(at).overlaps(part) {
+      from <= at < to and breaks.has(samples.break_after(at))
+    }
+  } by {
+    if at < @first { samples_are_in_order(samples, at + 1, @first) }
+    if at >= @end - 1 { samples_are_in_order(samples, @end - 1, at) }
+    samples_are_in_order(samples, at, at + 1)
+    prove from <= at < to
+    prove samples.raw_end_of(at) != samples.starts[at + 1]
+  }
+
+  prove every moment: Moment {
+    if part.has(moment) and samples.is_in_break(moment) { covers(breaks, moment) }
+  }
+
+  prove every moment: Moment {
+    if @span.has(moment) { samples.is_in_break(moment) != samples.has_sample_at(moment) }
+  } by {
+    is_sample_or_break(samples, self, moment)
+  }
+
+  breaks
+}
+
+// Whether each sample is in one of these runs, and they're in order.
+pub spec fn are_the_runs(runs: [Run], samples: Samples, terms: Terms) -> Bool {
+  opaque
+  (every run in runs { run.is_of(samples, terms) })
+    and (every at in 0..samples.levels.size {
+      any run in runs { run.first <= at < run.end }
+    })
+    and are_in_order(runs)
+}
+
+pub spec fn are_in_order(runs: [Run]) -> Bool {
+  opaque
+  every later in 0..runs.size {
+    every earlier in 0..later {
+      runs[earlier].span.start <= runs[later].span.start
+        and runs[earlier].span.end <= runs[later].span.end
     }
   }
 }
 
-proof fn has_none_beyond_its_span(run: Run, band: Span) {
-  require run.span().end <= band.start or band.end <= run.span().start
+// Whether it's some of these samples, and only ends where no window could go on.
+pub spec fn Run.is_of(self, samples: Samples, terms: Terms) -> Bool {
+  @is_in(samples) and is_boundary(@first, samples, terms) and is_boundary(@end, samples, terms)
+}
 
-  claim has_none_in(run, band)
+pub spec fn Run.is_in(self, samples: Samples) -> Bool {
+  0 <= @first < @end <= samples.levels.size and @span == samples.span_of(@first, @end - @first)
+}
+
+// Whether an index is at an end of the log, or follows a break that no window could span.
+spec fn is_boundary(at: Int, samples: Samples, terms: Terms) -> Bool {
+  at <= 0
+    or at >= samples.levels.size
+    or not terms.allows(Int(samples.starts[at]) - Int(samples.starts[at - 1]) - samples.interval)
 }

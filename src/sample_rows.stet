@@ -2,34 +2,20 @@
 import ./drift { MeterTime }
 import ./headers { Settings }
 import ./levels { Decibels, Level }
-import ./losses { Terms }
 import ./rows { Rows }
-import ./runs { Run, are_in_order }
-import ./samples { is_on_site }
+import ./samples { Samples, is_on_site }
 
-// Reads the rest of a log, and splits it at each break that is longer than a window may lose.
-// Missing time and blank levels count alike.
+// Reads the rest of a log. Missing time and blank levels count alike.
 //
 // A sample that isn't wholly between the sync marks is checked and then left out, since the meter
 // wasn't known to be on site.
-pub fn read_runs(edit rows: Rows, settings: Settings, terms: Terms) -> List<Run> {
+pub fn read_samples(edit rows: Rows, settings: Settings) -> Samples {
   claim if succeeds {
-    every run in result {
-      run.clock == settings.clock and run.interval == settings.interval
-    }
+    result.clock == settings.clock and result.interval == settings.interval
   }
 
   // No sample is made up, moved or dropped.
   claim if succeeds { were_all_read(result) and has_all_read(result, settings) }
-
-  claim if succeeds { are_in_order(result) }
-
-  // A run only ends at a break that no window could span.
-  claim if succeeds {
-    every at in 1..result.size {
-      not terms.allows(Int(result[at].starts[0]) - end_of(result[at - 1]))
-    }
-  }
 
   // Every row is read as a sample, to the end of the log.
   claim if succeeds {
@@ -39,13 +25,10 @@ pub fn read_runs(edit rows: Rows, settings: Settings, terms: Terms) -> List<Run>
   }
 
   Settings { clock, interval } = settings
-  most_lost = terms.most_lost().ms()
-  var runs = List<Run>(), previous: MeterTime? = none, most_places: Int? = none
+  var samples = Samples(clock, interval), previous: MeterTime? = none, most_places: Int? = none
   while rows.next() {
-    invariant every run in runs { run.clock == clock and run.interval == interval }
-    invariant if runs.last() is some(run) {
-      previous is some(before) and end_of(run) <= Int(before) + interval
-    }
+    invariant samples.clock == clock and samples.interval == interval
+    invariant if samples.starts.last() is some(last) { previous is some(before) and last <= before }
 
     (start, reading) = read_sample(rows)
 
@@ -64,40 +47,26 @@ pub fn read_runs(edit rows: Rows, settings: Settings, terms: Terms) -> List<Run>
     }
 
     most_places = max(most_places else 0, places)
-    if not is_on_site(start, interval, clock) { continue }
-
-    if edit runs.last() is some(run) and Int(start) - Int(run.raw_end()) <= most_lost {
-      run.push(start, level)
-    } else {
-      runs.push(Run.new(clock, interval, start, level))
-    }
+    if is_on_site(start, interval, clock) { samples.push(start, level) }
   }
 
-  runs
+  samples
 }
 
-spec fn time_of(run: Run, index: Int) -> Int { Int(run.starts[index]) }
-
-spec fn end_of(run: Run) -> Int { time_of(run, run.levels.size - 1) + run.interval }
-
-// Whether each of the runs' samples is one that was read, with the time that its row gave.
-spec fn were_all_read(runs: [Run]) -> Bool {
-  every run in runs {
-    every index, level in run.levels {
-      any read_sample returned sample { Int(sample.0) == time_of(run, index) and sample.1 == level }
-    }
+// Whether each of the samples is one that was read, with the time that its row gave.
+spec fn were_all_read(samples: Samples) -> Bool {
+  every index, level in samples.levels {
+    any read_sample returned sample { sample.0 == samples.starts[index] and sample.1 == level }
   }
 }
 
-// Whether the runs have each sample that was read, if it has a level and is between the marks.
-spec fn has_all_read(runs: [Run], settings: Settings) -> Bool {
+// Whether they have each sample that was read, if it has a level and is between the marks.
+spec fn has_all_read(samples: Samples, settings: Settings) -> Bool {
   every read_sample returned sample {
     if sample.1 is some(level)
         and settings.clock.deployed.raw <= sample.0
         and Int(sample.0) + settings.interval <= Int(settings.clock.collected.raw) {
-      any run in runs {
-        any index, kept in run.levels { Int(sample.0) == time_of(run, index) and kept == level }
-      }
+      any index, kept in samples.levels { sample.0 == samples.starts[index] and kept == level }
     }
   }
 }

@@ -2,8 +2,9 @@ import grants
 import system { FakeDisk }
 import ./drift { Correction, SyncMark }
 import ./helpers { shown, utc }
-import ./losses { LossAllowance }
+import ./losses { LossAllowance, Terms }
 import ./problems { BadLog, Problem }
+import ./runs { split_into_runs }
 
 with Fs, Disk, FileInfo, FileControl = FakeDisk.new()
 
@@ -17,8 +18,9 @@ fn runs_of(lines: [Str], allowance: LossAllowance = 0) -> List<Text> {
   Fs.write_file("log.csv", lines.map(line => "2026-11-01 00:00:{line}\n").join(""))
   folder = grants.fake_folder()
   var rows = Rows.new(folder.readable, "log.csv")
-  read_runs(edit rows, Settings { clock, interval: 1000 }, Terms { length: 100s, allowance })
-    .map(run => "{run.starts[0].text()[17..]}: {run.levels}")
+  samples = read_samples(edit rows, Settings { clock, interval: 1000 })
+  split_into_runs(samples, Terms { length: 100s, allowance })
+    .map(run => "{samples.starts[run.first].text()[17..]}: {samples.levels[run.first..run.end]}")
 }
 
 test "missing time or a blank level ends a run" {

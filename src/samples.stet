@@ -1,9 +1,9 @@
-// Samples from one meter, in order, and the breaks between them.
+// A log's usable samples, in order, and the breaks between them.
 part lemmas/samples
 
 import ./drift { Correction, MeterTime, corrected_times_increase }
 import ./levels { Level }
-import ./spans { Span, covers }
+import ./spans { Span }
 
 // How long each sample lasts, in milliseconds on the meter's clock.
 pub type Interval = Int where it >= 1
@@ -13,7 +13,7 @@ pub type Samples {
   pub readonly interval: Interval,
   pub readonly starts: List<MeterTime>,  // one for each sample
   pub readonly levels: List<Level>,
-} where starts.size == levels.size and levels.size >= 1
+} where starts.size == levels.size
   claim every start in @starts { is_on_site(start, @interval, @clock) }
   claim every later in 0..@starts.size {
     every earlier in 0..later { Int(@starts[earlier]) + @interval <= Int(@starts[later]) }
@@ -24,36 +24,15 @@ pub fn is_on_site(start: MeterTime, interval: Interval, clock: Correction) -> Bo
   clock.deployed.raw <= start and interval <= Int(clock.collected.raw) - Int(start)
 }
 
-pub fn Samples.new(
-  clock: Correction,
-  interval: Interval,
-  start: MeterTime,
-  level: Level,
-) -> Samples {
-  require is_on_site(start, interval, clock)
-
+pub fn Samples.new(clock: Correction, interval: Interval) -> Samples {
   claim result.clock == clock, result.interval == interval
-  claim result.starts == [start], result.levels == [level]
+  claim result.starts.is_empty(), result.levels.is_empty()
 
-  Samples { clock, interval, starts: [start], levels: [level] }
-}
-
-pub fn Samples.of(
-  clock: Correction,
-  interval: Interval,
-  take starts: List<MeterTime>,
-  take levels: List<Level>,
-) -> Samples {
-  proved require every start in starts { is_on_site(start, interval, clock) }
-  proved require every later in 0..starts.size {
-    every earlier in 0..later { Int(starts[earlier]) + interval <= Int(starts[later]) }
-  }
-
-  Samples { clock, interval, starts, levels }
+  Samples { clock, interval, starts: [], levels: [] }
 }
 
 pub fn Samples.push(edit self, start: MeterTime, level: Level) {
-  require is_on_site(start, @interval, @clock), @raw_end() <= start
+  require is_on_site(start, @interval, @clock), @levels.is_empty() or @raw_end() <= start
 
   claim @clock == old @clock, @interval == old @interval
   claim @starts == old @starts + [start], @levels == old @levels + [level]
@@ -72,7 +51,11 @@ pub fn Samples.raw_end_of(self, at: Int) -> MeterTime {
   MeterTime(Int(@starts[at]) + @interval)
 }
 
-pub fn Samples.raw_end(self) -> MeterTime { @raw_end_of(@levels.size - 1) }
+pub fn Samples.raw_end(self) -> MeterTime {
+  require not @levels.is_empty()
+
+  @raw_end_of(@levels.size - 1)
+}
 
 pub fn Samples.start_of(self, at: Int) -> Moment { @clock.correct(@starts[at]) }
 
@@ -89,39 +72,10 @@ pub fn Samples.span_of(self, first: Int, count: Int) -> Span {
 }
 
 // The true time that all of them took.
-pub fn Samples.span(self) -> Span { @span_of(0, @levels.size) }
+pub fn Samples.span(self) -> Span {
+  require not @levels.is_empty()
 
-pub fn Samples.count_started_before(self, moment: Moment) -> Int {
-  claim 0 <= result <= @levels.size
-  claim every at in 0..@levels.size { (at < result) == (@start_of(at) < moment) }
-
-  count = @starts.partition_point(start => @clock.correct(start) < moment)
-  prove every at in 0..count { @start_of(at) < moment } by {
-    samples_are_in_order(self, at, count - 1)
-  }
-
-  prove every at in count..@levels.size { @start_of(at) >= moment } by {
-    samples_are_in_order(self, count, at)
-  }
-
-  count
-}
-
-pub fn Samples.count_ended_by(self, moment: Moment) -> Int {
-  claim 0 <= result <= @levels.size
-  claim every at in 0..@levels.size { (at < result) == (@end_of(at) <= moment) }
-
-  count =
-    @starts.partition_point(start => @clock.correct(MeterTime(Int(start) + @interval)) <= moment)
-  prove every at in 0..count { @end_of(at) <= moment } by {
-    samples_are_in_order(self, at, count - 1)
-  }
-
-  prove every at in count..@levels.size { @end_of(at) > moment } by {
-    samples_are_in_order(self, count, at)
-  }
-
-  count
+  @span_of(0, @levels.size)
 }
 
 // The milliseconds of all the breaks between two samples.
@@ -136,50 +90,8 @@ pub fn Samples.lost_between(self, first: Int, last: Int) -> Int {
 }
 
 // The true time between a sample and the next, which is empty if there's no break.
-fn Samples.break_after(self, at: Int) -> Span {
+pub fn Samples.break_after(self, at: Int) -> Span {
   Span { start: @end_of(at), end: @start_of(at + 1) }
-}
-
-// The true times of the breaks that overlap the band, and of any that just touches it.
-pub fn Samples.breaks_near(self, band: Span) -> List<Span> {
-  claim every moment: Moment {
-    if band.has(moment) and @span().has(moment) { covers(result, moment) != @has_sample_at(moment) }
-  }
-
-  from = max(@count_ended_by(band.start) - 1, 0)
-  to = min(@count_started_before(band.end), @levels.size - 1)
-  var breaks = List<Span>()
-  for at in from..to {
-    invariant every span in breaks {
-      any other in 0..@levels.size - 1 { span == @break_after(other) }
-    }
-
-    invariant every done in from..at {
-      @raw_end_of(done) == @starts[done + 1] or breaks.has(@break_after(done))
-    }
-
-    if @raw_end_of(at) < @starts[at + 1] { breaks.push(@break_after(at)) }
-  }
-
-  prove every moment: Moment {
-    if covers(breaks, moment) { @is_in_break(moment) }
-  }
-
-  prove every at in 0..@levels.size - 1 {
-    if @break_after(at).overlaps(band) { from <= at < to and breaks.has(@break_after(at)) }
-  }
-
-  prove every moment: Moment {
-    if band.has(moment) and @is_in_break(moment) { covers(breaks, moment) }
-  }
-
-  prove every moment: Moment {
-    if @span().has(moment) { @is_in_break(moment) != @has_sample_at(moment) }
-  } by {
-    is_sample_or_break(self, moment)
-  }
-
-  breaks
 }
 
 pub spec fn Samples.has_sample_at(self, moment: Moment) -> Bool {
@@ -187,7 +99,7 @@ pub spec fn Samples.has_sample_at(self, moment: Moment) -> Bool {
   any at in 0..@levels.size { @span_of(at, 1).has(moment) }
 }
 
-spec fn Samples.is_in_break(self, moment: Moment) -> Bool {
+pub spec fn Samples.is_in_break(self, moment: Moment) -> Bool {
   any at in 0..@levels.size - 1 { @break_after(at).has(moment) }
 }
 

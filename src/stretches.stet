@@ -1,8 +1,6 @@
 // A stretch is where a window would be, but for a break or the end of its log. It lasts a window's
 // length from the start of a sample, or up to the end of one, and is cut short at the sync marks.
 // A loud one can't blame anyone, but it stops the quieter windows around it from clearing them.
-//
-// Each `log` here has all of a log's samples, since a stretch can span any break.
 import ./drift { Correction, MeterTime }
 import ./levels {
   Level, energy_of, equivalent_of, is_equivalent, samples_have_one_level, total_energy,
@@ -18,62 +16,62 @@ data Stretch { span: Span, level: Level }
 // Whether a moment is in a stretch that is above the highest limit that it touches.
 pub spec fn is_in_loud_stretch<E>(
   moment: Moment,
-  log: Samples,
+  samples: Samples,
   terms: Terms,
   address: Str,
   limit_at: fn(Str, Moment) -> Level fails E,
 ) -> Bool {
   opaque
   any stretch: Stretch {
-    is_stretch(stretch, log, terms)
+    is_stretch(stretch, samples, terms)
       and stretch.span.has(moment)
       and is_above_limits(stretch.level, stretch.span, address, limit_at)
   }
 }
 
-spec fn is_stretch(stretch: Stretch, log: Samples, terms: Terms) -> Bool {
+spec fn is_stretch(stretch: Stretch, samples: Samples, terms: Terms) -> Bool {
   opaque
-  any start in log.starts {
-    is_stretch_from(stretch, Int(start), log, terms)
-      or is_stretch_from(stretch, Int(start) + log.interval - terms.length.ms(), log, terms)
+  any start in samples.starts {
+    is_stretch_from(stretch, Int(start), samples, terms)
+      or is_stretch_from(stretch, Int(start) + samples.interval - terms.length.ms(), samples, terms)
   }
 }
 
 // Whether a stretch has the times and the level of a window's length from `from`, on the meter's
 // clock, where there's no ordinary window.
-spec fn is_stretch_from(stretch: Stretch, from: Int, log: Samples, terms: Terms) -> Bool {
+spec fn is_stretch_from(stretch: Stretch, from: Int, samples: Samples, terms: Terms) -> Bool {
   opaque
   to = from + terms.length.ms()
   Int.min_value() <= from <= to <= Int.max_value()
-    and stretch.span.start == true_time(log.clock, from)
-    and stretch.span.end == true_time(log.clock, to)
-    and not starts_ordinary_window(log, from, terms)
-    and any first in 0..log.levels.size {
-      any end in first + 1..=log.levels.size {
-        are_between(log, first, end, from, to)
-          and is_equivalent(stretch.level, log.levels[first..end])
+    and stretch.span.start == true_time(samples.clock, from)
+    and stretch.span.end == true_time(samples.clock, to)
+    and not starts_ordinary_window(samples, from, terms)
+    and any first in 0..samples.levels.size {
+      any end in first + 1..=samples.levels.size {
+        are_between(samples, first, end, from, to)
+          and is_equivalent(stretch.level, samples.levels[first..end])
       }
     }
 }
 
-spec fn starts_ordinary_window(log: Samples, from: Int, terms: Terms) -> Bool {
+spec fn starts_ordinary_window(samples: Samples, from: Int, terms: Terms) -> Bool {
   opaque
-  any first, start in log.starts {
+  any first, start in samples.starts {
     Int(start) == from
-      and any count in 1..=log.levels.size - first { meet_terms(log, first, count, terms) }
+      and any count in 1..=samples.levels.size - first { meet_terms(samples, first, count, terms) }
   }
 }
 
 // Whether the samples from index `first` up to `end` are just those wholly between two raw times.
-spec fn are_between(log: Samples, first: Int, end: Int, from: Int, to: Int) -> Bool {
-  every at, start in log.starts {
-    (first <= at < end) == (from <= Int(start) and Int(start) + log.interval <= to)
+spec fn are_between(samples: Samples, first: Int, end: Int, from: Int, to: Int) -> Bool {
+  every at, start in samples.starts {
+    (first <= at < end) == (from <= Int(start) and Int(start) + samples.interval <= to)
   }
 }
 
 // What the loud stretches cover. It only holds for the band.
 pub fn find_loud_stretches<E>(
-  log: Samples,
+  samples: Samples,
   band: Span,
   terms: Terms,
   address: Str,
@@ -82,12 +80,12 @@ pub fn find_loud_stretches<E>(
   claim if succeeds {
     every moment: Moment {
       if band.has(moment) {
-        covers(result, moment) == is_in_loud_stretch(moment, log, terms, address, limit_at)
+        covers(result, moment) == is_in_loud_stretch(moment, samples, terms, address, limit_at)
       }
     }
   }
 
-  stretches = stretches_in(log, band, terms)
+  stretches = stretches_in(samples, band, terms)
   var loud = List<Span>(), done = 0
   while done < stretches.size {
     invariant 0 <= done <= stretches.size
@@ -137,114 +135,116 @@ fn reach_from(stretches: [Stretch], first: Int) -> (Span, Int) {
 }
 
 // Each stretch that overlaps the band, in order.
-fn stretches_in(log: Samples, band: Span, terms: Terms) -> List<Stretch> {
-  require terms.length % 1ms == 0s, log.interval <= terms.length.ms()
+fn stretches_in(samples: Samples, band: Span, terms: Terms) -> List<Stretch> {
+  require terms.length % 1ms == 0s, samples.interval <= terms.length.ms()
 
   claim every stretch in result {
-    stretch.span.overlaps(band) and is_stretch(stretch, log, terms)
+    stretch.span.overlaps(band) and is_stretch(stretch, samples, terms)
   }
 
   claim every stretch: Stretch {
-    if is_stretch(stretch, log, terms) and stretch.span.overlaps(band) { result.has(stretch) }
+    if is_stretch(stretch, samples, terms) and stretch.span.overlaps(band) { result.has(stretch) }
   }
 
   gauge = Gauge(terms)
-  (length, size, interval) = (gauge.length, log.levels.size, log.interval)
+  (length, size, interval) = (gauge.length, samples.levels.size, samples.interval)
 
   // The next stretch starts with the sample at `first`, or ends with the one at `end`, or both.
-  var first = count_before(log, length, band.start), end = count_before(log, interval, band.start)
-  last_first = count_before(log, 0, band.end)
-  last_end = count_before(log, interval - length, band.end)
+  var first = count_before(samples, length, band.start)
+  var end = count_before(samples, interval, band.start)
+  last_first = count_before(samples, 0, band.end)
+  last_end = count_before(samples, interval - length, band.end)
   prove end == 0
       or first == size
-      or Int(log.starts[end - 1]) + interval < Int(log.starts[first]) + length by {
+      or Int(samples.starts[end - 1]) + interval < Int(samples.starts[first]) + length by {
     if end > 0
         and first < size
-        and Int(log.starts[end - 1]) + interval >= Int(log.starts[first]) + length {
+        and Int(samples.starts[end - 1]) + interval >= Int(samples.starts[first]) + length {
       true_times_are_in_order(
-        log.clock,
-        Int(log.starts[first]) + length,
-        Int(log.starts[end - 1]) + interval,
+        samples.clock,
+        Int(samples.starts[first]) + length,
+        Int(samples.starts[end - 1]) + interval,
       )
     }
   }
 
   prove first == 0
       or end == size
-      or Int(log.starts[first - 1]) + length < Int(log.starts[end]) + interval by {
+      or Int(samples.starts[first - 1]) + length < Int(samples.starts[end]) + interval by {
     if first > 0
         and end < size
-        and Int(log.starts[first - 1]) + length >= Int(log.starts[end]) + interval {
+        and Int(samples.starts[first - 1]) + length >= Int(samples.starts[end]) + interval {
       true_times_are_in_order(
-        log.clock,
-        Int(log.starts[end]) + interval,
-        Int(log.starts[first - 1]) + length,
+        samples.clock,
+        Int(samples.starts[end]) + interval,
+        Int(samples.starts[first - 1]) + length,
       )
     }
   }
 
-  var total: i128 = log.levels[first..end].sum(sample => energy_of(sample))
+  var total: i128 = samples.levels[first..end].sum(sample => energy_of(sample))
   var stretches = List<Stretch>()
   while first < last_first or end < last_end {
-    invariant 0 <= first <= end <= size and total == total_energy(log.levels[first..end])
+    invariant 0 <= first <= end <= size and total == total_energy(samples.levels[first..end])
     invariant first == 0
       or end == size
-      or Int(log.starts[first - 1]) + length < Int(log.starts[end]) + interval
+      or Int(samples.starts[first - 1]) + length < Int(samples.starts[end]) + interval
     invariant end == 0
       or first == size
-      or Int(log.starts[end - 1]) + interval < Int(log.starts[first]) + length
+      or Int(samples.starts[end - 1]) + interval < Int(samples.starts[first]) + length
     invariant every stretch in stretches {
-      stretch.span.overlaps(band) and is_stretch(stretch, log, terms)
+      stretch.span.overlaps(band) and is_stretch(stretch, samples, terms)
     }
 
     invariant every at in 0..first {
-      has_any_from(stretches, Int(log.starts[at]), log, band, terms)
+      has_any_from(stretches, Int(samples.starts[at]), samples, band, terms)
     }
 
     invariant every at in 0..end {
-      has_any_from(stretches, Int(log.starts[at]) + interval - length, log, band, terms)
+      has_any_from(stretches, Int(samples.starts[at]) + interval - length, samples, band, terms)
     }
 
     decreases 2 * size - first - end
 
-    start = Int(log.starts[first])
-    from = if end < size { min(start, Int(log.starts[end]) + interval - length) } else { start }
-    ends_with_sample = end < size and Int(log.starts[end]) + interval == from + length
+    start = Int(samples.starts[first])
+    from = if end < size { min(start, Int(samples.starts[end]) + interval - length) } else { start }
+    ends_with_sample = end < size and Int(samples.starts[end]) + interval == from + length
     if ends_with_sample {
-      total += energy_of(log.levels[end])
+      total += energy_of(samples.levels[end])
       end += 1
     }
 
-    prove first < end and total == total_energy(log.levels[first..end])
-    prove are_between(log, first, end, from, from + length)
-    is_window = from == start and gauge.admits(log, first, end - first)
-    prove is_window == starts_ordinary_window(log, from, terms) by {
-      only_these_could_make_a_window(log, first, end, from, terms)
+    prove first < end and total == total_energy(samples.levels[first..end])
+    prove are_between(samples, first, end, from, from + length)
+    is_window = from == start and gauge.admits(samples, first, end - first)
+    prove is_window == starts_ordinary_window(samples, from, terms) by {
+      only_these_could_make_a_window(samples, first, end, from, terms)
     }
 
     if not is_window {
-      stretch = stretch_from(log, from, first, end, total, terms, stretches.last()?.level else 0)
-      prove is_stretch_from(stretch, from, log, terms)
-      prove is_stretch(stretch, log, terms)
+      stretch =
+        stretch_from(samples, from, first, end, total, terms, stretches.last()?.level else 0)
+      prove is_stretch_from(stretch, from, samples, terms)
+      prove is_stretch(stretch, samples, terms)
       if stretch.span.overlaps(band) { stretches.push(stretch) }
     } else {
-      prove every stretch: Stretch { not is_stretch_from(stretch, from, log, terms) }
+      prove every stretch: Stretch { not is_stretch_from(stretch, from, samples, terms) }
     }
 
-    prove has_any_from(stretches, from, log, band, terms)
+    prove has_any_from(stretches, from, samples, band, terms)
     if from == start {
-      total -= energy_of(log.levels[first])
+      total -= energy_of(samples.levels[first])
       first += 1
-      prove total == total_energy(log.levels[first..end])
+      prove total == total_energy(samples.levels[first..end])
     }
   }
 
   prove every at in 0..size {
-    has_any_from(stretches, Int(log.starts[at]), log, band, terms)
+    has_any_from(stretches, Int(samples.starts[at]), samples, band, terms)
   }
 
   prove every at in 0..size {
-    has_any_from(stretches, Int(log.starts[at]) + interval - length, log, band, terms)
+    has_any_from(stretches, Int(samples.starts[at]) + interval - length, samples, band, terms)
   }
 
   stretches
@@ -252,7 +252,7 @@ fn stretches_in(log: Samples, band: Span, terms: Terms) -> List<Stretch> {
 
 // `total` is the energy of the samples from index `first` up to `end`. A `guess` only saves time.
 fn stretch_from(
-  log: Samples,
+  samples: Samples,
   from: Int,
   first: Int,
   end: Int,
@@ -260,63 +260,67 @@ fn stretch_from(
   terms: Terms,
   guess: Level,
 ) -> Stretch {
-  proved require 0 <= first < end <= log.levels.size
-    and total == total_energy(log.levels[first..end])
-  proved require are_between(log, first, end, from, from + terms.length.ms())
-  proved require not starts_ordinary_window(log, from, terms)
+  proved require 0 <= first < end <= samples.levels.size
+    and total == total_energy(samples.levels[first..end])
+  proved require are_between(samples, first, end, from, from + terms.length.ms())
+  proved require not starts_ordinary_window(samples, from, terms)
 
-  claim is_stretch_from(result, from, log, terms)
+  claim is_stretch_from(result, from, samples, terms)
   claim every other: Stretch {
-    if is_stretch_from(other, from, log, terms) { other == result }
+    if is_stretch_from(other, from, samples, terms) { other == result }
   }
 
-  level = equivalent_of(log.levels[first..end], total, guess)
+  level = equivalent_of(samples.levels[first..end], total, guess)
   prove every other: Level {
-    if is_equivalent(other, log.levels[first..end]) { other == level }
+    if is_equivalent(other, samples.levels[first..end]) { other == level }
   } by {
-    samples_have_one_level(level, other, log.levels[first..end])
+    samples_have_one_level(level, other, samples.levels[first..end])
   }
 
   to = from + terms.length.ms()
-  prove every low in 0..log.levels.size {
-    every high in low + 1..=log.levels.size {
-      if are_between(log, low, high, from, to) { low == first and high == end }
+  prove every low in 0..samples.levels.size {
+    every high in low + 1..=samples.levels.size {
+      if are_between(samples, low, high, from, to) { low == first and high == end }
     }
   } by {
-    prove from <= Int(log.starts[first]) and Int(log.starts[end - 1]) + log.interval <= to
-    prove if are_between(log, low, high, from, to) {
-      from <= Int(log.starts[low]) and Int(log.starts[high - 1]) + log.interval <= to
+    prove from <= Int(samples.starts[first])
+      and Int(samples.starts[end - 1]) + samples.interval <= to
+    prove if are_between(samples, low, high, from, to) {
+      from <= Int(samples.starts[low]) and Int(samples.starts[high - 1]) + samples.interval <= to
     }
   }
 
-  Stretch { span: Span { start: true_time(log.clock, from), end: true_time(log.clock, to) }, level }
+  Stretch {
+    span: Span { start: true_time(samples.clock, from), end: true_time(samples.clock, to) },
+    level,
+  }
 }
 
 // Whether the stretch from a raw time is among these, if there is one and it overlaps the band.
 spec fn has_any_from(
   stretches: [Stretch],
   from: Int,
-  log: Samples,
+  samples: Samples,
   band: Span,
   terms: Terms,
 ) -> Bool {
   every stretch: Stretch {
-    if is_stretch_from(stretch, from, log, terms) and stretch.span.overlaps(band) {
+    if is_stretch_from(stretch, from, samples, terms) and stretch.span.overlaps(band) {
       stretches.has(stretch)
     }
   }
 }
 
 // How many samples there are for which `offset` milliseconds after their start is before a moment.
-fn count_before(log: Samples, offset: Int, moment: Moment) -> Int {
+fn count_before(samples: Samples, offset: Int, moment: Moment) -> Int {
   require Int.min_value() / 2 <= offset <= Int.max_value() / 2
 
-  claim 0 <= result <= log.starts.size
-  claim every at, start in log.starts {
-    (at < result) == (true_time(log.clock, Int(start) + offset) < moment)
+  claim 0 <= result <= samples.starts.size
+  claim every at, start in samples.starts {
+    (at < result) == (true_time(samples.clock, Int(start) + offset) < moment)
   }
 
-  log.starts.partition_point(start => true_time(log.clock, Int(start) + offset) < moment)
+  samples.starts.partition_point(start => true_time(samples.clock, Int(start) + offset) < moment)
 }
 
 // The true time at which a clock showed `raw`, or that of the sync mark that it's beyond.
@@ -339,15 +343,15 @@ proof fn true_times_are_in_order(clock: Correction, earlier: Int, later: Int) {
 }
 
 proof fn only_these_could_make_a_window(
-  log: Samples,
+  samples: Samples,
   first: Int,
   end: Int,
   from: Int,
   terms: Terms,
 ) {
-  require 0 <= first < end <= log.levels.size, terms.length.micros() % 1000 == 0
-  require are_between(log, first, end, from, from + terms.length.ms())
+  require 0 <= first < end <= samples.levels.size, terms.length.micros() % 1000 == 0
+  require are_between(samples, first, end, from, from + terms.length.ms())
 
-  claim starts_ordinary_window(log, from, terms)
-    == (Int(log.starts[first]) == from and meet_terms(log, first, end - first, terms))
+  claim starts_ordinary_window(samples, from, terms)
+    == (Int(samples.starts[first]) == from and meet_terms(samples, first, end - first, terms))
 }

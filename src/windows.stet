@@ -8,6 +8,7 @@ import ./levels {
   nothing_lost_is_the_level, samples_have_one_level, total_energy,
 }
 import ./losses { Terms }
+import ./runs { Run, a_sample_has_a_run, are_the_runs, stays_in_its_run }
 import ./samples {
   Samples, breaks_add_up, breaks_inside_add_up, samples_are_in_order, spans_are_inside,
 }
@@ -57,12 +58,12 @@ pub spec fn is_period_window(samples: Samples, window: Window, period: Span, ter
   }
 }
 
-// Whether the run lasts through a period, has a sample wholly inside it, and lost little enough.
+// Whether the log lasts through a period, has a sample wholly inside it, and lost little enough.
 pub spec fn gives_period_window(samples: Samples, period: Span, terms: Terms) -> Bool {
   opaque
-  samples.span().contains(period)
+  (any at in 0..samples.levels.size { period.contains(samples.span_of(at, 1)) })
+    and samples.span().contains(period)
     and terms.allows(samples.lost_in(period))
-    and any at in 0..samples.levels.size { period.contains(samples.span_of(at, 1)) }
 }
 
 // Whether the `count` samples from index `first` are just those that lie wholly inside a period.
@@ -123,35 +124,35 @@ pub fn Gauge.admits(self, samples: Samples, first: Int, count: Int) -> Bool {
     and samples.lost_between(first, last) <= @most_lost
 }
 
-// Each ordinary window that overlaps the band. One is tried at every sample, since a noise that
-// straddled two back-to-back windows could be under the limit in both.
-pub fn ordinary_windows(samples: Samples, band: Span, terms: Terms) -> List<Window> {
+// Each of a run's ordinary windows that overlaps the band. One is tried at every sample, since a
+// noise that straddled two back-to-back windows could be under the limit in both.
+pub fn ordinary_windows(samples: Samples, run: Run, band: Span, terms: Terms) -> List<Window> {
   require terms.length % 1ms == 0s
+  proved require run.is_of(samples, terms)
 
   claim every window in result {
-    window.span.overlaps(band) and is_ordinary_window(samples, window, terms)
+    window.span.overlaps(run.span.within(band)) and is_ordinary_window(samples, window, terms)
   }
 
   claim every window in result {
-    samples.span().contains(window.span)
+    run.span.contains(window.span)
       and result[0].span.start <= window.span.start
       and window.span.end <= result[result.size - 1].span.end
   }
 
-  claim lists_every_ordinary(samples, result, band, terms)
+  claim lists_every_ordinary(samples, result, run.span.within(band), terms)
 
   gauge = Gauge(terms)
   length = gauge.length
-  (from, to) = find_firsts(samples, band, length)
+  (from, to) = find_firsts(samples, run, band, gauge)
 
   var windows = List<Window>(), end = from, total: i128 = 0
   windows.reserve(to - from)
   for first in from..to {
-    invariant first <= end <= samples.levels.size
-      and total == total_energy(samples.levels[first..end])
+    invariant first <= end <= run.end and total == total_energy(samples.levels[first..end])
     invariant end == first or Int(samples.starts[end - 1]) < Int(samples.starts[first]) + length
     invariant every window in windows {
-      window.span.overlaps(band) and is_ordinary_window(samples, window, terms)
+      window.span.overlaps(run.span.within(band)) and is_ordinary_window(samples, window, terms)
     }
 
     invariant every window in windows {
@@ -163,9 +164,8 @@ pub fn ordinary_windows(samples: Samples, band: Span, terms: Terms) -> List<Wind
     invariant every done in from..first { has_any_from(samples, done, windows, terms) }
 
     finish = Int(samples.starts[first]) + length
-    while end < samples.levels.size and Int(samples.starts[end]) < finish {
-      invariant first <= end <= samples.levels.size
-        and total == total_energy(samples.levels[first..end])
+    while end < run.end and Int(samples.starts[end]) < finish {
+      invariant first <= end <= run.end and total == total_energy(samples.levels[first..end])
       invariant end == first or Int(samples.starts[end - 1]) < finish
 
       total += energy_of(samples.levels[end])
@@ -175,7 +175,7 @@ pub fn ordinary_windows(samples: Samples, band: Span, terms: Terms) -> List<Wind
     prove end > first
     count = end - first
     prove every other in 1..=samples.levels.size - first {
-      if take_exactly(samples, first, other, length) { other == count }
+      if meet_terms(samples, first, other, terms) { other == count }
     }
 
     if gauge.admits(samples, first, count) {
@@ -191,10 +191,11 @@ pub fn ordinary_windows(samples: Samples, band: Span, terms: Terms) -> List<Wind
   }
 
   prove every window in windows {
-    samples.span().contains(window.span)
+    run.span.contains(window.span)
       and windows[0].span.start <= window.span.start
       and window.span.end <= windows[windows.size - 1].span.end
   } by {
+    an_ordinary_window_stays_in_its_run(samples, run, window, terms)
     windows_are_in_order(samples, windows[0], window, terms)
     windows_are_in_order(samples, window, windows[windows.size - 1], terms)
   }
@@ -202,50 +203,69 @@ pub fn ordinary_windows(samples: Samples, band: Span, terms: Terms) -> List<Wind
   windows
 }
 
-// The range of the samples from which a window of `length` milliseconds would overlap the band.
-fn find_firsts(samples: Samples, band: Span, length: Int) -> (Int, Int) {
-  claim 0 <= result.0 <= result.1 <= samples.levels.size
+// The range of a run's samples from which an ordinary window would overlap the band.
+fn find_firsts(samples: Samples, run: Run, band: Span, gauge: Gauge) -> (Int, Int) {
+  proved require run.is_of(samples, gauge.terms)
+
+  spec part = run.span.within(band)
+  claim run.first <= result.0 <= result.1 <= run.end
   claim every first in 0..samples.levels.size {
     every count in 1..=samples.levels.size - first {
-      if take_exactly(samples, first, count, length) {
-        samples.span_of(first, count).overlaps(band) == (result.0 <= first < result.1)
+      if meet_terms(samples, first, count, gauge.terms) {
+        samples.span_of(first, count).overlaps(part) == (result.0 <= first < result.1)
+          and if result.0 <= first < result.1 { first + count <= run.end }
       }
     }
   }
 
   prove every first in 0..samples.levels.size {
     every count in 1..=samples.levels.size - first {
-      samples.span().contains(samples.span_of(first, count))
-        and samples.span_of(first, count).start < samples.span_of(first, count).end
+      if meet_terms(samples, first, count, gauge.terms) {
+        span = samples.span_of(first, count)
+        span.start < span.end
+          and take_exactly(samples, first, count, gauge.length)
+          and span.overlaps(run.span) == (run.first <= first < run.end)
+          and if span.overlaps(run.span) { run.span.contains(span) and first + count <= run.end }
+      }
     }
   } by {
-    spans_are_inside(samples, first)
+    its_samples_stay_in_their_run(samples, run, first, count, gauge.terms)
   }
 
-  if Int(samples.raw_end()) - Int(samples.starts[0]) < length or not samples.span().overlaps(band) {
-    return (0, 0)
+  starts = samples.starts[run.first..run.end]
+  if Int(samples.raw_end_of(run.end - 1)) - Int(starts[0]) < gauge.length
+      or not run.span.overlaps(band) {
+    return (run.first, run.first)
   }
 
   // A window has to take in a sample that ends after the band's start.
-  reached = samples.count_ended_by(band.start)
+  (reached, to) = run.find_overlapping(samples, band)
   needed = Int(samples.raw_end_of(reached))
-  from = samples.starts.partition_point(start => needed - Int(start) > length)
-  (from, max(from, samples.count_started_before(band.end)))
+  from = run.first + starts.partition_point(start => needed - Int(start) > gauge.length)
+  prove every first in run.first..run.end {
+    (first < from) == (needed - Int(samples.starts[first]) > gauge.length)
+  }
+
+  (from, max(from, to))
 }
 
 // The window of the samples that lie wholly inside a period. Returns none if there are none, if the
 // run doesn't last from the period's start to its end, or if it lost too much there.
-pub fn window_for(samples: Samples, period: Span, terms: Terms) -> Window? {
+pub fn window_for(samples: Samples, run: Run, period: Span, terms: Terms) -> Window? {
   require period.start < period.end
+  proved require run.is_in(samples)
 
-  claim (result is not none) == gives_period_window(samples, period, terms)
+  claim (result is not none)
+    == (run.span.contains(period) and gives_period_window(samples, period, terms))
   claim if result is some(window) {
     is_period_window(samples, window, period, terms) and period.contains(window.span)
   }
 
-  if not samples.span().contains(period) { return none }
+  if not run.span.contains(period) { return none }
+  proof spans_are_inside(samples, run.first)
 
-  (first, end) = (samples.count_started_before(period.start), samples.count_ended_by(period.end))
+  first = run.count_started_before(samples, period.start)
+  end = run.count_ended_by(samples, period.end)
   if first >= end { return none }
 
   // A break that is only partly in the period still counts, and in full.
@@ -260,13 +280,8 @@ pub fn window_for(samples: Samples, period: Span, terms: Terms) -> Window? {
   count = end - first
   prove are_inside(samples, first, count, period)
   prove period.contains(samples.span_of(first, 1))
-  window_of(
-    samples,
-    first,
-    count,
-    samples.levels[first..end].sum(sample => energy_of(sample)),
-    lost,
-  )
+  total: i128 = samples.levels[first..end].sum(sample => energy_of(sample))
+  window_of(samples, first, count, total, lost)
 }
 
 // `total` is the samples' energy, and `lost` is in milliseconds. A `similar` window only saves
@@ -304,9 +319,9 @@ fn window_of(
   }
 }
 
-// What some of this run's windows cover, without the breaks in them. It only holds for the band.
-pub fn measured_by(samples: Samples, windows: [Window], band: Span) -> List<Span> {
-  proved require every window in windows { samples.span().contains(window.span) }
+// What some of a run's windows cover, without the breaks in them. It only holds for the band.
+pub fn measured_by(samples: Samples, run: Run, windows: [Window], band: Span) -> List<Span> {
+  proved require run.is_in(samples), every window in windows { run.span.contains(window.span) }
 
   claim every moment: Moment {
     if band.has(moment) {
@@ -317,11 +332,11 @@ pub fn measured_by(samples: Samples, windows: [Window], band: Span) -> List<Span
 
   var covered = List<Span>()
   for window in windows { include(edit covered, window.span) }
-  breaks = samples.breaks_near(band)
+  breaks = run.breaks_near(samples, band)
   if breaks.is_empty() { covered } else { gaps_in(band, gaps_in(band, covered) + breaks) }
 }
 
-// Whether each of the run's ordinary windows that overlaps the band is among these.
+// Whether each of the log's ordinary windows that overlaps the band is among these.
 pub spec fn lists_every_ordinary(
   samples: Samples,
   windows: [Window],
@@ -347,7 +362,7 @@ spec fn has_any_from(samples: Samples, first: Int, windows: [Window], terms: Ter
   }
 }
 
-// Whether these are just the run's windows for some periods, of those that overlap the band.
+// Whether these are just the log's windows for some periods, of those that overlap the band.
 pub spec fn lists_period_windows(
   samples: Samples,
   windows: [Window],
@@ -357,12 +372,12 @@ pub spec fn lists_period_windows(
 ) -> Bool {
   opaque
   (every window in windows {
-    window.span.overlaps(band) and samples.span().contains(window.span) and any period in periods {
+    window.span.overlaps(band) and any period in periods {
       is_period_window(samples, window, period, terms) and period.contains(window.span)
     }
   })
     and every period in periods {
-      if gives_period_window(samples, period, terms) {
+      if period.overlaps(band) and gives_period_window(samples, period, terms) {
         any window: Window {
           is_period_window(samples, window, period, terms)
             and if window.span.overlaps(band) { windows.has(window) }

@@ -2,21 +2,30 @@ import ./drift { Correction, SyncMark }
 import ./helpers { shown, utc }
 import ./losses { LossAllowance }
 
-const start_of_run = "2026-11-01 00:00:00"
+const start_of_log = "2026-11-01 00:00:00"
 
 // Samples of a second each, from a meter that counted 100 seconds in `actual_span`. They start
 // at these milliseconds, or else one after another.
-fn run_of(samples: [Level], actual_span: Duration, starts: [Int] = []) -> Samples {
+fn samples_of(levels: [Level], actual_span: Duration, starts: [Int] = []) -> Samples {
   clock = Correction.of(
-    SyncMark { raw: shown(start_of_run), actual: utc(start_of_run) },
-    SyncMark { raw: shown("2026-11-01 00:01:40"), actual: utc(start_of_run) + actual_span },
+    SyncMark { raw: shown(start_of_log), actual: utc(start_of_log) },
+    SyncMark { raw: shown("2026-11-01 00:01:40"), actual: utc(start_of_log) + actual_span },
   )
 
-  offsets = List.filled_by(samples.size, at => starts.get(at) else (at * 1000))
-  times = offsets.map(offset => MeterTime(Int(shown(start_of_run)) + offset))
-  var run = Samples.new(clock, 1000, times[0], samples[0])
-  for at in 1..samples.size { run.push(times[at], samples[at]) }
-  run
+  offsets = List.filled_by(levels.size, at => starts.get(at) else (at * 1000))
+  times = offsets.map(offset => MeterTime(Int(shown(start_of_log)) + offset))
+  var samples = Samples(clock, 1000)
+  for at, level in levels { samples.push(times[at], level) }
+  samples
+}
+
+// All of the samples, whatever their breaks, so that it's up to each window to refuse a long one.
+fn whole(samples: Samples) -> Run {
+  Run { first: 0, end: samples.levels.size, span: samples.span() }
+}
+
+fn windows_in(samples: Samples, band: Span, terms: Terms) -> List<Window> {
+  ordinary_windows(samples, whole(samples), band, terms)
 }
 
 fn seconds(count: Int, allowance: LossAllowance = 0) -> Terms {
@@ -24,11 +33,11 @@ fn seconds(count: Int, allowance: LossAllowance = 0) -> Terms {
 }
 
 fn span(from: Duration, to: Duration) -> Span {
-  Span { start: utc(start_of_run) + from, end: utc(start_of_run) + to }
+  Span { start: utc(start_of_log) + from, end: utc(start_of_log) + to }
 }
 
 test "a window starts at every sample, and has corrected times" {
-  expect ordinary_windows(run_of([40, 60, 70, 70, 40], 110s), span(2.5s, 3s), seconds(2)) == [
+  expect windows_in(samples_of([40, 60, 70, 70, 40], 110s), span(2.5s, 3s), seconds(2)) == [
     Window {
       span: span(1.1s, 3.3s),
       meter_start: shown("2026-11-01 00:00:01"),
@@ -47,18 +56,18 @@ test "a window starts at every sample, and has corrected times" {
 }
 
 test "a window that only touches the band is left out" {
-  run = run_of([41, 42, 43], 100s)
-  expect ordinary_windows(run, span(1s, 2s), seconds(1)).map(window => window.level) == [42]
-  expect ordinary_windows(run, span(1s - 1us, 2s + 1us), seconds(1)).map(window => window.level)
+  log = samples_of([41, 42, 43], 100s)
+  expect windows_in(log, span(1s, 2s), seconds(1)).map(window => window.level) == [42]
+  expect windows_in(log, span(1s - 1us, 2s + 1us), seconds(1)).map(window => window.level)
     == [41, 42, 43]
 }
 
 test "a run that is shorter than a window has none" {
-  expect ordinary_windows(run_of([90, 90], 100s), span(0s, 100s), seconds(3)).is_empty()
+  expect windows_in(samples_of([90, 90], 100s), span(0s, 100s), seconds(3)).is_empty()
 }
 
 test "a bang leaves no trace once it has left the window" {
-  windows = ordinary_windows(run_of([200, 20, 20, 20], 100s), span(0s, 4s), seconds(2))
+  windows = windows_in(samples_of([200, 20, 20, 20], 100s), span(0s, 4s), seconds(2))
   expect windows.map(window => window.level) == [196.99, 20, 20]
 }
 
@@ -72,26 +81,27 @@ test "searching finds what a scan would" (
   to: Seconds,
   count: Count,
 ) {
-  run = run_of(samples, each(50s, 100s, 103s))
+  log = samples_of(samples, each(50s, 100s, 103s))
   band = span(from * 1s, to * 1s)
   var expected = List<(Span, Level)>()
   for first in 0..=samples.size - count {
     inside = samples[first..first + count]
     level = equivalent_of(inside, inside.sum(sample => energy_of(sample)))
-    if run.span_of(first, count).overlaps(band) {
-      expected.push((run.span_of(first, count), level))
+    if log.span_of(first, count).overlaps(band) {
+      expected.push((log.span_of(first, count), level))
     }
   }
 
-  expect ordinary_windows(run, band, seconds(count)).map(window => (window.span, window.level))
+  expect windows_in(log, band, seconds(count)).map(window => (window.span, window.level))
     == expected
 }
 
-// The first sample and the level of a period's window, in a run whose samples take 1.1 seconds.
+// The first sample and the level of a period's window, in a log whose samples take 1.1 seconds.
 fn window_between(from: Duration, to: Duration) -> (Int, Level)? {
-  run = run_of([40, 60, 70, 70, 40], 110s)
-  window = try window_for(run, span(from, to), Terms { length: to - from, allowance: 0 })
-  ((Int(window.meter_start) - Int(run.starts[0])) / 1000, window.level)
+  log = samples_of([40, 60, 70, 70, 40], 110s)
+  window =
+    try window_for(log, whole(log), span(from, to), Terms { length: to - from, allowance: 0 })
+  ((Int(window.meter_start) - Int(log.starts[0])) / 1000, window.level)
 }
 
 test window_between {
@@ -106,18 +116,18 @@ test window_between {
 }
 
 // Twenty steady samples, of which those from each index in `breaks` on are that much later.
-fn broken_run(breaks: [(Int, Int)]) -> Samples {
+fn broken_log(breaks: [(Int, Int)]) -> Samples {
   starts = List.filled_by(
     20,
     at => at * 1000 + breaks.sum(((from, ms)) => if at >= from { ms } else { 0 }),
   )
-  run_of(List.filled(20, Level(60)), 100s, starts)
+  samples_of(List.filled(20, Level(60)), 100s, starts)
 }
 
 // The start, lost time and least level of each ten-second window that has the moment 10s.
 fn windows_across(breaks: [(Int, Int)], allowance: LossAllowance) -> List<Text> {
-  ordinary_windows(broken_run(breaks), span(10s, 10s + 1us), seconds(10, allowance))
-    .map(one => "{one.span.start - utc(start_of_run)} {one.lost} {one.least_level}")
+  windows_in(broken_log(breaks), span(10s, 10s + 1us), seconds(10, allowance))
+    .map(one => "{one.span.start - utc(start_of_log)} {one.lost} {one.least_level}")
 }
 
 test "a window can span a break, but can't start or end in one" {
@@ -138,7 +148,8 @@ test "a window can't span a break that puts the meter off its beat, unless anoth
 
 // What a period's window has lost, where the second from 5s and the half from 15s are breaks.
 fn lost_from(from: Duration, to: Duration, allowance: LossAllowance) -> Duration? {
-  window_for(broken_run([(5, 1000), (14, 500)]), span(from, to), seconds(15, allowance))?.lost
+  log = broken_log([(5, 1000), (14, 500)])
+  window_for(log, whole(log), span(from, to), seconds(15, allowance))?.lost
 }
 
 test lost_from {
@@ -155,7 +166,7 @@ test lost_from {
 
 // The sample at 14s is in no window, since one would have to start in a break or end off the beat.
 test "only what a window covers is measured, without its breaks" {
-  (run, band) = (broken_run([(5, 1000), (14, 500)]), span(2s, 21s))
-  expect measured_by(run, ordinary_windows(run, band, seconds(10, 10)), band)
+  (log, band) = (broken_log([(5, 1000), (14, 500)]), span(2s, 21s))
+  expect measured_by(log, whole(log), windows_in(log, band, seconds(10, 10)), band)
     == [span(2s, 5s), span(6s, 14s)]
 }

@@ -14,7 +14,9 @@ proof fn one_more_reading(readings: [Reading], reading: Reading) {
 }
 
 proof fn gathering_goes_on(before: Evidence, after: Evidence, logs: [MeterLog], log: MeterLog) {
-  require is_gathered_from(before, logs), log.has_added_to(before, after), log.is_all_in(after)
+  require is_gathered_from(before, logs),
+    log.has_added_to(before, after),
+    log.are_ordinary_recorded(after.band, after)
   require every finding in after.findings { finding.window.span.overlaps(after.band) }
 
   claim is_gathered_from(after, logs + [log])
@@ -50,9 +52,7 @@ proof fn nothing_is_hidden(
 
   prove every moment: Moment {
     if evidence.has_measured(moment) {
-      any log in logs {
-        any run in log.runs { run.has_sample_at(moment) }
-      }
+      any log in logs { log.samples.has_sample_at(moment) }
     }
   }
 }

@@ -1,12 +1,11 @@
 part of own_limits
 
-// If those are all of a run's windows in the band, and the limits that were `fetched` are the
+// If these are all of a log's windows in the band, and the limits that were `fetched` are the
 // lookup's, then the samples that are too loud among them are those that the rule names.
 pub proof fn no_other_window_matters<E>(
-  before: [Span],
-  after: [Span],
   samples: Samples,
   ordinary: [Window],
+  for_periods: [Window],
   periods: [Span],
   limits: Limits,
   fetched: Span,
@@ -15,16 +14,15 @@ pub proof fn no_other_window_matters<E>(
   address: Str,
   limit_at: fn(Str, Moment) -> Level fails E,
 ) {
-  require adds_too_loud(before, after, samples, ordinary, periods, limits, band, terms)
   require lists_every_ordinary(samples, ordinary, band, terms)
+  require lists_period_windows(samples, for_periods, periods, band, terms)
   require every window in ordinary {
     is_ordinary_window(samples, window, terms) and fetched.contains(window.span)
   }
 
   require every period in periods { is_period(period, terms.length, address, limit_at) }
   require every period: Span {
-    if is_period(period, terms.length, address, limit_at)
-        and period.overlaps(samples.span().within(band)) {
+    if is_period(period, terms.length, address, limit_at) and period.overlaps(band) {
       periods.has(period) and fetched.contains(period)
     }
   }
@@ -33,95 +31,84 @@ pub proof fn no_other_window_matters<E>(
 
   claim every moment: Moment {
     if band.has(moment) {
-      covers(after, moment)
-        == (covers(before, moment)
-          or is_in_too_loud_sample(moment, samples, terms, address, limit_at))
+      is_in_too_loud_among(moment, samples, ordinary, for_periods, limits)
+        == is_in_too_loud_sample(moment, samples, terms, address, limit_at)
     }
   }
 
-  prove every for_periods: List<Window> {
-    if lists_period_windows(samples, for_periods, periods, band, terms) {
-      every moment: Moment {
-        if band.has(moment) {
-          is_in_too_loud_among(moment, samples, ordinary, for_periods, limits)
-            == is_in_too_loud_sample(moment, samples, terms, address, limit_at)
-        }
+  prove every window: Window {
+    if is_ordinary_window(samples, window, terms) and window.span.overlaps(band) {
+      has_twin(ordinary, window)
+    }
+  } by {
+    each_window_is_among(samples, window, ordinary, band, terms)
+  }
+
+  prove every window: Window {
+    every period: Span {
+      if is_period(period, terms.length, address, limit_at)
+          and is_period_window(samples, window, period, terms)
+          and window.span.overlaps(band) {
+        has_twin(for_periods, window)
       }
     }
   } by {
-    prove every window: Window {
-      if is_ordinary_window(samples, window, terms) and window.span.overlaps(band) {
-        has_twin(ordinary, window)
-      }
-    } by {
-      each_window_is_among(samples, window, ordinary, band, terms)
-    }
+    a_period_has_one_window(samples, window, period, terms)
+    prove period.overlaps(band) and periods.has(period)
+    each_period_window_is_among(samples, window, period, for_periods, periods, band, terms)
+  }
 
-    prove every window: Window {
-      every period: Span {
-        if is_period(period, terms.length, address, limit_at)
-            and is_period_window(samples, window, period, terms)
-            and window.span.overlaps(band) {
-          has_twin(for_periods, window)
-        }
-      }
-    } by {
-      a_period_has_one_window(samples, window, period, terms)
-      prove period.overlaps(samples.span().within(band)) and periods.has(period)
-      each_period_window_is_among(samples, window, period, for_periods, periods, band, terms)
+  prove every window in for_periods { fetched.contains(window.span) }
+  prove every at in 0..samples.levels.size {
+    if samples.span_of(at, 1).overlaps(band) {
+      is_too_loud_among(samples.span_of(at, 1), ordinary, for_periods, limits)
+        == is_too_loud(samples.span_of(at, 1), samples, terms, address, limit_at)
     }
-
-    prove every window in for_periods { fetched.contains(window.span) }
-    prove every at in 0..samples.levels.size {
-      if samples.span_of(at, 1).overlaps(band) {
-        is_too_loud_among(samples.span_of(at, 1), ordinary, for_periods, limits)
-          == is_too_loud(samples.span_of(at, 1), samples, terms, address, limit_at)
-      }
-    } by {
-      agree_on_a_sample(
-        samples.span_of(at, 1),
-        samples,
-        ordinary,
-        for_periods,
-        limits,
-        fetched,
-        band,
-        terms,
-        address,
-        limit_at,
-      )
-    }
+  } by {
+    agree_on_a_sample(
+      samples.span_of(at, 1),
+      samples,
+      ordinary,
+      for_periods,
+      limits,
+      fetched,
+      band,
+      terms,
+      address,
+      limit_at,
+    )
   }
 }
 
 // A sample can only be too loud in the band if its run has a window there.
 pub proof fn it_takes_a_window<E>(
   samples: Samples,
+  run: Run,
   band: Span,
   terms: Terms,
   address: Str,
   limit_at: fn(Str, Moment) -> Level fails E,
 ) {
-  require not samples.span().overlaps(band)
-    or (lists_every_ordinary(samples, [], band, terms) and samples.span().length() < terms.length)
+  require run.is_of(samples, terms), run.span.length() < terms.length
+  require lists_every_ordinary(samples, [], run.span.within(band), terms)
 
+  spec part = run.span.within(band)
   claim every moment: Moment {
-    if band.has(moment) {
+    if part.has(moment) {
       not is_in_too_loud_sample(moment, samples, terms, address, limit_at)
     }
   }
 
+  a_period_stays_in_its_run(samples, run, terms)
   prove every window: Window {
-    if is_ordinary_window(samples, window, terms) { not window.span.overlaps(band) }
-  } by {
-    window_is_timed(samples, window, terms)
+    if is_ordinary_window(samples, window, terms) { not window.span.overlaps(part) }
   }
 
   prove every window: Window {
     every period: Span {
       if is_period(period, terms.length, address, limit_at)
           and is_period_window(samples, window, period, terms) {
-        not window.span.overlaps(band)
+        not window.span.overlaps(part)
       }
     }
   } by {
@@ -130,7 +117,7 @@ pub proof fn it_takes_a_window<E>(
 
   prove every window: Window {
     if is_of_either_kind(window, samples, terms, address, limit_at) {
-      not window.span.overlaps(band)
+      not window.span.overlaps(part)
     }
   }
 }

@@ -33,30 +33,6 @@ pub proof fn spans_are_inside(samples: Samples, first: Int) {
   }
 }
 
-proof fn is_sample_or_break(samples: Samples, moment: Moment) {
-  require samples.span().has(moment)
-
-  claim samples.is_in_break(moment) != samples.has_sample_at(moment)
-
-  spec next = samples.count_ended_by(moment)
-  prove every at in next..samples.levels.size {
-    samples.start_of(next) <= samples.start_of(at)
-  } by {
-    samples_are_in_order(samples, next, at)
-  }
-
-  prove every at in 0..next { samples.start_of(at + 1) <= samples.start_of(next) } by {
-    samples_are_in_order(samples, at + 1, next)
-  }
-
-  // The moment is in the first sample that ends after it, or else in the break before that one.
-  if samples.start_of(next) <= moment {
-    prove samples.span_of(next, 1).has(moment)
-  } else {
-    prove next > 0 and samples.break_after(next - 1).has(moment)
-  }
-}
-
 pub proof fn breaks_inside_add_up(samples: Samples, first: Int, count: Int) {
   require 0 <= first < first + count <= samples.levels.size
 
@@ -112,4 +88,25 @@ spec fn Samples.reaches(self, span: Span, first: Int, last: Int) -> Bool {
     and @start_of(first) <= span.start
     and span.end <= @end_of(last)
     and (first == last or (span.start < @start_of(first + 1) and @end_of(last - 1) < span.end))
+}
+
+// A span loses at least any one break that it overlaps.
+pub proof fn a_break_counts_in_full(samples: Samples, span: Span, at: Int) {
+  require 0 <= at < samples.levels.size - 1, samples.break_after(at).overlaps(span)
+
+  claim samples.lost_in(span)
+    >= Int(samples.starts[at + 1]) - Int(samples.starts[at]) - samples.interval
+
+  a_break_counts_up_to(samples, span, at, samples.levels.size - 1)
+}
+
+proof fn a_break_counts_up_to(samples: Samples, span: Span, at: Int, last: Int) {
+  require 0 <= at < samples.levels.size - 1, 0 <= last < samples.levels.size
+  require samples.break_after(at).overlaps(span)
+  decreases last
+
+  spec length = Int(samples.starts[at + 1]) - Int(samples.starts[at]) - samples.interval
+  claim samples.lost_up_to(last, span) >= if at < last { length } else { 0 }
+
+  if last > 0 { a_break_counts_up_to(samples, span, at, last - 1) }
 }

@@ -88,3 +88,98 @@ pub proof fn a_period_has_one_window(samples: Samples, window: Window, period: S
     }
   }
 }
+
+proof fn its_samples_stay_in_their_run(
+  samples: Samples,
+  run: Run,
+  first: Int,
+  count: Int,
+  terms: Terms,
+) {
+  require run.is_of(samples, terms), meet_terms(samples, first, count, terms)
+
+  spec span = samples.span_of(first, count)
+  claim span.start < span.end, span.overlaps(run.span) == (run.first <= first < run.end)
+  claim if span.overlaps(run.span) { run.span.contains(span) and first + count <= run.end }
+
+  spec last = first + count - 1
+  spans_are_inside(samples, first)
+  samples_are_in_order(samples, first, last)
+  samples_are_in_order(samples, min(first, run.first), max(first, run.first))
+  samples_are_in_order(samples, min(first, run.end - 1), max(first, run.end - 1))
+  samples_are_in_order(samples, min(last, run.end - 1), max(last, run.end - 1))
+  if span.overlaps(run.span) { stays_in_its_run(span, run, samples, terms) }
+}
+
+pub proof fn an_ordinary_window_stays_in_its_run(
+  samples: Samples,
+  run: Run,
+  window: Window,
+  terms: Terms,
+) {
+  require run.is_of(samples, terms), is_ordinary_window(samples, window, terms)
+  require window.span.overlaps(run.span)
+
+  claim run.span.contains(window.span)
+
+  window_is_timed(samples, window, terms)
+  stays_in_its_run(window.span, run, samples, terms)
+}
+
+// If a log gives a window for a period, any run that overlaps the period has all of it.
+pub proof fn a_period_stays_in_its_run(samples: Samples, run: Run, terms: Terms) {
+  require run.is_of(samples, terms)
+
+  claim every period: Span {
+    if gives_period_window(samples, period, terms) and period.overlaps(run.span) {
+      run.span.contains(period)
+    }
+  } by {
+    stays_in_its_run(period, run, samples, terms)
+  }
+}
+
+// So the runs between them have every sample, every ordinary window and every period with a window.
+pub proof fn the_runs_have_it_all(samples: Samples, runs: [Run], terms: Terms) {
+  require are_the_runs(runs, samples, terms)
+
+  claim every first in 0..samples.levels.size {
+    every count in 1..=samples.levels.size - first {
+      if meet_terms(samples, first, count, terms) {
+        any run in runs { run.span.contains(samples.span_of(first, count)) }
+      }
+    }
+  } by {
+    prove every run in runs {
+      if run.first <= first < run.end { run.span.contains(samples.span_of(first, count)) }
+    } by {
+      its_samples_stay_in_their_run(samples, run, first, count, terms)
+    }
+  }
+
+  claim every period: Span {
+    if gives_period_window(samples, period, terms) {
+      any run in runs { run.span.contains(period) }
+    }
+  } by {
+    prove every at in 0..samples.levels.size {
+      if period.contains(samples.span_of(at, 1)) {
+        any run in runs { run.is_of(samples, terms) and run.span.overlaps(period) }
+      }
+    } by {
+      a_sample_has_a_run(at, runs, samples, terms)
+    }
+
+    prove every run in runs {
+      if run.is_of(samples, terms) and run.span.overlaps(period) { run.span.contains(period) }
+    } by {
+      a_period_stays_in_its_run(samples, run, terms)
+    }
+  }
+
+  claim every at in 0..samples.levels.size {
+    any run in runs { run.span.contains(samples.span_of(at, 1)) }
+  } by {
+    a_sample_has_a_run(at, runs, samples, terms)
+  }
+}
