@@ -118,10 +118,10 @@ pub fn Gauge.admits(self, samples: Samples, first: Int, count: Int) -> Bool {
 
   claim result == meet_terms(samples, first, count, @terms)
 
-  last = first + count - 1
+  // A window loses whatever its samples don't fill.
   proof breaks_inside_add_up(samples, first, count)
-  Int(samples.raw_end_of(last)) - Int(samples.starts[first]) == @length
-    and samples.lost_between(first, last) <= @most_lost
+  Int(samples.starts[first + count - 1]) - Int(samples.starts[first]) == @length - samples.interval
+    and @length - count * samples.interval <= @most_lost
 }
 
 // Each of a run's ordinary windows that overlaps the band. One is tried at every sample, since a
@@ -180,7 +180,7 @@ pub fn ordinary_windows(samples: Samples, run: Run, band: Span, terms: Terms) ->
 
     if gauge.admits(samples, first, count) {
       prove take_exactly(samples, first, count, length)
-      lost = samples.lost_between(first, end - 1)
+      lost = length - count * samples.interval
       proof breaks_inside_add_up(samples, first, count)
       window = window_of(samples, first, count, total, lost, windows.last())
       prove is_made_of(samples, window, first, count, window.span)
