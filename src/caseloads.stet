@@ -47,63 +47,25 @@ pub fn Caseload.add<E>(
   if reading.log is some(log) {
     for at in log.concerns {
       invariant @inquiries.size == @complaints.size
-      invariant every i, inquiry in @inquiries {
-        before = (old @inquiries)[i].evidence()
+      invariant every i in 0..@inquiries.size {
         if log.concerns.has(i) and not _rest.has(i) {
-          log.has_added_to(before, inquiry.evidence())
-            and log.are_ordinary_recorded(inquiry.band, inquiry.evidence())
+          @has_gathered(i, old self, log)
         } else {
-          identical(before, inquiry.evidence())
+          identical((old @inquiries)[i].evidence(), @inquiries[i].evidence())
         }
       }
 
-      invariant every i, inquiry in @inquiries {
+      invariant every i in 0..@inquiries.size {
         if log.concerns.has(i) and not _rest.has(i) {
-          log.has_applied_limits(
-            (old @inquiries)[i].evidence(),
-            inquiry.evidence(),
-            @complaints[i].address,
-            limit_at,
-          )
+          @has_applied_limits(i, old self, log, limit_at)
         }
       }
 
       log.add_evidence(edit @inquiries[at], @complaints[at].address, limit_at)
     }
 
-    prove every at, inquiry in @inquiries {
-      if log.concerns.has(at) {
-        is_gathered_from(inquiry.evidence(), logs_for(at, @readings) + [log])
-      }
-    } by {
-      gathering_goes_on(
-        (old @inquiries)[at].evidence(),
-        inquiry.evidence(),
-        logs_for(at, @readings),
-        log,
-      )
-    }
-
-    prove every at, inquiry in @inquiries {
-      if log.concerns.has(at) and (old self).has_limits_of(limit_at) {
-        is_held_to_limits(
-          inquiry.evidence(),
-          logs_for(at, @readings) + [log],
-          @complaints[at].address,
-          @terms.length,
-          limit_at,
-        )
-      }
-    } by {
-      limits_still_hold(
-        (old @inquiries)[at].evidence(),
-        inquiry.evidence(),
-        logs_for(at, @readings),
-        log,
-        @complaints[at].address,
-        limit_at,
-      )
-    }
+    proof gathering_goes_on(old self, self, log)
+    proof limits_still_hold(old self, self, log, limit_at)
   }
 
   proof one_more_reading(@readings, reading)

@@ -12,7 +12,8 @@ import ./windows { gives_period_window }
 // The main rule: a verdict follows from all of the windows in its complaint's logs, held to the
 // lookup's limits, and from just where those logs are too loud to clear it.
 //
-// It covers a lookup that only computes. One that reads a file, say, is only tested.
+// It covers a lookup that only computes. One that reads a file, say, is only tested. It's given the
+// logs because a spec function that takes the lookup can't ask which ones were read.
 pub spec fn follows_from_logs<E>(
   verdict: Verdict,
   complaint: Complaint,
