@@ -153,15 +153,8 @@ fn MeterLog.add_evidence_of_run<E>(
     needed.end = max(needed.end, ordinary[ordinary.size - 1].span.end)
   }
 
-  prove every window in ordinary { needed.contains(window.span) }
   limits = Limits.fetch(needed, address, limit_at)
   periods = limits.periods(@terms.length)
-  prove every period in periods { is_period(period, @terms.length, address, limit_at) }
-  prove every period: Span {
-    if is_period(period, @terms.length, address, limit_at) and period.overlaps(part) {
-      periods.has(period) and needed.contains(period)
-    }
-  }
 
   for_periods = @note_periods(run, periods, edit inquiry)
   proof no_other_window_matters(
@@ -176,11 +169,9 @@ fn MeterLog.add_evidence_of_run<E>(
   // The ordinary windows are moved and not copied, as there can be millions. The proof still needs
   // to name them afterward.
   spec ordinary_only = ordinary
-  spec noted = inquiry.evidence()
   var windows = ordinary
   windows += for_periods
   @record_windows(run, windows, limits, edit inquiry)
-  proof additions_add_up(self, (old inquiry).evidence(), noted, inquiry.evidence())
   proof both_kinds_are_recorded(self, run, ordinary_only, for_periods, periods, inquiry.evidence())
   proof still_agrees(
     (old inquiry).evidence(),
@@ -279,39 +270,16 @@ fn MeterLog.record_windows(
   for at, window in windows {
     invariant inquiry.findings.size == before.size + at
       and inquiry.findings[..before.size] == before
-    invariant every i in 0..at {
-      finding = inquiry.findings[before.size + i]
-      finding.window == windows[i]
-        and finding.file == @file
-        and finding.drift_per_day == drift_per_day
-        and limits.give(finding.limit, finding.window.span)
-    }
 
     limit = limits.during(window.span)
     inquiry.add_finding(Finding { file: @file, drift_per_day, window, limit })
   }
 
-  prove every finding in before { inquiry.findings.has(finding) }
   prove every window in windows {
     any finding in inquiry.findings { finding.file == @file and finding.window == window }
   }
 
-  prove every finding in inquiry.findings {
-    before.has(finding)
-      or (finding.file == @file
-        and finding.drift_per_day == drift_per_day
-        and windows.has(finding.window)
-        and limits.give(finding.limit, finding.window.span))
-  }
-
   measured = measured_by(@samples, run, windows, inquiry.band)
-  prove every window in windows {
-    every moment: Moment {
-      if window.span.has(moment) and @samples.has_sample_at(moment) {
-        @measures(moment, inquiry.periods_with_window)
-      }
-    }
-  }
 
   inquiry.add_measured(measured)
 }

@@ -25,10 +25,6 @@ pub fn split_into_runs(samples: Samples, terms: Terms) -> List<Run> {
       any run in runs { run.first <= at < run.end }
     }
 
-    invariant every later in 0..runs.size {
-      every earlier in 0..later { runs[earlier].end <= runs[later].first }
-    }
-
     end = last + 1
     if end == samples.levels.size or samples.lost_between(last, end) > most_lost {
       runs.push(Run { first, end, span: samples.span_of(first, end - first) })
@@ -142,19 +138,12 @@ pub fn Run.breaks_near(self, samples: Samples, band: Span) -> List<Span> {
     if samples.raw_end_of(at) < samples.starts[at + 1] { breaks.push(samples.break_after(at)) }
   }
 
-  prove every moment: Moment {
-    if covers(breaks, moment) { samples.is_in_break(moment) }
-  }
-
   prove every at in 0..samples.levels.size - 1 {
     if samples.break_after(at).overlaps(part) {
       from <= at < to and breaks.has(samples.break_after(at))
     }
   } by {
-    if at < @first { samples_are_in_order(samples, at + 1, @first) }
-    if at >= @end - 1 { samples_are_in_order(samples, @end - 1, at) }
     samples_are_in_order(samples, at, at + 1)
-    prove from <= at < to
     prove samples.raw_end_of(at) != samples.starts[at + 1]
   }
 

@@ -27,9 +27,6 @@ pub fn read_samples(edit rows: Rows, settings: Settings) -> Samples {
   Settings { clock, interval } = settings
   var samples = Samples(clock, interval), previous: MeterTime? = none, most_places: Int? = none
   while rows.next() {
-    invariant samples.clock == clock and samples.interval == interval
-    invariant if samples.starts.last() is some(last) { previous is some(before) and last <= before }
-
     (start, reading) = read_sample(rows)
 
     // A clock that was put back has two readings for one time, which two marks can't tell apart.

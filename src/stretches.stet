@@ -88,8 +88,6 @@ pub fn find_loud_stretches<E>(
   stretches = stretches_in(samples, band, terms)
   var loud = List<Span>(), done = 0
   while done < stretches.size {
-    invariant 0 <= done <= stretches.size
-
     // The lookup is only asked about minutes that a stretch touches, as a break may last for years.
     (reach, end) = reach_from(stretches, done)
     limits = Limits.fetch(reach, address, limit_at)

@@ -150,7 +150,6 @@ pub fn ordinary_windows(samples: Samples, run: Run, band: Span, terms: Terms) ->
   windows.reserve(to - from)
   for first in from..to {
     invariant first <= end <= run.end and total == total_energy(samples.levels[first..end])
-    invariant end == first or Int(samples.starts[end - 1]) < Int(samples.starts[first]) + length
     invariant every window in windows {
       window.span.overlaps(run.span.within(band)) and is_ordinary_window(samples, window, terms)
     }
@@ -172,11 +171,7 @@ pub fn ordinary_windows(samples: Samples, run: Run, band: Span, terms: Terms) ->
       end += 1
     }
 
-    prove end > first
     count = end - first
-    prove every other in 1..=samples.levels.size - first {
-      if meet_terms(samples, first, other, terms) { other == count }
-    }
 
     if gauge.admits(samples, first, count) {
       prove take_exactly(samples, first, count, length)
@@ -242,9 +237,6 @@ fn find_firsts(samples: Samples, run: Run, band: Span, gauge: Gauge) -> (Int, In
   (reached, to) = run.find_overlapping(samples, band)
   needed = Int(samples.raw_end_of(reached))
   from = run.first + starts.partition_point(start => needed - Int(start) > gauge.length)
-  prove every first in run.first..run.end {
-    (first < from) == (needed - Int(samples.starts[first]) > gauge.length)
-  }
 
   (from, max(from, to))
 }

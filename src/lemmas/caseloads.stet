@@ -125,12 +125,6 @@ proof fn nothing_is_hidden(
   require follows_from(verdict, evidence, allowance), is_gathered_from(evidence, logs)
 
   claim hides_nothing(verdict, evidence.band, logs, allowance)
-
-  prove every moment: Moment {
-    if evidence.has_measured(moment) {
-      any log in logs { log.samples.has_sample_at(moment) }
-    }
-  }
 }
 
 pub proof fn verdicts_keep_the_main_rule<E>(

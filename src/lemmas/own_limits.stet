@@ -54,11 +54,9 @@ pub proof fn no_other_window_matters<E>(
     }
   } by {
     a_period_has_one_window(samples, window, period, terms)
-    prove period.overlaps(band) and periods.has(period)
     each_period_window_is_among(samples, window, period, for_periods, periods, band, terms)
   }
 
-  prove every window in for_periods { fetched.contains(window.span) }
   prove every at in 0..samples.levels.size {
     if samples.span_of(at, 1).overlaps(band) {
       is_too_loud_among(samples.span_of(at, 1), ordinary, for_periods, limits)

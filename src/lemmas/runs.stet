@@ -35,7 +35,6 @@ pub proof fn a_sample_has_a_run(at: Int, runs: [Run], samples: Samples, terms: T
   claim sample.start < sample.end
   claim any run in runs { run.is_of(samples, terms) and run.span.contains(sample) }
 
-  samples_are_in_order(samples, at, at)
   prove every run in runs {
     if run.first <= at < run.end { run.span.contains(sample) }
   } by {
@@ -51,16 +50,6 @@ proof fn spans_are_in_order(runs: [Run], samples: Samples) {
   }
 
   claim are_in_order(runs)
-
-  prove every later in 0..runs.size {
-    every earlier in 0..later {
-      runs[earlier].span.start <= runs[later].span.start
-        and runs[earlier].span.end <= runs[later].span.end
-    }
-  } by {
-    samples_are_in_order(samples, runs[earlier].first, runs[later].first)
-    samples_are_in_order(samples, runs[earlier].end - 1, runs[later].end - 1)
-  }
 }
 
 proof fn is_sample_or_break(samples: Samples, run: Run, moment: Moment) {
@@ -75,9 +64,7 @@ proof fn is_sample_or_break(samples: Samples, run: Run, moment: Moment) {
     samples_are_in_order(samples, next, at)
   }
 
-  prove every at in 0..next { samples.start_of(at + 1) <= samples.start_of(next) } by {
-    samples_are_in_order(samples, at + 1, next)
-  }
+  prove every at in 0..next { samples.start_of(at + 1) <= samples.start_of(next) }
 
   // The moment is in the first sample that ends after it, or else in the break before that one.
   if samples.start_of(next) <= moment {

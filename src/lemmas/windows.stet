@@ -104,9 +104,7 @@ proof fn its_samples_stay_in_their_run(
 
   spec last = first + count - 1
   spans_are_inside(samples, first)
-  samples_are_in_order(samples, first, last)
   samples_are_in_order(samples, min(first, run.first), max(first, run.first))
-  samples_are_in_order(samples, min(first, run.end - 1), max(first, run.end - 1))
   samples_are_in_order(samples, min(last, run.end - 1), max(last, run.end - 1))
   if span.overlaps(run.span) { stays_in_its_run(span, run, samples, terms) }
 }
@@ -168,12 +166,6 @@ pub proof fn the_runs_have_it_all(samples: Samples, runs: [Run], terms: Terms) {
       }
     } by {
       a_sample_has_a_run(at, runs, samples, terms)
-    }
-
-    prove every run in runs {
-      if run.is_of(samples, terms) and run.span.overlaps(period) { run.span.contains(period) }
-    } by {
-      a_period_stays_in_its_run(samples, run, terms)
     }
   }
 
