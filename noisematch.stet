@@ -5,7 +5,7 @@ pub module
 
 import grants
 import io
-import ./src/caseloads { Caseload, verdicts_keep_the_main_rule }
+import ./src/caseloads { Caseload, verdicts_are_fair, verdicts_keep_the_main_rule }
 import ./src/complaints
 import ./src/drift
 import ./src/folders { list_logs }
@@ -119,16 +119,19 @@ pub fn check_all<E>(
   files = list_logs(folder)
   for done, file in files {
     invariant were_read(files[..done]) and caseload.is_for(complaints, terms, all_readings())
-    invariant caseload.has_limits_of(limit_at)
+    invariant caseload.has_limits_of(all_readings(), limit_at)
     invariant every read_log returned found { found.damage is none }
 
+    spec earlier = all_readings()
     reading = read_log(folder, file, complaints, terms)
+    prove identical(all_readings(), earlier + [reading])
     if reading.damage is some(damage) { fail damage.fault }
     caseload.add(reading, limit_at)
   }
 
   verdicts = caseload.verdicts()
-  proof verdicts_keep_the_main_rule(caseload, verdicts, limit_at)
+  proof verdicts_are_fair(caseload, verdicts, all_readings())
+  proof verdicts_keep_the_main_rule(caseload, verdicts, all_readings(), limit_at)
   verdicts
 }
 
@@ -205,21 +208,25 @@ pub fn check_all_carrying_on<E>(
   claim if succeeds { were_all_logs_read() }
   claim never uses files except [files.read]
 
+  // The loop is `check_all`'s, but for what it does with damage. Each needs its own proof steps.
   terms = Terms { length: window, allowance }
   var caseload = Caseload(complaints, terms), damaged = List<Damage>()
   files = list_logs(folder)
   for done, file in files {
     invariant were_read(files[..done]) and caseload.is_for(complaints, terms, all_readings())
-    invariant caseload.has_limits_of(limit_at)
+    invariant caseload.has_limits_of(all_readings(), limit_at)
     invariant is_the_damage_found(damaged)
 
+    spec earlier = all_readings()
     reading = read_log(folder, file, complaints, terms)
+    prove identical(all_readings(), earlier + [reading])
     if reading.damage is some(damage) { damaged.push(damage) }
     caseload.add(reading, limit_at)
   }
 
   verdicts = caseload.verdicts()
-  proof verdicts_keep_the_main_rule(caseload, verdicts, limit_at)
+  proof verdicts_are_fair(caseload, verdicts, all_readings())
+  proof verdicts_keep_the_main_rule(caseload, verdicts, all_readings(), limit_at)
   report_on(verdicts, damaged)
 }
 

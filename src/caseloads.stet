@@ -16,9 +16,8 @@ import ./verdicts { Evidence, Inquiry, Verdict, follows_from }
 pub type Caseload {
   pub readonly complaints: [Complaint],
   pub readonly terms: Terms,
-  pub readonly readings: ProofOnly<List<Reading>> = proof_only([]),  // all that were added
   inquiries: List<Inquiry>,  // one for each complaint
-  named: Set<Int> = Set(),  // the positions of the complaints whose address some log has
+  named: Set<Int> = Set(),   // the positions of the complaints whose address some log has
 }
 
 pub fn Caseload.new(complaints: [Complaint], terms: Terms) -> Caseload {
@@ -34,62 +33,55 @@ pub fn Caseload.add<E>(
   reading: Reading,
   limit_at: readonly fn(Str, Moment) -> Level fails E,
 ) fails E {
-  proved require @is_up_to_date()
+  proved require @inquiries.size == @complaints.size
   proved require if reading.log is some(log) { log.terms == @terms }
 
+  claim @complaints == old @complaints, @terms == old @terms, @inquiries.size == @complaints.size
   claim if succeeds {
-    @is_for(old @complaints, old @terms, old @readings + [reading])
+    every earlier: List<Reading> {
+      if (old self).has_gathered(earlier) { @has_gathered(earlier + [reading]) }
+    }
+  } by {
+    gathering_goes_on(old self, self, earlier, reading)
   }
 
-  claim if succeeds and (old self).has_limits_of(limit_at) { @has_limits_of(limit_at) }
+  claim if succeeds {
+    every earlier: List<Reading> {
+      if (old self).has_limits_of(earlier, limit_at) {
+        @has_limits_of(earlier + [reading], limit_at)
+      }
+    }
+  } by {
+    limits_still_hold(old self, self, earlier, reading, limit_at)
+  }
 
   @named.extend(reading.named)
-  if reading.log is some(log) {
-    for at in log.concerns {
-      invariant @inquiries.size == @complaints.size
-      invariant every i in 0..@inquiries.size {
-        if log.concerns.has(i) and not _rest.has(i) {
-          @has_gathered(i, old self, log)
-        } else {
-          identical((old @inquiries)[i].evidence(), @inquiries[i].evidence())
-        }
+  log = reading.log else return
+  for at in log.concerns {
+    invariant @inquiries.size == @complaints.size
+    invariant every i in 0..@inquiries.size {
+      if log.concerns.has(i) and not _rest.has(i) {
+        @has_windows_of(log, i, old self)
+      } else {
+        identical((old @inquiries)[i].evidence(), @inquiries[i].evidence())
       }
-
-      invariant every i in 0..@inquiries.size {
-        if log.concerns.has(i) and not _rest.has(i) {
-          @has_applied_limits(i, old self, log, limit_at)
-        }
-      }
-
-      log.add_evidence(edit @inquiries[at], @complaints[at].address, limit_at)
     }
 
-    proof gathering_goes_on(old self, self, log)
-    proof limits_still_hold(old self, self, log, limit_at)
-  }
+    invariant every i in 0..@inquiries.size {
+      if log.concerns.has(i) and not _rest.has(i) {
+        @has_applied_limits(i, old self, log, limit_at)
+      }
+    }
 
-  proof one_more_reading(@readings, reading)
-  @readings = proof_only(@readings + [reading])
+    log.add_evidence(edit @inquiries[at], @complaints[at].address, limit_at)
+  }
 }
 
 // The verdict on each complaint, in order.
 pub fn Caseload.verdicts(self) -> List<Verdict> {
-  proved require @is_up_to_date()
-
   claim @gives(result)
-  claim result.size == @complaints.size and every at, verdict in result {
-    is_fair(verdict, @complaints[at], at, @readings, @terms.allowance)
-  }
 
-  verdicts =
-    List.filled_by(@inquiries.size, at => @inquiries[at].verdict(@terms.allowance, @named.has(at)))
-  prove every at, verdict in verdicts {
-    hides_nothing(verdict, @inquiries[at].band, logs_for(at, @readings), @terms.allowance)
-  } by {
-    nothing_is_hidden(verdict, @inquiries[at].evidence(), logs_for(at, @readings), @terms.allowance)
-  }
-
-  verdicts
+  List.filled_by(@inquiries.size, at => @inquiries[at].verdict(@terms.allowance, @named.has(at)))
 }
 
 // Whether each verdict follows from its inquiry's evidence.
@@ -97,6 +89,7 @@ pub spec fn Caseload.gives(self, verdicts: [Verdict]) -> Bool {
   opaque
   verdicts.size == @inquiries.size and every at, verdict in verdicts {
     follows_from(verdict, @inquiries[at].evidence(), @terms.allowance)
+      and if verdict is :no_coverage(_, _, is_named) { is_named == @named.has(at) }
   }
 }
 
@@ -109,29 +102,28 @@ pub spec fn Caseload.is_for(
 ) -> Bool {
   @complaints == complaints
     and @terms == terms
-    and identical(@readings, readings)
-    and @is_up_to_date()
+    and @inquiries.size == complaints.size
+    and @has_gathered(readings)
 }
 
-pub spec fn Caseload.is_up_to_date(self) -> Bool {
+pub spec fn Caseload.has_gathered(self, readings: [Reading]) -> Bool {
   opaque
   @inquiries.size == @complaints.size and every at, inquiry in @inquiries {
     inquiry.band == @complaints[at].band()
-      and is_gathered_from(inquiry.evidence(), logs_for(at, @readings))
-      and @named.has(at) == is_named_in(at, @readings)
+      and is_gathered_from(inquiry.evidence(), logs_for(at, readings))
+      and @named.has(at) == is_named_in(at, readings)
   }
 }
 
-// Whether each inquiry is held to this lookup's limits.
-pub spec fn Caseload.has_limits_of<E>(self, limit_at: fn(Str, Moment) -> Level fails E) -> Bool {
+// Whether each inquiry holds the logs of these readings to this lookup's limits.
+pub spec fn Caseload.has_limits_of<E>(
+  self,
+  readings: [Reading],
+  limit_at: fn(Str, Moment) -> Level fails E,
+) -> Bool {
   opaque
   @inquiries.size == @complaints.size and every at, inquiry in @inquiries {
-    is_held_to_limits(
-      inquiry.evidence(),
-      logs_for(at, @readings),
-      @complaints[at].address,
-      @terms.length,
-      limit_at,
-    )
+    (logs, address) = (logs_for(at, readings), @complaints[at].address)
+    is_held_to_limits(inquiry.evidence(), logs, address, @terms.length, limit_at)
   }
 }

@@ -155,7 +155,6 @@ fn MeterLog.add_evidence_of_run<E>(
 
   limits = Limits.fetch(needed, address, limit_at)
   periods = limits.periods(@terms.length)
-
   for_periods = @note_periods(run, periods, edit inquiry)
   proof no_other_window_matters(
     @samples, ordinary, for_periods, periods, limits, needed, part, @terms, address, limit_at,
@@ -279,9 +278,7 @@ fn MeterLog.record_windows(
     any finding in inquiry.findings { finding.file == @file and finding.window == window }
   }
 
-  measured = measured_by(@samples, run, windows, inquiry.band)
-
-  inquiry.add_measured(measured)
+  inquiry.add_measured(measured_by(@samples, run, windows, inquiry.band))
 }
 
 // Whether a moment is in a sample that no window clears, or in a loud stretch.

@@ -172,7 +172,6 @@ pub fn ordinary_windows(samples: Samples, run: Run, band: Span, terms: Terms) ->
     }
 
     count = end - first
-
     if gauge.admits(samples, first, count) {
       prove take_exactly(samples, first, count, length)
       lost = length - count * samples.interval
@@ -237,7 +236,6 @@ fn find_firsts(samples: Samples, run: Run, band: Span, gauge: Gauge) -> (Int, In
   (reached, to) = run.find_overlapping(samples, band)
   needed = Int(samples.raw_end_of(reached))
   from = run.first + starts.partition_point(start => needed - Int(start) > gauge.length)
-
   (from, max(from, to))
 }
 

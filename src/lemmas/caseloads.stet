@@ -2,7 +2,7 @@ part of caseloads
 
 // Whether the inquiry at a position has gained all of a log's ordinary windows in its band, and
 // nothing that isn't from that log.
-spec fn Caseload.has_gathered(self, at: Int, before: Caseload, log: MeterLog) -> Bool {
+spec fn Caseload.has_windows_of(self, log: MeterLog, at: Int, before: Caseload) -> Bool {
   0 <= at < min(@inquiries.size, before.inquiries.size)
     and log.has_added_to(before.inquiries[at].evidence(), @inquiries[at].evidence())
     and log.are_ordinary_recorded(@inquiries[at].band, @inquiries[at].evidence())
@@ -26,53 +26,76 @@ spec fn Caseload.has_applied_limits<E>(
     )
 }
 
-proof fn gathering_goes_on(before: Caseload, after: Caseload, log: MeterLog) {
-  require before.is_up_to_date()
-  require every at in 0..after.inquiries.size {
-    if log.concerns.has(at) { after.has_gathered(at, before, log) }
-  }
-
-  claim every at, inquiry in after.inquiries {
-    if log.concerns.has(at) {
-      is_gathered_from(inquiry.evidence(), logs_for(at, before.readings) + [log])
+// Whether a reading has changed just the inquiries that its log bears on, and noted its addresses.
+spec fn Caseload.has_taken(self, reading: Reading, before: Caseload) -> Bool {
+  @complaints == before.complaints
+    and @terms == before.terms
+    and @inquiries.size == before.inquiries.size
+    and every at in 0..@inquiries.size {
+      @named.has(at) == (before.named.has(at) or reading.named.has(at))
+        and if reading.log is some(log) and log.concerns.has(at) {
+          log.terms == @terms and @has_windows_of(log, at, before)
+        } else {
+          identical(before.inquiries[at].evidence(), @inquiries[at].evidence())
+        }
     }
-  } by {
-    one_more_log(
-      before.inquiries[at].evidence(),
-      inquiry.evidence(),
-      logs_for(at, before.readings),
-      log,
-    )
+}
+
+proof fn gathering_goes_on(
+  before: Caseload,
+  after: Caseload,
+  earlier: [Reading],
+  reading: Reading,
+) {
+  require before.has_gathered(earlier), after.has_taken(reading, before)
+
+  claim after.has_gathered(earlier + [reading])
+
+  one_more_reading(earlier, reading)
+  if reading.log is some(log) {
+    prove every at, inquiry in after.inquiries {
+      if log.concerns.has(at) {
+        is_gathered_from(inquiry.evidence(), logs_for(at, earlier) + [log])
+      }
+    } by {
+      one_more_log(before.inquiries[at].evidence(), inquiry.evidence(), logs_for(at, earlier), log)
+    }
   }
 }
 
 proof fn limits_still_hold<E>(
   before: Caseload,
   after: Caseload,
-  log: MeterLog,
+  earlier: [Reading],
+  reading: Reading,
   limit_at: fn(Str, Moment) -> Level fails E,
 ) {
-  require log.terms == before.terms, after.inquiries.size == before.complaints.size
+  require before.has_limits_of(earlier, limit_at), after.has_taken(reading, before)
   require every at in 0..after.inquiries.size {
-    if log.concerns.has(at) {
-      after.has_gathered(at, before, log) and after.has_applied_limits(at, before, log, limit_at)
+    if reading.log is some(log) and log.concerns.has(at) {
+      after.has_applied_limits(at, before, log, limit_at)
     }
   }
 
-  claim every at, inquiry in after.inquiries {
-    if log.concerns.has(at) and before.has_limits_of(limit_at) {
-      (logs, address) = (logs_for(at, before.readings), before.complaints[at].address)
-      is_held_to_limits(inquiry.evidence(), logs + [log], address, log.terms.length, limit_at)
+  claim after.has_limits_of(earlier + [reading], limit_at)
+
+  one_more_reading(earlier, reading)
+  if reading.log is some(log) {
+    prove every at, inquiry in after.inquiries {
+      if log.concerns.has(at) {
+        (logs, address) = (logs_for(at, earlier), before.complaints[at].address)
+        is_held_to_limits(inquiry.evidence(), logs + [log], address, log.terms.length, limit_at)
+      }
+    } by {
+      one_more_log_with_limits(
+        before.inquiries[at].evidence(),
+        inquiry.evidence(),
+        logs_for(at, earlier),
+        log,
+        before.complaints[at].address,
+        limit_at,
+      )
     }
-  } by {
-    one_more_log_with_limits(
-      before.inquiries[at].evidence(),
-      inquiry.evidence(),
-      logs_for(at, before.readings),
-      log,
-      before.complaints[at].address,
-      limit_at,
-    )
   }
 }
 
@@ -127,15 +150,33 @@ proof fn nothing_is_hidden(
   claim hides_nothing(verdict, evidence.band, logs, allowance)
 }
 
+pub proof fn verdicts_are_fair(caseload: Caseload, verdicts: [Verdict], readings: [Reading]) {
+  require caseload.has_gathered(readings), caseload.gives(verdicts)
+
+  spec allowance = caseload.terms.allowance
+  claim verdicts.size == caseload.complaints.size and every at, verdict in verdicts {
+    is_fair(verdict, caseload.complaints[at], at, readings, allowance)
+  }
+
+  prove every at, verdict in verdicts {
+    hides_nothing(verdict, caseload.inquiries[at].band, logs_for(at, readings), allowance)
+  } by {
+    nothing_is_hidden(verdict, caseload.inquiries[at].evidence(), logs_for(at, readings), allowance)
+  }
+}
+
 pub proof fn verdicts_keep_the_main_rule<E>(
   caseload: Caseload,
   verdicts: [Verdict],
+  readings: [Reading],
   limit_at: fn(Str, Moment) -> Level fails E,
 ) {
-  require caseload.is_up_to_date(), caseload.has_limits_of(limit_at), caseload.gives(verdicts)
+  require caseload.has_gathered(readings),
+    caseload.has_limits_of(readings, limit_at),
+    caseload.gives(verdicts)
 
   claim every at, verdict in verdicts {
-    logs = logs_for(at, caseload.readings)
+    logs = logs_for(at, readings)
     follows_from_logs(verdict, caseload.complaints[at], logs, caseload.terms, limit_at)
   }
 }
