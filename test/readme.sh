@@ -1,6 +1,6 @@
 #!/bin/sh
 # Runs README.md's examples in a new program outside this project, as a user would. The first is a
-# whole program, and the rest go at the end of its `main`.
+# whole program, and the rest go at the end of its `main`. They have to print just what it shows.
 set -eu
 
 package=$PWD
@@ -27,10 +27,10 @@ awk '
   END { print "}" }
 ' "$package/README.md" > src/main.stet
 
+awk '/^```/ { is_shown = $0 == "```text"; next } is_shown' "$package/README.md" > shown
 stet run src/main.stet > printed
-cat printed
+diff shown printed
 
 # The first example finds the party, and so does carrying on.
-test "$(wc -l < printed)" -eq 3
-head -n 1 printed | grep -q '^10\.50 dB over, '
-tail -n 1 printed | grep -q '^matched(.*"mill-lane.csv".* level: 55\.50,'
+head -n 1 printed | grep -q '^55\.50 dB is 10\.50 dB over, '
+grep -q '^matched(.*"mill-lane.csv".* level: 55\.50,' printed
