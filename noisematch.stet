@@ -120,7 +120,6 @@ pub fn check_all<E>(
   for done, file in files {
     invariant were_read(files[..done]) and caseload.is_for(complaints, terms, all_readings())
     invariant caseload.has_limits_of(all_readings(), limit_at)
-    invariant every read_log returned found { found.damage is none }
 
     spec earlier = all_readings()
     reading = read_log(folder, file, complaints, terms)

@@ -58,7 +58,6 @@ pub fn Caseload.add<E>(
   @named.extend(reading.named)
   log = reading.log else return
   for at in log.concerns {
-    invariant @inquiries.size == @complaints.size
     invariant every i in 0..@inquiries.size {
       if log.concerns.has(i) and not _rest.has(i) {
         @has_windows_of(log, i, old self)

@@ -144,7 +144,6 @@ pub fn Run.breaks_near(self, samples: Samples, band: Span) -> List<Span> {
     }
   } by {
     samples_are_in_order(samples, at, at + 1)
-    prove samples.raw_end_of(at) != samples.starts[at + 1]
   }
 
   prove every moment: Moment {

@@ -51,7 +51,6 @@ proof fn gathering_goes_on(
 
   claim after.has_gathered(earlier + [reading])
 
-  one_more_reading(earlier, reading)
   if reading.log is some(log) {
     prove every at, inquiry in after.inquiries {
       if log.concerns.has(at) {
